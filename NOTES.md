@@ -1,0 +1,35 @@
+# Notes
+
+## Open questions
+The brief is silent on these. Each has the answer that the app gives today.
+
+- **How recent is "measured recently"?** The hydrologist says so for each station, and it starts at 24 months. An older measurement stays on record but stops counting, so a finished band opens again by itself.
+- **How old may a reading be, for a station to be "currently" in a band?** Today's or yesterday's, so that the list isn't empty before the morning's readings are in. With anything older, the station isn't offered.
+- **What makes a band "rarely seen"?** The share of the station's readings in the last 365 days that fell in it. A station with few readings is ranked on those few, and the list says so.
+- **What if the level found is in no band?** The measurement is kept, and counts toward none. The lowest and the highest band may be left open-ended, so that no drought or flood is missed.
+- **What if the hydrologist releases a claim while its holder is at the river?** The holder can still enter what they found. That doesn't touch anyone else's claim on the station.
+
+## Rules that must always hold
+
+### Who may do what
+- A stranger sees nothing and changes nothing. People get in only by a hydrologist's invitation.
+- A technician sees every station, reading, visit and measurement, but nobody else's email address. They claim visits, release their own, and enter and correct their own measurements.
+- A hydrologist can do all that a technician can. Only a hydrologist sets up stations and bands, enters readings, sets the time zone, adds a measurement that had no visit, strikes one out, corrects someone else's, and manages people.
+
+### Bands and measurements
+- No level is in two bands of a station.
+- A measurement counts toward the single band that contains the level actually found, whichever band prompted the trip.
+- A visit gives at most one measurement, and only its holder enters it.
+- A measurement is never deleted, and never put in someone else's name.
+- No reading or measurement is dated in the future.
+
+### Jobs and claims
+- A station is a job only while the river stands in a band that still needs measurements, and only then can it be claimed.
+- Jobs are listed with the most rarely seen band first.
+- A station never has two open claims.
+- Only its holder or a hydrologist can release a claim. It never lapses, and nobody takes it over.
+- Nobody claims a visit in someone else's name.
+
+## Other rules that a user would notice
+- Levels are in metres, to the millimetre, and may be below the gauge's zero. Flows are in m³/s, and can't be negative.
+- A band includes its lower limit and not its upper one, so 1.200 m is in "1.200 to 2.000" and not in "0.500 to 1.200".
