@@ -6,6 +6,7 @@
 .me { display: flex; align-items: center; gap: .5rem; color: inherit; text-decoration: none }
 .form { width: 100%; max-width: 30rem }
 .form.wide-form { max-width: 48rem }
+input.short { max-width: 8rem }
 
 /* Signing in */
 .doorstep { display: grid; min-height: 100dvh; grid-template-columns: 1fr 1fr }

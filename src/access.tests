@@ -4,6 +4,8 @@ import server/two_worlds
 import ./account { hydrologist, joined }
 import ./main { play }
 import ./people { invited }
+import ./rows { PlaceName }
+import ./stations { example_setup }
 
 // Everyone works on the same rivers, so this is about roles. It finds each export by itself, and
 // fails if a technician or someone who has left can use one that isn't meant for them.
@@ -43,6 +45,8 @@ fn set_up_users(name: Str) -> Customer {
   (technician, hana) = (joined(name), hydrologist())
   (leaver, leaver_id) = invited("left-{name}", :hydrologist)
   hana.send(Server.people.set_disabled(leaver_id, true))
+  station_name = PlaceName.of("Ford of {name}") else panic("that's short enough")
+  _ = hana.send(Server.stations.add(example_setup(station_name)))
   Customer {
     people: [copy technician],
     staff: [hana],

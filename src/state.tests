@@ -1,5 +1,6 @@
 // These tests break each rule in `State.rules` on purpose. The mutations never do, so nothing else
 // would notice if a rule were weakened or removed.
+import ../share/bands { example_bands }
 
 // Hana is a hydrologist, and everyone else is a technician.
 fn is_allowed(user_id: Str, make_edit: fn(edit State)) -> Bool {
@@ -13,7 +14,7 @@ fn is_allowed(user_id: Str, make_edit: fn(edit State)) -> Bool {
 
 fn example_state() -> State {
   var db = State {}
-  db.stations.insert("ford", Station { name: "Ford", river: "Ash" })
+  db.stations.insert("ford", Station { name: "Ford", river: "Ash", bands: example_bands })
   db
 }
 
@@ -24,7 +25,7 @@ test "only a hydrologist names someone else" {
 }
 
 test "only a hydrologist sets up a station, and none is deleted" {
-  (id, weir) = (each("ford", "weir"), Station { name: "Weir", river: "Ash" })
+  (id, weir) = (each("ford", "weir"), Station { name: "Weir", river: "Ash", bands: example_bands })
   expect is_allowed("hana", db => db.stations.put(id, weir))
   expect not is_allowed("ann", db => db.stations.put(id, weir))
   expect not is_allowed("hana", db => db.stations.remove("ford"))

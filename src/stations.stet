@@ -2,17 +2,26 @@
 import calls { Edit }
 import unicode
 import server/backend { Staff, Tx, User }
+import ../share/bands { Band, Bands, max_bands }
 import ./access
-import ./rows { Note, PlaceName, Station }
+import ./rows { Months, Note, PlaceName, Station }
 import ./state { State }
 
-// What the form for a station holds.
-pub data Setup { name: PlaceName, river: PlaceName, directions: Note = "" }
+// What the form for a station holds. Its bands may be in any order, and haven't been checked yet.
+pub data Setup {
+  name: PlaceName,
+  river: PlaceName,
+  directions: Note = "",
+  bands: List<Band>,
+  months_counted: Months = 24,
+  is_retired: Bool = false,
+}
 
 pub data Listed { key id: Text, name: Text, river: Text }
 
 fn Setup.new(station: Station) -> Setup {
-  Setup { name: station.name, river: station.river, directions: station.directions }
+  Station { name, river, directions, bands: saved, months_counted, is_retired } = station
+  Setup { name, river, directions, bands: saved, months_counted, is_retired }
 }
 
 export query list(_user: User, db: State) -> List<Listed> {
@@ -38,10 +47,39 @@ export mutation update(_staff: Staff, edit db: State, id: Text, change: Edit<Set
 }
 
 fn checked(db: State, id: Str, setup: Setup) -> Station {
-  if db.stations.find(it => it.name, unicode.name_key(setup.name)) is some((other_id, _))
-      and other_id != id {
+  Setup { name, river, directions, bands: typed, months_counted, is_retired } = setup
+  namesake = db.stations.find(it => it.name, unicode.name_key(name))
+  if namesake is some((other_id, _)) and other_id != id {
     fail calls.invalid("Another station has that name.", field: "name")
   }
 
-  Station { name: setup.name, river: setup.river, directions: setup.directions }
+  Station { name, river, directions, bands: arranged(typed), months_counted, is_retired }
+}
+
+// Puts the bands in order from the lowest up, or says what's wrong with them.
+fn arranged(typed: [Band]) -> Bands {
+  if not (1 <= typed.size <= max_bands) {
+    fail calls.invalid("A station needs from 1 to {max_bands} bands.")
+  }
+
+  for i, band in typed {
+    if band.is_empty() {
+      fail calls.invalid("This has to be above the lower limit.", field: "bands[{i}].below")
+    }
+
+    for earlier in typed[..i] { check_apart(earlier, band, name_field: "bands[{i}].name") }
+  }
+
+  Bands.of(typed.sorted_by(band => (band.from is not none, band.from?.units else 0)))
+    else panic("bands that are apart have an order")
+}
+
+fn check_apart(earlier: Band, band: Band, name_field: Str) {
+  if earlier.id == band.id or unicode.name_key(earlier.name) == unicode.name_key(band.name) {
+    fail calls.invalid("This band is listed twice.", field: name_field)
+  }
+
+  if not (earlier.is_under(band) or band.is_under(earlier)) {
+    fail calls.invalid("{earlier.name} and {band.name} overlap. A level can be in only one band.")
+  }
 }

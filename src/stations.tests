@@ -1,9 +1,14 @@
 import test_tabs { css }
 import server/scenarios { anonymous }
+import ../share/bands { example_bands }
 import ./account { hydrologist, joined }
 import ./main { play }
 
 with scenarios
+
+pub fn example_setup(name: PlaceName) -> Setup {
+  Setup { name, river: "Ash", bands: example_bands }
+}
 
 test "a hydrologist adds a station and renames it, and a technician sees it" with test_tabs {
   play(() => {
@@ -12,6 +17,13 @@ test "a hydrologist adds a station and renames it, and a technician sees it" wit
     tab.click("Add a station")
     tab.type("Station name", "Ford")
     tab.type("River", "Ash")
+    tab.type("Band 1 below", "0.5")
+    tab.type("Band 2 from", "0.5")
+    tab.type("Band 2 below", "1.2")
+    tab.type("Band 3 from", "1.1")
+    tab.click("Add the station")
+    expect tab.is_visible("Middle and High overlap. A level can be in only one band.")
+    tab.type("Band 3 from", "1.2")
     tab.click("Add the station")
     tab.click("Ford")
     tab.type("Station name", "Old Ford")
@@ -26,16 +38,63 @@ test "a hydrologist adds a station and renames it, and a technician sees it" wit
 test "two stations can't have one name, however it's typed" {
   play(() => {
     hana = hydrologist()
-    _ = hana.send(Server.stations.add(Setup { name: "Ford", river: "Ash" }))
-    expect hana.send(Server.stations.add(Setup { name: " FORD", river: "Elm" })) fails e
+    _ = hana.send(Server.stations.add(example_setup("Ford")))
+    expect hana.send(Server.stations.add(example_setup(" FORD"))) fails e
       and e.message == "Another station has that name."
   })
 }
 
 test "only a hydrologist sets up a station, and a stranger sees none" {
   play(() => {
-    adding = Server.stations.add(Setup { name: "Ford", river: "Ash" })
+    adding = Server.stations.add(example_setup("Ford"))
     expect joined("ann").send(adding) fails e and e.kind is :forbidden
     expect anonymous().send(Server.stations.list()) fails e and e.kind is :signed_out
   })
+}
+
+test "a new band starts where the last one ends, and an empty one is pointed out" with test_tabs {
+  play(() => {
+    hana = hydrologist()
+    id = hana.send(Server.stations.add(example_setup("Ford")))
+    tab = hana.open_tab("/stations/{id}/setup")
+    tab.click("Remove band 1")
+    tab.type("Band 2 below", "3.5")
+    tab.click("Add a band")
+    expect tab.value("Band 3 from") == "3.500"
+    tab.type("Name of band 3", "Flood")
+    tab.type("Band 3 below", "3.5")
+    tab.click("Save")
+    expect tab.is_visible("This has to be above the lower limit.")
+      and tab.is_focused("Band 3 below")
+    tab.type("Band 3 below", "")
+    tab.click("Save")
+    expect hana.send(Server.stations.setup(id)).bands.map(it => it.name)
+      == ["Middle", "High", "Flood"]
+  })
+}
+
+test "one hydrologist's save doesn't undo another's" {
+  play(() => {
+    (hana, seen) = (hydrologist(), example_setup("Ford"))
+    id = hana.send(Server.stations.add(seen))
+    _ = hana.send(Server.stations.update(id, Edit.of(seen, Setup { ..seen, months_counted: 6 })))
+    expect hana.send(Server.stations.update(id, Edit.of(seen, Setup {
+      ..seen,
+      river: "Elm",
+    }))) fails _
+
+    expect hana.send(Server.stations.setup(id)).months_counted == 6
+  })
+}
+
+test "bands are put in order, and a station needs some, each with its own name" {
+  expect arranged(example_bands.reversed()) == example_bands
+  expect arranged([]) fails e and e.message == "A station needs from 1 to 12 bands."
+  expect arranged([example_bands[0], Band { ..example_bands[1], name: "low " }]) fails e
+    and e.message == "This band is listed twice."
+}
+
+test "whatever bands are typed, they're all kept or the station is refused" (typed: List<Band>) {
+  kept = arranged(typed) catch _ { return }
+  expect kept.size == typed.size and typed.all(band => kept.has(band))
 }

@@ -1,11 +1,13 @@
 // The screens where a hydrologist adds a station, and changes one.
 import editing { Draft }
+import icons { Icon }
 import router
+import ../../share/bands { Band, max_bands }
 import ../../src/stations { Setup }
 import ./layout { Field, Shell }
 
 view NewStation() at "/stations/new" in Shell {
-  var draft = Draft<Setup>.blank()
+  var draft = Draft<Setup>.blank().preset((edit new) => add_usual_bands(edit new.bands))
 
   <title>"Add a station"</title>
   <h1>"Add a station"</h1>
@@ -26,6 +28,15 @@ view NewStation() at "/stations/new" in Shell {
   </form>
 }
 
+fn add_usual_bands(edit rows: Draft<List<Band>>) {
+  for i, name in ["Low", "Middle", "High"] {
+    edit row = rows.add()
+    row.id.set(i)
+    row.name.set(bands.BandName.of(name) else panic("that's short enough"))
+    row.needed.set(3)
+  }
+}
+
 view StationSetup(id: Text) at "/stations/{id}/setup" in Shell {
   live saved = await Server.stations.setup(id)
   var draft = Draft.of(@saved)
@@ -42,6 +53,10 @@ view StationSetup(id: Text) at "/stations/{id}/setup" in Shell {
     }
   >
     <SetupFields setup={edit @draft}/>
+    <label>
+      <input type="checkbox" checked={edit @draft.is_retired}/>
+      "Retired: keep its records, but take no more readings or claims"
+    </label>
     <footer>
       <button class="primary">"Save"</button>
       <button type="button" on.click={router.push("/")}>"Cancel"</button>
@@ -60,5 +75,74 @@ view SetupFields(edit setup: Draft<Setup>) {
       <textarea aria-label="Access and safety" value={edit @setup.directions}></textarea>
       <small>"Technicians see this when they claim a visit."</small>
     </label>
+  </div>
+  <BandsFields rows={edit @setup.bands}/>
+  <Field
+    label="Months that a measurement counts"
+    hint="After that it no longer fills its band, and the job comes back."
+    class="short"
+    inputmode="numeric"
+    value={edit @setup.months_counted}
+    required
+  />
+}
+
+view BandsFields(edit rows: Draft<List<Band>>) {
+  fn add_band() {
+    top = @rows.last()?.below.value()
+    edit row = @rows.add()
+    row.id.set(Random.below(1 << 50))
+    row.from.set(top)
+    row.needed.set(3)
+  }
+
+  <fieldset class="stack">
+    <legend>"Level bands"</legend>
+    <p class="muted">
+      "A band runs from its lower limit to just below its upper one. Leave the lowest or the highest limit blank to take in any drought or flood."
+    </p>
+    for i, _ in @rows {
+      <BandFields band={edit @rows[i]} number={i + 1} on.remove={_ = @rows.remove(i)}/>
+    }
+    <div>
+      <button type="button" disabled={@rows.size >= max_bands} on.click={add_band()}>
+        <Icon name={icons.plus}/>"Add a band"
+      </button>
+    </div>
+  </fieldset>
+}
+
+view BandFields(edit band: Draft<Band>, number: Int, on.remove) {
+  <div class="band-fields">
+    <div>
+      <label>
+        "Name"<input aria-label="Name of band {number}" value={edit @band.name} required/>
+      </label>
+    </div>
+    <div>
+      <label>"From (m)"<input aria-label="Band {number} from" value={edit @band.from}/></label>
+    </div>
+    <div>
+      <label>"Below (m)"<input aria-label="Band {number} below" value={edit @band.below}/></label>
+    </div>
+    <div>
+      <label>
+        "Measurements"
+        <input
+          aria-label="Measurements in band {number}"
+          inputmode="numeric"
+          value={edit @band.needed}
+          required
+        />
+      </label>
+    </div>
+    <button
+      type="button"
+      class="ghost icon"
+      aria-label="Remove band {number}"
+      on.click={on.remove()}
+    >
+      <Icon name={icons.x}/>
+    </button>
   </div>
 }
