@@ -35,3 +35,5 @@ The brief is silent on these. Each has the answer that the app gives today.
 - A band includes its lower limit and not its upper one, so 1.200 m is in "1.200 to 2.000" and not in "0.500 to 1.200".
 - A station has from 1 to 12 bands, and each needs from 1 to 20 measurements. No two stations have the same name, and no two bands of a station do.
 - A station is retired, and never deleted. It keeps its records and any open claim, and takes no more readings or claims.
+- A station has one reading a day. The hydrologist can change or clear any day's.
+- The day changes at midnight in one time zone for everyone. That's UTC until a hydrologist takes their own device's, on the Readings screen.

@@ -7,6 +7,7 @@
 .form { width: 100%; max-width: 30rem }
 .form.wide-form { max-width: 48rem }
 input.short { max-width: 8rem }
+.save-bar { position: sticky; bottom: 0; padding-block: .75rem; background: var(--background) }
 
 /* Signing in */
 .doorstep { display: grid; min-height: 100dvh; grid-template-columns: 1fr 1fr }

@@ -8,3 +8,15 @@ import ./state { State }
 pub fn station(db: State, id: Str) -> Station {
   db.stations.get(id) else fail calls.not_found("There's no such station.")
 }
+
+// Returns a station that still takes readings and claims.
+pub fn working_station(db: State, id: Str) -> Station {
+  found = station(db, id)
+  if found.is_retired { fail calls.invalid("{found.name} has been retired.") }
+  found
+}
+
+// Returns the stations that aren't retired, with their ids, in order of name.
+pub fn working_stations(db: State) -> List<(Text, Station)> {
+  db.stations.all_by(it => it.name).to_list().filter(((_, found)) => not found.is_retired)
+}

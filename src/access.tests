@@ -4,14 +4,15 @@ import server/two_worlds
 import ./account { hydrologist, joined }
 import ./main { play }
 import ./people { invited }
+import ./readings { read_gauge }
 import ./rows { PlaceName }
-import ./stations { example_setup }
+import ./stations { Setup, add_station, example_setup }
 
 // Everyone works on the same rivers, so this is about roles. It finds each export by itself, and
 // fails if a technician or someone who has left can use one that isn't meant for them.
 test "each route is kept to the people that it's for" with scenarios {
   set_time_limit(5m)
-  access_test.run(play, set_up_users, [:shared("/*")])
+  access_test.run(play_with_a_station, set_up_users, [:shared("/*")])
 }
 
 // This plays a scene twice, changing only a secret, and fails if any route then sends an outsider
@@ -40,13 +41,23 @@ const not_for_leavers = """
   /_calls/sign_out
   """
 
+fn play_with_a_station(scene: fn()) {
+  play(() => {
+    _ = add_station(hydrologist(), "Ford")
+    scene()
+  })
+}
+
 // This is called for each of two users, on one server.
 fn set_up_users(name: Str) -> Customer {
   (technician, hana) = (joined(name), hydrologist())
   (leaver, leaver_id) = invited("left-{name}", :hydrologist)
   hana.send(Server.people.set_disabled(leaver_id, true))
-  station_name = PlaceName.of("Ford of {name}") else panic("that's short enough")
-  _ = hana.send(Server.stations.add(example_setup(station_name)))
+  old_name = PlaceName.of("Weir of {name}") else panic("that's short enough")
+  _ = hana.send(Server.stations.add(Setup { ..example_setup(old_name), is_retired: true }))
+  station = copy hana.send(Server.stations.list())[0].id
+  read_gauge(hana, station, 0.3)
+  hana.send(Server.readings.set_time_zone("Europe/London"))
   Customer {
     people: [copy technician],
     staff: [hana],

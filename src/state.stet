@@ -1,8 +1,11 @@
 // What the server saves, and the rules that every change has to follow. Rows are held in memory,
 // and each change is synced to a log on disk before the reply is sent.
+import time { Date }
+import tzdata
 import server/members
 import server/saved_state
 import server/store
+import ../share/bands { Level }
 import ./roles
 import ./roles { Role }
 import ./rows { Station, StationIndexes, UserName }
@@ -12,6 +15,15 @@ pub type State {
   // By user id. Show these to others, and not email addresses.
   pub names: store.Table<Text, UserName> = store.Table(),
   pub stations: store.Table<Text, Station, store.InMemory, StationIndexes> = store.Table(),
+  pub readings: store.Table<(Text, Date), Level> = store.Table(),  // by station and day
+  pub time_zone: Text = "UTC",
+}
+
+// Everyone works to the authority's calendar, whatever their own device says.
+pub fn State.today(self, now: Moment) -> Date { date_in(@time_zone, now) }
+
+fn date_in(time_zone: Str, now: Moment) -> Date {
+  tzdata.load(time_zone)?.to_local(now).date else panic("a zone is checked before it's saved")
 }
 
 pub State is store.Tables
@@ -36,7 +48,8 @@ pub State is saved_state.Stored {
   // This runs after every change. If a rule is broken, nothing is saved. Each `proved require` has
   // `stet prove` show that no mutation can break the rule above it.
   fn rules(before: State, after: State, edit tx: saved_state.Tx) {
-    State { names, stations } = after
+    State { names, stations, readings, time_zone } = after
+    today = before.today(tx.now)
     is_hydrologist = roles.is_hydrologist(tx.role)
 
     only_own_name = names.all_changes(before.names, (member_id, _, _) => member_id == tx.user_id)
@@ -49,5 +62,17 @@ pub State is saved_state.Stored {
       }),
     )
     proved require kept_stations
+
+    kept_time_zone = tx.keeps_rule(
+      "only a hydrologist sets the time zone",
+      is_hydrologist or time_zone == before.time_zone,
+    )
+    proved require kept_time_zone
+
+    kept_readings = tx.keeps_rule(
+      "only a hydrologist enters a reading, and never for a day to come",
+      readings.all_changes(before.readings, (key, _, _) => is_hydrologist and key.1 <= today),
+    )
+    proved require kept_readings
   }
 }

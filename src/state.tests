@@ -1,12 +1,14 @@
 // These tests break each rule in `State.rules` on purpose. The mutations never do, so nothing else
 // would notice if a rule were weakened or removed.
 import ../share/bands { example_bands }
+import ./main { days_ago }
 
 // Hana is a hydrologist, and everyone else is a technician.
 fn is_allowed(user_id: Str, make_edit: fn(edit State)) -> Bool {
   role: Role = if user_id == "hana" { :hydrologist } else { :technician }
   before = example_state()
-  var after = copy before, tx = saved_state.fake_tx(user_id, Moment.epoch(), role.rank())
+  var after = copy before
+  var tx = saved_state.fake_tx(user_id, days_ago(0).start_of_day(), role.rank())
   make_edit(edit after)
   saved_state.run_rules(before, after, edit tx)
   tx.broken_rule is none
@@ -15,6 +17,7 @@ fn is_allowed(user_id: Str, make_edit: fn(edit State)) -> Bool {
 fn example_state() -> State {
   var db = State {}
   db.stations.insert("ford", Station { name: "Ford", river: "Ash", bands: example_bands })
+  db.readings.insert(("ford", days_ago(1)), 0.3)
   db
 }
 
@@ -29,4 +32,16 @@ test "only a hydrologist sets up a station, and none is deleted" {
   expect is_allowed("hana", db => db.stations.put(id, weir))
   expect not is_allowed("ann", db => db.stations.put(id, weir))
   expect not is_allowed("hana", db => db.stations.remove("ford"))
+}
+
+test "only a hydrologist sets the time zone" {
+  expect is_allowed("hana", db => db.time_zone = "Europe/Oslo")
+  expect not is_allowed("ann", db => db.time_zone = "Europe/Oslo")
+}
+
+test "only a hydrologist enters a reading, and never for a day to come" {
+  expect is_allowed("hana", db => db.readings.put(("ford", days_ago(0)), 1))
+  expect not is_allowed("hana", db => db.readings.put(("ford", days_ago(-1)), 1))
+  expect not is_allowed("ann", db => db.readings.put(("ford", days_ago(0)), 1))
+  expect not is_allowed("ann", db => db.readings.remove(("ford", days_ago(1))))
 }

@@ -1,5 +1,5 @@
 import test_tabs { css }
-import server/scenarios { anonymous }
+import server/scenarios { TestClient, anonymous }
 import ../share/bands { example_bands }
 import ./account { hydrologist, joined }
 import ./main { play }
@@ -8,6 +8,11 @@ with scenarios
 
 pub fn example_setup(name: PlaceName) -> Setup {
   Setup { name, river: "Ash", bands: example_bands }
+}
+
+// Returns its id.
+pub fn add_station(hana: TestClient, name: PlaceName) -> Text {
+  hana.send(Server.stations.add(example_setup(name)))
 }
 
 test "a hydrologist adds a station and renames it, and a technician sees it" with test_tabs {

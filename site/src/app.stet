@@ -4,6 +4,7 @@ import site
 import ./layout { Plain }
 import ./account_screen
 import ./people_screen
+import ./readings_screen
 import ./reset_screens
 import ./sign_in { SignInForm }
 import ./station_form

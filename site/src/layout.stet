@@ -49,6 +49,9 @@ pub view Shell(children: view()) in Layout {
       <nav>
         <a href="/" aria-current={current("")}><Icon name={icons.map_pin}/>"Stations"</a>
         if @is_hydrologist {
+          <a href="/readings" aria-current={current("readings")}>
+            <Icon name={icons.ruler}/>"Readings"
+          </a>
           <a href="/people" aria-current={current("people")}><Icon name={icons.users}/>"People"</a>
         }
       </nav>

@@ -1,0 +1,146 @@
+// The sheet on which a hydrologist enters a day's readings.
+import editing { Draft }
+import fields
+import icons { Icon }
+import locale
+import router
+import time { Date }
+import extra/data_table
+import widgets/toasts
+import ../../share/bands { Level, Metres }
+import ../../src/readings { Entry, Gauge, Sheet }
+import ./layout { Shell }
+import ./wording
+
+// A river can move further than this in a day, but a misplaced decimal point is likelier.
+const suspicious_change: Metres = 1
+
+data Row { position: Size, name: Text, river: Text }
+Row is fields.Fields
+
+view ReadingsScreen(day: Date? = none) at "/readings" in Shell {
+  live sheet = await Server.readings.sheet(day)
+  live read_count = @sheet.entries.count(entry => entry.level is not none)
+
+  <title>"Readings"</title>
+  <header>
+    <hgroup>
+      <h1>"Readings"</h1>
+      <p>"{locale.date(@sheet.day, :full)} · {@read_count} of {@sheet.entries.size} saved"</p>
+    </hgroup>
+    <DayPicker day={@sheet.day} today={@sheet.today}/>
+  </header>
+  <ZoneNotice time_zone={@sheet.time_zone}/>
+  <SheetForm sheet={@sheet} key={@sheet.day}/>
+}
+
+view DayPicker(day: Date, today: Date) {
+  <div class="row">
+    if day.plus_days(-1) is some(previous) {
+      <a class="button icon" href="/readings?day={previous}" aria-label="Previous day">
+        <Icon name={icons.chevron_left}/>
+      </a>
+    }
+    <input
+      type="date"
+      aria-label="Day"
+      max="{today}"
+      value={day}
+      on.change={router.replace("/readings?day={value}")}
+    />
+    if day < today and day.plus_days(1) is some(next) {
+      <a class="button icon" href="/readings?day={next}" aria-label="Next day">
+        <Icon name={icons.chevron_right}/>
+      </a>
+      <a class="button" href="/readings">"Today"</a>
+    }
+  </div>
+}
+
+view ZoneNotice(time_zone: Str) {
+  if locale.zone_name() is some(own) and own != time_zone {
+    <div class="alert row">
+      <p>"For everyone, a new day starts at midnight in {time_zone}."</p>
+      <button class="small end" on.click={await Server.readings.set_time_zone(own)}>
+        "Use {own}"
+      </button>
+    </div>
+  }
+}
+
+view SheetForm(sheet: Sheet) {
+  var draft = Draft.of(sheet.entries)
+  live rows = List.filled_by(sheet.gauges.size, position => Row {
+    position,
+    name: sheet.gauges[position].name,
+    river: sheet.gauges[position].river,
+  })
+
+  live columns = [
+    data_table.column("name", "Station"),
+    data_table.column("river", "River"),
+    data_table.column("previous", "Reading before", has_data: false),
+    data_table.column("level", "Level (m)", width: 170, cell_class: "wrap", has_data: false),
+    data_table.column("band", "Band and change", width: 340, cell_class: "wrap", has_data: false),
+  ]
+  live table = data_table.table(@rows, row => row.name, @columns)
+
+  <form
+    edits={edit @draft}
+    key={sheet.day}
+    on.submit={
+      await Server.readings.save(sheet.day, form)
+      toasts.show("The readings are saved.", kind: :success)
+    }
+  >
+    <data_table.Table table={@table} label="Readings" empty="There are no stations to read yet.">
+      view cell(row, field) {
+        gauge = sheet.gauges.get(row.position) else return
+        i = @draft.find_where(entry => entry.station_id.value() == gauge.station_id) else return
+        match field {
+          "previous" => <PreviousReading gauge={gauge}/>
+          "level" => <input
+            class="short number"
+            aria-label="Level at {gauge.name}"
+            autocomplete="off"
+            value={edit @draft[i].level}
+          />
+          "band" => <Preview gauge={gauge} level={@draft[i].level.value()}/>
+          else => "{@table.cell_text(row, field)}"
+        }
+      }
+    </data_table.Table>
+    // What's typed is in the draft, so it's saved whichever page it's on.
+    if @table.page_count > 1 { <data_table.Footer table={@table}/> }
+    if not sheet.gauges.is_empty() {
+      <footer class="save-bar"><button class="primary">"Save the readings"</button></footer>
+    }
+  </form>
+}
+
+view PreviousReading(gauge: Gauge) {
+  if gauge.previous is some(previous) {
+    <span>
+      {wording.metres(previous.level)}
+      <span class="muted">" on {locale.date(previous.day, :month_and_day)}"</span>
+    </span>
+  } else {
+    <span class="muted">"None"</span>
+  }
+}
+
+view Preview(gauge: Gauge, level: Level?) {
+  typed = level else return
+
+  <span class="preview">
+    <span class="badge">{wording.band_name_at(gauge.bands, typed)}</span>
+    if gauge.previous is some(previous) {
+      change = wording.change(previous.level, typed)
+      if (typed - previous.level).abs() > suspicious_change {
+        <span class="warning">" {change}. Is that right?"</span>
+      } else {
+        <span class="muted">" {change}"</span>
+      }
+    }
+  </span>
+}

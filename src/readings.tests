@@ -1,0 +1,121 @@
+import test_tabs { css, open_blank_tab }
+import server/scenarios { TestClient, wait }
+import ./account { hydrologist, sign_in_by_form }
+import ./main { days_ago, play }
+import ./stations { add_station, example_setup }
+import ./rows
+
+with scenarios
+
+// Enters one station's reading, for today unless a day is given.
+pub fn read_gauge(hana: TestClient, station_id: Str, level: Level?, day: Date? = none) {
+  seen = hana.send(Server.readings.sheet(day))
+  typed = seen.entries.map(it => if it.station_id == station_id {
+    Entry { station_id, level }
+  } else {
+    it
+  })
+
+  _ = hana.send(Server.readings.save(seen.day, Edit.of(seen.entries, typed)))
+}
+
+fn levels_on(hana: TestClient, day: Date?) -> List<Level?> {
+  hana.send(Server.readings.sheet(day)).entries.map(it => it.level)
+}
+
+test "the sheet shows each reading's band and change, and queries a big jump" with test_tabs {
+  play(() => {
+    hana = hydrologist()
+    (weir, ford) = (add_station(hana, "Weir"), add_station(hana, "Ford"))
+    read_gauge(hana, ford, 0.9, days_ago(5))
+    read_gauge(hana, ford, 0.6, days_ago(2))
+    read_gauge(hana, weir, 0.15, days_ago(1))
+
+    tab = hana.open_tab("/readings")
+    expect tab.is_visible("Monday, March 1, 2027 · 0 of 2 saved")
+    expect tab.is_visible("0.600 m on Feb 27") and tab.is_visible("0.150 m on Feb 28")
+    tab.type("Level at Ford", "0.45")
+    tab.type("Level at Weir", "1.5")
+    expect tab.texts(css(".preview")) == ["Low down 0.150 m", "No band up 1.350 m. Is that right?"]
+    tab.type("Level at Weir", "")
+    tab.click("Save the readings")
+    expect tab.is_visible("Monday, March 1, 2027 · 1 of 2 saved")
+    expect levels_on(hana, none) == [0.45, none]
+
+    tab.click("Previous day")
+    expect tab.value("Level at Ford") == "" and tab.value("Level at Weir") == "0.150"
+    tab.type("Level at Weir", "")
+    tab.click("Save the readings")
+    expect levels_on(hana, days_ago(1)) == [none, none] and levels_on(hana, none) == [0.45, none]
+  })
+}
+
+test "two people filling in one sheet keep each other's readings" with test_tabs {
+  play(() => {
+    hana = hydrologist()
+    (_, weir) = (add_station(hana, "Ford"), add_station(hana, "Weir"))
+    tab = hana.open_tab("/readings")
+    tab.type("Level at Ford", "0.45")
+    read_gauge(hana, weir, 2.5)
+    wait(2s)
+    tab.click("Save the readings")
+    expect tab.has_text(css("form"), "changed")
+    tab.click("Save the readings")
+    expect levels_on(hana, none) == [0.45, 2.5]
+  })
+}
+
+test "there's no reading for tomorrow, or for a station that's retired or made up" {
+  play(() => {
+    hana = hydrologist()
+    ford = add_station(hana, "Ford")
+    typed: List<Entry> = [Entry { station_id: ford, level: 1 }]
+    blank: Edit<List<Entry>> = Edit.of([Entry { station_id: ford, level: none }], typed)
+    expect hana.send(Server.readings.save(days_ago(-1), blank)) fails e
+      and e.message == "That day hasn't come yet."
+
+    setup = example_setup("Ford")
+    _ = hana.send(Server.stations.update(ford, Edit.of(setup, stations.Setup {
+      ..setup,
+      is_retired: true,
+    })))
+
+    expect hana.send(Server.readings.save(days_ago(0), Edit.of([], typed))) fails e
+      and e.message == "Ford has been retired."
+    made_up: Edit<List<Entry>> = Edit.of([], [Entry { station_id: "nowhere", level: 1 }])
+    expect hana.send(Server.readings.save(days_ago(0), made_up)) fails e and e.kind is :not_found
+  })
+}
+
+test "the day changes at midnight in the zone that the hydrologist chose" with test_tabs {
+  play(() => {
+    hana = hydrologist()
+    tab = open_blank_tab()
+    tab.set_time_zone("Pacific/Honolulu")
+    tab.visit("/readings")
+    sign_in_by_form(tab, "admin", "a-password")
+    tab.click("Use Pacific/Honolulu")
+    expect tab.is_visible("Sunday, February 28, 2027 · 0 of 0 saved")
+    tab.close()
+    wait(1h)
+    expect hana.send(Server.readings.sheet(none)).day == days_ago(0)
+    expect hana.send(Server.readings.set_time_zone("Atlantis")) fails e and e.kind is :invalid
+  })
+}
+
+test "a sheet of several pages is saved as one" with test_tabs {
+  play(() => {
+    hana = hydrologist()
+    for number in 10..40 {
+      _ = add_station(hana, rows.PlaceName.of("Weir {number}") else panic("too long"))
+    }
+
+    tab = hana.open_tab("/readings")
+    tab.type("Level at Weir 10", "0.1")
+    tab.click("Next page")
+    tab.type("Level at Weir 39", "3.9")
+    tab.click("Save the readings")
+    saved = levels_on(hana, none)
+    expect saved[0] == 0.1 and saved[29] == 3.9 and saved.count(it => it is none) == 28
+  })
+}
