@@ -37,3 +37,5 @@ The brief is silent on these. Each has the answer that the app gives today.
 - A station is retired, and never deleted. It keeps its records and any open claim, and takes no more readings or claims.
 - A station has one reading a day. The hydrologist can change or clear any day's.
 - The day changes at midnight in one time zone for everyone. That's UTC until a hydrologist takes their own device's, on the Readings screen.
+- A measurement's flow may be left blank, and added later as a correction. A corrected measurement shows who last changed it.
+- Correcting a level, or redrawing a station's bands, recounts at once. A measurement that's struck out counts toward nothing until it's restored.

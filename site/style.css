@@ -8,6 +8,8 @@
 .form.wide-form { max-width: 48rem }
 input.short { max-width: 8rem }
 .save-bar { position: sticky; bottom: 0; padding-block: .75rem; background: var(--background) }
+dialog.roomy { width: 38rem }
+.aside { display: block }
 
 /* Signing in */
 .doorstep { display: grid; min-height: 100dvh; grid-template-columns: 1fr 1fr }

@@ -1,10 +1,14 @@
 // Who may do what. Queries and mutations get their rows from these functions, and don't test the
 // user themselves. An export that only a hydrologist may call says so by taking `Staff`.
 import calls
-import ./rows { Station }
+import server/backend { User }
+import ./roles
+import ./rows { Measurement, Station }
 import ./state { State }
 
+// ## Stations
 // Everyone who is signed in may see every station.
+
 pub fn station(db: State, id: Str) -> Station {
   db.stations.get(id) else fail calls.not_found("There's no such station.")
 }
@@ -19,4 +23,23 @@ pub fn working_station(db: State, id: Str) -> Station {
 // Returns the stations that aren't retired, with their ids, in order of name.
 pub fn working_stations(db: State) -> List<(Text, Station)> {
   db.stations.all_by(it => it.name).to_list().filter(((_, found)) => not found.is_retired)
+}
+
+// ## Measurements
+
+pub fn measurement(db: State, station_id: Str, id: Str) -> Measurement {
+  db.measurements.get((station_id, id)) else fail calls.not_found("There's no such measurement.")
+}
+
+pub fn may_correct(user: User, saved: Measurement) -> Bool {
+  saved.author_id == user.id or roles.is_hydrologist(user.role)
+}
+
+pub fn measurement_to_correct(db: State, user: User, station_id: Str, id: Str) -> Measurement {
+  saved = measurement(db, station_id, id)
+  if not may_correct(user, saved) {
+    fail calls.forbidden("Only whoever made a measurement, or a hydrologist, can correct it.")
+  }
+
+  saved
 }

@@ -1,8 +1,10 @@
+import calls { Edit }
 import server/access_test { Customer }
 import server/scenarios { anonymous }
 import server/two_worlds
 import ./account { hydrologist, joined }
 import ./main { play }
+import ./measurements { found, newest_at }
 import ./people { invited }
 import ./readings { read_gauge }
 import ./rows { PlaceName }
@@ -33,7 +35,8 @@ test "only a hydrologist can tell what someone's email address is" with scenario
 // What they may use comes after `except`, so that a route that's added later is refused too.
 const not_for_technicians = """
   /_calls/* except /_calls/account/* /_calls/reset/* /_calls/session /_calls/sign_out
-  /_calls/stations/list
+  /_calls/stations/list /_calls/stations/one /_calls/measurements/at_station
+  /_calls/measurements/correct
   """
 
 const not_for_leavers = """
@@ -57,6 +60,9 @@ fn set_up_users(name: Str) -> Customer {
   _ = hana.send(Server.stations.add(Setup { ..example_setup(old_name), is_retired: true }))
   station = copy hana.send(Server.stations.list())[0].id
   read_gauge(hana, station, 0.3)
+  hana.send(Server.measurements.add(station, found(1)))
+  seen = newest_at(hana, station)
+  _ = hana.send(Server.measurements.correct(station, seen.id, Edit.of(seen.finding, found(2))))
   hana.send(Server.readings.set_time_zone("Europe/London"))
   Customer {
     people: [copy technician],

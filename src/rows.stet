@@ -1,7 +1,8 @@
 // The rows that the server saves. A form shows the message that follows each `where`.
+import time { Date }
 import unicode
 import server/store
-import ../share/bands { Bands }
+import ../share/bands { Bands, Level }
 
 pub type UserName = Text
   where not it.is_blank() and it.char_count() <= 100, "Enter a name of up to 100 characters."
@@ -30,4 +31,23 @@ pub StationIndexes is store.Indexes<Text, Station> {
   fn add_keys(edit self, _id: Text, station: Station) {
     @name.add_unique(unicode.name_key(station.name))
   }
+}
+
+// ## Measurements
+
+pub type CubicMetresPerSecond = Decimal(3)
+
+pub type Flow = CubicMetresPerSecond
+  where 0 <= it <= 500_000, "Enter a flow in m³/s, from 0 to 500,000."
+
+// What someone found at the river. The flow may be worked out later, in the office.
+pub data Finding { taken_on: Date, level: Level, flow: Flow?, note: Note = "" }
+
+// No band is saved here. It's worked out from the level each time, so that it's still right after
+// the level is corrected or the bands are redrawn.
+pub data Measurement {
+  finding: Finding,
+  author_id: Text,
+  corrector_id: Text? = none,
+  is_struck_out: Bool = false,
 }

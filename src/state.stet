@@ -8,14 +8,15 @@ import server/store
 import ../share/bands { Level }
 import ./roles
 import ./roles { Role }
-import ./rows { Station, StationIndexes, UserName }
+import ./rows { Measurement, Station, StationIndexes, UserName }
 
 // Everyone who is signed in may see all of these rows.
 pub type State {
   // By user id. Show these to others, and not email addresses.
   pub names: store.Table<Text, UserName> = store.Table(),
   pub stations: store.Table<Text, Station, store.InMemory, StationIndexes> = store.Table(),
-  pub readings: store.Table<(Text, Date), Level> = store.Table(),  // by station and day
+  pub readings: store.Table<(Text, Date), Level> = store.Table(),            // by station and day
+  pub measurements: store.Table<(Text, Text), Measurement> = store.Table(),  // by station and id
   pub time_zone: Text = "UTC",
 }
 
@@ -48,7 +49,7 @@ pub State is saved_state.Stored {
   // This runs after every change. If a rule is broken, nothing is saved. Each `proved require` has
   // `stet prove` show that no mutation can break the rule above it.
   fn rules(before: State, after: State, edit tx: saved_state.Tx) {
-    State { names, stations, readings, time_zone } = after
+    State { names, stations, readings, measurements, time_zone } = after
     today = before.today(tx.now)
     is_hydrologist = roles.is_hydrologist(tx.role)
 
@@ -74,5 +75,33 @@ pub State is saved_state.Stored {
       readings.all_changes(before.readings, (key, _, _) => is_hydrologist and key.1 <= today),
     )
     proved require kept_readings
+
+    kept_authors = tx.keeps_rule(
+      "a measurement is never deleted, or put in someone else's name",
+      measurements.all_changes(before.measurements, (_, was, now) => {
+        now?.author_id == (was?.author_id else tx.user_id)
+      }),
+    )
+    proved require kept_authors
+
+    kept_corrections = tx.keeps_rule(
+      "only a hydrologist strikes out a measurement, or corrects someone else's",
+      measurements.all_changes(before.measurements, (_, was, now) => {
+        previous = was else return true
+        is_hydrologist
+          or (previous.author_id == tx.user_id and now?.is_struck_out == previous.is_struck_out)
+      }),
+    )
+    proved require kept_corrections
+
+    kept_dates = tx.keeps_rule(
+      "no measurement is dated in the future",
+      measurements.all_new_values(
+        before.measurements,
+        it => it.finding.taken_on,
+        day => day <= today,
+      ),
+    )
+    proved require kept_dates
   }
 }

@@ -2,6 +2,7 @@
 // would notice if a rule were weakened or removed.
 import ../share/bands { example_bands }
 import ./main { days_ago }
+import ./measurements { found }
 
 // Hana is a hydrologist, and everyone else is a technician.
 fn is_allowed(user_id: Str, make_edit: fn(edit State)) -> Bool {
@@ -18,8 +19,11 @@ fn example_state() -> State {
   var db = State {}
   db.stations.insert("ford", Station { name: "Ford", river: "Ash", bands: example_bands })
   db.readings.insert(("ford", days_ago(1)), 0.3)
+  db.measurements.insert(("ford", "1"), anns_measurement())
   db
 }
+
+fn anns_measurement() -> Measurement { Measurement { finding: found(1), author_id: "ann" } }
 
 test "only a hydrologist names someone else" {
   expect is_allowed("ann", db => db.names.put("ann", "Ann"))
@@ -44,4 +48,27 @@ test "only a hydrologist enters a reading, and never for a day to come" {
   expect not is_allowed("hana", db => db.readings.put(("ford", days_ago(-1)), 1))
   expect not is_allowed("ann", db => db.readings.put(("ford", days_ago(0)), 1))
   expect not is_allowed("ann", db => db.readings.remove(("ford", days_ago(1))))
+}
+
+test "a measurement is never deleted, or put in someone else's name" {
+  hanas = Measurement { finding: found(1), author_id: "hana" }
+  expect is_allowed("hana", db => db.measurements.put(("ford", "2"), hanas))
+  expect not is_allowed("hana", db => db.measurements.put(("ford", "1"), hanas))
+  expect not is_allowed("hana", db => db.measurements.put(("ford", "2"), anns_measurement()))
+  expect not is_allowed("hana", db => db.measurements.remove(("ford", "1")))
+}
+
+test "only a hydrologist strikes out a measurement, or corrects someone else's" {
+  corrected = Measurement { ..anns_measurement(), finding: found(2) }
+  expect is_allowed(each("ann", "hana"), db => db.measurements.put(("ford", "1"), corrected))
+  expect not is_allowed("bo", db => db.measurements.put(("ford", "1"), corrected))
+
+  struck_out = Measurement { ..anns_measurement(), is_struck_out: true }
+  expect is_allowed("hana", db => db.measurements.put(("ford", "1"), struck_out))
+  expect not is_allowed("ann", db => db.measurements.put(("ford", "1"), struck_out))
+}
+
+test "no measurement is dated in the future" {
+  tomorrows = Measurement { ..anns_measurement(), finding: found(1, age_in_days: -1) }
+  expect not is_allowed("hana", db => db.measurements.put(("ford", "1"), tomorrows))
 }

@@ -1,7 +1,8 @@
 // The gauging stations, as a hydrologist sets them up.
 import calls { Edit }
+import time { Date }
 import unicode
-import server/backend { Staff, Tx, User }
+import server/backend { Now, Staff, Tx, User }
 import ../share/bands { Band, Bands, max_bands }
 import ./access
 import ./rows { Months, Note, PlaceName, Station }
@@ -29,6 +30,13 @@ export query list(_user: User, db: State) -> List<Listed> {
     station = row.value()
     Listed { id: row.key(), name: station.name, river: station.river }
   })
+}
+
+pub data Overview { name: Text, river: Text, bands: Bands, today: Date }
+
+export query one(_user: User, db: State, now: Now, id: Text) -> Overview {
+  station = access.station(db, id)
+  Overview { name: station.name, river: station.river, bands: station.bands, today: db.today(now) }
 }
 
 export query setup(_staff: Staff, db: State, id: Text) -> Setup { Setup(access.station(db, id)) }

@@ -30,7 +30,7 @@ test "a hydrologist adds a station and renames it, and a technician sees it" wit
     expect tab.is_visible("Middle and High overlap. A level can be in only one band.")
     tab.type("Band 3 from", "1.2")
     tab.click("Add the station")
-    tab.click("Ford")
+    tab.click("Set up")
     tab.type("Station name", "Old Ford")
     tab.click("Save")
 

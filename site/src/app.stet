@@ -8,6 +8,7 @@ import ./readings_screen
 import ./reset_screens
 import ./sign_in { SignInForm }
 import ./station_form
+import ./station_screen
 import ./stations_screen
 
 const config = site.Config {}

@@ -16,8 +16,8 @@ view NewStation() at "/stations/new" in Shell {
     edits={edit @draft}
     key={1}
     on.submit={
-      _ = await Server.stations.add(form)
-      router.push("/")
+      id = await Server.stations.add(form)
+      router.push("/stations/{id}")
     }
   >
     <SetupFields setup={edit @draft}/>
@@ -49,7 +49,7 @@ view StationSetup(id: Text) at "/stations/{id}/setup" in Shell {
     key={id}
     on.submit={
       await Server.stations.update(id, form)
-      router.push("/")
+      router.push("/stations/{id}")
     }
   >
     <SetupFields setup={edit @draft}/>
@@ -59,7 +59,7 @@ view StationSetup(id: Text) at "/stations/{id}/setup" in Shell {
     </label>
     <footer>
       <button class="primary">"Save"</button>
-      <button type="button" on.click={router.push("/")}>"Cancel"</button>
+      <button type="button" on.click={router.push("/stations/{id}")}>"Cancel"</button>
     </footer>
   </form>
 }

@@ -29,9 +29,7 @@ view StationsScreen() at "/" in Shell {
   <DataTable table={@table} label="Stations" empty="There are no stations yet.">
     view cell(row, field) {
       match field {
-        "name" if @is_hydrologist => <a class="row-link" href="/stations/{row.id}/setup">
-          {row.name}
-        </a>
+        "name" => <a class="row-link" href="/stations/{row.id}">{row.name}</a>
         else => "{@table.cell_text(row, field)}"
       }
     }

@@ -1,0 +1,110 @@
+// A station's measurements, with the buttons that correct and strike out each.
+import calls
+import fields
+import locale
+import time { Date }
+import extra/data_table
+import ../../share/bands { Bands, Level }
+import ../../src/measurements { ListedMeasurement }
+import ../../src/rows { Flow }
+import ./finding_form { CorrectMeasurement }
+import ./wording
+
+data Row {
+  id: Text,
+  taken_on: Date,
+  level: Level,
+  flow: Flow?,
+  band: Text,
+  author: Text,
+  note: Text,
+}
+
+Row is fields.Fields
+
+fn Row.new(listed: ListedMeasurement, bands: Bands) -> Row {
+  finding = listed.recorded.finding
+  Row {
+    id: listed.recorded.id,
+    taken_on: finding.taken_on,
+    level: finding.level,
+    flow: finding.flow,
+    band: if listed.recorded.is_struck_out {
+      "Struck out"
+    } else {
+      wording.band_name_at(bands, finding.level)
+    },
+    author: listed.author,
+    note: finding.note,
+  }
+}
+
+pub view MeasurementsTable(listed: List<ListedMeasurement>, bands: Bands, may_strike_out: Bool) {
+  var correcting_id: Text? = none
+  live columns = [
+    data_table.column("taken_on", "Date"),
+    data_table.column("level", "Level (m)"),
+    data_table.column("flow", "Flow (m³/s)"),
+    data_table.column("band", "Counts toward"),
+    data_table.column("author", "By"),
+    data_table.column("note", "Notes", sortable: false, cell_class: "wrap"),
+    data_table.actions_column("Changes", width: 190),
+  ]
+  live rows = listed.map(it => Row(it, bands))
+  live table = data_table.table(@rows, row => row.id, @columns)
+
+  <data_table.Table table={@table} label="Measurements" empty="Nothing has been measured here yet.">
+    view cell(row, field) {
+      found = listed.first_where(it => it.recorded.id == row.id) else return
+      match field {
+        "taken_on" => "{locale.date(row.taken_on)}"
+        "level" => "{row.level}"
+        "flow" => if row.flow is some(flow) { "{flow}" }
+        "note" => <Remarks listed={found}/>
+        "actions" => <Buttons
+          listed={found}
+          may_strike_out={may_strike_out}
+          on.correct={@correcting_id = row.id}
+        />
+        else => "{@table.cell_text(row, field)}"
+      }
+    }
+  </data_table.Table>
+  if @table.page_count > 1 { <data_table.Footer table={@table}/> }
+  if listed.first_where(it => it.recorded.id == @correcting_id) is some(found) {
+    <CorrectMeasurement recorded={found.recorded} bands={bands} on.close={@correcting_id = none}/>
+  }
+}
+
+view Remarks(listed: ListedMeasurement) {
+  <div>
+    {listed.recorded.finding.note}
+    if listed.corrected_by is some(name) {
+      <small class="muted aside">"Corrected by {name}"</small>
+    }
+  </div>
+}
+
+view Buttons(listed: ListedMeasurement, may_strike_out: Bool, on.correct) {
+  live recorded = listed.recorded
+  live decision = calls.deciding_on(@recorded)
+  live which = "{@recorded.finding.level} m on {locale.date(@recorded.finding.taken_on)}"
+
+  if listed.may_correct {
+    <button class="ghost small" aria-label="Correct {@which}" on.click={on.correct()}>
+      "Correct"
+    </button>
+  }
+  if may_strike_out {
+    verb = if @recorded.is_struck_out { "Restore" } else { "Strike out" }
+    <button
+      class="ghost small"
+      aria-label="{verb} {@which}"
+      on.click={
+        await Server.measurements.set_struck_out(@decision.seen, not @recorded.is_struck_out)
+      }
+    >
+      {verb}
+    </button>
+  }
+}

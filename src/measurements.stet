@@ -1,0 +1,81 @@
+// The measurements that have been made at a station. They're corrected or struck out, and never
+// deleted.
+import calls { Edit, Seen }
+import server/backend { Now, Staff, Tx, User }
+import ./access
+import ./account
+import ./rows { Finding, Measurement }
+import ./state { State }
+
+// A measurement as someone saw it when they chose to strike it out or restore it.
+pub data Recorded { key id: Text, station_id: Text, finding: Finding, is_struck_out: Bool }
+
+pub data ListedMeasurement {
+  recorded: Recorded,
+  author: Text,
+  corrected_by: Text?,
+  may_correct: Bool,
+}
+
+fn Recorded.new(station_id: Str, id: Str, saved: Measurement) -> Recorded {
+  Recorded { id, station_id, finding: saved.finding, is_struck_out: saved.is_struck_out }
+}
+
+// Gives the newest first.
+export query at_station(user: User, db: State, station_id: Text) -> List<ListedMeasurement> {
+  _ = access.station(db, station_id)
+  listed = db.measurements.all().under(station_id).map(row => {
+    saved = row.value()
+    ListedMeasurement {
+      recorded: Recorded(station_id, row.key().1, saved),
+      author: account.name_of(db, saved.author_id),
+      corrected_by: saved.corrector_id.map(id => account.name_of(db, id)),
+      may_correct: access.may_correct(user, saved),
+    }
+  })
+
+  listed.sorted_by(it => it.recorded.finding.taken_on).reversed()
+}
+
+// Adds one that had no visit, such as one from before the app was used.
+export mutation add(staff: Staff, edit db: State, edit tx: Tx, station_id: Text, finding: Finding) {
+  _ = access.station(db, station_id)
+  check_date(db, tx.now, finding)
+  db.measurements.insert((station_id, tx.new_id()), Measurement { finding, author_id: staff.id })
+}
+
+export mutation correct(
+  user: User,
+  edit db: State,
+  now: Now,
+  station_id: Text,
+  id: Text,
+  change: Edit<Finding>,
+) -> Finding {
+  saved = access.measurement_to_correct(db, user, station_id, id)
+  finding = change.over(saved.finding)
+  if finding != saved.finding {
+    check_date(db, now, finding)
+    db.measurements.put((station_id, id), Measurement { ..saved, finding, corrector_id: user.id })
+  }
+
+  finding
+}
+
+export mutation set_struck_out(
+  _staff: Staff,
+  edit db: State,
+  seen: Seen<Recorded>,
+  is_struck_out: Bool,
+) {
+  (station_id, id) = (seen.value.station_id, seen.value.id)
+  saved = access.measurement(db, station_id, id)
+  seen.check_unchanged(Recorded(station_id, id, saved))
+  db.measurements.put((station_id, id), Measurement { ..saved, is_struck_out })
+}
+
+fn check_date(db: State, now: Moment, finding: Finding) {
+  if finding.taken_on > db.today(now) {
+    fail calls.invalid("That day hasn't come yet.", field: "taken_on")
+  }
+}

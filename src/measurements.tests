@@ -1,0 +1,82 @@
+import test_tabs { BrowserTab, css }
+import server/scenarios { TestClient }
+import ../share/bands { Level }
+import ./account { hydrologist, joined }
+import ./main { days_ago, play }
+import ./stations { add_station }
+
+with scenarios
+
+pub fn found(level: Level, age_in_days: Int = 0) -> Finding {
+  Finding { taken_on: days_ago(age_in_days), level, flow: none }
+}
+
+pub fn newest_at(client: TestClient, station_id: Str) -> Recorded {
+  copy client.send(Server.measurements.at_station(station_id))[0].recorded
+}
+
+// Returns the cells in a column of the station's measurements, which are numbered from 1.
+pub fn measured_column(tab: BrowserTab, number: Int) -> List<Text> {
+  tab.texts(css("#measurements tbody td:nth-child({number})"))
+}
+
+test "a hydrologist adds an old measurement, corrects it and strikes it out" with test_tabs {
+  play(() => {
+    hana = hydrologist()
+    ford = add_station(hana, "Ford")
+    hana.send(Server.measurements.add(ford, found(2.5, age_in_days: 3)))
+    tab = hana.open_tab("/stations/{ford}")
+    tab.click("Add a measurement")
+    tab.type("Level found (m)", "1.2")
+    expect tab.is_visible("1.200 m is in no band. It will be kept, but won't fill a gap.")
+    tab.type("Flow (m³/s)", "4.25")
+    tab.type("Date", "2027-03-02")
+    tab.click("Add")
+    expect tab.is_visible("That day hasn't come yet.") and tab.is_focused("Date")
+    tab.type("Date", "2026-11-20")
+    tab.click("Add")
+    expect measured_column(tab, 1) == ["Feb 26, 2027", "Nov 20, 2026"]
+    expect measured_column(tab, 2) == ["2.500", "1.200"]
+      and measured_column(tab, 3) == ["", "4.250"]
+    expect measured_column(tab, 4) == ["High", "No band"]
+
+    tab.click("Correct 1.200 m on Nov 20, 2026")
+    tab.type("Level found (m)", "1.02")
+    expect tab.is_visible("1.020 m is in Middle.")
+    tab.click("Save")
+    tab.click("Strike out 2.500 m on Feb 26, 2027")
+    expect measured_column(tab, 4) == ["Struck out", "Middle"]
+    expect measured_column(tab, 6) == ["", "Corrected by Hydrologist"]
+    tab.click("Restore 2.500 m on Feb 26, 2027")
+    expect measured_column(tab, 4) == ["High", "Middle"]
+  })
+}
+
+test "a technician can't add, strike out or correct what isn't theirs" with test_tabs {
+  play(() => {
+    (hana, ann) = (hydrologist(), joined("ann"))
+    ford = add_station(hana, "Ford")
+    hana.send(Server.measurements.add(ford, found(2.5)))
+    expect ann.open_tab("/stations/{ford}").count(css("#measurements td button")) == 0
+
+    seen = newest_at(ann, ford)
+    expect ann.send(Server.measurements.add(ford, found(1))) fails e and e.kind is :forbidden
+    expect ann.send(Server.measurements.set_struck_out(Seen.of(seen), true)) fails e
+      and e.kind is :forbidden
+    expect ann.send(
+      Server.measurements.correct(ford, seen.id, Edit.of(seen.finding, found(1)))
+    ) fails e and e.message == "Only whoever made a measurement, or a hydrologist, can correct it."
+  })
+}
+
+test "a measurement isn't struck out if it has been corrected since it was seen" {
+  play(() => {
+    hana = hydrologist()
+    ford = add_station(hana, "Ford")
+    hana.send(Server.measurements.add(ford, found(25)))
+    seen = newest_at(hana, ford)
+    _ = hana.send(Server.measurements.correct(ford, seen.id, Edit.of(seen.finding, found(2.5))))
+    expect hana.send(Server.measurements.set_struck_out(Seen.of(seen), true)) fails e
+      and e.message.contains("changed since you saw it")
+  })
+}
