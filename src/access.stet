@@ -20,9 +20,11 @@ pub fn working_station(db: State, id: Str) -> Station {
   found
 }
 
-// Returns the stations that aren't retired, with their ids, in order of name.
+// Returns the stations with their ids, in order of name.
+pub fn stations(db: State) -> List<(Text, Station)> { db.stations.all_by(it => it.name).to_list() }
+
 pub fn working_stations(db: State) -> List<(Text, Station)> {
-  db.stations.all_by(it => it.name).to_list().filter(((_, found)) => not found.is_retired)
+  stations(db).filter(((_, found)) => not found.is_retired)
 }
 
 // ## Measurements

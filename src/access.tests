@@ -9,6 +9,7 @@ import ./people { invited }
 import ./readings { read_gauge }
 import ./rows { PlaceName }
 import ./stations { Setup, add_station, example_setup }
+import ./surveys
 
 // Everyone works on the same rivers, so this is about roles. It finds each export by itself, and
 // fails if a technician or someone who has left can use one that isn't meant for them.
@@ -35,7 +36,7 @@ test "only a hydrologist can tell what someone's email address is" with scenario
 // What they may use comes after `except`, so that a route that's added later is refused too.
 const not_for_technicians = """
   /_calls/* except /_calls/account/* /_calls/reset/* /_calls/session /_calls/sign_out
-  /_calls/stations/list /_calls/stations/one /_calls/measurements/at_station
+  /_calls/surveys/* /_calls/measurements/at_station
   /_calls/measurements/correct
   """
 
@@ -58,7 +59,7 @@ fn set_up_users(name: Str) -> Customer {
   hana.send(Server.people.set_disabled(leaver_id, true))
   old_name = PlaceName.of("Weir of {name}") else panic("that's short enough")
   _ = hana.send(Server.stations.add(Setup { ..example_setup(old_name), is_retired: true }))
-  station = copy hana.send(Server.stations.list())[0].id
+  station = copy hana.send(Server.surveys.all())[0].id
   read_gauge(hana, station, 0.3)
   hana.send(Server.measurements.add(station, found(1)))
   seen = newest_at(hana, station)

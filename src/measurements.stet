@@ -1,7 +1,7 @@
 // The measurements that have been made at a station. They're corrected or struck out, and never
 // deleted.
 import calls { Edit, Seen }
-import server/backend { Now, Staff, Tx, User }
+import server/backend { Staff, Tx, User }
 import ./access
 import ./account
 import ./rows { Finding, Measurement }
@@ -38,16 +38,22 @@ export query at_station(user: User, db: State, station_id: Text) -> List<ListedM
 }
 
 // Adds one that had no visit, such as one from before the app was used.
-export mutation add(staff: Staff, edit db: State, edit tx: Tx, station_id: Text, finding: Finding) {
+export mutation add(
+  _staff: Staff,
+  edit db: State,
+  edit tx: Tx,
+  station_id: Text,
+  finding: Finding,
+) {
   _ = access.station(db, station_id)
   check_date(db, tx.now, finding)
-  db.measurements.insert((station_id, tx.new_id()), Measurement { finding, author_id: staff.id })
+  db.measurements.insert((station_id, tx.new_id()), Measurement { finding, author_id: tx.user_id })
 }
 
 export mutation correct(
   user: User,
   edit db: State,
-  now: Now,
+  edit tx: Tx,
   station_id: Text,
   id: Text,
   change: Edit<Finding>,
@@ -55,7 +61,7 @@ export mutation correct(
   saved = access.measurement_to_correct(db, user, station_id, id)
   finding = change.over(saved.finding)
   if finding != saved.finding {
-    check_date(db, now, finding)
+    check_date(db, tx.now, finding)
     db.measurements.put((station_id, id), Measurement { ..saved, finding, corrector_id: user.id })
   }
 

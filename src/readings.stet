@@ -4,10 +4,9 @@ import time { Date }
 import tzdata
 import server/backend { Now, Staff }
 import ../share/bands { Bands, Level }
+import ../share/gaps { Reading }
 import ./access
 import ./state { State }
-
-pub data Reading { day: Date, level: Level }
 
 // One station's place on the sheet, which is blank if it hasn't been read.
 pub data Entry { key station_id: Text, level: Level? }
@@ -24,9 +23,9 @@ pub data Sheet {
 }
 
 // Returns the station's last reading before `day`.
-pub fn last_before(db: State, station_id: Str, day: Date) -> Reading? {
+fn last_before(db: State, station_id: Str, day: Date) -> Reading? {
   earlier = db.readings.all().under(station_id).before(some((station_id, day)))
-  earlier.reversed().limit(1).map(row => Reading { day: row.key().1, level: row.value() }).first()
+  earlier.reversed().limit(1).values().first()
 }
 
 // With no `day`, this gives today's sheet.
@@ -45,8 +44,10 @@ export query sheet(_staff: Staff, db: State, now: Now, day: Date?) -> Sheet {
 }
 
 fn entries_on(db: State, day: Date) -> List<Entry> {
-  access.working_stations(db)
-    .map(((station_id, _)) => Entry { station_id, level: db.readings.get((station_id, day)) })
+  access.working_stations(db).map(((station_id, _)) => Entry {
+    station_id,
+    level: db.readings.get((station_id, day))?.level,
+  })
 }
 
 export mutation save(
@@ -60,7 +61,7 @@ export mutation save(
   for entry in change.over(entries_on(db, day)) {
     _ = access.working_station(db, entry.station_id)
     match entry.level {
-      some(level) => db.readings.put((entry.station_id, day), level)
+      some(level) => db.readings.put((entry.station_id, day), Reading { day, level })
       none => db.readings.remove((entry.station_id, day))
     }
   }

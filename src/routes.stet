@@ -9,6 +9,7 @@ import ./readings
 import ./reset
 import ./state { database }
 import ./stations
+import ./surveys
 
 pub fn config() -> http.Config {
   http.Config {
@@ -24,6 +25,7 @@ pub fn add(edit router: backend.Router) {
   readings.add_routes(edit router)
   reset.add_routes(edit router)
   stations.add_routes(edit router)
+  surveys.add_routes(edit router)
   backend.add_sign_out(edit router, database)
   router.background(() => account_mail.send_codes(database))
   router.background(() => account_mail.send_links(database))

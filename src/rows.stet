@@ -1,4 +1,5 @@
 // The rows that the server saves. A form shows the message that follows each `where`.
+import json { Json }
 import time { Date }
 import unicode
 import server/store
@@ -24,6 +25,9 @@ pub data Station {
   months_counted: Months = 24,  // A measurement counts for this long after it's taken.
   is_retired: Bool = false,
 }
+
+// All of a station is sent to everyone who is signed in, so keep anything private out of it.
+pub Station is Json
 
 pub data StationIndexes { name: store.Index<Text> }
 

@@ -5,7 +5,7 @@ import tzdata
 import server/members
 import server/saved_state
 import server/store
-import ../share/bands { Level }
+import ../share/gaps { Reading }
 import ./roles
 import ./roles { Role }
 import ./rows { Measurement, Station, StationIndexes, UserName }
@@ -15,7 +15,7 @@ pub type State {
   // By user id. Show these to others, and not email addresses.
   pub names: store.Table<Text, UserName> = store.Table(),
   pub stations: store.Table<Text, Station, store.InMemory, StationIndexes> = store.Table(),
-  pub readings: store.Table<(Text, Date), Level> = store.Table(),            // by station and day
+  pub readings: store.Table<(Text, Date), Reading> = store.Table(),          // by station and day
   pub measurements: store.Table<(Text, Text), Measurement> = store.Table(),  // by station and id
   pub time_zone: Text = "UTC",
 }
@@ -71,10 +71,15 @@ pub State is saved_state.Stored {
     proved require kept_time_zone
 
     kept_readings = tx.keeps_rule(
-      "only a hydrologist enters a reading, and never for a day to come",
-      readings.all_changes(before.readings, (key, _, _) => is_hydrologist and key.1 <= today),
+      "only a hydrologist enters a reading",
+      readings.all_changes(before.readings, (_, _, _) => is_hydrologist),
     )
     proved require kept_readings
+
+    tx.guard_rule(
+      "no reading is dated in the future",
+      readings.all_new_values(before.readings, reading => reading.day, day => day <= today),
+    )
 
     kept_authors = tx.keeps_rule(
       "a measurement is never deleted, or put in someone else's name",

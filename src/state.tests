@@ -18,9 +18,13 @@ fn is_allowed(user_id: Str, make_edit: fn(edit State)) -> Bool {
 fn example_state() -> State {
   var db = State {}
   db.stations.insert("ford", Station { name: "Ford", river: "Ash", bands: example_bands })
-  db.readings.insert(("ford", days_ago(1)), 0.3)
+  put_reading(edit db, days_ago(1))
   db.measurements.insert(("ford", "1"), anns_measurement())
   db
+}
+
+fn put_reading(edit db: State, day: Date) {
+  db.readings.put(("ford", day), Reading { day, level: 0.3 })
 }
 
 fn anns_measurement() -> Measurement { Measurement { finding: found(1), author_id: "ann" } }
@@ -44,9 +48,9 @@ test "only a hydrologist sets the time zone" {
 }
 
 test "only a hydrologist enters a reading, and never for a day to come" {
-  expect is_allowed("hana", db => db.readings.put(("ford", days_ago(0)), 1))
-  expect not is_allowed("hana", db => db.readings.put(("ford", days_ago(-1)), 1))
-  expect not is_allowed("ann", db => db.readings.put(("ford", days_ago(0)), 1))
+  expect is_allowed("hana", db => put_reading(edit db, days_ago(0)))
+  expect not is_allowed("hana", db => put_reading(edit db, days_ago(-1)))
+  expect not is_allowed("ann", db => put_reading(edit db, days_ago(0)))
   expect not is_allowed("ann", db => db.readings.remove(("ford", days_ago(1))))
 }
 

@@ -1,8 +1,7 @@
 // The gauging stations, as a hydrologist sets them up.
 import calls { Edit }
-import time { Date }
 import unicode
-import server/backend { Now, Staff, Tx, User }
+import server/backend { Staff, Tx }
 import ../share/bands { Band, Bands, max_bands }
 import ./access
 import ./rows { Months, Note, PlaceName, Station }
@@ -18,25 +17,9 @@ pub data Setup {
   is_retired: Bool = false,
 }
 
-pub data Listed { key id: Text, name: Text, river: Text }
-
 fn Setup.new(station: Station) -> Setup {
   Station { name, river, directions, bands: saved, months_counted, is_retired } = station
   Setup { name, river, directions, bands: saved, months_counted, is_retired }
-}
-
-export query list(_user: User, db: State) -> List<Listed> {
-  db.stations.all_by(it => it.name).map(row => {
-    station = row.value()
-    Listed { id: row.key(), name: station.name, river: station.river }
-  })
-}
-
-pub data Overview { name: Text, river: Text, bands: Bands, today: Date }
-
-export query one(_user: User, db: State, now: Now, id: Text) -> Overview {
-  station = access.station(db, id)
-  Overview { name: station.name, river: station.river, bands: station.bands, today: db.today(now) }
 }
 
 export query setup(_staff: Staff, db: State, id: Text) -> Setup { Setup(access.station(db, id)) }

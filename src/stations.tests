@@ -3,6 +3,7 @@ import server/scenarios { TestClient, anonymous }
 import ../share/bands { example_bands }
 import ./account { hydrologist, joined }
 import ./main { play }
+import ./surveys
 
 with scenarios
 
@@ -35,7 +36,7 @@ test "a hydrologist adds a station and renames it, and a technician sees it" wit
     tab.click("Save")
 
     anns = joined("ann").open_tab("/", browser: "phone")
-    expect anns.texts(css("tbody td")) == ["Old Ford", "Ash"]
+    expect anns.texts(css("tbody td")) == ["Old Ford", "Ash", "", "", "No current reading", "9"]
     expect not anns.is_visible("Add a station")
   })
 }
@@ -53,7 +54,7 @@ test "only a hydrologist sets up a station, and a stranger sees none" {
   play(() => {
     adding = Server.stations.add(example_setup("Ford"))
     expect joined("ann").send(adding) fails e and e.kind is :forbidden
-    expect anonymous().send(Server.stations.list()) fails e and e.kind is :signed_out
+    expect anonymous().send(Server.surveys.all()) fails e and e.kind is :signed_out
   })
 }
 

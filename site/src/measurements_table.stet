@@ -4,9 +4,11 @@ import fields
 import locale
 import time { Date }
 import extra/data_table
-import ../../share/bands { Bands, Level }
-import ../../src/measurements { ListedMeasurement }
+import ../../share/bands { Level }
+import ../../share/gaps { has_lapsed }
+import ../../src/measurements { ListedMeasurement, Recorded }
 import ../../src/rows { Flow }
+import ../../src/surveys { Survey }
 import ./finding_form { CorrectMeasurement }
 import ./wording
 
@@ -22,24 +24,28 @@ data Row {
 
 Row is fields.Fields
 
-fn Row.new(listed: ListedMeasurement, bands: Bands) -> Row {
+fn Row.new(listed: ListedMeasurement, survey: Survey) -> Row {
   finding = listed.recorded.finding
   Row {
     id: listed.recorded.id,
     taken_on: finding.taken_on,
     level: finding.level,
     flow: finding.flow,
-    band: if listed.recorded.is_struck_out {
-      "Struck out"
-    } else {
-      wording.band_name_at(bands, finding.level)
-    },
+    band: credit(listed.recorded, survey),
     author: listed.author,
     note: finding.note,
   }
 }
 
-pub view MeasurementsTable(listed: List<ListedMeasurement>, bands: Bands, may_strike_out: Bool) {
+// Says which band a measurement counts toward, or why it doesn't count.
+fn credit(recorded: Recorded, survey: Survey) -> Text {
+  (finding, station) = (recorded.finding, survey.station)
+  if recorded.is_struck_out { return "Struck out" }
+  if has_lapsed(finding.taken_on, station.months_counted, survey.today) { return "Too old" }
+  wording.band_name_at(station.bands, finding.level)
+}
+
+pub view MeasurementsTable(listed: List<ListedMeasurement>, survey: Survey, may_strike_out: Bool) {
   var correcting_id: Text? = none
   live columns = [
     data_table.column("taken_on", "Date"),
@@ -50,7 +56,7 @@ pub view MeasurementsTable(listed: List<ListedMeasurement>, bands: Bands, may_st
     data_table.column("note", "Notes", sortable: false, cell_class: "wrap"),
     data_table.actions_column("Changes", width: 190),
   ]
-  live rows = listed.map(it => Row(it, bands))
+  live rows = listed.map(it => Row(it, survey))
   live table = data_table.table(@rows, row => row.id, @columns)
 
   <data_table.Table table={@table} label="Measurements" empty="Nothing has been measured here yet.">
@@ -72,7 +78,11 @@ pub view MeasurementsTable(listed: List<ListedMeasurement>, bands: Bands, may_st
   </data_table.Table>
   if @table.page_count > 1 { <data_table.Footer table={@table}/> }
   if listed.first_where(it => it.recorded.id == @correcting_id) is some(found) {
-    <CorrectMeasurement recorded={found.recorded} bands={bands} on.close={@correcting_id = none}/>
+    <CorrectMeasurement
+      recorded={found.recorded}
+      bands={survey.station.bands}
+      on.close={@correcting_id = none}
+    />
   }
 }
 

@@ -1,15 +1,18 @@
 // One station, and all that's known about it.
 import ../../src/account
 import ../../src/measurements
-import ../../src/stations
+import ../../src/surveys { Survey }
+import ./bands_table { BandsTable }
 import ./finding_form { AddMeasurement }
 import ./layout { Shell }
 import ./measurements_table { MeasurementsTable }
+import ./wording
 
 view StationScreen(id: Text) at "/stations/{id}" in Shell {
-  live station = await Server.stations.one(id)
+  live survey = await Server.surveys.one(id)
   live measured = await Server.measurements.at_station(id)
   live is_hydrologist = await Server.account.is_hydrologist()
+  live station = @survey.station
   var is_adding = false
 
   <title>{@station.name}</title>
@@ -17,6 +20,14 @@ view StationScreen(id: Text) at "/stations/{id}" in Shell {
     <hgroup><h1>{@station.name}</h1><p>{@station.river}</p></hgroup>
     if @is_hydrologist { <a class="button" href="/stations/{id}/setup">"Set up"</a> }
   </header>
+  <Summary survey={@survey}/>
+  <section id="bands">
+    <h2>"Bands"</h2>
+    <BandsTable survey={@survey}/>
+    <p class="muted">
+      "A measurement here counts for {@station.months_counted.with_noun("month", "months")}."
+    </p>
+  </section>
   <section id="measurements">
     <header>
       <h2>"Measurements"</h2>
@@ -24,14 +35,41 @@ view StationScreen(id: Text) at "/stations/{id}" in Shell {
         <button on.click={@is_adding = true}>"Add a measurement"</button>
       }
     </header>
-    <MeasurementsTable listed={@measured} bands={@station.bands} may_strike_out={@is_hydrologist}/>
+    <MeasurementsTable listed={@measured} survey={@survey} may_strike_out={@is_hydrologist}/>
   </section>
   if @is_adding {
     <AddMeasurement
       station_id={id}
       bands={@station.bands}
-      today={@station.today}
+      today={@survey.today}
       on.close={@is_adding = false}
     />
   }
+}
+
+view Summary(survey: Survey) {
+  unfinished = survey.gaps.count(gap => gap.remaining() > 0)
+
+  <dl class="stats">
+    <div>
+      <dt>"Latest reading"</dt>
+      if survey.latest is some(latest) {
+        <dd>{wording.metres(latest.level)}</dd>
+        <dd>{wording.when_and_trend(latest, survey.previous, survey.today)}</dd>
+      } else {
+        <dd>"None"</dd>
+        <dd>"in the last year"</dd>
+      }
+    </div>
+    <div>
+      <dt>"Band now"</dt>
+      <dd>{survey.standing.gap()?.band.name else "–"}</dd>
+      <dd>{wording.standing(survey.standing)}</dd>
+    </div>
+    <div>
+      <dt>"Measurements still needed"</dt>
+      <dd>"{survey.gaps.sum(gap => gap.remaining())}"</dd>
+      <dd>"in {unfinished} of {survey.gaps.size.with_noun("band", "bands")}"</dd>
+    </div>
+  </dl>
 }

@@ -3,19 +3,47 @@ import fields
 import icons { Icon }
 import extra/data_table { DataTable }
 import ../../src/account
-import ../../src/stations
+import ../../src/surveys { Survey }
 import ./layout { Shell }
+import ./wording
 
-data Row { id: Text, name: Text, river: Text }
+data Row {
+  id: Text,
+  name: Text,
+  river: Text,
+  reading: Text,
+  band: Text,
+  standing: Text,
+  remaining: Int,
+}
+
 Row is fields.Fields
 
+fn Row.new(survey: Survey) -> Row {
+  Row {
+    id: survey.id,
+    name: survey.station.name,
+    river: survey.station.river,
+    reading: survey.latest.map(
+      it => "{wording.metres(it.level)} {wording.when(it.day, survey.today)}"
+    ) else "",
+    band: survey.standing.gap()?.band.name else "",
+    standing: wording.standing(survey.standing),
+    remaining: if survey.station.is_retired { 0 } else { survey.gaps.sum(gap => gap.remaining()) },
+  }
+}
+
 view StationsScreen() at "/" in Shell {
-  live listed = await Server.stations.list()
+  live surveyed = await Server.surveys.all()
   live is_hydrologist = await Server.account.is_hydrologist()
-  live rows = @listed.map(it => Row { id: it.id, name: it.name, river: it.river })
+  live rows = @surveyed.map(survey => Row(survey))
   live columns = [
     data_table.column("name", "Station"),
     data_table.column("river", "River", filter: true),
+    data_table.column("reading", "Latest reading", sortable: false),
+    data_table.column("band", "Band now"),
+    data_table.column("standing", "Status"),
+    data_table.column("remaining", "Needed in all bands"),
   ]
   live table = data_table.table(@rows, row => row.id, @columns)
 

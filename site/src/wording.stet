@@ -1,5 +1,8 @@
 // How levels, bands and changes are put into words, so that every screen says them alike.
-import ../../share/bands { Bands, Level, band_at }
+import locale
+import time { Date }
+import ../../share/bands { Band, Bands, Level, band_at }
+import ../../share/gaps { Gap, Reading, Standing }
 
 pub fn metres(level: Level) -> Text { "{level} m" }
 
@@ -18,4 +21,47 @@ pub fn change(earlier: Level, later: Level) -> Text {
   if later > earlier { return "up {later - earlier} m" }
   if later < earlier { return "down {earlier - later} m" }
   "steady"
+}
+
+pub fn range(band: Band) -> Text {
+  match (band.from, band.below) {
+    (some(low), some(high)) => "{low} to {high} m"
+    (some(low), none) => "{low} m and above"
+    (none, some(high)) => "below {high} m"
+    (none, none) => "any level"
+  }
+}
+
+pub fn progress(gap: Gap) -> Text { "{gap.counted} of {gap.band.needed}" }
+
+pub fn days_seen(gap: Gap, days_read: Int) -> Text {
+  "{gap.days_seen} of {days_read.with_noun("day", "days")}"
+}
+
+pub fn standing(where_it_stands: Standing) -> Text {
+  match where_it_stands {
+    :retired => "Retired"
+    :unread => "No current reading"
+    :between_bands => "In no band"
+    :finished(_) => "Band finished"
+    :unfinished(gap) => "Needs {gap.remaining()} more"
+  }
+}
+
+// This fits after a level, as in "0.400 m yesterday".
+pub fn when(day: Date, today: Date) -> Text {
+  match today.day_number() - day.day_number() {
+    0 => "today"
+    1 => "yesterday"
+    else => "on {locale.date(day, :month_and_day)}"
+  }
+}
+
+// A change is only worth giving if it's from the day before.
+pub fn when_and_trend(latest: Reading, previous: Reading?, today: Date) -> Text {
+  if previous is some(earlier) and earlier.day.plus_days(1) == latest.day {
+    return "{when(latest.day, today)}, {change(earlier.level, latest.level)}"
+  }
+
+  when(latest.day, today)
 }

@@ -1,0 +1,54 @@
+// A survey is a station as it stands today. Every screen draws from one, so they all agree.
+import time { Date }
+import server/backend { Now, User }
+import ../share/gaps { Gap, Reading, Standing }
+import ./access
+import ./rows { Station }
+import ./state { State }
+import ./tally
+
+pub data Survey {
+  key id: Text,
+  station: Station,
+  today: Date,
+  gaps: List<Gap>,
+  standing: Standing,
+  latest: Reading?,
+  previous: Reading?,  // This is the one before `latest`.
+  days_read: Size,     // This is how many readings there have been in the last year.
+}
+
+// A whole year has every season in it once.
+const days_looked_back = 365
+
+// Returns the readings of the 365 days that end with today, oldest first.
+fn last_year(db: State, station_id: Str, today: Date) -> List<Reading> {
+  first_day = today.plus_days(1 - days_looked_back) else today
+  db.readings.all().from((station_id, first_day)).through((station_id, today)).values()
+}
+
+pub fn survey(db: State, id: Str, station: Station, today: Date) -> Survey {
+  read = last_year(db, id, today)
+  measured = db.measurements.all().under(id).values()
+  tallied = tally.gaps(station, measured, read.map(reading => reading.level), today)
+  Survey {
+    id,
+    station,
+    today,
+    gaps: tallied,
+    standing: tally.standing(station, tallied, read.last(), today),
+    latest: read.last(),
+    previous: read.get(read.size - 2),
+    days_read: read.size,
+  }
+}
+
+// Gives every station, in order of name.
+export query all(_user: User, db: State, now: Now) -> List<Survey> {
+  today = db.today(now)
+  access.stations(db).map(((id, station)) => survey(db, id, station, today))
+}
+
+export query one(_user: User, db: State, now: Now, id: Text) -> Survey {
+  survey(db, id, access.station(db, id), db.today(now))
+}

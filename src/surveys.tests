@@ -1,0 +1,59 @@
+import calls { Edit }
+import test_tabs { BrowserTab, css }
+import server/scenarios
+import ./account { hydrologist }
+import ./main { days_ago, play }
+import ./measurements { found, measured_column }
+import ./readings { read_gauge }
+import ./stations { Setup, add_station, example_setup }
+import ../share/bands { Band, example_bands }
+
+with scenarios
+
+pub fn band_cells(tab: BrowserTab) -> List<Text> { tab.texts(css("#bands tbody td")) }
+
+test "a station shows each band's gap, and how often it was seen in the last year" with test_tabs {
+  play(() => {
+    hana = hydrologist()
+    (ford, weir) = (add_station(hana, "Ford"), add_station(hana, "Weir"))
+    read_gauge(hana, weir, 2.2)
+    read_gauge(hana, ford, 2.9, days_ago(365))
+    read_gauge(hana, ford, 0.2, days_ago(364))
+    read_gauge(hana, ford, 1.5, days_ago(9))
+    read_gauge(hana, ford, 0.7, days_ago(1))
+    read_gauge(hana, ford, 0.4)
+    for finding in [found(0.1, 729), found(0.1, 730), found(0.8, 5), found(0.9, 4), found(1.5, 3)] {
+      hana.send(Server.measurements.add(ford, finding))
+    }
+
+    tab = hana.open_tab("/stations/{ford}")
+    expect band_cells(tab) == [
+      "High", "2.000 m and above", "0 of 4 days", "0 of 3", "3",
+      "Middle", "0.500 to 1.200 m", "1 of 4 days", "2 of 1", "0",
+      "Low", "below 0.500 m", "2 of 4 days", "1 of 2", "1",
+    ]
+    expect measured_column(tab, 4) == ["No band", "Middle", "Middle", "Low", "Too old"]
+    expect tab.texts(css(".stats dd"))
+      == ["0.400 m", "today, down 0.300 m", "Low", "Needs 1 more", "4", "in 2 of 3 bands"]
+
+    tab.visit("/")
+    expect tab.texts(css("tbody td")) == [
+      "Ford", "Ash", "0.400 m today", "Low", "Needs 1 more", "4",
+      "Weir", "Ash", "2.200 m today", "High", "Needs 3 more", "6",
+    ]
+  })
+}
+
+test "redrawing the bands recounts the measurements" {
+  play(() => {
+    hana = hydrologist()
+    (ford, seen) = (add_station(hana, "Ford"), example_setup("Ford"))
+    hana.send(Server.measurements.add(ford, found(1.1)))
+    redrawn: List<Band> = [
+      Band { ..example_bands[1], below: 1 },
+      Band { ..example_bands[2], from: 1 },
+    ]
+    _ = hana.send(Server.stations.update(ford, Edit.of(seen, Setup { ..seen, bands: redrawn })))
+    expect hana.send(Server.surveys.one(ford)).gaps.map(gap => gap.counted) == [0, 1]
+  })
+}

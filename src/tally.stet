@@ -1,0 +1,76 @@
+// Counts a station's measurements into its bands, and says where the river stands among them.
+import time { Date }
+import ../share/bands { Level, band_at }
+import ../share/gaps { Gap, Reading, Standing, has_lapsed }
+import ./rows { Measurement, Station }
+
+fn still_counts(station: Station, measurement: Measurement, today: Date) -> Bool {
+  not measurement.is_struck_out
+    and not has_lapsed(measurement.finding.taken_on, station.months_counted, today)
+}
+
+// Returns a Gap for each band, from the lowest up.
+pub fn gaps(
+  station: Station,
+  measured: [Measurement],
+  levels_read: [Level],
+  today: Date,
+) -> List<Gap> {
+  claim result.size == station.bands.size
+
+  // A band's count goes by the levels that were found, and by nothing else about the trips.
+  claim every i, gap in result {
+    gap.band == station.bands[i]
+      and gap.counted == measured.count(
+        it => still_counts(station, it, today) and gap.band.contains(it.finding.level)
+      )
+      and gap.days_seen == levels_read.count(level => gap.band.contains(level))
+  }
+
+  station.bands.map(band => Gap {
+    band,
+    counted: measured.count(
+      it => still_counts(station, it, today) and band.contains(it.finding.level)
+    ),
+    days_seen: levels_read.count(level => band.contains(level)),
+  })
+}
+
+// One measurement never fills two gaps, and one that's struck out fills none.
+pub proof fn nothing_counts_twice(
+  station: Station,
+  one: Measurement,
+  today: Date,
+  i: Size,
+  j: Size,
+) {
+  require i < j < station.bands.size
+  claim gaps(station, [one], [], today)[i].counted + gaps(station, [one], [], today)[j].counted <= 1
+  claim if one.is_struck_out { gaps(station, [one], [], today)[i].counted == 0 }
+}
+
+pub fn standing(station: Station, tallied: [Gap], latest: Reading?, today: Date) -> Standing {
+  require tallied.size == station.bands.size
+
+  // A station is a job exactly when a current reading is in a band that's short of measurements.
+  claim (result is :unfinished(_))
+    == (not station.is_retired
+      and latest is some(reading)
+      and reading.is_current(today)
+      and any i in 0..tallied.size {
+        station.bands[i].contains(reading.level) and tallied[i].counted < tallied[i].band.needed
+      })
+
+  // Nobody is sent out for a band that's finished, or on a reading that's more than a day old.
+  claim if result is :unfinished(gap) {
+    gap.counted < gap.band.needed
+      and latest is some(reading)
+      and today.day_number() - reading.day.day_number() <= 1
+  }
+
+  if station.is_retired { return :retired }
+  current = latest else return :unread
+  if not current.is_current(today) { return :unread }
+  gap = tallied[band_at(station.bands, current.level) else return :between_bands]
+  if gap.remaining() > 0 { :unfinished(gap) } else { :finished(gap) }
+}

@@ -1,0 +1,47 @@
+import ../share/bands { example_bands }
+import ./main { days_ago }
+import ./measurements { found }
+
+const ford = Station { name: "Ford", river: "Ash", bands: example_bands, months_counted: 12 }
+
+fn measured_at(level: Level, age_in_days: Int = 0) -> Measurement {
+  Measurement { finding: found(level, age_in_days), author_id: "ann" }
+}
+
+fn counts(measured: [Measurement]) -> List<Size> {
+  gaps(ford, measured, [], days_ago(0)).map(gap => gap.counted)
+}
+
+test "each measurement counts in the one band that has its level, if any does" {
+  expect counts([]) == [0, 0, 0]
+  expect counts([
+    measured_at(0.499), measured_at(0.5), measured_at(1.2), measured_at(2), measured_at(7),
+  ]) == [1, 1, 2]
+}
+
+test "a measurement stops counting on its anniversary, or when it's struck out" {
+  expect counts([measured_at(0.1, age_in_days: 364), measured_at(1, age_in_days: 365)]) == [1, 0, 0]
+  expect counts([Measurement { ..measured_at(0.1), is_struck_out: true }]) == [0, 0, 0]
+}
+
+test "a measurement from the 31st lapses at the end of a shorter month" {
+  expect not has_lapsed(days_ago(29), 1, days_ago(2)) and has_lapsed(days_ago(29), 1, days_ago(1))
+}
+
+test "extra measurements in one band don't make up for another" {
+  tallied = gaps(ford, [measured_at(1), measured_at(1), measured_at(1)], [], days_ago(0))
+  expect tallied.map(gap => gap.remaining()) == [2, 0, 3]
+}
+
+fn standing_at(level: Level, age_in_days: Int = 0, station: Station = ford) -> Standing {
+  tallied = gaps(station, [measured_at(1)], [], days_ago(0))
+  standing(station, tallied, Reading { day: days_ago(age_in_days), level }, days_ago(0))
+}
+
+test "only a current reading in an unfinished band makes a job" {
+  expect standing_at(2.5, age_in_days: each(0, 1)) is :unfinished(gap) and gap.band.name == "High"
+  expect standing_at(2.5, age_in_days: each(2, -1)) is :unread
+  expect standing_at(1) is :finished(_)
+  expect standing_at(1.5) is :between_bands
+  expect standing_at(2.5, station: Station { ..ford, is_retired: true }) is :retired
+}
