@@ -3,7 +3,7 @@
 import calls
 import server/backend { User }
 import ./roles
-import ./rows { Measurement, Station }
+import ./rows { Measurement, Station, Visit }
 import ./state { State }
 
 // ## Stations
@@ -41,6 +41,27 @@ pub fn measurement_to_correct(db: State, user: User, station_id: Str, id: Str) -
   saved = measurement(db, station_id, id)
   if not may_correct(user, saved) {
     fail calls.forbidden("Only whoever made a measurement, or a hydrologist, can correct it.")
+  }
+
+  saved
+}
+
+// ## Visits
+
+pub fn visit(db: State, id: Str) -> Visit {
+  db.visits.get(id) else fail calls.not_found("There's no such visit.")
+}
+
+pub fn is_holder(user: User, saved: Visit) -> Bool { saved.holder_id == user.id }
+
+pub fn may_release(user: User, saved: Visit) -> Bool {
+  is_holder(user, saved) or roles.is_hydrologist(user.role)
+}
+
+pub fn visit_to_release(db: State, user: User, id: Str) -> Visit {
+  saved = visit(db, id)
+  if not may_release(user, saved) {
+    fail calls.forbidden("Only its holder or a hydrologist can release a claim.")
   }
 
   saved

@@ -8,6 +8,7 @@ import ./measurements { found, newest_at }
 import ./people { invited }
 import ./readings { read_gauge }
 import ./rows { PlaceName }
+import ./visits { claiming }
 import ./stations { Setup, add_station, example_setup }
 import ./surveys
 
@@ -37,7 +38,7 @@ test "only a hydrologist can tell what someone's email address is" with scenario
 const not_for_technicians = """
   /_calls/* except /_calls/account/* /_calls/reset/* /_calls/session /_calls/sign_out
   /_calls/surveys/* /_calls/measurements/at_station
-  /_calls/measurements/correct
+  /_calls/measurements/correct /_calls/visits/*
   """
 
 const not_for_leavers = """
@@ -65,6 +66,7 @@ fn set_up_users(name: Str) -> Customer {
   seen = newest_at(hana, station)
   _ = hana.send(Server.measurements.correct(station, seen.id, Edit.of(seen.finding, found(2))))
   hana.send(Server.readings.set_time_zone("Europe/London"))
+  technician.send(Server.visits.release(technician.send(claiming(station, "Low"))))
   Customer {
     people: [copy technician],
     staff: [hana],

@@ -10,6 +10,7 @@ import ./reset
 import ./state { database }
 import ./stations
 import ./surveys
+import ./visits
 
 pub fn config() -> http.Config {
   http.Config {
@@ -26,6 +27,7 @@ pub fn add(edit router: backend.Router) {
   reset.add_routes(edit router)
   stations.add_routes(edit router)
   surveys.add_routes(edit router)
+  visits.add_routes(edit router)
   backend.add_sign_out(edit router, database)
   router.background(() => account_mail.send_codes(database))
   router.background(() => account_mail.send_links(database))

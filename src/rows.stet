@@ -3,7 +3,7 @@ import json { Json }
 import time { Date }
 import unicode
 import server/store
-import ../share/bands { Bands, Level }
+import ../share/bands { BandName, Bands, Level }
 
 pub type UserName = Text
   where not it.is_blank() and it.char_count() <= 100, "Enter a name of up to 100 characters."
@@ -54,4 +54,27 @@ pub data Measurement {
   author_id: Text,
   corrector_id: Text? = none,
   is_struck_out: Bool = false,
+}
+
+// ## Visits
+
+pub data Release { by_id: Text, at: Moment }
+
+// An open visit is the station's claim.
+pub type Status = open | released(Release) | measured
+
+pub data Visit {
+  station_id: Text,
+  holder_id: Text,
+  claimed_at: Moment,
+  band_name: BandName,  // This is the band that prompted the trip. Nothing is counted by it.
+  status: Status = :open,
+}
+
+pub data VisitIndexes { open_at: store.Index<Text> }
+
+pub VisitIndexes is store.Indexes<Text, Visit> {
+  fn add_keys(edit self, _id: Text, visit: Visit) {
+    if visit.status is :open { @open_at.add(visit.station_id) }
+  }
 }

@@ -8,7 +8,8 @@ import server/store
 import ../share/gaps { Reading }
 import ./roles
 import ./roles { Role }
-import ./rows { Measurement, Station, StationIndexes, UserName }
+import ./rows { Measurement, Station, StationIndexes, UserName, Visit, VisitIndexes }
+import ./surveys
 
 // Everyone who is signed in may see all of these rows.
 pub type State {
@@ -17,6 +18,7 @@ pub type State {
   pub stations: store.Table<Text, Station, store.InMemory, StationIndexes> = store.Table(),
   pub readings: store.Table<(Text, Date), Reading> = store.Table(),          // by station and day
   pub measurements: store.Table<(Text, Text), Measurement> = store.Table(),  // by station and id
+  pub visits: store.Table<Text, Visit, store.InMemory, VisitIndexes> = store.Table(),
   pub time_zone: Text = "UTC",
 }
 
@@ -49,7 +51,7 @@ pub State is saved_state.Stored {
   // This runs after every change. If a rule is broken, nothing is saved. Each `proved require` has
   // `stet prove` show that no mutation can break the rule above it.
   fn rules(before: State, after: State, edit tx: saved_state.Tx) {
-    State { names, stations, readings, measurements, time_zone } = after
+    State { names, stations, readings, measurements, visits, time_zone } = after
     today = before.today(tx.now)
     is_hydrologist = roles.is_hydrologist(tx.role)
 
@@ -108,5 +110,51 @@ pub State is saved_state.Stored {
       ),
     )
     proved require kept_dates
+
+    kept_holders = tx.keeps_rule(
+      "a visit is claimed in your own name, and only its status changes afterward",
+      visits.all_changes(before.visits, (_, was, now) => {
+        visit = now else return false
+        previous = was else return visit.holder_id == tx.user_id and visit.status is :open
+        visit == Visit { ..previous, status: visit.status }
+      }),
+    )
+    proved require kept_holders
+
+    kept_claims = tx.keeps_rule(
+      "only its holder or a hydrologist releases a claim, and it's never reopened",
+      visits.all_changes(before.visits, (_, was, now) => {
+        (some(previous), some(visit)) = (was, now) else return true
+        is_holder = previous.holder_id == tx.user_id
+        match (previous.status, visit.status) {
+          (:open, :released(release)) =>
+            (is_holder or is_hydrologist) and release.by_id == tx.user_id
+          (earlier, later) => earlier == later
+        }
+      }),
+    )
+    proved require kept_claims
+
+    kept_jobs = tx.keeps_rule(
+      "a station is only claimed while it's in an unfinished band",
+      visits.all_new_values(
+        before.visits,
+        visit => visit.station_id,
+        id => surveys.job_band(before, id, today) is not none,
+      ),
+    )
+    proved require kept_jobs
+  }
+
+  // This is proved too, and a release tests it on the rows that it starts with.
+  fn invariants(before: State, after: State, edit checks: saved_state.Checks) {
+    kept_one_claim = checks.keeps_rule(
+      "a station never has two open claims",
+      after.visits.all_changes(before.visits, (_, _, now) => {
+        visit = now else return true
+        visit.status is not :open or after.visits.count_by(it => it.open_at, visit.station_id) <= 1
+      }),
+    )
+    proved require kept_one_claim
   }
 }

@@ -3,6 +3,7 @@
 import ../share/bands { example_bands }
 import ./main { days_ago }
 import ./measurements { found }
+import ./rows { PlaceName, Release, Status }
 
 // Hana is a hydrologist, and everyone else is a technician.
 fn is_allowed(user_id: Str, make_edit: fn(edit State)) -> Bool {
@@ -20,8 +21,25 @@ fn example_state() -> State {
   db.stations.insert("ford", Station { name: "Ford", river: "Ash", bands: example_bands })
   put_reading(edit db, days_ago(1))
   db.measurements.insert(("ford", "1"), anns_measurement())
+  for id in ["weir", "mill"] {
+    db.stations.insert(id, Station {
+      name: PlaceName.of(id) else panic("too long"),
+      river: "Ash",
+      bands: example_bands,
+    })
+  }
+
+  db.visits.insert("open", visit_by("ann", "mill"))
+  db.visits.insert("over", Visit { ..visit_by("ann", "mill"), status: released_by("hana") })
+  db.readings.put(("mill", days_ago(0)), Reading { day: days_ago(0), level: 3 })
   db
 }
+
+fn visit_by(holder_id: Str, station_id: Str) -> Visit {
+  Visit { station_id, holder_id, claimed_at: Moment.epoch(), band_name: "Low" }
+}
+
+fn released_by(by_id: Str) -> Status { :released(Release { by_id, at: Moment.epoch() }) }
 
 fn put_reading(edit db: State, day: Date) {
   db.readings.put(("ford", day), Reading { day, level: 0.3 })
@@ -36,9 +54,9 @@ test "only a hydrologist names someone else" {
 }
 
 test "only a hydrologist sets up a station, and none is deleted" {
-  (id, weir) = (each("ford", "weir"), Station { name: "Weir", river: "Ash", bands: example_bands })
-  expect is_allowed("hana", db => db.stations.put(id, weir))
-  expect not is_allowed("ann", db => db.stations.put(id, weir))
+  (id, lock) = (each("ford", "lock"), Station { name: "Lock", river: "Ash", bands: example_bands })
+  expect is_allowed("hana", db => db.stations.put(id, lock))
+  expect not is_allowed("ann", db => db.stations.put(id, lock))
   expect not is_allowed("hana", db => db.stations.remove("ford"))
 }
 
@@ -75,4 +93,34 @@ test "only a hydrologist strikes out a measurement, or corrects someone else's" 
 test "no measurement is dated in the future" {
   tomorrows = Measurement { ..anns_measurement(), finding: found(1, age_in_days: -1) }
   expect not is_allowed("hana", db => db.measurements.put(("ford", "1"), tomorrows))
+}
+
+test "a visit is claimed in your own name, and only its status changes afterward" {
+  expect is_allowed("bo", db => db.visits.put("new", visit_by("bo", "ford")))
+  expect not is_allowed("hana", db => db.visits.put("new", visit_by("bo", "ford")))
+  expect not is_allowed(each("bo", "hana"), db => db.visits.put("open", visit_by("bo", "mill")))
+  expect not is_allowed("hana", db => db.visits.remove("open"))
+}
+
+fn may_set_status(user_id: Str, visit_id: Str, status: Status) -> Bool {
+  is_allowed(user_id, db => _ = db.visits.update(visit_id, visit => { visit.status = status }))
+}
+
+test "only its holder or a hydrologist releases a claim, and it's never reopened" {
+  expect may_set_status("ann", "open", released_by("ann"))
+  expect may_set_status("hana", "open", released_by("hana"))
+  expect not may_set_status("bo", "open", released_by("bo"))
+  expect not may_set_status("hana", "open", released_by("ann"))
+  expect not is_allowed("ann", db => {
+    _ = db.visits.update("open", visit => { visit.status = released_by("ann") })
+    _ = db.visits.update("over", visit => { visit.status = :open })
+  })
+}
+
+test "a station is only claimed while it's in an unfinished band" {
+  expect not is_allowed("bo", db => db.visits.put("new", visit_by("bo", each("weir", "nowhere"))))
+}
+
+test "a station never has two open claims" {
+  expect not is_allowed("bo", db => db.visits.put("new", visit_by("bo", "mill")))
 }

@@ -1,11 +1,14 @@
 // A survey is a station as it stands today. Every screen draws from one, so they all agree.
 import time { Date }
 import server/backend { Now, User }
+import ../share/bands { Band }
 import ../share/gaps { Gap, Reading, Standing }
 import ./access
 import ./rows { Station }
 import ./state { State }
 import ./tally
+import ./visits
+import ./visits { OpenClaim }
 
 pub data Survey {
   key id: Text,
@@ -16,6 +19,7 @@ pub data Survey {
   latest: Reading?,
   previous: Reading?,  // This is the one before `latest`.
   days_read: Size,     // This is how many readings there have been in the last year.
+  open_claim: OpenClaim? = none,
 }
 
 // A whole year has every season in it once.
@@ -27,7 +31,7 @@ fn last_year(db: State, station_id: Str, today: Date) -> List<Reading> {
   db.readings.all().from((station_id, first_day)).through((station_id, today)).values()
 }
 
-pub fn survey(db: State, id: Str, station: Station, today: Date) -> Survey {
+fn river_at(db: State, id: Str, station: Station, today: Date) -> Survey {
   read = last_year(db, id, today)
   measured = db.measurements.all().under(id).values()
   tallied = tally.gaps(station, measured, read.map(reading => reading.level), today)
@@ -43,12 +47,22 @@ pub fn survey(db: State, id: Str, station: Station, today: Date) -> Survey {
   }
 }
 
-// Gives every station, in order of name.
-export query all(_user: User, db: State, now: Now) -> List<Survey> {
-  today = db.today(now)
-  access.stations(db).map(((id, station)) => survey(db, id, station, today))
+pub fn survey(db: State, user: User, id: Str, station: Station, today: Date) -> Survey {
+  Survey { ..river_at(db, id, station, today), open_claim: visits.open_claim(db, user, id) }
 }
 
-export query one(_user: User, db: State, now: Now, id: Text) -> Survey {
-  survey(db, id, access.station(db, id), db.today(now))
+// Returns the unfinished band that the station is in, if it's in one.
+pub fn job_band(db: State, id: Str, today: Date) -> Band? {
+  station = try db.stations.get(id)
+  if river_at(db, id, station, today).standing is :unfinished(gap) { gap.band } else { none }
+}
+
+// Gives every station, in order of name.
+export query all(user: User, db: State, now: Now) -> List<Survey> {
+  today = db.today(now)
+  access.stations(db).map(((id, station)) => survey(db, user, id, station, today))
+}
+
+export query one(user: User, db: State, now: Now, id: Text) -> Survey {
+  survey(db, user, id, access.station(db, id), db.today(now))
 }

@@ -3,6 +3,7 @@ import ../../src/account
 import ../../src/measurements
 import ../../src/surveys { Survey }
 import ./bands_table { BandsTable }
+import ./claiming { ClaimButtons, Holder }
 import ./finding_form { AddMeasurement }
 import ./layout { Shell }
 import ./measurements_table { MeasurementsTable }
@@ -19,7 +20,9 @@ view StationScreen(id: Text) at "/stations/{id}" in Shell {
   <header>
     <hgroup><h1>{@station.name}</h1><p>{@station.river}</p></hgroup>
     if @is_hydrologist { <a class="button" href="/stations/{id}/setup">"Set up"</a> }
+    <ClaimButtons survey={@survey}/>
   </header>
+  if @survey.open_claim is some(held) { <p class="alert primary"><Holder held={held}/></p> }
   <Summary survey={@survey}/>
   <section id="bands">
     <h2>"Bands"</h2>
