@@ -9,6 +9,7 @@
 input.short { max-width: 8rem }
 .save-bar { position: sticky; bottom: 0; padding-block: .75rem; background: var(--background) }
 dialog.roomy { width: 38rem }
+.directions { white-space: pre-line; overflow-wrap: anywhere }
 .aside { display: block }
 
 /* Signing in */

@@ -38,7 +38,7 @@ test "only a hydrologist can tell what someone's email address is" with scenario
 const not_for_technicians = """
   /_calls/* except /_calls/account/* /_calls/reset/* /_calls/session /_calls/sign_out
   /_calls/surveys/* /_calls/measurements/at_station
-  /_calls/measurements/correct /_calls/visits/*
+  /_calls/measurements/correct /_calls/visits/* /_calls/jobs/board
   """
 
 const not_for_leavers = """

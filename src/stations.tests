@@ -18,7 +18,7 @@ pub fn add_station(hana: TestClient, name: PlaceName) -> Text {
 
 test "a hydrologist adds a station and renames it, and a technician sees it" with test_tabs {
   play(() => {
-    tab = hydrologist().open_tab("/")
+    tab = hydrologist().open_tab("/stations")
     expect tab.is_visible("There are no stations yet.")
     tab.click("Add a station")
     tab.type("Station name", "Ford")
@@ -35,7 +35,7 @@ test "a hydrologist adds a station and renames it, and a technician sees it" wit
     tab.type("Station name", "Old Ford")
     tab.click("Save")
 
-    anns = joined("ann").open_tab("/", browser: "phone")
+    anns = joined("ann").open_tab("/stations", browser: "phone")
     expect anns.texts(css("tbody td")) == ["Old Ford", "Ash", "", "", "No current reading", "9"]
     expect not anns.is_visible("Add a station")
   })

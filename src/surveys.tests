@@ -36,7 +36,7 @@ test "a station shows each band's gap, and how often it was seen in the last yea
     expect tab.texts(css(".stats dd"))
       == ["0.400 m", "today, down 0.300 m", "Low", "Needs 1 more", "4", "in 2 of 3 bands"]
 
-    tab.visit("/")
+    tab.visit("/stations")
     expect tab.texts(css("tbody td")) == [
       "Ford", "Ash", "0.400 m today", "Low", "Needs 1 more", "4",
       "Weir", "Ash", "2.200 m today", "High", "Needs 3 more", "6",

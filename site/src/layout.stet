@@ -47,7 +47,10 @@ pub view Shell(children: view()) in Layout {
         <Icon name={icons.waves}/><span class="wide-only">{app_name}</span>
       </a>
       <nav>
-        <a href="/" aria-current={current("")}><Icon name={icons.map_pin}/>"Stations"</a>
+        <a href="/" aria-current={current("")}><Icon name={icons.clipboard_list}/>"Jobs"</a>
+        <a href="/stations" aria-current={current("stations")}>
+          <Icon name={icons.map_pin}/>"Stations"
+        </a>
         if @is_hydrologist {
           <a href="/readings" aria-current={current("readings")}>
             <Icon name={icons.ruler}/>"Readings"

@@ -23,7 +23,7 @@ view NewStation() at "/stations/new" in Shell {
     <SetupFields setup={edit @draft}/>
     <footer>
       <button class="primary">"Add the station"</button>
-      <button type="button" on.click={router.push("/")}>"Cancel"</button>
+      <button type="button" on.click={router.push("/stations")}>"Cancel"</button>
     </footer>
   </form>
 }

@@ -33,7 +33,7 @@ fn Row.new(survey: Survey) -> Row {
   }
 }
 
-view StationsScreen() at "/" in Shell {
+view StationsScreen() at "/stations" in Shell {
   live surveyed = await Server.surveys.all()
   live is_hydrologist = await Server.account.is_hydrologist()
   live rows = @surveyed.map(survey => Row(survey))

@@ -65,3 +65,21 @@ pub fn when_and_trend(latest: Reading, previous: Reading?, today: Date) -> Text 
 
   when(latest.day, today)
 }
+
+// A band that has been seen at all is never shown as 0%.
+pub fn share(part: Int, whole: Int) -> Text {
+  if part > 0 and part * 100 < whole { return "under 1%" }
+  locale.percent(F64(part) / F64(max(whole, 1)))
+}
+
+// Says why a trip may no longer be what its holder set out for, if there's a reason.
+pub fn change_since_claim(now: Standing, claimed_band: Str) -> Text? {
+  match now {
+    :unfinished(gap) if gap.band.name == claimed_band => none
+    :unfinished(gap) => "The river is now in {gap.band.name}, which needs {gap.remaining()} more."
+    :finished(gap) => "The river is in {gap.band.name}, which is finished."
+    :between_bands => "The river is now in no band."
+    :unread => "There's no current reading, so the river may have moved."
+    :retired => "This station has been retired."
+  }
+}

@@ -1,0 +1,105 @@
+import test_tabs { css }
+import server/scenarios { TestClient, becomes_true, wait }
+import ../share/bands { Level }
+import ./account { hydrologist, joined }
+import ./main { days_ago, play }
+import ./measurements { found }
+import ./readings { read_gauge }
+import ./rows { PlaceName }
+import ./stations { add_station }
+import ./visits { claiming, ford_in_flood }
+
+with scenarios
+
+// Adds a station with a reading for each day, going back from today.
+fn add_with_readings(hana: TestClient, name: PlaceName, levels: [Level]) -> Text {
+  id = add_station(hana, name)
+  for age, level in levels { read_gauge(hana, id, level, days_ago(age)) }
+  id
+}
+
+pub fn job_names(client: TestClient) -> List<Text> {
+  client.send(Server.jobs.board()).jobs.map(job => Text(job.survey.station.name))
+}
+
+test "jobs are in order of the share of days that their band was seen" with test_tabs {
+  play(() => {
+    hana = hydrologist()
+
+    // Abbey's band was seen on the fewest days, but on the greatest share of them. Dam ties with
+    // Bridge, and needs more.
+    _ = add_with_readings(hana, "Abbey", [0.2])
+    _ = add_with_readings(hana, "Bridge", [0.2, 0.3, 1, 1])
+    _ = add_with_readings(hana, "Cross", [1, 2.5, 2.5, 1, 2.5, 2.5])
+    _ = add_with_readings(hana, "Dam", [2.5, 1])
+
+    tab = joined("ann").open_tab("/")
+    expect tab.texts(css("#open h3")) == ["Cross", "Dam", "Bridge", "Abbey"]
+    expect tab.texts(css(".band strong")) == ["Middle", "High", "Low", "Low"]
+    expect tab.texts(css(".rarity strong"))
+      == ["Seen 33% of days", "Seen 50% of days", "Seen 50% of days", "Seen 100% of days"]
+    expect tab.texts(css(".rarity small"))[0] == "2 of 6 days, a short record"
+    expect tab.texts(css(".progress strong"))
+      == ["Needs 1 more", "Needs 3 more", "Needs 2 more", "Needs 2 more"]
+    expect tab.texts(css(".reading")) == [
+      "1.000 m today, down 1.500 m",
+      "2.500 m today, up 1.500 m",
+      "0.200 m today, down 0.100 m",
+      "0.200 m today",
+    ]
+  })
+}
+
+test "a finished band, a level in no band and a stale reading make no job" with test_tabs {
+  play(() => {
+    hana = hydrologist()
+    hana.send(Server.measurements.add(add_with_readings(hana, "Abbey", [1]), found(0.6)))
+    _ = add_with_readings(hana, "Bridge", [1.5])
+    read_gauge(hana, add_station(hana, "Cross"), 2.5, days_ago(2))
+
+    tab = joined("ann").open_tab("/")
+    expect tab.count(css(".job")) == 0 and tab.has_text(css("#open"), "There's nothing to claim.")
+    expect tab.has_text(css(".alert"), "no reading from today or yesterday for Cross, so")
+    expect not tab.is_visible("Enter readings")
+  })
+}
+
+test "a claimed job moves to its holder, and they're told if the river moves on" with test_tabs {
+  play(() => {
+    hana = hydrologist()
+    ford = ford_in_flood(hana)
+    (ann, bo) = (joined("ann").open_tab("/"), joined("bo").open_tab("/"))
+    ann.click("Claim Ford")
+    expect ann.texts(css("#mine h3")) == ["Ford"] and ann.count(css("#open .job")) == 0
+    expect becomes_true(5s, () => bo.texts(css("#others h3")) == ["Ford"])
+    expect bo.count(css("#mine")) == 0 and ann.count(css(".news")) == 0
+
+    read_gauge(hana, ford, 1)
+    expect becomes_true(5s, () => ann.is_visible("The river is now in Middle, which needs 1 more."))
+    hana.send(Server.measurements.add(ford, found(1)))
+    expect becomes_true(5s, () => ann.is_visible("The river is in Middle, which is finished."))
+  })
+}
+
+test "a job comes back when the measurement that finished its band gets too old" {
+  play(() => {
+    hana = hydrologist()
+    ford = add_with_readings(hana, "Ford", [1])
+    hana.send(Server.measurements.add(ford, found(1, age_in_days: 729)))
+    expect job_names(hana).is_empty()
+    wait(24h)
+    expect job_names(hana) == ["Ford"]
+    _ = hana.send(claiming(ford, "Middle"))
+  })
+}
+
+test "a list that's left open drops a job whose reading goes stale overnight" with test_tabs {
+  play(() => {
+    hana = hydrologist()
+    read_gauge(hana, add_station(hana, "Ford"), 2.5, days_ago(1))
+    wait(14h + 50m)
+    tab = hana.open_tab("/")
+    expect tab.is_visible("Claim Ford")
+    expect becomes_true(20m, () => not tab.is_visible("Claim Ford"))
+  })
+}
