@@ -66,3 +66,9 @@ pub fn visit_to_release(db: State, user: User, id: Str) -> Visit {
 
   saved
 }
+
+pub fn own_visit(db: State, user: User, id: Str) -> Visit {
+  saved = visit(db, id)
+  if not is_holder(user, saved) { fail calls.forbidden("That's someone else's visit.") }
+  saved
+}

@@ -67,6 +67,7 @@ fn set_up_users(name: Str) -> Customer {
   _ = hana.send(Server.measurements.correct(station, seen.id, Edit.of(seen.finding, found(2))))
   hana.send(Server.readings.set_time_zone("Europe/London"))
   technician.send(Server.visits.release(technician.send(claiming(station, "Low"))))
+  technician.send(Server.visits.record(technician.send(claiming(station, "Low")), found(1.5)))
   Customer {
     people: [copy technician],
     staff: [hana],

@@ -13,6 +13,7 @@ pub data Recorded { key id: Text, station_id: Text, finding: Finding, is_struck_
 pub data ListedMeasurement {
   recorded: Recorded,
   author: Text,
+  went_for: Text?,  // This is the band that prompted the trip, if there was one.
   corrected_by: Text?,
   may_correct: Bool,
 }
@@ -29,6 +30,7 @@ export query at_station(user: User, db: State, station_id: Text) -> List<ListedM
     ListedMeasurement {
       recorded: Recorded(station_id, row.key().1, saved),
       author: account.name_of(db, saved.author_id),
+      went_for: db.visits.get(row.key().1)?.band_name,
       corrected_by: saved.corrector_id.map(id => account.name_of(db, id)),
       may_correct: access.may_correct(user, saved),
     }
@@ -46,8 +48,9 @@ export mutation add(
   finding: Finding,
 ) {
   _ = access.station(db, station_id)
-  check_date(db, tx.now, finding)
-  db.measurements.insert((station_id, tx.new_id()), Measurement { finding, author_id: tx.user_id })
+  id = tx.new_id()
+  check_date(db, tx.now, id, finding)
+  db.measurements.insert((station_id, id), Measurement { finding, author_id: tx.user_id })
 }
 
 export mutation correct(
@@ -61,7 +64,7 @@ export mutation correct(
   saved = access.measurement_to_correct(db, user, station_id, id)
   finding = change.over(saved.finding)
   if finding != saved.finding {
-    check_date(db, tx.now, finding)
+    check_date(db, tx.now, id, finding)
     db.measurements.put((station_id, id), Measurement { ..saved, finding, corrector_id: user.id })
   }
 
@@ -80,8 +83,12 @@ export mutation set_struck_out(
   db.measurements.put((station_id, id), Measurement { ..saved, is_struck_out })
 }
 
-fn check_date(db: State, now: Moment, finding: Finding) {
+pub fn check_date(db: State, now: Moment, id: Str, finding: Finding) {
   if finding.taken_on > db.today(now) {
     fail calls.invalid("That day hasn't come yet.", field: "taken_on")
+  }
+
+  if db.visits.get(id) is some(visit) and finding.taken_on < db.today(visit.claimed_at) {
+    fail calls.invalid("That's before the visit was claimed.", field: "taken_on")
   }
 }

@@ -47,6 +47,8 @@ pub type Flow = CubicMetresPerSecond
 // What someone found at the river. The flow may be worked out later, in the office.
 pub data Finding { taken_on: Date, level: Level, flow: Flow?, note: Note = "" }
 
+// One that came from a visit has that visit's id.
+//
 // No band is saved here. It's worked out from the level each time, so that it's still right after
 // the level is corrected or the bands are redrawn.
 pub data Measurement {

@@ -129,11 +129,25 @@ pub State is saved_state.Stored {
         match (previous.status, visit.status) {
           (:open, :released(release)) =>
             (is_holder or is_hydrologist) and release.by_id == tx.user_id
+          (_, :measured) => is_holder
           (earlier, later) => earlier == later
         }
       }),
     )
     proved require kept_claims
+
+    kept_results = tx.keeps_rule(
+      "a technician's measurement comes from their own visit, and ends it",
+      measurements.all_changes(before.measurements, (key, was, _) => {
+        (station_id, id) = key
+        if was is not none or is_hydrologist { return true }
+        visit = visits.get(id) else return false
+        visit.station_id == station_id
+          and visit.holder_id == tx.user_id
+          and visit.status is :measured
+      }),
+    )
+    proved require kept_results
 
     kept_jobs = tx.keeps_rule(
       "a station is only claimed while it's in an unfinished band",

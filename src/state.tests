@@ -124,3 +124,20 @@ test "a station is only claimed while it's in an unfinished band" {
 test "a station never has two open claims" {
   expect not is_allowed("bo", db => db.visits.put("new", visit_by("bo", "mill")))
 }
+
+// Saves a measurement at the mill for Ann's open visit.
+fn may_record(user_id: Str, station_id: Str = "mill", status: Status = :measured) -> Bool {
+  is_allowed(user_id, db => {
+    db.measurements.put((station_id, "open"), Measurement { finding: found(1), author_id: user_id })
+    _ = db.visits.update("open", visit => { visit.status = status })
+  })
+}
+
+test "a technician's measurement comes from their own visit, and ends it" {
+  expect may_record("ann")
+  expect not may_record(each("bo", "hana"))
+  expect not may_record("ann", station_id: "ford")
+  expect not may_record("ann", status: :open)
+  expect not is_allowed("ann", db => db.measurements.put(("ford", "2"), anns_measurement()))
+  expect not may_set_status(each("bo", "hana"), "open", :measured)
+}

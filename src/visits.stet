@@ -1,11 +1,13 @@
-// Claiming a visit to a station, and releasing the claim.
+// A visit to a station, from its claim until it gives a measurement or is released.
 import calls { Seen }
-import server/backend { Tx, User }
+import server/backend { Now, Tx, User }
 import ./access
 import ./account
-import ./rows { Release, Visit }
+import ./measurements
+import ./rows { Finding, Measurement, Release, Visit }
 import ./state { State }
 import ./surveys
+import ./surveys { Survey }
 
 // The job that someone saw when they chose to claim it.
 pub data Offer { station_id: Text, band_name: Text }
@@ -78,4 +80,36 @@ export mutation release(user: User, edit db: State, edit tx: Tx, id: Text) {
     :measured =>
       fail calls.invalid("That visit has already been made, so there's no claim to release.")
   }
+}
+
+// A visit, as its holder sees it when they come back.
+pub data Trip { survey: Survey, band_name: Text, released_by: Text?, is_measured: Bool }
+
+export query trip(user: User, db: State, now: Now, id: Text) -> Trip {
+  visit = access.own_visit(db, user, id)
+  Trip {
+    survey: surveys.one(user, db, now, visit.station_id),
+    band_name: visit.band_name,
+    released_by: if visit.status is :released(ending) {
+      account.name_of(db, ending.by_id)
+    } else {
+      none
+    },
+    is_measured: visit.status is :measured,
+  }
+}
+
+// Saves what was found, which ends the claim. It's accepted after a release too, since the holder
+// may have been standing in the river at the time.
+export mutation record(user: User, edit db: State, edit tx: Tx, id: Text, finding: Finding) {
+  visit = access.own_visit(db, user, id)
+  if visit.status is :measured {
+    fail calls.invalid(
+      "This visit already has its measurement. You can correct it on the station's page."
+    )
+  }
+
+  measurements.check_date(db, tx.now, id, finding)
+  db.measurements.insert((visit.station_id, id), Measurement { finding, author_id: tx.user_id })
+  db.visits.put(id, Visit { ..visit, status: :measured })
 }

@@ -1,10 +1,11 @@
+import calls { Edit }
 import tasks
 import test_tabs { css }
 import server/scenarios { TestClient, anonymous, becomes_true, kill, start, wait }
 import ./account { hydrologist, joined }
 import ./main { play }
-import ./measurements
-import ./measurements { found }
+import ./jobs { job_names }
+import ./measurements { found, measured_column }
 import ./readings { read_gauge }
 import ./stations { add_station }
 import ../share/bands
@@ -127,5 +128,130 @@ test "a station can't be claimed once the river has moved on, or its reading has
     // That's a minute past midnight on Wednesday, and the reading is Monday's.
     wait(39h + 1m)
     expect ann.send(claiming(ford, "Low")) fails e and e.message.starts_with("Ford isn't a job now")
+  })
+}
+
+// ## Coming back
+
+// Returns how many measurements count in Low, Middle and High.
+fn counted_at(client: TestClient, station_id: Str) -> List<Size> {
+  client.send(Server.surveys.one(station_id)).gaps.map(gap => gap.counted)
+}
+
+test "a trip for High that finds Middle counts toward Middle, and High is a job again"
+    with test_tabs {
+  play(() => {
+    (ford, ann) = (ford_in_flood(hydrologist()), joined("ann"))
+    tab = ann.open_tab("/")
+    tab.click("Claim Ford")
+    tab.click("Enter result for Ford")
+    tab.click("Save the measurement")
+    expect tab.is_focused("Level found (m)") and counted_at(ann, ford) == [0, 0, 0]
+    tab.type("Level found (m)", "1.199")
+    expect tab.is_visible("1.199 m is in Middle.")
+    tab.click("Save the measurement")
+
+    expect tab.address() == "/stations/{ford}" and tab.is_visible("Saved. 1.199 m is in Middle.")
+    expect tab.texts(css("#bands tbody td:nth-child(4)")) == ["0 of 3", "1 of 1", "0 of 2"]
+    expect measured_column(tab, 5) == ["ann"] and measured_column(tab, 6) == ["Went for High"]
+    expect tab.is_visible("Claim Ford") and tab.is_visible("Correct 1.199 m on Mar 1, 2027")
+  })
+}
+
+test "the measurement that finishes a band takes the station off the list" {
+  play(() => {
+    (ford, ann) = (ford_in_flood(hydrologist()), joined("ann"))
+    for _ in 0..3 {
+      expect job_names(ann) == ["Ford"]
+      ann.send(Server.visits.record(ann.send(claiming(ford)), found(2)))
+    }
+
+    expect job_names(ann).is_empty() and counted_at(ann, ford) == [0, 0, 3]
+  })
+}
+
+test "a visit gives one measurement, whatever the network does" with test_tabs {
+  play(() => {
+    (ford, ann) = (ford_in_flood(hydrologist()), joined("ann"))
+    visit = ann.send(claiming(ford))
+    tab = ann.open_tab("/visits/{visit}")
+    tab.type("Level found (m)", "2.4")
+    tab.set_network(each(:lost_request(1), :lost_reply(1), :repeat(5s)))
+    tab.click("Save the measurement")
+    wait(45s)
+    expect tab.address() == "/stations/{ford}"
+    expect ann.send(Server.visits.record(visit, found(2.4))) fails e
+      and e.message.starts_with("This visit already has its measurement.")
+    expect ann.send(Server.visits.release(visit)) fails e and e.kind is :invalid
+    expect counted_at(ann, ford) == [0, 0, 1]
+  })
+}
+
+test "nobody but its holder enters a visit's result, not even the hydrologist" {
+  play(() => {
+    (hana, ann, bo) = (hydrologist(), joined("ann"), joined("bo"))
+    ford = ford_in_flood(hana)
+    visit = ann.send(claiming(ford))
+    for other in [copy hana, bo] {
+      expect other.send(Server.visits.record(visit, found(2.4))) fails e
+        and e.message == "That's someone else's visit."
+    }
+
+    expect holder_of(hana, ford) == "ann" and counted_at(hana, ford) == [0, 0, 0]
+  })
+}
+
+test "a measurement made under a released claim counts, and leaves the new claim alone"
+    with test_tabs {
+  play(() => {
+    (hana, ann, bo) = (hydrologist(), joined("ann"), joined("bo"))
+    ford = ford_in_flood(hana)
+    visit = ann.send(claiming(ford))
+    tab = ann.open_tab("/visits/{visit}")
+    tab.type("Level found (m)", "2.4")
+    hana.send(Server.visits.release(visit))
+    _ = bo.send(claiming(ford))
+    expect becomes_true(5s, () => tab.has_text(css("main"), "Hydrologist released this claim."))
+    tab.click("Save the measurement")
+    expect counted_at(hana, ford) == [0, 0, 1] and holder_of(hana, ford) == "bo"
+  })
+}
+
+test "a result and a release that cross never lose the measurement" {
+  play(() => {
+    simulate(only: [], () => {
+      (hana, ann) = (hydrologist(), joined("ann"))
+      ford = ford_in_flood(hana)
+      visit = ann.send(claiming(ford))
+      calls_made = [
+        ann.new_call(Server.visits.record(visit, found(2))),
+        hana.new_call(Server.visits.release(visit)),
+      ]
+      replies = tasks.map_index(2, i => calls_made[i].send())
+      expect replies[0].status() == 200
+      expect counted_at(hana, ford) == [0, 0, 1] and holder_of(hana, ford) is none
+    })
+  })
+}
+
+test "a visit is dated from its claim to today, and its holder can correct it within those" {
+  play(() => {
+    (ford, ann) = (ford_in_flood(hydrologist()), joined("ann"))
+    visit = ann.send(claiming(ford))
+    wait(48h)
+    too_early = "That's before the visit was claimed."
+    expect ann.send(Server.visits.record(visit, found(2, age_in_days: 1))) fails e
+      and e.message == too_early
+    expect ann.send(Server.visits.record(visit, found(2, age_in_days: -3))) fails e
+      and e.message == "That day hasn't come yet."
+    ann.send(Server.visits.record(visit, found(2)))
+
+    backdated = Edit.of(found(2), found(2, age_in_days: 1))
+    expect ann.send(Server.measurements.correct(ford, visit, backdated)) fails e
+      and e.message == too_early
+    _ = ann.send(
+      Server.measurements.correct(ford, visit, Edit.of(found(2), found(0.2, age_in_days: -2)))
+    )
+    expect counted_at(ann, ford) == [1, 0, 0]
   })
 }

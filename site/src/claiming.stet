@@ -13,6 +13,15 @@ pub view ClaimButtons(survey: Survey) {
     if held.may_release {
       <ReleaseButton held={held} station_name={survey.station.name} key={held.visit_id}/>
     }
+    if held.is_mine {
+      <a
+        class="button primary"
+        href="/visits/{held.visit_id}"
+        aria-label="Enter result for {survey.station.name}"
+      >
+        "Enter result"
+      </a>
+    }
   } else if survey.standing is :unfinished(gap) {
     <ClaimButton survey={survey} gap={gap}/>
   }

@@ -89,6 +89,9 @@ pub view MeasurementsTable(listed: List<ListedMeasurement>, survey: Survey, may_
 view Remarks(listed: ListedMeasurement) {
   <div>
     {listed.recorded.finding.note}
+    if listed.went_for is some(band_name) {
+      <small class="muted aside">"Went for {band_name}"</small>
+    }
     if listed.corrected_by is some(name) {
       <small class="muted aside">"Corrected by {name}"</small>
     }

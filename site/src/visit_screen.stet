@@ -1,0 +1,56 @@
+// Where someone who is back from the river enters what they found.
+import editing { Draft }
+import router
+import widgets/toasts
+import ../../src/rows { Finding }
+import ../../src/visits { Trip }
+import ./finding_form { FindingFields }
+import ./layout { Shell }
+import ./wording
+
+view VisitScreen(id: Text) at "/visits/{id}" in Shell {
+  live trip = await Server.visits.trip(id)
+  live station = @trip.survey.station
+
+  <title>"Your visit to {@station.name}"</title>
+  <header>
+    <hgroup>
+      <h1>"What did you find at {@station.name}?"</h1>
+      <p>
+        "You went for {@trip.band_name}. Enter the level that was really there, whichever band it's in."
+      </p>
+    </hgroup>
+  </header>
+  if @trip.is_measured {
+    <p class="alert success">"This visit has its measurement."</p>
+    <a href="/stations/{@trip.survey.id}">"See it on the station's page"</a>
+  } else if @trip.released_by is some(name) {
+    <p class="alert warning">
+      "{name} released this claim. If you went anyway, your measurement still counts."
+    </p>
+  }
+
+  // The form stays while its own save comes back, and is only hidden, so that it can finish.
+  <div hidden={@trip.is_measured}><TripForm id={id} trip={@trip}/></div>
+}
+
+view TripForm(id: Text, trip: Trip) {
+  var draft = Draft<Finding>.blank().preset((edit new) => new.taken_on.set(trip.survey.today))
+
+  fn save(finding: Finding) {
+    await Server.visits.record(id, finding)
+    toasts.show(
+      "Saved. {wording.where_it_falls(trip.survey.station.bands, finding.level)}",
+      kind: :success,
+    )
+    router.push("/stations/{trip.survey.id}")
+  }
+
+  <form class="card form wide-form" edits={edit @draft} key={id} on.submit={await save(form)}>
+    <FindingFields finding={edit @draft} bands={trip.survey.station.bands}/>
+    <footer>
+      <button class="primary">"Save the measurement"</button>
+      <button type="button" on.click={router.push("/")}>"Cancel"</button>
+    </footer>
+  </form>
+}
