@@ -48,6 +48,10 @@ export mutation add(
   finding: Finding,
 ) {
   _ = access.station(db, station_id)
+  add_without_visit(edit db, edit tx, station_id, finding)
+}
+
+pub fn add_without_visit(edit db: State, edit tx: Tx, station_id: Str, finding: Finding) {
   id = tx.new_id()
   check_date(db, tx.now, id, finding)
   db.measurements.insert((station_id, id), Measurement { finding, author_id: tx.user_id })

@@ -8,6 +8,7 @@ import ./measurements
 import ./people
 import ./readings
 import ./reset
+import ./sample
 import ./state { database }
 import ./stations
 import ./surveys
@@ -27,6 +28,7 @@ pub fn add(edit router: backend.Router) {
   people.add_routes(edit router)
   readings.add_routes(edit router)
   reset.add_routes(edit router)
+  sample.add_routes(edit router)
   stations.add_routes(edit router)
   surveys.add_routes(edit router)
   visits.add_routes(edit router)

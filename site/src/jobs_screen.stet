@@ -1,12 +1,14 @@
 // The first screen: where to go today, and who is already going.
 import icons { Icon }
 import locale
+import widgets/dialog
 import ../../src/account
 import ../../src/jobs { Board, Job }
 import ../../src/surveys { Survey }
 import ./claiming { ClaimButtons, Holder }
 import ./layout { Shell }
 import ./wording
+import ../../src/sample
 
 // With fewer readings than this, how rare a band seems is mostly chance.
 const short_record = 30
@@ -41,11 +43,22 @@ view NoStations(is_hydrologist: Bool) {
     <h2>"There are no stations yet"</h2>
     if is_hydrologist {
       <p>"Add one with its level bands, and enter a reading. Its jobs will then appear here."</p>
-      <div class="row"><a class="button primary" href="/stations/new">"Add a station"</a></div>
+      <div class="row">
+        <a class="button primary" href="/stations/new">"Add a station"</a>
+        <button on.click={await load_sample()}>"Load sample stations"</button>
+      </div>
     } else {
       <p>"Jobs will appear here once the hydrologist has set some up."</p>
     }
   </div>
+}
+
+fn load_sample() {
+  detail =
+    "They're invented, with a year of readings. You can retire them later, but not delete them."
+  if await dialog.confirm("Load seven sample stations?", detail, accept: "Load them") {
+    await Server.sample.load()
+  }
 }
 
 view UnreadNotice(names: List<Text>, is_hydrologist: Bool) {
