@@ -2,7 +2,16 @@
 
 @palette { color: #0b6a8f; gray: cool }
 
+/* Every chart uses blue for water, amber for a gap and ink for a measurement. */
+:root {
+  --water: light-dark(#3d9fd1, #3a93c2);
+  --gap: light-dark(#c26a00, #f0a63c);
+  --gap-tint: light-dark(#fff6e5, #30261a);
+  --measured: light-dark(#0d3f55, #cfe9f5);
+}
+
 /* The frame */
+.flow section { border-top: 1px solid var(--border) }
 .me { display: flex; align-items: center; gap: .5rem; color: inherit; text-decoration: none }
 .form { width: 100%; max-width: 30rem }
 .form.wide-form { max-width: 48rem }

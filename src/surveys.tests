@@ -57,3 +57,41 @@ test "redrawing the bands recounts the measurements" {
     expect hana.send(Server.surveys.one(ford)).gaps.map(gap => gap.counted) == [0, 1]
   })
 }
+
+// Returns how many dots are filled and how many are hollow, for each band from the top down.
+fn dots_in(tab: BrowserTab, chart: Str) -> List<(Int, Int)> {
+  List.filled_by(tab.count(css("{chart} .gap-chart > li")), i => {
+    band = "{chart} .gap-chart > li:nth-child({i + 1})"
+    (tab.count(css("{band} .dot.filled")), tab.count(css("{band} .dot:not(.filled)")))
+  })
+}
+
+test "the charts show each station's gaps, and the totals leave out extras and retired stations"
+    with test_tabs {
+  play(() => {
+    hana = hydrologist()
+    tab = hana.open_tab("/gaps")
+    expect tab.is_visible("There are no stations to chart yet.")
+
+    (ford, weir) = (add_station(hana, "Ford"), add_station(hana, "Weir"))
+    _ = hana.send(Server.stations.add(Setup { ..example_setup("Abbey"), is_retired: true }))
+    for finding in [found(0.6), found(0.7), found(2), found(2.1), found(0.1, age_in_days: 800)] {
+      hana.send(Server.measurements.add(ford, finding))
+    }
+
+    read_gauge(hana, ford, 0.675)
+    read_gauge(hana, weir, 2.5, days_ago(2))
+    tab.reload()
+    expect tab.texts(css(".stats dd")) == ["9 of 12", "1 of 6", "0 of 2"]
+    expect tab.texts(css(".charts h2")) == ["Weir", "Ford"]
+    expect tab.texts(css(".charts header .badge")) == ["No current reading", "Band finished"]
+    expect dots_in(tab, ".charts > li:nth-child(1)") == [(0, 3), (0, 1), (0, 2)]
+    expect dots_in(tab, ".charts > li:nth-child(2)") == [(2, 1), (1, 0), (0, 2)]
+    expect tab.texts(css(".now strong")) == ["Middle"]
+      and tab.texts(css(".now .badge")) == ["0.675 m"]
+    expect tab.count(css(".water")) == 3 and tab.count(css(".unfinished")) == 5
+
+    tab.click("Ford")
+    expect dots_in(tab, "main") == [(2, 1), (1, 0), (0, 2)]
+  })
+}

@@ -3,6 +3,7 @@ import calls { CallError }
 import site
 import ./layout { Plain }
 import ./account_screen
+import ./gaps_screen
 import ./jobs_screen
 import ./people_screen
 import ./readings_screen

@@ -64,7 +64,7 @@ pub view ReleaseButton(held: OpenClaim, station_name: Text) {
 
 pub view Holder(held: OpenClaim) {
   <span class="holder">
-    "{if held.is_mine { "You" } else { held.holder }} claimed this for {held.band_name} "
+    "{if held.is_mine { "You" } else { held.holder }} claimed this for {held.band_name} · "
     <RelativeTime at={held.claimed_at} is_past={true}/>
   </span>
 }

@@ -9,7 +9,8 @@
 .job.claimed { grid-template-columns: minmax(0, 1.6fr) minmax(0, 2fr) minmax(0, 1.6fr) }
 .about { display: grid; gap: .25rem }
 .buttons { justify-content: end }
-.place { overflow-wrap: anywhere }
+.buttons:empty { display: none }
+.place { display: grid; grid-template-columns: auto 1fr; align-items: center; gap: 1rem; overflow-wrap: anywhere }
 .place h3 { font-size: 1.1rem }
 .place a { color: inherit; text-decoration: none }
 .place a:hover { text-decoration: underline }

@@ -6,6 +6,7 @@ import ../../src/account
 import ../../src/jobs { Board, Job }
 import ../../src/surveys { Survey }
 import ./claiming { ClaimButtons, Holder }
+import ./gap_chart { Dots, SmallGauge }
 import ./layout { Shell }
 import ./wording
 import ../../src/sample
@@ -109,7 +110,7 @@ view JobRow(job: Job) {
     </p>
     <p class="fact progress">
       <strong>"Needs {gap.remaining()} more"</strong>
-      <small>"{wording.progress(gap)} measured"</small>
+      <small><Dots gap={gap}/></small>
     </p>
     <div class="row buttons"><ClaimButtons survey={survey}/></div>
   </li>
@@ -141,13 +142,16 @@ view ClaimRow(survey: Survey) {
 
 view Place(survey: Survey) {
   <div class="place">
-    <h3><a href="/stations/{survey.id}">{survey.station.name}</a></h3>
-    <small>{survey.station.river}</small>
-    if survey.latest is some(latest) {
-      <p class="reading">
-        <strong>{wording.metres(latest.level)}</strong>
-        " {wording.when_and_trend(latest, survey.previous, survey.today)}"
-      </p>
-    }
+    <SmallGauge survey={survey}/>
+    <div>
+      <h3><a href="/stations/{survey.id}">{survey.station.name}</a></h3>
+      <small>{survey.station.river}</small>
+      if survey.latest is some(latest) {
+        <p class="reading">
+          <strong>{wording.metres(latest.level)}</strong>
+          " {wording.when_and_trend(latest, survey.previous, survey.today)}"
+        </p>
+      }
+    </div>
   </div>
 }

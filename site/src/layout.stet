@@ -48,6 +48,9 @@ pub view Shell(children: view()) in Layout {
       </a>
       <nav>
         <a href="/" aria-current={current("")}><Icon name={icons.clipboard_list}/>"Jobs"</a>
+        <a href="/gaps" aria-current={current("gaps")}>
+          <Icon name={icons.chart_no_axes_gantt}/>"Gaps"
+        </a>
         <a href="/stations" aria-current={current("stations")}>
           <Icon name={icons.map_pin}/>"Stations"
         </a>

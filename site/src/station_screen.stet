@@ -5,6 +5,7 @@ import ../../src/surveys { Survey }
 import ./bands_table { BandsTable }
 import ./claiming { ClaimButtons, Holder }
 import ./finding_form { AddMeasurement }
+import ./gap_chart { GapChart, Legend }
 import ./layout { Shell }
 import ./measurements_table { MeasurementsTable }
 import ./wording
@@ -24,6 +25,10 @@ view StationScreen(id: Text) at "/stations/{id}" in Shell {
   </header>
   if @survey.open_claim is some(held) { <p class="alert primary"><Holder held={held}/></p> }
   <Summary survey={@survey}/>
+  <section>
+    <header><h2>"Remaining gaps"</h2><Legend/></header>
+    <GapChart survey={@survey}/>
+  </section>
   <section id="bands">
     <h2>"Bands"</h2>
     <BandsTable survey={@survey}/>

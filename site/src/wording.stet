@@ -68,7 +68,7 @@ pub fn when_and_trend(latest: Reading, previous: Reading?, today: Date) -> Text 
 
 // A band that has been seen at all is never shown as 0%.
 pub fn share(part: Int, whole: Int) -> Text {
-  if part > 0 and part * 100 < whole { return "under 1%" }
+  if part > 0 and part * 100 < whole { return "<1%" }
   locale.percent(F64(part) / F64(max(whole, 1)))
 }
 
