@@ -5,8 +5,8 @@
 /* Every chart uses blue for water, amber for a gap and ink for a measurement. */
 :root {
   --water: light-dark(#3d9fd1, #3a93c2);
-  --gap: light-dark(#c26a00, #f0a63c);
-  --gap-tint: light-dark(#fff6e5, #30261a);
+  --needed: light-dark(#c26a00, #f0a63c);
+  --needed-tint: light-dark(#fff6e5, #30261a);
   --measured: light-dark(#0d3f55, #cfe9f5);
 }
 

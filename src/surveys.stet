@@ -66,3 +66,8 @@ export query all(user: User, db: State, now: Now) -> List<Survey> {
 export query one(user: User, db: State, now: Now, id: Text) -> Survey {
   survey(db, user, id, access.station(db, id), db.today(now))
 }
+
+export query year_of_readings(_user: User, db: State, now: Now, id: Text) -> List<Reading> {
+  _ = access.station(db, id)
+  last_year(db, id, db.today(now))
+}

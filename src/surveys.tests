@@ -1,10 +1,11 @@
-import calls { Edit }
+import calls { Edit, Seen }
 import test_tabs { BrowserTab, css }
 import server/scenarios
 import ./account { hydrologist }
 import ./main { days_ago, play }
-import ./measurements { found, measured_column }
+import ./measurements { found, measured_column, newest_at }
 import ./readings { read_gauge }
+import ./rows { Finding }
 import ./stations { Setup, add_station, example_setup }
 import ../share/bands { Band, example_bands }
 
@@ -93,5 +94,42 @@ test "the charts show each station's gaps, and the totals leave out extras and r
 
     tab.click("Ford")
     expect dots_in(tab, "main") == [(2, 1), (1, 0), (0, 2)]
+  })
+}
+
+// Returns an attribute of the one element that matches, as a whole percentage.
+fn percent_at(tab: BrowserTab, selector: Str, name: Str) -> Text {
+  text = tab.attribute(css(selector), name) else panic("it has no {name}")
+  (text.strip_suffix("%")?.to_float() else panic("{text} isn't a percentage")).to_fixed(0)
+}
+
+test "the plots put each reading, band and measurement at its level" with test_tabs {
+  play(() => {
+    hana = hydrologist()
+    ford = add_station(hana, "Ford")
+    read_gauge(hana, ford, 0.25, days_ago(182))
+    read_gauge(hana, ford, 1, days_ago(7))
+    read_gauge(hana, ford, 2.25)
+    hana.send(Server.measurements.add(ford, found(9)))
+    hana.send(Server.measurements.set_struck_out(Seen.of(newest_at(hana, ford)), true))
+    hana.send(Server.measurements.add(ford, Finding { ..found(1.5, age_in_days: 91), flow: 12 }))
+    hana.send(Server.measurements.add(ford, Finding { ..found(0.25, age_in_days: 900), flow: 3 }))
+
+    // The year goes from 0 to 2.5 m. The rating does too, and from 0 to 15 m³/s.
+    tab = hana.open_tab("/stations/{ford}")
+    expect tab.texts(css("#year .tick.up")) == ["0 m", "0.5 m", "1 m", "1.5 m", "2 m", "2.5 m"]
+    expect tab.texts(css("#year .tick.across")) == ["May", "Jul", "Sep", "Nov", "Jan", "Mar"]
+    expect tab.attribute(css(".river"), "d") == "M50.0 90.0h0M98.1 60.0h0L100.0 10.0"
+    expect percent_at(tab, "#year .point", "cx") == "75"
+      and percent_at(tab, "#year .point", "cy") == "40"
+
+    middle = "#year .stripe:nth-of-type(2)"
+    expect percent_at(tab, middle, "y") == "52" and percent_at(tab, middle, "height") == "28"
+
+    (counted, too_old) = ("#rating .point:not(.old)", "#rating .point.old")
+    expect tab.texts(css("#rating .tick.across")) == ["0", "5", "10", "15"]
+    expect percent_at(tab, counted, "cx") == "80" and percent_at(tab, counted, "cy") == "40"
+    expect percent_at(tab, too_old, "cx") == "20"
+    expect tab.attribute(css(counted), "data-tip") == "Nov 30, 2026: 1.500 m, 12.000 m³/s"
   })
 }

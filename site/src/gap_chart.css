@@ -4,7 +4,7 @@
 }
 .gap-chart > li { display: flex; align-items: center; gap: .75rem; padding-inline-end: .75rem }
 .gap-chart > li + li { border-top: 1px solid var(--border) }
-.gap-chart > .unfinished { background: var(--gap-tint) }
+.gap-chart > .unfinished { background: var(--needed-tint) }
 .band { flex: 1 0 8rem; padding-block: .5rem; overflow-wrap: anywhere }
 .band small { display: block; color: var(--muted-foreground) }
 .band .badge { margin-inline-start: .5rem }
@@ -22,10 +22,10 @@
 
 .dots { display: inline-flex; flex-wrap: wrap; gap: .25rem; padding-block: .2rem }
 .gap-chart .dots { justify-content: end }
-.dot { display: inline-block; width: .85rem; height: .85rem; border: 2px solid var(--gap); border-radius: 50%; background: var(--card) }
+.dot { display: inline-block; width: .85rem; height: .85rem; border: 2px solid var(--needed); border-radius: 50%; background: var(--card) }
 .dot.filled { border-color: var(--measured); background: var(--measured) }
 .dot, .water, .swatch { print-color-adjust: exact }
 
-.legend { display: flex; flex-wrap: wrap; gap: .25rem 1.25rem; color: var(--muted-foreground); font-size: .9rem }
+.legend { margin: 0; display: flex; flex-wrap: wrap; gap: .25rem 1.25rem; color: var(--muted-foreground); font-size: .9rem }
 .legend > span { display: inline-flex; align-items: center; gap: .4rem }
 .swatch { width: .85rem; height: .85rem; border-radius: 2px; background: var(--water) }

@@ -8,13 +8,17 @@ import ./finding_form { AddMeasurement }
 import ./gap_chart { GapChart, Legend }
 import ./layout { Shell }
 import ./measurements_table { MeasurementsTable }
+import ./plots { Hydrograph, RatingPlot }
 import ./wording
 
 view StationScreen(id: Text) at "/stations/{id}" in Shell {
   live survey = await Server.surveys.one(id)
   live measured = await Server.measurements.at_station(id)
+  live readings = await Server.surveys.year_of_readings(id)
   live is_hydrologist = await Server.account.is_hydrologist()
   live station = @survey.station
+  live findings =
+    @measured.filter(it => not it.recorded.is_struck_out).map(it => it.recorded.finding)
   var is_adding = false
 
   <title>{@station.name}</title>
@@ -24,18 +28,36 @@ view StationScreen(id: Text) at "/stations/{id}" in Shell {
     <ClaimButtons survey={@survey}/>
   </header>
   if @survey.open_claim is some(held) { <p class="alert primary"><Holder held={held}/></p> }
+  if not @station.directions.is_blank() {
+    <p class="directions"><strong>"Access and safety: "</strong>{@station.directions}</p>
+  }
   <Summary survey={@survey}/>
-  <section>
-    <header><h2>"Remaining gaps"</h2><Legend/></header>
-    <GapChart survey={@survey}/>
-  </section>
-  <section id="bands">
-    <h2>"Bands"</h2>
-    <BandsTable survey={@survey}/>
-    <p class="muted">
-      "A measurement here counts for {@station.months_counted.with_noun("month", "months")}."
-    </p>
-  </section>
+  <div class="pair">
+    <section>
+      <h2>"Remaining gaps"</h2>
+      <div class="stack"><GapChart survey={@survey}/><Legend/></div>
+    </section>
+    <section id="year">
+      <h2>"The last year"</h2>
+      <Hydrograph survey={@survey} readings={@readings} findings={@findings}/>
+      <small class="muted">
+        "The line is the daily readings, and each dot is a measurement. Amber bands are unfinished."
+      </small>
+    </section>
+  </div>
+  <div class="pair">
+    <section id="rating">
+      <h2>"Level against flow (m³/s)"</h2>
+      <RatingPlot survey={@survey} findings={@findings}/>
+    </section>
+    <section id="bands">
+      <h2>"Bands"</h2>
+      <BandsTable survey={@survey}/>
+      <p class="muted">
+        "A measurement here counts for {@station.months_counted.with_noun("month", "months")}."
+      </p>
+    </section>
+  </div>
   <section id="measurements">
     <header>
       <h2>"Measurements"</h2>
