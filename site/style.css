@@ -16,7 +16,6 @@
 .form { width: 100%; max-width: 30rem }
 .form.wide-form { max-width: 48rem }
 input.short { max-width: 8rem }
-.save-bar { position: sticky; bottom: 0; padding-block: .75rem; background: var(--background) }
 dialog.roomy { width: 38rem }
 .directions { white-space: pre-line; overflow-wrap: anywhere }
 .aside { display: block }

@@ -119,3 +119,19 @@ test "a sheet of several pages is saved as one" with test_tabs {
     expect saved[0] == 0.1 and saved[29] == 3.9 and saved.count(it => it is none) == 28
   })
 }
+
+test "readings that haven't been saved aren't left behind without asking" with test_tabs {
+  play(() => {
+    hana = hydrologist()
+    _ = add_station(hana, "Ford")
+    tab = hana.open_tab("/readings")
+    tab.type("Day", "2027-02-01")
+    expect tab.is_visible("Monday, February 1, 2027 · 0 of 1 saved")
+    tab.click("Today")
+    tab.type("Level at Ford", "0.45")
+    expect tab.is_disabled("Day")
+    tab.click("Previous day")
+    expect tab.is_visible("Monday, March 1, 2027 · 0 of 1 saved")
+      and tab.value("Level at Ford") == "0.45"
+  })
+}

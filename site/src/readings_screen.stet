@@ -1,6 +1,7 @@
 // The sheet on which a hydrologist enters a day's readings.
 import editing { Draft }
 import fields
+import form_state
 import icons { Icon }
 import locale
 import router
@@ -45,6 +46,7 @@ view DayPicker(day: Date, today: Date) {
       type="date"
       aria-label="Day"
       max="{today}"
+      disabled={form_state.is_dirty("sheet")}
       value={day}
       on.change={router.replace("/readings?day={value}")}
     />
@@ -85,7 +87,15 @@ view SheetForm(sheet: Sheet) {
   ]
   live table = data_table.table(@rows, row => row.name, @columns)
 
+  // Moving to another day is one click, and would leave a morning's typing behind.
+  task ask_first {
+    run while form_state.is_dirty("sheet")
+
+    await router.ask_before_leaving("Leave without saving these readings?")
+  }
+
   <form
+    id="sheet"
     edits={edit @draft}
     key={sheet.day}
     on.submit={
@@ -113,7 +123,7 @@ view SheetForm(sheet: Sheet) {
     // What's typed is in the draft, so it's saved whichever page it's on.
     if @table.page_count > 1 { <data_table.Footer table={@table}/> }
     if not sheet.gauges.is_empty() {
-      <footer class="save-bar"><button class="primary">"Save the readings"</button></footer>
+      <footer><button class="primary">"Save the readings"</button></footer>
     }
   </form>
 }

@@ -1,0 +1,2 @@
+form { max-width: none }
+form > footer { border-top: 0 }
