@@ -18,6 +18,7 @@
 input.short { max-width: 8rem }
 dialog.roomy { width: 38rem }
 .directions { white-space: pre-line; overflow-wrap: anywhere }
+textarea.pasted { width: 100%; min-height: 9rem; max-height: 40dvh }
 .aside { display: block }
 
 /* Signing in */

@@ -11,6 +11,7 @@ import ./rows { PlaceName }
 import ./visits { claiming }
 import ./stations { Setup, add_station, example_setup }
 import ./surveys
+import ./history
 
 // Everyone works on the same rivers, so this is about roles. It finds each export by itself, and
 // fails if a technician or someone who has left can use one that isn't meant for them.
@@ -31,6 +32,10 @@ test "only a hydrologist can tell what someone's email address is" with scenario
       () => hana.post_call(Server.people.invite("Ann", "ann@example.com", :technician)),
       () => hana.post_call(Server.people.invite("Ann", "amy@example.com", :technician)),
     )
+
+    // The test can't make up a paste that reads as one.
+    pasting = Server.history.add(add_station(hana, "Ford"), "2027-02-01, 0.4")
+    for outsider in [copy bo, anonymous()] { _ = outsider.post_call(pasting) }
   })
 }
 
@@ -65,6 +70,7 @@ fn set_up_users(name: Str) -> Customer {
   hana.send(Server.measurements.add(station, found(1)))
   seen = newest_at(hana, station)
   _ = hana.send(Server.measurements.correct(station, seen.id, Edit.of(seen.finding, found(2))))
+  _ = hana.send(Server.history.add(station, "2027-02-01, 0.4"))
   hana.send(Server.readings.set_time_zone("Europe/London"))
   technician.send(Server.visits.release(technician.send(claiming(station, "Low"))))
   technician.send(Server.visits.record(technician.send(claiming(station, "Low")), found(1.5)))

@@ -2,7 +2,7 @@
 import calls { Edit }
 import time { Date }
 import tzdata
-import server/backend { Now, Staff }
+import server/backend { Now, Staff, Tx }
 import ../share/bands { Bands, Level }
 import ../share/gaps { Reading }
 import ./access
@@ -53,20 +53,24 @@ fn entries_on(db: State, day: Date) -> List<Entry> {
 export mutation save(
   _staff: Staff,
   edit db: State,
-  now: Now,
+  edit tx: Tx,
   day: Date,
   change: Edit<List<Entry>>,
 ) -> List<Entry> {
-  if day > db.today(now) { fail calls.invalid("That day hasn't come yet.") }
   for entry in change.over(entries_on(db, day)) {
     _ = access.working_station(db, entry.station_id)
     match entry.level {
-      some(level) => db.readings.put((entry.station_id, day), Reading { day, level })
+      some(level) => enter(edit db, tx, entry.station_id, Reading { day, level })
       none => db.readings.remove((entry.station_id, day))
     }
   }
 
   entries_on(db, day)
+}
+
+pub fn enter(edit db: State, tx: Tx, station_id: Str, reading: Reading) {
+  if reading.day > db.today(tx.now) { fail calls.invalid("That day hasn't come yet.") }
+  db.readings.put((station_id, reading.day), reading)
 }
 
 export mutation set_time_zone(_staff: Staff, edit db: State, name: Text) {

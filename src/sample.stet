@@ -6,6 +6,7 @@ import server/backend { Staff, Tx }
 import ../share/bands { Band, Bands, Level, Metres }
 import ../share/gaps { Reading }
 import ./measurements
+import ./readings
 import ./rows { CubicMetresPerSecond, Finding, Flow, Note, PlaceName, Station }
 import ./state { State }
 
@@ -33,7 +34,7 @@ export mutation load(_staff: Staff, edit db: State, edit tx: Tx) {
     id = tx.new_id()
     db.stations.insert(id, station_at(site))
     read = readings_at(site, today)
-    for reading in read { db.readings.put((id, reading.day), reading) }
+    for reading in read { readings.enter(edit db, tx, id, reading) }
     for finding in findings_at(site, read) {
       measurements.add_without_visit(edit db, edit tx, id, finding)
     }

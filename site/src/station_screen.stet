@@ -6,6 +6,7 @@ import ./bands_table { BandsTable }
 import ./claiming { ClaimButtons, Holder }
 import ./finding_form { AddMeasurement }
 import ./gap_chart { GapChart, Legend }
+import ./history_form { PasteReadings }
 import ./layout { Shell }
 import ./measurements_table { MeasurementsTable }
 import ./plots { Hydrograph, RatingPlot }
@@ -20,6 +21,7 @@ view StationScreen(id: Text) at "/stations/{id}" in Shell {
   live findings =
     @measured.filter(it => not it.recorded.is_struck_out).map(it => it.recorded.finding)
   var is_adding = false
+  var is_pasting = false
 
   <title>{@station.name}</title>
   <header>
@@ -38,7 +40,12 @@ view StationScreen(id: Text) at "/stations/{id}" in Shell {
       <div class="stack"><GapChart survey={@survey}/><Legend/></div>
     </section>
     <section id="year">
-      <h2>"The last year"</h2>
+      <header>
+        <h2>"The last year"</h2>
+        if @is_hydrologist and not @station.is_retired {
+          <button class="link" on.click={@is_pasting = true}>"Paste earlier readings"</button>
+        }
+      </header>
       <Hydrograph survey={@survey} readings={@readings} findings={@findings}/>
       <small class="muted">
         "The line is the daily readings, and each dot is a measurement. Amber bands are unfinished."
@@ -67,6 +74,9 @@ view StationScreen(id: Text) at "/stations/{id}" in Shell {
     </header>
     <MeasurementsTable listed={@measured} survey={@survey} may_strike_out={@is_hydrologist}/>
   </section>
+  if @is_pasting {
+    <PasteReadings station_id={id} on.close={@is_pasting = false}/>
+  }
   if @is_adding {
     <AddMeasurement
       station_id={id}
