@@ -3,15 +3,16 @@ import server/access_test { Customer }
 import server/scenarios { anonymous }
 import server/two_worlds
 import ./account { hydrologist, joined }
-import ./main { play }
+import ./main { days_ago, play }
 import ./measurements { found, newest_at }
 import ./people { invited }
 import ./readings { read_gauge }
 import ./rows { PlaceName }
-import ./visits { claiming }
+import ./visits { claiming, ford_in_flood }
 import ./stations { Setup, add_station, example_setup }
 import ./surveys
 import ./history
+import ./sample
 
 // Everyone works on the same rivers, so this is about roles. It finds each export by itself, and
 // fails if a technician or someone who has left can use one that isn't meant for them.
@@ -33,9 +34,14 @@ test "only a hydrologist can tell what someone's email address is" with scenario
       () => hana.post_call(Server.people.invite("Ann", "amy@example.com", :technician)),
     )
 
-    // The test can't make up a paste that reads as one.
-    pasting = Server.history.add(add_station(hana, "Ford"), "2027-02-01, 0.4")
-    for outsider in [copy bo, anonymous()] { _ = outsider.post_call(pasting) }
+    // The test can't make up these calls by itself.
+    ford = ford_in_flood(hana)
+    for outsider in [copy bo, anonymous()] {
+      _ = outsider.post_call(claiming(ford))
+      _ = outsider.post_call(Server.history.add(ford, "2027-02-01, 0.4"))
+      _ = outsider.post_call(Server.readings.save(days_ago(0), Edit.of([], [])))
+      _ = outsider.post_call(Server.sample.load())
+    }
   })
 }
 
@@ -43,7 +49,7 @@ test "only a hydrologist can tell what someone's email address is" with scenario
 const not_for_technicians = """
   /_calls/* except /_calls/account/* /_calls/reset/* /_calls/session /_calls/sign_out
   /_calls/surveys/* /_calls/measurements/at_station
-  /_calls/measurements/correct /_calls/visits/* /_calls/jobs/board
+  /_calls/measurements/correct /_calls/visits/* /_calls/jobs/board /_calls/visit_log/*
   """
 
 const not_for_leavers = """

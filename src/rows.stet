@@ -73,10 +73,16 @@ pub data Visit {
   status: Status = :open,
 }
 
-pub data VisitIndexes { open_at: store.Index<Text> }
+pub data VisitIndexes {
+  open_at: store.Index<Text>,
+  taken_away_at: store.Index<Moment>,  // This has the claims that someone else released.
+}
 
 pub VisitIndexes is store.Indexes<Text, Visit> {
   fn add_keys(edit self, _id: Text, visit: Visit) {
     if visit.status is :open { @open_at.add(visit.station_id) }
+    if visit.status is :released(release) and release.by_id != visit.holder_id {
+      @taken_away_at.add(release.at)
+    }
   }
 }

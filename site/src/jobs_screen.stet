@@ -5,6 +5,7 @@ import widgets/dialog
 import ../../src/account
 import ../../src/jobs { Board, Job }
 import ../../src/surveys { Survey }
+import ../../src/visit_log { LoggedVisit }
 import ./claiming { ClaimButtons, Holder }
 import ./gap_chart { Dots, SmallGauge }
 import ./layout { Shell }
@@ -16,6 +17,7 @@ const short_record = 30
 
 view JobsScreen() at "/" in Shell {
   live board = await Server.jobs.board()
+  live released = await Server.visit_log.lately_released()
   live is_hydrologist = await Server.account.is_hydrologist()
   live mine = @board.claimed.filter(survey => survey.open_claim?.is_mine == true)
   live others = @board.claimed.filter(survey => survey.open_claim?.is_mine == false)
@@ -27,6 +29,7 @@ view JobsScreen() at "/" in Shell {
   if @board.station_count == 0 {
     <NoStations is_hydrologist={@is_hydrologist}/>
   } else {
+    for visit in @released { <ReleaseNotice visit={visit}/> }
     <UnreadNotice names={@board.unread} is_hydrologist={@is_hydrologist}/>
     if not @mine.is_empty() {
       <section id="mine"><h2>"Your visits"</h2><Claims surveyed={@mine}/></section>
@@ -60,6 +63,15 @@ fn load_sample() {
   if await dialog.confirm("Load seven sample stations?", detail, accept: "Load them") {
     await Server.sample.load()
   }
+}
+
+view ReleaseNotice(visit: LoggedVisit) {
+  :released(name) = visit.outcome else return
+
+  <div class="alert row">
+    <p>"{name} released your claim on {visit.station_name}."</p>
+    <a class="button small end" href="/visits/{visit.id}">"I went anyway"</a>
+  </div>
 }
 
 view UnreadNotice(names: List<Text>, is_hydrologist: Bool) {

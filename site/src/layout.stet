@@ -55,6 +55,9 @@ pub view Shell(children: view()) in Layout {
         <a href="/stations" aria-current={current("stations")}>
           <Icon name={icons.map_pin}/>"Stations"
         </a>
+        <a href="/visits" aria-current={current("visits")}>
+          <Icon name={icons.footprints}/>"Visits"
+        </a>
         if @is_hydrologist {
           <a href="/readings" aria-current={current("readings")}>
             <Icon name={icons.ruler}/>"Readings"

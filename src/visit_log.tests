@@ -1,0 +1,46 @@
+import test_tabs { css }
+import server/scenarios { becomes_true, wait }
+import ./account { hydrologist, joined }
+import ./main { play }
+import ./measurements { found }
+import ./visits { claiming, ford_in_flood }
+
+with scenarios
+
+test "the log says how each claim ended, newest first" with test_tabs {
+  play(() => {
+    (hana, ann, bo) = (hydrologist(), joined("ann"), joined("bo"))
+    tab = ann.open_tab("/visits")
+    expect tab.is_visible("Nobody has claimed a visit yet.")
+    ford = ford_in_flood(hana)
+    hana.send(Server.visits.release(ann.send(claiming(ford))))
+    ann.send(Server.visits.record(ann.send(claiming(ford)), found(0.75)))
+    _ = bo.send(claiming(ford))
+
+    tab.reload()
+    expect tab.texts(css("tbody td:nth-child(3)")) == ["bo", "ann", "ann"]
+    expect tab.texts(css("tbody td:nth-child(5)"))
+      == ["Under way", "Found 0.750 m", "Released by Hydrologist"]
+    expect tab.texts(css("tbody td:nth-child(6)")) == ["", "", "Enter result"]
+  })
+}
+
+test "for three days, a holder is told that someone else released their claim" with test_tabs {
+  play(() => {
+    (hana, ann, bo) = (hydrologist(), joined("ann"), joined("bo"))
+    ford = ford_in_flood(hana)
+    bo.send(Server.visits.release(bo.send(claiming(ford))))
+    tab = ann.open_tab("/")
+    hana.send(Server.visits.release(ann.send(claiming(ford))))
+    expect becomes_true(5s, () => tab.is_visible("Hydrologist released your claim on Ford."))
+    expect bo.send(Server.visit_log.lately_released()).is_empty()
+    tab.click("I went anyway")
+    expect tab.is_visible("What did you find at Ford?")
+
+    tab.close()
+    wait(71h)
+    expect ann.send(Server.visit_log.lately_released()).size == 1
+    wait(2h)
+    expect ann.send(Server.visit_log.lately_released()).is_empty()
+  })
+}
