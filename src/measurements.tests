@@ -80,3 +80,24 @@ test "a measurement isn't struck out if it has been corrected since it was seen"
       and e.message.contains("changed since you saw it")
   })
 }
+
+test "the download has every measurement, and no note that a spreadsheet would run" with test_tabs {
+  play(() => {
+    hana = hydrologist()
+    ford = add_station(hana, "Ford")
+    hana.send(Server.measurements.add(ford, Finding {
+      ..found(-0.05, age_in_days: 2),
+      note: "=1+1",
+    }))
+
+    hana.send(Server.measurements.add(ford, Finding { ..found(2.5), flow: 31.4 }))
+    tab = hana.open_tab("/stations/{ford}")
+    tab.click("Download CSV")
+    file = tab.downloads()[0]
+    expect file.name == "Ford measurements.csv"
+    expect file.text().replace("\"", "").lines()[1..] == [
+      "2027-03-01,2.500,31.400,High,Hydrologist,",
+      "2027-02-27,-0.050,,Low,Hydrologist,'=1+1",
+    ]
+  })
+}

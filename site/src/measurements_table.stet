@@ -1,5 +1,7 @@
 // A station's measurements, with the buttons that correct and strike out each.
+import browser
 import calls
+import csv
 import fields
 import locale
 import time { Date }
@@ -43,6 +45,19 @@ fn credit(recorded: Recorded, survey: Survey) -> Text {
   if recorded.is_struck_out { return "Struck out" }
   if has_lapsed(finding.taken_on, station.months_counted, survey.today) { return "Too old" }
   wording.band_name_at(station.bands, finding.level)
+}
+
+// Downloads them all for a spreadsheet, where the rating curve is fitted.
+pub fn download(listed: [ListedMeasurement], survey: Survey) {
+  var sheet = csv.Writer.for_people(',')
+  sheet.write_row(["Date", "Level (m)", "Flow (m³/s)", "Counts toward", "By", "Notes"])
+  for row in listed.map(it => Row(it, survey)) {
+    flow = row.flow.map(it => "{it}") else ""
+    sheet.write_row(["{row.taken_on}", "{row.level}", flow, row.band, row.author, row.note])
+  }
+
+  // Without the mark at the start, Excel garbles the ³.
+  Files.download(File(["\u{feff}{sheet.take_text()}"], "{survey.station.name} measurements.csv"))
 }
 
 pub view MeasurementsTable(listed: List<ListedMeasurement>, survey: Survey, may_strike_out: Bool) {

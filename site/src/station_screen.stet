@@ -8,7 +8,7 @@ import ./finding_form { AddMeasurement }
 import ./gap_chart { GapChart, Legend }
 import ./history_form { PasteReadings }
 import ./layout { Shell }
-import ./measurements_table { MeasurementsTable }
+import ./measurements_table { MeasurementsTable, download }
 import ./plots { Hydrograph, RatingPlot }
 import ./wording
 
@@ -68,6 +68,9 @@ view StationScreen(id: Text) at "/stations/{id}" in Shell {
   <section id="measurements">
     <header>
       <h2>"Measurements"</h2>
+      if not @measured.is_empty() {
+        <button class="ghost" on.click={download(@measured, @survey)}>"Download CSV"</button>
+      }
       if @is_hydrologist {
         <button on.click={@is_adding = true}>"Add a measurement"</button>
       }
