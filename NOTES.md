@@ -45,3 +45,4 @@ The brief is silent on these. Each has the answer that the app gives today.
 - Entering a result ends the claim. It's dated from the day of the claim to today. The level found isn't a reading, so it doesn't change where the river is said to stand.
 - Earlier readings can be pasted in for a station. A paste with any bad line saves nothing, and never replaces a reading that's there.
 - When someone else releases a claim, its holder is told on the Jobs screen for three days. The Visits screen has the latest 1,000 visits, and a holder can enter a result there for any of theirs that has none.
+- Only a hydrologist changes a person's name, on the People screen. The first one is called "Hydrologist" until they do.

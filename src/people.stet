@@ -3,6 +3,7 @@
 //
 // Nothing here sets a password or an address, since whoever can do that can sign in as anyone, and
 // read what's private to them. People choose their own passwords, by a link that's mailed to them.
+import calls { Edit }
 import server/backend { After, Staff, Tx }
 import server/members
 import server/password_reset
@@ -69,6 +70,13 @@ Invitation is backend.Change {
 export mutation withdraw(staff: Staff, edit db: State, edit tx: Tx, id: Text) {
   members.withdraw_invitation(edit tx, id, members.as_staff(staff), database)
   db.names.remove(id)
+}
+
+// Technicians can't do this, since a name is all that says whose a claim or a measurement is.
+export mutation rename(_staff: Staff, edit db: State, id: Text, name: Edit<UserName>) -> UserName {
+  new_name = name.over(db.names.get(id) else fail calls.not_found("There's no such person."))
+  db.names.put(id, new_name)
+  new_name
 }
 
 export mutation set_role(staff: Staff, edit _db: State, edit tx: Tx, id: Text, role: Role) {

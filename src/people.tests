@@ -59,3 +59,17 @@ test "a hydrologist can disable another, even the first, but not themselves" wit
     expect ann.send(Server.people.set_disabled(ann_id, true)) fails e and e.kind is :forbidden
   })
 }
+
+test "the first hydrologist puts in their real name, and a technician can't change theirs"
+    with scenarios, test_tabs {
+  play(() => {
+    (ann, ann_id) = invited("ann")
+    office = signed_in("admin").open_tab("/people")
+    office.click("Rename admin@example.com")
+    office.type("Name", "Hana Reed")
+    office.click("Save")
+    expect office.has_text(test_tabs.css(".me"), "Hana Reed")
+    expect ann.send(Server.people.rename(ann_id, Edit.of("ann", "Hana Reed"))) fails e
+      and e.kind is :forbidden
+  })
+}
