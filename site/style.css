@@ -13,6 +13,16 @@
 /* The frame */
 .flow section { border-top: 1px solid var(--border) }
 .me { display: flex; align-items: center; gap: .5rem; color: inherit; text-decoration: none }
+.me > span:last-child { max-width: 9rem; overflow: hidden; text-overflow: ellipsis; white-space: nowrap }
+@media (max-width: 72rem) {
+  .app-name { display: none }
+}
+@media (max-width: 56rem) {
+  .me > span:last-child { display: none }
+}
+p.alert { max-width: none }
+form > p.alert { margin-bottom: 0 }
+.empty > .row { margin-top: .75rem }
 .form { width: 100%; max-width: 30rem }
 .form.wide-form { max-width: 48rem }
 input.short { max-width: 8rem }

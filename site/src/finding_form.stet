@@ -26,7 +26,7 @@ pub view FindingFields(edit finding: Draft<Finding>, bands: Bands) {
     />
     <Field label="Date" type="date" value={edit @finding.taken_on} required/>
   </div>
-  <p class="alert verdict" role="status">
+  <p class="alert primary" role="status">
     if @finding.level.value() is some(level) {
       {wording.where_it_falls(bands, level)}
     } else {

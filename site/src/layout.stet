@@ -11,7 +11,7 @@ import ./sign_in { SignInAgain }
 const app_name = "When the River Is Right"
 
 // Goes around every screen.
-view Layout(children: view()) {
+pub view Layout(children: view()) {
   <title>{app_name}</title>
   if Server.session_ended { <SignInAgain/> }
 
@@ -23,7 +23,9 @@ view Layout(children: view()) {
 }
 
 // Goes around the screens that need no account.
-pub view Plain(children: view()) in Layout {
+pub view Plain(children: view()) in Layout { <Doorstep>children()</Doorstep> }
+
+pub view Doorstep(children: view()) {
   <div class="doorstep">
     <div class="motto">
       <Icon name={icons.waves}/>
@@ -44,8 +46,8 @@ pub view Shell(children: view()) in Layout {
 
   <div class="shell">
     <header>
-      <a class="brand" href="/">
-        <Icon name={icons.waves}/><span class="wide-only">{app_name}</span>
+      <a class="brand" href="/" aria-label={app_name}>
+        <Icon name={icons.waves}/><span class="app-name">{app_name}</span>
       </a>
       <nav>
         <a href="/" aria-current={current("")}><Icon name={icons.clipboard_list}/>"Jobs"</a>
@@ -66,7 +68,9 @@ pub view Shell(children: view()) in Layout {
         }
       </nav>
       <div class="row">
-        <a class="me" href="/account" aria-label="Your account"><Avatar name={@name}/>{@name}</a>
+        <a class="me" href="/account" aria-label="Your account">
+          <Avatar name={@name}/><span>{@name}</span>
+        </a>
         <button class="ghost small" on.click={Server.sign_out("/")}>"Sign out"</button>
       </div>
     </header>

@@ -2,6 +2,7 @@
 // page.
 import editing { Draft }
 import widgets/dialog
+import widgets/toasts
 import ../../src/account { UserName }
 import ../../src/people { Person }
 import ../../src/roles { Role }
@@ -21,6 +22,7 @@ view PeopleScreen() at "/people" in Shell {
     on.submit={
       await Server.people.invite(form)
       form.reset()
+      toasts.show("The invitation is on its way.", kind: :success)
     }
   >
     <Field label="Their name" name="name" required autocomplete="off"/>

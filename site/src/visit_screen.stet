@@ -5,6 +5,7 @@ import widgets/toasts
 import ../../src/rows { Finding }
 import ../../src/visits { Trip }
 import ./finding_form { FindingFields }
+import ./gap_chart { GapChart, Legend }
 import ./layout { Shell }
 import ./wording
 
@@ -31,7 +32,12 @@ view VisitScreen(id: Text) at "/visits/{id}" in Shell {
   }
 
   // The form stays while its own save comes back, and is only hidden, so that it can finish.
-  <div hidden={@trip.is_measured}><TripForm id={id} trip={@trip}/></div>
+  <div hidden={@trip.is_measured}>
+    <div class="beside">
+      <TripForm id={id} trip={@trip}/>
+      <div class="stack"><GapChart survey={@trip.survey}/><Legend/></div>
+    </div>
+  </div>
 }
 
 view TripForm(id: Text, trip: Trip) {
