@@ -1,13 +1,17 @@
 // The fieldwork list: the stations where the river is right, and who is going where.
 import time { Date }
 import server/backend { Now, User }
-import ../share/gaps { Gap }
+import ../share/gaps { Gap, Reading }
 import ./state { State }
 import ./surveys
 import ./surveys { Survey }
 
 // A station, and the unfinished band that it's in.
-pub data Job { survey: Survey, gap: Gap }
+pub data Job {
+  survey: Survey,
+  gap: Gap,
+  found_instead: Reading?,  // Someone has been since the reading, and found it outside the band.
+}
 
 pub data Board {
   today: Date,
@@ -22,15 +26,25 @@ export query board(user: User, db: State, now: Now) -> Board {
   unclaimed = surveyed.filter(survey => survey.open_claim is none)
   Board {
     today: db.today(now),
-    jobs: rarest_first(unclaimed.filter_map(survey => job_at(survey))),
+    jobs: rarest_first(unclaimed.filter_map(survey => job_at(db, survey))),
     claimed: surveyed.filter(survey => survey.open_claim is not none),
     station_count: surveyed.size,
     unread: surveyed.filter(survey => survey.standing is :unread).map(it => Text(it.station.name)),
   }
 }
 
-fn job_at(survey: Survey) -> Job? {
-  if survey.standing is :unfinished(gap) { Job { survey, gap } } else { none }
+fn job_at(db: State, survey: Survey) -> Job? {
+  :unfinished(gap) = survey.standing else return none
+  found = last_found(db, survey.id, since: (try survey.latest).day)
+  is_outside = found is some(it) and not gap.band.contains(it.level)
+  Job { survey, gap, found_instead: if is_outside { found } else { none } }
+}
+
+fn last_found(db: State, station_id: Str, since: Date) -> Reading? {
+  measured = db.measurements.all().under(station_id).values()
+  recent = measured.filter(it => not it.is_struck_out and it.finding.taken_on >= since)
+  finding = (try recent.sorted_by(it => it.finding.taken_on).last()).finding
+  Reading { day: finding.taken_on, level: finding.level }
 }
 
 // Of two bands that are equally rare, the one that needs more comes first.

@@ -103,3 +103,21 @@ test "a list that's left open drops a job whose reading goes stale overnight" wi
     expect becomes_true(20m, () => not tab.is_visible("Claim Ford"))
   })
 }
+
+test "a job warns that the last visit since its reading found another band" with test_tabs {
+  play(() => {
+    (hana, ann) = (hydrologist(), joined("ann"))
+    ford = ford_in_flood(hana)
+    hana.send(Server.measurements.add(ford, found(0.1, age_in_days: 1)))
+    tab = ann.open_tab("/")
+    expect tab.count(css(".doubt")) == 0
+
+    ann.send(Server.visits.record(ann.send(claiming(ford)), found(1.1)))
+    tab.reload()
+    expect tab.texts(css(".doubt"))
+      == ["A visit today found 1.100 m, so the river may have left this band."]
+    ann.send(Server.visits.record(ann.send(claiming(ford)), found(2.1)))
+    tab.reload()
+    expect tab.count(css(".doubt")) == 0
+  })
+}

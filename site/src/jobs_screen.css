@@ -7,6 +7,7 @@
 .job small { display: block; color: var(--muted-foreground) }
 .job.mine { border-color: var(--primary); box-shadow: 0 0 0 1px var(--primary) }
 .job.claimed { grid-template-columns: minmax(0, 1.6fr) minmax(0, 2fr) minmax(0, 1.6fr) }
+.doubt { grid-column: 1 / -1; max-width: none }
 .about { display: grid; gap: .25rem }
 .buttons { justify-content: end }
 .buttons:empty { display: none }

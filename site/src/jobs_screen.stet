@@ -125,6 +125,11 @@ view JobRow(job: Job) {
       <small><Dots gap={gap}/></small>
     </p>
     <div class="row buttons"><ClaimButtons survey={survey}/></div>
+    if job.found_instead is some(found) {
+      <p class="warning doubt">
+        "A visit {wording.when(found.day, survey.today)} found {wording.metres(found.level)}, so the river may have left this band."
+      </p>
+    }
   </li>
 }
 
