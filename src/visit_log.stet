@@ -5,6 +5,7 @@ import ./access
 import ./account
 import ./rows { Visit }
 import ./state { State }
+import ./visits
 
 pub type Outcome = open | released(by: Text) | measured(Level)
 
@@ -31,12 +32,19 @@ export query latest(user: User, db: State) -> List<LoggedVisit> {
   newest.map(((id, visit)) => logged(db, user, id, visit))
 }
 
-// Gives the user's claims that someone else has lately released, so that they can be told.
+// Gives the user's claims that someone else has lately released, so that they can be told. That
+// would only mislead them if they've claimed the station again.
 export query lately_released(user: User, db: State, now: Now) -> List<LoggedVisit> {
-  released = db.visits.all_by(it => it.taken_away_at).from(now - notice_time).to_list()
-  released
-    .filter(((_, visit)) => access.is_holder(user, visit))
-    .map(((id, visit)) => logged(db, user, id, visit))
+  var lost = List<LoggedVisit>()
+  for row in db.visits.all_by(it => it.taken_away_at).from(now - notice_time) {
+    visit = row.value()
+    is_reclaimed = visits.open_claim(db, user, visit.station_id)?.is_mine == true
+    if access.is_holder(user, visit) and not is_reclaimed {
+      lost.push(logged(db, user, row.key(), visit))
+    }
+  }
+
+  lost
 }
 
 fn logged(db: State, user: User, id: Str, visit: Visit) -> LoggedVisit {

@@ -38,6 +38,9 @@ test "for three days, a holder is told that someone else released their claim" w
     expect tab.is_visible("What did you find at Ford?")
 
     tab.close()
+    again = ann.send(claiming(ford))
+    expect ann.send(Server.visit_log.lately_released()).is_empty()
+    ann.send(Server.visits.release(again))
     wait(71h)
     expect ann.send(Server.visit_log.lately_released()).size == 1
     wait(2h)
