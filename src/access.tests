@@ -1,5 +1,6 @@
 import calls { Edit }
 import server/access_test { Customer }
+import server/request_search
 import server/scenarios { anonymous }
 import server/two_worlds
 import ./account { hydrologist, joined }
@@ -43,6 +44,12 @@ test "only a hydrologist can tell what someone's email address is" with scenario
       _ = outsider.post_call(Server.sample.load())
     }
   })
+}
+
+// This sends generated requests as everyone, and fails on a broken rule, a panic or a 500.
+test "no request breaks a rule" (seed: request_search.Seed) with scenarios {
+  set_time_limit(5m)
+  request_search.run(play_with_a_station, seed, set_up_users)
 }
 
 // What they may use comes after `except`, so that a route that's added later is refused too.

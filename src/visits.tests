@@ -6,8 +6,9 @@ import ./account { hydrologist, joined }
 import ./main { play }
 import ./jobs { job_names }
 import ./measurements { found, measured_column }
+import ./people { invited }
 import ./readings { read_gauge }
-import ./stations { add_station }
+import ./stations { Setup, add_station, example_setup }
 import ../share/bands
 
 with scenarios
@@ -107,6 +108,37 @@ test "releasing an old claim doesn't release the one that followed it" {
     expect hana.send(Server.visits.release(first)) fails e
       and e.message == "That claim has already been released."
     expect holder_of(hana, ford) == "bo"
+  })
+}
+
+test "a question about one claim is withdrawn if another takes its place" with test_tabs {
+  play(() => {
+    (hana, ann, bo) = (hydrologist(), joined("ann"), joined("bo"))
+    ford = ford_in_flood(hana)
+    first = ann.send(claiming(ford))
+    tab = hana.open_tab(each("/", "/stations/{ford}"))
+    tab.click("Release Ford")
+    ann.send(Server.visits.release(first))
+    _ = bo.send(claiming(ford))
+    wait(5s)
+    expect not tab.is_visible("Release the claim") and holder_of(hana, ford) == "bo"
+  })
+}
+
+test "a claim whose holder has left, at a station that's retired, can still be released"
+    with test_tabs {
+  play(() => {
+    (hana, (ann, ann_id), setup) = (hydrologist(), invited("ann"), example_setup("Ford"))
+    ford = ford_in_flood(hana)
+    _ = ann.send(claiming(ford))
+    hana.send(Server.people.set_disabled(ann_id, true))
+    _ = hana.send(Server.stations.update(ford, Edit.of(setup, Setup { ..setup, is_retired: true })))
+    tab = hana.open_tab("/")
+    expect tab.is_visible("This station has been retired.")
+    tab.click("Release Ford")
+    tab.click("Release the claim")
+    expect tab.count(css(".job")) == 0
+    expect hana.send(claiming(ford)) fails e and e.message == "Ford has been retired."
   })
 }
 
