@@ -9,6 +9,7 @@ import ../share/gaps { Reading }
 import ./roles
 import ./roles { Role }
 import ./rows { Measurement, Station, StationIndexes, UserName, Visit, VisitIndexes }
+import ./rules
 import ./surveys
 
 // Everyone who is signed in may see all of these rows.
@@ -85,19 +86,16 @@ pub State is saved_state.Stored {
 
     kept_authors = tx.keeps_rule(
       "a measurement is never deleted, or put in someone else's name",
-      measurements.all_changes(before.measurements, (_, was, now) => {
-        now?.author_id == (was?.author_id else tx.user_id)
-      }),
+      measurements.all_changes(
+        before.measurements,
+        (_, was, new) => rules.keeps_author(tx, was, new),
+      ),
     )
     proved require kept_authors
 
     kept_corrections = tx.keeps_rule(
       "only a hydrologist strikes out a measurement, or corrects someone else's",
-      measurements.all_changes(before.measurements, (_, was, now) => {
-        previous = was else return true
-        is_hydrologist
-          or (previous.author_id == tx.user_id and now?.is_struck_out == previous.is_struck_out)
-      }),
+      measurements.all_changes(before.measurements, (_, was, new) => rules.may_amend(tx, was, new)),
     )
     proved require kept_corrections
 
@@ -113,26 +111,13 @@ pub State is saved_state.Stored {
 
     kept_holders = tx.keeps_rule(
       "a visit is claimed in your own name, and only its status changes afterward",
-      visits.all_changes(before.visits, (_, was, now) => {
-        visit = now else return false
-        previous = was else return visit.holder_id == tx.user_id and visit.status is :open
-        visit == Visit { ..previous, status: visit.status }
-      }),
+      visits.all_changes(before.visits, (_, was, new) => rules.keeps_holder(tx, was, new)),
     )
     proved require kept_holders
 
     kept_claims = tx.keeps_rule(
       "only its holder or a hydrologist releases a claim, and it's never reopened",
-      visits.all_changes(before.visits, (_, was, now) => {
-        (some(previous), some(visit)) = (was, now) else return true
-        is_holder = previous.holder_id == tx.user_id
-        match (previous.status, visit.status) {
-          (:open, :released(release)) =>
-            (is_holder or is_hydrologist) and release.by_id == tx.user_id
-          (_, :measured) => is_holder
-          (earlier, later) => earlier == later
-        }
-      }),
+      visits.all_changes(before.visits, (_, was, new) => rules.may_change_status(tx, was, new)),
     )
     proved require kept_claims
 
@@ -140,11 +125,9 @@ pub State is saved_state.Stored {
       "a technician's measurement comes from their own visit, and ends it",
       measurements.all_changes(before.measurements, (key, was, _) => {
         (station_id, id) = key
-        if was is not none or is_hydrologist { return true }
-        visit = visits.get(id) else return false
-        visit.station_id == station_id
-          and visit.holder_id == tx.user_id
-          and visit.status is :measured
+        was is not none
+          or is_hydrologist
+          or rules.is_own_finished_visit(tx, station_id, visits.get(id))
       }),
     )
     proved require kept_results
@@ -164,8 +147,8 @@ pub State is saved_state.Stored {
   fn invariants(before: State, after: State, edit checks: saved_state.Checks) {
     kept_one_claim = checks.keeps_rule(
       "a station never has two open claims",
-      after.visits.all_changes(before.visits, (_, _, now) => {
-        visit = now else return true
+      after.visits.all_changes(before.visits, (_, _, new) => {
+        visit = new else return true
         visit.status is not :open or after.visits.count_by(it => it.open_at, visit.station_id) <= 1
       }),
     )

@@ -1,0 +1,38 @@
+// What may happen to one row, for `State.rules`. Each function is given the row as it was and as it
+// will be, where none means that it isn't there. These don't share access.stet's code, so that a
+// slip there is caught here.
+import server/saved_state { Tx }
+import ./roles
+import ./rows { Measurement, Visit }
+
+pub fn keeps_author(tx: Tx, was: Measurement?, will_be: Measurement?) -> Bool {
+  will_be?.author_id == (was?.author_id else tx.user_id)
+}
+
+pub fn may_amend(tx: Tx, was: Measurement?, will_be: Measurement?) -> Bool {
+  previous = was else return true
+  roles.is_hydrologist(tx.role)
+    or (previous.author_id == tx.user_id and will_be?.is_struck_out == previous.is_struck_out)
+}
+
+pub fn keeps_holder(tx: Tx, was: Visit?, will_be: Visit?) -> Bool {
+  visit = will_be else return false
+  previous = was else return visit.holder_id == tx.user_id and visit.status is :open
+  visit == Visit { ..previous, status: visit.status }
+}
+
+pub fn may_change_status(tx: Tx, was: Visit?, will_be: Visit?) -> Bool {
+  (some(previous), some(visit)) = (was, will_be) else return true
+  is_holder = previous.holder_id == tx.user_id
+  match (previous.status, visit.status) {
+    (:open, :released(release)) =>
+      (is_holder or roles.is_hydrologist(tx.role)) and release.by_id == tx.user_id
+    (_, :measured) => is_holder
+    (earlier, later) => earlier == later
+  }
+}
+
+pub fn is_own_finished_visit(tx: Tx, station_id: Str, found: Visit?) -> Bool {
+  visit = found else return false
+  visit.station_id == station_id and visit.holder_id == tx.user_id and visit.status is :measured
+}
