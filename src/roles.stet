@@ -11,6 +11,9 @@ pub table Role.rank(self) -> Int {
 
 pub fn is_hydrologist(rank: Int) -> Bool { rank >= Role.hydrologist.rank() }
 
+// The rules and the mutations both ask that, so only this would notice a slip in it.
+claim every role: Role { is_hydrologist(role.rank()) == (role is :hydrologist) }
+
 pub fn with_rank(rank: Int) -> Role {
   if is_hydrologist(rank) { :hydrologist } else { :technician }
 }

@@ -36,7 +36,7 @@ pub fn gaps(
   })
 }
 
-// One measurement never fills two gaps, and one that's struck out fills none.
+// One measurement never fills two gaps.
 pub proof fn nothing_counts_twice(
   station: Station,
   one: Measurement,
@@ -46,11 +46,16 @@ pub proof fn nothing_counts_twice(
 ) {
   require i < j < station.bands.size
   claim gaps(station, [one], [], today)[i].counted + gaps(station, [one], [], today)[j].counted <= 1
-  claim if one.is_struck_out { gaps(station, [one], [], today)[i].counted == 0 }
+}
+
+pub proof fn struck_out_counts_nowhere(station: Station, one: Measurement, today: Date) {
+  require one.is_struck_out
+  claim every gap in gaps(station, [one], [], today) { gap.counted == 0 }
 }
 
 pub fn standing(station: Station, tallied: [Gap], latest: Reading?, today: Date) -> Standing {
   require tallied.size == station.bands.size
+  require every i in 0..tallied.size { tallied[i].band == station.bands[i] }
 
   // A station is a job exactly when a current reading is in a band that's short of measurements.
   claim (result is :unfinished(_))
@@ -61,10 +66,12 @@ pub fn standing(station: Station, tallied: [Gap], latest: Reading?, today: Date)
         station.bands[i].contains(reading.level) and tallied[i].counted < tallied[i].band.needed
       })
 
-  // Nobody is sent out for a band that's finished, or on a reading that's more than a day old.
+  // Nobody is sent out for a band that's finished or that the river isn't in, or on a reading
+  // that's from before yesterday.
   claim if result is :unfinished(gap) {
     gap.counted < gap.band.needed
       and latest is some(reading)
+      and gap.band.contains(reading.level)
       and today.day_number() - reading.day.day_number() <= 1
   }
 
