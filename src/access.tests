@@ -1,7 +1,7 @@
-import calls { Edit }
+import calls { Edit, Seen }
 import server/access_test { Customer }
 import server/request_search
-import server/scenarios { anonymous }
+import server/scenarios { TestClient, anonymous }
 import server/two_worlds
 import ./account { hydrologist, joined }
 import ./main { days_ago, play }
@@ -49,14 +49,23 @@ test "only a hydrologist can tell what someone's email address is" with scenario
 // This sends generated requests as everyone, and fails on a broken rule, a panic or a 500.
 test "no request breaks a rule" (seed: request_search.Seed) with scenarios {
   set_time_limit(5m)
-  request_search.run(play_with_a_station, seed, set_up_users)
+  request_search.run(play_with_a_station, seed, set_up_users, except: out_of_reach)
 }
+
+// Joining is closed, the sample needs an app with no stations, and the last two need an invitation
+// that's still open. Scenes of their own test the first three.
+const out_of_reach: [Str] = [
+  "POST /_calls/account/join",
+  "POST /_calls/sample/load",
+  "POST /_calls/reset/set_password",
+  "POST /_calls/people/withdraw",
+]
 
 // What they may use comes after `except`, so that a route that's added later is refused too.
 const not_for_technicians = """
   /_calls/* except /_calls/account/* /_calls/reset/* /_calls/session /_calls/sign_out
-  /_calls/surveys/* /_calls/measurements/at_station
-  /_calls/measurements/correct /_calls/visits/* /_calls/jobs/board /_calls/visit_log/*
+  /_calls/surveys/* /_calls/jobs/board /_calls/visits/* /_calls/visit_log/*
+  /_calls/measurements/at_station /_calls/measurements/correct
   """
 
 const not_for_leavers = """
@@ -76,21 +85,35 @@ fn set_up_users(name: Str) -> Customer {
   (technician, hana) = (joined(name), hydrologist())
   (leaver, leaver_id) = invited("left-{name}", :hydrologist)
   hana.send(Server.people.set_disabled(leaver_id, true))
-  old_name = PlaceName.of("Weir of {name}") else panic("that's short enough")
-  _ = hana.send(Server.stations.add(Setup { ..example_setup(old_name), is_retired: true }))
-  station = copy hana.send(Server.surveys.all())[0].id
-  read_gauge(hana, station, 0.3)
-  hana.send(Server.measurements.add(station, found(1)))
-  seen = newest_at(hana, station)
-  _ = hana.send(Server.measurements.correct(station, seen.id, Edit.of(seen.finding, found(2))))
-  _ = hana.send(Server.history.add(station, "2027-02-01, 0.4"))
-  hana.send(Server.readings.set_time_zone("Europe/London"))
-  technician.send(Server.visits.release(technician.send(claiming(station, "Low"))))
-  technician.send(Server.visits.record(technician.send(claiming(station, "Low")), found(1.5)))
+  add_retired_station(hana, name)
+  work_at_the_ford(hana, technician)
   Customer {
     people: [copy technician],
     staff: [hana],
     staff_only: ["/_calls/people/*"],
     refused: [(technician, not_for_technicians), (leaver, not_for_leavers)],
   }
+}
+
+// The tests copy these calls, and those below. Both users' sheets have to be the same size, which
+// is why this station is retired.
+fn add_retired_station(hana: TestClient, name: Str) {
+  setup = example_setup(PlaceName.of("Weir of {name}") else panic("that's short enough"))
+  id = hana.send(Server.stations.add(setup))
+  _ = hana.send(Server.stations.update(id, Edit.of(setup, Setup { ..setup, is_retired: true })))
+}
+
+fn work_at_the_ford(hana: TestClient, technician: TestClient) {
+  ford = copy hana.send(Server.surveys.all())[0].id
+  for zone in ["Europe/London", "Europe/Dublin"] { hana.send(Server.readings.set_time_zone(zone)) }
+  read_gauge(hana, ford, 0.3)
+  _ = hana.send(Server.history.add(ford, "2027-02-01, 0.4"))
+
+  hana.send(Server.measurements.add(ford, found(1)))
+  seen = newest_at(hana, ford)
+  _ = hana.send(Server.measurements.correct(ford, seen.id, Edit.of(seen.finding, found(2))))
+  hana.send(Server.measurements.set_struck_out(Seen.of(newest_at(hana, ford)), true))
+
+  technician.send(Server.visits.release(technician.send(claiming(ford, "Low"))))
+  technician.send(Server.visits.record(technician.send(claiming(ford, "Low")), found(1.5)))
 }
