@@ -1,0 +1,72 @@
+#!/usr/bin/env python3
+"""Gives the built server 300 stations with two years of readings each, and checks the job list."""
+import datetime
+import http.cookiejar
+import json
+import os
+import random
+import subprocess
+import time
+import urllib.request
+import uuid
+
+STATIONS, DAYS = 300, 730
+URL = os.environ["URL"]
+BANDS = [
+    {"id": 1, "name": "Low", "below": 1, "needed": 3},
+    {"id": 2, "name": "High", "from": 1, "needed": 3},
+]
+opener = urllib.request.build_opener(
+    urllib.request.ProxyHandler({}), urllib.request.HTTPCookieProcessor(http.cookiejar.CookieJar())
+)
+
+
+def call(path, **arguments):
+    headers = {"content-type": "application/json", "origin": URL, "idempotency-key": str(uuid.uuid4())}
+    request = urllib.request.Request(f"{URL}/_calls/{path}", json.dumps(arguments).encode(), headers)
+    with opener.open(request, timeout=60) as reply:
+        return json.loads(reply.read() or "null")
+
+
+def wait_until_serving():
+    for _ in range(300):
+        try:
+            return opener.open(f"{URL}/healthz", timeout=5).close()
+        except OSError:
+            time.sleep(0.1)
+    raise SystemExit("The server didn't start.")
+
+
+def add_station(name, today, flood_days):
+    """The river has been high for the last `flood_days` days, and was low before that."""
+    station_id = call("stations/add", setup={"name": name, "river": "Ash", "bands": BANDS})
+    lines = (
+        f"{today - datetime.timedelta(days=age)}, {2 if age < flood_days else 0.5}"
+        for age in range(DAYS)
+    )
+    call("history/add", station_id=station_id, lines="\n".join(lines))
+
+
+def check_the_list():
+    call("account/sign_in", email="hana@example.com", password="a-long-password")
+    today = datetime.date.fromisoformat(call("jobs/board")["today"])
+    flood_days = list(range(1, STATIONS + 1))
+    random.Random(1).shuffle(flood_days)
+    for number, count in enumerate(flood_days):
+        add_station(f"Station {number}", today, count)
+
+    started = time.monotonic()
+    jobs = call("jobs/board")["jobs"]
+    print(f"The list of {len(jobs)} jobs took {time.monotonic() - started:.3f} s.")
+    assert [job["gap"]["days_seen"] for job in jobs] == sorted(flood_days)
+
+
+settings = {"ADMIN_EMAIL": "hana@example.com", "ADMIN_PASSWORD": "a-long-password"}
+with open("server.log", "w") as log:
+    server = subprocess.Popen([os.environ["PROGRAM"]], env=os.environ | settings, stderr=log)
+    try:
+        wait_until_serving()
+        check_the_list()
+    finally:
+        server.terminate()
+        server.wait()
