@@ -52,11 +52,12 @@ test "no request breaks a rule" (seed: request_search.Seed) with scenarios {
   request_search.run(play_with_a_station, seed, set_up_users, except: out_of_reach)
 }
 
-// Joining is closed, the sample needs an app with no stations, and the last two need an invitation
-// that's still open. Scenes of their own test the first three.
+// The search can't get these to save. Joining is closed, the sample needs an app with no stations,
+// a paste needs a new date in its text, and the last two need an invitation that's still open.
 const out_of_reach: [Str] = [
   "POST /_calls/account/join",
   "POST /_calls/sample/load",
+  "POST /_calls/history/add",
   "POST /_calls/reset/set_password",
   "POST /_calls/people/withdraw",
 ]

@@ -36,6 +36,8 @@ test "jobs are in order of the share of days that their band was seen" with test
     tab = joined("ann").open_tab("/")
     expect tab.texts(css("#open h3")) == ["Cross", "Dam", "Bridge", "Abbey"]
     expect tab.texts(css(".band strong")) == ["Middle", "High", "Low", "Low"]
+    expect tab.texts(css(".band small"))[..2] == ["0.500 to 1.200 m", "2.000 m and above"]
+    expect tab.count(css(".job .dot")) == 1 + 3 + 2 + 2 and tab.count(css(".job .filled")) == 0
     expect tab.texts(css(".rarity strong"))
       == ["Seen 33% of days", "Seen 50% of days", "Seen 50% of days", "Seen 100% of days"]
     expect tab.texts(css(".rarity small"))[0] == "2 of 6 days, a short record"
@@ -99,7 +101,7 @@ test "a list that's left open drops a job whose reading goes stale overnight" wi
     read_gauge(hana, add_station(hana, "Ford"), 2.5, days_ago(1))
     wait(14h + 50m)
     tab = hana.open_tab("/")
-    expect tab.is_visible("Claim Ford")
+    expect tab.is_visible("Claim Ford") and tab.texts(css(".reading")) == ["2.500 m yesterday"]
     expect becomes_true(20m, () => not tab.is_visible("Claim Ford"))
   })
 }

@@ -94,6 +94,13 @@ test "the charts show each station's gaps, and the totals leave out extras and r
 
     tab.click("Ford")
     expect dots_in(tab, "main") == [(2, 1), (1, 0), (0, 2)]
+    expect tab.attribute(css(".now .water"), "style")?.contains("25%") == true
+    expect tab.count(css("#year .stripe.unfinished")) == 2
+
+    tab.click("Stations")
+    expect tab.texts(css("tbody td:nth-child(5)"))
+      == ["Retired", "Band finished", "No current reading"]
+    expect tab.texts(css("tbody td:nth-child(6)")) == ["0", "3", "6"]
   })
 }
 
