@@ -37,7 +37,8 @@ test "jobs are in order of the share of days that their band was seen" with test
     expect tab.texts(css("#open h3")) == ["Cross", "Dam", "Bridge", "Abbey"]
     expect tab.texts(css(".band strong")) == ["Middle", "High", "Low", "Low"]
     expect tab.texts(css(".band small"))[..2] == ["0.500 to 1.200 m", "2.000 m and above"]
-    expect tab.count(css(".job .dot")) == 1 + 3 + 2 + 2 and tab.count(css(".job .filled")) == 0
+    dots = [1, 2, 3, 4].map(row => tab.count(css(".job:nth-child({row}) .dot:not(.filled)")))
+    expect dots == [1, 3, 2, 2]
     expect tab.texts(css(".rarity strong"))
       == ["Seen 33% of days", "Seen 50% of days", "Seen 50% of days", "Seen 100% of days"]
     expect tab.texts(css(".rarity small"))[0] == "2 of 6 days, a short record"
