@@ -70,9 +70,6 @@ pub proof fn rarer_sorts_first(seen: Size, read: Size, other_seen: Size, other_r
 
   // The two shares differ by at least 1 / (365 * 365), which is more than a millionth.
   spec rarer = millionths(seen, read)
-  prove rarer * read <= seen * 1_000_000
   prove rarer * read * other_read <= seen * other_read * 1_000_000
   prove read * other_read <= 365 * 365
-  prove (rarer + 1) * other_read * read <= other_seen * 1_000_000 * read
-  prove (rarer + 1) * other_read <= other_seen * 1_000_000
 }
