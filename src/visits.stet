@@ -43,7 +43,7 @@ export mutation claim_job(user: User, edit db: State, edit tx: Tx, seen: Seen<Of
   }
 
   band = surveys.job_band(db, station_id, db.today(tx.now)) else fail calls.invalid(
-    "{station.name} isn't a job now, since its latest reading isn't a current one in an unfinished band."
+    "{station.name} isn't a job now. The river has moved, the band is finished, or the reading is too old."
   )
   seen.check_unchanged(
     Offer { station_id, band_name: band.name },
