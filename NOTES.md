@@ -8,6 +8,7 @@ The brief is silent on these. Each has the answer that the app gives today.
 - **What makes a band "rarely seen"?** The share of the station's readings in the last 365 days that fell in it. A station with few readings is ranked on those few, and the list says so.
 - **What if the level found is in no band?** The measurement is kept, and counts toward none. The lowest and the highest band may be left open-ended, so that no drought or flood is missed.
 - **What if the hydrologist releases a claim while its holder is at the river?** The holder can still enter what they found. That doesn't touch anyone else's claim on the station.
+- **What if a change of time zone would take today back to before something that's been entered?** It's refused until that day has begun in the new zone, which takes a day or so at most.
 
 ## Rules that must always hold
 
@@ -21,7 +22,7 @@ The brief is silent on these. Each has the answer that the app gives today.
 - A measurement counts toward the single band that contains the level actually found, whichever band prompted the trip.
 - A visit gives at most one measurement, and only its holder enters it.
 - A measurement is never deleted, and never put in someone else's name.
-- No reading or measurement is dated in the future.
+- No reading or measurement is dated in the future, even after a change of time zone.
 
 ### Jobs and claims
 - A station is a job only while the river stands in a band that still needs measurements, and only then can it be claimed.

@@ -23,9 +23,15 @@ export mutation add(
   lines: Pasted,
 ) -> Imported {
   _ = access.working_station(db, station_id)
-  pasted = parse(lines, db.today(tx.now))
+  today = db.today(tx.now)
+  pasted = parse(lines, today)
   new = pasted.filter(reading => not db.readings.has((station_id, reading.day)))
-  for reading in new { readings.enter(edit db, tx, station_id, reading) }
+  for reading in new {
+    invariant readings.are_well_dated(db, since: old db, today)
+
+    readings.enter(edit db, station_id, reading, today)
+  }
+
   Imported { added: new.size, already_there: pasted.size - new.size }
 }
 

@@ -6,7 +6,7 @@ import server/backend { Now, Staff, Tx }
 import ../share/bands { Bands, Level }
 import ../share/gaps { Reading }
 import ./access
-import ./state { State }
+import ./state { State, date_in }
 
 // One station's place on the sheet, which is blank if it hasn't been read.
 pub data Entry { key station_id: Text, level: Level? }
@@ -57,10 +57,13 @@ export mutation save(
   day: Date,
   change: Edit<List<Entry>>,
 ) -> List<Entry> {
+  today = db.today(tx.now)
   for entry in change.over(entries_on(db, day)) {
+    invariant are_well_dated(db, since: old db, today)
+
     _ = access.working_station(db, entry.station_id)
     match entry.level {
-      some(level) => enter(edit db, tx, entry.station_id, Reading { day, level })
+      some(level) => enter(edit db, entry.station_id, Reading { day, level }, today)
       none => db.readings.remove((entry.station_id, day))
     }
   }
@@ -68,14 +71,30 @@ export mutation save(
   entries_on(db, day)
 }
 
-pub fn enter(edit db: State, tx: Tx, station_id: Str, reading: Reading) {
-  if reading.day > db.today(tx.now) { fail calls.invalid("That day hasn't come yet.") }
+pub fn enter(edit db: State, station_id: Str, reading: Reading, today: Date) {
+  if reading.day > today { fail calls.invalid("That day hasn't come yet.") }
   db.readings.put((station_id, reading.day), reading)
 }
 
-export mutation set_time_zone(_staff: Staff, edit db: State, name: Text) {
+// A loop that enters readings says this, so that the rules about their dates can be proved.
+pub spec fn are_well_dated(db: State, since: State, today: Date) -> Bool {
+  every key: (Text, Date) {
+    if db.readings.row(key) is some(reading) and since.readings.row(key) != reading {
+      reading.day == key.1 and reading.day <= today
+    }
+  }
+}
+
+export mutation set_time_zone(_staff: Staff, edit db: State, edit tx: Tx, name: Text) {
   if tzdata.load(name) is none {
     fail calls.invalid("The server doesn't know that time zone.")
+  }
+
+  day_there = date_in(name, tx.now)
+  if not db.is_dated_by(day_there) {
+    fail calls.invalid(
+      "It's still {day_there} in {name}, and there's a reading or a measurement for a later day. Try again once that day has begun there."
+    )
   }
 
   db.time_zone = name

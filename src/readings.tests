@@ -1,9 +1,12 @@
 import test_tabs { css, open_blank_tab }
 import server/scenarios { TestClient, wait }
-import ./account { hydrologist, sign_in_by_form }
+import ./account { hydrologist, joined, sign_in_by_form }
 import ./main { days_ago, play }
+import ./measurements { found }
 import ./stations { add_station, example_setup }
 import ./rows
+import ./visits { claiming, ford_in_flood }
+import ./jobs
 
 with scenarios
 
@@ -100,6 +103,33 @@ test "the day changes at midnight in the zone that the hydrologist chose" with t
     wait(1h)
     expect hana.send(Server.readings.sheet(none)).day == days_ago(0)
     expect hana.send(Server.readings.set_time_zone("Atlantis")) fails e and e.kind is :invalid
+  })
+}
+
+test "the time zone can't take today back to before a reading or a measurement" {
+  play(() => {
+    (hana, ann) = (hydrologist(), joined("ann"))
+    ford = ford_in_flood(hana)
+
+    // At 19:00 UTC on March 1, it's March 2 in Auckland.
+    wait(10h)
+    hana.send(Server.readings.set_time_zone("Pacific/Auckland"))
+    if each(true, false) {
+      read_gauge(hana, ford, 2.6, days_ago(-1))
+    } else {
+      ann.send(Server.visits.record(ann.send(claiming(ford)), found(2.6, age_in_days: -1)))
+    }
+
+    expect hana.send(Server.readings.set_time_zone("UTC")) fails e
+      and e.message
+        == "It's still 2027-03-01 in UTC, and there's a reading or a measurement for a later day. Try again once that day has begun there."
+    expect hana.send(Server.jobs.board()).today == days_ago(-1)
+
+    // Sydney is behind Auckland too, but on the same day.
+    hana.send(Server.readings.set_time_zone("Australia/Sydney"))
+    wait(5h)
+    hana.send(Server.readings.set_time_zone("UTC"))
+    expect hana.send(Server.readings.sheet(none)).time_zone == "UTC"
   })
 }
 

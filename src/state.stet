@@ -26,8 +26,25 @@ pub type State {
 // Everyone works to the authority's calendar, whatever their own device says.
 pub fn State.today(self, now: Moment) -> Date { date_in(@time_zone, now) }
 
-fn date_in(time_zone: Str, now: Moment) -> Date {
+pub fn date_in(time_zone: Str, now: Moment) -> Date {
   tzdata.load(time_zone)?.to_local(now).date else panic("a zone is checked before it's saved")
+}
+
+// This goes through every row, so it's only asked when the time zone changes.
+pub fn State.is_dated_by(self, day: Date) -> Bool {
+  claim result == @has_nothing_after(day)
+
+  @readings.all().values().all(reading => reading.day <= day)
+    and @measurements.all().values().all(it => it.finding.taken_on <= day)
+}
+
+pub spec fn State.has_nothing_after(self, day: Date) -> Bool {
+  (every key: (Text, Date) {
+    if @readings.row(key) is some(reading) { reading.day <= day }
+  })
+    and every key: (Text, Text) {
+      if @measurements.row(key) is some(it) { it.finding.taken_on <= day }
+    }
 }
 
 pub State is store.Tables
@@ -53,7 +70,7 @@ pub State is saved_state.Stored {
   // `stet prove` show that no mutation can break the rule above it.
   fn rules(before: State, after: State, edit tx: saved_state.Tx) {
     State { names, stations, readings, measurements, visits, time_zone } = after
-    today = before.today(tx.now)
+    (today_before, today) = (before.today(tx.now), after.today(tx.now))
     is_hydrologist = roles.is_hydrologist(tx.role)
 
     only_own_name = names.all_changes(before.names, (member_id, _, _) => member_id == tx.user_id)
@@ -79,10 +96,11 @@ pub State is saved_state.Stored {
     )
     proved require kept_readings
 
-    tx.guard_rule(
+    kept_reading_dates = tx.keeps_rule(
       "no reading is dated in the future",
       readings.all_new_values(before.readings, reading => reading.day, day => day <= today),
     )
+    proved require kept_reading_dates
 
     kept_authors = tx.keeps_rule(
       "a measurement is never deleted, or put in someone else's name",
@@ -108,6 +126,17 @@ pub State is saved_state.Stored {
       ),
     )
     proved require kept_dates
+
+    kept_calendar = tx.keeps_rule(
+      "a change of time zone leaves no reading or measurement in the future",
+      time_zone == before.time_zone or after.is_dated_by(today),
+    )
+    proved require kept_calendar
+
+    // Those rules about dates are enough for every row, and not just for the ones that changed.
+    if not tx.skips_proof {
+      proved require if before.has_nothing_after(today_before) { after.has_nothing_after(today) }
+    }
 
     kept_holders = tx.keeps_rule(
       "a visit is claimed in your own name, and only its status changes afterward",
@@ -137,7 +166,7 @@ pub State is saved_state.Stored {
       visits.all_new_values(
         before.visits,
         visit => visit.station_id,
-        id => surveys.job_band(before, id, today) is not none,
+        id => surveys.job_band(before, id, today_before) is not none,
       ),
     )
     proved require kept_jobs

@@ -95,6 +95,19 @@ test "no measurement is dated in the future" {
   expect not is_allowed("hana", db => db.measurements.put(("ford", "1"), tomorrows))
 }
 
+// The rules are run at midnight UTC, when it's still the day before in Lima.
+test "a change of time zone leaves no reading or measurement in the future" {
+  yesterdays = Measurement { ..anns_measurement(), finding: found(1, age_in_days: 1) }
+  (keeps_todays_reading, keeps_todays_measurement) = (each(false, true), each(false, true))
+  is_accepted = is_allowed("hana", db => {
+    if not keeps_todays_reading { db.readings.remove(("mill", days_ago(0))) }
+    if not keeps_todays_measurement { db.measurements.put(("ford", "1"), yesterdays) }
+    db.time_zone = "America/Lima"
+  })
+
+  expect is_accepted == not (keeps_todays_reading or keeps_todays_measurement)
+}
+
 test "a visit is claimed in your own name, and only its status changes afterward" {
   expect is_allowed("bo", db => db.visits.put("new", visit_by("bo", "ford")))
   expect not is_allowed("hana", db => db.visits.put("new", visit_by("bo", "ford")))
