@@ -68,7 +68,8 @@ export mutation correct(
   saved = access.measurement_to_correct(db, user, station_id, id)
   finding = change.over(saved.finding)
   if finding != saved.finding {
-    check_date(db, tx.now, id, finding)
+    // A date that was right when it was entered may not pass now, in another time zone.
+    if finding.taken_on != saved.finding.taken_on { check_date(db, tx.now, id, finding) }
     db.measurements.put((station_id, id), Measurement { ..saved, finding, corrector_id: user.id })
   }
 

@@ -287,3 +287,19 @@ test "a visit is dated from its claim to today, and its holder can correct it wi
     expect counted_at(ann, ford) == [1, 0, 0]
   })
 }
+
+test "a flow can be added after a change of time zone has moved the day of the claim" {
+  play(() => {
+    (hana, ann) = (hydrologist(), joined("ann"))
+    ford = ford_in_flood(hana)
+
+    // At 19:00 UTC on March 1, it's March 2 in Auckland.
+    wait(10h)
+    visit = ann.send(claiming(ford))
+    ann.send(Server.visits.record(visit, found(2)))
+    hana.send(Server.readings.set_time_zone("Pacific/Auckland"))
+    with_flow = Finding { ..found(2), flow: 12.5 }
+    _ = ann.send(Server.measurements.correct(ford, visit, Edit.of(found(2), with_flow)))
+    expect measurements.newest_at(ann, ford).finding == with_flow
+  })
+}
