@@ -20,7 +20,7 @@ The brief is silent on these. Each has the answer that the app gives today.
 ### Bands and measurements
 - No level is in two bands of a station.
 - A measurement counts toward the single band that contains the level actually found, whichever band prompted the trip.
-- A visit gives at most one measurement, and only its holder enters it.
+- A visit gives at most one measurement, and only its holder enters it. It's marked as measured exactly when it has one.
 - A measurement is never deleted, and never put in someone else's name.
 - No reading or measurement is dated in the future, even after a change of time zone.
 

@@ -53,6 +53,7 @@ export mutation add(
 
 pub fn add_without_visit(edit db: State, edit tx: Tx, station_id: Str, finding: Finding) {
   id = tx.new_id()
+  if db.visits.has(id) { panic("a new id is no visit's") }
   check_date(db, tx.now, id, finding)
   db.measurements.insert((station_id, id), Measurement { finding, author_id: tx.user_id })
 }

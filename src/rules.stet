@@ -32,7 +32,8 @@ pub fn may_change_status(tx: Tx, was: Visit?, will_be: Visit?) -> Bool {
   }
 }
 
-pub fn is_own_finished_visit(tx: Tx, station_id: Str, found: Visit?) -> Bool {
-  visit = found else return false
+// `found` is the visit that has the new measurement's id, if one does.
+pub fn may_add_measurement(tx: Tx, station_id: Str, found: Visit?) -> Bool {
+  visit = found else return roles.is_hydrologist(tx.role)
   visit.station_id == station_id and visit.holder_id == tx.user_id and visit.status is :measured
 }

@@ -151,12 +151,10 @@ pub State is saved_state.Stored {
     proved require kept_claims
 
     kept_results = tx.keeps_rule(
-      "a technician's measurement comes from their own visit, and ends it",
+      "only its holder enters a visit's measurement, and only a hydrologist one with no visit",
       measurements.all_changes(before.measurements, (key, was, _) => {
         (station_id, id) = key
-        was is not none
-          or is_hydrologist
-          or rules.is_own_finished_visit(tx, station_id, visits.get(id))
+        was is not none or rules.may_add_measurement(tx, station_id, visits.get(id))
       }),
     )
     proved require kept_results
@@ -182,5 +180,57 @@ pub State is saved_state.Stored {
       }),
     )
     proved require kept_one_claim
+
+    // Either table's edits could break this.
+    kept_outcomes = checks.keeps_rule(
+      "a visit is measured exactly when it has a measurement, which is in its holder's name",
+      after.visits.all_changes(before.visits, (id, _, _) => keeps_outcome(before, after, id))
+        and after.measurements.all_changes(
+          before.measurements,
+          (key, _, _) => keeps_outcome(before, after, key.1),
+        ),
+    )
+    proved require kept_outcomes
+
+    kept_days = checks.keeps_rule(
+      "a reading is saved under its own day",
+      after.readings.all_changes(
+        before.readings,
+        (key, _, new) => new is none or new?.day == key.1,
+      ),
+    )
+    proved require kept_days
+
+    // Those guards are enough for every row, and not just for the ones that changed.
+    proved require if before.is_valid() and checks.have_passed() { after.is_valid() }
   }
 }
+
+// A rule's proof starts from any rows at all, so this lets off a visit that was already wrong. None
+// is, since a start tests them all against an empty `before`.
+fn keeps_outcome(before: State, after: State, visit_id: Str) -> Bool {
+  after.has_right_outcome(visit_id) or not before.has_right_outcome(visit_id)
+}
+
+fn State.has_right_outcome(self, visit_id: Str) -> Bool {
+  visit = @visits.get(visit_id) else return true
+  found = @measurements.get((visit.station_id, visit_id))
+  if visit.status is :measured { found?.author_id == visit.holder_id } else { found is none }
+}
+
+// This is true of the saved rows at all times, so a claim about a query may rest on it.
+pub spec fn State.is_valid(self) -> Bool {
+  (every key: (Text, Date) {
+    if @readings.row(key) is some(reading) { reading.day == key.1 }
+  })
+    and every id: Text {
+      if @visits.row(id) is some(visit) {
+        match @measurements.row((visit.station_id, id)) {
+          some(it) => visit.status is :measured and it.author_id == visit.holder_id
+          none => visit.status is not :measured
+        }
+      }
+    }
+}
+
+pub proof fn new_state_is_valid() { claim State {}.is_valid() }

@@ -138,19 +138,41 @@ test "a station never has two open claims" {
   expect not is_allowed("bo", db => db.visits.put("new", visit_by("bo", "mill")))
 }
 
-// Saves a measurement at the mill for Ann's open visit.
-fn may_record(user_id: Str, station_id: Str = "mill", status: Status = :measured) -> Bool {
-  is_allowed(user_id, db => {
-    db.measurements.put((station_id, "open"), Measurement { finding: found(1), author_id: user_id })
-    _ = db.visits.update("open", visit => { visit.status = status })
+// Saves a measurement for Ann's open visit, which is to the mill.
+fn record(edit db: State, user_id: Str, station_id: Str = "mill", status: Status = :measured) {
+  db.measurements.put((station_id, "open"), Measurement { finding: found(1), author_id: user_id })
+  _ = db.visits.update("open", visit => { visit.status = status })
+}
+
+test "only its holder enters a visit's measurement, and only a hydrologist one with no visit" {
+  expect is_allowed("ann", db => record(edit db, "ann"))
+  other = each("bo", "hana")
+  expect not is_allowed(other, db => record(edit db, other))
+  expect not is_allowed("ann", db => record(edit db, "ann", station_id: "ford"))
+  expect not is_allowed("ann", db => record(edit db, "ann", status: :open))
+  expect not is_allowed("ann", db => db.measurements.put(("ford", "2"), anns_measurement()))
+  expect not may_set_status(other, "open", :measured)
+
+  // A hydrologist can't slip one in beside the visit, either.
+  expect not is_allowed("hana", db => record(edit db, "hana", each("mill", "ford"), status: :open))
+}
+
+test "a visit doesn't give a second measurement at another station" {
+  expect not is_allowed("ann", db => {
+    record(edit db, "ann")
+    record(edit db, "ann", station_id: "ford")
   })
 }
 
-test "a technician's measurement comes from their own visit, and ends it" {
-  expect may_record("ann")
-  expect not may_record(each("bo", "hana"))
-  expect not may_record("ann", station_id: "ford")
-  expect not may_record("ann", status: :open)
-  expect not is_allowed("ann", db => db.measurements.put(("ford", "2"), anns_measurement()))
-  expect not may_set_status(each("bo", "hana"), "open", :measured)
+test "a visit isn't measured without a measurement" {
+  expect not may_set_status("ann", each("open", "over"), :measured)
+}
+
+test "a new visit doesn't take over a measurement that's already there" {
+  expect not is_allowed("ann", db => db.visits.put("1", visit_by("ann", "ford")))
+}
+
+test "a reading is saved under its own day" {
+  misplaced = Reading { day: days_ago(0), level: 0.3 }
+  expect not is_allowed("hana", db => db.readings.put(("ford", days_ago(each(1, 2))), misplaced))
 }

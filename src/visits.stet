@@ -42,7 +42,8 @@ export mutation claim_job(user: User, edit db: State, edit tx: Tx, seen: Seen<Of
     fail calls.invalid(already_claimed(db, user, station_id, station.name))
   }
 
-  band = surveys.job_band(db, station_id, db.today(tx.now)) else fail calls.invalid(
+  today = db.today(tx.now)
+  band = surveys.job_band(db, station_id, today) else fail calls.invalid(
     "{station.name} isn't a job now. The river has moved, the band is finished, or the reading is too old."
   )
   seen.check_unchanged(
@@ -51,6 +52,8 @@ export mutation claim_job(user: User, edit db: State, edit tx: Tx, seen: Seen<Of
   )
 
   id = tx.new_id()
+  if db.measurements.get((station_id, id)) is not none { panic("a new id is no measurement's") }
+  prove surveys.job_band(old db, station_id, today) is not none
   db.visits.insert(id, Visit {
     station_id,
     holder_id: tx.user_id,
