@@ -27,7 +27,7 @@ export mutation add(
   pasted = parse(lines, today)
   new = pasted.filter(reading => not db.readings.has((station_id, reading.day)))
   for reading in new {
-    invariant readings.are_well_dated(db, since: old db, today)
+    invariant db.has_good_dates(since: old db, today)
 
     readings.enter(edit db, station_id, reading, today)
   }

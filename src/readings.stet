@@ -59,7 +59,7 @@ export mutation save(
 ) -> List<Entry> {
   today = db.today(tx.now)
   for entry in change.over(entries_on(db, day)) {
-    invariant are_well_dated(db, since: old db, today)
+    invariant db.has_good_dates(since: old db, today)
 
     _ = access.working_station(db, entry.station_id)
     match entry.level {
@@ -74,15 +74,6 @@ export mutation save(
 pub fn enter(edit db: State, station_id: Str, reading: Reading, today: Date) {
   if reading.day > today { fail calls.invalid("That day hasn't come yet.") }
   db.readings.put((station_id, reading.day), reading)
-}
-
-// A loop that enters readings says this, so that the rules about their dates can be proved.
-pub spec fn are_well_dated(db: State, since: State, today: Date) -> Bool {
-  every key: (Text, Date) {
-    if db.readings.row(key) is some(reading) and since.readings.row(key) != reading {
-      reading.day == key.1 and reading.day <= today
-    }
-  }
 }
 
 export mutation set_time_zone(_staff: Staff, edit db: State, edit tx: Tx, name: Text) {

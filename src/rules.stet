@@ -15,6 +15,16 @@ pub fn may_amend(tx: Tx, was: Measurement?, will_be: Measurement?) -> Bool {
     or (previous.author_id == tx.user_id and will_be?.is_struck_out == previous.is_struck_out)
 }
 
+pub fn names_corrector(tx: Tx, was: Measurement?, will_be: Measurement?) -> Bool {
+  measurement = will_be else return true
+  is_corrected = was is some(previous) and previous.finding != measurement.finding
+  if is_corrected {
+    measurement.corrector_id == tx.user_id
+  } else {
+    measurement.corrector_id == was?.corrector_id
+  }
+}
+
 pub fn keeps_holder(tx: Tx, was: Visit?, will_be: Visit?) -> Bool {
   visit = will_be else return false
   previous = was else return visit.holder_id == tx.user_id and visit.status is :open

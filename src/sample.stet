@@ -31,18 +31,20 @@ export mutation load(_staff: Staff, edit db: State, edit tx: Tx) {
 
   today = db.today(tx.now)
   for site in Site.all {
-    invariant readings.are_well_dated(db, since: old db, today)
+    invariant db.has_good_dates(since: old db, today)
 
     id = tx.new_id()
     db.stations.insert(id, station_at(site))
     read = readings_at(site, today)
     for reading in read {
-      invariant readings.are_well_dated(db, since: old db, today)
+      invariant db.has_good_dates(since: old db, today)
 
       readings.enter(edit db, id, reading, today)
     }
 
     for finding in findings_at(site, read) {
+      invariant db.has_good_dates(since: old db, today)
+
       measurements.add_without_visit(edit db, edit tx, id, finding)
     }
   }

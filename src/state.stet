@@ -47,6 +47,16 @@ pub spec fn State.has_nothing_after(self, day: Date) -> Bool {
     }
 }
 
+// A loop that saves readings or measurements says this, so that the rules about dates can be
+// proved.
+pub spec fn State.has_good_dates(self, since: State, today: Date) -> Bool {
+  (if since.has_nothing_after(today) { @has_nothing_after(today) }) and every key: (Text, Date) {
+    if @readings.row(key) is some(reading) and since.readings.row(key) != reading {
+      reading.day == key.1 and reading.day <= today
+    }
+  }
+}
+
 pub State is store.Tables
 
 pub const database = saved_state.Database<State>.new()
@@ -73,8 +83,23 @@ pub State is saved_state.Stored {
     (today_before, today) = (before.today(tx.now), after.today(tx.now))
     is_hydrologist = roles.is_hydrologist(tx.role)
 
-    only_own_name = names.all_changes(before.names, (member_id, _, _) => member_id == tx.user_id)
-    tx.guard_rule("only a hydrologist names someone else", only_own_name or is_hydrologist)
+    is_just_joining = names.all_changes(
+      before.names,
+      (member_id, was, _) => member_id == tx.user_id and was is none,
+    )
+    kept_names = tx.keeps_rule(
+      "only a hydrologist changes a name, or names someone else",
+      is_just_joining or is_hydrologist,
+    )
+    proved require kept_names
+
+    // This is only guarded, since a proof doesn't know that a signed-in user's id isn't empty.
+    tx.guard_rule(
+      "a stranger claims and measures nothing",
+      tx.user_id != ""
+        or (visits.all_changes(before.visits, (_, _, _) => false)
+          and measurements.all_changes(before.measurements, (_, _, _) => false)),
+    )
 
     kept_stations = tx.keeps_rule(
       "only a hydrologist sets up a station, and none is deleted",
@@ -116,6 +141,15 @@ pub State is saved_state.Stored {
       measurements.all_changes(before.measurements, (_, was, new) => rules.may_amend(tx, was, new)),
     )
     proved require kept_corrections
+
+    kept_correctors = tx.keeps_rule(
+      "a corrected measurement says who last changed it",
+      measurements.all_changes(
+        before.measurements,
+        (_, was, new) => rules.names_corrector(tx, was, new),
+      ),
+    )
+    proved require kept_correctors
 
     kept_dates = tx.keeps_rule(
       "no measurement is dated in the future",

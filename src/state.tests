@@ -3,7 +3,7 @@
 import ../share/bands { example_bands }
 import ./main { days_ago }
 import ./measurements { found }
-import ./rows { PlaceName, Release, Status }
+import ./rows { Finding, PlaceName, Release, Status }
 
 // Hana is a hydrologist, and everyone else is a technician.
 fn is_allowed(user_id: Str, make_edit: fn(edit State)) -> Bool {
@@ -18,6 +18,7 @@ fn is_allowed(user_id: Str, make_edit: fn(edit State)) -> Bool {
 
 fn example_state() -> State {
   var db = State {}
+  db.names.insert("ann", "Ann")
   db.stations.insert("ford", Station { name: "Ford", river: "Ash", bands: example_bands })
   put_reading(edit db, days_ago(1))
   db.measurements.insert(("ford", "1"), anns_measurement())
@@ -47,10 +48,20 @@ fn put_reading(edit db: State, day: Date) {
 
 fn anns_measurement() -> Measurement { Measurement { finding: found(1), author_id: "ann" } }
 
-test "only a hydrologist names someone else" {
-  expect is_allowed("ann", db => db.names.put("ann", "Ann"))
-  expect not is_allowed("bo", db => db.names.put("ann", "Ann"))
-  expect is_allowed("hana", db => db.names.put("ann", "Ann"))
+fn correct(edit db: State, finding: Finding, corrector_id: Text?) {
+  db.measurements.put(("ford", "1"), Measurement { ..anns_measurement(), finding, corrector_id })
+}
+
+test "only a hydrologist changes a name, or names someone else" {
+  expect is_allowed("bo", db => db.names.put("bo", "Bo"))
+  expect not is_allowed("ann", db => db.names.put("bo", "Bo"))
+  expect not is_allowed(each("ann", "bo"), db => db.names.put("ann", "Hana"))
+  expect not is_allowed("ann", db => db.names.remove("ann"))
+  expect is_allowed("hana", db => db.names.put(each("ann", "bo"), "Amy"))
+}
+
+test "a stranger claims and measures nothing" {
+  expect not is_allowed("", db => db.visits.put("new", visit_by("", "ford")))
 }
 
 test "only a hydrologist sets up a station, and none is deleted" {
@@ -81,27 +92,31 @@ test "a measurement is never deleted, or put in someone else's name" {
 }
 
 test "only a hydrologist strikes out a measurement, or corrects someone else's" {
-  corrected = Measurement { ..anns_measurement(), finding: found(2) }
-  expect is_allowed(each("ann", "hana"), db => db.measurements.put(("ford", "1"), corrected))
-  expect not is_allowed("bo", db => db.measurements.put(("ford", "1"), corrected))
+  allowed = each("ann", "hana")
+  expect is_allowed(allowed, db => correct(edit db, found(2), allowed))
+  expect not is_allowed("bo", db => correct(edit db, found(2), "bo"))
 
   struck_out = Measurement { ..anns_measurement(), is_struck_out: true }
   expect is_allowed("hana", db => db.measurements.put(("ford", "1"), struck_out))
   expect not is_allowed("ann", db => db.measurements.put(("ford", "1"), struck_out))
 }
 
+test "a corrected measurement says who last changed it" {
+  expect not is_allowed("hana", db => correct(edit db, found(2), none))
+  expect not is_allowed("hana", db => correct(edit db, found(2), "ann"))
+  expect not is_allowed("ann", db => correct(edit db, found(1), "hana"))
+}
+
 test "no measurement is dated in the future" {
-  tomorrows = Measurement { ..anns_measurement(), finding: found(1, age_in_days: -1) }
-  expect not is_allowed("hana", db => db.measurements.put(("ford", "1"), tomorrows))
+  expect not is_allowed("hana", db => correct(edit db, found(1, age_in_days: -1), "hana"))
 }
 
 // The rules are run at midnight UTC, when it's still the day before in Lima.
 test "a change of time zone leaves no reading or measurement in the future" {
-  yesterdays = Measurement { ..anns_measurement(), finding: found(1, age_in_days: 1) }
   (keeps_todays_reading, keeps_todays_measurement) = (each(false, true), each(false, true))
   is_accepted = is_allowed("hana", db => {
     if not keeps_todays_reading { db.readings.remove(("mill", days_ago(0))) }
-    if not keeps_todays_measurement { db.measurements.put(("ford", "1"), yesterdays) }
+    if not keeps_todays_measurement { correct(edit db, found(1, age_in_days: 1), "hana") }
     db.time_zone = "America/Lima"
   })
 
