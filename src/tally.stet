@@ -1,12 +1,18 @@
 // Counts a station's measurements into its bands, and says where the river stands among them.
 import time { Date }
-import ../share/bands { Level, band_at }
+import ../share/bands { Band, Level, band_at }
 import ../share/gaps { Gap, Reading, Standing, has_lapsed }
 import ./rows { Measurement, Station }
 
 fn still_counts(station: Station, measurement: Measurement, today: Date) -> Bool {
   not measurement.is_struck_out
     and not has_lapsed(measurement.finding.taken_on, station.months_counted, today)
+}
+
+// The claims use this and not `still_counts`, so that they'd notice a slip there.
+pub spec fn counts_toward(station: Station, band: Band, it: Measurement, today: Date) -> Bool {
+  band.contains(it.finding.level)
+    and not (it.is_struck_out or has_lapsed(it.finding.taken_on, station.months_counted, today))
 }
 
 // Returns a Gap for each band, from the lowest up.
@@ -21,9 +27,7 @@ pub fn gaps(
   // A band's count goes by the levels that were found, and by nothing else about the trips.
   claim every i, gap in result {
     gap.band == station.bands[i]
-      and gap.counted == measured.count(
-        it => still_counts(station, it, today) and gap.band.contains(it.finding.level)
-      )
+      and gap.counted == measured.count(it => counts_toward(station, gap.band, it, today))
       and gap.days_seen == levels_read.count(level => gap.band.contains(level))
   }
 
