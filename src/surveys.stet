@@ -4,6 +4,7 @@ import server/backend { Now, User }
 import ../share/bands { Band }
 import ../share/gaps { Gap, Reading, Standing }
 import ./access
+import ./lookups
 import ./rows { Station }
 import ./state { State }
 import ./tally
@@ -22,18 +23,9 @@ pub data Survey {
   open_claim: OpenClaim? = none,
 }
 
-// A whole year has every season in it once.
-const days_looked_back = 365
-
-// Returns the readings of the 365 days that end with today, oldest first.
-fn last_year(db: State, station_id: Str, today: Date) -> List<Reading> {
-  first_day = today.plus_days(1 - days_looked_back) else today
-  db.readings.all().from((station_id, first_day)).through((station_id, today)).values()
-}
-
 fn river_at(db: State, id: Str, station: Station, today: Date) -> Survey {
-  read = last_year(db, id, today)
-  measured = db.measurements.all().under(id).values()
+  read = lookups.last_year(db, id, today)
+  measured = lookups.measured_at(db, id)
   tallied = tally.gaps(station, measured, read.map(reading => reading.level), today)
   Survey {
     id,
@@ -69,5 +61,5 @@ export query one(user: User, db: State, now: Now, id: Text) -> Survey {
 
 export query year_of_readings(_user: User, db: State, now: Now, id: Text) -> List<Reading> {
   _ = access.station(db, id)
-  last_year(db, id, db.today(now))
+  lookups.last_year(db, id, db.today(now))
 }

@@ -1,0 +1,72 @@
+// Each lookup gives the list that meaning.stet describes, since both lists are in order and have
+// the same rows.
+part of lookups
+
+proof fn are_its_measurements(db: State, id: Str, found: [((Text, Text), Measurement)]) {
+  require found.strictly_sorted((a, b) => a.0 < b.0)
+  require every row in found { row.0.0 == id and db.measurements.row(row.0) == row.1 }
+  require every key: (Text, Text) {
+    if key.0 == id and db.measurements.row(key) is not none {
+      any row in found { row.0 == key }
+    }
+  }
+
+  claim found == db.measurements.entries().filter(row => row.0.0 == id)
+
+  spec wanted = db.measurements.entries().filter(row => row.0.0 == id)
+  prove wanted.strictly_sorted((a, b) => a.0 < b.0)
+  prove every row in found { db.measurements.entries().has(row) }
+  prove every row in found { wanted.has(row) }
+  prove every row in wanted { row.0.0 == id and db.measurements.row(row.0) == row.1 }
+  prove every row in wanted {
+    any other in found { other.0 == row.0 }
+  }
+
+  prove every row in wanted { found.has(row) }
+  same_members_sorted(found, wanted, (a, b) => a.0 < b.0)
+}
+
+spec fn lists_the_year(db: State, id: Str, today: Date, read: [Reading]) -> Bool {
+  (every it in read {
+    is_in_year(it.day, today) and reading_on(db, id, it.day) == it
+  })
+    and (every day: Date {
+      if is_in_year(day, today) and db.readings.row((id, day)) is not none {
+        any it in read { it.day == day }
+      }
+    })
+    and every i in 1..read.size { read[i - 1].day < read[i].day }
+}
+
+proof fn year_is_listed(db: State, id: Str, today: Date) {
+  claim lists_the_year(db, id, today, read_in_year(db, id, today))
+
+  spec kept = db.readings.entries().filter(row => row.0.0 == id and is_in_year(row.0.1, today))
+  spec read = read_in_year(db, id, today)
+  prove kept.strictly_sorted((a, b) => a.0 < b.0)
+  prove every row in kept {
+    row.0.0 == id and is_in_year(row.0.1, today) and db.readings.row(row.0) == row.1
+  }
+
+  prove every it in read {
+    is_in_year(it.day, today) and reading_on(db, id, it.day) == it
+  }
+
+  prove every i in 1..read.size { read[i - 1].day < read[i].day }
+  prove every day: Date {
+    if is_in_year(day, today) and db.readings.row((id, day)) is not none {
+      any row in kept { row.0 == (id, day) }
+    }
+  }
+}
+
+proof fn is_the_year(db: State, id: Str, today: Date, read: [Reading]) {
+  require lists_the_year(db, id, today, read)
+  claim read == read_in_year(db, id, today)
+
+  spec wanted = read_in_year(db, id, today)
+  year_is_listed(db, id, today)
+  prove every it in read { wanted.has(it) }
+  prove every it in wanted { read.has(it) }
+  same_members_sorted(read, wanted, (a, b) => a.day < b.day)
+}
