@@ -21,6 +21,9 @@ const days_looked_back = 365
 // Returns the readings of the 365 days that end with today, oldest first.
 pub fn last_year(db: State, station_id: Str, today: Date) -> List<Reading> {
   claim result == read_in_year(db, station_id, today)
+  claim result.size <= 365
+  claim meaning.current_reading(db, station_id, today)
+    == if result.last() is some(it) and it.is_current(today) { some(it) } else { none }
 
   // This stops by itself, since a proof can't follow a walk that's narrowed by a date.
   var read = List<Reading>()
@@ -48,5 +51,7 @@ pub fn last_year(db: State, station_id: Str, today: Date) -> List<Reading> {
 
   read.reverse()
   proof is_the_year(db, station_id, today, read)
+  proof fits_in_a_year(db, station_id, today, read)
+  proof ends_with_current(db, station_id, today, read)
   read
 }

@@ -5,6 +5,7 @@ import ../share/bands { Band }
 import ../share/gaps { Gap, Reading, Standing }
 import ./access
 import ./lookups
+import ./meaning { is_claimed, is_job, is_true_gap, needs_visit, read_in_year }
 import ./rows { Station }
 import ./state { State }
 import ./tally
@@ -23,7 +24,29 @@ pub data Survey {
   open_claim: OpenClaim? = none,
 }
 
+// Its figures are those of the saved rows, and it's a job exactly when one of its bands needs a
+// visit.
+pub spec fn Survey.is_true_of(self, db: State) -> Bool {
+  @gaps.size == @station.bands.size
+    and (every i, gap in @gaps {
+      gap.band == @station.bands[i] and is_true_gap(db, @id, @station, gap, @today)
+    })
+    and @days_read == read_in_year(db, @id, @today).size
+    and @days_read <= 365
+    and if @standing is :unfinished(gap) {
+      @gaps.has(gap)
+        and needs_visit(db, @id, @station, gap.band, @today)
+        and @latest is not none
+        and @days_read >= 1
+    } else {
+      every band in @station.bands { not needs_visit(db, @id, @station, band, @today) }
+    }
+}
+
 fn river_at(db: State, id: Str, station: Station, today: Date) -> Survey {
+  claim result.id == id and result.station == station and result.today == today
+  claim result.is_true_of(db)
+
   read = lookups.last_year(db, id, today)
   measured = lookups.measured_at(db, id)
   tallied = tally.gaps(station, measured, read.map(reading => reading.level), today)
@@ -40,11 +63,22 @@ fn river_at(db: State, id: Str, station: Station, today: Date) -> Survey {
 }
 
 pub fn survey(db: State, user: User, id: Str, station: Station, today: Date) -> Survey {
+  claim result.id == id and result.station == station and result.today == today
+  claim result.is_true_of(db)
+  claim (result.open_claim is not none) == is_claimed(db, id)
+
   Survey { ..river_at(db, id, station, today), open_claim: visits.open_claim(db, user, id) }
 }
 
 // Returns the unfinished band that the station is in, if it's in one.
 pub fn job_band(db: State, id: Str, today: Date) -> Band? {
+  claim (result is not none) == is_job(db, id, today)
+  claim if result is some(band) {
+    db.stations.row(id) is some(station)
+      and station.bands.has(band)
+      and needs_visit(db, id, station, band, today)
+  }
+
   station = try db.stations.get(id)
   if river_at(db, id, station, today).standing is :unfinished(gap) { gap.band } else { none }
 }

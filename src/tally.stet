@@ -79,6 +79,8 @@ pub fn standing(station: Station, tallied: [Gap], latest: Reading?, today: Date)
       and today.day_number() - reading.day.day_number() <= 1
   }
 
+  claim if result is :unfinished(gap) { tallied.has(gap) }
+
   if station.is_retired { return :retired }
   current = latest else return :unread
   if not current.is_current(today) { return :unread }

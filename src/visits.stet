@@ -3,6 +3,7 @@ import calls { Seen }
 import server/backend { Now, Tx, User }
 import ./access
 import ./account
+import ./meaning { is_claimed }
 import ./measurements
 import ./rows { Finding, Measurement, Release, Visit }
 import ./state { State }
@@ -23,6 +24,8 @@ pub data OpenClaim {
 }
 
 pub fn open_claim(db: State, user: User, station_id: Str) -> OpenClaim? {
+  claim (result is not none) == is_claimed(db, station_id)
+
   (visit_id, visit) = try db.visits.all_with_key(it => it.open_at, station_id).to_list().first()
   OpenClaim {
     visit_id,
@@ -53,7 +56,6 @@ export mutation claim_job(user: User, edit db: State, edit tx: Tx, seen: Seen<Of
 
   id = tx.new_id()
   if db.measurements.get((station_id, id)) is not none { panic("a new id is no measurement's") }
-  prove surveys.job_band(old db, station_id, today) is not none
   db.visits.insert(id, Visit {
     station_id,
     holder_id: tx.user_id,

@@ -70,3 +70,21 @@ proof fn is_the_year(db: State, id: Str, today: Date, read: [Reading]) {
   prove every it in wanted { read.has(it) }
   same_members_sorted(read, wanted, (a, b) => a.day < b.day)
 }
+
+proof fn fits_in_a_year(db: State, id: Str, today: Date, read: [Reading]) {
+  require lists_the_year(db, id, today, read)
+  claim read.size <= 365
+
+  pigeonhole_in_range(read, it => today.day_number() - it.day.day_number(), 0, 365)
+}
+
+proof fn ends_with_current(db: State, id: Str, today: Date, read: [Reading]) {
+  require lists_the_year(db, id, today, read)
+  claim meaning.current_reading(db, id, today)
+    == if read.last() is some(it) and it.is_current(today) { some(it) } else { none }
+
+  prove every it in read { it.day <= read[read.size - 1].day }
+  prove if today.plus_days(-1) is some(yesterday) {
+    yesterday.day_number() == today.day_number() - 1
+  }
+}
