@@ -1,6 +1,7 @@
 // Who may do what. Queries and mutations get their rows from these functions, and don't test the
 // user themselves. An export that only a hydrologist may call says so by taking `Staff`.
 import calls
+import unicode { name_key }
 import server/backend { User }
 import ./roles
 import ./rows { Measurement, Station, Visit }
@@ -21,7 +22,22 @@ pub fn working_station(db: State, id: Str) -> Station {
 }
 
 // Returns the stations with their ids, in order of name.
-pub fn stations(db: State) -> List<(Text, Station)> { db.stations.all_by(it => it.name).to_list() }
+pub fn stations(db: State) -> List<(Text, Station)> {
+  claim every row in result { db.stations.row(row.0) == row.1 }
+  claim every id: Text {
+    if db.stations.row(id) is not none {
+      any row in result { row.0 == id }
+    }
+  }
+
+  claim result.all_distinct(row => row.0)
+  claim every j in 0..result.size {
+    every i in 0..j { name_key(result[i].1.name) <= name_key(result[j].1.name) }
+  }
+
+  // The index has this order too, but a proof wouldn't know that it gives each station only once.
+  db.stations.all().to_list().sorted_by(row => name_key(row.1.name))
+}
 
 pub fn working_stations(db: State) -> List<(Text, Station)> {
   stations(db).filter(((_, found)) => not found.is_retired)

@@ -1,7 +1,11 @@
 // The fieldwork list: the stations where the river is right, and who is going where.
+part proofs/jobs
+
 import time { Date }
+import unicode { name_key }
 import server/backend { Now, User }
 import ../share/gaps { Gap, Reading }
+import ./meaning { is_claimed, is_job, is_true_gap, needs_visit, read_in_year }
 import ./state { State }
 import ./surveys
 import ./surveys { Survey }
@@ -22,18 +26,100 @@ pub data Board {
 }
 
 export query board(user: User, db: State, now: Now) -> Board {
+  claim succeeds and result.today == db.today(now)
+
+  // The list has every job that nobody has claimed, once, and nothing else.
+  claim succeeds and every id: Text {
+    (any job in result.jobs { job.survey.id == id })
+      == (is_job(db, id, result.today) and not is_claimed(db, id))
+  }
+
+  claim succeeds and result.jobs.all_distinct(job => job.survey.id)
+  claim succeeds and every job in result.jobs { job.is_true_of(db, result.today) }
+  claim succeeds and every j in 0..result.jobs.size {
+    every i in 0..j { may_come_before(result.jobs[i], result.jobs[j]) }
+  }
+
+  // No claim drops out of sight, where nobody could release it.
+  claim succeeds and every id: Text {
+    (any it in result.claimed { it.id == id })
+      == (db.stations.row(id) is not none and is_claimed(db, id))
+  }
+
   surveyed = surveys.all(user, db, now)
-  unclaimed = surveyed.filter(survey => survey.open_claim is none)
+  today = db.today(now)
   Board {
-    today: db.today(now),
-    jobs: rarest_first(unclaimed.filter_map(survey => job_at(db, survey))),
+    today,
+    jobs: rarest_first(open_jobs(db, surveyed, today)),
     claimed: surveyed.filter(survey => survey.open_claim is not none),
     station_count: surveyed.size,
     unread: surveyed.filter(survey => survey.standing is :unread).map(it => Text(it.station.name)),
   }
 }
 
+// Its band needs a visit, and its figures are those of the saved rows.
+spec fn Job.is_true_of(self, db: State, today: Date) -> Bool {
+  (id, station) = (@survey.id, @survey.station)
+  db.stations.row(id) == station
+    and station.bands.has(@gap.band)
+    and needs_visit(db, id, station, @gap.band, today)
+    and is_true_gap(db, id, station, @gap, today)
+    and @survey.days_read == read_in_year(db, id, today).size
+}
+
+// The band that was seen on the smaller share of days comes first, with no rounding. After that,
+// it's the one that needs more measurements, and then they go by name.
+spec fn may_come_before(job: Job, other: Job) -> Bool {
+  share = job.gap.days_seen * other.survey.days_read
+  other_share = other.gap.days_seen * job.survey.days_read
+  if share != other_share { return share < other_share }
+  (needs, other_needs) =
+    (job.gap.band.needed - job.gap.counted, other.gap.band.needed - other.gap.counted)
+  if needs != other_needs { return needs > other_needs }
+  name_key(job.survey.station.name) <= name_key(other.survey.station.name)
+}
+
+fn open_jobs(db: State, surveyed: [Survey], today: Date) -> List<Job> {
+  proved require surveys.are_of_every_station(surveyed, db, today)
+  claim every id: Text {
+    (any job in result { job.survey.id == id })
+      == (is_job(db, id, today) and not is_claimed(db, id))
+  }
+
+  claim result.all_distinct(job => job.survey.id)
+  claim are_by_name(result)
+  claim every job in result { job.is_true_of(db, today) and job.is_in_bounds() }
+
+  unclaimed = surveyed.filter(survey => survey.open_claim is none)
+  jobs = unclaimed.filter_map(survey => job_at(db, survey))
+
+  // The jobs keep the order of their surveys.
+  spec kept = unclaimed.filter(survey => job_at(db, survey) is not none)
+  proof filter_keeps_order(surveyed, survey => survey.open_claim is none)
+  proof filter_keeps_order(unclaimed, survey => job_at(db, survey) is not none)
+  prove jobs.size == kept.size and every i, job in jobs { job.survey == kept[i] }
+
+  prove every job in jobs {
+    any it in unclaimed { job_at(db, it) == job }
+  }
+
+  prove every it in surveyed {
+    if is_job(db, it.id, today) and not is_claimed(db, it.id) {
+      any job in jobs { job.survey.id == it.id }
+    }
+  }
+
+  jobs
+}
+
 fn job_at(db: State, survey: Survey) -> Job? {
+  spec is_true = db.stations.row(survey.id) == survey.station and survey.is_true_of(db)
+  claim if result is some(job) { job.survey == survey }
+  claim if is_true { (result is not none) == is_job(db, survey.id, survey.today) }
+  claim if is_true and result is some(job) {
+    job.is_true_of(db, survey.today) and job.is_in_bounds()
+  }
+
   :unfinished(gap) = survey.standing else return none
   found = last_found(db, survey.id, since: (try survey.latest).day)
   is_outside = found is some(it) and not gap.band.contains(it.level)
@@ -47,12 +133,24 @@ fn last_found(db: State, station_id: Str, since: Date) -> Reading? {
   Reading { day: finding.taken_on, level: finding.level }
 }
 
-// Of two bands that are equally rare, the one that needs more comes first.
+// Of two bands that are equally rare, the one that needs more comes first. The sort is stable, so
+// the rest stay in order of name.
 fn rarest_first(take jobs: List<Job>) -> List<Job> {
+  proved require are_by_name(jobs) and every job in jobs { job.is_in_bounds() }
   claim is_permutation(result, jobs)
-  claim every i in 1..result.size { share_seen(result[i - 1]) <= share_seen(result[i]) }
+  claim every j in 0..result.size {
+    every i in 0..j { may_come_before(result[i], result[j]) }
+  }
 
-  jobs.sorted_by(job => (share_seen(job), -job.gap.remaining()))
+  sorted = jobs.sorted_by(job => (share_seen(job), -job.gap.remaining()))
+  prove every job in sorted { job.is_in_bounds() }
+  prove every j in 0..sorted.size {
+    every i in 0..j { may_come_before(sorted[i], sorted[j]) }
+  } by {
+    rounding_keeps_order(sorted[i], sorted[j])
+  }
+
+  sorted
 }
 
 // This is a share and not a count of days, so that a station isn't put first just for being read
@@ -61,15 +159,3 @@ fn share_seen(job: Job) -> Int { millionths(job.gap.days_seen, job.survey.days_r
 
 // A job has at least its current reading, so `whole` isn't 0.
 fn millionths(part: Size, whole: Size) -> Int { Int(part) * 1_000_000 / whole }
-
-// Rounding never makes a rarer band tie with a commoner one, or puts it later.
-pub proof fn rarer_sorts_first(seen: Size, read: Size, other_seen: Size, other_read: Size) {
-  require seen <= read and 1 <= read <= 365 and other_seen <= other_read and 1 <= other_read <= 365
-  require seen * other_read < other_seen * read
-  claim millionths(seen, read) < millionths(other_seen, other_read)
-
-  // The two shares differ by at least 1 / (365 * 365), which is more than a millionth.
-  spec rarer = millionths(seen, read)
-  prove rarer * read * other_read <= seen * other_read * 1_000_000
-  prove read * other_read <= 365 * 365
-}

@@ -53,6 +53,19 @@ test "jobs are in order of the share of days that their band was seen" with test
   })
 }
 
+test "jobs that are equally rare and need as many go by name, whatever its case" with test_tabs {
+  play(() => {
+    hana = hydrologist()
+
+    // Each is in Low on a third of its days. They aren't added in order of name, or its reverse.
+    _ = add_with_readings(hana, "Cross", [0.2, 1, 1])
+    _ = add_with_readings(hana, "abbey", [0.2, 0.2, 1, 1, 1, 1])
+    _ = add_with_readings(hana, "Dam", [0.2, 1, 0.2, 1, 1, 1])
+    _ = add_with_readings(hana, "Bridge", [0.2, 1, 1])
+    expect hana.open_tab("/").texts(css("#open h3")) == ["abbey", "Bridge", "Cross", "Dam"]
+  })
+}
+
 test "a finished band, a level in no band and a stale reading make no job" with test_tabs {
   play(() => {
     hana = hydrologist()

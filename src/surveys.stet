@@ -1,5 +1,6 @@
 // A survey is a station as it stands today. Every screen draws from one, so they all agree.
 import time { Date }
+import unicode { name_key }
 import server/backend { Now, User }
 import ../share/bands { Band }
 import ../share/gaps { Gap, Reading, Standing }
@@ -83,8 +84,34 @@ pub fn job_band(db: State, id: Str, today: Date) -> Band? {
   if river_at(db, id, station, today).standing is :unfinished(gap) { gap.band } else { none }
 }
 
+pub spec fn are_of_every_station(surveyed: [Survey], db: State, today: Date) -> Bool {
+  (every it in surveyed {
+    it.today == today
+      and db.stations.row(it.id) == it.station
+      and it.is_true_of(db)
+      and (it.open_claim is not none) == is_claimed(db, it.id)
+  })
+    and (every id: Text {
+      if db.stations.row(id) is not none {
+        any it in surveyed { it.id == id }
+      }
+    })
+    and surveyed.all_distinct(it => it.id)
+    and are_by_name(surveyed)
+}
+
+pub spec fn are_by_name(surveyed: [Survey]) -> Bool {
+  every j in 0..surveyed.size {
+    every i in 0..j {
+      name_key(surveyed[i].station.name) <= name_key(surveyed[j].station.name)
+    }
+  }
+}
+
 // Gives every station, in order of name.
 export query all(user: User, db: State, now: Now) -> List<Survey> {
+  claim succeeds and are_of_every_station(result, db, db.today(now))
+
   today = db.today(now)
   access.stations(db).map(((id, station)) => survey(db, user, id, station, today))
 }
