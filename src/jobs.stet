@@ -27,24 +27,17 @@ pub data Board {
 
 export query board(user: User, db: State, now: Now) -> Board {
   claim succeeds and result.today == db.today(now)
-
-  // The list has every job that nobody has claimed, once, and nothing else.
-  claim succeeds and every id: Text {
-    (any job in result.jobs { job.survey.id == id })
-      == (is_job(db, id, result.today) and not is_claimed(db, id))
-  }
-
-  claim succeeds and result.jobs.all_distinct(job => job.survey.id)
-  claim succeeds and every job in result.jobs { job.is_true_of(db, result.today) }
-  claim succeeds and every j in 0..result.jobs.size {
-    every i in 0..j { may_come_before(result.jobs[i], result.jobs[j]) }
-  }
+  claim succeeds and if db.is_valid() { are_the_open_jobs(result.jobs, db, result.today) }
+  claim succeeds and if db.is_valid() { are_in_order(result.jobs) }
 
   // No claim drops out of sight, where nobody could release it.
-  claim succeeds and every id: Text {
-    (any it in result.claimed { it.id == id })
-      == (db.stations.row(id) is not none and is_claimed(db, id))
-  }
+  claim succeeds
+    and if db.is_valid() {
+      every id: Text {
+        (any it in result.claimed { it.id == id })
+          == (db.stations.row(id) is not none and is_claimed(db, id))
+      }
+    }
 
   surveyed = surveys.all(user, db, now)
   today = db.today(now)
@@ -57,6 +50,15 @@ export query board(user: User, db: State, now: Now) -> Board {
   }
 }
 
+// The list has every job that nobody has claimed, once, and nothing else.
+spec fn are_the_open_jobs(jobs: [Job], db: State, today: Date) -> Bool {
+  (every id: Text {
+    (any job in jobs { job.survey.id == id }) == (is_job(db, id, today) and not is_claimed(db, id))
+  })
+    and jobs.all_distinct(job => job.survey.id)
+    and every job in jobs { job.is_true_of(db, today) }
+}
+
 // Its band needs a visit, and its figures are those of the saved rows.
 spec fn Job.is_true_of(self, db: State, today: Date) -> Bool {
   (id, station) = (@survey.id, @survey.station)
@@ -65,6 +67,12 @@ spec fn Job.is_true_of(self, db: State, today: Date) -> Bool {
     and needs_visit(db, id, station, @gap.band, today)
     and is_true_gap(db, id, station, @gap, today)
     and @survey.days_read == read_in_year(db, id, today).size
+}
+
+spec fn are_in_order(jobs: [Job]) -> Bool {
+  every j in 0..jobs.size {
+    every i in 0..j { may_come_before(jobs[i], jobs[j]) }
+  }
 }
 
 // The band that was seen on the smaller share of days comes first, with no rounding. After that,
@@ -80,32 +88,27 @@ spec fn may_come_before(job: Job, other: Job) -> Bool {
 }
 
 fn open_jobs(db: State, surveyed: [Survey], today: Date) -> List<Job> {
-  proved require surveys.are_of_every_station(surveyed, db, today)
-  claim every id: Text {
-    (any job in result { job.survey.id == id })
-      == (is_job(db, id, today) and not is_claimed(db, id))
+  spec are_right = surveys.are_of_every_station(surveyed, db, today)
+  claim if are_right {
+    are_the_open_jobs(result, db, today) and are_ready_to_sort(result)
   }
-
-  claim result.all_distinct(job => job.survey.id)
-  claim are_by_name(result)
-  claim every job in result { job.is_true_of(db, today) and job.is_in_bounds() }
 
   unclaimed = surveyed.filter(survey => survey.open_claim is none)
   jobs = unclaimed.filter_map(survey => job_at(db, survey))
+  proof if are_right {
+    // The jobs keep the order of their surveys.
+    spec kept = unclaimed.filter(survey => job_at(db, survey) is not none)
+    filter_keeps_order(surveyed, survey => survey.open_claim is none)
+    filter_keeps_order(unclaimed, survey => job_at(db, survey) is not none)
+    prove jobs.size == kept.size and every i, job in jobs { job.survey == kept[i] }
+    prove every job in jobs {
+      any it in unclaimed { job_at(db, it) == job }
+    }
 
-  // The jobs keep the order of their surveys.
-  spec kept = unclaimed.filter(survey => job_at(db, survey) is not none)
-  proof filter_keeps_order(surveyed, survey => survey.open_claim is none)
-  proof filter_keeps_order(unclaimed, survey => job_at(db, survey) is not none)
-  prove jobs.size == kept.size and every i, job in jobs { job.survey == kept[i] }
-
-  prove every job in jobs {
-    any it in unclaimed { job_at(db, it) == job }
-  }
-
-  prove every it in surveyed {
-    if is_job(db, it.id, today) and not is_claimed(db, it.id) {
-      any job in jobs { job.survey.id == it.id }
+    prove every it in surveyed {
+      if is_job(db, it.id, today) and not is_claimed(db, it.id) {
+        any job in jobs { job.survey.id == it.id }
+      }
     }
   }
 
@@ -136,18 +139,17 @@ fn last_found(db: State, station_id: Str, since: Date) -> Reading? {
 // Of two bands that are equally rare, the one that needs more comes first. The sort is stable, so
 // the rest stay in order of name.
 fn rarest_first(take jobs: List<Job>) -> List<Job> {
-  proved require are_by_name(jobs) and every job in jobs { job.is_in_bounds() }
   claim is_permutation(result, jobs)
-  claim every j in 0..result.size {
-    every i in 0..j { may_come_before(result[i], result[j]) }
-  }
+  claim if are_ready_to_sort(jobs) { are_in_order(result) }
 
   sorted = jobs.sorted_by(job => (share_seen(job), -job.gap.remaining()))
-  prove every job in sorted { job.is_in_bounds() }
-  prove every j in 0..sorted.size {
-    every i in 0..j { may_come_before(sorted[i], sorted[j]) }
-  } by {
-    rounding_keeps_order(sorted[i], sorted[j])
+  proof if are_ready_to_sort(old jobs) {
+    prove every job in sorted { job.is_in_bounds() }
+    prove every j in 0..sorted.size {
+      every i in 0..j { may_come_before(sorted[i], sorted[j]) }
+    } by {
+      rounding_keeps_order(sorted[i], sorted[j])
+    }
   }
 
   sorted

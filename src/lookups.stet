@@ -12,7 +12,10 @@ pub fn measured_at(db: State, station_id: Str) -> List<Measurement> {
 
   found = db.measurements.all().under(station_id).to_list()
   proof are_its_measurements(db, station_id, found)
-  found.map(row => row.1)
+
+  var measured = List<Measurement>()
+  for (_, measurement) in take found { measured.push(measurement) }
+  measured
 }
 
 // A whole year has every season in it once.
@@ -20,38 +23,39 @@ const days_looked_back = 365
 
 // Returns the readings of the 365 days that end with today, oldest first.
 pub fn last_year(db: State, station_id: Str, today: Date) -> List<Reading> {
-  claim result == read_in_year(db, station_id, today)
-  claim result.size <= 365
-  claim meaning.current_reading(db, station_id, today)
-    == if result.last() is some(it) and it.is_current(today) { some(it) } else { none }
+  claim if db.is_valid() {
+    result == read_in_year(db, station_id, today) and result.size <= 365
+  }
 
-  // This stops by itself, since a proof can't follow a walk that's narrowed by a date.
+  claim if db.is_valid() {
+    meaning.current_reading(db, station_id, today) == last_if_current(result, today)
+  }
+
+  // This stops by itself, since a proof can't follow a walk that's narrowed by a date. It goes by
+  // each reading's own day, since copying out the keys would double the time of the job list.
+  today_number = today.day_number()
   var read = List<Reading>()
   for row in db.readings.all().under(station_id).reversed() {
-    invariant every it in read {
-      is_in_year(it.day, today) and reading_on(db, station_id, it.day) == it
+    invariant if db.is_valid() {
+      is_read_so_far(db, station_id, today, read, _rest.rows_left())
     }
 
-    invariant every day: Date {
-      if is_in_year(day, today) and db.readings.row((station_id, day)) is not none {
-        _rest.rows_left().has((station_id, day)) or any it in read { it.day == day }
-      }
-    }
-
-    invariant every i in 1..read.size { read[i - 1].day > read[i].day }
-    invariant every day: Date {
-      if _rest.rows_left().has((station_id, day)) and read.last() is some(it) { day < it.day }
-    }
-
-    day = row.key().1
-    age = today.day_number() - day.day_number()
+    reading = row.value()
+    age = today_number - reading.day.day_number()
     if age >= days_looked_back { break }
-    if age >= 0 { read.push(Reading { day, level: row.value().level }) }
+    if age >= 0 { read.push(reading) }
   }
 
   read.reverse()
-  proof is_the_year(db, station_id, today, read)
-  proof fits_in_a_year(db, station_id, today, read)
-  proof ends_with_current(db, station_id, today, read)
+  proof if db.is_valid() {
+    is_the_year(db, station_id, today, read)
+    fits_in_a_year(db, station_id, today, read)
+    ends_with_current(db, station_id, today, read)
+  }
+
   read
+}
+
+pub spec fn last_if_current(read: [Reading], today: Date) -> Reading? {
+  if read.last() is some(it) and it.is_current(today) { it } else { none }
 }

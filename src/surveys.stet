@@ -46,7 +46,7 @@ pub spec fn Survey.is_true_of(self, db: State) -> Bool {
 
 fn river_at(db: State, id: Str, station: Station, today: Date) -> Survey {
   claim result.id == id and result.station == station and result.today == today
-  claim result.is_true_of(db)
+  claim if db.is_valid() { result.is_true_of(db) }
 
   read = lookups.last_year(db, id, today)
   measured = lookups.measured_at(db, id)
@@ -65,7 +65,7 @@ fn river_at(db: State, id: Str, station: Station, today: Date) -> Survey {
 
 pub fn survey(db: State, user: User, id: Str, station: Station, today: Date) -> Survey {
   claim result.id == id and result.station == station and result.today == today
-  claim result.is_true_of(db)
+  claim if db.is_valid() { result.is_true_of(db) }
   claim (result.open_claim is not none) == is_claimed(db, id)
 
   Survey { ..river_at(db, id, station, today), open_claim: visits.open_claim(db, user, id) }
@@ -73,8 +73,8 @@ pub fn survey(db: State, user: User, id: Str, station: Station, today: Date) -> 
 
 // Returns the unfinished band that the station is in, if it's in one.
 pub fn job_band(db: State, id: Str, today: Date) -> Band? {
-  claim (result is not none) == is_job(db, id, today)
-  claim if result is some(band) {
+  claim if db.is_valid() { (result is not none) == is_job(db, id, today) }
+  claim if db.is_valid() and result is some(band) {
     db.stations.row(id) is some(station)
       and station.bands.has(band)
       and needs_visit(db, id, station, band, today)
@@ -110,7 +110,7 @@ pub spec fn are_by_name(surveyed: [Survey]) -> Bool {
 
 // Gives every station, in order of name.
 export query all(user: User, db: State, now: Now) -> List<Survey> {
-  claim succeeds and are_of_every_station(result, db, db.today(now))
+  claim succeeds and if db.is_valid() { are_of_every_station(result, db, db.today(now)) }
 
   today = db.today(now)
   access.stations(db).map(((id, station)) => survey(db, user, id, station, today))

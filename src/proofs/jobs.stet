@@ -7,8 +7,8 @@ spec fn Job.is_in_bounds(self) -> Bool {
     and @gap.counted < @gap.band.needed
 }
 
-spec fn are_by_name(jobs: [Job]) -> Bool {
-  every j in 0..jobs.size {
+spec fn are_ready_to_sort(jobs: [Job]) -> Bool {
+  (every job in jobs { job.is_in_bounds() }) and every j in 0..jobs.size {
     every i in 0..j {
       name_key(jobs[i].survey.station.name) <= name_key(jobs[j].survey.station.name)
     }

@@ -26,6 +26,28 @@ proof fn are_its_measurements(db: State, id: Str, found: [((Text, Text), Measure
   same_members_sorted(found, wanted, (a, b) => a.0 < b.0)
 }
 
+// `read` has the year's readings that aren't among the rows that are `left`, newest first.
+spec fn is_read_so_far(
+  db: State,
+  id: Str,
+  today: Date,
+  read: [Reading],
+  left: SpecMap<(Text, Date), Reading>,
+) -> Bool {
+  (every it in read {
+    is_in_year(it.day, today) and reading_on(db, id, it.day) == it
+  })
+    and (every day: Date {
+      if is_in_year(day, today) and db.readings.row((id, day)) is not none {
+        left.has((id, day)) or any it in read { it.day == day }
+      }
+    })
+    and (every i in 1..read.size { read[i - 1].day > read[i].day })
+    and every day: Date {
+      if left.has((id, day)) and read.last() is some(it) { day < it.day }
+    }
+}
+
 spec fn lists_the_year(db: State, id: Str, today: Date, read: [Reading]) -> Bool {
   (every it in read {
     is_in_year(it.day, today) and reading_on(db, id, it.day) == it
@@ -80,8 +102,7 @@ proof fn fits_in_a_year(db: State, id: Str, today: Date, read: [Reading]) {
 
 proof fn ends_with_current(db: State, id: Str, today: Date, read: [Reading]) {
   require lists_the_year(db, id, today, read)
-  claim meaning.current_reading(db, id, today)
-    == if read.last() is some(it) and it.is_current(today) { some(it) } else { none }
+  claim meaning.current_reading(db, id, today) == last_if_current(read, today)
 
   prove every it in read { it.day <= read[read.size - 1].day }
   prove if today.plus_days(-1) is some(yesterday) {
