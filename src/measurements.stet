@@ -66,6 +66,10 @@ export mutation correct(
   id: Text,
   change: Edit<Finding>,
 ) -> Finding {
+  // What the form is told was saved is what's there, and no other measurement is touched.
+  claim if succeeds { db.measurements.row((station_id, id))?.finding == result }
+  claim db.measurements.differs_only_at(old db.measurements, (station_id, id))
+
   saved = access.measurement_to_correct(db, user, station_id, id)
   finding = change.over(saved.finding)
   if finding != saved.finding {

@@ -1,10 +1,12 @@
 // A visit to a station, from its claim until it gives a measurement or is released.
 import calls { Seen }
+import time { Date }
 import server/backend { Now, Tx, User }
 import ./access
 import ./account
-import ./meaning { is_claimed }
+import ./meaning { is_claimed, needs_visit }
 import ./measurements
+import ./roles
 import ./rows { Finding, Measurement, Release, Visit }
 import ./state { State }
 import ./surveys
@@ -39,10 +41,23 @@ pub fn open_claim(db: State, user: User, station_id: Str) -> OpenClaim? {
 
 // Returns the new visit's id.
 export mutation claim_job(user: User, edit db: State, edit tx: Tx, seen: Seen<Offer>) -> Text {
+  // A job that's still as it was offered, and that nobody has claimed, can be claimed.
+  claim if (old db).is_valid() {
+    succeeds == is_on_offer(old db, seen.value, (old db).today(tx.now))
+  }
+
+  claim if succeeds {
+    db.visits.row(result) is some(visit)
+      and visit.station_id == seen.value.station_id
+      and visit.holder_id == tx.user_id
+      and visit.status is :open
+  }
+
   station_id = seen.value.station_id
   station = access.working_station(db, station_id)
   if db.visits.count_by(it => it.open_at, station_id) > 0 {
-    fail calls.invalid(already_claimed(db, user, station_id, station.name))
+    held = open_claim(db, user, station_id) else panic("it has just been counted")
+    fail calls.invalid(already_claimed(held, station.name))
   }
 
   today = db.today(tx.now)
@@ -66,8 +81,15 @@ export mutation claim_job(user: User, edit db: State, edit tx: Tx, seen: Seen<Of
   id
 }
 
-fn already_claimed(db: State, user: User, station_id: Str, station_name: Str) -> Text {
-  held = open_claim(db, user, station_id) else panic("it has just been counted")
+spec fn is_on_offer(db: State, offer: Offer, today: Date) -> Bool {
+  db.stations.row(offer.station_id) is some(station)
+    and not is_claimed(db, offer.station_id)
+    and any band in station.bands {
+      band.name == offer.band_name and needs_visit(db, offer.station_id, station, band, today)
+    }
+}
+
+fn already_claimed(held: OpenClaim, station_name: Str) -> Text {
   if held.is_mine { return "You've already claimed {station_name}." }
   "{held.holder} has already claimed {station_name}."
 }
@@ -75,6 +97,14 @@ fn already_claimed(db: State, user: User, station_id: Str, station_name: Str) ->
 // This takes the visit's id and not the station's, so a screen that's out of date can't release a
 // newer claim.
 export mutation release(user: User, edit db: State, edit tx: Tx, id: Text) {
+  // Its holder or a hydrologist can always release an open claim, and no other visit is touched.
+  claim succeeds
+    == ((old db).visits.row(id) is some(it)
+      and it.status is :open
+      and (it.holder_id == user.id or roles.is_hydrologist(user.role)))
+  claim if succeeds { db.visits.row(id) is some(it) and it.status is :released(_) }
+  claim db.visits.differs_only_at(old db.visits, id)
+
   visit = access.visit_to_release(db, user, id)
   match visit.status {
     :open => db.visits.put(id, Visit {
@@ -107,6 +137,21 @@ export query trip(user: User, db: State, now: Now, id: Text) -> Trip {
 // Saves what was found, which ends the claim. It's accepted after a release too, since the holder
 // may have been standing in the river at the time.
 export mutation record(user: User, edit db: State, edit tx: Tx, id: Text, finding: Finding) {
+  // Nothing that has happened to the river, the station or the claim stops its holder.
+  claim succeeds
+    == ((old db).visits.row(id) is some(it)
+      and it.holder_id == user.id
+      and it.status is not :measured
+      and (old db).today(it.claimed_at) <= finding.taken_on <= (old db).today(tx.now))
+
+  // What's saved is what was found, and no other visit is touched.
+  claim if succeeds {
+    db.visits.row(id) is some(it)
+      and db.measurements.row((it.station_id, id)) == Measurement { finding, author_id: tx.user_id }
+  }
+
+  claim db.visits.differs_only_at(old db.visits, id)
+
   visit = access.own_visit(db, user, id)
   if visit.status is :measured {
     fail calls.invalid(
