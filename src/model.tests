@@ -1,0 +1,269 @@
+// Takes generated steps on the real server, and on a plain model of NOTES.md, which shares none of
+// its code. After each step, they have to agree on whether it was accepted and on what's shown.
+import calls { Edit, Seen }
+import server/scenarios { Reply, TestClient, kill, start, wait }
+import ../share/bands { Level }
+import ./account { hydrologist, joined }
+import ./jobs
+import ./main { days_ago, play }
+import ./measurements { found }
+import ./readings { Entry }
+import ./stations { Setup, add_station, example_setup }
+import ./visit_log
+import ./visits { claiming }
+import ./rows
+
+// ## The steps
+
+type Person = ann | bo | hana
+type Place = ford | weir
+
+// These are at the edges of the example's bands. A level that's in no band needs nothing.
+table Water | level: Level | band: Str | needed: Int {
+  low       | 0.499        | "Low"     | 2
+  middle    | 0.5          | "Middle"  | 1
+  between   | 1.2          | ""        | 0
+  high      | 2            | "High"    | 3
+}
+
+table Zone | title: Str         | hours_ahead: Int {
+  utc      | "UTC"              | 0
+  auckland | "Pacific/Auckland" | 13
+  honolulu | "Pacific/Honolulu" | -10
+}
+
+// The last two are the last day of the year that's looked back on, and of a measurement's 24
+// months.
+table When  | age: Int {
+  today     | 0
+  yesterday | 1
+  tomorrow  | -1
+  last_year | 364
+  long_ago  | 729
+}
+
+// A step that takes a u8 is about the visit or the measurement that's that many from the newest.
+type Step =
+  | read(Place, Water?, When)
+  | take_job(Person, Place)
+  | release(Person, u8)
+  | record(Person, u8, Water, When)
+  | add(Place, Water, When)
+  | toggle_struck_out(u8)
+  | toggle_retired(Place)
+  | set_zone(Zone)
+  | wait_ten_hours
+  | restart
+
+type Steps = List<Step> where it.size <= 30
+
+// ## The model
+// Its days are counted from the one on which a scene begins.
+
+type Ending = open | released | measured
+data Trip { id: Text, place: Place, holder: Person, hour: Int, ending: Ending = :open }
+data Found { place: Place, water: Water, day: Int, is_struck_out: Bool = false }
+data ListedJob { place: Place, band: Text, needs: Int, seen: Int, read: Int }
+
+data Model {
+  hour: Int = 9,
+  zone: Zone = :utc,
+  retired: Set<Place> = Set(),
+  readings: Map<(Place, Int), Water> = Map(),
+  trips: List<Trip> = [],
+  measured: List<Found> = [],
+}
+
+fn day_at(hour: Int, zone: Zone) -> Int { (hour + zone.hours_ahead).floor_div(24) }
+
+fn Model.today(self) -> Int { day_at(@hour, @zone) }
+
+fn Model.job_at(self, place: Place) -> ListedJob? {
+  today = @today()
+  water = @readings.get((place, today)) else try @readings.get((place, today - 1))
+  counted = @measured.count(
+    it => it.place == place and it.water == water and not it.is_struck_out and today - it.day < 730
+  )
+  is_claimed = @trips.any(it => it.place == place and it.ending is :open)
+  if counted >= water.needed or is_claimed or @retired.has(place) { return none }
+  ListedJob {
+    place,
+    band: water.band,
+    needs: water.needed - counted,
+    seen: @readings.count((key, it) => key.0 == place and today - key.1 < 365 and it == water),
+    read: @readings.count((key, _) => key.0 == place and today - key.1 < 365),
+  }
+}
+
+fn Model.jobs(self) -> List<ListedJob> {
+  listed = Place.all.filter_map(place => @job_at(place))
+  [first, second] = listed else return listed
+  (share, second_share) = (first.seen * second.read, second.seen * first.read)
+  is_reversed = second_share < share or (second_share == share and second.needs > first.needs)
+  if is_reversed { listed.reversed() } else { listed }
+}
+
+// ## Both at once
+
+data Team { clients: List<TestClient>, station_ids: List<Text> }
+
+fn Team.hana(self) -> read TestClient { @clients[Int(Person.hana)] }
+
+fn Team.id_of(self, place: Place) -> Str { @station_ids[Int(place)] }
+
+fn name_of(place: Place) -> rows.PlaceName {
+  if place is :ford { "Ford" } else { "Weir" }
+}
+
+// Returns `is_allowed`, once the server has agreed. A 500 is never a refusal.
+fn agrees(reply: Reply, is_allowed: Bool) -> Bool {
+  expect if is_allowed { reply.status() == 200 } else { reply.status() is 400 | 403 }
+  is_allowed
+}
+
+fn from_newest(count: Size, back: u8) -> Int? {
+  if count == 0 { none } else { count - 1 - Int(back) % count }
+}
+
+fn take_step(edit model: Model, team: Team, step: Step) {
+  today = model.today()
+  match step {
+    :read(place, water, when) => {
+      (day, station_id) = (today - when.age, Text(team.id_of(place)))
+      seen = team.hana().send(Server.readings.sheet(days_ago(-day))).entries
+      blank = seen.map(it => Entry { ..it, level: none })
+      change =
+        Edit.of(if day > today { blank } else { seen }, [Entry { station_id, level: water?.level }])
+      reply = team.hana().post_call(Server.readings.save(days_ago(-day), change))
+      if agrees(reply, not model.retired.has(place) and (day <= today or water is none)) {
+        match water {
+          some(it) => model.readings[(place, day)] = it
+          none => _ = model.readings.swap_remove((place, day))
+        }
+      }
+    }
+    :take_job(person, place) => {
+      job = model.job_at(place)
+      reply =
+        team.clients[Int(person)].post_call(claiming(team.id_of(place), job?.band else "High"))
+      if agrees(reply, job is not none) {
+        id = copy team.hana().send(Server.visit_log.latest())[0].id
+        model.trips.push(Trip { id, place, holder: person, hour: model.hour })
+      }
+    }
+    :release(person, back) => {
+      edit trip = model.trips[from_newest(model.trips.size, back) else return]
+      reply = team.clients[Int(person)].post_call(Server.visits.release(trip.id))
+      if agrees(reply, trip.ending is :open and (person == trip.holder or person is :hana)) {
+        trip.ending = :released
+      }
+    }
+    :record(person, back, water, when) => {
+      edit trip = model.trips[from_newest(model.trips.size, back) else return]
+      day = today - when.age
+      reply =
+        team.clients[Int(person)].post_call(Server.visits.record(trip.id, found(water.level, -day)))
+      is_in_time = day_at(trip.hour, model.zone) <= day <= today
+      if agrees(reply, person == trip.holder and trip.ending is not :measured and is_in_time) {
+        trip.ending = :measured
+        model.measured.push(Found { place: trip.place, water, day })
+      }
+    }
+    :add(place, water, when) => {
+      day = today - when.age
+      reply =
+        team.hana().post_call(Server.measurements.add(team.id_of(place), found(water.level, -day)))
+      if agrees(reply, day <= today) { model.measured.push(Found { place, water, day }) }
+    }
+    :toggle_struck_out(back) => {
+      edit chosen = model.measured[from_newest(model.measured.size, back) else return]
+      listed = team.hana().send(Server.measurements.at_station(team.id_of(chosen.place)))
+      seen = listed
+          .map(it => it.recorded)
+          .first_where(
+            it => it.finding == found(chosen.water.level, -chosen.day)
+              and it.is_struck_out == chosen.is_struck_out
+          )
+        else panic("a measurement is missing")
+      chosen.is_struck_out = not chosen.is_struck_out
+      team.hana().send(Server.measurements.set_struck_out(Seen.of(seen), chosen.is_struck_out))
+    }
+    :toggle_retired(place) => {
+      seen = Setup { ..example_setup(name_of(place)), is_retired: model.retired.has(place) }
+      change = Edit.of(seen, Setup { ..seen, is_retired: not seen.is_retired })
+      _ = team.hana().send(Server.stations.update(team.id_of(place), change))
+      if seen.is_retired {
+        _ = model.retired.swap_remove(place)
+      } else {
+        _ = model.retired.add(place)
+      }
+    }
+    :set_zone(zone) => {
+      day = day_at(model.hour, zone)
+      is_all_past =
+        model.readings.all((key, _) => key.1 <= day) and model.measured.all(it => it.day <= day)
+      reply = team.hana().post_call(Server.readings.set_time_zone(zone.title))
+      if agrees(reply, is_all_past) { model.zone = zone }
+    }
+    :wait_ten_hours => {
+      wait(10h)
+      model.hour += 10
+    }
+    :restart => {
+      kill()
+      start([])
+    }
+  }
+}
+
+fn compare(model: Model, team: Team) {
+  ann = team.clients[Int(Person.ann)]
+  board = ann.send(Server.jobs.board())
+  expect board.today == days_ago(-model.today())
+  expect board.jobs.map(job => ListedJob {
+    place: if job.survey.id == team.id_of(:ford) { :ford } else { :weir },
+    band: job.gap.band.name,
+    needs: job.gap.remaining(),
+    seen: job.gap.days_seen,
+    read: job.survey.days_read,
+  }) == model.jobs()
+
+  under_way = model.trips.filter(it => it.ending is :open).sorted_by(it => Int(it.place))
+  expect board.claimed.map(it => it.open_claim?.visit_id) == under_way.map(it => some(it.id))
+
+  logged = ann.send(Server.visit_log.latest()).reversed()
+  expect logged.map(it => match it.outcome {
+    :open => Ending.open
+    :released(_) => :released
+    :measured(_) => :measured
+  }) == model.trips.map(it => it.ending)
+
+  expect logged.map(it => it.may_record)
+    == model.trips.map(it => it.holder is :ann and it.ending is not :measured)
+}
+
+// So that a short list of steps has jobs and a visit to work with.
+const opening: List<Step> = [
+  :read(:ford, :middle, :today),
+  :read(:weir, :low, :today),
+  :read(:weir, :high, :last_year),
+  :add(:weir, :low, :long_ago),
+  :take_job(:ann, :ford),
+]
+
+test "the server agrees with a plain model of the fieldwork" (steps: Steps) with scenarios {
+  set_time_limit(5m)
+  play(() => {
+    hana = hydrologist()
+    team = Team {
+      clients: [joined("ann"), joined("bo"), copy hana],
+      station_ids: Place.all.map(place => add_station(hana, name_of(place))),
+    }
+
+    var model = Model {}
+    for step in opening + steps {
+      take_step(edit model, team, step)
+      compare(model, team)
+    }
+  })
+}
