@@ -66,3 +66,13 @@ test "nobody joins without the code that was mailed to their address" with scena
     expect anonymous().send(Server.account.sign_in("bo@example.com", "a-password")) fails _
   })
 }
+
+// The helpers and the test above follow `anyone_may_join`, so only this would notice it change.
+test "nobody joins without an invitation" with scenarios {
+  play(() => {
+    since = checkpoint()
+    expect post_join("ann", each(none, some("123456"))).contains("You need an invitation to join.")
+    scenarios.wait(1m)
+    expect since.outgoing_calls("MAIL ann@example.com").is_empty()
+  })
+}

@@ -3,7 +3,7 @@ import server/scenarios
 import ./account { hydrologist }
 import ./main { days_ago, play }
 import ./readings { read_gauge }
-import ./stations { add_station }
+import ./stations { Setup, add_station, example_setup }
 import ./surveys
 
 test "pasted readings are added, unless a line is wrong or its day has one"
@@ -43,4 +43,13 @@ test "a paste needs a reading, and has at most one a day" {
   expect parse(" \n", days_ago(0)) fails e and e.message == "Paste at least one reading."
   expect parse("2027-02-27 1\r\n2027-02-27 2", days_ago(0)) fails e
     and e.message == "Line 2 is the second for 2027-02-27."
+}
+
+test "nothing is pasted in for a station that's retired" with scenarios {
+  play(() => {
+    hana = hydrologist()
+    ford = hana.send(Server.stations.add(Setup { ..example_setup("Ford"), is_retired: true }))
+    expect hana.send(Server.history.add(ford, "2027-02-27, 0.4")) fails e
+      and e.message == "Ford has been retired."
+  })
 }

@@ -100,6 +100,19 @@ test "bands are put in order, and a station needs some, each with its own name" 
     and e.message == "This band is listed twice."
 }
 
+test "a station has up to twelve bands" {
+  metre_bands = List.filled_by(13, i => Band {
+    id: i,
+    name: bands.BandName.of("Band {i}") else panic("that's short enough"),
+    from: bands.Level.of(bands.Metres.units(i * 1_000)),
+    below: bands.Level.of(bands.Metres.units((i + 1) * 1_000)),
+    needed: 1,
+  })
+
+  expect arranged(metre_bands[..12]).size == 12
+  expect arranged(metre_bands) fails e and e.message == "A station needs from 1 to 12 bands."
+}
+
 test "whatever bands are typed, they're all kept or the station is refused" (typed: List<Band>) {
   kept = arranged(typed) catch _ { return }
   expect kept.size == typed.size and typed.all(band => kept.has(band))

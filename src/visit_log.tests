@@ -47,3 +47,18 @@ test "for three days, a holder is told that someone else released their claim" w
     expect ann.send(Server.visit_log.lately_released()).is_empty()
   })
 }
+
+test "of over a thousand visits, it's the oldest that the log leaves out" {
+  set_time_limit(2m)
+  play(() => {
+    (ford, ann) = (ford_in_flood(hydrologist()), joined("ann"))
+    var ids = List<Text>()
+    for _ in 0..1_001 {
+      ids.push(ann.send(claiming(ford)))
+      ann.send(Server.visits.release(ids[ids.size - 1]))
+      wait(1s)
+    }
+
+    expect ann.send(Server.visit_log.latest()).map(it => it.id) == ids[1..].reversed()
+  })
+}
