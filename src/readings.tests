@@ -1,3 +1,4 @@
+import tasks
 import test_tabs { css, open_blank_tab }
 import server/scenarios { TestClient, wait }
 import ./account { hydrologist, joined, sign_in_by_form }
@@ -7,6 +8,7 @@ import ./stations { add_station, example_setup }
 import ./rows
 import ./visits { claiming, ford_in_flood }
 import ./jobs
+import ./history
 
 with scenarios
 
@@ -130,6 +132,24 @@ test "the time zone can't take today back to before a reading or a measurement" 
     wait(5h)
     hana.send(Server.readings.set_time_zone("UTC"))
     expect hana.send(Server.readings.sheet(none)).time_zone == "UTC"
+  })
+}
+
+test "of a reading and a change of time zone that would put it in the future, just one is saved" {
+  play(() => {
+    hana = hydrologist()
+    ford = add_station(hana, "Ford")
+    wait(10h)
+    hana.send(Server.readings.set_time_zone("Pacific/Auckland"))
+    simulate(only: [], () => {
+      calls_made = [
+        hana.new_call(Server.history.add(ford, "2027-03-02, 0.4")),
+        hana.new_call(Server.readings.set_time_zone("UTC")),
+      ]
+      statuses = tasks.map_index(2, i => calls_made[i].send().status())
+      is_in_utc = hana.send(Server.readings.sheet(none)).time_zone == "UTC"
+      expect statuses == if is_in_utc { [400, 200] } else { [200, 400] }
+    })
   })
 }
 
