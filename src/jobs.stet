@@ -144,7 +144,6 @@ fn rarest_first(take jobs: List<Job>) -> List<Job> {
 
   sorted = jobs.sorted_by(job => (share_seen(job), -job.gap.remaining()))
   proof if are_ready_to_sort(old jobs) {
-    prove every job in sorted { job.is_in_bounds() }
     prove every j in 0..sorted.size {
       every i in 0..j { may_come_before(sorted[i], sorted[j]) }
     } by {

@@ -43,8 +43,6 @@ export mutation load(_staff: Staff, edit db: State, edit tx: Tx) {
     }
 
     for finding in findings_at(site, read) {
-      invariant db.has_good_dates(since: old db, today)
-
       measurements.add_without_visit(edit db, edit tx, id, finding)
     }
   }

@@ -45,9 +45,10 @@ pub proof fn rarer_sorts_first(seen: Size, read: Size, other_seen: Size, other_r
   require seen * other_read < other_seen * read
   claim millionths(seen, read) < millionths(other_seen, other_read)
 
-  // The two shares differ by at least 1 / (365 * 365), which is more than a millionth.
   spec rarer = millionths(seen, read)
   prove rarer * read * other_read <= seen * other_read * 1_000_000
+
+  // The two shares differ by at least 1 / (365 * 365), which is more than a millionth.
   prove read * other_read <= 365 * 365
 }
 
@@ -57,6 +58,5 @@ proof fn equal_shares_tie(seen: Size, read: Size, other_seen: Size, other_read: 
   claim millionths(seen, read) <= millionths(other_seen, other_read)
 
   spec share = millionths(seen, read)
-  prove share * read * other_read <= seen * other_read * 1_000_000
   prove share * other_read <= other_seen * 1_000_000
 }

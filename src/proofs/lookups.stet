@@ -15,14 +15,7 @@ proof fn are_its_measurements(db: State, id: Str, found: [((Text, Text), Measure
 
   spec wanted = db.measurements.entries().filter(row => row.0.0 == id)
   prove wanted.strictly_sorted((a, b) => a.0 < b.0)
-  prove every row in found { db.measurements.entries().has(row) }
-  prove every row in found { wanted.has(row) }
-  prove every row in wanted { row.0.0 == id and db.measurements.row(row.0) == row.1 }
-  prove every row in wanted {
-    any other in found { other.0 == row.0 }
-  }
 
-  prove every row in wanted { found.has(row) }
   same_members_sorted(found, wanted, (a, b) => a.0 < b.0)
 }
 
@@ -66,20 +59,12 @@ proof fn year_is_listed(db: State, id: Str, today: Date) {
   spec kept = db.readings.entries().filter(row => row.0.0 == id and is_in_year(row.0.1, today))
   spec read = read_in_year(db, id, today)
   prove kept.strictly_sorted((a, b) => a.0 < b.0)
-  prove every row in kept {
-    row.0.0 == id and is_in_year(row.0.1, today) and db.readings.row(row.0) == row.1
-  }
 
   prove every it in read {
     is_in_year(it.day, today) and reading_on(db, id, it.day) == it
   }
 
   prove every i in 1..read.size { read[i - 1].day < read[i].day }
-  prove every day: Date {
-    if is_in_year(day, today) and db.readings.row((id, day)) is not none {
-      any row in kept { row.0 == (id, day) }
-    }
-  }
 }
 
 proof fn is_the_year(db: State, id: Str, today: Date, read: [Reading]) {
@@ -88,8 +73,6 @@ proof fn is_the_year(db: State, id: Str, today: Date, read: [Reading]) {
 
   spec wanted = read_in_year(db, id, today)
   year_is_listed(db, id, today)
-  prove every it in read { wanted.has(it) }
-  prove every it in wanted { read.has(it) }
   same_members_sorted(read, wanted, (a, b) => a.day < b.day)
 }
 
@@ -105,7 +88,4 @@ proof fn ends_with_current(db: State, id: Str, today: Date, read: [Reading]) {
   claim meaning.current_reading(db, id, today) == last_if_current(read, today)
 
   prove every it in read { it.day <= read[read.size - 1].day }
-  prove if today.plus_days(-1) is some(yesterday) {
-    yesterday.day_number() == today.day_number() - 1
-  }
 }
