@@ -135,6 +135,19 @@ test "the time zone can't take today back to before a reading or a measurement" 
   })
 }
 
+test "a hydrologist is told why their time zone has to wait" with test_tabs {
+  play(() => {
+    _ = ford_in_flood(hydrologist())
+    tab = open_blank_tab()
+    tab.set_time_zone("Pacific/Honolulu")
+    tab.visit("/readings")
+    sign_in_by_form(tab, "admin", "a-password")
+    tab.click("Use Pacific/Honolulu")
+    expect tab.has_text(css("body"), "It's still 2027-02-28 in Pacific/Honolulu")
+    expect tab.is_visible("Monday, March 1, 2027 · 1 of 1 saved")
+  })
+}
+
 test "of a reading and a change of time zone that would put it in the future, just one is saved" {
   play(() => {
     hana = hydrologist()
