@@ -1,7 +1,7 @@
 import calls { Edit }
 import tasks
 import test_tabs { css }
-import server/scenarios { TestClient, anonymous, becomes_true, kill, start, wait }
+import server/scenarios { TestClient, anonymous, becomes_true, kill, move_clock, start, wait }
 import ./account { hydrologist, joined }
 import ./main { play }
 import ./jobs { job_names }
@@ -301,5 +301,33 @@ test "a flow can be added after a change of time zone has moved the day of the c
     with_flow = Finding { ..found(2), flow: 12.5 }
     _ = ann.send(Server.measurements.correct(ford, visit, Edit.of(found(2), with_flow)))
     expect measurements.newest_at(ann, ford).finding == with_flow
+  })
+}
+
+test "a claim that was made while the server's clock was fast still takes its result" {
+  play(() => {
+    (hana, ann) = (hydrologist(), joined("ann"))
+    move_clock(72h)
+    ford = ford_in_flood(hana)
+    visit = ann.send(claiming(ford))
+    move_clock(-72h)
+
+    // She went on Monday, and enters it on Tuesday.
+    wait(24h)
+    ann.send(Server.visits.record(visit, found(2)))
+    expect counted_at(ann, ford) == [0, 0, 1] and holder_of(ann, ford) is none
+  })
+}
+
+test "a measurement that was dated by a fast clock can be given its real date" {
+  play(() => {
+    (hana, ann) = (hydrologist(), joined("ann"))
+    move_clock(72h)
+    ford = ford_in_flood(hana)
+    (visit, misdated) = (ann.send(claiming(ford)), found(2, age_in_days: -3))
+    ann.send(Server.visits.record(visit, misdated))
+    move_clock(-72h)
+    _ = ann.send(Server.measurements.correct(ford, visit, Edit.of(misdated, found(2))))
+    expect measurements.newest_at(ann, ford).finding == found(2)
   })
 }
