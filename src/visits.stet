@@ -144,6 +144,14 @@ export mutation record(user: User, edit db: State, edit tx: Tx, id: Text, findin
       and it.status is not :measured
       and (old db).today(it.claimed_at) <= finding.taken_on <= (old db).today(tx.now))
 
+  // There's always a date that they can give, whatever the clock said when they claimed it.
+  claim if (old db).visits.row(id) is some(it)
+      and it.holder_id == user.id
+      and it.status is not :measured
+      and finding.taken_on == (old db).today(tx.now) {
+    succeeds
+  }
+
   // What's saved is what was found, and no other visit is touched.
   claim if succeeds {
     db.visits.row(id) is some(it)
