@@ -94,11 +94,13 @@ export mutation set_struck_out(
 }
 
 pub fn check_date(db: State, now: Moment, id: Str, finding: Finding) {
-  if finding.taken_on > db.today(now) {
+  today = db.today(now)
+  if finding.taken_on > today {
     fail calls.invalid("That day hasn't come yet.", field: "taken_on")
   }
 
-  if db.visits.get(id) is some(visit) and finding.taken_on < db.today(visit.claimed_at) {
+  // A claim that's dated after today was made while the clock was fast, so its day means nothing.
+  if db.visits.get(id) is some(visit) and finding.taken_on < db.today(visit.claimed_at) <= today {
     fail calls.invalid("That's before the visit was claimed.", field: "taken_on")
   }
 }

@@ -137,18 +137,22 @@ export query trip(user: User, db: State, now: Now, id: Text) -> Trip {
 // Saves what was found, which ends the claim. It's accepted after a release too, since the holder
 // may have been standing in the river at the time.
 export mutation record(user: User, edit db: State, edit tx: Tx, id: Text, finding: Finding) {
+  spec today = (old db).today((old tx).now)
+
   // Nothing that has happened to the river, the station or the claim stops its holder.
   claim succeeds
     == ((old db).visits.row(id) is some(it)
       and it.holder_id == user.id
       and it.status is not :measured
-      and (old db).today(it.claimed_at) <= finding.taken_on <= (old db).today(tx.now))
+      and finding.taken_on <= today
+      and ((old db).today(it.claimed_at) <= finding.taken_on
+        or (old db).today(it.claimed_at) > today))
 
   // There's always a date that they can give, whatever the clock said when they claimed it.
   claim if (old db).visits.row(id) is some(it)
       and it.holder_id == user.id
       and it.status is not :measured
-      and finding.taken_on == (old db).today(tx.now) {
+      and finding.taken_on == today {
     succeeds
   }
 
