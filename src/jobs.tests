@@ -1,11 +1,11 @@
 import test_tabs { css }
-import server/scenarios { TestClient, becomes_true, wait }
+import server/scenarios { TestClient, becomes_true, move_clock, wait }
 import ../share/bands { Level }
 import ./account { hydrologist, joined }
 import ./main { days_ago, play }
-import ./measurements { found }
+import ./measurements { found, measured_column }
 import ./readings { read_gauge }
-import ./rows { PlaceName }
+import ./rows { Finding, PlaceName }
 import ./stations { add_station }
 import ./visits { claiming, ford_in_flood }
 
@@ -135,5 +135,26 @@ test "a job warns that the last visit since its reading found another band" with
     ann.send(Server.visits.record(ann.send(claiming(ford)), found(2.1)))
     tab.reload()
     expect tab.count(css(".doubt")) == 0
+  })
+}
+
+test "a measurement that a fast clock has left in the future hides no job" with test_tabs {
+  play(() => {
+    hana = hydrologist()
+    (ford, weir) = (add_with_readings(hana, "Ford", [1]), add_with_readings(hana, "Weir", [2.5]))
+    move_clock(72h)
+    for id in [copy ford, weir] {
+      hana.send(Server.measurements.add(id, Finding { ..found(1, age_in_days: -3), flow: 4 }))
+    }
+
+    move_clock(-72h)
+    tab = hana.open_tab("/")
+    expect tab.texts(css("#open h3")) == ["Weir", "Ford"] and tab.count(css(".doubt")) == 0
+
+    // The station's page says why, so that someone can correct its date.
+    tab.click("Ford")
+    expect measured_column(tab, 4) == ["In the future"] and tab.count(css("#year .point")) == 0
+    expect tab.attribute(css("#rating .point"), "data-tip")
+      == "Mar 4, 2027: 1.000 m, 4.000 m³/s, in the future"
   })
 }
