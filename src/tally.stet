@@ -57,6 +57,15 @@ pub proof fn struck_out_counts_nowhere(station: Station, one: Measurement, today
   claim every gap in gaps(station, [one], [], today) { gap.counted == 0 }
 }
 
+// Whatever date has been saved, a gap is only filled by what has really been measured of late.
+pub proof fn only_recent_counts(station: Station, one: Measurement, today: Date) {
+  spec taken_on = one.finding.taken_on
+  spec months_ago = (today.year - taken_on.year) * 12 + today.month - taken_on.month
+  claim every gap in gaps(station, [one], [], today) {
+    if gap.counted > 0 { taken_on <= today and months_ago <= station.months_counted }
+  }
+}
+
 pub fn standing(station: Station, tallied: [Gap], latest: Reading?, today: Date) -> Standing {
   require tallied.size == station.bands.size
   require every i in 0..tallied.size { tallied[i].band == station.bands[i] }
