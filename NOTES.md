@@ -40,6 +40,7 @@ The brief is silent on these. Each has the answer that the app gives today.
 - The day changes at midnight in one time zone for everyone. That's UTC until a hydrologist takes their own device's, on the Readings screen.
 - A measurement's flow may be left blank, and added later as a correction. A correction's date is only checked if it changes. A corrected measurement shows who last changed it.
 - Correcting a level, or redrawing a station's bands, recounts at once. A measurement that's struck out counts toward nothing until it's restored.
+- A measurement that a fast clock has left in the future is marked as such, and counts toward nothing until its date is corrected or comes.
 - A measurement stops counting on the same day of the month that many months later, or on that month's last day if it's shorter. Extra measurements in a finished band are kept, and don't make up for another band.
 - A technician may hold claims on several stations. A claim stays open if the river leaves the band, or if its holder's account is disabled.
 - Of two jobs whose bands are equally rare, the one that needs more measurements comes first, and then they go by name. A claimed station leaves that list, and is shown with its holder.

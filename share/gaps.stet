@@ -48,6 +48,17 @@ pub fn has_lapsed(taken_on: Date, months_counted: Int, today: Date) -> Bool {
   taken_on.plus_months(months_counted) is some(end) and end <= today
 }
 
+// Only a recent measurement counts. One is only in the future if the clock was fast when it was
+// entered.
+pub type Age = in_future | recent | too_old
+
+pub fn age_of(taken_on: Date, months_counted: Int, today: Date) -> Age {
+  require months_counted >= 1
+
+  if taken_on > today { return :in_future }
+  if has_lapsed(taken_on, months_counted, today) { :too_old } else { :recent }
+}
+
 // Nobody's trip is wasted by its measurement lapsing within four weeks.
 pub proof fn counts_for_four_weeks(taken_on: Date, months_counted: Int, today: Date) {
   require months_counted >= 1 and today.day_number() - taken_on.day_number() < 28

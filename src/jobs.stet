@@ -124,14 +124,14 @@ fn job_at(db: State, survey: Survey) -> Job? {
   }
 
   :unfinished(gap) = survey.standing else return none
-  found = last_found(db, survey.id, since: (try survey.latest).day)
+  found = last_found(db, survey.id, since: (try survey.latest).day, today: survey.today)
   is_outside = found is some(it) and not gap.band.contains(it.level)
   Job { survey, gap, found_instead: if is_outside { found } else { none } }
 }
 
-fn last_found(db: State, station_id: Str, since: Date) -> Reading? {
+fn last_found(db: State, station_id: Str, since: Date, today: Date) -> Reading? {
   measured = db.measurements.all().under(station_id).values()
-  recent = measured.filter(it => not it.is_struck_out and it.finding.taken_on >= since)
+  recent = measured.filter(it => not it.is_struck_out and since <= it.finding.taken_on <= today)
   finding = (try recent.sorted_by(it => it.finding.taken_on).last()).finding
   Reading { day: finding.taken_on, level: finding.level }
 }

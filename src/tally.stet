@@ -1,17 +1,18 @@
 // Counts a station's measurements into its bands, and says where the river stands among them.
 import time { Date }
 import ../share/bands { Band, Level, band_at }
-import ../share/gaps { Gap, Reading, Standing, has_lapsed }
+import ../share/gaps { Gap, Reading, Standing, age_of, has_lapsed }
 import ./rows { Measurement, Station }
 
 fn still_counts(station: Station, measurement: Measurement, today: Date) -> Bool {
   not measurement.is_struck_out
-    and not has_lapsed(measurement.finding.taken_on, station.months_counted, today)
+    and age_of(measurement.finding.taken_on, station.months_counted, today) is :recent
 }
 
 // The claims use this and not `still_counts`, so that they'd notice a slip there.
 pub spec fn counts_toward(station: Station, band: Band, it: Measurement, today: Date) -> Bool {
   band.contains(it.finding.level)
+    and it.finding.taken_on <= today
     and not (it.is_struck_out or has_lapsed(it.finding.taken_on, station.months_counted, today))
 }
 

@@ -7,7 +7,7 @@ import locale
 import time { Date }
 import extra/data_table
 import ../../share/bands { Level }
-import ../../share/gaps { has_lapsed }
+import ../../share/gaps { age_of }
 import ../../src/measurements { ListedMeasurement, Recorded }
 import ../../src/rows { Flow }
 import ../../src/surveys { Survey }
@@ -43,8 +43,11 @@ fn Row.new(listed: ListedMeasurement, survey: Survey) -> Row {
 fn credit(recorded: Recorded, survey: Survey) -> Text {
   (finding, station) = (recorded.finding, survey.station)
   if recorded.is_struck_out { return "Struck out" }
-  if has_lapsed(finding.taken_on, station.months_counted, survey.today) { return "Too old" }
-  wording.band_name_at(station.bands, finding.level)
+  match age_of(finding.taken_on, station.months_counted, survey.today) {
+    :in_future => "In the future"
+    :recent => wording.band_name_at(station.bands, finding.level)
+    :too_old => "Too old"
+  }
 }
 
 // Downloads them all for a spreadsheet, where the rating curve is fitted.

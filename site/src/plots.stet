@@ -2,7 +2,7 @@
 // so that a plot can be any width while its text stays the same size.
 import locale
 import time { Date }
-import ../../share/gaps { Gap, Reading, has_lapsed }
+import ../../share/gaps { Gap, Reading, age_of }
 import ../../src/rows { Finding }
 import ../../src/surveys { Survey }
 import ./scale
@@ -17,7 +17,7 @@ const least_percent_for_name = 5.0
 
 pub view Hydrograph(survey: Survey, readings: List<Reading>, findings: List<Finding>) {
   days = last_year(survey.today)
-  recent = findings.filter(it => it.taken_on.day_number() >= days.low)
+  recent = findings.filter(it => days.low <= it.taken_on.day_number() <= days.high)
   levels =
     level_scale(survey, readings.map(it => it.level.units) + recent.map(it => it.level.units))
 
@@ -98,16 +98,21 @@ view Stripe(gap: Gap, levels: Scale) {
 }
 
 view Point(finding: Finding, x: F64, levels: Scale, survey: Survey) {
-  is_old = has_lapsed(finding.taken_on, survey.station.months_counted, survey.today)
+  age = age_of(finding.taken_on, survey.station.months_counted, survey.today)
+  remark = match age {
+    :in_future => ", in the future"
+    :recent => ""
+    :too_old => ", too old to count"
+  }
   flow = finding.flow.map(it => ", {it} m³/s") else ""
 
   <circle
     class="point"
-    class.old={is_old}
+    class.old={age is not :recent}
     cx="{x}%"
     cy="{levels.percent_down(finding.level.units)}%"
     r="5.5"
-    data-tip="{locale.date(finding.taken_on)}: {wording.metres(finding.level)}{flow}{if is_old { ", too old to count" } else { "" }}"
+    data-tip="{locale.date(finding.taken_on)}: {wording.metres(finding.level)}{flow}{remark}"
   />
 }
 
