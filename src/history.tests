@@ -32,6 +32,8 @@ test "a line that could be misread is refused" {
     "27/02/2027 0.4",
     "2027-02-30 0.4",
     "2027-02-27\t0,4",
+    "2027-02-27\t,4",
+    "2027-02-27,,4",
     "2027-02-27 0.4001",
     "2027-02-27 9001",
   )
