@@ -41,6 +41,14 @@ test "a line that could be misread is refused" {
     and e.message.starts_with("Line 1 isn't a date and a level")
 }
 
+test "however a level is written, it's read as that level or refused" (level: Level) {
+  (separator, mark) = (each(",", ", ", "\t", " ", "  "), each(".", ","))
+  written = "{level}".replace(".", mark)
+  number = each(written, written.strip_prefix("0") else written)
+  read = parse_line("2027-02-27{separator}{number}")
+  expect read == Reading { day: days_ago(2), level } or (read is none and mark == ",")
+}
+
 test "a paste needs a reading, and has at most one a day" {
   expect parse(" \n", days_ago(0)) fails e and e.message == "Paste at least one reading."
   expect parse("2027-02-27 1\r\n2027-02-27 2", days_ago(0)) fails e
