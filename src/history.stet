@@ -2,6 +2,7 @@
 // than a few days.
 import calls
 import time { Date }
+import unicode
 import server/backend { Staff, Tx }
 import ../share/bands { Level, Metres }
 import ../share/gaps { Reading }
@@ -53,9 +54,13 @@ fn parse(text: Str, today: Date) -> List<Reading> {
   by_day.values()
 }
 
+const separators = ascii_set(", \t")
+
+// Only a comma that's straight after the date separates. Any other may be a decimal mark.
 fn parse_line(line: Str) -> Reading? {
-  spaced = line.replace(",", " ")
-  [day, level] = spaced.words().list() else return none
+  text = unicode.trim(line)
+  at = try text.bytes.find_in(separators)
+  (day, level) = (text[..at], text[at + 1..].trim())
   Reading { day: try Date.parse(day), level: try Level.of(try Metres.read(level)) }
 }
 
