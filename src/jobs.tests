@@ -158,3 +158,21 @@ test "a measurement that a fast clock has left in the future hides no job" with 
       == "Mar 4, 2027: 1.000 m, 4.000 m³/s, in the future"
   })
 }
+
+// Ford's reading is in High, but Ann has just been and found it in Low.
+fn ford_that_has_dropped() -> Text {
+  (ford, ann) = (ford_in_flood(hydrologist()), joined("ann"))
+  ann.send(Server.visits.record(ann.send(claiming(ford)), found(0.2)))
+  ford
+}
+
+const dropped_warning = "A visit today found 0.200 m, so the river may have left this band."
+
+test "someone who claims from the station's page is warned that the river may have moved"
+    with test_tabs {
+  play(() => {
+    ford = ford_that_has_dropped()
+    tab = joined("bo").open_tab("/stations/{ford}")
+    expect tab.is_visible("Claim Ford") and tab.is_visible(dropped_warning)
+  })
+}
