@@ -176,3 +176,14 @@ test "someone who claims from the station's page is warned that the river may ha
     expect tab.is_visible("Claim Ford") and tab.is_visible(dropped_warning)
   })
 }
+
+test "that warning is on every screen that offers the trip, before and after it's claimed"
+    with test_tabs {
+  play(() => {
+    (ford, bo) = (ford_that_has_dropped(), joined("bo"))
+    if each(true, false) { _ = bo.send(claiming(ford)) }
+    tab = bo.open_tab(each("/", "/gaps", "/stations", "/stations/{ford}", "/visits"))
+    offers_trip = tab.is_visible("Claim Ford") or tab.is_visible("Release Ford")
+    expect tab.is_visible(dropped_warning) == offers_trip
+  })
+}
