@@ -44,7 +44,7 @@ The brief is silent on these. Each has the answer that the app gives today.
 - A measurement stops counting on the same day of the month that many months later, or on that month's last day if it's shorter. Extra measurements in a finished band are kept, and don't make up for another band.
 - A technician may hold claims on several stations. A claim stays open if the river leaves the band, or if its holder's account is disabled.
 - Of two jobs whose bands are equally rare, the one that needs more measurements comes first, and then they go by name. A claimed station leaves that list, and is shown with its holder.
-- Entering a result ends the claim. It's dated from the day of the claim to today, or on any day up to today if a fast clock has left the claim in the future. The level found isn't a reading, so it doesn't change where the river is said to stand, but the job then warns if it was outside the band.
+- Entering a result ends the claim. It's dated from the day of the claim to today, or on any day up to today if a fast clock has left the claim in the future. The level found isn't a reading, so it doesn't change where the river is said to stand, but the job then warns if it was outside the band, on the list and on the station's page, claimed or not.
 - Earlier readings can be pasted in for a station. A paste with any bad line saves nothing, and never replaces a reading that's there.
 - When someone else releases a claim, its holder is told on the Jobs screen for three days. The Visits screen has the latest 1,000 visits, and a holder can enter a result there for any of theirs that has none.
 - Only a hydrologist changes a person's name, on the People screen. The first one is called "Hydrologist" until they do.

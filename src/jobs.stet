@@ -4,18 +4,14 @@ part proofs/jobs
 import time { Date }
 import unicode { name_key }
 import server/backend { Now, User }
-import ../share/gaps { Gap, Reading }
+import ../share/gaps { Gap }
 import ./meaning { is_claimed, is_job, is_true_gap, needs_visit, read_in_year }
 import ./state { State }
 import ./surveys
 import ./surveys { Survey }
 
 // A station, and the unfinished band that it's in.
-pub data Job {
-  survey: Survey,
-  gap: Gap,
-  found_instead: Reading?,  // Someone has been since the reading, and found it outside the band.
-}
+pub data Job { survey: Survey, gap: Gap }
 
 pub data Board {
   today: Date,
@@ -124,16 +120,7 @@ fn job_at(db: State, survey: Survey) -> Job? {
   }
 
   :unfinished(gap) = survey.standing else return none
-  found = last_found(db, survey.id, since: (try survey.latest).day, today: survey.today)
-  is_outside = found is some(it) and not gap.band.contains(it.level)
-  Job { survey, gap, found_instead: if is_outside { found } else { none } }
-}
-
-fn last_found(db: State, station_id: Str, since: Date, today: Date) -> Reading? {
-  measured = db.measurements.all().under(station_id).values()
-  recent = measured.filter(it => not it.is_struck_out and since <= it.finding.taken_on <= today)
-  finding = (try recent.sorted_by(it => it.finding.taken_on).last()).finding
-  Reading { day: finding.taken_on, level: finding.level }
+  Job { survey, gap }
 }
 
 // Of two bands that are equally rare, the one that needs more comes first. The sort is stable, so

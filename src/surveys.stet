@@ -7,7 +7,7 @@ import ../share/gaps { Gap, Reading, Standing }
 import ./access
 import ./lookups
 import ./meaning { is_claimed, is_job, is_true_gap, needs_visit, read_in_year }
-import ./rows { Station }
+import ./rows { Measurement, Station }
 import ./state { State }
 import ./tally
 import ./visits
@@ -22,6 +22,7 @@ pub data Survey {
   latest: Reading?,
   previous: Reading?,  // This is the one before `latest`.
   days_read: Size,     // This is how many readings there have been in the last year.
+  found_instead: Reading?,  // It's a job, but someone has since found it outside the band.
   open_claim: OpenClaim? = none,
 }
 
@@ -51,16 +52,27 @@ fn river_at(db: State, id: Str, station: Station, today: Date) -> Survey {
   read = lookups.last_year(db, id, today)
   measured = lookups.measured_at(db, id)
   tallied = tally.gaps(station, measured, read.map(reading => reading.level), today)
+  standing = tally.standing(station, tallied, read.last(), today)
   Survey {
     id,
     station,
     today,
     gaps: tallied,
-    standing: tally.standing(station, tallied, read.last(), today),
+    standing,
     latest: read.last(),
     previous: read.get(read.size - 2),
     days_read: read.size,
+    found_instead: found_instead(measured, standing, read.last(), today),
   }
+}
+
+fn found_instead(measured: [Measurement], standing: Standing, latest: Reading?, today: Date) -> Reading? {
+  :unfinished(gap) = standing else return none
+  since = (try latest).day
+  recent = measured.filter(it => not it.is_struck_out and since <= it.finding.taken_on <= today)
+  finding = (try recent.sorted_by(it => it.finding.taken_on).last()).finding
+  if gap.band.contains(finding.level) { return none }
+  Reading { day: finding.taken_on, level: finding.level }
 }
 
 pub fn survey(db: State, user: User, id: Str, station: Station, today: Date) -> Survey {

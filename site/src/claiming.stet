@@ -1,4 +1,4 @@
-// The buttons that claim a visit and release it, and the line that says who holds it.
+// The buttons that claim a visit and release it, and the lines that go with them.
 import calls
 import widgets/dialog
 import widgets/relative_time { RelativeTime }
@@ -6,6 +6,7 @@ import widgets/toasts
 import ../../share/gaps { Gap }
 import ../../src/surveys { Survey }
 import ../../src/visits { Offer, OpenClaim }
+import ./wording
 
 // Draws whatever this person can do about the station, which may be nothing.
 pub view ClaimButtons(survey: Survey) {
@@ -60,6 +61,15 @@ pub view ReleaseButton(held: OpenClaim, station_name: Text) {
   }
 
   <button aria-label="Release {station_name}" on.click={await release()}>"Release"</button>
+}
+
+// Draw this wherever there are ClaimButtons.
+pub view Doubt(survey: Survey) {
+  found = survey.found_instead else return
+
+  <p class="warning doubt">
+    "A visit {wording.when(found.day, survey.today)} found {wording.metres(found.level)}, so the river may have left this band."
+  </p>
 }
 
 pub view Holder(held: OpenClaim) {

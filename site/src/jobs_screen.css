@@ -3,11 +3,10 @@
   display: grid; align-items: center; gap: .75rem 1.25rem; padding: .875rem 1.25rem;
   grid-template-columns: minmax(0, 1.6fr) repeat(3, minmax(0, 1fr)) auto;
 }
-.job p, .job h3 { margin: 0 }
+.job :global(p), .job h3 { margin: 0 }
 .job small { display: block; color: var(--muted-foreground) }
 .job.mine { border-color: var(--primary); box-shadow: 0 0 0 1px var(--primary) }
 .job.claimed { grid-template-columns: minmax(0, 1.6fr) minmax(0, 2fr) minmax(0, 1.6fr) }
-.doubt { grid-column: 1 / -1; max-width: none }
 .about { display: grid; gap: .25rem }
 .buttons { justify-content: end }
 .buttons:empty { display: none }

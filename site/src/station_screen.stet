@@ -3,7 +3,7 @@ import ../../src/account
 import ../../src/measurements
 import ../../src/surveys { Survey }
 import ./bands_table { BandsTable }
-import ./claiming { ClaimButtons, Holder }
+import ./claiming { ClaimButtons, Doubt, Holder }
 import ./finding_form { AddMeasurement }
 import ./gap_chart { GapChart, Legend }
 import ./history_form { PasteReadings }
@@ -30,6 +30,7 @@ view StationScreen(id: Text) at "/stations/{id}" in Shell {
     <ClaimButtons survey={@survey}/>
   </header>
   if @survey.open_claim is some(held) { <p class="alert primary"><Holder held={held}/></p> }
+  <Doubt survey={@survey}/>
   if not @station.directions.is_blank() {
     <p class="directions"><strong>"Access and safety: "</strong>{@station.directions}</p>
   }

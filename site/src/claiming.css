@@ -1,0 +1,1 @@
+.doubt { grid-column: 1 / -1; max-width: none }
