@@ -198,3 +198,22 @@ test "readings that haven't been saved aren't left behind without asking" with t
       and tab.value("Level at Ford") == "0.45"
   })
 }
+
+test "readings that are being typed at midnight stay on their day until they're saved"
+    with test_tabs {
+  play(() => {
+    hana = hydrologist()
+    _ = (add_station(hana, "Ford"), add_station(hana, "Weir"))
+    wait(14h + 55m)
+    tab = hana.open_tab("/readings")
+    tab.type("Level at Ford", "0.45")
+    wait(10m)
+    expect tab.is_visible("Monday, March 1, 2027 · 0 of 2 saved")
+    tab.type("Level at Weir", "0.75")
+    tab.click("Save the readings")
+    expect levels_on(hana, days_ago(0)) == [0.45, 0.75]
+
+    // Otherwise the next morning's readings would be typed over these.
+    expect tab.is_visible("Tuesday, March 2, 2027 · 0 of 2 saved")
+  })
+}
