@@ -217,3 +217,30 @@ test "readings that are being typed at midnight stay on their day until they're 
     expect tab.is_visible("Tuesday, March 2, 2027 · 0 of 2 saved")
   })
 }
+
+fn change_setup(hana: TestClient, id: Str, make_edit: fn(edit stations.Setup)) {
+  seen = hana.send(Server.stations.setup(id))
+  var changed = copy seen
+  make_edit(edit changed)
+  _ = hana.send(Server.stations.update(id, Edit.of(seen, changed)))
+}
+
+test "a level that's kept for a station that has been retired doesn't block the sheet"
+    with test_tabs {
+  play(() => {
+    hana = hydrologist()
+    (ford, _) = (add_station(hana, "Ford"), add_station(hana, "Weir"))
+    tab = hana.open_tab("/readings")
+    tab.type("Level at Ford", "0.45")
+    tab.type("Level at Weir", "0.75")
+    change_setup(hana, ford, setup => setup.is_retired = true)
+    wait(5s)
+    tab.click("Save the readings")
+    tab.click("Keep mine")
+    tab.click("Save the readings")
+    expect tab.is_visible("Ford has been retired.")
+    tab.click("Leave it out")
+    tab.click("Save the readings")
+    expect levels_on(hana, none) == [0.75]
+  })
+}
