@@ -9,6 +9,7 @@ import ./rows
 import ./visits { claiming, ford_in_flood }
 import ./jobs
 import ./history
+import ./surveys
 
 with scenarios
 
@@ -242,5 +243,38 @@ test "a level that's kept for a station that has been retired doesn't block the 
     tab.click("Leave it out")
     tab.click("Save the readings")
     expect levels_on(hana, none) == [0.75]
+  })
+}
+
+type Interruption = midnight | new_zone | new_station | renaming | retiring | other_reading
+
+test "whatever happens meanwhile, a typed reading can be saved under the day that was shown"
+    with test_tabs {
+  play(() => {
+    hana = hydrologist()
+    (ford, weir) = (add_station(hana, "Ford"), add_station(hana, "Weir"))
+    wait(14h + 55m)
+    tab = hana.open_tab(each("/readings", "/readings?day=2027-03-01"))
+    tab.type("Level at Ford", "0.45")
+    tab.type("Level at Weir", "0.75")
+    match each(Interruption.all) {
+      :midnight => wait(10m)
+      :new_zone => hana.send(Server.readings.set_time_zone("Pacific/Auckland"))
+      :new_station => _ = add_station(hana, "Abbey")
+      :renaming => change_setup(hana, ford, setup => setup.name = "Yarde")
+      :retiring => change_setup(hana, ford, setup => setup.is_retired = true)
+      :other_reading => read_gauge(hana, weir, 2.5)
+    }
+
+    wait(5s)
+    for _ in 0..3 {
+      tab.click("Save the readings")
+      for answer in ["Keep mine", "Leave it out"] {
+        if tab.is_visible(answer) { tab.click(answer) }
+      }
+    }
+
+    expect hana.send(Server.surveys.year_of_readings(weir))
+      == [Reading { day: days_ago(0), level: 0.75 }]
   })
 }
