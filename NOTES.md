@@ -38,6 +38,7 @@ The brief is silent on these. Each has the answer that the app gives today.
 - A station is retired, and never deleted. It keeps its records and any open claim, and takes no more readings or claims.
 - A station has one reading a day. The hydrologist can change or clear any day's.
 - The day changes at midnight in one time zone for everyone. That's UTC until a hydrologist takes their own device's, on the Readings screen.
+- Today's sheet of readings moves on at midnight, but waits until what's been typed in it is saved.
 - A measurement's flow may be left blank, and added later as a correction. A correction's date is only checked if it changes. A corrected measurement shows who last changed it.
 - Correcting a level, or redrawing a station's bands, recounts at once. A measurement that's struck out counts toward nothing until it's restored.
 - A measurement that a fast clock has left in the future is marked as such, and counts toward nothing until its date is corrected or comes.

@@ -19,9 +19,22 @@ const suspicious_change: Metres = 1
 data Row { position: Size, name: Text, river: Text }
 Row is fields.Fields
 
-view ReadingsScreen(day: Date? = none) at "/readings" in Shell {
-  live sheet = await Server.readings.sheet(day)
+view ReadingsScreen(edit day: Date? = none) at "/readings" in Shell {
+  live sheet = await Server.readings.sheet(@day)
   live read_count = @sheet.entries.count(entry => entry.level is not none)
+  var held_day: Date? = none
+
+  // Today's sheet moves on at midnight, but not while it has readings that haven't been saved.
+  task hold_the_day {
+    restart on form_state.is_dirty("sheet"), @day
+
+    if form_state.is_dirty("sheet") {
+      if @day is none { (@day, @held_day) = (@sheet.day, @sheet.day) }
+    } else {
+      if @day == @held_day or @day == @sheet.today { @day = none }
+      @held_day = none
+    }
+  }
 
   <title>"Readings"</title>
   <header>
