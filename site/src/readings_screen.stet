@@ -135,10 +135,25 @@ view SheetForm(sheet: Sheet) {
     </data_table.Table>
     // What's typed is in the draft, so it's saved whichever page it's on.
     if @table.page_count > 1 { <data_table.Footer table={@table}/> }
+    <Leftovers entries={edit @draft} gauges={sheet.gauges}/>
     if not sheet.gauges.is_empty() {
       <footer><button class="primary">"Save the readings"</button></footer>
     }
   </form>
+}
+
+// A station loses its row when it's retired, but a level that was typed for it may have been kept.
+view Leftovers(edit entries: Draft<List<Entry>>, gauges: List<Gauge>) {
+  live listed = Set.of(gauges.map(gauge => gauge.station_id))
+
+  for i, entry in @entries {
+    if @listed.has(entry.station_id.text()) { continue }
+
+    <div class="alert warning row">
+      <p>"You typed “{entry.level.text()}” for a station that has since been retired."</p>
+      <button type="button" class="small end" on.click={_ = @entries.remove(i)}>"Leave it out"</button>
+    </div>
+  }
 }
 
 view PreviousReading(gauge: Gauge) {
