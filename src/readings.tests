@@ -167,13 +167,17 @@ test "of a reading and a change of time zone that would put it in the future, ju
   })
 }
 
+// Adds Weir 10 to Weir 39, of which the last five are on the sheet's second page.
+pub fn add_thirty_weirs(hana: TestClient) {
+  for number in 10..40 {
+    _ = add_station(hana, rows.PlaceName.of("Weir {number}") else panic("too long"))
+  }
+}
+
 test "a sheet of several pages is saved as one" with test_tabs {
   play(() => {
     hana = hydrologist()
-    for number in 10..40 {
-      _ = add_station(hana, rows.PlaceName.of("Weir {number}") else panic("too long"))
-    }
-
+    add_thirty_weirs(hana)
     tab = hana.open_tab("/readings")
     tab.type("Level at Weir 10", "0.1")
     tab.click("Next page")
@@ -181,6 +185,18 @@ test "a sheet of several pages is saved as one" with test_tabs {
     tab.click("Save the readings")
     saved = levels_on(hana, none)
     expect saved[0] == 0.1 and saved[29] == 3.9 and saved.count(it => it is none) == 28
+  })
+}
+
+test "a bad level on another page of the sheet is named" with test_tabs {
+  play(() => {
+    hana = hydrologist()
+    add_thirty_weirs(hana)
+    tab = hana.open_tab("/readings")
+    tab.type("Level at Weir 11", "0..4")
+    tab.click("Next page")
+    tab.click("Save the readings")
+    expect tab.is_visible("Check the level at Weir 11, on another page.")
   })
 }
 
