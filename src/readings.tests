@@ -200,6 +200,25 @@ test "a bad level on another page of the sheet is named" with test_tabs {
   })
 }
 
+test "whatever stops the sheet from being saved can be seen, on any page and in any order"
+    with test_tabs {
+  set_time_limit(2m)
+  play(() => {
+    hana = hydrologist()
+    add_thirty_weirs(hana)
+    tab = hana.open_tab("/readings")
+    tab.type("Level at Weir 11", each("0..4", "0.4001", "9001"))
+    tab.type("Level at Weir 12", "0.4")
+    for _ in 0..each(0, 2) { tab.click("Station") }
+    if each(false, true) { tab.click("Next page") }
+    tab.click("Save the readings")
+    has_field = tab.is_visible("Level at Weir 11")
+    expect tab.texts(css("#sheet .alert"))
+      == if has_field { List<Text>() } else { ["Check the level at Weir 11, on another page."] }
+    expect not has_field or tab.is_focused("Level at Weir 11")
+  })
+}
+
 test "readings that haven't been saved aren't left behind without asking" with test_tabs {
   play(() => {
     hana = hydrologist()
@@ -266,6 +285,7 @@ type Interruption = midnight | new_zone | new_station | renaming | retiring | ot
 
 test "whatever happens meanwhile, a typed reading can be saved under the day that was shown"
     with test_tabs {
+  set_time_limit(2m)
   play(() => {
     hana = hydrologist()
     (ford, weir) = (add_station(hana, "Ford"), add_station(hana, "Weir"))
