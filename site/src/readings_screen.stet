@@ -135,24 +135,29 @@ view SheetForm(sheet: Sheet) {
     </data_table.Table>
     // What's typed is in the draft, so it's saved whichever page it's on.
     if @table.page_count > 1 { <data_table.Footer table={@table}/> }
-    <Leftovers entries={edit @draft} gauges={sheet.gauges}/>
+    <UnseenProblems entries={edit @draft} gauges={sheet.gauges} names_shown={@table.page.map(row => row.record.name)}/>
     if not sheet.gauges.is_empty() {
       <footer><button class="primary">"Save the readings"</button></footer>
     }
   </form>
 }
 
-// A station loses its row when it's retired, but a level that was typed for it may have been kept.
-view Leftovers(edit entries: Draft<List<Entry>>, gauges: List<Gauge>) {
-  live listed = Set.of(gauges.map(gauge => gauge.station_id))
+// Points out what would stop the save, where it has no row on the screen to do so.
+view UnseenProblems(edit entries: Draft<List<Entry>>, gauges: List<Gauge>, names_shown: List<Text>) {
+  live names = Map.of(gauges, gauge => (gauge.station_id, gauge.name))
 
   for i, entry in @entries {
-    if @listed.has(entry.station_id.text()) { continue }
-
-    <div class="alert warning row">
-      <p>"You typed “{entry.level.text()}” for a station that has since been retired."</p>
-      <button type="button" class="small end" on.click={_ = @entries.remove(i)}>"Leave it out"</button>
-    </div>
+    typed = entry.level.text()
+    if @names.get(entry.station_id.text()) is some(name) {
+      if entry.level.value() is none and not typed.is_blank() and not names_shown.has(name) {
+        <p class="alert warning">"Check the level at {name}, on another page."</p>
+      }
+    } else {
+      <div class="alert warning row">
+        <p>"You typed “{typed}” for a station that has since been retired."</p>
+        <button type="button" class="small end" on.click={_ = @entries.remove(i)}>"Leave it out"</button>
+      </div>
+    }
   }
 }
 
