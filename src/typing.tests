@@ -1,6 +1,6 @@
 // What someone has typed stays until they save it or cancel it.
-import test_tabs { css }
-import server/scenarios { wait }
+import test_tabs { BrowserTab, css }
+import server/scenarios { TestClient, wait }
 import ./account { hydrologist, joined }
 import ./main { days_ago, play }
 import ./readings { add_thirty_weirs }
@@ -37,5 +37,71 @@ test "a result that's typed at the river can be saved the next day, with its own
     tab.click("Continue here")
     tab.press_in("Level found (m)", "enter")
     expect measurements.newest_at(ann, ford).finding == measurements.found(2.4)
+  })
+}
+
+table Form    | button: Str                      | field: Str        | submit: Str {
+  sheet       | ""                               | "Level at Ford"   | "Save the readings"
+  result      | "Enter result for Ford"          | "Level found (m)" | "Save the measurement"
+  new_station | "Add a station"                  | "Band 4 from"     | "Add the station"
+  setup       | "Set up"                         | "Band 3 below"    | "Save"
+  measurement | "Add a measurement"              | "Level found (m)" | "Add"
+  correction  | "Correct 1.000 m on Mar 1, 2027" | "Flow (m³/s)"     | "Save"
+}
+
+// Plays `scene` with 7.125 typed into the form, and gives it the address to open the form from.
+fn play_typing_into(form: Form, scene: fn(TestClient, BrowserTab, Str)) {
+  play(() => {
+    hana = hydrologist()
+    ford = ford_in_flood(hana)
+    hana.send(Server.measurements.add(ford, measurements.found(1)))
+    _ = hana.send(claiming(ford))
+    address = match form {
+      :sheet => "/readings"
+      :new_station => "/stations"
+      else => "/stations/{ford}"
+    }
+
+    tab = hana.open_tab(address)
+    tab.set_allowed(:dialogs, true)
+    open(form, tab)
+    if form is :new_station { tab.click("Add a band") }
+    tab.type(form.field, "7.125")
+    scene(hana, tab, address)
+  })
+}
+
+fn open(form: Form, tab: BrowserTab) {
+  if form is not :sheet { tab.click(form.button) }
+}
+
+test "every form of the fieldwork keeps what was typed, however it's left" {
+  set_time_limit(2m)
+  form = each(Form.all)
+  play_typing_into(form, (hana, first_tab, address) => {
+    var tab = copy first_tab
+    if each(true, false) {
+      tab.press("escape")
+      tab.click("Gaps")
+      tab.visit(address)
+    } else {
+      tab.close()
+      tab = hana.open_tab(address)
+    }
+
+    open(form, tab)
+    expect tab.value(form.field) == "7.125"
+  })
+}
+
+test "nothing is kept once it has been canceled or saved" {
+  set_time_limit(2m)
+  form = each(Form.all)
+  play_typing_into(form, (_, tab, address) => {
+    is_saved = form is :sheet or (form is not :new_station and each(true, false))
+    tab.click(if is_saved { form.submit } else { "Cancel" })
+    tab.visit(address)
+    if not (is_saved and form is :result | :correction) { open(form, tab) }
+    expect not tab.has_text(css("body"), "hasn't been saved")
   })
 }
