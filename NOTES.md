@@ -48,4 +48,5 @@ The brief is silent on these. Each has the answer that the app gives today.
 - Entering a result ends the claim. It's dated from the day of the claim to today, or on any day up to today if a fast clock has left the claim in the future. The level found isn't a reading, so it doesn't change where the river is said to stand, but the job then warns if it was outside the band, on the list and on the station's page, claimed or not.
 - Earlier readings can be pasted in for a station. A paste with any bad line saves nothing, and never replaces a reading that's there.
 - When someone else releases a claim, its holder is told on the Jobs screen for three days. The Visits screen has the latest 1,000 visits, and a holder can enter a result there for any of theirs that has none.
+- Unsaved readings, results, measurements and stations are kept on the device for that account, even through a sign-out, until they're saved, canceled or discarded. Pasted readings and the forms about people aren't.
 - Only a hydrologist changes a person's name, on the People screen. The first one is called "Hydrologist" until they do.

@@ -20,8 +20,8 @@ pub data Survey {
   gaps: List<Gap>,
   standing: Standing,
   latest: Reading?,
-  previous: Reading?,  // This is the one before `latest`.
-  days_read: Size,     // This is how many readings there have been in the last year.
+  previous: Reading?,       // This is the one before `latest`.
+  days_read: Size,          // This is how many readings there have been in the last year.
   found_instead: Reading?,  // It's a job, but someone has since found it outside the band.
   open_claim: OpenClaim? = none,
 }
@@ -66,7 +66,12 @@ fn river_at(db: State, id: Str, station: Station, today: Date) -> Survey {
   }
 }
 
-fn found_instead(measured: [Measurement], standing: Standing, latest: Reading?, today: Date) -> Reading? {
+fn found_instead(
+  measured: [Measurement],
+  standing: Standing,
+  latest: Reading?,
+  today: Date,
+) -> Reading? {
   :unfinished(gap) = standing else return none
   since = (try latest).day
   recent = measured.filter(it => not it.is_struck_out and since <= it.finding.taken_on <= today)

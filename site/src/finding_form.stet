@@ -1,4 +1,5 @@
 // The fields for what was found at the river, and the dialogs that add and correct a measurement.
+import drafts
 import editing { Draft }
 import time { Date }
 import widgets/dialog
@@ -52,10 +53,19 @@ pub view AddMeasurement(station_id: Text, bands: Bands, today: Date, on.close) {
       <p class="muted">
         "This is for one that had no visit here, such as one from your old records."
       </p>
+      <drafts.Autosave name="new measurement"/>
       <FindingFields finding={edit @draft} bands={bands}/>
       <footer>
         <button class="primary">"Add"</button>
-        <button type="button" on.click={on.close()}>"Cancel"</button>
+        <button
+          type="button"
+          on.click={
+            form.reset()
+            on.close()
+          }
+        >
+          "Cancel"
+        </button>
       </footer>
     </form>
   </dialog.Dialog>
@@ -74,10 +84,19 @@ pub view CorrectMeasurement(recorded: Recorded, bands: Bands, on.close) {
       }
     >
       <h2>"Correct a measurement"</h2>
+      <drafts.Autosave name="correction {recorded.id}"/>
       <FindingFields finding={edit @draft} bands={bands}/>
       <footer>
         <button class="primary">"Save"</button>
-        <button type="button" on.click={on.close()}>"Cancel"</button>
+        <button
+          type="button"
+          on.click={
+            form.reset()
+            on.close()
+          }
+        >
+          "Cancel"
+        </button>
       </footer>
     </form>
   </dialog.Dialog>

@@ -104,6 +104,7 @@ view Point(finding: Finding, x: F64, levels: Scale, survey: Survey) {
     :recent => ""
     :too_old => ", too old to count"
   }
+
   flow = finding.flow.map(it => ", {it} m³/s") else ""
 
   <circle

@@ -1,4 +1,5 @@
 // The sheet on which a hydrologist enters a day's readings.
+import drafts
 import editing { Draft }
 import fields
 import form_state
@@ -116,6 +117,7 @@ view SheetForm(sheet: Sheet) {
       toasts.show("The readings are saved.", kind: :success)
     }
   >
+    <drafts.Autosave name="readings {sheet.day}"/>
     <data_table.Table table={@table} label="Readings" empty="There are no stations to read yet.">
       view cell(row, field) {
         gauge = sheet.gauges.get(row.position) else return
@@ -135,7 +137,11 @@ view SheetForm(sheet: Sheet) {
     </data_table.Table>
     // What's typed is in the draft, so it's saved whichever page it's on.
     if @table.page_count > 1 { <data_table.Footer table={@table}/> }
-    <UnseenProblems entries={edit @draft} gauges={sheet.gauges} names_shown={@table.page.map(row => row.record.name)}/>
+    <UnseenProblems
+      entries={edit @draft}
+      gauges={sheet.gauges}
+      names_shown={@table.page.map(row => row.record.name)}
+    />
     if not sheet.gauges.is_empty() {
       <footer><button class="primary">"Save the readings"</button></footer>
     }
@@ -143,7 +149,11 @@ view SheetForm(sheet: Sheet) {
 }
 
 // Points out what would stop the save, where it has no row on the screen to do so.
-view UnseenProblems(edit entries: Draft<List<Entry>>, gauges: List<Gauge>, names_shown: List<Text>) {
+view UnseenProblems(
+  edit entries: Draft<List<Entry>>,
+  gauges: List<Gauge>,
+  names_shown: List<Text>,
+) {
   live names = Map.of(gauges, gauge => (gauge.station_id, gauge.name))
 
   for i, entry in @entries {
@@ -155,7 +165,9 @@ view UnseenProblems(edit entries: Draft<List<Entry>>, gauges: List<Gauge>, names
     } else {
       <div class="alert warning row">
         <p>"You typed “{typed}” for a station that has since been retired."</p>
-        <button type="button" class="small end" on.click={_ = @entries.remove(i)}>"Leave it out"</button>
+        <button type="button" class="small end" on.click={_ = @entries.remove(i)}>
+          "Leave it out"
+        </button>
       </div>
     }
   }

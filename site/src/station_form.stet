@@ -1,4 +1,5 @@
 // The screens where a hydrologist adds a station, and changes one.
+import drafts
 import editing { Draft }
 import icons { Icon }
 import router
@@ -20,10 +21,19 @@ view NewStation() at "/stations/new" in Shell {
       router.push("/stations/{id}")
     }
   >
+    <drafts.Autosave name="station"/>
     <SetupFields setup={edit @draft}/>
     <footer>
       <button class="primary">"Add the station"</button>
-      <button type="button" on.click={router.push("/stations")}>"Cancel"</button>
+      <button
+        type="button"
+        on.click={
+          form.reset()
+          router.push("/stations")
+        }
+      >
+        "Cancel"
+      </button>
     </footer>
   </form>
 }
@@ -52,6 +62,7 @@ view StationSetup(id: Text) at "/stations/{id}/setup" in Shell {
       router.push("/stations/{id}")
     }
   >
+    <drafts.Autosave name="station"/>
     <SetupFields setup={edit @draft}/>
     <label>
       <input type="checkbox" checked={edit @draft.is_retired}/>
@@ -59,7 +70,15 @@ view StationSetup(id: Text) at "/stations/{id}/setup" in Shell {
     </label>
     <footer>
       <button class="primary">"Save"</button>
-      <button type="button" on.click={router.push("/stations/{id}")}>"Cancel"</button>
+      <button
+        type="button"
+        on.click={
+          form.reset()
+          router.push("/stations/{id}")
+        }
+      >
+        "Cancel"
+      </button>
     </footer>
   </form>
 }

@@ -1,4 +1,5 @@
 // Where someone who is back from the river enters what they found.
+import drafts
 import editing { Draft }
 import router
 import widgets/toasts
@@ -53,10 +54,19 @@ view TripForm(id: Text, trip: Trip) {
   }
 
   <form class="card form wide-form" edits={edit @draft} key={id} on.submit={await save(form)}>
+    <drafts.Autosave name="result"/>
     <FindingFields finding={edit @draft} bands={trip.survey.station.bands}/>
     <footer>
       <button class="primary">"Save the measurement"</button>
-      <button type="button" on.click={router.push("/")}>"Cancel"</button>
+      <button
+        type="button"
+        on.click={
+          form.reset()
+          router.push("/")
+        }
+      >
+        "Cancel"
+      </button>
     </footer>
   </form>
 }
