@@ -5,7 +5,7 @@ import time { Date }
 import unicode { name_key }
 import server/backend { Now, User }
 import ../share/gaps { Gap }
-import ./meaning { is_claimed, is_job, is_true_gap, needs_visit, read_in_year }
+import ./meaning { is_claimed, is_job, is_true_gap, is_unread, needs_visit, read_in_year }
 import ./state { State }
 import ./surveys
 import ./surveys { Survey }
@@ -32,6 +32,16 @@ export query board(user: User, db: State, now: Now) -> Board {
       every id: Text {
         (any it in result.claimed { it.id == id })
           == (db.stations.row(id) is not none and is_claimed(db, id))
+      }
+    }
+
+  // No job is missed for want of a reading without the list saying so.
+  claim succeeds
+    and if db.is_valid() {
+      every id: Text {
+        if db.stations.row(id) is some(station) and is_unread(db, id, station, result.today) {
+          result.unread.has(station.name)
+        }
       }
     }
 

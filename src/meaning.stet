@@ -34,6 +34,10 @@ pub spec fn current_reading(db: State, id: Str, today: Date) -> Reading? {
   reading_on(db, id, try today.plus_days(-1))
 }
 
+pub spec fn is_unread(db: State, id: Str, station: Station, today: Date) -> Bool {
+  not station.is_retired and current_reading(db, id, today) is none
+}
+
 // ## Gaps and jobs
 
 pub spec fn counted_in(db: State, id: Str, station: Station, band: Band, today: Date) -> Int {

@@ -6,7 +6,9 @@ import ../share/bands { Band }
 import ../share/gaps { Gap, Reading, Standing }
 import ./access
 import ./lookups
-import ./meaning { is_claimed, is_job, is_true_gap, needs_visit, read_in_year }
+import ./meaning {
+  current_reading, is_claimed, is_job, is_true_gap, is_unread, needs_visit, read_in_year,
+}
 import ./rows { Measurement, Station }
 import ./state { State }
 import ./tally
@@ -26,8 +28,8 @@ pub data Survey {
   open_claim: OpenClaim? = none,
 }
 
-// Its figures are those of the saved rows, and it's a job exactly when one of its bands needs a
-// visit.
+// Its figures and its current reading are those of the saved rows, and it's a job exactly when one
+// of its bands needs a visit.
 pub spec fn Survey.is_true_of(self, db: State) -> Bool {
   @gaps.size == @station.bands.size
     and (every i, gap in @gaps {
@@ -35,6 +37,8 @@ pub spec fn Survey.is_true_of(self, db: State) -> Bool {
     })
     and @days_read == read_in_year(db, @id, @today).size
     and @days_read <= 365
+    and (if current_reading(db, @id, @today) is some(reading) { @latest == reading })
+    and (@standing is :unread) == is_unread(db, @id, @station, @today)
     and if @standing is :unfinished(gap) {
       @gaps.has(gap)
         and needs_visit(db, @id, @station, gap.band, @today)
@@ -134,6 +138,15 @@ export query all(user: User, db: State, now: Now) -> List<Survey> {
 }
 
 export query one(user: User, db: State, now: Now, id: Text) -> Survey {
+  claim succeeds == (db.stations.row(id) is not none)
+  claim if succeeds and db.is_valid() {
+    result.id == id
+      and db.stations.row(id) == result.station
+      and result.today == db.today(now)
+      and result.is_true_of(db)
+      and (result.open_claim is not none) == is_claimed(db, id)
+  }
+
   survey(db, user, id, access.station(db, id), db.today(now))
 }
 

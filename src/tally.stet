@@ -90,6 +90,8 @@ pub fn standing(station: Station, tallied: [Gap], latest: Reading?, today: Date)
   }
 
   claim if result is :unfinished(gap) { tallied.has(gap) }
+  claim (result is :unread)
+    == (not station.is_retired and not (latest is some(reading) and reading.is_current(today)))
 
   if station.is_retired { return :retired }
   current = latest else return :unread
