@@ -94,12 +94,20 @@ test "every form of the fieldwork keeps what was typed, however it's left" {
   })
 }
 
+fn stored_drafts(tab: BrowserTab) -> Int {
+  wait(5s)
+  keys = tab.stored_keys(:unsent) + tab.stored_keys(:device) + tab.stored_keys(:local)
+  keys.count(name => name.starts_with("stet-draft/"))
+}
+
 test "nothing is kept once it has been canceled or saved" {
   set_time_limit(2m)
   form = each(Form.all)
   play_typing_into(form, (_, tab, address) => {
     is_saved = form is :sheet or (form is not :new_station and each(true, false))
+    expect stored_drafts(tab) == 1
     tab.click(if is_saved { form.submit } else { "Cancel" })
+    expect stored_drafts(tab) == 0
     tab.visit(address)
     if not (is_saved and form is :result | :correction) { open(form, tab) }
     expect not tab.has_text(css("body"), "hasn't been saved")
