@@ -50,10 +50,18 @@ view TripForm(id: Text, trip: Trip) {
       "Saved. {wording.where_it_falls(trip.survey.station.bands, finding.level)}",
       kind: :success,
     )
-    router.push("/stations/{trip.survey.id}")
   }
 
-  <form class="card form wide-form" edits={edit @draft} key={id} on.submit={await save(form)}>
+  <form
+    class="card form wide-form"
+    edits={edit @draft}
+    key={id}
+    on.submit={
+      await save(form)
+      form.reset()
+      router.push("/stations/{trip.survey.id}")
+    }
+  >
     <drafts.Autosave name="result"/>
     <FindingFields finding={edit @draft} bands={trip.survey.station.bands}/>
     <footer>
