@@ -9,6 +9,10 @@ The brief is silent on these. Each has the answer that the app gives today.
 - **What if the level found is in no band?** The measurement is kept, and counts toward none. The lowest and the highest band may be left open-ended, so that no drought or flood is missed.
 - **What if the hydrologist releases a claim while its holder is at the river?** The holder can still enter what they found. That doesn't touch anyone else's claim on the station.
 - **What if a change of time zone would take today back to before something that's been entered?** It's refused until that day has begun in the new zone, which takes a day or so at most.
+- **How long does a released visit take a result?** For ever, even if its holder released it, or has since claimed the station again and measured it. In that last case the Jobs screen offers "I went anyway" again, so one trip can be entered twice, and counts twice. The alternative is to close it after a few days, or at its holder's next claim there.
+- **How far may a technician correct their own measurement?** Entirely, at any time, and the old values aren't kept. So they can undo a hydrologist's correction, or give a lapsed measurement a new date so that it counts again. The alternative is to keep a history, or to lock it after a while.
+- **Is there a limit on one person's visits?** No. A script that's signed in as a technician can add thousands of measurements a minute. They can be struck out but never removed, and a station's page loads them all. The alternative is a daily limit.
+- **What becomes of a reading that a fast clock has left in the future?** The page doesn't show it until its day, when it counts as that day's reading and can be changed. Meanwhile the time zone can't be changed. The alternative is to list such readings, so that they can be cleared.
 
 ## Rules that must always hold
 
@@ -22,7 +26,7 @@ The brief is silent on these. Each has the answer that the app gives today.
 - A measurement counts toward the single band that contains the level actually found, whichever band prompted the trip.
 - A visit gives at most one measurement, and only its holder enters it. It's marked as measured exactly when it has one.
 - A measurement is never deleted, and never put in someone else's name.
-- No reading or measurement is dated in the future, even after a change of time zone.
+- No reading or measurement is dated in the future, even after a change of time zone, unless the server's clock has been set back.
 
 ### Jobs and claims
 - A station is a job only while the river stands in a band that still needs measurements, and only then can it be claimed.
@@ -46,7 +50,7 @@ The brief is silent on these. Each has the answer that the app gives today.
 - A technician may hold claims on several stations. A claim stays open if the river leaves the band, or if its holder's account is disabled.
 - Of two jobs whose bands are equally rare, the one that needs more measurements comes first, and then they go by name. A claimed station leaves that list, and is shown with its holder.
 - Entering a result ends the claim. It's dated from the day of the claim to today, or on any day up to today if a fast clock has left the claim in the future. The level found isn't a reading, so it doesn't change where the river is said to stand, but the job then warns if it was outside the band, on the list and on the station's page, claimed or not.
-- Earlier readings can be pasted in for a station. A paste with any bad line saves nothing, and never replaces a reading that's there.
-- When someone else releases a claim, its holder is told on the Jobs screen for three days. The Visits screen has the latest 1,000 visits, and a holder can enter a result there for any of theirs that has none.
+- Earlier readings can be pasted in for a station, with a point as the decimal mark. A paste with any bad line saves nothing, and never replaces a reading that's there.
+- When someone else releases a claim, its holder is told on the Jobs screen for three days, except while they hold that station again. The Visits screen has the latest 1,000 visits, and a holder can enter a result there for any of theirs that has none.
 - Unsaved readings, results, measurements and stations are kept on the device for that account, even through a sign-out, until they're saved, canceled or discarded. Pasted readings and the forms about people aren't.
 - Only a hydrologist changes a person's name, on the People screen. The first one is called "Hydrologist" until they do.
