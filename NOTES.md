@@ -1,18 +1,7 @@
 # Notes
 
 ## Open questions
-The brief is silent on these. Each has the answer that the app gives today.
-
-- **How recent is "measured recently"?** The hydrologist says so for each station, and it starts at 24 months. An older measurement stays on record but stops counting, so a finished band opens again by itself.
-- **How old may a reading be, for a station to be "currently" in a band?** Today's or yesterday's, so that the list isn't empty before the morning's readings are in. With anything older, the station isn't offered.
-- **What makes a band "rarely seen"?** The share of the station's readings in the last 365 days that fell in it. A station with few readings is ranked on those few, and the list says so.
-- **What if the level found is in no band?** The measurement is kept, and counts toward none. The lowest and the highest band may be left open-ended, so that no drought or flood is missed.
-- **What if the hydrologist releases a claim while its holder is at the river?** The holder can still enter what they found. That doesn't touch anyone else's claim on the station.
-- **What if a change of time zone would take today back to before something that's been entered?** It's refused until that day has begun in the new zone, which takes a day or so at most.
-- **How long does a released visit take a result?** For ever, even if its holder released it, or has since claimed the station again and measured it. In that last case the Jobs screen offers "I went anyway" again, so one trip can be entered twice, and counts twice. The alternative is to close it after a few days, or at its holder's next claim there.
-- **How far may a technician correct their own measurement?** Entirely, at any time, and the old values aren't kept. So they can undo a hydrologist's correction, or give a lapsed measurement a new date so that it counts again. The alternative is to keep a history, or to lock it after a while.
-- **Is there a limit on one person's visits?** No. A script that's signed in as a technician can add thousands of measurements a minute. They can be struck out but never removed, and a station's page loads them all. The alternative is a daily limit.
-- **What becomes of a reading that a fast clock has left in the future?** The page doesn't show it until its day, when it counts as that day's reading and can be changed. Meanwhile the time zone can't be changed. The alternative is to list such readings, so that they can be cleared.
+There are none.
 
 ## Rules that must always hold
 
@@ -38,16 +27,24 @@ The brief is silent on these. Each has the answer that the app gives today.
 ## Other rules that a user would notice
 - Levels are in metres, to the millimetre, and may be below the gauge's zero. Flows are in m³/s, and can't be negative.
 - A band includes its lower limit and not its upper one, so 1.200 m is in "1.200 to 2.000" and not in "0.500 to 1.200".
+- A measurement whose level is in no band is kept, and counts toward none. The lowest and the highest band may be left open-ended, so that no drought or flood is missed.
 - A station has from 1 to 12 bands, and each needs from 1 to 20 measurements. No two stations have the same name, and no two bands of a station do.
 - A station is retired, and never deleted. It keeps its records and any open claim, and takes no more readings or claims.
 - A station has one reading a day. The hydrologist can change or clear any day's.
+- A station is "currently" in the band of today's reading, or failing that yesterday's. With anything older, it isn't offered.
+- A band is as rarely seen as its share of the station's readings in the last 365 days. A station with few readings is ranked on those few, and the list says so.
+- A reading that a fast clock has left in the future is hidden until its day, when it counts as that day's reading and can be changed. Meanwhile the time zone can't be changed.
 - The day changes at midnight in one time zone for everyone. That's UTC until a hydrologist takes their own device's, on the Readings screen.
+- A change of time zone that would take today back to before a reading or a measurement is refused, until that day has begun in the new zone.
 - Today's sheet of readings moves on at midnight, but waits until what's been typed in it is saved.
 - A measurement's flow may be left blank, and added later as a correction. A correction's date is only checked if it changes. A corrected measurement shows who last changed it.
 - Correcting a level, or redrawing a station's bands, recounts at once. A measurement that's struck out counts toward nothing until it's restored.
 - A measurement that a fast clock has left in the future is marked as such, and counts toward nothing until its date is corrected or comes.
-- A measurement stops counting on the same day of the month that many months later, or on that month's last day if it's shorter. Extra measurements in a finished band are kept, and don't make up for another band.
+- The hydrologist says how many months a measurement counts for at each station, starting at 24. It stops on the same day of the month that many months later, or on that month's last day if it's shorter. It stays on record, and its band opens again by itself.
+- Extra measurements in a finished band are kept, and don't make up for another band.
 - A technician may hold claims on several stations. A claim stays open if the river leaves the band, or if its holder's account is disabled.
+- There's no limit on one person's visits, since everyone is invited and can be disabled.
+- The holder of a released visit can still enter what they found, whoever released it. That doesn't touch anyone else's claim on the station.
 - Of two jobs whose bands are equally rare, the one that needs more measurements comes first, and then they go by name. A claimed station leaves that list, and is shown with its holder.
 - Entering a result ends the claim. It's dated from the day of the claim to today, or on any day up to today if a fast clock has left the claim in the future. The level found isn't a reading, so it doesn't change where the river is said to stand, but the job then warns if it was outside the band, on the list and on the station's page, claimed or not.
 - Earlier readings can be pasted in for a station, with a point as the decimal mark. A paste with any bad line saves nothing, and never replaces a reading that's there.

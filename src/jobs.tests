@@ -159,6 +159,20 @@ test "a measurement that a fast clock has left in the future hides no job" with 
   })
 }
 
+test "a reading that a fast clock has left in the future is hidden until its day, and then counts" {
+  play(() => {
+    hana = hydrologist()
+    ford = add_station(hana, "Ford")
+    move_clock(72h)
+    read_gauge(hana, ford, 2.5)
+    move_clock(-72h)
+    wait(48h)
+    expect job_names(hana).is_empty() and hana.send(Server.surveys.one(ford)).latest is none
+    wait(24h)
+    expect job_names(hana) == ["Ford"]
+  })
+}
+
 // Ford's reading is in High, but Ann has just been and found it in Low.
 fn ford_that_has_dropped() -> Text {
   (ford, ann) = (ford_in_flood(hydrologist()), joined("ann"))
