@@ -10,6 +10,7 @@ import ./people { invited }
 import ./readings { read_gauge }
 import ./stations { Setup, add_station, example_setup }
 import ../share/bands
+import ../share/bands { Band }
 
 with scenarios
 
@@ -17,6 +18,17 @@ with scenarios
 pub fn ford_in_flood(hana: TestClient) -> Text {
   ford = add_station(hana, "Ford")
   read_gauge(hana, ford, 2.5)
+  ford
+}
+
+// Adds a Ford whose bands Low and High meet at 1 m and need two each. The river is at 1.5 m.
+pub fn two_band_ford(hana: TestClient) -> Text {
+  drawn: List<Band> = [
+    Band { id: 1, name: "Low", from: none, below: 1, needed: 2 },
+    Band { id: 2, name: "High", from: 1, below: none, needed: 2 },
+  ]
+  ford = hana.send(Server.stations.add(Setup { name: "Ford", river: "Ash", bands: drawn }))
+  read_gauge(hana, ford, 1.5)
   ford
 }
 
@@ -165,8 +177,8 @@ test "a station can't be claimed once the river has moved on, or its reading has
 
 // ## Coming back
 
-// Returns how many measurements count in Low, Middle and High.
-fn counted_at(client: TestClient, station_id: Str) -> List<Size> {
+// Returns how many measurements count in each band, from the lowest up.
+pub fn counted_at(client: TestClient, station_id: Str) -> List<Size> {
   client.send(Server.surveys.one(station_id)).gaps.map(gap => gap.counted)
 }
 
@@ -329,5 +341,74 @@ test "a measurement that was dated by a fast clock can be given its real date" {
     move_clock(-72h)
     _ = ann.send(Server.measurements.correct(ford, visit, Edit.of(misdated, found(2))))
     expect measurements.newest_at(ann, ford).finding == found(2)
+  })
+}
+
+// ## Claiming a station again
+
+const closed_reason = "You've claimed Ford since, so this visit takes no result. A hydrologist can add a measurement from an earlier trip."
+
+test "a trip that was released, claimed again and measured counts once" with test_tabs {
+  play(() => {
+    (hana, ann) = (hydrologist(), joined("ann"))
+    ford = two_band_ford(hana)
+    hana.send(Server.visits.release(ann.send(claiming(ford))))
+    first_tab = ann.open_tab("/")
+    first_tab.click("I went anyway")
+    first_tab.type("Level found (m)", "1.5")
+
+    // The first tab hears nothing of what she does in the other, until it has sent its form.
+    first_tab.set_network(:offline)
+    tab = ann.open_tab("/", browser: "phone")
+    tab.click("Claim Ford")
+    tab.click("Enter result for Ford")
+    tab.type("Level found (m)", "1.5")
+    tab.click("Save the measurement")
+    first_tab.click("Save the measurement")
+    first_tab.set_network(:ok)
+    wait(45s)
+    expect counted_at(ann, ford) == [0, 1] and job_names(ann) == ["Ford"]
+    expect first_tab.is_visible(closed_reason)
+
+    tab.click("Jobs")
+    expect not tab.has_text(css("main"), "released") and not tab.is_visible("I went anyway")
+    tab.click("Visits")
+    expect tab.texts(css("tbody td:nth-child(5)")) == ["Found 1.500 m", "Released by Hydrologist"]
+    expect tab.texts(css("tbody td:nth-child(6)")) == ["", ""]
+  })
+}
+
+test "of two visits that their holder released, only the later takes a result" {
+  play(() => {
+    (ford, ann) = (two_band_ford(hydrologist()), joined("ann"))
+    first = ann.send(claiming(ford))
+    ann.send(Server.visits.release(first))
+
+    // It's the order of the claims that matters, and not what the clock said.
+    move_clock(each(0h, -2h))
+    kill()
+    start([])
+    second = ann.send(claiming(ford))
+    ann.send(Server.visits.release(second))
+    kill()
+    start([])
+    expect ann.send(Server.visits.record(first, found(1.5))) fails e and e.message == closed_reason
+    ann.send(Server.visits.record(second, found(1.5)))
+    expect counted_at(ann, ford) == [0, 1]
+  })
+}
+
+test "neither time, someone else's claim nor a claim elsewhere closes a released visit" {
+  play(() => {
+    (hana, ann, bo) = (hydrologist(), joined("ann"), joined("bo"))
+    (ford, weir) = (two_band_ford(hana), add_station(hana, "Weir"))
+    read_gauge(hana, weir, 2.5)
+    visit = ann.send(claiming(ford))
+    hana.send(Server.visits.release(visit))
+    _ = bo.send(claiming(ford))
+    _ = ann.send(claiming(weir))
+    wait(240h)
+    ann.send(Server.visits.record(visit, found(1.4)))
+    expect counted_at(ann, ford) == [0, 1] and holder_of(ann, ford) == "bo"
   })
 }
