@@ -3,7 +3,7 @@
 import time { Date }
 import ../share/bands { Band }
 import ../share/gaps { Gap, Reading }
-import ./rows { Measurement, Station }
+import ./rows { Measurement, Station, Visit }
 import ./state { State }
 import ./tally
 
@@ -69,5 +69,15 @@ pub spec fn is_job(db: State, id: Str, today: Date) -> Bool {
 pub spec fn is_claimed(db: State, id: Str) -> Bool {
   any visit_id: Text {
     db.visits.row(visit_id) is some(visit) and visit.station_id == id and visit.status is :open
+  }
+}
+
+// Its holder has claimed its station again. Visits' ids are in the order of their claims.
+pub spec fn is_claimed_again(db: State, id: Str, visit: Visit) -> Bool {
+  any later_id: Text {
+    db.visits.row(later_id) is some(later)
+      and later_id > id
+      and later.holder_id == visit.holder_id
+      and later.station_id == visit.station_id
   }
 }

@@ -60,7 +60,7 @@ type Steps = List<Step> where it.size <= 30
 // ## The model
 // Its days are counted from the one on which a scene begins.
 
-type Ending = open | released | measured
+type Ending = open | released | closed | measured
 data Trip { id: Text, place: Place, holder: Person, hour: Int, ending: Ending = :open }
 data Found { place: Place, water: Water, day: Int, is_struck_out: Bool = false }
 data ListedJob { place: Place, band: Text, needs: Int, seen: Int, read: Int }
@@ -148,6 +148,11 @@ fn take_step(edit model: Model, team: Team, step: Step) {
         team.clients[Int(person)].post_call(claiming(team.id_of(place), job?.band else "High"))
       if agrees(reply, job is not none) {
         id = copy team.hana().send(Server.visit_log.latest())[0].id
+        for edit trip in model.trips {
+          is_theirs = trip.holder == person and trip.place == place
+          if is_theirs and trip.ending is :released { trip.ending = :closed }
+        }
+
         model.trips.push(Trip { id, place, holder: person, hour: model.hour })
       }
     }
@@ -164,7 +169,7 @@ fn take_step(edit model: Model, team: Team, step: Step) {
       reply =
         team.clients[Int(person)].post_call(Server.visits.record(trip.id, found(water.level, -day)))
       is_in_time = day_at(trip.hour, model.zone) <= day <= today
-      if agrees(reply, person == trip.holder and trip.ending is not :measured and is_in_time) {
+      if agrees(reply, person == trip.holder and trip.ending is :open | :released and is_in_time) {
         trip.ending = :measured
         model.measured.push(Found { place: trip.place, water, day })
       }
@@ -236,18 +241,23 @@ fn compare(model: Model, team: Team) {
     :open => Ending.open
     :released(_) => :released
     :measured(_) => :measured
-  }) == model.trips.map(it => it.ending)
+  }) == model.trips.map(it => if it.ending is :closed { :released } else { it.ending })
 
   expect logged.map(it => it.may_record)
-    == model.trips.map(it => it.holder is :ann and it.ending is not :measured)
+    == model.trips.map(it => it.holder is :ann and it.ending is :open | :released)
+
+  noticed = ann.send(Server.visit_log.lately_released())
+  expect noticed.all(notice => model.trips.any(it => it.id == notice.id and it.ending is :released))
 }
 
-// So that a short list of steps has jobs and a visit to work with.
+// So that a short list of steps has jobs and visits to work with.
 const opening: List<Step> = [
   :read(:ford, :middle, :today),
   :read(:weir, :low, :today),
   :read(:weir, :high, :last_year),
   :add(:weir, :low, :long_ago),
+  :take_job(:ann, :ford),
+  :release(:hana, 0),
   :take_job(:ann, :ford),
 ]
 

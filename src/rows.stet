@@ -75,11 +75,13 @@ pub data Visit {
 
 pub data VisitIndexes {
   open_at: store.Index<Text>,
+  holder_and_station: store.Index<(Text, Text)>,
   taken_away_at: store.Index<Moment>,  // This has the claims that someone else released.
 }
 
 pub VisitIndexes is store.Indexes<Text, Visit> {
   fn add_keys(edit self, _id: Text, visit: Visit) {
+    @holder_and_station.add((visit.holder_id, visit.station_id))
     if visit.status is :open { @open_at.add(visit.station_id) }
     if visit.status is :released(release) and release.by_id != visit.holder_id {
       @taken_away_at.add(release.at)

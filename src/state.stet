@@ -6,6 +6,7 @@ import server/members
 import server/saved_state
 import server/store
 import ../share/gaps { Reading }
+import ./meaning
 import ./roles
 import ./roles { Role }
 import ./rows { Measurement, Station, StationIndexes, UserName, Visit, VisitIndexes }
@@ -55,6 +56,15 @@ pub spec fn State.has_good_dates(self, since: State, today: Date) -> Bool {
       reading.day == key.1 and reading.day <= today
     }
   }
+}
+
+// This goes by ids and not by `claimed_at`, since they stay in order if the clock is set back.
+pub fn State.is_claimed_again(self, id: Str, visit: Visit) -> Bool {
+  claim result == meaning.is_claimed_again(self, id, visit)
+
+  theirs = @visits.all_with_key(it => it.holder_and_station, (visit.holder_id, visit.station_id))
+  for newest in theirs.reversed() { return newest.key() > id }
+  false
 }
 
 pub State is store.Tables
@@ -192,6 +202,24 @@ pub State is saved_state.Stored {
       }),
     )
     proved require kept_results
+
+    kept_order = tx.keeps_rule(
+      "a new visit comes after its holder's others to that station",
+      visits.all_changes(before.visits, (id, was, new) => {
+        (none, some(visit)) = (was, new) else return true
+        not before.is_claimed_again(id, visit)
+      }),
+    )
+    proved require kept_order
+
+    kept_closed = tx.keeps_rule(
+      "a visit takes no result once its holder has claimed the station again",
+      measurements.all_changes(before.measurements, (key, was, _) => {
+        visit = before.visits.get(key.1) else return true
+        was is not none or not before.is_claimed_again(key.1, visit)
+      }),
+    )
+    proved require kept_closed
 
     kept_jobs = tx.keeps_rule(
       "a station is only claimed while it's in an unfinished band",

@@ -30,8 +30,10 @@ fn example_state() -> State {
     })
   }
 
+  // Ann claimed the mill, lost it and claimed it again. Her visit to the weir is her last there.
+  db.visits.insert("earlier", Visit { ..visit_by("ann", "mill"), status: released_by("hana") })
   db.visits.insert("open", visit_by("ann", "mill"))
-  db.visits.insert("over", Visit { ..visit_by("ann", "mill"), status: released_by("hana") })
+  db.visits.insert("over", Visit { ..visit_by("ann", "weir"), status: released_by("hana") })
   db.readings.put(("mill", days_ago(0)), Reading { day: days_ago(0), level: 3 })
   db
 }
@@ -141,7 +143,7 @@ test "only its holder or a hydrologist releases a claim, and it's never reopened
   expect not may_set_status("hana", "open", released_by("ann"))
   expect not is_allowed("ann", db => {
     _ = db.visits.update("open", visit => { visit.status = released_by("ann") })
-    _ = db.visits.update("over", visit => { visit.status = :open })
+    _ = db.visits.update(each("earlier", "over"), visit => { visit.status = :open })
   })
 }
 
@@ -170,6 +172,27 @@ test "only its holder enters a visit's measurement, and only a hydrologist one w
 
   // A hydrologist can't slip one in beside the visit, either.
   expect not is_allowed("hana", db => record(edit db, "hana", each("mill", "ford"), status: :open))
+}
+
+fn may_record(station_id: Str, visit_id: Str) -> Bool {
+  is_allowed("ann", db => {
+    db.measurements.put((station_id, visit_id), anns_measurement())
+    _ = db.visits.update(visit_id, visit => { visit.status = :measured })
+  })
+}
+
+test "a visit takes no result once its holder has claimed the station again" {
+  expect may_record("weir", "over") and not may_record("mill", "earlier")
+}
+
+test "a new visit comes after its holder's others to that station" {
+  id = each("a", "z")
+  is_accepted = is_allowed("ann", db => {
+    _ = db.visits.update("open", visit => { visit.status = released_by("ann") })
+    db.visits.put(id, visit_by("ann", "mill"))
+  })
+
+  expect is_accepted == (id == "z")
 }
 
 test "a visit doesn't give a second measurement at another station" {
