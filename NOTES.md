@@ -14,6 +14,7 @@ There are none.
 - No level is in two bands of a station.
 - A measurement counts toward the single band that contains the level actually found, whichever band prompted the trip.
 - A visit gives at most one measurement, and only its holder enters it. It's marked as measured exactly when it has one.
+- Once someone has claimed a station again, none of their earlier visits to it takes a result.
 - A measurement is never deleted, and never put in someone else's name.
 - No reading or measurement is dated in the future, even after a change of time zone, unless the server's clock has been set back.
 
@@ -45,9 +46,10 @@ There are none.
 - A technician may hold claims on several stations. A claim stays open if the river leaves the band, or if its holder's account is disabled.
 - There's no limit on one person's visits, since everyone is invited and can be disabled.
 - The holder of a released visit can still enter what they found, whoever released it. That doesn't touch anyone else's claim on the station.
+- A released visit closes for good once its holder claims that station again, however the newer claim ends. Nothing else closes it. Its page and the refusal say so, and that a hydrologist can add a measurement from an earlier trip. Visits still lists it as released.
 - Of two jobs whose bands are equally rare, the one that needs more measurements comes first, and then they go by name. A claimed station leaves that list, and is shown with its holder.
 - Entering a result ends the claim. It's dated from the day of the claim to today, or on any day up to today if a fast clock has left the claim in the future. The level found isn't a reading, so it doesn't change where the river is said to stand, but the job then warns if it was outside the band, on the list and on the station's page, claimed or not.
 - Earlier readings can be pasted in for a station, with a point as the decimal mark. A paste with any bad line saves nothing, and never replaces a reading that's there.
-- When someone else releases a claim, its holder is told on the Jobs screen for three days, except while they hold that station again. The Visits screen has the latest 1,000 visits, and a holder can enter a result there for any of theirs that has none.
+- When someone else releases a claim, its holder is told on the Jobs screen for three days, or until the visit closes. The Visits screen has the latest 1,000 visits, and a holder can enter a result there for any of theirs that has none and isn't closed.
 - Unsaved readings, results, measurements and stations are kept on the device for that account, even through a sign-out, until they're saved, canceled or discarded. Pasted readings and the forms about people aren't.
 - Only a hydrologist changes a person's name, on the People screen. The first one is called "Hydrologist" until they do.

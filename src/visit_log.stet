@@ -33,15 +33,12 @@ export query latest(user: User, db: State) -> List<LoggedVisit> {
 }
 
 // Gives the user's claims that someone else has lately released, so that they can be told. That
-// would only mislead them if they've claimed the station again.
+// would only mislead them once they've claimed the station again.
 export query lately_released(user: User, db: State, now: Now) -> List<LoggedVisit> {
   var lost = List<LoggedVisit>()
   for row in db.visits.all_by(it => it.taken_away_at).from(now - notice_time) {
     visit = row.value()
-    is_reclaimed = visits.open_claim(db, user, visit.station_id)?.is_mine == true
-    if access.is_holder(user, visit) and not is_reclaimed {
-      lost.push(logged(db, user, row.key(), visit))
-    }
+    if may_record(db, user, row.key(), visit) { lost.push(logged(db, user, row.key(), visit)) }
   }
 
   lost
@@ -60,6 +57,10 @@ fn logged(db: State, user: User, id: Str, visit: Visit) -> LoggedVisit {
       :released(release) => :released(account.name_of(db, release.by_id))
       :measured => :measured(access.measurement(db, visit.station_id, id).finding.level)
     },
-    may_record: access.is_holder(user, visit) and visit.status is not :measured,
+    may_record: may_record(db, user, id, visit),
   }
+}
+
+fn may_record(db: State, user: User, id: Str, visit: Visit) -> Bool {
+  access.is_holder(user, visit) and visits.stage(db, id, visit) is :open | :released(_)
 }

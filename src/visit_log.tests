@@ -15,13 +15,14 @@ test "the log says how each claim ended, newest first" with test_tabs {
     ford = ford_in_flood(hana)
     hana.send(Server.visits.release(ann.send(claiming(ford))))
     ann.send(Server.visits.record(ann.send(claiming(ford)), found(0.75)))
+    ann.send(Server.visits.release(ann.send(claiming(ford))))
     _ = bo.send(claiming(ford))
 
     tab.reload()
-    expect tab.texts(css("tbody td:nth-child(3)")) == ["bo", "ann", "ann"]
+    expect tab.texts(css("tbody td:nth-child(3)")) == ["bo", "ann", "ann", "ann"]
     expect tab.texts(css("tbody td:nth-child(5)"))
-      == ["Under way", "Found 0.750 m", "Released by Hydrologist"]
-    expect tab.texts(css("tbody td:nth-child(6)")) == ["", "", "Enter result"]
+      == ["Under way", "Released by ann", "Found 0.750 m", "Released by Hydrologist"]
+    expect tab.texts(css("tbody td:nth-child(6)")) == ["", "Enter result", "", ""]
   })
 }
 
@@ -38,13 +39,25 @@ test "for three days, a holder is told that someone else released their claim" w
     expect tab.is_visible("What did you find at Ford?")
 
     tab.close()
-    again = ann.send(claiming(ford))
-    expect ann.send(Server.visit_log.lately_released()).is_empty()
-    ann.send(Server.visits.release(again))
     wait(71h)
     expect ann.send(Server.visit_log.lately_released()).size == 1
     wait(2h)
     expect ann.send(Server.visit_log.lately_released()).is_empty()
+  })
+}
+
+test "a release notice goes for good at its holder's next claim there, however that ends" {
+  play(() => {
+    (hana, ann) = (hydrologist(), joined("ann"))
+    ford = ford_in_flood(hana)
+    hana.send(Server.visits.release(ann.send(claiming(ford))))
+    again = ann.send(claiming(ford))
+    expect ann.send(Server.visit_log.lately_released()).is_empty()
+
+    is_taken_away = each(false, true)
+    (if is_taken_away { hana } else { ann }).send(Server.visits.release(again))
+    noticed = ann.send(Server.visit_log.lately_released()).map(it => it.id)
+    expect noticed == if is_taken_away { [again] } else { [] }
   })
 }
 

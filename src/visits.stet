@@ -4,7 +4,7 @@ import time { Date }
 import server/backend { Now, Tx, User }
 import ./access
 import ./account
-import ./meaning { is_claimed, needs_visit }
+import ./meaning { is_claimed, is_claimed_again, needs_visit }
 import ./measurements
 import ./roles
 import ./rows { Finding, Measurement, Release, Visit }
@@ -53,6 +53,17 @@ export mutation claim_job(user: User, edit db: State, edit tx: Tx, seen: Seen<Of
       and visit.status is :open
   }
 
+  // That closes all of their earlier visits there, and no others.
+  claim if succeeds {
+    every id: Text {
+      if (old db).visits.row(id) is some(it) {
+        is_claimed_again(db, id, it)
+          == (is_claimed_again(old db, id, it)
+            or (it.holder_id == tx.user_id and it.station_id == seen.value.station_id))
+      }
+    }
+  }
+
   station_id = seen.value.station_id
   station = access.working_station(db, station_id)
   if db.visits.count_by(it => it.open_at, station_id) > 0 {
@@ -71,13 +82,9 @@ export mutation claim_job(user: User, edit db: State, edit tx: Tx, seen: Seen<Of
 
   id = tx.new_id()
   if db.measurements.get((station_id, id)) is not none { panic("a new id is no measurement's") }
-  db.visits.insert(id, Visit {
-    station_id,
-    holder_id: tx.user_id,
-    claimed_at: tx.now,
-    band_name: band.name,
-  })
-
+  visit = Visit { station_id, holder_id: tx.user_id, claimed_at: tx.now, band_name: band.name }
+  if db.is_claimed_again(id, visit) { panic("a new id sorts after all the others") }
+  db.visits.insert(id, visit)
   id
 }
 
@@ -117,20 +124,35 @@ export mutation release(user: User, edit db: State, edit tx: Tx, id: Text) {
   }
 }
 
+// A released visit is closed once its holder has claimed the station again, or else one trip could
+// be entered under both claims.
+pub type Stage = open | released(by: Text) | closed(reason: Text) | measured
+
+pub fn stage(db: State, id: Str, visit: Visit) -> Stage {
+  claim if succeeds {
+    (result is :open | :released(_))
+      == (visit.status is not :measured and not is_claimed_again(db, id, visit))
+  }
+
+  match visit.status {
+    :measured => :measured
+    _ if db.is_claimed_again(id, visit) => :closed(
+      "You've claimed {access.station(db, visit.station_id).name} since, so this visit takes no result. A hydrologist can add a measurement from an earlier trip."
+    )
+    :released(ending) => :released(account.name_of(db, ending.by_id))
+    :open => :open
+  }
+}
+
 // A visit, as its holder sees it when they come back.
-pub data Trip { survey: Survey, band_name: Text, released_by: Text?, is_measured: Bool }
+pub data Trip { survey: Survey, band_name: Text, stage: Stage }
 
 export query trip(user: User, db: State, now: Now, id: Text) -> Trip {
   visit = access.own_visit(db, user, id)
   Trip {
     survey: surveys.one(user, db, now, visit.station_id),
     band_name: visit.band_name,
-    released_by: if visit.status is :released(ending) {
-      account.name_of(db, ending.by_id)
-    } else {
-      none
-    },
-    is_measured: visit.status is :measured,
+    stage: stage(db, id, visit),
   }
 }
 
@@ -139,11 +161,13 @@ export query trip(user: User, db: State, now: Now, id: Text) -> Trip {
 export mutation record(user: User, edit db: State, edit tx: Tx, id: Text, finding: Finding) {
   spec today = (old db).today((old tx).now)
 
-  // Nothing that has happened to the river, the station or the claim stops its holder.
+  // Nothing that has happened to the river, the station or the claim stops its holder, apart from
+  // their own next claim there.
   claim succeeds
     == ((old db).visits.row(id) is some(it)
       and it.holder_id == user.id
       and it.status is not :measured
+      and not is_claimed_again(old db, id, it)
       and finding.taken_on <= today
       and ((old db).today(it.claimed_at) <= finding.taken_on
         or (old db).today(it.claimed_at) > today))
@@ -152,6 +176,7 @@ export mutation record(user: User, edit db: State, edit tx: Tx, id: Text, findin
   claim if (old db).visits.row(id) is some(it)
       and it.holder_id == user.id
       and it.status is not :measured
+      and not is_claimed_again(old db, id, it)
       and finding.taken_on == today {
     succeeds
   }
@@ -165,8 +190,10 @@ export mutation record(user: User, edit db: State, edit tx: Tx, id: Text, findin
   claim db.visits.differs_only_at(old db.visits, id)
 
   visit = access.own_visit(db, user, id)
-  if visit.status is :measured {
-    fail calls.invalid(
+  match stage(db, id, visit) {
+    :open | :released(_) => {}
+    :closed(reason) => fail calls.invalid(reason)
+    :measured => fail calls.invalid(
       "This visit already has its measurement. You can correct it on the station's page."
     )
   }

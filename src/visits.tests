@@ -412,3 +412,36 @@ test "neither time, someone else's claim nor a claim elsewhere closes a released
     expect counted_at(ann, ford) == [0, 1] and holder_of(ann, ford) == "bo"
   })
 }
+
+test "a closed visit's page says why, offers no result, and keeps what was typed" with test_tabs {
+  play(() => {
+    (hana, ann) = (hydrologist(), joined("ann"))
+    ford = two_band_ford(hana)
+    first = ann.send(claiming(ford))
+    hana.send(Server.visits.release(first))
+    tab = ann.open_tab("/visits/{first}")
+    tab.type("Level found (m)", "1.375")
+    _ = ann.send(claiming(ford))
+    expect becomes_true(5s, () => tab.is_visible(closed_reason))
+    expect tab.count(css("main form")) == 0 and not tab.has_text(css("main"), "released")
+    expect becomes_true(5s, () => tab.screen().contains("1.375"))
+  })
+}
+
+test "a result that crosses its holder's next claim counts exactly when it's accepted" {
+  play(() => {
+    (ford, ann) = (two_band_ford(hydrologist()), joined("ann"))
+    first = ann.send(claiming(ford))
+    ann.send(Server.visits.release(first))
+    simulate(only: [], () => {
+      calls_made = [
+        ann.new_call(Server.visits.record(first, found(1.5))),
+        ann.new_call(claiming(ford)),
+      ]
+      replies = tasks.map_index(2, i => calls_made[i].send())
+      is_saved = replies[0].status() == 200
+      expect is_saved or replies[0].contains("A hydrologist can add a measurement")
+      expect counted_at(ann, ford)[1] == Int(is_saved) and holder_of(ann, ford) == "ann"
+    })
+  })
+}

@@ -15,28 +15,39 @@ view VisitScreen(id: Text) at "/visits/{id}" in Shell {
   live station = @trip.survey.station
 
   <title>"Your visit to {@station.name}"</title>
+  if @trip.stage is :closed(reason) {
+    // With no form here, the layout lists anything that was typed, to pass on or to discard.
+    <h1>"Your earlier visit to {@station.name}"</h1>
+    <p class="alert warning">{reason}</p>
+    <a href="/stations/{@trip.survey.id}">"Go to the station's page"</a>
+  } else {
+    <ResultEntry id={id} trip={@trip}/>
+  }
+}
+
+view ResultEntry(id: Text, trip: Trip) {
   <header>
     <hgroup>
-      <h1>"What did you find at {@station.name}?"</h1>
+      <h1>"What did you find at {trip.survey.station.name}?"</h1>
       <p>
-        "You went for {@trip.band_name}. Enter the level that was really there, whichever band it's in."
+        "You went for {trip.band_name}. Enter the level that was really there, whichever band it's in."
       </p>
     </hgroup>
   </header>
-  if @trip.is_measured {
+  if trip.stage is :measured {
     <p class="alert success">"This visit has its measurement."</p>
-    <a href="/stations/{@trip.survey.id}">"See it on the station's page"</a>
-  } else if @trip.released_by is some(name) {
+    <a href="/stations/{trip.survey.id}">"See it on the station's page"</a>
+  } else if trip.stage is :released(name) {
     <p class="alert warning">
       "{name} released this claim. If you went anyway, your measurement still counts."
     </p>
   }
 
   // The form stays while its own save comes back, and is only hidden, so that it can finish.
-  <div hidden={@trip.is_measured}>
+  <div hidden={trip.stage is :measured}>
     <div class="beside">
-      <TripForm id={id} trip={@trip}/>
-      <div class="stack"><GapChart survey={@trip.survey}/><Legend/></div>
+      <TripForm id={id} trip={trip}/>
+      <div class="stack"><GapChart survey={trip.survey}/><Legend/></div>
     </div>
   </div>
 }
