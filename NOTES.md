@@ -16,6 +16,7 @@ There are none.
 - A visit gives at most one measurement, and only its holder enters it. It's marked as measured exactly when it has one.
 - Once someone has claimed a station again, none of their earlier visits to it takes a result.
 - A measurement is never deleted, and never put in someone else's name.
+- No correction is lost or rewritten, so every value that a measurement has had since corrections began to be kept can be seen.
 - No reading or measurement is dated in the future, even after a change of time zone, unless the server's clock has been set back.
 
 ### Jobs and claims
@@ -39,6 +40,7 @@ There are none.
 - A change of time zone that would take today back to before a reading or a measurement is refused, until that day has begun in the new zone.
 - Today's sheet of readings moves on at midnight, but waits until what's been typed in it is saved.
 - A measurement's flow may be left blank, and added later as a correction. A correction's date is only checked if it changes. A corrected measurement shows who last changed it.
+- Every correction is kept: who made it, on what day, and each value that it changed, before and after. A save that changes nothing adds none, and nor does striking out or restoring. One from before corrections were kept shows only who made it, and still does after later ones.
 - Correcting a level, or redrawing a station's bands, recounts at once. A measurement that's struck out counts toward nothing until it's restored.
 - A measurement that a fast clock has left in the future is marked as such, and counts toward nothing until its date is corrected or comes.
 - The hydrologist says how many months a measurement counts for at each station, starting at 24. It stops on the same day of the month that many months later, or on that month's last day if it's shorter. It stays on record, and its band opens again by itself.

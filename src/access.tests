@@ -66,7 +66,7 @@ const out_of_reach: [Str] = [
 const not_for_technicians = """
   /_calls/* except /_calls/account/* /_calls/reset/* /_calls/session /_calls/sign_out
   /_calls/surveys/* /_calls/jobs/board /_calls/visits/* /_calls/visit_log/*
-  /_calls/measurements/at_station /_calls/measurements/correct
+  /_calls/measurements/at_station /_calls/measurements/correct /_calls/measurements/history
   """
 
 const not_for_leavers = """

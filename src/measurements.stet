@@ -1,10 +1,11 @@
 // The measurements that have been made at a station. They're corrected or struck out, and never
 // deleted.
 import calls { Edit, Seen }
+import time { Date }
 import server/backend { Staff, Tx, User }
 import ./access
 import ./account
-import ./rows { Finding, Measurement }
+import ./rows { Correction, Finding, Measurement }
 import ./state { State }
 
 // A measurement as someone saw it when they chose to strike it out or restore it.
@@ -31,12 +32,41 @@ export query at_station(user: User, db: State, station_id: Text) -> List<ListedM
       recorded: Recorded(station_id, row.key().1, saved),
       author: account.name_of(db, saved.author_id),
       went_for: db.visits.get(row.key().1)?.band_name,
-      corrected_by: saved.corrector_id.map(id => account.name_of(db, id)),
+      corrected_by: last_corrector_id(db, row.key(), saved).map(id => account.name_of(db, id)),
       may_correct: access.may_correct(user, saved),
     }
   })
 
   listed.sorted_by(it => it.recorded.finding.taken_on).reversed()
+}
+
+fn last_corrector_id(db: State, key: (Text, Text), saved: Measurement) -> Text? {
+  newest = db.corrections.all().under(key).reversed().limit(1).values()
+  newest.first()?.by_id else saved.earlier_corrector_id
+}
+
+pub data ListedCorrection { by: Text, day: Date, before: Finding, after: Finding }
+
+pub data History {
+  corrections: List<ListedCorrection>,  // The newest is first.
+  earlier_corrector: Text?,
+}
+
+export query history(_user: User, db: State, station_id: Text, id: Text) -> History {
+  saved = access.measurement(db, station_id, id)
+  History {
+    corrections: db.corrections.all()
+      .under((station_id, id))
+      .reversed()
+      .values()
+      .map(it => ListedCorrection {
+        by: account.name_of(db, it.by_id),
+        day: it.day,
+        before: it.before,
+        after: it.after,
+      }),
+    earlier_corrector: saved.earlier_corrector_id.map(by_id => account.name_of(db, by_id)),
+  }
 }
 
 // Adds one that had no visit, such as one from before the app was used.
@@ -75,7 +105,16 @@ export mutation correct(
   if finding != saved.finding {
     // A date that was right when it was entered may not pass now, in another time zone.
     if finding.taken_on != saved.finding.taken_on { check_date(db, tx.now, id, finding) }
-    db.measurements.put((station_id, id), Measurement { ..saved, finding, corrector_id: user.id })
+    db.corrections.insert(
+      (station_id, id, db.corrections.count_under((station_id, id))),
+      Correction {
+        by_id: tx.user_id,
+        day: db.today(tx.now),
+        before: saved.finding,
+        after: finding,
+      },
+    )
+    db.measurements.put((station_id, id), Measurement { ..saved, finding })
   }
 
   finding

@@ -1,9 +1,11 @@
 import test_tabs { BrowserTab, css }
-import server/scenarios { TestClient }
+import server/scenarios { TestClient, kill, start, wait }
 import ../share/bands { Level }
 import ./account { hydrologist, joined }
 import ./main { days_ago, play }
 import ./stations { add_station }
+import ./visits { claiming, two_band_ford }
+import ./readings
 
 with scenarios
 
@@ -99,5 +101,48 @@ test "the download has every measurement, and no note that a spreadsheet would r
       "2027-03-01,2.500,31.400,High,Hydrologist,",
       "2027-02-27,-0.050,,Low,Hydrologist,'=1+1",
     ]
+  })
+}
+
+// ## Corrections
+
+// Returns Ford's id, and that of the measurement that Ann has made there.
+fn anns_result(hana: TestClient, ann: TestClient, finding: Finding) -> (Text, Text) {
+  ford = two_band_ford(hana)
+  visit = ann.send(claiming(ford))
+  ann.send(Server.visits.record(visit, finding))
+  (ford, visit)
+}
+
+// Corrects the station's newest measurement, from how it now stands.
+fn change_newest(client: TestClient, station_id: Str, make_edit: fn(edit Finding)) {
+  seen = newest_at(client, station_id)
+  var typed = copy seen.finding
+  make_edit(edit typed)
+  _ = client.send(Server.measurements.correct(station_id, seen.id, Edit.of(seen.finding, typed)))
+}
+
+test "each correction is kept with its day, and a save that changes nothing adds none" {
+  play(() => {
+    (hana, ann, bo) = (hydrologist(), joined("ann"), joined("bo"))
+    (ford, id) = anns_result(hana, ann, found(1.5))
+    change_newest(ann, ford, it => it.level = 1.6)
+    change_newest(hana, ford, it => it.level = 1.6)
+
+    // At 19:00 UTC on March 1, it's March 2 in Auckland.
+    wait(10h)
+    hana.send(Server.readings.set_time_zone("Pacific/Auckland"))
+    change_newest(hana, ford, it => it.note = "Weedy")
+    hana.send(Server.readings.set_time_zone("UTC"))
+    hana.send(Server.measurements.set_struck_out(Seen.of(newest_at(hana, ford)), true))
+    kill()
+    start([])
+
+    noted = Finding { ..found(1.6), note: "Weedy" }
+    expect bo.send(Server.measurements.history(ford, id)).corrections == [
+      ListedCorrection { by: "Hydrologist", day: days_ago(-1), before: found(1.6), after: noted },
+      ListedCorrection { by: "ann", day: days_ago(0), before: found(1.5), after: found(1.6) },
+    ]
+    expect bo.send(Server.measurements.at_station(ford))[0].corrected_by == "Hydrologist"
   })
 }

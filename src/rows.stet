@@ -54,9 +54,14 @@ pub data Finding { taken_on: Date, level: Level, flow: Flow?, note: Note = "" }
 pub data Measurement {
   finding: Finding,
   author_id: Text,
-  corrector_id: Text? = none,
+  earlier_corrector_id: Text? = none,  // They last corrected it before corrections were kept.
   is_struck_out: Bool = false,
 }
+
+pub Measurement is store.Row { earlier_corrector_id as "corrector_id" }
+
+// `day` is saved and not worked out, so that a change of time zone doesn't rewrite it.
+pub data Correction { by_id: Text, day: Date, before: Finding, after: Finding }
 
 // ## Visits
 

@@ -1,9 +1,10 @@
 // What may happen to one row, for `State.rules`. Each function is given the row as it was and as it
 // will be, where none means that it isn't there. These don't share access.stet's code, so that a
 // slip there is caught here.
+import time { Date }
 import server/saved_state { Tx }
 import ./roles
-import ./rows { Measurement, Visit }
+import ./rows { Correction, Measurement, Visit }
 
 pub fn keeps_author(tx: Tx, was: Measurement?, will_be: Measurement?) -> Bool {
   will_be?.author_id == (was?.author_id else tx.user_id)
@@ -15,14 +16,10 @@ pub fn may_amend(tx: Tx, was: Measurement?, will_be: Measurement?) -> Bool {
     or (previous.author_id == tx.user_id and will_be?.is_struck_out == previous.is_struck_out)
 }
 
-pub fn names_corrector(tx: Tx, was: Measurement?, will_be: Measurement?) -> Bool {
-  measurement = will_be else return true
-  is_corrected = was is some(previous) and previous.finding != measurement.finding
-  if is_corrected {
-    measurement.corrector_id == tx.user_id
-  } else {
-    measurement.corrector_id == was?.corrector_id
-  }
+// Returns what has to be kept of this change, or none if it corrects nothing.
+pub fn correction_made(tx: Tx, today: Date, was: Measurement?, will_be: Measurement?) -> Correction? {
+  (before, after) = ((try was).finding, (try will_be).finding)
+  if before == after { none } else { Correction { by_id: tx.user_id, day: today, before, after } }
 }
 
 pub fn keeps_holder(tx: Tx, was: Visit?, will_be: Visit?) -> Bool {

@@ -9,7 +9,7 @@ import ../share/gaps { Reading }
 import ./meaning
 import ./roles
 import ./roles { Role }
-import ./rows { Measurement, Station, StationIndexes, UserName, Visit, VisitIndexes }
+import ./rows { Correction, Measurement, Station, StationIndexes, UserName, Visit, VisitIndexes }
 import ./rules
 import ./surveys
 
@@ -20,6 +20,8 @@ pub type State {
   pub stations: store.Table<Text, Station, store.InMemory, StationIndexes> = store.Table(),
   pub readings: store.Table<(Text, Date), Reading> = store.Table(),          // by station and day
   pub measurements: store.Table<(Text, Text), Measurement> = store.Table(),  // by station and id
+  // By the measurement's key, and then in order from 0.
+  pub corrections: store.Table<(Text, Text, Int), Correction> = store.Table(),
   pub visits: store.Table<Text, Visit, store.InMemory, VisitIndexes> = store.Table(),
   pub time_zone: Text = "UTC",
 }
@@ -89,7 +91,7 @@ pub State is saved_state.Stored {
   // This runs after every change. If a rule is broken, nothing is saved. Each `proved require` has
   // `stet prove` show that no mutation can break the rule above it.
   fn rules(before: State, after: State, edit tx: saved_state.Tx) {
-    State { names, stations, readings, measurements, visits, time_zone } = after
+    State { names, stations, readings, measurements, corrections, visits, time_zone } = after
     (today_before, today) = (before.today(tx.now), after.today(tx.now))
     is_hydrologist = roles.is_hydrologist(tx.role)
 
@@ -152,12 +154,33 @@ pub State is saved_state.Stored {
     )
     proved require kept_corrections
 
+    kept_history = tx.keeps_rule(
+      "every correction is kept, with who made it, its day, and the values before and after",
+      measurements.all_changes(before.measurements, (key, was, new) => {
+        made = rules.correction_made(tx, today, was, new) else return true
+        next = (key.0, key.1, before.corrections.count_under(key))
+        corrections.get(next) == made and not before.corrections.has(next)
+      }),
+    )
+    proved require kept_history
+
+    kept_true_history = tx.keeps_rule(
+      "no correction is removed, rewritten or made up",
+      corrections.all_changes(before.corrections, ((station_id, id, number), was, new) => {
+        key = (station_id, id)
+        was is none
+          and number == before.corrections.count_under(key)
+          and new
+            == rules.correction_made(tx, today, before.measurements.get(key), measurements.get(key))
+      }),
+    )
+    proved require kept_true_history
+
     kept_correctors = tx.keeps_rule(
-      "a corrected measurement says who last changed it",
-      measurements.all_changes(
-        before.measurements,
-        (_, was, new) => rules.names_corrector(tx, was, new),
-      ),
+      "a measurement that was corrected before corrections were kept still says who did it",
+      measurements.all_changes(before.measurements, (_, was, new) => {
+        new?.earlier_corrector_id == was?.earlier_corrector_id
+      }),
     )
     proved require kept_correctors
 

@@ -22,6 +22,11 @@ fn example_state() -> State {
   db.stations.insert("ford", Station { name: "Ford", river: "Ash", bands: example_bands })
   put_reading(edit db, days_ago(1))
   db.measurements.insert(("ford", "1"), anns_measurement())
+  db.corrections.insert(("ford", "1", 0), Correction {
+    ..correction("ann", found(1)),
+    before: found(10),
+  })
+
   for id in ["weir", "mill"] {
     db.stations.insert(id, Station {
       name: PlaceName.of(id) else panic("too long"),
@@ -50,8 +55,20 @@ fn put_reading(edit db: State, day: Date) {
 
 fn anns_measurement() -> Measurement { Measurement { finding: found(1), author_id: "ann" } }
 
-fn correct(edit db: State, finding: Finding, corrector_id: Text?) {
-  db.measurements.put(("ford", "1"), Measurement { ..anns_measurement(), finding, corrector_id })
+fn set_finding(edit db: State, finding: Finding) {
+  _ = db.measurements.update(("ford", "1"), it => { it.finding = finding })
+}
+
+fn correction(by_id: Str, finding: Finding) -> Correction {
+  Correction { by_id, day: days_ago(0), before: found(1), after: finding }
+}
+
+fn correct(edit db: State, finding: Finding, by_id: Str) {
+  set_finding(edit db, finding)
+  db.corrections.put(("ford", "1", 1), Correction {
+    ..correction(by_id, finding),
+    day: db.today(days_ago(0).start_of_day()),
+  })
 }
 
 test "only a hydrologist changes a name, or names someone else" {
@@ -103,10 +120,34 @@ test "only a hydrologist strikes out a measurement, or corrects someone else's" 
   expect not is_allowed("ann", db => db.measurements.put(("ford", "1"), struck_out))
 }
 
-test "a corrected measurement says who last changed it" {
-  expect not is_allowed("hana", db => correct(edit db, found(2), none))
-  expect not is_allowed("hana", db => correct(edit db, found(2), "ann"))
-  expect not is_allowed("ann", db => correct(edit db, found(1), "hana"))
+test "every correction is kept, with who made it, its day, and the values before and after" {
+  expect not is_allowed("hana", db => set_finding(edit db, found(2)))
+  true_one = correction("hana", found(2))
+  false_one = each(
+    Correction { ..true_one, by_id: "ann" },
+    Correction { ..true_one, day: days_ago(1) },
+    Correction { ..true_one, before: found(3) },
+    Correction { ..true_one, after: found(3) },
+  )
+  expect not is_allowed("hana", db => {
+    set_finding(edit db, found(2))
+    db.corrections.put(("ford", "1", 1), false_one)
+  })
+}
+
+test "no correction is removed, rewritten or made up" {
+  expect not is_allowed("hana", db => db.corrections.remove(("ford", "1", 0)))
+  expect not is_allowed("hana", db => correct(edit db, found(1), "hana"))
+  expect not is_allowed("hana", db => {
+    correct(edit db, found(2), "hana")
+    db.corrections.put(("ford", "1", each(0, 2)), correction("hana", found(2)))
+  })
+}
+
+test "a measurement that was corrected before corrections were kept still says who did it" {
+  expect not is_allowed("ann", db => {
+    _ = db.measurements.update(("ford", "1"), it => { it.earlier_corrector_id = "hana" })
+  })
 }
 
 test "no measurement is dated in the future" {
@@ -118,8 +159,8 @@ test "a change of time zone leaves no reading or measurement in the future" {
   (keeps_todays_reading, keeps_todays_measurement) = (each(false, true), each(false, true))
   is_accepted = is_allowed("hana", db => {
     if not keeps_todays_reading { db.readings.remove(("mill", days_ago(0))) }
-    if not keeps_todays_measurement { correct(edit db, found(1, age_in_days: 1), "hana") }
     db.time_zone = "America/Lima"
+    if not keeps_todays_measurement { correct(edit db, found(1, age_in_days: 1), "hana") }
   })
 
   expect is_accepted == not (keeps_todays_reading or keeps_todays_measurement)
