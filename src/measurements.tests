@@ -146,3 +146,49 @@ test "each correction is kept with its day, and a save that changes nothing adds
     expect bo.send(Server.measurements.at_station(ford))[0].corrected_by == "Hydrologist"
   })
 }
+
+// Opens the corrections of the station's one measurement, and returns the cells of their table.
+fn history_cells(client: TestClient, station_id: Str) -> List<Text> {
+  tab = client.open_tab("/stations/{station_id}")
+  tab.click(css("#measurements button", text: "History"))
+  tab.texts(css("dialog td:nth-child(-n+2), dialog .change"))
+}
+
+test "anyone can open a measurement's corrections, and see each value that changed" with test_tabs {
+  play(() => {
+    (hana, ann, bo) = (hydrologist(), joined("ann"), joined("bo"))
+    (ford, _) = anns_result(hana, ann, Finding { ..found(1.5), flow: 32 })
+    change_newest(ann, ford, it => it.note = "Weedy")
+    wait(48h)
+    change_newest(hana, ford, it => it = found(-0.25, age_in_days: -1))
+    expect history_cells(bo, ford) == [
+      "Mar 3, 2027",
+      "Hydrologist",
+      "Date from Mar 1, 2027 to Mar 2, 2027",
+      "Level from 1.500 m to -0.250 m",
+      "Flow from 32.000 m³/s to blank",
+      "Notes from “Weedy” to blank",
+      "Mar 1, 2027",
+      "ann",
+      "Notes from blank to “Weedy”",
+    ]
+  })
+}
+
+test "a long history is in pages, back to the value that was first entered" with test_tabs {
+  play(() => {
+    (hana, ann) = (hydrologist(), joined("ann"))
+    (ford, _) = anns_result(hana, ann, found(1.5))
+    for i in 0..26 {
+      change_newest(ann, ford, it => it.level = if i % 2 == 0 { 2 } else { 3 })
+    }
+
+    tab = ann.open_tab("/stations/{ford}")
+    tab.click("History of 3.000 m on Mar 1, 2027")
+    expect tab.count(css(".change")) == 25
+    tab.click("Next page")
+    expect tab.texts(css(".change")) == ["Level from 1.500 m to 2.000 m"]
+    tab.click("Close")
+    expect tab.count(css("dialog[open]")) == 0
+  })
+}

@@ -1,4 +1,5 @@
-// A station's measurements, with the buttons that correct and strike out each.
+// A station's measurements, with the buttons that correct each, strike it out and show its
+// corrections.
 import browser
 import calls
 import csv
@@ -11,6 +12,7 @@ import ../../share/gaps { age_of }
 import ../../src/measurements { ListedMeasurement, Recorded }
 import ../../src/rows { Flow }
 import ../../src/surveys { Survey }
+import ./corrections_dialog { CorrectionsDialog }
 import ./finding_form { CorrectMeasurement }
 import ./wording
 
@@ -65,6 +67,7 @@ pub fn download(listed: [ListedMeasurement], survey: Survey) {
 
 pub view MeasurementsTable(listed: List<ListedMeasurement>, survey: Survey, may_strike_out: Bool) {
   var correcting_id: Text? = none
+  var history_id: Text? = none
   live columns = [
     data_table.column("taken_on", "Date"),
     data_table.column("level", "Level (m)"),
@@ -72,7 +75,7 @@ pub view MeasurementsTable(listed: List<ListedMeasurement>, survey: Survey, may_
     data_table.column("band", "Counts toward"),
     data_table.column("author", "By"),
     data_table.column("note", "Notes", sortable: false, cell_class: "wrap"),
-    data_table.actions_column("Changes", width: 190),
+    data_table.actions_column("Changes", width: 260),
   ]
   live rows = listed.map(it => Row(it, survey))
   live table = data_table.table(@rows, row => row.id, @columns)
@@ -89,6 +92,7 @@ pub view MeasurementsTable(listed: List<ListedMeasurement>, survey: Survey, may_
           listed={found}
           may_strike_out={may_strike_out}
           on.correct={@correcting_id = row.id}
+          on.history={@history_id = row.id}
         />
         else => "{@table.cell_text(row, field)}"
       }
@@ -101,6 +105,9 @@ pub view MeasurementsTable(listed: List<ListedMeasurement>, survey: Survey, may_
       bands={survey.station.bands}
       on.close={@correcting_id = none}
     />
+  }
+  if listed.first_where(it => it.recorded.id == @history_id) is some(found) {
+    <CorrectionsDialog recorded={found.recorded} on.close={@history_id = none}/>
   }
 }
 
@@ -116,11 +123,16 @@ view Remarks(listed: ListedMeasurement) {
   </div>
 }
 
-view Buttons(listed: ListedMeasurement, may_strike_out: Bool, on.correct) {
+view Buttons(listed: ListedMeasurement, may_strike_out: Bool, on.correct, on.history) {
   live recorded = listed.recorded
   live decision = calls.deciding_on(@recorded)
   live which = "{@recorded.finding.level} m on {locale.date(@recorded.finding.taken_on)}"
 
+  if listed.corrected_by is not none {
+    <button class="ghost small" aria-label="History of {@which}" on.click={on.history()}>
+      "History"
+    </button>
+  }
   if listed.may_correct {
     <button class="ghost small" aria-label="Correct {@which}" on.click={on.correct()}>
       "Correct"

@@ -1,0 +1,1 @@
+.change { white-space: pre-wrap; overflow-wrap: anywhere }
