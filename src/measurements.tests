@@ -1,11 +1,13 @@
 import test_tabs { BrowserTab, css }
-import server/scenarios { TestClient, kill, start, wait }
+import server/scenarios { TestClient, becomes_true, kill, move_clock, start, wait }
 import ../share/bands { Level }
-import ./account { hydrologist, joined }
+import ./account { hydrologist, joined, signed_in }
 import ./main { days_ago, play }
+import ./people { id_of, invited }
 import ./stations { add_station }
-import ./visits { claiming, two_band_ford }
+import ./visits { claiming, counted_at, two_band_ford }
 import ./readings
+import ./surveys
 
 with scenarios
 
@@ -190,5 +192,82 @@ test "a long history is in pages, back to the value that was first entered" with
     expect tab.texts(css(".change")) == ["Level from 1.500 m to 2.000 m"]
     tab.click("Close")
     expect tab.count(css("dialog[open]")) == 0
+  })
+}
+
+// ## What a technician can't undo
+
+const fixed_level = "A hydrologist corrected the level, so only a hydrologist can change it."
+const fixed_flow = "A hydrologist corrected the flow, so only a hydrologist can change it."
+const fixed_date = "A hydrologist corrected the date, so only a hydrologist can change it."
+const later_date = "Only a hydrologist can move a measurement's date later."
+
+test "a hydrologist's level stands, and its author can still add the flow" with test_tabs {
+  play(() => {
+    (hana, ann, bo) = (hydrologist(), joined("ann"), joined("bo"))
+    (ford, _) = anns_result(hana, ann, found(1.5))
+    tab = ann.open_tab("/stations/{ford}")
+    tab.click("Correct 1.500 m on Mar 1, 2027")
+    change_newest(hana, ford, it => it.level = 0.5)
+    expect becomes_true(5s, () => tab.value("Level found (m)") == "0.500")
+    tab.type("Flow (m³/s)", "3.2")
+    tab.click("Save")
+    expect newest_at(ann, ford).finding == Finding { ..found(0.5), flow: 3.2 }
+
+    expect change_newest(ann, ford, it => it = Finding { ..found(1.5), flow: 3.3 }) fails e
+      and e.message == fixed_level
+    expect newest_at(ann, ford).finding == Finding { ..found(0.5), flow: 3.2 }
+    expect counted_at(ann, ford) == [1, 0]
+    expect history_cells(bo, ford) == [
+      "Mar 1, 2027", "ann", "Flow from blank to 3.200 m³/s",
+      "Mar 1, 2027", "Hydrologist", "Level from 1.500 m to 0.500 m",
+    ]
+  })
+}
+
+test "a flow is fixed until it's cleared, and a level even after its corrector is demoted" {
+  play(() => {
+    (hana, ann) = (hydrologist(), joined("ann"))
+    (ford, id) = anns_result(hana, ann, Finding { ..found(1.5), flow: 32 })
+    change_newest(hana, ford, it => it.flow = 3.2)
+    expect change_newest(ann, ford, it => it.flow = 32) fails e and e.message == fixed_flow
+    expect change_newest(ann, ford, it => it.flow = none) fails e and e.message == fixed_flow
+    change_newest(hana, ford, it => it.flow = none)
+    change_newest(ann, ford, it => it.flow = 3.4)
+    change_newest(ann, ford, it => it.flow = 3.5)
+    expect ann.send(Server.measurements.history(ford, id)).corrections.map(it => it.after.flow)
+      == [3.5, 3.4, none, 3.2]
+
+    change_newest(hana, ford, it => it.level = 0.5)
+    (ida, _) = invited("ida", :hydrologist)
+    ida.send(Server.people.set_role(id_of(ida, "admin"), :technician))
+    kill()
+    start([])
+    expect change_newest(ann, ford, it => it.level = 1.5) fails e and e.message == fixed_level
+  })
+}
+
+test "only a hydrologist moves a date later, or makes a lapsed measurement count again" {
+  play(() => {
+    (ford, ann) = (two_band_ford(hydrologist()), joined("ann"))
+    visit = ann.send(claiming(ford))
+    (march_2, march_3) = (days_ago(-1), days_ago(-2))
+    wait(48h)
+    ann.send(Server.visits.record(visit, Finding { ..found(1.5), taken_on: march_3 }))
+    change_newest(ann, ford, it => it.taken_on = march_2)
+    expect change_newest(ann, ford, it => it.taken_on = march_3) fails e and e.message == later_date
+
+    move_clock(24h * 730)
+    (hana, older_ann) = (hydrologist(), signed_in("ann"))
+    today = hana.send(Server.surveys.one(ford)).today
+    expect "{today}" == "2029-03-02" and counted_at(hana, ford) == [0, 0]
+    expect change_newest(older_ann, ford, it => it.taken_on = today) fails e
+      and e.message == later_date
+    change_newest(hana, ford, it => it.taken_on = march_3)
+    expect counted_at(hana, ford) == [0, 1]
+    expect change_newest(older_ann, ford, it => it.taken_on = march_2) fails e
+      and e.message == fixed_date
+    wait(24h)
+    expect counted_at(hana, ford) == [0, 0]
   })
 }
