@@ -6,12 +6,15 @@ import ../share/bands { Level }
 import ./account { hydrologist, joined }
 import ./jobs
 import ./main { days_ago, play }
-import ./measurements { found }
+import ./measurements { ListedCorrection, Recorded, found }
+import ./people { id_of }
 import ./readings { Entry }
+import ./roles { Role }
 import ./stations { Setup, add_station, example_setup }
 import ./visit_log
 import ./visits { claiming }
 import ./rows
+import ./rows { Finding, Flow }
 
 // ## The steps
 
@@ -42,6 +45,20 @@ table When  | age: Int {
   long_ago  | 729
 }
 
+table Discharge | flow: Flow? {
+  blank         | none
+  small         | 3.2
+  large         | 32
+}
+
+table Move | days: Int {
+  earlier  | -1
+  later    | 1
+}
+
+// A correction leaves a value alone where this has none.
+data Typed { move: Move?, water: Water?, discharge: Discharge?, has_note: Bool? }
+
 // A step that takes a u8 is about the visit or the measurement that's that many from the newest.
 type Step =
   | read(Place, Water?, When)
@@ -49,8 +66,10 @@ type Step =
   | release(Person, u8)
   | record(Person, u8, Water, When)
   | add(Place, Water, When)
+  | correct(Person, u8, Typed)
   | toggle_struck_out(u8)
   | toggle_retired(Place)
+  | toggle_anns_role
   | set_zone(Zone)
   | wait_ten_hours
   | restart
@@ -62,12 +81,24 @@ type Steps = List<Step> where it.size <= 30
 
 type Ending = open | released | closed | measured
 data Trip { id: Text, place: Place, holder: Person, hour: Int, ending: Ending = :open }
-data Found { place: Place, water: Water, day: Int, is_struck_out: Bool = false }
+data Values { water: Water, day: Int, discharge: Discharge = :blank, has_note: Bool = false }
+data Amendment { by: Person, was_hydrologist: Bool, day: Int, before: Values, after: Values }
+
+data Found {
+  id: Text,
+  place: Place,
+  author: Person,
+  values: Values,
+  amendments: List<Amendment> = [],
+  is_struck_out: Bool = false,
+}
+
 data ListedJob { place: Place, band: Text, needs: Int, seen: Int, read: Int }
 
 data Model {
   hour: Int = 9,
   zone: Zone = :utc,
+  is_ann_promoted: Bool = false,
   retired: Set<Place> = Set(),
   readings: Map<(Place, Int), Water> = Map(),
   trips: List<Trip> = [],
@@ -78,11 +109,36 @@ fn day_at(hour: Int, zone: Zone) -> Int { (hour + zone.hours_ahead).floor_div(24
 
 fn Model.today(self) -> Int { day_at(@hour, @zone) }
 
+fn Model.is_hydrologist(self, person: Person) -> Bool {
+  person is :hana or (person is :ann and @is_ann_promoted)
+}
+
+fn Found.undoes<T: Equal>(self, typed: Values, value: fn(Values) -> T) -> Bool {
+  last_change = @amendments.last_where(it => value(it.before) != value(it.after))
+  value(typed) != value(@values) and last_change?.was_hydrologist == true
+}
+
+fn Model.may_correct(self, person: Person, chosen: Found, typed: Values) -> Bool {
+  today = @today()
+  claim_day = @trips.first_where(it => it.id == chosen.id).map(it => day_at(it.hour, @zone))
+  is_before_claim = claim_day is some(day) and typed.day < day <= today
+  if typed.day != chosen.values.day and (typed.day > today or is_before_claim) { return false }
+  if @is_hydrologist(person) { return true }
+  person == chosen.author
+    and typed.day <= chosen.values.day
+    and not chosen.undoes(typed, it => it.day)
+    and not chosen.undoes(typed, it => it.water)
+    and (chosen.values.discharge is :blank or not chosen.undoes(typed, it => it.discharge))
+}
+
 fn Model.job_at(self, place: Place) -> ListedJob? {
   today = @today()
   water = @readings.get((place, today)) else try @readings.get((place, today - 1))
   counted = @measured.count(
-    it => it.place == place and it.water == water and not it.is_struck_out and today - it.day < 730
+    it => it.place == place
+      and it.values.water == water
+      and not it.is_struck_out
+      and today - it.values.day < 730
   )
   is_claimed = @trips.any(it => it.place == place and it.ending is :open)
   if counted >= water.needed or is_claimed or @retired.has(place) { return none }
@@ -113,6 +169,14 @@ fn Team.id_of(self, place: Place) -> Str { @station_ids[Int(place)] }
 
 fn name_of(place: Place) -> rows.PlaceName {
   if place is :ford { "Ford" } else { "Weir" }
+}
+
+fn Values.finding(self) -> Finding {
+  Finding {
+    ..found(@water.level, -@day),
+    flow: @discharge.flow,
+    note: if @has_note { "Weedy" } else { "" },
+  }
 }
 
 // Returns `is_allowed`, once the server has agreed. A 500 is never a refusal.
@@ -157,9 +221,10 @@ fn take_step(edit model: Model, team: Team, step: Step) {
       }
     }
     :release(person, back) => {
+      is_hydrologist = model.is_hydrologist(person)
       edit trip = model.trips[from_newest(model.trips.size, back) else return]
       reply = team.clients[Int(person)].post_call(Server.visits.release(trip.id))
-      if agrees(reply, trip.ending is :open and (person == trip.holder or person is :hana)) {
+      if agrees(reply, trip.ending is :open and (person == trip.holder or is_hydrologist)) {
         trip.ending = :released
       }
     }
@@ -171,25 +236,35 @@ fn take_step(edit model: Model, team: Team, step: Step) {
       is_in_time = day_at(trip.hour, model.zone) <= day <= today
       if agrees(reply, person == trip.holder and trip.ending is :open | :released and is_in_time) {
         trip.ending = :measured
-        model.measured.push(Found { place: trip.place, water, day })
+        model.measured.push(Found {
+          id: trip.id,
+          place: trip.place,
+          author: person,
+          values: Values { water, day },
+        })
       }
     }
     :add(place, water, when) => {
       day = today - when.age
       reply =
         team.hana().post_call(Server.measurements.add(team.id_of(place), found(water.level, -day)))
-      if agrees(reply, day <= today) { model.measured.push(Found { place, water, day }) }
+      if agrees(reply, day <= today) {
+        listed = team.hana().send(Server.measurements.at_station(team.id_of(place)))
+        id = listed.map(it => it.recorded.id).max() else panic("a measurement is missing")
+        model.measured.push(Found { id, place, author: :hana, values: Values { water, day } })
+      }
     }
+    :correct(person, back, typed) =>
+      correct(edit model, team, person, from_newest(model.measured.size, back) else return, typed)
     :toggle_struck_out(back) => {
       edit chosen = model.measured[from_newest(model.measured.size, back) else return]
-      listed = team.hana().send(Server.measurements.at_station(team.id_of(chosen.place)))
-      seen = listed
-          .map(it => it.recorded)
-          .first_where(
-            it => it.finding == found(chosen.water.level, -chosen.day)
-              and it.is_struck_out == chosen.is_struck_out
-          )
-        else panic("a measurement is missing")
+      seen = Recorded {
+        id: chosen.id,
+        station_id: team.id_of(chosen.place),
+        finding: chosen.values.finding(),
+        is_struck_out: chosen.is_struck_out,
+      }
+
       chosen.is_struck_out = not chosen.is_struck_out
       team.hana().send(Server.measurements.set_struck_out(Seen.of(seen), chosen.is_struck_out))
     }
@@ -203,10 +278,15 @@ fn take_step(edit model: Model, team: Team, step: Step) {
         _ = model.retired.add(place)
       }
     }
+    :toggle_anns_role => {
+      model.is_ann_promoted = not model.is_ann_promoted
+      role: Role = if model.is_ann_promoted { :hydrologist } else { :technician }
+      team.hana().send(Server.people.set_role(id_of(team.hana(), "ann"), role))
+    }
     :set_zone(zone) => {
       day = day_at(model.hour, zone)
-      is_all_past =
-        model.readings.all((key, _) => key.1 <= day) and model.measured.all(it => it.day <= day)
+      is_all_past = model.readings.all((key, _) => key.1 <= day)
+        and model.measured.all(it => it.values.day <= day)
       reply = team.hana().post_call(Server.readings.set_time_zone(zone.title))
       if agrees(reply, is_all_past) { model.zone = zone }
     }
@@ -219,6 +299,43 @@ fn take_step(edit model: Model, team: Team, step: Step) {
       start([])
     }
   }
+}
+
+fn correct(edit model: Model, team: Team, person: Person, position: Int, typed: Typed) {
+  chosen = copy model.measured[position]
+  (station_id, before) = (team.id_of(chosen.place), chosen.values)
+  after = Values {
+    water: typed.water else before.water,
+    day: before.day + (typed.move?.days else 0),
+    discharge: typed.discharge else before.discharge,
+    has_note: typed.has_note else before.has_note,
+  }
+
+  change = Edit.of(before.finding(), after.finding())
+  reply =
+    team.clients[Int(person)].post_call(Server.measurements.correct(station_id, chosen.id, change))
+  if agrees(reply, model.may_correct(person, chosen, after)) and after != before {
+    made = Amendment {
+      by: person,
+      was_hydrologist: model.is_hydrologist(person),
+      day: model.today(),
+      before,
+      after,
+    }
+
+    model.measured[position].values = after
+    model.measured[position].amendments.push(made)
+  }
+
+  expect team.clients[Int(Person.bo)].send(
+    Server.measurements.history(station_id, chosen.id)
+  ).corrections
+    == model.measured[position].amendments.reversed().map(it => ListedCorrection {
+      by: if it.by is :hana { "Hydrologist" } else { it.by.name },
+      day: days_ago(-it.day),
+      before: it.before.finding(),
+      after: it.after.finding(),
+    })
 }
 
 fn compare(model: Model, team: Team) {
@@ -261,8 +378,7 @@ const opening: List<Step> = [
   :take_job(:ann, :ford),
 ]
 
-test "the server agrees with a plain model of the fieldwork" (steps: Steps) with scenarios {
-  set_time_limit(5m)
+fn play_steps(steps: [Step]) {
   play(() => {
     hana = hydrologist()
     team = Team {
@@ -276,4 +392,26 @@ test "the server agrees with a plain model of the fieldwork" (steps: Steps) with
       compare(model, team)
     }
   })
+}
+
+test "the server agrees with a plain model of the fieldwork" (steps: Steps) with scenarios {
+  set_time_limit(5m)
+  play_steps(steps)
+}
+
+type Turn = by_ann(Typed) | by_hana(Typed) | toggle_anns_role
+type Turns = List<Turn> where it.size <= 20
+
+// Those steps seldom correct one measurement twice. Here Ann enters hers two days after her claim,
+// so that its date has room to move.
+test "the server agrees with the model on a run of corrections" (turns: Turns) with scenarios {
+  set_time_limit(5m)
+  entered = List.filled(5, Step.wait_ten_hours) + [Step.record(:ann, 0, :high, :yesterday)]
+  play_steps(
+    entered + turns.map(turn => match turn {
+      :by_ann(typed) => Step.correct(:ann, 0, typed)
+      :by_hana(typed) => :correct(:hana, 0, typed)
+      :toggle_anns_role => :toggle_anns_role
+    })
+  )
 }

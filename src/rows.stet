@@ -47,6 +47,9 @@ pub type Flow = CubicMetresPerSecond
 // What someone found at the river. The flow may be worked out later, in the office.
 pub data Finding { taken_on: Date, level: Level, flow: Flow?, note: Note = "" }
 
+// Which of a finding's values were last changed by someone who was then a hydrologist.
+pub data Fixed { taken_on: Bool = false, level: Bool = false, flow: Bool = false }
+
 // One that came from a visit has that visit's id.
 //
 // No band is saved here. It's worked out from the level each time, so that it's still right after
@@ -54,6 +57,7 @@ pub data Finding { taken_on: Date, level: Level, flow: Flow?, note: Note = "" }
 pub data Measurement {
   finding: Finding,
   author_id: Text,
+  fixed: Fixed = Fixed {},
   earlier_corrector_id: Text? = none,  // They last corrected it before corrections were kept.
   is_struck_out: Bool = false,
 }

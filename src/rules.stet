@@ -4,7 +4,7 @@
 import time { Date }
 import server/saved_state { Tx }
 import ./roles
-import ./rows { Correction, Measurement, Visit }
+import ./rows { Correction, Fixed, Measurement, Visit }
 
 pub fn keeps_author(tx: Tx, was: Measurement?, will_be: Measurement?) -> Bool {
   will_be?.author_id == (was?.author_id else tx.user_id)
@@ -20,6 +20,31 @@ pub fn may_amend(tx: Tx, was: Measurement?, will_be: Measurement?) -> Bool {
 pub fn correction_made(tx: Tx, today: Date, was: Measurement?, will_be: Measurement?) -> Correction? {
   (before, after) = ((try was).finding, (try will_be).finding)
   if before == after { none } else { Correction { by_id: tx.user_id, day: today, before, after } }
+}
+
+pub fn marks_fixed(tx: Tx, was: Measurement?, will_be: Measurement?) -> Bool {
+  next = will_be else return true
+  previous = was else return next.fixed == Fixed {}
+  (before, after, fixes) = (previous.finding, next.finding, roles.is_hydrologist(tx.role))
+  next.fixed == Fixed {
+    taken_on: if after.taken_on == before.taken_on { previous.fixed.taken_on } else { fixes },
+    level: if after.level == before.level { previous.fixed.level } else { fixes },
+    flow: if after.flow == before.flow { previous.fixed.flow } else { fixes },
+  }
+}
+
+pub fn keeps_fixed(tx: Tx, was: Measurement?, will_be: Measurement?) -> Bool {
+  (some(previous), some(next)) = (was, will_be) else return true
+  (before, after, fixed) = (previous.finding, next.finding, previous.fixed)
+  roles.is_hydrologist(tx.role)
+    or ((not fixed.taken_on or after.taken_on == before.taken_on)
+      and (not fixed.level or after.level == before.level)
+      and (not fixed.flow or after.flow == before.flow or before.flow is none))
+}
+
+pub fn may_redate(tx: Tx, was: Measurement?, will_be: Measurement?) -> Bool {
+  (some(previous), some(next)) = (was, will_be) else return true
+  roles.is_hydrologist(tx.role) or next.finding.taken_on <= previous.finding.taken_on
 }
 
 pub fn keeps_holder(tx: Tx, was: Visit?, will_be: Visit?) -> Bool {

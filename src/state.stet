@@ -184,6 +184,33 @@ pub State is saved_state.Stored {
     )
     proved require kept_correctors
 
+    kept_marks = tx.keeps_rule(
+      "a value is fixed exactly when its last change was a hydrologist's",
+      measurements.all_changes(
+        before.measurements,
+        (_, was, new) => rules.marks_fixed(tx, was, new),
+      ),
+    )
+    proved require kept_marks
+
+    kept_fixed = tx.keeps_rule(
+      "only a hydrologist changes a fixed value, apart from a blank flow",
+      measurements.all_changes(
+        before.measurements,
+        (_, was, new) => rules.keeps_fixed(tx, was, new),
+      ),
+    )
+    proved require kept_fixed
+
+    kept_ages = tx.keeps_rule(
+      "only a hydrologist moves a measurement's date later",
+      measurements.all_changes(
+        before.measurements,
+        (_, was, new) => rules.may_redate(tx, was, new),
+      ),
+    )
+    proved require kept_ages
+
     kept_dates = tx.keeps_rule(
       "no measurement is dated in the future",
       measurements.all_new_values(

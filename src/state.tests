@@ -3,12 +3,15 @@
 import ../share/bands { example_bands }
 import ./main { days_ago }
 import ./measurements { found }
-import ./rows { Finding, PlaceName, Release, Status }
+import ./rows { Finding, Fixed, PlaceName, Release, Status }
 
 // Hana is a hydrologist, and everyone else is a technician.
 fn is_allowed(user_id: Str, make_edit: fn(edit State)) -> Bool {
+  is_allowed_from(example_state(), user_id, make_edit)
+}
+
+fn is_allowed_from(before: State, user_id: Str, make_edit: fn(edit State)) -> Bool {
   role: Role = if user_id == "hana" { :hydrologist } else { :technician }
-  before = example_state()
   var after = copy before
   var tx = saved_state.fake_tx(user_id, days_ago(0).start_of_day(), role.rank())
   make_edit(edit after)
@@ -55,19 +58,24 @@ fn put_reading(edit db: State, day: Date) {
 
 fn anns_measurement() -> Measurement { Measurement { finding: found(1), author_id: "ann" } }
 
-fn set_finding(edit db: State, finding: Finding) {
-  _ = db.measurements.update(("ford", "1"), it => { it.finding = finding })
+fn amend(edit db: State, make_edit: fn(edit Measurement)) {
+  _ = db.measurements.update(("ford", "1"), it => make_edit(edit it))
 }
 
 fn correction(by_id: Str, finding: Finding) -> Correction {
   Correction { by_id, day: days_ago(0), before: found(1), after: finding }
 }
 
+// Corrects Ann's measurement, with all the records of that which the rules ask for.
 fn correct(edit db: State, finding: Finding, by_id: Str) {
-  set_finding(edit db, finding)
-  db.corrections.put(("ford", "1", 1), Correction {
-    ..correction(by_id, finding),
-    day: db.today(days_ago(0).start_of_day()),
+  before = (db.measurements.get(("ford", "1")) else panic("it's in the example")).finding
+  day = db.today(days_ago(0).start_of_day())
+  db.corrections.put(("ford", "1", 1), Correction { by_id, day, before, after: finding })
+  amend(edit db, it => {
+    it.finding = finding
+    if finding.taken_on != before.taken_on { it.fixed.taken_on = by_id == "hana" }
+    if finding.level != before.level { it.fixed.level = by_id == "hana" }
+    if finding.flow != before.flow { it.fixed.flow = by_id == "hana" }
   })
 }
 
@@ -121,7 +129,7 @@ test "only a hydrologist strikes out a measurement, or corrects someone else's" 
 }
 
 test "every correction is kept, with who made it, its day, and the values before and after" {
-  expect not is_allowed("hana", db => set_finding(edit db, found(2)))
+  expect not is_allowed("ann", db => amend(edit db, it => it.finding = found(2)))
   true_one = correction("hana", found(2))
   false_one = each(
     Correction { ..true_one, by_id: "ann" },
@@ -130,7 +138,7 @@ test "every correction is kept, with who made it, its day, and the values before
     Correction { ..true_one, after: found(3) },
   )
   expect not is_allowed("hana", db => {
-    set_finding(edit db, found(2))
+    correct(edit db, found(2), "hana")
     db.corrections.put(("ford", "1", 1), false_one)
   })
 }
@@ -145,9 +153,57 @@ test "no correction is removed, rewritten or made up" {
 }
 
 test "a measurement that was corrected before corrections were kept still says who did it" {
-  expect not is_allowed("ann", db => {
-    _ = db.measurements.update(("ford", "1"), it => { it.earlier_corrector_id = "hana" })
+  expect not is_allowed("ann", db => amend(edit db, it => it.earlier_corrector_id = "hana"))
+}
+
+const each_value_fixed = [Fixed { taken_on: true }, Fixed { level: true }, Fixed { flow: true }]
+
+// Ann's measurement has a flow of 3 here.
+fn example_with(fixed: Fixed) -> State {
+  var db = example_state()
+  amend(edit db, it => it = Measurement { ..it, finding: gauged(found(1)), fixed })
+  db
+}
+
+fn gauged(finding: Finding) -> Finding { Finding { ..finding, flow: 3 } }
+
+test "a value is fixed exactly when its last change was a hydrologist's" {
+  (fixed, user_id) = (each(each_value_fixed), each("ann", "hana"))
+  expect not is_allowed(user_id, db => amend(edit db, it => it.fixed = fixed))
+  expect not is_allowed_from(
+    example_with(fixed),
+    user_id,
+    db => amend(edit db, it => it.fixed = Fixed {}),
+  )
+  expect not is_allowed("hana", db => {
+    correct(edit db, gauged(found(2, age_in_days: 1)), "hana")
+    amend(edit db, it => it.fixed = fixed)
   })
+
+  expect not is_allowed("hana", db => {
+    db.measurements.put(("ford", "2"), Measurement { finding: found(1), author_id: "hana", fixed })
+  })
+}
+
+test "only a hydrologist changes a fixed value, apart from a blank flow" {
+  each_value_changed = [gauged(found(1, age_in_days: 1)), gauged(found(2)), found(1)]
+  (fixed, changed) = (each(0..3), each(0..3))
+  (before, finding) = (example_with(each_value_fixed[fixed]), each_value_changed[changed])
+  expect is_allowed_from(before, "ann", db => correct(edit db, finding, "ann"))
+    == (fixed != changed)
+  expect is_allowed_from(before, "hana", db => correct(edit db, finding, "hana"))
+
+  var cleared = example_state()
+  amend(edit cleared, it => it.fixed.flow = true)
+  expect is_allowed_from(cleared, "ann", db => correct(edit db, gauged(found(1)), "ann"))
+}
+
+test "only a hydrologist moves a measurement's date later" {
+  var before = example_state()
+  amend(edit before, it => it.finding = found(1, age_in_days: 1))
+  user_id = each("ann", "hana")
+  expect is_allowed_from(before, user_id, db => correct(edit db, found(1), user_id))
+    == (user_id == "hana")
 }
 
 test "no measurement is dated in the future" {
