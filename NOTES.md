@@ -16,6 +16,7 @@ There are none.
 - A visit gives at most one measurement, and only its holder enters it. It's marked as measured exactly when it has one.
 - Once someone has claimed a station again, none of their earlier visits to it takes a result.
 - A measurement is never deleted, and never put in someone else's name.
+- No technician changes a date, level or flow that a hydrologist's correction has set, apart from filling in a blank flow, or moves a measurement's date later.
 - No correction is lost or rewritten, so every value that a measurement has had since corrections began to be kept can be seen.
 - No reading or measurement is dated in the future, even after a change of time zone, unless the server's clock has been set back.
 
@@ -41,6 +42,8 @@ There are none.
 - Today's sheet of readings moves on at midnight, but waits until what's been typed in it is saved.
 - A measurement's flow may be left blank, and added later as a correction. A correction's date is only checked if it changes. A corrected measurement shows who last changed it.
 - Every correction is kept: who made it, on what day, and each value that it changed, before and after. Anyone who is signed in can open these by History on the measurement's row, newest first. A save that changes nothing adds none, and nor does striking out or restoring. One from before corrections were kept shows only who made it, and still does after later ones.
+- A date, level or flow is fixed if its last change was made by someone who was then a hydrologist. Its author can still change the other values and the note, move an unfixed date earlier, and fill in a blank flow, which is then theirs to change again. Entering a measurement fixes nothing, and nor does a correction from before they were kept.
+- A correction with any refused part saves nothing, and names a value that's refused.
 - Correcting a level, or redrawing a station's bands, recounts at once. A measurement that's struck out counts toward nothing until it's restored.
 - A measurement that a fast clock has left in the future is marked as such, and counts toward nothing until its date is corrected or comes.
 - The hydrologist says how many months a measurement counts for at each station, starting at 24. It stops on the same day of the month that many months later, or on that month's last day if it's shorter. It stays on record, and its band opens again by itself.

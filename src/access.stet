@@ -4,7 +4,7 @@ import calls
 import unicode { name_key }
 import server/backend { User }
 import ./roles
-import ./rows { Measurement, Station, Visit }
+import ./rows { Finding, Fixed, Measurement, Station, Visit }
 import ./state { State }
 
 // ## Stations
@@ -60,6 +60,36 @@ pub fn measurement_to_correct(db: State, user: User, station_id: Str, id: Str) -
   }
 
   saved
+}
+
+// Returns the values that this user can't change. A blank flow can always be filled in.
+pub fn fixed_for(user: User, saved: Measurement) -> Fixed {
+  if roles.is_hydrologist(user.role) { return Fixed {} }
+  Fixed { ..saved.fixed, flow: saved.fixed.flow and saved.finding.flow is not none }
+}
+
+pub fn check_correction(user: User, saved: Measurement, typed: Finding) {
+  (fixed, was) = (fixed_for(user, saved), saved.finding)
+  if fixed.level and typed.level != was.level { fail fixed_error("level", field: "level") }
+  if fixed.flow and typed.flow != was.flow { fail fixed_error("flow", field: "flow") }
+  if fixed.taken_on and typed.taken_on != was.taken_on { fail fixed_error("date", field: "taken_on") }
+  if typed.taken_on > was.taken_on and not roles.is_hydrologist(user.role) {
+    fail calls.invalid("Only a hydrologist can move a measurement's date later.", field: "taken_on")
+  }
+}
+
+fn fixed_error(value_name: Str, field: Str) -> calls.CallError {
+  calls.invalid("A hydrologist corrected the {value_name}, so only a hydrologist can change it.", field)
+}
+
+// A hydrologist's correction fixes each value that it changes, whatever their role later becomes.
+pub fn fixed_after(user: User, saved: Measurement, typed: Finding) -> Fixed {
+  is_hydrologist = roles.is_hydrologist(user.role)
+  var fixed = saved.fixed
+  if typed.taken_on != saved.finding.taken_on { fixed.taken_on = is_hydrologist }
+  if typed.level != saved.finding.level { fixed.level = is_hydrologist }
+  if typed.flow != saved.finding.flow { fixed.flow = is_hydrologist }
+  fixed
 }
 
 // ## Visits

@@ -103,6 +103,8 @@ export mutation correct(
   saved = access.measurement_to_correct(db, user, station_id, id)
   finding = change.over(saved.finding)
   if finding != saved.finding {
+    access.check_correction(user, saved, finding)
+
     // A date that was right when it was entered may not pass now, in another time zone.
     if finding.taken_on != saved.finding.taken_on { check_date(db, tx.now, id, finding) }
     db.corrections.insert(
@@ -114,7 +116,11 @@ export mutation correct(
         after: finding,
       },
     )
-    db.measurements.put((station_id, id), Measurement { ..saved, finding })
+    db.measurements.put((station_id, id), Measurement {
+      ..saved,
+      finding,
+      fixed: access.fixed_after(user, saved, finding),
+    })
   }
 
   finding

@@ -278,7 +278,7 @@ test "a result and a release that cross never lose the measurement" {
   })
 }
 
-test "a visit is dated from its claim to today, and its holder can correct it within those" {
+test "a visit is dated from its claim to today, and its holder can move it back to the claim" {
   play(() => {
     (ford, ann) = (ford_in_flood(hydrologist()), joined("ann"))
     visit = ann.send(claiming(ford))
@@ -288,14 +288,13 @@ test "a visit is dated from its claim to today, and its holder can correct it wi
       and e.message == too_early
     expect ann.send(Server.visits.record(visit, found(2, age_in_days: -3))) fails e
       and e.message == "That day hasn't come yet."
-    ann.send(Server.visits.record(visit, found(2)))
+    entered = found(2, age_in_days: -2)
+    ann.send(Server.visits.record(visit, entered))
 
-    backdated = Edit.of(found(2), found(2, age_in_days: 1))
+    backdated = Edit.of(entered, found(2, age_in_days: 1))
     expect ann.send(Server.measurements.correct(ford, visit, backdated)) fails e
       and e.message == too_early
-    _ = ann.send(
-      Server.measurements.correct(ford, visit, Edit.of(found(2), found(0.2, age_in_days: -2)))
-    )
+    _ = ann.send(Server.measurements.correct(ford, visit, Edit.of(entered, found(0.2))))
     expect counted_at(ann, ford) == [1, 0, 0]
   })
 }
