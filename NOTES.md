@@ -43,6 +43,7 @@ There are none.
 - A measurement's flow may be left blank, and added later as a correction. A correction's date is only checked if it changes. A corrected measurement shows who last changed it.
 - Every correction is kept: who made it, on what day, and each value that it changed, before and after. Anyone who is signed in can open these by History on the measurement's row, newest first. A save that changes nothing adds none, and nor does striking out or restoring. One from before corrections were kept shows only who made it, and still does after later ones.
 - A date, level or flow is fixed if its last change was made by someone who was then a hydrologist. Its author can still change the other values and the note, move an unfixed date earlier, and fill in a blank flow, which is then theirs to change again. Entering a measurement fixes nothing, and nor does a correction from before they were kept.
+- The author's form shows a fixed value as such, and says why. If one is fixed while they're typing, it's put back to the hydrologist's. As in any form, someone else's change that comes after they've begun typing is pointed out at their first Save, and the second saves the rest.
 - A correction with any refused part saves nothing, and names a value that's refused.
 - Correcting a level, or redrawing a station's bands, recounts at once. A measurement that's struck out counts toward nothing until it's restored.
 - A measurement that a fast clock has left in the future is marked as such, and counts toward nothing until its date is corrected or comes.

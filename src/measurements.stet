@@ -5,7 +5,7 @@ import time { Date }
 import server/backend { Staff, Tx, User }
 import ./access
 import ./account
-import ./rows { Correction, Finding, Measurement }
+import ./rows { Correction, Finding, Fixed, Measurement }
 import ./state { State }
 
 // A measurement as someone saw it when they chose to strike it out or restore it.
@@ -17,6 +17,7 @@ pub data ListedMeasurement {
   went_for: Text?,  // This is the band that prompted the trip, if there was one.
   corrected_by: Text?,
   may_correct: Bool,
+  fixed: Fixed,  // This user can't change these values.
 }
 
 fn Recorded.new(station_id: Str, id: Str, saved: Measurement) -> Recorded {
@@ -34,6 +35,7 @@ export query at_station(user: User, db: State, station_id: Text) -> List<ListedM
       went_for: db.visits.get(row.key().1)?.band_name,
       corrected_by: last_corrector_id(db, row.key(), saved).map(id => account.name_of(db, id)),
       may_correct: access.may_correct(user, saved),
+      fixed: access.fixed_for(user, saved),
     }
   })
 

@@ -1,3 +1,4 @@
+import tasks
 import test_tabs { BrowserTab, css }
 import server/scenarios { TestClient, becomes_true, kill, move_clock, start, wait }
 import ../share/bands { Level }
@@ -269,5 +270,128 @@ test "only a hydrologist moves a date later, or makes a lapsed measurement count
       and e.message == fixed_date
     wait(24h)
     expect counted_at(hana, ford) == [0, 0]
+  })
+}
+
+table Value | label: Str        | typed: Str   | corrected: Str {
+  level     | "Level found (m)" | "1.7"        | "0.500"
+  flow      | "Flow (m³/s)"     | "33"         | "3.200"
+  date      | "Date"            | "2027-03-01" | "2027-03-02"
+}
+
+// Plays `scene` on March 3, with Ann's form open on the result that she has just entered. It's
+// given Hana, that tab and Ford's id.
+fn play_correcting(scene: fn(TestClient, BrowserTab, Str)) {
+  play(() => {
+    (hana, ann) = (hydrologist(), joined("ann"))
+    ford = two_band_ford(hana)
+    visit = ann.send(claiming(ford))
+    wait(48h)
+    ann.send(Server.visits.record(visit, Finding { ..found(1.5, age_in_days: -2), flow: 32 }))
+    tab = ann.open_tab("/stations/{ford}")
+    tab.set_allowed(:dialogs, true)
+    open_correction(tab)
+    scene(hana, tab, ford)
+  })
+}
+
+fn open_correction(tab: BrowserTab) { tab.click(css("#measurements button", text: "Correct")) }
+
+fn fix(hana: TestClient, station_id: Str, value: Value) {
+  change_newest(hana, station_id, it => match value {
+    :level => it.level = 0.5
+    :flow => it.flow = 3.2
+    :date => it.taken_on = days_ago(-1)
+  })
+
+  wait(5s)
+}
+
+fn fixed_in(tab: BrowserTab) -> List<Value> { Value.all.filter(it => tab.is_disabled(it.label)) }
+
+test "its author's form shows a value as fixed and says why, but a hydrologist's doesn't"
+    with test_tabs {
+  value = each(Value.all)
+  play_correcting((hana, tab, ford) => {
+    expect fixed_in(tab).is_empty()
+    fix(hana, ford, value)
+    expect fixed_in(tab) == [value] and tab.value(value.label) == value.corrected
+    expect tab.has_text(css("dialog label:has(:disabled)"), "a hydrologist corrected this")
+
+    office = hana.open_tab("/stations/{ford}")
+    open_correction(office)
+    expect fixed_in(office).is_empty()
+
+    change_newest(hana, ford, it => it.flow = none)
+    wait(5s)
+    expect not tab.is_disabled("Flow (m³/s)") and tab.value("Flow (m³/s)") == ""
+  })
+}
+
+test "a value that's fixed while it's being typed is put back, and the rest can be saved"
+    with test_tabs {
+  value = each(Value.all)
+  play_correcting((hana, tab, ford) => {
+    tab.type(value.label, each(value.typed, if value is :date { "" } else { "1..7" }))
+    tab.type("Notes", "Weedy")
+    fix(hana, ford, value)
+    hanas = newest_at(hana, ford).finding
+    expect tab.value(value.label) == value.corrected
+
+    // The first press points out the change, as it does in any form that someone has begun.
+    tab.click("Save")
+    expect tab.has_text(css("dialog"), "This changed while you were editing.")
+    tab.click("Save")
+    expect newest_at(hana, ford).finding == Finding { ..hanas, note: "Weedy" }
+  })
+}
+
+test "a draft of a value that has since been fixed doesn't block the form" with test_tabs {
+  value = each(Value.all)
+  play_correcting((hana, tab, ford) => {
+    tab.type(value.label, value.typed)
+    tab.press("escape")
+    fix(hana, ford, value)
+    hanas = newest_at(hana, ford).finding
+    tab.reload()
+    open_correction(tab)
+    expect tab.value(value.label) == value.corrected
+    tab.type("Notes", "Weedy")
+    tab.click("Save")
+    expect newest_at(hana, ford).finding == Finding { ..hanas, note: "Weedy" }
+  })
+}
+
+test "a later date is refused at its field, and the rest of that form isn't saved" with test_tabs {
+  play_correcting((hana, tab, ford) => {
+    tab.type("Date", "2027-03-02")
+    tab.click("Save")
+    open_correction(tab)
+    tab.type("Date", "2027-03-03")
+    tab.type("Flow (m³/s)", "3.3")
+    tab.click("Save")
+    expect tab.is_visible(later_date) and tab.is_focused("Date")
+    expect newest_at(hana, ford).finding == Finding { ..found(1.5, age_in_days: -1), flow: 32 }
+  })
+}
+
+test "of two corrections that cross, one is kept and the other is told to look again" {
+  play(() => {
+    (hana, ann) = (hydrologist(), joined("ann"))
+    (ford, id) = anns_result(hana, ann, found(1.5))
+    simulate(only: [], () => {
+      typed = [found(0.5), found(1.6)]
+      calls_made = [
+        hana.new_call(Server.measurements.correct(ford, id, Edit.of(found(1.5), typed[0]))),
+        ann.new_call(Server.measurements.correct(ford, id, Edit.of(found(1.5), typed[1]))),
+      ]
+      replies = tasks.map_index(2, i => calls_made[i].send())
+      winner = replies.find_where(it => it.status() == 200) else panic("both were refused")
+      expect replies[1 - winner].contains("changed since")
+      expect newest_at(ann, ford).finding == typed[winner]
+      expect ann.send(Server.measurements.history(ford, id)).corrections
+          .map(it => (it.before, it.after))
+        == [(found(1.5), typed[winner])]
+    })
   })
 }

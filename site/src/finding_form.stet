@@ -1,31 +1,44 @@
 // The fields for what was found at the river, and the dialogs that add and correct a measurement.
 import drafts
 import editing { Draft }
+import form_state
 import time { Date }
 import widgets/dialog
 import ../../share/bands { Bands }
 import ../../src/measurements { Recorded }
-import ../../src/rows { Finding }
+import ../../src/rows { Finding, Fixed }
 import ./layout { Field }
 import ./wording
 
-pub view FindingFields(edit finding: Draft<Finding>, bands: Bands) {
+const why_fixed = "Fixed: a hydrologist corrected this, so only a hydrologist can change it."
+
+pub view FindingFields(edit finding: Draft<Finding>, bands: Bands, fixed: Fixed = Fixed {}) {
   <div class="columns" style.--column-width="9rem">
     <Field
       label="Level found (m)"
+      hint={if fixed.level { why_fixed } else { "" }}
       autocomplete="off"
       value={edit @finding.level}
+      disabled={fixed.level}
       required
       autofocus
     />
     <Field
       label="Flow (m³/s)"
-      hint="You can add this later."
+      hint={if fixed.flow { why_fixed } else { "You can add this later." }}
       inputmode="decimal"
       autocomplete="off"
       value={edit @finding.flow}
+      disabled={fixed.flow}
     />
-    <Field label="Date" type="date" value={edit @finding.taken_on} required/>
+    <Field
+      label="Date"
+      hint={if fixed.taken_on { why_fixed } else { "" }}
+      type="date"
+      value={edit @finding.taken_on}
+      disabled={fixed.taken_on}
+      required
+    />
   </div>
   <p class="alert primary" role="status">
     if @finding.level.value() is some(level) {
@@ -71,11 +84,23 @@ pub view AddMeasurement(station_id: Text, bands: Bands, today: Date, on.close) {
   </dialog.Dialog>
 }
 
-pub view CorrectMeasurement(recorded: Recorded, bands: Bands, on.close) {
+pub view CorrectMeasurement(recorded: Recorded, fixed: Fixed, bands: Bands, on.close) {
   var draft = Draft.of(recorded.finding)
+
+  // If a value is fixed while they're typing in it, what they typed would stop every save. A form
+  // that they haven't begun follows by itself, and setting a value there would count as an edit.
+  task take_back_fixed {
+    run while form_state.is_dirty("correction")
+    restart on fixed, recorded.finding
+
+    if fixed.level { @draft.level.set(recorded.finding.level) }
+    if fixed.flow { @draft.flow.set(recorded.finding.flow) }
+    if fixed.taken_on { @draft.taken_on.set(recorded.finding.taken_on) }
+  }
 
   <dialog.Dialog aria-label="Correct a measurement" class="roomy" on.close={on.close()}>
     <form
+      id="correction"
       edits={edit @draft}
       key={recorded.id}
       on.submit={
@@ -85,7 +110,7 @@ pub view CorrectMeasurement(recorded: Recorded, bands: Bands, on.close) {
     >
       <h2>"Correct a measurement"</h2>
       <drafts.Autosave name="correction {recorded.id}"/>
-      <FindingFields finding={edit @draft} bands={bands}/>
+      <FindingFields finding={edit @draft} bands={bands} fixed={fixed}/>
       <footer>
         <button class="primary">"Save"</button>
         <button

@@ -102,6 +102,7 @@ pub view MeasurementsTable(listed: List<ListedMeasurement>, survey: Survey, may_
   if listed.first_where(it => it.recorded.id == @correcting_id) is some(found) {
     <CorrectMeasurement
       recorded={found.recorded}
+      fixed={found.fixed}
       bands={survey.station.bands}
       on.close={@correcting_id = none}
     />
