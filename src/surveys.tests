@@ -1,12 +1,13 @@
 import calls { Edit, Seen }
 import test_tabs { BrowserTab, css }
-import server/scenarios
+import server/scenarios { TestClient }
 import ./account { hydrologist }
 import ./main { days_ago, play }
 import ./measurements { found, measured_column, newest_at }
 import ./readings { read_gauge }
 import ./rows { Finding }
 import ./stations { Setup, add_station, example_setup }
+import ./visits { two_band_ford }
 import ../share/bands { Band, example_bands }
 
 with scenarios
@@ -101,6 +102,36 @@ test "the charts show each station's gaps, and the totals leave out extras and r
     expect tab.texts(css("tbody td:nth-child(5)"))
       == ["Retired", "Band finished", "No current reading"]
     expect tab.texts(css("tbody td:nth-child(6)")) == ["0", "3", "6"]
+  })
+}
+
+fn set_retired(hana: TestClient, station_id: Str, is_retired: Bool) {
+  seen = hana.send(Server.stations.setup(station_id))
+  _ = hana.send(Server.stations.update(station_id, Edit.of(seen, Setup { ..seen, is_retired })))
+}
+
+test "a retired station needs nothing, and shows what was measured, until it's back in use"
+    with test_tabs {
+  play(() => {
+    hana = hydrologist()
+    ford = two_band_ford(hana)
+    hana.send(Server.measurements.add(ford, Finding { ..found(1.5), flow: 3 }))
+    set_retired(hana, ford, true)
+    tab = hana.open_tab("/stations/{ford}")
+    expect tab.texts(css(".stats dd"))[4..] == ["0", "in 0 of 2 bands"]
+    expect tab.texts(css("#bands tbody td:nth-child(n+4)")) == ["1 of 2", "0", "0 of 2", "0"]
+    expect tab.count(css(".unfinished")) == 0 and dots_in(tab, "main") == [(1, 0), (0, 0)]
+    expect tab.count(css(".point")) == 2
+    tab.click("Stations")
+    expect tab.texts(css("tbody td:nth-child(6)")) == ["0"]
+
+    set_retired(hana, ford, false)
+    tab.reload()
+    expect tab.texts(css("tbody td:nth-child(6)")) == ["3"]
+    tab.click("Ford")
+    expect tab.texts(css(".stats dd"))[4..] == ["3", "in 2 of 2 bands"]
+    expect tab.texts(css("#bands tbody td:nth-child(n+4)")) == ["1 of 2", "1", "0 of 2", "2"]
+    expect tab.count(css(".unfinished")) == 6 and dots_in(tab, "main") == [(1, 1), (0, 2)]
   })
 }
 
