@@ -48,9 +48,14 @@ pub spec fn days_seen_in(db: State, id: Str, band: Band, today: Date) -> Int {
   read_in_year(db, id, today).count(reading => band.contains(reading.level))
 }
 
+pub spec fn still_needed(station: Station, band: Band, counted: Int) -> Int {
+  if station.is_retired or counted >= band.needed { 0 } else { band.needed - counted }
+}
+
 pub spec fn is_true_gap(db: State, id: Str, station: Station, gap: Gap, today: Date) -> Bool {
   gap.counted == counted_in(db, id, station, gap.band, today)
     and gap.days_seen == days_seen_in(db, id, gap.band, today)
+    and gap.remaining() == still_needed(station, gap.band, gap.counted)
 }
 
 // The river stands in this band, which is short of measurements.
