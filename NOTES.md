@@ -32,7 +32,7 @@ There are none.
 - A band includes its lower limit and not its upper one, so 1.200 m is in "1.200 to 2.000" and not in "0.500 to 1.200".
 - A measurement whose level is in no band is kept, and counts toward none. The lowest and the highest band may be left open-ended, so that no drought or flood is missed.
 - A station has from 1 to 12 bands, and each needs from 1 to 20 measurements. No two stations have the same name, and no two bands of a station do.
-- A station is retired, and never deleted. It keeps its records and any open claim, and takes no more readings or claims.
+- A station is retired, and never deleted. It keeps its records and any open claim, and takes no more readings or claims. Until it's brought back into use, every screen says that it needs 0 and no chart marks a band as unfinished, but what has been measured still shows.
 - A station has one reading a day. The hydrologist can change or clear any day's.
 - A station is "currently" in the band of today's reading, or failing that yesterday's. With anything older, it isn't offered.
 - A band is as rarely seen as its share of the station's readings in the last 365 days. A station with few readings is ranked on those few, and the list says so.

@@ -8,12 +8,17 @@ pub Reading is Json
 
 // How far one band is from finished. `days_seen` is how many of the last year's readings were in
 // it.
-pub data Gap { band: Band, counted: Size, days_seen: Size }
+pub data Gap { band: Band, counted: Size, days_seen: Size, is_retired: Bool }
 
+// A retired station needs nothing, whatever has been measured there.
 pub fn Gap.remaining(self) -> Int {
-  claim if @counted < @band.needed { @counted + result == @band.needed } else { result == 0 }
+  claim if @counted < @band.needed and not @is_retired {
+    @counted + result == @band.needed
+  } else {
+    result == 0
+  }
 
-  max(0, @band.needed - @counted)
+  if @is_retired { 0 } else { max(0, @band.needed - @counted) }
 }
 
 // Where the river stands. Only an unfinished band makes the station a job.

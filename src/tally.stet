@@ -28,6 +28,7 @@ pub fn gaps(
   // A band's count goes by the levels that were found, and by nothing else about the trips.
   claim every i, gap in result {
     gap.band == station.bands[i]
+      and gap.is_retired == station.is_retired
       and gap.counted == measured.count(it => counts_toward(station, gap.band, it, today))
       and gap.days_seen == levels_read.count(level => gap.band.contains(level))
   }
@@ -38,6 +39,7 @@ pub fn gaps(
       it => still_counts(station, it, today) and band.contains(it.finding.level)
     ),
     days_seen: levels_read.count(level => band.contains(level)),
+    is_retired: station.is_retired,
   })
 }
 
@@ -69,7 +71,9 @@ pub proof fn only_recent_counts(station: Station, one: Measurement, today: Date)
 
 pub fn standing(station: Station, tallied: [Gap], latest: Reading?, today: Date) -> Standing {
   require tallied.size == station.bands.size
-  require every i in 0..tallied.size { tallied[i].band == station.bands[i] }
+  require every i in 0..tallied.size {
+    tallied[i].band == station.bands[i] and tallied[i].is_retired == station.is_retired
+  }
 
   // A station is a job exactly when a current reading is in a band that's short of measurements.
   claim (result is :unfinished(_))

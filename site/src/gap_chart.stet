@@ -34,8 +34,10 @@ pub view SmallGauge(survey: Survey) {
 }
 
 pub view Dots(gap: Gap) {
+  filled = min(Int(gap.counted), Int(gap.band.needed))
+
   <span class="dots" role="img" aria-label="{gap.band.name}: {wording.progress(gap)} measured">
-    for i in 0..gap.band.needed key i { <span class="dot" class.filled={i < gap.counted}></span> }
+    for i in 0..filled + gap.remaining() key i { <span class="dot" class.filled={i < filled}></span> }
   </span>
 }
 

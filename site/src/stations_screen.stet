@@ -29,7 +29,7 @@ fn Row.new(survey: Survey) -> Row {
     ) else "",
     band: survey.standing.gap()?.band.name else "",
     standing: wording.standing(survey.standing),
-    remaining: if survey.station.is_retired { 0 } else { survey.gaps.sum(gap => gap.remaining()) },
+    remaining: survey.gaps.sum(gap => gap.remaining()),
   }
 }
 

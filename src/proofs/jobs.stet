@@ -5,6 +5,7 @@ spec fn Job.is_in_bounds(self) -> Bool {
   1 <= @survey.days_read <= 365
     and @gap.days_seen <= @survey.days_read
     and @gap.counted < @gap.band.needed
+    and not @gap.is_retired
 }
 
 spec fn are_ready_to_sort(jobs: [Job]) -> Bool {
