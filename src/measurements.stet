@@ -55,18 +55,28 @@ pub data History {
 }
 
 export query history(_user: User, db: State, station_id: Text, id: Text) -> History {
+  // Anyone who is signed in is sent every correction that was kept, as it was kept.
+  claim succeeds == (db.measurements.row((station_id, id)) is not none)
+  claim if succeeds {
+    every number: Int {
+      if db.corrections.row((station_id, id, number)) is some(kept) {
+        any it in result.corrections {
+          (it.day, it.before, it.after) == (kept.day, kept.before, kept.after)
+            and it.by == account.name_of(db, kept.by_id)
+        }
+      }
+    }
+  }
+
   saved = access.measurement(db, station_id, id)
+  newest_first = db.corrections.all().under((station_id, id)).reversed().to_list()
   History {
-    corrections: db.corrections.all()
-      .under((station_id, id))
-      .reversed()
-      .values()
-      .map(it => ListedCorrection {
-        by: account.name_of(db, it.by_id),
-        day: it.day,
-        before: it.before,
-        after: it.after,
-      }),
+    corrections: newest_first.map(((_, it)) => ListedCorrection {
+      by: account.name_of(db, it.by_id),
+      day: it.day,
+      before: it.before,
+      after: it.after,
+    }),
     earlier_corrector: saved.earlier_corrector_id.map(by_id => account.name_of(db, by_id)),
   }
 }

@@ -150,6 +150,16 @@ test "each correction is kept with its day, and a save that changes nothing adds
   })
 }
 
+test "a row names whoever corrected it before corrections were kept, until there's a later one" {
+  saved = Measurement { finding: found(1), author_id: "ann", earlier_corrector_id: "hana" }
+  var db = State {}
+  expect last_corrector_id(db, ("ford", "1"), saved) == "hana"
+  later = Correction { by_id: "ann", day: days_ago(0), before: found(1), after: found(2) }
+  db.corrections.insert(("ford", "1", 0), later)
+  expect last_corrector_id(db, ("ford", "1"), saved) == "ann"
+  expect last_corrector_id(db, ("ford", "10"), saved) == "hana"
+}
+
 // Opens the corrections of the station's one measurement, and returns the cells of their table.
 fn history_cells(client: TestClient, station_id: Str) -> List<Text> {
   tab = client.open_tab("/stations/{station_id}")
