@@ -1,5 +1,8 @@
 #!/usr/bin/env python3
-"""Gives the built server 300 stations with two years of readings each, and checks the job list."""
+"""Gives the built server 300 stations with two years of readings each, and checks the job list.
+
+Then one person claims one station 1,000 times, and corrects one measurement 1,000 times.
+"""
 import datetime
 import http.cookiejar
 import json
@@ -10,7 +13,7 @@ import time
 import urllib.request
 import uuid
 
-STATIONS, DAYS = 300, 730
+STATIONS, DAYS, REPEATS = 300, 730, 1_000
 URL = os.environ["URL"]
 BANDS = [
     {"id": 1, "name": "Low", "below": 1, "needed": 3},
@@ -26,6 +29,13 @@ def call(path, **arguments):
     request = urllib.request.Request(f"{URL}/_calls/{path}", json.dumps(arguments).encode(), headers)
     with opener.open(request, timeout=60) as reply:
         return json.loads(reply.read() or "null")
+
+
+def timed(path, **arguments):
+    started = time.monotonic()
+    result = call(path, **arguments)
+    print(f"{path} took {time.monotonic() - started:.3f} s.")
+    return result
 
 
 def wait_until_serving():
@@ -55,10 +65,33 @@ def check_the_list():
     for number, count in enumerate(flood_days):
         add_station(f"Station {number}", today, count)
 
-    started = time.monotonic()
-    jobs = call("jobs/board")["jobs"]
-    print(f"The list of {len(jobs)} jobs took {time.monotonic() - started:.3f} s.")
+    jobs = timed("jobs/board")["jobs"]
     assert [job["gap"]["days_seen"] for job in jobs] == sorted(flood_days)
+    return jobs[0]["survey"]["id"], today
+
+
+def check_many_visits(station_id):
+    """Returns the last visit's id."""
+    for _ in range(REPEATS):
+        visit_id = call("visits/claim_job", seen={"station_id": station_id, "band_name": "High"})
+        call("visits/release", id=visit_id)
+    assert [visit["id"] for visit in timed("visit_log/latest") if visit["may_record"]] == [visit_id]
+    return visit_id
+
+
+def check_many_corrections(station_id, visit_id, today):
+    """Each correction replaces a note of the greatest length."""
+    findings = [
+        {"taken_on": str(today), "level": 2, "note": str(number).ljust(1_000, "é")}
+        for number in range(REPEATS + 1)
+    ]
+    call("visits/record", id=visit_id, finding=findings[0])
+    for was, now in zip(findings, findings[1:]):
+        call("measurements/correct", station_id=station_id, id=visit_id, change={"was": was, "now": now})
+    kept = timed("measurements/history", station_id=station_id, id=visit_id)["corrections"]
+    assert [it["before"]["note"] for it in reversed(kept)] == [it["note"] for it in findings[:-1]]
+    timed("measurements/at_station", station_id=station_id)
+    timed("jobs/board")
 
 
 settings = {"ADMIN_EMAIL": "hana@example.com", "ADMIN_PASSWORD": "a-long-password"}
@@ -66,7 +99,8 @@ with open("server.log", "w") as log:
     server = subprocess.Popen([os.environ["PROGRAM"]], env=os.environ | settings, stderr=log)
     try:
         wait_until_serving()
-        check_the_list()
+        station_id, today = check_the_list()
+        check_many_corrections(station_id, check_many_visits(station_id), today)
     finally:
         server.terminate()
         server.wait()
