@@ -72,14 +72,20 @@ pub fn check_correction(user: User, saved: Measurement, typed: Finding) {
   (fixed, was) = (fixed_for(user, saved), saved.finding)
   if fixed.level and typed.level != was.level { fail fixed_error("level", field: "level") }
   if fixed.flow and typed.flow != was.flow { fail fixed_error("flow", field: "flow") }
-  if fixed.taken_on and typed.taken_on != was.taken_on { fail fixed_error("date", field: "taken_on") }
+  if fixed.taken_on and typed.taken_on != was.taken_on {
+    fail fixed_error("date", field: "taken_on")
+  }
+
   if typed.taken_on > was.taken_on and not roles.is_hydrologist(user.role) {
     fail calls.invalid("Only a hydrologist can move a measurement's date later.", field: "taken_on")
   }
 }
 
 fn fixed_error(value_name: Str, field: Str) -> calls.CallError {
-  calls.invalid("A hydrologist corrected the {value_name}, so only a hydrologist can change it.", field)
+  calls.invalid(
+    "A hydrologist corrected the {value_name}, so only a hydrologist can change it.",
+    field,
+  )
 }
 
 // A hydrologist's correction fixes each value that it changes, whatever their role later becomes.

@@ -17,7 +17,12 @@ pub fn may_amend(tx: Tx, was: Measurement?, will_be: Measurement?) -> Bool {
 }
 
 // Returns what has to be kept of this change, or none if it corrects nothing.
-pub fn correction_made(tx: Tx, today: Date, was: Measurement?, will_be: Measurement?) -> Correction? {
+pub fn correction_made(
+  tx: Tx,
+  today: Date,
+  was: Measurement?,
+  will_be: Measurement?,
+) -> Correction? {
   (before, after) = ((try was).finding, (try will_be).finding)
   if before == after { none } else { Correction { by_id: tx.user_id, day: today, before, after } }
 }

@@ -35,6 +35,7 @@ view CorrectionsTable(history: History) {
     day: history.corrections[i].day,
     by: history.corrections[i].by,
   })
+
   live columns = [
     data_table.column("day", "Day", sortable: false),
     data_table.column("by", "By", sortable: false),
@@ -69,8 +70,14 @@ fn changes(before: Finding, after: Finding) -> List<Text> {
     lines.push("Level from {wording.metres(level)} to {wording.metres(after.level)}")
   }
 
-  if flow != after.flow { lines.push("Flow from {flow_text(flow)} to {flow_text(after.flow)}") }
-  if note != after.note { lines.push("Notes from {note_text(note)} to {note_text(after.note)}") }
+  if flow != after.flow {
+    lines.push("Flow from {flow_text(flow)} to {flow_text(after.flow)}")
+  }
+
+  if note != after.note {
+    lines.push("Notes from {note_text(note)} to {note_text(after.note)}")
+  }
+
   lines
 }
 

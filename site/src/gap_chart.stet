@@ -37,7 +37,9 @@ pub view Dots(gap: Gap) {
   filled = min(Int(gap.counted), Int(gap.band.needed))
 
   <span class="dots" role="img" aria-label="{gap.band.name}: {wording.progress(gap)} measured">
-    for i in 0..filled + gap.remaining() key i { <span class="dot" class.filled={i < filled}></span> }
+    for i in 0..filled + gap.remaining() key i {
+      <span class="dot" class.filled={i < filled}></span>
+    }
   </span>
 }
 
