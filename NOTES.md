@@ -8,7 +8,7 @@ There are none.
 ### Who may do what
 - A stranger sees nothing and changes nothing. People get in only by a hydrologist's invitation.
 - A technician sees every station, reading, visit and measurement, but nobody else's email address. They claim visits, release their own, and enter and correct their own measurements.
-- A hydrologist can do all that a technician can. Only a hydrologist sets up stations and bands, enters readings, sets the time zone, adds a measurement that had no visit, strikes one out, corrects someone else's, and manages people.
+- A hydrologist can do all that a technician can. Only a hydrologist sets up stations and bands, sets a station's rating, days allowed for a flow and day the channel changed, enters readings, sets the time zone, adds a measurement that had no visit, strikes one out, accepts one or withdraws that, corrects someone else's, and manages people.
 
 ### Bands and measurements
 - No level is in two bands of a station.
@@ -18,7 +18,10 @@ There are none.
 - A measurement is never deleted, and never put in someone else's name.
 - No technician changes a date, level or flow that a hydrologist's correction has set, apart from filling in a blank flow, or moves a measurement's date later.
 - No correction is lost or rewritten, so every value that a measurement has had since corrections began to be kept can be seen.
-- No reading or measurement is dated in the future, even after a change of time zone, unless the server's clock has been set back.
+- No reading, measurement or channel change is dated in the future, even after a change of time zone, unless the server's clock has been set back.
+- A measurement whose flow is outside the rating's tolerance counts only while a hydrologist's acceptance of exactly its date, level and flow stands.
+- Nothing from before the channel changed, or whose flow is overdue, counts toward a band.
+- No setting or acceptance alters a measurement's values, ends a claim, or causes a result to be refused.
 
 ### Jobs and claims
 - A station is a job only while the river stands in a band that still needs measurements, and only then can it be claimed.
@@ -38,7 +41,7 @@ There are none.
 - A band is as rarely seen as its share of the station's readings in the last 365 days. A station with few readings is ranked on those few, and the list says so.
 - A reading that a fast clock has left in the future is hidden until its day, when it counts as that day's reading and can be changed. Meanwhile the time zone can't be changed.
 - The day changes at midnight in one time zone for everyone. That's UTC until a hydrologist takes their own device's, on the Readings screen.
-- A change of time zone that would take today back to before a reading or a measurement is refused, until that day has begun in the new zone.
+- A change of time zone that would take today back to before a reading, a measurement or a channel change is refused, until that day has begun in the new zone.
 - Today's sheet of readings moves on at midnight, but waits until what's been typed in it is saved.
 - A measurement's flow may be left blank, and added later as a correction. A correction's date is only checked if it changes. A corrected measurement shows who last changed it.
 - Every correction is kept: who made it, on what day, and each value that it changed, before and after. Anyone who is signed in can open these by History on the measurement's row, newest first. A save that changes nothing adds none, and nor does striking out or restoring. One from before corrections were kept shows only who made it, and still does after later ones.
@@ -48,7 +51,7 @@ There are none.
 - Correcting a level, or redrawing a station's bands, recounts at once. A measurement that's struck out counts toward nothing until it's restored.
 - A measurement that a fast clock has left in the future is marked as such, and counts toward nothing until its date is corrected or comes.
 - The hydrologist says how many months a measurement counts for at each station, starting at 24. It stops on the same day of the month that many months later, or on that month's last day if it's shorter. It stays on record, and its band opens again by itself.
-- Extra measurements in a finished band are kept, and don't make up for another band.
+- Extra measurements in a finished band are kept, and don't make up for another band. The Bands table says "3 of 3, and 3 extra".
 - A technician may hold claims on several stations. A claim stays open if the river leaves the band, or if its holder's account is disabled.
 - There's no limit on one person's visits, since everyone is invited and can be disabled.
 - The holder of a released visit can still enter what they found, whoever released it. That doesn't touch anyone else's claim on the station.
@@ -59,3 +62,17 @@ There are none.
 - When someone else releases a claim, its holder is told on the Jobs screen for three days, or until the visit closes. The Visits screen has the latest 1,000 visits, and a holder can enter a result there for any of theirs that has none and isn't closed.
 - Unsaved readings, results, measurements and stations are kept on the device for that account, even through a sign-out, until they're saved, canceled or discarded. Pasted readings and the forms about people aren't.
 - Only a hydrologist changes a person's name, on the People screen. The first one is called "Hydrologist" until they do.
+
+### Checking flows
+- A station may have a rating, a number of days allowed for a flow, and a day on which its channel changed. They're in its Set up form, where leaving one blank clears it, and everyone sees them on its page. Each change recounts at once. A station from before these settings has none.
+- A rating is a tolerance, a whole 1 to 50% that starts at 10, and 2 to 100 lines of "level, flow" in which both strictly rise. A tab or spaces may stand for the comma, the decimal mark is a point, and blank lines are skipped. The first bad line is named, and nothing in the form is saved. Clearing the lines clears the tolerance too.
+- A level's expected flow is on the straight line between the rating's neighbouring points. Below the first or above the last there's none, and nothing is queried.
+- A measurement is queried, whoever entered it, if its flow differs from the expected by more than the tolerance's share of the expected, without rounding. It then doesn't count.
+- From 1 to 365 days may be allowed for a flow, and a new station's form starts at 14. A measurement with no flow counts through that many days after its date, and then not until it has one.
+- Measurements dated before the day the channel changed count toward nothing, and aren't compared with the rating. That day is only checked if it changes. One that a fast clock has left in the future is marked as such, and still applies until it's corrected or cleared.
+- A hydrologist can accept a queried measurement, which lifts the query, and any hydrologist can withdraw that. Its row says who accepted it. Either is refused if the date, level or flow is no longer what they saw, but not for a changed note. One that isn't queried, or is already accepted, can't be accepted.
+- An acceptance ends for good when anyone changes the date, level or flow. It survives everything else, such as a new rating, striking out, or its hydrologist's demotion. It's no correction, and fixes no value.
+- "Counts toward" gives the first that applies: Struck out, In the future, Too old, Old channel, No flow (once overdue), Queried, or the band. Only a row that says Queried offers Accept, is marked as queried on the plots, or is among those that a job says are queried in its band.
+- The measurements table and its download give the expected flow to three decimals, even if the flow is blank, and the signed percentage difference to one, unless exactly 0 is expected. Halves round away from zero, and a difference that rounds to 0.0% has no sign. In the download they're the last two columns.
+- Once a level and a flow are typed, every measurement form shows both figures, and warns if it would be queried. It can still be saved.
+- To check lists queried measurements and all those with no flow, with any last day for it, oldest first and then by station name. It leaves out retired stations, and measurements that are struck out, in the future, too old or from the old channel. Hydrologists see everyone's and technicians their own, and the menu shows how many, unless there are none. Each can be corrected there, and a hydrologist can accept it or strike it out.
