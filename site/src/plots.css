@@ -2,7 +2,7 @@
 .plot svg { overflow: visible }
 .plot > svg { display: block; width: 100%; max-width: none; height: 17rem; background: var(--muted) }
 .stripe { fill: var(--card); stroke: var(--border) }
-.stripe.unfinished { fill: var(--needed-tint) }
+.stripe.unfinished { fill: var(--needed-tint); stroke: var(--needed) }
 .band-name { fill: var(--muted-foreground); font-weight: 600; dominant-baseline: middle }
 .tick { fill: var(--muted-foreground) }
 .tick.up { text-anchor: end; dominant-baseline: middle }
