@@ -31,7 +31,7 @@ test "a station shows each band's gap, and how often it was seen in the last yea
     tab = hana.open_tab("/stations/{ford}")
     expect band_cells(tab) == [
       "High", "2.000 m and above", "0 of 4 days", "0 of 3", "3",
-      "Middle", "0.500 to 1.200 m", "1 of 4 days", "2 of 1", "0",
+      "Middle", "0.500 to 1.200 m", "1 of 4 days", "1 of 1, and 1 extra", "0",
       "Low", "below 0.500 m", "2 of 4 days", "1 of 2", "1",
     ]
     expect measured_column(tab, 4) == ["No band", "Middle", "Middle", "Low", "Too old"]

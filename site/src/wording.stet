@@ -32,7 +32,11 @@ pub fn range(band: Band) -> Text {
   }
 }
 
-pub fn progress(gap: Gap) -> Text { "{gap.counted} of {gap.band.needed}" }
+pub fn progress(gap: Gap) -> Text {
+  (counted, needed) = (gap.counted, gap.band.needed)
+  if counted <= needed { return "{counted} of {needed}" }
+  "{needed} of {needed}, and {counted - needed} extra"
+}
 
 pub fn days_seen(gap: Gap, days_read: Int) -> Text {
   "{gap.days_seen} of {days_read.with_noun("day", "days")}"
