@@ -3,6 +3,7 @@
 import calls { Edit, Seen }
 import server/scenarios { Reply, TestClient, kill, start, wait }
 import ../share/bands { Level }
+import ../share/ratings { Flow }
 import ./account { hydrologist, joined }
 import ./jobs
 import ./main { days_ago, play }
@@ -14,7 +15,7 @@ import ./stations { Setup, add_station, example_setup }
 import ./visit_log
 import ./visits { claiming }
 import ./rows
-import ./rows { Finding, Flow }
+import ./rows { Finding }
 
 // ## The steps
 

@@ -4,6 +4,7 @@ import time { Date }
 import unicode
 import server/store
 import ../share/bands { BandName, Bands, Level }
+import ../share/ratings { Flow }
 
 pub type UserName = Text
   where not it.is_blank() and it.char_count() <= 100, "Enter a name of up to 100 characters."
@@ -38,11 +39,6 @@ pub StationIndexes is store.Indexes<Text, Station> {
 }
 
 // ## Measurements
-
-pub type CubicMetresPerSecond = Decimal(3)
-
-pub type Flow = CubicMetresPerSecond
-  where 0 <= it <= 500_000, "Enter a flow in m³/s, from 0 to 500,000."
 
 // What someone found at the river. The flow may be worked out later, in the office.
 pub data Finding { taken_on: Date, level: Level, flow: Flow?, note: Note = "" }

@@ -5,9 +5,10 @@ import time { Date }
 import server/backend { Staff, Tx }
 import ../share/bands { Band, Bands, Level, Metres }
 import ../share/gaps { Reading }
+import ../share/ratings { CubicMetresPerSecond, Flow }
 import ./measurements
 import ./readings
-import ./rows { CubicMetresPerSecond, Finding, Flow, Note, PlaceName, Station }
+import ./rows { Finding, Note, PlaceName, Station }
 import ./state { State }
 
 // `scale` is the depth in metres at which High begins. `today` is the depth today, as a share of

@@ -4,8 +4,9 @@ import locale
 import time { Date }
 import extra/data_table
 import widgets/dialog
+import ../../share/ratings { Flow }
 import ../../src/measurements { History, Recorded }
-import ../../src/rows { Finding, Flow }
+import ../../src/rows { Finding }
 import ./wording
 
 data Row { number: Int, day: Date, by: Text }

@@ -9,8 +9,8 @@ import time { Date }
 import extra/data_table
 import ../../share/bands { Level }
 import ../../share/gaps { age_of }
+import ../../share/ratings { Flow }
 import ../../src/measurements { ListedMeasurement, Recorded }
-import ../../src/rows { Flow }
 import ../../src/surveys { Survey }
 import ./corrections_dialog { CorrectionsDialog }
 import ./finding_form { CorrectMeasurement }
