@@ -8,6 +8,8 @@ pub type Flow = CubicMetresPerSecond
 
 pub type Tolerance = Int where 1 <= it <= 50, "Choose a whole number from 1 to 50."
 
+pub const usual_tolerance: Tolerance = 10
+
 pub data Point { level: Level, flow: Flow }
 
 pub const max_points = 100

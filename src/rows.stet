@@ -4,7 +4,7 @@ import time { Date }
 import unicode
 import server/store
 import ../share/bands { BandName, Bands, Level }
-import ../share/ratings { Flow }
+import ../share/ratings { Flow, Rating }
 
 pub type UserName = Text
   where not it.is_blank() and it.char_count() <= 100, "Enter a name of up to 100 characters."
@@ -25,6 +25,7 @@ pub data Station {
   bands: Bands,
   months_counted: Months = 24,  // A measurement counts for this long after it's taken.
   is_retired: Bool = false,
+  rating: Rating? = none,
 }
 
 // All of a station is sent to everyone who is signed in, so keep anything private out of it.

@@ -3,11 +3,14 @@ import calls { Edit }
 import unicode
 import server/backend { Staff, Tx }
 import ../share/bands { Band, Bands, max_bands }
+import ../share/ratings { Rating, Tolerance, usual_tolerance }
 import ./access
+import ./rating_lines
 import ./rows { Months, Note, PlaceName, Station }
 import ./state { State }
 
-// What the form for a station holds. Its bands may be in any order, and haven't been checked yet.
+// What the form for a station holds. Its bands may be in any order, and neither they nor its rating
+// have been checked yet.
 pub data Setup {
   name: PlaceName,
   river: PlaceName,
@@ -15,11 +18,22 @@ pub data Setup {
   bands: List<Band>,
   months_counted: Months = 24,
   is_retired: Bool = false,
+  rating_lines: Text = "",  // With none, it has no rating.
+  tolerance: Tolerance = usual_tolerance,
 }
 
 fn Setup.new(station: Station) -> Setup {
-  Station { name, river, directions, bands: saved, months_counted, is_retired } = station
-  Setup { name, river, directions, bands: saved, months_counted, is_retired }
+  Station { name, river, directions, bands: saved, months_counted, is_retired, rating } = station
+  Setup {
+    name,
+    river,
+    directions,
+    bands: saved,
+    months_counted,
+    is_retired,
+    rating_lines: rating.map(it => rating_lines.write(it.points)) else "",
+    tolerance: rating?.tolerance else usual_tolerance,
+  }
 }
 
 export query setup(_staff: Staff, db: State, id: Text) -> Setup { Setup(access.station(db, id)) }
@@ -38,13 +52,35 @@ export mutation update(_staff: Staff, edit db: State, id: Text, change: Edit<Set
 }
 
 fn checked(db: State, id: Str, setup: Setup) -> Station {
-  Setup { name, river, directions, bands: typed, months_counted, is_retired } = setup
+  Setup {
+    name,
+    river,
+    directions,
+    bands: typed,
+    months_counted,
+    is_retired,
+    rating_lines: lines,
+    tolerance,
+  } = setup
+
   namesake = db.stations.find(it => it.name, unicode.name_key(name))
   if namesake is some((other_id, _)) and other_id != id {
     fail calls.invalid("Another station has that name.", field: "name")
   }
 
-  Station { name, river, directions, bands: arranged(typed), months_counted, is_retired }
+  Station {
+    name,
+    river,
+    directions,
+    bands: arranged(typed),
+    months_counted,
+    is_retired,
+    rating: if lines.is_blank() {
+      none
+    } else {
+      Rating { tolerance, points: rating_lines.parse(lines) }
+    },
+  }
 }
 
 // Puts the bands in order from the lowest up, or says what's wrong with them.

@@ -1,9 +1,12 @@
 import test_tabs { css }
 import server/scenarios { TestClient, anonymous }
 import ../share/bands { example_bands }
+import ../share/ratings { example_rating }
 import ./account { hydrologist, joined }
 import ./main { play }
+import ./rating_lines { example_lines }
 import ./surveys
+import ./visits { two_band_ford }
 
 with scenarios
 
@@ -14,6 +17,21 @@ pub fn example_setup(name: PlaceName) -> Setup {
 // Returns its id.
 pub fn add_station(hana: TestClient, name: PlaceName) -> Text {
   hana.send(Server.stations.add(example_setup(name)))
+}
+
+// Changes the station's setup, from how it now stands.
+pub fn change_setup(hana: TestClient, station_id: Str, make_edit: fn(edit Setup)) {
+  seen = hana.send(Server.stations.setup(station_id))
+  var typed = copy seen
+  make_edit(edit typed)
+  _ = hana.send(Server.stations.update(station_id, Edit.of(seen, typed)))
+}
+
+// Adds the Ford with two bands, and a rating that expects 10 m³/s at today's 1.5 m.
+pub fn rated_ford(hana: TestClient) -> Text {
+  ford = two_band_ford(hana)
+  change_setup(hana, ford, it => it.rating_lines = example_lines)
+  ford
 }
 
 test "a hydrologist adds a station and renames it, and a technician sees it" with test_tabs {
@@ -116,4 +134,58 @@ test "a station has up to twelve bands" {
 test "whatever bands are typed, they're all kept or the station is refused" (typed: List<Band>) {
   kept = arranged(typed) catch _ { return }
   expect kept.size == typed.size and typed.all(band => kept.has(band))
+}
+
+// ## Checks on each flow
+
+test "a hydrologist pastes a rating and clears it, and a technician sees it" with test_tabs {
+  play(() => {
+    (hana, ann) = (hydrologist(), joined("ann"))
+    ford = two_band_ford(hana)
+    tab = hana.open_tab("/stations/{ford}/setup")
+    expect tab.value("Rating") == "" and tab.value("Tolerance (%)") == "10"
+    tab.type("Rating", example_lines)
+    tab.type("Tolerance (%)", "15")
+    tab.click("Save")
+
+    anns = ann.open_tab("/stations/{ford}")
+    anns.click("The rating has 3 points, and a tolerance of 15%.")
+    expect anns.texts(css("#checks td")) == ["0.200", "0.000", "1.000", "4.000", "2.000", "16.000"]
+
+    tab.click("Set up")
+    expect tab.value("Tolerance (%)") == "15"
+    tab.type("Rating", "")
+    tab.click("Save")
+    expect tab.is_visible("There's no rating, so no flow is queried.")
+  })
+}
+
+test "a bad rating is refused at its field, and so is a technician's" with test_tabs {
+  play(() => {
+    (hana, ann) = (hydrologist(), joined("ann"))
+    ford = rated_ford(hana)
+    tab = hana.open_tab("/stations/{ford}/setup")
+    tab.type("River", "Elm")
+    tab.type("Rating", "1.000, 4")
+    tab.click("Save")
+    expect tab.is_visible("A rating has from 2 to 100 lines.") and tab.is_focused("Rating")
+    for second in ["1.000, 5", "2.000, 4", "2.000, lots"] {
+      tab.type("Rating", "1.000, 4\n{second}")
+      tab.click("Save")
+      expect tab.has_text(css(".field-error"), "Line 2 ")
+    }
+
+    tab.type("Rating", "1.000, 4\n2.000, 5")
+    for tolerance in ["0", "51"] {
+      tab.type("Tolerance (%)", tolerance)
+      tab.click("Save")
+      expect tab.is_visible("Choose a whole number from 1 to 50.")
+    }
+
+    seen = hana.send(Server.stations.setup(ford))
+    change = Edit.of(seen, Setup { ..seen, rating_lines: "1.000, 4\n2.000, 5" })
+    expect ann.send(Server.stations.update(ford, change)) fails e and e.kind is :forbidden
+    station = ann.send(Server.surveys.one(ford)).station
+    expect station.rating == example_rating and station.river == "Ash"
+  })
 }

@@ -6,7 +6,7 @@ import ./main { days_ago, play }
 import ./measurements { found, measured_column, newest_at }
 import ./readings { read_gauge }
 import ./rows { Finding }
-import ./stations { Setup, add_station, example_setup }
+import ./stations { Setup, add_station, change_setup, example_setup }
 import ./visits { two_band_ford }
 import ../share/bands { Band, example_bands }
 
@@ -105,18 +105,13 @@ test "the charts show each station's gaps, and the totals leave out extras and r
   })
 }
 
-fn set_retired(hana: TestClient, station_id: Str, is_retired: Bool) {
-  seen = hana.send(Server.stations.setup(station_id))
-  _ = hana.send(Server.stations.update(station_id, Edit.of(seen, Setup { ..seen, is_retired })))
-}
-
 test "a retired station needs nothing, and shows what was measured, until it's back in use"
     with test_tabs {
   play(() => {
     hana = hydrologist()
     ford = two_band_ford(hana)
     hana.send(Server.measurements.add(ford, Finding { ..found(1.5), flow: 3 }))
-    set_retired(hana, ford, true)
+    change_setup(hana, ford, it => it.is_retired = true)
     tab = hana.open_tab("/stations/{ford}")
     expect tab.texts(css(".stats dd"))[4..] == ["0", "in 0 of 2 bands"]
     expect tab.texts(css("#bands tbody td:nth-child(n+4)")) == ["1 of 2", "0", "0 of 2", "0"]
@@ -125,7 +120,7 @@ test "a retired station needs nothing, and shows what was measured, until it's b
     tab.click("Stations")
     expect tab.texts(css("tbody td:nth-child(6)")) == ["0"]
 
-    set_retired(hana, ford, false)
+    change_setup(hana, ford, it => it.is_retired = false)
     tab.reload()
     expect tab.texts(css("tbody td:nth-child(6)")) == ["3"]
     tab.click("Ford")

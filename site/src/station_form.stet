@@ -4,6 +4,7 @@ import editing { Draft }
 import icons { Icon }
 import router
 import ../../share/bands { Band, max_bands }
+import ../../share/ratings { max_points }
 import ../../src/stations { Setup }
 import ./layout { Field, Shell }
 
@@ -104,6 +105,35 @@ view SetupFields(edit setup: Draft<Setup>) {
     value={edit @setup.months_counted}
     required
   />
+  <ChecksFields setup={edit @setup}/>
+}
+
+view ChecksFields(edit setup: Draft<Setup>) {
+  <fieldset class="stack">
+    <legend>"Checks on each flow"</legend>
+    <div>
+      <label>
+        "Rating"
+        <textarea
+          aria-label="Rating"
+          class="pasted"
+          placeholder="1.250, 4.5"
+          value={edit @setup.rating_lines}
+        ></textarea>
+        <small>
+          "Paste 2 to {max_points} lines of “level, flow”, with both rising. Leave it blank for no rating."
+        </small>
+      </label>
+    </div>
+    <Field
+      label="Tolerance (%)"
+      hint="A flow that's further than this from the rating is queried, and doesn't count."
+      class="short"
+      inputmode="numeric"
+      value={edit @setup.tolerance}
+      required
+    />
+  </fieldset>
 }
 
 view BandsFields(edit rows: Draft<List<Band>>) {

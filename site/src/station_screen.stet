@@ -10,6 +10,7 @@ import ./history_form { PasteReadings }
 import ./layout { Shell }
 import ./measurements_table { MeasurementsTable, download }
 import ./plots { Hydrograph, RatingPlot }
+import ./station_checks { StationChecks }
 import ./wording
 
 view StationScreen(id: Text) at "/stations/{id}" in Shell {
@@ -61,9 +62,7 @@ view StationScreen(id: Text) at "/stations/{id}" in Shell {
     <section id="bands">
       <h2>"Bands"</h2>
       <BandsTable survey={@survey}/>
-      <p class="muted">
-        "A measurement here counts for {@station.months_counted.with_noun("month", "months")}."
-      </p>
+      <StationChecks survey={@survey}/>
     </section>
   </div>
   <section id="measurements">

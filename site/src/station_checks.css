@@ -1,0 +1,2 @@
+#checks { --gap: .25rem }
+#checks > p { max-width: none; margin: 0 }
