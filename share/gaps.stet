@@ -6,9 +6,9 @@ import ./bands { Band, Level }
 pub data Reading { day: Date, level: Level }
 pub Reading is Json
 
-// How far one band is from finished. `days_seen` is how many of the last year's readings were in
-// it.
-pub data Gap { band: Band, counted: Size, days_seen: Size, is_retired: Bool }
+// How far one band is from finished. `queried` is how many more would count but for a query, and
+// `days_seen` is how many of the last year's readings were in it.
+pub data Gap { band: Band, counted: Size, queried: Size, days_seen: Size, is_retired: Bool }
 
 // A retired station needs nothing, whatever has been measured there.
 pub fn Gap.remaining(self) -> Int {

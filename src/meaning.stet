@@ -44,6 +44,10 @@ pub spec fn counted_in(db: State, id: Str, station: Station, band: Band, today: 
   measured_at(db, id).count(it => tally.counts_toward(station, band, it, today))
 }
 
+pub spec fn queried_in(db: State, id: Str, station: Station, band: Band, today: Date) -> Int {
+  measured_at(db, id).count(it => tally.is_queried_in(station, band, it, today))
+}
+
 pub spec fn days_seen_in(db: State, id: Str, band: Band, today: Date) -> Int {
   read_in_year(db, id, today).count(reading => band.contains(reading.level))
 }
@@ -54,6 +58,7 @@ pub spec fn still_needed(station: Station, band: Band, counted: Int) -> Int {
 
 pub spec fn is_true_gap(db: State, id: Str, station: Station, gap: Gap, today: Date) -> Bool {
   gap.counted == counted_in(db, id, station, gap.band, today)
+    and gap.queried == queried_in(db, id, station, gap.band, today)
     and gap.days_seen == days_seen_in(db, id, gap.band, today)
     and gap.remaining() == still_needed(station, gap.band, gap.counted)
 }

@@ -2,17 +2,22 @@
 // deleted.
 import calls { Edit, Seen }
 import time { Date }
-import server/backend { Staff, Tx, User }
+import server/backend { Now, Staff, Tx, User }
+import ../share/ratings { Figures }
 import ./access
 import ./account
 import ./rows { Correction, Finding, Fixed, Measurement }
 import ./state { State }
+import ./tally
+import ./tally { Verdict }
 
 // A measurement as someone saw it when they chose to strike it out or restore it.
 pub data Recorded { key id: Text, station_id: Text, finding: Finding, is_struck_out: Bool }
 
 pub data ListedMeasurement {
   recorded: Recorded,
+  verdict: Verdict,
+  figures: Figures?,  // This is none if no flow is expected.
   author: Text,
   went_for: Text?,  // This is the band that prompted the trip, if there was one.
   corrected_by: Text?,
@@ -25,12 +30,19 @@ fn Recorded.new(station_id: Str, id: Str, saved: Measurement) -> Recorded {
 }
 
 // Gives the newest first.
-export query at_station(user: User, db: State, station_id: Text) -> List<ListedMeasurement> {
-  _ = access.station(db, station_id)
+export query at_station(
+  user: User,
+  db: State,
+  now: Now,
+  station_id: Text,
+) -> List<ListedMeasurement> {
+  (station, today) = (access.station(db, station_id), db.today(now))
   listed = db.measurements.all().under(station_id).map(row => {
     saved = row.value()
     ListedMeasurement {
       recorded: Recorded(station_id, row.key().1, saved),
+      verdict: tally.verdict(station, saved, today),
+      figures: station.rating?.figures(saved.finding.level, saved.finding.flow),
       author: account.name_of(db, saved.author_id),
       went_for: db.visits.get(row.key().1)?.band_name,
       corrected_by: last_corrector_id(db, row.key(), saved).map(id => account.name_of(db, id)),

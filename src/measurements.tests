@@ -43,17 +43,17 @@ test "a hydrologist adds an old measurement, corrects it and strikes it out" wit
     expect measured_column(tab, 1) == ["Feb 26, 2027", "Nov 20, 2026"]
     expect measured_column(tab, 2) == ["2.500", "1.200"]
       and measured_column(tab, 3) == ["", "4.250"]
-    expect measured_column(tab, 4) == ["High", "No band"]
+    expect measured_column(tab, 6) == ["High", "No band"]
 
     tab.click("Correct 1.200 m on Nov 20, 2026")
     tab.type("Level found (m)", "1.02")
     expect tab.is_visible("1.020 m is in Middle.")
     tab.click("Save")
     tab.click("Strike out 2.500 m on Feb 26, 2027")
-    expect measured_column(tab, 4) == ["Struck out", "Middle"]
-    expect measured_column(tab, 6) == ["", "Corrected by Hydrologist"]
+    expect measured_column(tab, 6) == ["Struck out", "Middle"]
+    expect measured_column(tab, 8) == ["", "Corrected by Hydrologist"]
     tab.click("Restore 2.500 m on Feb 26, 2027")
-    expect measured_column(tab, 4) == ["High", "Middle"]
+    expect measured_column(tab, 6) == ["High", "Middle"]
   })
 }
 
@@ -101,8 +101,8 @@ test "the download has every measurement, and no note that a spreadsheet would r
     file = tab.downloads()[0]
     expect file.name == "Ford measurements.csv"
     expect file.text().replace("\"", "").lines()[1..] == [
-      "2027-03-01,2.500,31.400,High,Hydrologist,",
-      "2027-02-27,-0.050,,Low,Hydrologist,'=1+1",
+      "2027-03-01,2.500,31.400,High,Hydrologist,,,",
+      "2027-02-27,-0.050,,Low,Hydrologist,'=1+1,,",
     ]
   })
 }
@@ -118,7 +118,7 @@ fn anns_result(hana: TestClient, ann: TestClient, finding: Finding) -> (Text, Te
 }
 
 // Corrects the station's newest measurement, from how it now stands.
-fn change_newest(client: TestClient, station_id: Str, make_edit: fn(edit Finding)) {
+pub fn change_newest(client: TestClient, station_id: Str, make_edit: fn(edit Finding)) {
   seen = newest_at(client, station_id)
   var typed = copy seen.finding
   make_edit(edit typed)

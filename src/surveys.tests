@@ -34,7 +34,7 @@ test "a station shows each band's gap, and how often it was seen in the last yea
       "Middle", "0.500 to 1.200 m", "1 of 4 days", "1 of 1, and 1 extra", "0",
       "Low", "below 0.500 m", "2 of 4 days", "1 of 2", "1",
     ]
-    expect measured_column(tab, 4) == ["No band", "Middle", "Middle", "Low", "Too old"]
+    expect measured_column(tab, 6) == ["No band", "Middle", "Middle", "Low", "Too old"]
     expect tab.texts(css(".stats dd"))
       == ["0.400 m", "today, down 0.300 m", "Low", "Needs 1 more", "4", "in 2 of 3 bands"]
 

@@ -4,16 +4,43 @@ import ../share/bands { Band, Level, band_at }
 import ../share/gaps { Gap, Reading, Standing, age_of, has_lapsed }
 import ./rows { Measurement, Station }
 
-fn still_counts(station: Station, measurement: Measurement, today: Date) -> Bool {
-  not measurement.is_struck_out
-    and age_of(measurement.finding.taken_on, station.months_counted, today) is :recent
+// The first reason why a measurement doesn't count. Without one, it counts if it's in a band.
+pub type Verdict = struck_out | in_future | too_old | queried | counts
+
+pub fn verdict(station: Station, measurement: Measurement, today: Date) -> Verdict {
+  if measurement.is_struck_out { return :struck_out }
+  match age_of(measurement.finding.taken_on, station.months_counted, today) {
+    :in_future => :in_future
+    :too_old => :too_old
+    :recent if is_queried(station, measurement) => :queried
+    :recent => :counts
+  }
 }
 
-// The claims use this and not `still_counts`, so that they'd notice a slip there.
+fn is_queried(station: Station, measurement: Measurement) -> Bool {
+  (some(rating), some(flow)) = (station.rating, measurement.finding.flow) else return false
+  rating.is_outside(measurement.finding.level, flow)
+}
+
+// The claims use these and not `verdict`, so that they'd notice a slip there.
 pub spec fn counts_toward(station: Station, band: Band, it: Measurement, today: Date) -> Bool {
-  band.contains(it.finding.level)
-    and it.finding.taken_on <= today
+  band.contains(it.finding.level) and is_in_play(station, it, today) and not has_query(station, it)
+}
+
+pub spec fn is_queried_in(station: Station, band: Band, it: Measurement, today: Date) -> Bool {
+  band.contains(it.finding.level) and is_in_play(station, it, today) and has_query(station, it)
+}
+
+// Only its flow could stop it from counting.
+spec fn is_in_play(station: Station, it: Measurement, today: Date) -> Bool {
+  it.finding.taken_on <= today
     and not (it.is_struck_out or has_lapsed(it.finding.taken_on, station.months_counted, today))
+}
+
+spec fn has_query(station: Station, it: Measurement) -> Bool {
+  station.rating is some(rating)
+    and it.finding.flow is some(flow)
+    and rating.is_outside(it.finding.level, flow)
 }
 
 // Returns a Gap for each band, from the lowest up.
@@ -30,13 +57,17 @@ pub fn gaps(
     gap.band == station.bands[i]
       and gap.is_retired == station.is_retired
       and gap.counted == measured.count(it => counts_toward(station, gap.band, it, today))
+      and gap.queried == measured.count(it => is_queried_in(station, gap.band, it, today))
       and gap.days_seen == levels_read.count(level => gap.band.contains(level))
   }
 
   station.bands.map(band => Gap {
     band,
     counted: measured.count(
-      it => still_counts(station, it, today) and band.contains(it.finding.level)
+      it => band.contains(it.finding.level) and verdict(station, it, today) is :counts
+    ),
+    queried: measured.count(
+      it => band.contains(it.finding.level) and verdict(station, it, today) is :queried
     ),
     days_seen: levels_read.count(level => band.contains(level)),
     is_retired: station.is_retired,

@@ -197,7 +197,7 @@ test "a trip for High that finds Middle counts toward Middle, and High is a job 
 
     expect tab.address() == "/stations/{ford}" and tab.is_visible("Saved. 1.199 m is in Middle.")
     expect tab.texts(css("#bands tbody td:nth-child(4)")) == ["0 of 3", "1 of 1", "0 of 2"]
-    expect measured_column(tab, 5) == ["ann"] and measured_column(tab, 6) == ["Went for High"]
+    expect measured_column(tab, 7) == ["ann"] and measured_column(tab, 8) == ["Went for High"]
     expect tab.is_visible("Claim Ford") and tab.is_visible("Correct 1.199 m on Mar 1, 2027")
   })
 }

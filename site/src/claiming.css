@@ -1,1 +1,1 @@
-.doubt { grid-column: 1 / -1; max-width: none }
+.doubt, .queries { grid-column: 1 / -1; max-width: none }

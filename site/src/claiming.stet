@@ -65,11 +65,16 @@ pub view ReleaseButton(held: OpenClaim, station_name: Text) {
 
 // Draw this wherever there are ClaimButtons.
 pub view Doubt(survey: Survey) {
-  found = survey.found_instead else return
-
-  <p class="warning doubt">
-    "A visit {wording.when(found.day, survey.today)} found {wording.metres(found.level)}, so the river may have left this band."
-  </p>
+  if survey.found_instead is some(found) {
+    <p class="warning doubt">
+      "A visit {wording.when(found.day, survey.today)} found {wording.metres(found.level)}, so the river may have left this band."
+    </p>
+  }
+  if survey.standing is :unfinished(gap) and gap.queried > 0 {
+    <p class="warning queries">
+      "{gap.queried.with_noun("measurement is", "measurements are")} queried in {gap.band.name}."
+    </p>
+  }
 }
 
 pub view Holder(held: OpenClaim) {

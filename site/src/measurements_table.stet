@@ -8,9 +8,8 @@ import locale
 import time { Date }
 import extra/data_table
 import ../../share/bands { Level }
-import ../../share/gaps { age_of }
-import ../../share/ratings { Flow }
-import ../../src/measurements { ListedMeasurement, Recorded }
+import ../../share/ratings { CubicMetresPerSecond, Flow, Percent }
+import ../../src/measurements { ListedMeasurement }
 import ../../src/surveys { Survey }
 import ./corrections_dialog { CorrectionsDialog }
 import ./finding_form { CorrectMeasurement }
@@ -21,6 +20,8 @@ data Row {
   taken_on: Date,
   level: Level,
   flow: Flow?,
+  expected: CubicMetresPerSecond?,
+  difference: Percent?,
   band: Text,
   author: Text,
   note: Text,
@@ -35,30 +36,54 @@ fn Row.new(listed: ListedMeasurement, survey: Survey) -> Row {
     taken_on: finding.taken_on,
     level: finding.level,
     flow: finding.flow,
-    band: credit(listed.recorded, survey),
+    expected: listed.figures?.expected,
+    difference: listed.figures?.difference,
+    band: credit(listed, survey),
     author: listed.author,
     note: finding.note,
   }
 }
 
 // Says which band a measurement counts toward, or why it doesn't count.
-fn credit(recorded: Recorded, survey: Survey) -> Text {
-  (finding, station) = (recorded.finding, survey.station)
-  if recorded.is_struck_out { return "Struck out" }
-  match age_of(finding.taken_on, station.months_counted, survey.today) {
+fn credit(listed: ListedMeasurement, survey: Survey) -> Text {
+  match listed.verdict {
+    :struck_out => "Struck out"
     :in_future => "In the future"
-    :recent => wording.band_name_at(station.bands, finding.level)
     :too_old => "Too old"
+    :queried => "Queried"
+    :counts => wording.band_name_at(survey.station.bands, listed.recorded.finding.level)
   }
 }
 
 // Downloads them all for a spreadsheet, where the rating curve is fitted.
 pub fn download(listed: [ListedMeasurement], survey: Survey) {
   var sheet = csv.Writer.for_people(',')
-  sheet.write_row(["Date", "Level (m)", "Flow (m³/s)", "Counts toward", "By", "Notes"])
+  sheet.write_row([
+    "Date",
+    "Level (m)",
+    "Flow (m³/s)",
+    "Counts toward",
+    "By",
+    "Notes",
+    "Expected flow (m³/s)",
+    "Difference",
+  ])
   for row in listed.map(it => Row(it, survey)) {
     flow = row.flow.map(it => "{it}") else ""
-    sheet.write_row(["{row.taken_on}", "{row.level}", flow, row.band, row.author, row.note])
+    expected = row.expected.map(it => "{it}") else ""
+
+    // A spreadsheet only reads a hyphen as a minus.
+    difference = row.difference.map(it => wording.difference(it, minus: "-")) else ""
+    sheet.write_row([
+      "{row.taken_on}",
+      "{row.level}",
+      flow,
+      row.band,
+      row.author,
+      row.note,
+      expected,
+      difference,
+    ])
   }
 
   // Without the mark at the start, Excel garbles the ³.
@@ -72,6 +97,8 @@ pub view MeasurementsTable(listed: List<ListedMeasurement>, survey: Survey, may_
     data_table.column("taken_on", "Date"),
     data_table.column("level", "Level (m)"),
     data_table.column("flow", "Flow (m³/s)"),
+    data_table.column("expected", "Expected"),
+    data_table.column("difference", "Difference"),
     data_table.column("band", "Counts toward"),
     data_table.column("author", "By"),
     data_table.column("note", "Notes", sortable: false, cell_class: "wrap"),
@@ -87,6 +114,9 @@ pub view MeasurementsTable(listed: List<ListedMeasurement>, survey: Survey, may_
         "taken_on" => "{locale.date(row.taken_on)}"
         "level" => "{row.level}"
         "flow" => if row.flow is some(flow) { "{flow}" }
+        "expected" => if row.expected is some(flow) { "{flow}" }
+        "difference" => if row.difference is some(percent) { "{wording.difference(percent)}" }
+        "band" => <span class.danger={found.verdict is :queried}>{row.band}</span>
         "note" => <Remarks listed={found}/>
         "actions" => <Buttons
           listed={found}

@@ -3,6 +3,7 @@ import locale
 import time { Date }
 import ../../share/bands { Band, Bands, Level, band_at }
 import ../../share/gaps { Gap, Reading, Standing }
+import ../../share/ratings { Percent }
 
 pub fn metres(level: Level) -> Text { "{level} m" }
 
@@ -36,6 +37,11 @@ pub fn progress(gap: Gap) -> Text {
   (counted, needed) = (gap.counted, gap.band.needed)
   if counted <= needed { return "{counted} of {needed}" }
   "{needed} of {needed}, and {counted - needed} extra"
+}
+
+pub fn difference(percent: Percent, minus: Str = "−") -> Text {
+  sign = if percent > 0 { "+" } else if percent < 0 { minus } else { "" }
+  "{sign}{percent.abs()}%"
 }
 
 pub fn days_seen(gap: Gap, days_read: Int) -> Text {
