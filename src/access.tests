@@ -4,13 +4,15 @@ import server/request_search
 import server/scenarios { TestClient, anonymous }
 import server/two_worlds
 import ./account { hydrologist, joined }
+import ./flow_checks { accept_newest, add_all, gauged }
 import ./main { days_ago, play }
-import ./measurements { found, newest_at }
+import ./measurements { found, newest_at, seeing }
 import ./people { invited }
+import ./rating_lines { example_lines }
 import ./readings { read_gauge }
 import ./rows { PlaceName }
 import ./visits { claiming, ford_in_flood }
-import ./stations { Setup, add_station, example_setup }
+import ./stations { Setup, add_station, change_setup, example_setup }
 import ./surveys
 import ./history
 import ./sample
@@ -117,4 +119,12 @@ fn work_at_the_ford(hana: TestClient, technician: TestClient) {
 
   technician.send(Server.visits.release(technician.send(claiming(ford, "Low"))))
   technician.send(Server.visits.record(technician.send(claiming(ford, "Low")), found(1.5)))
+
+  // This leaves one measurement queried, and another accepted.
+  change_setup(hana, ford, it => it.rating_lines = example_lines)
+  add_all(hana, ford, [gauged(12)])
+  accept_newest(hana, ford)
+  hana.send(Server.measurements.withdraw_acceptance(seeing(newest_at(hana, ford))))
+  add_all(hana, ford, [gauged(13)])
+  accept_newest(hana, ford)
 }

@@ -1,14 +1,17 @@
 // Which flows count. Ford's bands meet at 1 m and need two each, and 10 m³/s is expected at 1.5 m.
+import calls { Edit, Seen }
+import tasks
 import test_tabs { BrowserTab, css }
-import server/scenarios { TestClient }
+import server/scenarios { TestClient, kill, start, wait }
 import ../share/bands { Level }
 import ../share/ratings { Flow }
 import ./account { hydrologist, joined }
 import ./main { play }
-import ./measurements { found, measured_column }
-import ./rows { Finding }
-import ./stations { rated_ford }
-import ./visits { claiming }
+import ./measurements { change_newest, found, measured_column, newest_at, seeing }
+import ./people { invited }
+import ./rows { Finding, Fixed }
+import ./stations { change_setup, rated_ford }
+import ./visits { claiming, counted_at, holder_of }
 
 with scenarios, test_tabs
 
@@ -77,5 +80,161 @@ test "a job says how many are queried in its own band, whether or not it's claim
       tab.visit(address)
       expect tab.texts(css(".queries")) == ["2 measurements are queried in High."]
     }
+  })
+}
+
+// ## Accepting
+
+pub fn enter_result(client: TestClient, station_id: Str, finding: Finding) {
+  client.send(Server.visits.record(client.send(claiming(station_id)), finding))
+}
+
+pub fn accept_newest(hana: TestClient, station_id: Str) {
+  hana.send(Server.measurements.accept(seeing(newest_at(hana, station_id))))
+}
+
+test "an acceptance is of exactly the values that were seen, and ends for good if they change" {
+  play(() => {
+    (hana, ann) = (hydrologist(), joined("ann"))
+    ford = rated_ford(hana)
+    enter_result(ann, ford, gauged(12))
+    tab = ann.open_tab("/stations/{ford}")
+    expect checked_rows(tab) == ["12.000 | 10.000 | +20.0% | Queried"]
+    expect tab.texts(css("#measurements td button")) == ["Correct"]
+    expect accept_newest(ann, ford) fails e and e.kind is :forbidden
+
+    twelve = seeing(newest_at(hana, ford))
+    change_newest(ann, ford, it => it.flow = 13)
+    expect hana.send(Server.measurements.accept(twelve)) fails e
+      and e.message.contains("changed since you saw it")
+    accept_newest(hana, ford)
+    expect counted_at(ann, ford) == [0, 1]
+
+    change_newest(ann, ford, it => it.note = "Weedy")
+    for is_struck_out in [true, false] {
+      hana.send(Server.measurements.set_struck_out(Seen.of(newest_at(hana, ford)), is_struck_out))
+    }
+
+    kill()
+    start([])
+    tab.reload()
+    expect progress(tab)[0] == "1 of 2" and tab.is_visible("Accepted by Hydrologist")
+    expect ann.send(Server.measurements.withdraw_acceptance(seeing(newest_at(ann, ford)))) fails e
+      and e.kind is :forbidden
+
+    change_newest(ann, ford, it => it.flow = 14)
+    change_newest(ann, ford, it => it.flow = 13)
+    tab.reload()
+    expect checked_rows(tab) == ["13.000 | 10.000 | +30.0% | Queried"]
+    expect progress(tab)[0] == "0 of 2" and not tab.is_visible("Accepted by Hydrologist")
+  })
+}
+
+test "a hydrologist's own change of date, level or flow ends an acceptance too" {
+  play(() => {
+    hana = hydrologist()
+    ford = rated_ford(hana)
+    add_all(hana, ford, [gauged(13)])
+    accept_newest(hana, ford)
+    typed = each(gauged(13, age_in_days: 1), gauged(13, 1.501), gauged(none))
+    change_newest(hana, ford, it => it = typed)
+    expect hana.send(Server.measurements.at_station(ford))[0].accepted_by is none
+  })
+}
+
+test "a change that arrives on a hydrologist's screen stops their Accept, unless it's the note" {
+  play(() => {
+    (hana, ann) = (hydrologist(), joined("ann"))
+    ford = rated_ford(hana)
+    enter_result(ann, ford, gauged(12))
+    tab = hana.open_tab("/stations/{ford}")
+    is_note = each(false, true)
+    change_newest(ann, ford, it => if is_note { it.note = "Weedy" } else { it.flow = 13 })
+    wait(5s)
+    tab.click("Accept 1.500 m on Mar 1, 2027")
+    expect counted_at(hana, ford) == [0, if is_note { 1 } else { 0 }]
+  })
+}
+
+test "a new rating recounts at once, and an acceptance outlasts it" {
+  play(() => {
+    hana = hydrologist()
+    ford = rated_ford(hana)
+    add_all(hana, ford, [gauged(10), gauged(12)])
+    tab = hana.open_tab("/stations/{ford}")
+    tab.click("Accept 1.500 m on Mar 1, 2027")
+    add_all(hana, ford, [gauged(13)])
+    change_setup(hana, ford, it => it.rating_lines = "0.200, 0\n1.000, 4\n2.000, 26")
+    wait(5s)
+    expect checked_rows(tab) == [
+      "10.000 | 15.000 | −33.3% | Queried",
+      "12.000 | 15.000 | −20.0% | High",
+      "13.000 | 15.000 | −13.3% | Queried",
+    ]
+
+    change_setup(hana, ford, it => it.tolerance = 15)
+    wait(5s)
+    expect measured_column(tab, 6) == ["High", "High", "Queried"]
+    tab.click("Withdraw the acceptance of 1.500 m on Mar 1, 2027")
+    expect measured_column(tab, 6) == ["High", "Queried", "Queried"]
+    expect counted_at(hana, ford) == [0, 1]
+
+    change_setup(hana, ford, it => it.rating_lines = "")
+    expect counted_at(hana, ford) == [0, 3]
+    expect hana.send(Server.measurements.at_station(ford)).all(it => it.corrected_by is none)
+  })
+}
+
+test "an acceptance ends no claim, fixes no value, and outlasts its hydrologist" {
+  play(() => {
+    (hana, ann, (ida, ida_id)) = (hydrologist(), joined("ann"), invited("ida", :hydrologist))
+    ford = rated_ford(hana)
+    enter_result(ann, ford, gauged(12))
+    add_all(hana, ford, [gauged(10, age_in_days: 1)])
+    visit = ann.send(claiming(ford))
+    accept_newest(ida, ford)
+    hana.send(Server.people.set_role(ida_id, :technician))
+    listed = ann.send(Server.measurements.at_station(ford))[0]
+    expect listed.accepted_by == "ida" and listed.fixed == Fixed {}
+    expect counted_at(ann, ford) == [0, 2] and holder_of(ann, ford) == "ann"
+    ann.send(Server.visits.record(visit, gauged(100)))
+  })
+}
+
+test "only what's queried can be accepted, and only what's accepted can be withdrawn" {
+  play(() => {
+    hana = hydrologist()
+    ford = rated_ford(hana)
+    for finding in [gauged(none), gauged(11), gauged(99, 2.001)] {
+      add_all(hana, ford, [finding])
+      expect accept_newest(hana, ford) fails e and e.message.contains("isn't queried")
+    }
+
+    add_all(hana, ford, [gauged(12)])
+    withdrawing = Server.measurements.withdraw_acceptance(seeing(newest_at(hana, ford)))
+    expect hana.send(withdrawing) fails e and e.message == "That measurement is no longer accepted."
+    change_newest(hana, ford, it => it.flow = 13)
+    accept_newest(hana, ford)
+    expect accept_newest(hana, ford) fails e
+      and e.message == "Hydrologist has already accepted that measurement."
+    expect hana.send(withdrawing) fails e and e.message.contains("changed since you saw it")
+  })
+}
+
+test "an acceptance that crosses a correction never stands for the new flow" {
+  play(() => {
+    (hana, ann) = (hydrologist(), joined("ann"))
+    ford = rated_ford(hana)
+    enter_result(ann, ford, gauged(12))
+    seen = newest_at(hana, ford)
+    simulate(only: [], () => {
+      calls_made = [
+        hana.new_call(Server.measurements.accept(seeing(seen))),
+        ann.new_call(Server.measurements.correct(ford, seen.id, Edit.of(gauged(12), gauged(120)))),
+      ]
+      replies = tasks.map_index(2, i => calls_made[i].send())
+      expect replies[0].status() == 200 or replies[0].contains("changed since")
+      expect newest_at(ann, ford).finding == gauged(120) and counted_at(ann, ford) == [0, 0]
+    })
   })
 }

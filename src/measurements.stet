@@ -3,7 +3,8 @@
 import calls { Edit, Seen }
 import time { Date }
 import server/backend { Now, Staff, Tx, User }
-import ../share/ratings { Figures }
+import ../share/bands { Level }
+import ../share/ratings { Figures, Flow }
 import ./access
 import ./account
 import ./rows { Correction, Finding, Fixed, Measurement }
@@ -14,6 +15,9 @@ import ./tally { Verdict }
 // A measurement as someone saw it when they chose to strike it out or restore it.
 pub data Recorded { key id: Text, station_id: Text, finding: Finding, is_struck_out: Bool }
 
+// The values that a hydrologist saw when they chose to accept a measurement, or to withdraw that.
+pub data Gauging { key id: Text, station_id: Text, taken_on: Date, level: Level, flow: Flow? }
+
 pub data ListedMeasurement {
   recorded: Recorded,
   verdict: Verdict,
@@ -21,12 +25,17 @@ pub data ListedMeasurement {
   author: Text,
   went_for: Text?,  // This is the band that prompted the trip, if there was one.
   corrected_by: Text?,
+  accepted_by: Text?,
   may_correct: Bool,
   fixed: Fixed,  // This user can't change these values.
 }
 
 fn Recorded.new(station_id: Str, id: Str, saved: Measurement) -> Recorded {
   Recorded { id, station_id, finding: saved.finding, is_struck_out: saved.is_struck_out }
+}
+
+fn Gauging.new(station_id: Str, id: Str, finding: Finding) -> Gauging {
+  Gauging { id, station_id, taken_on: finding.taken_on, level: finding.level, flow: finding.flow }
 }
 
 // Gives the newest first.
@@ -46,6 +55,7 @@ export query at_station(
       author: account.name_of(db, saved.author_id),
       went_for: db.visits.get(row.key().1)?.band_name,
       corrected_by: last_corrector_id(db, row.key(), saved).map(id => account.name_of(db, id)),
+      accepted_by: saved.accepter_id.map(id => account.name_of(db, id)),
       may_correct: access.may_correct(user, saved),
       fixed: access.fixed_for(user, saved),
     }
@@ -140,10 +150,13 @@ export mutation correct(
         after: finding,
       },
     )
+
+    is_same_gauging = Gauging(station_id, id, finding) == Gauging(station_id, id, saved.finding)
     db.measurements.put((station_id, id), Measurement {
       ..saved,
       finding,
       fixed: access.fixed_after(user, saved, finding),
+      accepter_id: if is_same_gauging { saved.accepter_id } else { none },
     })
   }
 
@@ -160,6 +173,32 @@ export mutation set_struck_out(
   saved = access.measurement(db, station_id, id)
   seen.check_unchanged(Recorded(station_id, id, saved))
   db.measurements.put((station_id, id), Measurement { ..saved, is_struck_out })
+}
+
+export mutation accept(_staff: Staff, edit db: State, edit tx: Tx, seen: Seen<Gauging>) {
+  (station_id, id) = (seen.value.station_id, seen.value.id)
+  saved = access.measurement(db, station_id, id)
+  seen.check_unchanged(Gauging(station_id, id, saved.finding))
+  if saved.accepter_id is some(other_id) {
+    fail calls.invalid("{account.name_of(db, other_id)} has already accepted that measurement.")
+  }
+
+  if not tally.is_queried(access.station(db, station_id), saved) {
+    fail calls.invalid("That measurement isn't queried, so there's nothing to accept.")
+  }
+
+  db.measurements.put((station_id, id), Measurement { ..saved, accepter_id: tx.user_id })
+}
+
+export mutation withdraw_acceptance(_staff: Staff, edit db: State, seen: Seen<Gauging>) {
+  (station_id, id) = (seen.value.station_id, seen.value.id)
+  saved = access.measurement(db, station_id, id)
+  seen.check_unchanged(Gauging(station_id, id, saved.finding))
+  if saved.accepter_id is none {
+    fail calls.invalid("That measurement is no longer accepted.")
+  }
+
+  db.measurements.put((station_id, id), Measurement { ..saved, accepter_id: none })
 }
 
 pub fn check_date(db: State, now: Moment, id: Str, finding: Finding) {

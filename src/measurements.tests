@@ -20,6 +20,10 @@ pub fn newest_at(client: TestClient, station_id: Str) -> Recorded {
   copy client.send(Server.measurements.at_station(station_id))[0].recorded
 }
 
+pub fn seeing(recorded: Recorded) -> Seen<Gauging> {
+  Seen.of(Gauging(recorded.station_id, recorded.id, recorded.finding))
+}
+
 // Returns the cells in a column of the station's measurements, which are numbered from 1.
 pub fn measured_column(tab: BrowserTab, number: Int) -> List<Text> {
   tab.texts(css("#measurements tbody td:nth-child({number})"))

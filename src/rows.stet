@@ -57,6 +57,7 @@ pub data Measurement {
   fixed: Fixed = Fixed {},
   earlier_corrector_id: Text? = none,  // They last corrected it before corrections were kept.
   is_struck_out: Bool = false,
+  accepter_id: Text? = none,  // This hydrologist accepted its present date, level and flow.
 }
 
 pub Measurement is store.Row { earlier_corrector_id as "corrector_id" }

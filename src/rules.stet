@@ -52,6 +52,25 @@ pub fn may_redate(tx: Tx, was: Measurement?, will_be: Measurement?) -> Bool {
   roles.is_hydrologist(tx.role) or next.finding.taken_on <= previous.finding.taken_on
 }
 
+pub fn ends_acceptance(was: Measurement?, will_be: Measurement?) -> Bool {
+  next = will_be else return true
+  next.accepter_id is none or (was is some(previous) and are_same_values(previous, next))
+}
+
+pub fn may_change_acceptance(tx: Tx, was: Measurement?, will_be: Measurement?) -> Bool {
+  (some(previous), some(next)) = (was, will_be) else return true
+  if next.accepter_id == previous.accepter_id or not are_same_values(previous, next) { return true }
+  roles.is_hydrologist(tx.role)
+    and (next.accepter_id is none or next.accepter_id == tx.user_id)
+    and next == Measurement { ..previous, accepter_id: next.accepter_id }
+}
+
+fn are_same_values(one: Measurement, other: Measurement) -> Bool {
+  one.finding.taken_on == other.finding.taken_on
+    and one.finding.level == other.finding.level
+    and one.finding.flow == other.finding.flow
+}
+
 pub fn keeps_holder(tx: Tx, was: Visit?, will_be: Visit?) -> Bool {
   visit = will_be else return false
   previous = was else return visit.holder_id == tx.user_id and visit.status is :open

@@ -121,6 +121,14 @@ pub State is saved_state.Stored {
     )
     proved require kept_stations
 
+    kept_fieldwork = tx.keeps_rule(
+      "a change to a station touches no measurement or visit",
+      stations.all_changes(before.stations, (_, was, _) => was is none)
+        or (visits.all_changes(before.visits, (_, _, _) => false)
+          and measurements.all_changes(before.measurements, (_, _, _) => false)),
+    )
+    proved require kept_fieldwork
+
     kept_time_zone = tx.keeps_rule(
       "only a hydrologist sets the time zone",
       is_hydrologist or time_zone == before.time_zone,
@@ -210,6 +218,24 @@ pub State is saved_state.Stored {
       ),
     )
     proved require kept_ages
+
+    kept_accepted_values = tx.keeps_rule(
+      "no acceptance stands for a new date, level or flow",
+      measurements.all_changes(
+        before.measurements,
+        (_, was, new) => rules.ends_acceptance(was, new),
+      ),
+    )
+    proved require kept_accepted_values
+
+    kept_acceptances = tx.keeps_rule(
+      "only a hydrologist accepts or withdraws, in their own name, and that changes nothing else",
+      measurements.all_changes(
+        before.measurements,
+        (_, was, new) => rules.may_change_acceptance(tx, was, new),
+      ),
+    )
+    proved require kept_acceptances
 
     kept_dates = tx.keeps_rule(
       "no measurement is dated in the future",

@@ -98,6 +98,17 @@ test "only a hydrologist sets up a station, and none is deleted" {
   expect not is_allowed("hana", db => db.stations.remove("ford"))
 }
 
+test "a change to a station touches no measurement or visit" {
+  expect not is_allowed("hana", db => {
+    _ = db.stations.update("mill", it => { it.months_counted = 6 })
+    if each(false, true) {
+      correct(edit db, found(2), "hana")
+    } else {
+      _ = db.visits.update("open", visit => { visit.status = released_by("hana") })
+    }
+  })
+}
+
 test "only a hydrologist sets the time zone" {
   expect is_allowed("hana", db => db.time_zone = "Europe/Oslo")
   expect not is_allowed("ann", db => db.time_zone = "Europe/Oslo")
@@ -204,6 +215,38 @@ test "only a hydrologist moves a measurement's date later" {
   user_id = each("ann", "hana")
   expect is_allowed_from(before, user_id, db => correct(edit db, found(1), user_id))
     == (user_id == "hana")
+}
+
+fn example_accepted() -> State {
+  var db = example_with(Fixed {})
+  amend(edit db, it => it.accepter_id = "ida")
+  db
+}
+
+test "no acceptance stands for a new date, level or flow" {
+  (user_id, is_ended) = (each("ann", "hana"), each(false, true))
+  finding = each(gauged(found(1, age_in_days: 1)), gauged(found(2)), found(1))
+  is_accepted = is_allowed_from(example_accepted(), user_id, db => {
+    correct(edit db, finding, user_id)
+    if is_ended { amend(edit db, it => it.accepter_id = none) }
+  })
+
+  expect is_accepted == is_ended
+  accepted = Measurement { finding: found(1), author_id: "hana", accepter_id: "hana" }
+  expect not is_allowed("hana", db => db.measurements.put(("ford", "2"), accepted))
+}
+
+test "only a hydrologist accepts or withdraws, in their own name, and that changes nothing else" {
+  expect is_allowed("hana", db => amend(edit db, it => it.accepter_id = "hana"))
+  expect not is_allowed("hana", db => amend(edit db, it => it.accepter_id = "ida"))
+  expect not is_allowed("ann", db => amend(edit db, it => it.accepter_id = "ann"))
+
+  before = example_accepted()
+  expect is_allowed_from(before, "hana", db => amend(edit db, it => it.accepter_id = none))
+  expect not is_allowed_from(before, "ann", db => amend(edit db, it => it.accepter_id = none))
+  expect not is_allowed_from(before, "hana", db => {
+    amend(edit db, it => it = Measurement { ..it, is_struck_out: true, accepter_id: none })
+  })
 }
 
 test "no measurement is dated in the future" {

@@ -17,9 +17,9 @@ pub fn verdict(station: Station, measurement: Measurement, today: Date) -> Verdi
   }
 }
 
-fn is_queried(station: Station, measurement: Measurement) -> Bool {
+pub fn is_queried(station: Station, measurement: Measurement) -> Bool {
   (some(rating), some(flow)) = (station.rating, measurement.finding.flow) else return false
-  rating.is_outside(measurement.finding.level, flow)
+  measurement.accepter_id is none and rating.is_outside(measurement.finding.level, flow)
 }
 
 // The claims use these and not `verdict`, so that they'd notice a slip there.
@@ -41,6 +41,7 @@ spec fn has_query(station: Station, it: Measurement) -> Bool {
   station.rating is some(rating)
     and it.finding.flow is some(flow)
     and rating.is_outside(it.finding.level, flow)
+    and it.accepter_id is none
 }
 
 // Returns a Gap for each band, from the lowest up.

@@ -1,5 +1,5 @@
-// A station's measurements, with the buttons that correct each, strike it out and show its
-// corrections.
+// A station's measurements, with the buttons that correct each, accept it, strike it out and show
+// its corrections.
 import browser
 import calls
 import csv
@@ -9,7 +9,7 @@ import time { Date }
 import extra/data_table
 import ../../share/bands { Level }
 import ../../share/ratings { CubicMetresPerSecond, Flow, Percent }
-import ../../src/measurements { ListedMeasurement }
+import ../../src/measurements { Gauging, ListedMeasurement }
 import ../../src/surveys { Survey }
 import ./corrections_dialog { CorrectionsDialog }
 import ./finding_form { CorrectMeasurement }
@@ -90,7 +90,7 @@ pub fn download(listed: [ListedMeasurement], survey: Survey) {
   Files.download(File(["\u{feff}{sheet.take_text()}"], "{survey.station.name} measurements.csv"))
 }
 
-pub view MeasurementsTable(listed: List<ListedMeasurement>, survey: Survey, may_strike_out: Bool) {
+pub view MeasurementsTable(listed: List<ListedMeasurement>, survey: Survey, is_hydrologist: Bool) {
   var correcting_id: Text? = none
   var history_id: Text? = none
   live columns = [
@@ -102,7 +102,7 @@ pub view MeasurementsTable(listed: List<ListedMeasurement>, survey: Survey, may_
     data_table.column("band", "Counts toward"),
     data_table.column("author", "By"),
     data_table.column("note", "Notes", sortable: false, cell_class: "wrap"),
-    data_table.actions_column("Changes", width: 260),
+    data_table.actions_column("Changes", width: 330),
   ]
   live rows = listed.map(it => Row(it, survey))
   live table = data_table.table(@rows, row => row.id, @columns)
@@ -120,7 +120,7 @@ pub view MeasurementsTable(listed: List<ListedMeasurement>, survey: Survey, may_
         "note" => <Remarks listed={found}/>
         "actions" => <Buttons
           listed={found}
-          may_strike_out={may_strike_out}
+          is_hydrologist={is_hydrologist}
           on.correct={@correcting_id = row.id}
           on.history={@history_id = row.id}
         />
@@ -151,12 +151,23 @@ view Remarks(listed: ListedMeasurement) {
     if listed.corrected_by is some(name) {
       <small class="muted aside">"Corrected by {name}"</small>
     }
+    if listed.accepted_by is some(name) {
+      <small class="muted aside">"Accepted by {name}"</small>
+    }
   </div>
 }
 
-view Buttons(listed: ListedMeasurement, may_strike_out: Bool, on.correct, on.history) {
+view Buttons(listed: ListedMeasurement, is_hydrologist: Bool, on.correct, on.history) {
   live recorded = listed.recorded
   live decision = calls.deciding_on(@recorded)
+  live acceptance = calls.deciding_on(Gauging {
+    id: @recorded.id,
+    station_id: @recorded.station_id,
+    taken_on: @recorded.finding.taken_on,
+    level: @recorded.finding.level,
+    flow: @recorded.finding.flow,
+  })
+
   live which = "{@recorded.finding.level} m on {locale.date(@recorded.finding.taken_on)}"
 
   if listed.corrected_by is not none {
@@ -169,7 +180,25 @@ view Buttons(listed: ListedMeasurement, may_strike_out: Bool, on.correct, on.his
       "Correct"
     </button>
   }
-  if may_strike_out {
+  if is_hydrologist {
+    if listed.verdict is :queried {
+      <button
+        class="ghost small"
+        aria-label="Accept {@which}"
+        on.click={await Server.measurements.accept(@acceptance.seen)}
+      >
+        "Accept"
+      </button>
+    }
+    if listed.accepted_by is not none {
+      <button
+        class="ghost small"
+        aria-label="Withdraw the acceptance of {@which}"
+        on.click={await Server.measurements.withdraw_acceptance(@acceptance.seen)}
+      >
+        "Withdraw"
+      </button>
+    }
     verb = if @recorded.is_struck_out { "Restore" } else { "Strike out" }
     <button
       class="ghost small"

@@ -75,7 +75,7 @@ view StationScreen(id: Text) at "/stations/{id}" in Shell {
         <button on.click={@is_adding = true}>"Add a measurement"</button>
       }
     </header>
-    <MeasurementsTable listed={@measured} survey={@survey} may_strike_out={@is_hydrologist}/>
+    <MeasurementsTable listed={@measured} survey={@survey} is_hydrologist={@is_hydrologist}/>
   </section>
   if @is_pasting {
     <PasteReadings station_id={id} on.close={@is_pasting = false}/>
