@@ -2,13 +2,14 @@
 import calls { Edit, Seen }
 import tasks
 import test_tabs { BrowserTab, css }
-import server/scenarios { TestClient, kill, start, wait }
+import server/scenarios { TestClient, kill, move_clock, start, wait }
 import ../share/bands { Level }
 import ../share/ratings { Flow }
 import ./account { hydrologist, joined }
-import ./main { play }
+import ./main { days_ago, play }
 import ./measurements { change_newest, found, measured_column, newest_at, seeing }
 import ./people { invited }
+import ./readings { read_gauge }
 import ./rows { Finding, Fixed }
 import ./stations { change_setup, rated_ford }
 import ./visits { claiming, counted_at, holder_of }
@@ -236,5 +237,31 @@ test "an acceptance that crosses a correction never stands for the new flow" {
       expect replies[0].status() == 200 or replies[0].contains("changed since")
       expect newest_at(ann, ford).finding == gauged(120) and counted_at(ann, ford) == [0, 0]
     })
+  })
+}
+
+// ## Flows that are overdue
+
+test "a measurement with no flow counts through its last day, and then not until it has one" {
+  play(() => {
+    (hana, ann, bo) = (hydrologist(), joined("ann"), joined("bo"))
+    ford = rated_ford(hana)
+    add_all(hana, ford, [gauged(10)])
+    enter_result(ann, ford, gauged(none))
+    expect accept_newest(hana, ford) fails e and e.kind is :invalid
+
+    move_clock(24h * 14)
+    expect counted_at(ann, ford) == [0, 2]
+    move_clock(24h)
+    read_gauge(hana, ford, 1.5)
+    tab = ann.open_tab("/stations/{ford}")
+    expect checked_rows(tab)[1] == " | 10.000 |  | No flow" and progress(tab)[0] == "1 of 2"
+
+    visit = bo.send(claiming(ford))
+    change_newest(ann, ford, it => it.flow = 10.5)
+    tab.reload()
+    expect checked_rows(tab)[1] == "10.500 | 10.000 | +5.0% | High" and progress(tab)[0] == "2 of 2"
+    expect holder_of(ann, ford) == "bo"
+    bo.send(Server.visits.record(visit, gauged(10, age_in_days: -15)))
   })
 }

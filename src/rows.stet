@@ -18,6 +18,8 @@ pub type Note = Text where it.char_count() <= 1_000, "Keep this to 1,000 charact
 
 pub type Months = Int where 1 <= it <= 600, "Choose from 1 to 600 months."
 
+pub type Days = Int where 1 <= it <= 365, "Choose from 1 to 365 days."
+
 pub data Station {
   name: PlaceName,
   river: PlaceName,
@@ -26,6 +28,7 @@ pub data Station {
   months_counted: Months = 24,  // A measurement counts for this long after it's taken.
   is_retired: Bool = false,
   rating: Rating? = none,
+  days_for_flow: Days? = none,  // A measurement with no flow only counts for this long.
 }
 
 // All of a station is sent to everyone who is signed in, so keep anything private out of it.

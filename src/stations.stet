@@ -6,7 +6,7 @@ import ../share/bands { Band, Bands, max_bands }
 import ../share/ratings { Rating, Tolerance, usual_tolerance }
 import ./access
 import ./rating_lines
-import ./rows { Months, Note, PlaceName, Station }
+import ./rows { Days, Months, Note, PlaceName, Station }
 import ./state { State }
 
 // What the form for a station holds. Its bands may be in any order, and neither they nor its rating
@@ -20,10 +20,21 @@ pub data Setup {
   is_retired: Bool = false,
   rating_lines: Text = "",  // With none, it has no rating.
   tolerance: Tolerance = usual_tolerance,
+  days_for_flow: Days? = none,
 }
 
 fn Setup.new(station: Station) -> Setup {
-  Station { name, river, directions, bands: saved, months_counted, is_retired, rating } = station
+  Station {
+    name,
+    river,
+    directions,
+    bands: saved,
+    months_counted,
+    is_retired,
+    rating,
+    days_for_flow,
+  } = station
+
   Setup {
     name,
     river,
@@ -33,6 +44,7 @@ fn Setup.new(station: Station) -> Setup {
     is_retired,
     rating_lines: rating.map(it => rating_lines.write(it.points)) else "",
     tolerance: rating?.tolerance else usual_tolerance,
+    days_for_flow,
   }
 }
 
@@ -61,6 +73,7 @@ fn checked(db: State, id: Str, setup: Setup) -> Station {
     is_retired,
     rating_lines: lines,
     tolerance,
+    days_for_flow,
   } = setup
 
   namesake = db.stations.find(it => it.name, unicode.name_key(name))
@@ -80,6 +93,7 @@ fn checked(db: State, id: Str, setup: Setup) -> Station {
     } else {
       Rating { tolerance, points: rating_lines.parse(lines) }
     },
+    days_for_flow,
   }
 }
 

@@ -27,10 +27,15 @@ pub fn change_setup(hana: TestClient, station_id: Str, make_edit: fn(edit Setup)
   _ = hana.send(Server.stations.update(station_id, Edit.of(seen, typed)))
 }
 
-// Adds the Ford with two bands, and a rating that expects 10 m³/s at today's 1.5 m.
+// Adds the Ford with two bands, 14 days for a flow, and a rating that expects 10 m³/s at 1.5 m.
 pub fn rated_ford(hana: TestClient) -> Text {
   ford = two_band_ford(hana)
-  change_setup(hana, ford, it => it.rating_lines = example_lines)
+  change_setup(hana, ford, it => it = Setup {
+    ..it,
+    rating_lines: example_lines,
+    days_for_flow: 14,
+  })
+
   ford
 }
 
@@ -187,5 +192,29 @@ test "a bad rating is refused at its field, and so is a technician's" with test_
     expect ann.send(Server.stations.update(ford, change)) fails e and e.kind is :forbidden
     station = ann.send(Server.surveys.one(ford)).station
     expect station.rating == example_rating and station.river == "Ash"
+  })
+}
+
+test "only a new station's form starts at 14 days for a flow, which can be changed or cleared"
+    with test_tabs {
+  play(() => {
+    hana = hydrologist()
+    tab = hana.open_tab("/stations/new")
+    expect tab.value("Days allowed for a flow") == "14"
+    tab.visit("/stations/{add_station(hana, "Ford")}/setup")
+    expect tab.value("Days allowed for a flow") == ""
+    for days in ["0", "366"] {
+      tab.type("Days allowed for a flow", days)
+      tab.click("Save")
+      expect tab.is_visible("Choose from 1 to 365 days.")
+    }
+
+    tab.type("Days allowed for a flow", "365")
+    tab.click("Save")
+    expect tab.is_visible("One with no flow counts for 365 days after its date.")
+    tab.click("Set up")
+    tab.type("Days allowed for a flow", "")
+    tab.click("Save")
+    expect tab.is_visible("There's no time limit for adding a flow.")
   })
 }

@@ -5,16 +5,23 @@ import ../share/gaps { Gap, Reading, Standing, age_of, has_lapsed }
 import ./rows { Measurement, Station }
 
 // The first reason why a measurement doesn't count. Without one, it counts if it's in a band.
-pub type Verdict = struck_out | in_future | too_old | queried | counts
+pub type Verdict = struck_out | in_future | too_old | flow_overdue | queried | counts
 
 pub fn verdict(station: Station, measurement: Measurement, today: Date) -> Verdict {
   if measurement.is_struck_out { return :struck_out }
   match age_of(measurement.finding.taken_on, station.months_counted, today) {
     :in_future => :in_future
     :too_old => :too_old
+    :recent if last_day_for_flow(station, measurement) is some(day) and day < today => :flow_overdue
     :recent if is_queried(station, measurement) => :queried
     :recent => :counts
   }
+}
+
+// Returns none if it has a flow, or may go without.
+pub fn last_day_for_flow(station: Station, measurement: Measurement) -> Date? {
+  if measurement.finding.flow is not none { return none }
+  measurement.finding.taken_on.plus_days(try station.days_for_flow)
 }
 
 pub fn is_queried(station: Station, measurement: Measurement) -> Bool {
@@ -24,7 +31,9 @@ pub fn is_queried(station: Station, measurement: Measurement) -> Bool {
 
 // The claims use these and not `verdict`, so that they'd notice a slip there.
 pub spec fn counts_toward(station: Station, band: Band, it: Measurement, today: Date) -> Bool {
-  band.contains(it.finding.level) and is_in_play(station, it, today) and not has_query(station, it)
+  band.contains(it.finding.level)
+    and is_in_play(station, it, today)
+    and not (is_overdue(station, it, today) or has_query(station, it))
 }
 
 pub spec fn is_queried_in(station: Station, band: Band, it: Measurement, today: Date) -> Bool {
@@ -35,6 +44,12 @@ pub spec fn is_queried_in(station: Station, band: Band, it: Measurement, today: 
 spec fn is_in_play(station: Station, it: Measurement, today: Date) -> Bool {
   it.finding.taken_on <= today
     and not (it.is_struck_out or has_lapsed(it.finding.taken_on, station.months_counted, today))
+}
+
+spec fn is_overdue(station: Station, it: Measurement, today: Date) -> Bool {
+  it.finding.flow is none
+    and station.days_for_flow is some(days)
+    and today.day_number() - it.finding.taken_on.day_number() > days
 }
 
 spec fn has_query(station: Station, it: Measurement) -> Bool {

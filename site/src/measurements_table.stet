@@ -50,6 +50,7 @@ fn credit(listed: ListedMeasurement, survey: Survey) -> Text {
     :struck_out => "Struck out"
     :in_future => "In the future"
     :too_old => "Too old"
+    :flow_overdue => "No flow"
     :queried => "Queried"
     :counts => wording.band_name_at(survey.station.bands, listed.recorded.finding.level)
   }
@@ -116,7 +117,7 @@ pub view MeasurementsTable(listed: List<ListedMeasurement>, survey: Survey, is_h
         "flow" => if row.flow is some(flow) { "{flow}" }
         "expected" => if row.expected is some(flow) { "{flow}" }
         "difference" => if row.difference is some(percent) { "{wording.difference(percent)}" }
-        "band" => <span class.danger={found.verdict is :queried}>{row.band}</span>
+        "band" => <span class.danger={found.verdict is :flow_overdue | :queried}>{row.band}</span>
         "note" => <Remarks listed={found}/>
         "actions" => <Buttons
           listed={found}

@@ -12,6 +12,13 @@ pub view StationChecks(survey: Survey) {
     <p class="muted">
       "A measurement here counts for {station.months_counted.with_noun("month", "months")}."
     </p>
+    <p class="muted">
+      if station.days_for_flow is some(days) {
+        "One with no flow counts for {days.with_noun("day", "days")} after its date."
+      } else {
+        "There's no time limit for adding a flow."
+      }
+    </p>
     if station.rating is some(rating) {
       <details>
         <summary>

@@ -9,7 +9,10 @@ import ../../src/stations { Setup }
 import ./layout { Field, Shell }
 
 view NewStation() at "/stations/new" in Shell {
-  var draft = Draft<Setup>.blank().preset((edit new) => add_usual_bands(edit new.bands))
+  var draft = Draft<Setup>.blank().preset((edit new) => {
+    add_usual_bands(edit new.bands)
+    new.days_for_flow.set(14)
+  })
 
   <title>"Add a station"</title>
   <h1>"Add a station"</h1>
@@ -132,6 +135,13 @@ view ChecksFields(edit setup: Draft<Setup>) {
       inputmode="numeric"
       value={edit @setup.tolerance}
       required
+    />
+    <Field
+      label="Days allowed for a flow"
+      hint="After that, a measurement doesn't count until it has one. Leave it blank for no limit."
+      class="short"
+      inputmode="numeric"
+      value={edit @setup.days_for_flow}
     />
   </fieldset>
 }
