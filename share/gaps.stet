@@ -64,6 +64,11 @@ pub fn age_of(taken_on: Date, months_counted: Int, today: Date) -> Age {
   if has_lapsed(taken_on, months_counted, today) { :too_old } else { :recent }
 }
 
+// A measurement from the very day of the change is of the new channel.
+pub fn is_old_channel(taken_on: Date, channel_changed_on: Date?) -> Bool {
+  channel_changed_on is some(day) and taken_on < day
+}
+
 // Nobody's trip is wasted by its measurement lapsing within four weeks.
 pub proof fn counts_for_four_weeks(taken_on: Date, months_counted: Int, today: Date) {
   require months_counted >= 1 and today.day_number() - taken_on.day_number() < 28

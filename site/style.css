@@ -26,6 +26,7 @@ form > p.alert { margin-bottom: 0 }
 .form { width: 100%; max-width: 30rem }
 .form.wide-form { max-width: 48rem }
 input.short { max-width: 8rem }
+input.day { max-width: 12rem }
 dialog.roomy { width: 38rem }
 .directions { white-space: pre-line; overflow-wrap: anywhere }
 textarea.pasted { width: 100%; min-height: 9rem; max-height: 40dvh }

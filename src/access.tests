@@ -121,7 +121,13 @@ fn work_at_the_ford(hana: TestClient, technician: TestClient) {
   technician.send(Server.visits.record(technician.send(claiming(ford, "Low")), found(1.5)))
 
   // This leaves one measurement queried, and another accepted.
-  change_setup(hana, ford, it => it.rating_lines = example_lines)
+  change_setup(hana, ford, it => it = Setup {
+    ..it,
+    rating_lines: example_lines,
+    days_for_flow: 14,
+    channel_changed_on: days_ago(30),
+  })
+
   add_all(hana, ford, [gauged(12)])
   accept_newest(hana, ford)
   hana.send(Server.measurements.withdraw_acceptance(seeing(newest_at(hana, ford))))

@@ -6,12 +6,13 @@ import server/scenarios { TestClient, kill, move_clock, start, wait }
 import ../share/bands { Level }
 import ../share/ratings { Flow }
 import ./account { hydrologist, joined }
+import ./jobs { job_names }
 import ./main { days_ago, play }
 import ./measurements { change_newest, found, measured_column, newest_at, seeing }
 import ./people { invited }
 import ./readings { read_gauge }
 import ./rows { Finding, Fixed }
-import ./stations { change_setup, rated_ford }
+import ./stations { Setup, change_setup, example_setup, rated_ford }
 import ./visits { claiming, counted_at, holder_of }
 
 with scenarios, test_tabs
@@ -263,5 +264,89 @@ test "a measurement with no flow counts through its last day, and then not until
     expect checked_rows(tab)[1] == "10.500 | 10.000 | +5.0% | High" and progress(tab)[0] == "2 of 2"
     expect holder_of(ann, ford) == "bo"
     bo.send(Server.visits.record(visit, gauged(10, age_in_days: -15)))
+  })
+}
+
+// ## A channel that has changed
+
+test "nothing from before the channel changed counts or is compared, until that day is cleared" {
+  play(() => {
+    (hana, ann) = (hydrologist(), joined("ann"))
+    ford = rated_ford(hana)
+    add_all(hana, ford, [gauged(20, age_in_days: 21)])
+    accept_newest(hana, ford)
+    add_all(hana, ford, [gauged(30, age_in_days: 20), gauged(10, age_in_days: 20)])
+    add_all(hana, ford, [gauged(10, age_in_days: 19)])
+    seen = hana.send(Server.stations.setup(ford))
+    change = Edit.of(seen, Setup { ..seen, channel_changed_on: days_ago(19) })
+    expect ann.send(Server.stations.update(ford, change)) fails e and e.kind is :forbidden
+
+    tab = hana.open_tab("/stations/{ford}/setup")
+    tab.type("Day the channel changed", "2027-03-02")
+    tab.click("Save")
+    expect tab.is_visible("That day hasn't come yet.") and tab.is_focused("Day the channel changed")
+    tab.type("Day the channel changed", "2027-02-10")
+    tab.click("Save")
+    expect tab.has_text(css("#checks"), "The channel changed on Feb 10, 2027")
+    expect checked_rows(tab) == [
+      "20.000 |  |  | Old channel",
+      "30.000 |  |  | Old channel",
+      "10.000 |  |  | Old channel",
+      "10.000 | 10.000 | 0.0% | High",
+    ]
+    expect progress(tab)[0] == "1 of 2" and job_names(ann) == ["Ford"]
+
+    tab.click("Set up")
+    tab.type("Day the channel changed", "")
+    tab.click("Save")
+    expect progress(tab)[0] == "2 of 2, and 1 extra"
+  })
+}
+
+test "a channel change ends no claim, and a result from before it is still saved" {
+  play(() => {
+    (hana, ann) = (hydrologist(), joined("ann"))
+    ford = rated_ford(hana)
+    visit = ann.send(claiming(ford))
+    wait(24h)
+    change_setup(hana, ford, it => it.channel_changed_on = days_ago(-1))
+    expect holder_of(ann, ford) == "ann"
+    ann.send(Server.visits.record(visit, gauged(100)))
+    expect ann.send(Server.measurements.at_station(ford))[0].verdict is :old_channel
+    expect accept_newest(hana, ford) fails e and e.message.contains("isn't queried")
+  })
+}
+
+test "neither a new station nor a change of time zone puts a channel change in the future" {
+  play(() => {
+    hana = hydrologist()
+    setup = Setup { ..example_setup("Ford"), channel_changed_on: days_ago(0) }
+    expect hana.send(Server.stations.add(Setup {
+      ..setup,
+      channel_changed_on: days_ago(-1),
+    })) fails e and e.message == "That day hasn't come yet."
+
+    _ = hana.send(Server.stations.add(setup))
+    expect hana.send(Server.readings.set_time_zone("Pacific/Honolulu")) fails e
+      and e.message.starts_with("It's still 2027-02-28")
+    wait(1h)
+    hana.send(Server.readings.set_time_zone("Pacific/Honolulu"))
+  })
+}
+
+test "a channel change that a fast clock has left in the future is marked, and blocks no save" {
+  play(() => {
+    hana = hydrologist()
+    ford = rated_ford(hana)
+    add_all(hana, ford, [gauged(10)])
+    move_clock(72h)
+    change_setup(hana, ford, it => it.channel_changed_on = days_ago(-3))
+    move_clock(-72h)
+    change_setup(hana, ford, it => it.tolerance = 20)
+    expect change_setup(hana, ford, it => it.channel_changed_on = days_ago(-2)) fails e
+      and e.message == "That day hasn't come yet."
+    tab = hana.open_tab("/stations/{ford}")
+    expect tab.has_text(css("#checks"), "That day is in the future.")
+    expect measured_column(tab, 6) == ["Old channel"]
   })
 }

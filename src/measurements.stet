@@ -51,7 +51,7 @@ export query at_station(
     ListedMeasurement {
       recorded: Recorded(station_id, row.key().1, saved),
       verdict: tally.verdict(station, saved, today),
-      figures: station.rating?.figures(saved.finding.level, saved.finding.flow),
+      figures: tally.rating_for(station, saved)?.figures(saved.finding.level, saved.finding.flow),
       author: account.name_of(db, saved.author_id),
       went_for: db.visits.get(row.key().1)?.band_name,
       corrected_by: last_corrector_id(db, row.key(), saved).map(id => account.name_of(db, id)),

@@ -84,7 +84,7 @@ export mutation set_time_zone(_staff: Staff, edit db: State, edit tx: Tx, name: 
   day_there = date_in(name, tx.now)
   if not db.is_dated_by(day_there) {
     fail calls.invalid(
-      "It's still {day_there} in {name}, and there's a reading or a measurement for a later day. Try again once that day has begun there."
+      "It's still {day_there} in {name}, and there's a reading, a measurement or a channel change for a later day. Try again once that day has begun there."
     )
   }
 

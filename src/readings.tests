@@ -125,7 +125,7 @@ test "the time zone can't take today back to before a reading or a measurement" 
 
     expect hana.send(Server.readings.set_time_zone("UTC")) fails e
       and e.message
-        == "It's still 2027-03-01 in UTC, and there's a reading or a measurement for a later day. Try again once that day has begun there."
+        == "It's still 2027-03-01 in UTC, and there's a reading, a measurement or a channel change for a later day. Try again once that day has begun there."
     expect hana.send(Server.jobs.board()).today == days_ago(-1)
 
     // Sydney is behind Auckland too, but on the same day.

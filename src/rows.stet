@@ -28,7 +28,8 @@ pub data Station {
   months_counted: Months = 24,  // A measurement counts for this long after it's taken.
   is_retired: Bool = false,
   rating: Rating? = none,
-  days_for_flow: Days? = none,  // A measurement with no flow only counts for this long.
+  days_for_flow: Days? = none,       // A measurement with no flow only counts for this long.
+  channel_changed_on: Date? = none,  // No measurement from an earlier day counts.
 }
 
 // All of a station is sent to everyone who is signed in, so keep anything private out of it.

@@ -39,14 +39,18 @@ pub fn State.is_dated_by(self, day: Date) -> Bool {
 
   @readings.all().values().all(reading => reading.day <= day)
     and @measurements.all().values().all(it => it.finding.taken_on <= day)
+    and @stations.all().values().all(it => (it.channel_changed_on else day) <= day)
 }
 
 pub spec fn State.has_nothing_after(self, day: Date) -> Bool {
   (every key: (Text, Date) {
     if @readings.row(key) is some(reading) { reading.day <= day }
   })
-    and every key: (Text, Text) {
+    and (every key: (Text, Text) {
       if @measurements.row(key) is some(it) { it.finding.taken_on <= day }
+    })
+    and every id: Text {
+      if @stations.row(id)?.channel_changed_on is some(changed_on) { changed_on <= day }
     }
 }
 
@@ -120,6 +124,16 @@ pub State is saved_state.Stored {
       }),
     )
     proved require kept_stations
+
+    kept_channel_dates = tx.keeps_rule(
+      "no channel change is dated in the future",
+      stations.all_new_values(
+        before.stations,
+        it => it.channel_changed_on,
+        day => (day else today) <= today,
+      ),
+    )
+    proved require kept_channel_dates
 
     kept_fieldwork = tx.keeps_rule(
       "a change to a station touches no measurement or visit",
@@ -248,7 +262,7 @@ pub State is saved_state.Stored {
     proved require kept_dates
 
     kept_calendar = tx.keeps_rule(
-      "a change of time zone leaves no reading or measurement in the future",
+      "a change of time zone leaves no reading, measurement or channel change in the future",
       time_zone == before.time_zone or after.is_dated_by(today),
     )
     proved require kept_calendar

@@ -98,6 +98,15 @@ test "only a hydrologist sets up a station, and none is deleted" {
   expect not is_allowed("hana", db => db.stations.remove("ford"))
 }
 
+fn change_channel(edit db: State, day: Date) {
+  _ = db.stations.update("ford", it => { it.channel_changed_on = day })
+}
+
+test "no channel change is dated in the future" {
+  expect is_allowed("hana", db => change_channel(edit db, days_ago(0)))
+  expect not is_allowed("hana", db => change_channel(edit db, days_ago(-1)))
+}
+
 test "a change to a station touches no measurement or visit" {
   expect not is_allowed("hana", db => {
     _ = db.stations.update("mill", it => { it.months_counted = 6 })
@@ -263,6 +272,14 @@ test "a change of time zone leaves no reading or measurement in the future" {
   })
 
   expect is_accepted == not (keeps_todays_reading or keeps_todays_measurement)
+}
+
+test "a change of time zone leaves no channel change in the future" {
+  age = each(0, 1)
+  var before = State {}
+  before.stations.insert("ford", Station { name: "Ford", river: "Ash", bands: example_bands })
+  change_channel(edit before, days_ago(age))
+  expect is_allowed_from(before, "hana", db => db.time_zone = "America/Lima") == (age == 1)
 }
 
 test "a visit is claimed in your own name, and only its status changes afterward" {

@@ -1,5 +1,6 @@
 // The gauging stations, as a hydrologist sets them up.
 import calls { Edit }
+import time { Date }
 import unicode
 import server/backend { Staff, Tx }
 import ../share/bands { Band, Bands, max_bands }
@@ -21,6 +22,7 @@ pub data Setup {
   rating_lines: Text = "",  // With none, it has no rating.
   tolerance: Tolerance = usual_tolerance,
   days_for_flow: Days? = none,
+  channel_changed_on: Date? = none,
 }
 
 fn Setup.new(station: Station) -> Setup {
@@ -33,6 +35,7 @@ fn Setup.new(station: Station) -> Setup {
     is_retired,
     rating,
     days_for_flow,
+    channel_changed_on,
   } = station
 
   Setup {
@@ -45,6 +48,7 @@ fn Setup.new(station: Station) -> Setup {
     rating_lines: rating.map(it => rating_lines.write(it.points)) else "",
     tolerance: rating?.tolerance else usual_tolerance,
     days_for_flow,
+    channel_changed_on,
   }
 }
 
@@ -53,17 +57,23 @@ export query setup(_staff: Staff, db: State, id: Text) -> Setup { Setup(access.s
 // Returns the new station's id.
 export mutation add(_staff: Staff, edit db: State, edit tx: Tx, setup: Setup) -> Text {
   id = tx.new_id()
-  db.stations.insert(id, checked(db, id, setup))
+  db.stations.insert(id, checked(db, id, setup, db.today(tx.now)))
   id
 }
 
-export mutation update(_staff: Staff, edit db: State, id: Text, change: Edit<Setup>) -> Setup {
-  station = checked(db, id, change.over(Setup(access.station(db, id))))
+export mutation update(
+  _staff: Staff,
+  edit db: State,
+  edit tx: Tx,
+  id: Text,
+  change: Edit<Setup>,
+) -> Setup {
+  station = checked(db, id, change.over(Setup(access.station(db, id))), db.today(tx.now))
   db.stations.put(id, station)
   Setup(station)
 }
 
-fn checked(db: State, id: Str, setup: Setup) -> Station {
+fn checked(db: State, id: Str, setup: Setup, today: Date) -> Station {
   Setup {
     name,
     river,
@@ -74,11 +84,18 @@ fn checked(db: State, id: Str, setup: Setup) -> Station {
     rating_lines: lines,
     tolerance,
     days_for_flow,
+    channel_changed_on,
   } = setup
 
   namesake = db.stations.find(it => it.name, unicode.name_key(name))
   if namesake is some((other_id, _)) and other_id != id {
     fail calls.invalid("Another station has that name.", field: "name")
+  }
+
+  // A day that a fast clock has left in the future doesn't stop other changes.
+  is_new_day = channel_changed_on != db.stations.get(id)?.channel_changed_on
+  if is_new_day and channel_changed_on is some(day) and day > today {
+    fail calls.invalid("That day hasn't come yet.", field: "channel_changed_on")
   }
 
   Station {
@@ -94,6 +111,7 @@ fn checked(db: State, id: Str, setup: Setup) -> Station {
       Rating { tolerance, points: rating_lines.parse(lines) }
     },
     days_for_flow,
+    channel_changed_on,
   }
 }
 

@@ -1,17 +1,20 @@
 // Counts a station's measurements into its bands, and says where the river stands among them.
 import time { Date }
 import ../share/bands { Band, Level, band_at }
-import ../share/gaps { Gap, Reading, Standing, age_of, has_lapsed }
+import ../share/gaps { Gap, Reading, Standing, age_of, has_lapsed, is_old_channel }
+import ../share/ratings { Rating }
 import ./rows { Measurement, Station }
 
 // The first reason why a measurement doesn't count. Without one, it counts if it's in a band.
-pub type Verdict = struck_out | in_future | too_old | flow_overdue | queried | counts
+pub type Verdict = struck_out | in_future | too_old | old_channel | flow_overdue | queried | counts
 
 pub fn verdict(station: Station, measurement: Measurement, today: Date) -> Verdict {
   if measurement.is_struck_out { return :struck_out }
   match age_of(measurement.finding.taken_on, station.months_counted, today) {
     :in_future => :in_future
     :too_old => :too_old
+    :recent if is_old_channel(measurement.finding.taken_on, station.channel_changed_on) =>
+      :old_channel
     :recent if last_day_for_flow(station, measurement) is some(day) and day < today => :flow_overdue
     :recent if is_queried(station, measurement) => :queried
     :recent => :counts
@@ -24,8 +27,17 @@ pub fn last_day_for_flow(station: Station, measurement: Measurement) -> Date? {
   measurement.finding.taken_on.plus_days(try station.days_for_flow)
 }
 
+// Returns the rating that a measurement is compared with, if there is one.
+pub fn rating_for(station: Station, measurement: Measurement) -> read Rating? {
+  from station
+
+  if is_old_channel(measurement.finding.taken_on, station.channel_changed_on) { return none }
+  station.rating
+}
+
 pub fn is_queried(station: Station, measurement: Measurement) -> Bool {
-  (some(rating), some(flow)) = (station.rating, measurement.finding.flow) else return false
+  rating = rating_for(station, measurement) else return false
+  flow = measurement.finding.flow else return false
   measurement.accepter_id is none and rating.is_outside(measurement.finding.level, flow)
 }
 
@@ -43,6 +55,7 @@ pub spec fn is_queried_in(station: Station, band: Band, it: Measurement, today: 
 // Only its flow could stop it from counting.
 spec fn is_in_play(station: Station, it: Measurement, today: Date) -> Bool {
   it.finding.taken_on <= today
+    and (if station.channel_changed_on is some(day) { day <= it.finding.taken_on })
     and not (it.is_struck_out or has_lapsed(it.finding.taken_on, station.months_counted, today))
 }
 

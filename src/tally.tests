@@ -1,4 +1,6 @@
 import ../share/bands { example_bands }
+import ../share/ratings { Flow, example_rating }
+import ./flow_checks { gauged }
 import ./main { days_ago }
 import ./measurements { found }
 
@@ -44,4 +46,23 @@ test "only a current reading in an unfinished band makes a job" {
   expect standing_at(1) is :finished(_)
   expect standing_at(1.5) is :between_bands
   expect standing_at(2.5, station: Station { ..ford, is_retired: true }) is :retired
+}
+
+test "a measurement is given the first reason why it doesn't count" {
+  station = Station {
+    ..ford,
+    rating: example_rating,
+    days_for_flow: 14,
+    channel_changed_on: days_ago(30),
+  }
+
+  flow: Flow? = each(100, none)
+  last_reason: Verdict = if flow is none { :flow_overdue } else { :queried }
+  aged =
+    [-1, 365, 31, 30].map(age => Measurement { finding: gauged(flow, 1, age), author_id: "ann" })
+  expect aged.map(it => verdict(station, it, days_ago(0)))
+    == [:in_future, :too_old, :old_channel, last_reason]
+  expect aged.all(
+    it => verdict(station, Measurement { ..it, is_struck_out: true }, days_ago(0)) is :struck_out
+  )
 }

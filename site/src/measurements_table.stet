@@ -50,6 +50,7 @@ fn credit(listed: ListedMeasurement, survey: Survey) -> Text {
     :struck_out => "Struck out"
     :in_future => "In the future"
     :too_old => "Too old"
+    :old_channel => "Old channel"
     :flow_overdue => "No flow"
     :queried => "Queried"
     :counts => wording.band_name_at(survey.station.bands, listed.recorded.finding.level)

@@ -1,5 +1,6 @@
 // What a station's measurements are checked against, which everyone may read.
 import fields
+import locale
 import extra/data_table
 import ../../share/bands { Level }
 import ../../share/ratings { Flow, Rating }
@@ -19,6 +20,14 @@ pub view StationChecks(survey: Survey) {
         "There's no time limit for adding a flow."
       }
     </p>
+    if station.channel_changed_on is some(day) {
+      <p class="muted">
+        "The channel changed on {locale.date(day)}, and nothing from before then counts."
+        if day > survey.today {
+          <strong class="danger">" That day is in the future."</strong>
+        }
+      </p>
+    }
     if station.rating is some(rating) {
       <details>
         <summary>

@@ -143,6 +143,13 @@ view ChecksFields(edit setup: Draft<Setup>) {
       inputmode="numeric"
       value={edit @setup.days_for_flow}
     />
+    <Field
+      label="Day the channel changed"
+      hint="Earlier measurements count toward nothing. Leave it blank if they all still apply."
+      class="day"
+      type="date"
+      value={edit @setup.channel_changed_on}
+    />
   </fieldset>
 }
 
