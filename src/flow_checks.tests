@@ -350,3 +350,71 @@ test "a channel change that a fast clock has left in the future is marked, and b
     expect measured_column(tab, 6) == ["Old channel"]
   })
 }
+
+// ## The forms
+
+pub fn comparison(tab: BrowserTab) -> Text { tab.texts(css("#comparison p")).join("") }
+
+pub fn is_warned(tab: BrowserTab) -> Bool { tab.count(css("#comparison .warning")) == 1 }
+
+test "every measurement form compares the flow as it's typed, and warns if it would be queried" {
+  play(() => {
+    hana = hydrologist()
+    ford = rated_ford(hana)
+    add_all(hana, ford, [gauged(none)])
+    _ = hana.send(claiming(ford))
+    change_setup(hana, ford, it => it.channel_changed_on = days_ago(1))
+    tab = hana.open_tab("/stations/{ford}")
+    tab.click(each("Enter result for Ford", "Add a measurement", "Correct 1.500 m on Mar 1, 2027"))
+    tab.type("Level found (m)", "1.5")
+    expect comparison(tab) == ""
+    tab.type("Flow (m³/s)", "9")
+    expect comparison(tab) == "The rating expects 10.000 m³/s, and this is −10.0%."
+      and not is_warned(tab)
+    tab.type("Flow (m³/s)", "11.001")
+    expect is_warned(tab)
+      and comparison(tab)
+        == "The rating expects 10.000 m³/s, and this is +10.0%. That's outside the tolerance of 10%, so it will be queried and won't count. Measure again if you can."
+    tab.type("Level found (m)", "0.2")
+    expect is_warned(tab) and comparison(tab).starts_with("The rating expects 0.000 m³/s. That's")
+    tab.type("Level found (m)", "2.001")
+    expect comparison(tab) == "The rating doesn't reach that level, so the flow isn't checked."
+    tab.type("Level found (m)", "1.5")
+    tab.type("Date", "2027-02-28")
+    expect is_warned(tab)
+    tab.type("Date", "2027-02-27")
+    expect comparison(tab)
+      == "That's from before the channel changed, so it won't be compared or counted."
+  })
+}
+
+test "an accepted measurement's form only warns once its date, level or flow is changed" {
+  play(() => {
+    hana = hydrologist()
+    ford = rated_ford(hana)
+    add_all(hana, ford, [gauged(13)])
+    accept_newest(hana, ford)
+    tab = hana.open_tab("/stations/{ford}")
+    tab.click("Correct 1.500 m on Mar 1, 2027")
+    tab.type("Notes", "Weedy")
+    expect comparison(tab).ends_with("+30.0%. A hydrologist has accepted it.")
+      and not is_warned(tab)
+    (field, typed) =
+      each(("Date", "2027-02-28"), ("Level found (m)", "1.501"), ("Flow (m³/s)", "14"))
+    tab.type(field, typed)
+    expect is_warned(tab)
+  })
+}
+
+test "the page gives the greatest possible difference exactly" {
+  play(() => {
+    hana = hydrologist()
+    ford = rated_ford(hana)
+    change_setup(hana, ford, it => it.rating_lines = "-500, 0\n9000, 0.001")
+    add_all(hana, ford, [gauged(500_000, -499.999)])
+    tab = hana.open_tab("/stations/{ford}")
+    expect measured_column(tab, 5) == ["+474999999999999900.0%"]
+    tab.click("Correct -499.999 m on Mar 1, 2027")
+    expect comparison(tab).contains("+474999999999999900.0%")
+  })
+}

@@ -4,15 +4,23 @@ import editing { Draft }
 import form_state
 import time { Date }
 import widgets/dialog
-import ../../share/bands { Bands }
+import ../../share/bands { Level }
+import ../../share/gaps { is_old_channel }
+import ../../share/ratings { Flow }
 import ../../src/measurements { Recorded }
-import ../../src/rows { Finding, Fixed }
+import ../../src/rows { Finding, Fixed, Station }
 import ./layout { Field }
 import ./wording
 
 const why_fixed = "Fixed: a hydrologist corrected this, so only a hydrologist can change it."
 
-pub view FindingFields(edit finding: Draft<Finding>, bands: Bands, fixed: Fixed = Fixed {}) {
+// `accepted` is what's saved, if a hydrologist has accepted it.
+pub view FindingFields(
+  edit finding: Draft<Finding>,
+  station: Station,
+  fixed: Fixed = Fixed {},
+  accepted: Finding? = none,
+) {
   <div class="columns" style.--column-width="9rem">
     <Field
       label="Level found (m)"
@@ -42,15 +50,54 @@ pub view FindingFields(edit finding: Draft<Finding>, bands: Bands, fixed: Fixed 
   </div>
   <p class="alert primary" role="status">
     if @finding.level.value() is some(level) {
-      {wording.where_it_falls(bands, level)}
+      {wording.where_it_falls(station.bands, level)}
     } else {
       "The level that you found decides which band this counts toward."
     }
   </p>
+  <div id="comparison" role="status">
+    if @finding.level.value() is some(level) and @finding.flow.value() is some(flow) {
+      <Comparison
+        station={station}
+        taken_on={@finding.taken_on.value()}
+        level={level}
+        flow={flow}
+        accepted={accepted}
+      />
+    }
+  </div>
   <div><label>"Notes"<textarea value={edit @finding.note}></textarea></label></div>
 }
 
-pub view AddMeasurement(station_id: Text, bands: Bands, today: Date, on.close) {
+// This is shown as they type, so that they can measure again before they leave the river.
+view Comparison(station: Station, taken_on: Date?, level: Level, flow: Flow, accepted: Finding?) {
+  if taken_on is some(day) and is_old_channel(day, station.channel_changed_on) {
+    <p class="alert">
+      "That's from before the channel changed, so it won't be compared or counted."
+    </p>
+    return
+  }
+
+  rating = station.rating else return
+  is_accepted =
+    accepted is some(it) and it.taken_on == taken_on and it.level == level and it.flow == flow
+  is_queried = rating.is_outside(level, flow) and not is_accepted
+
+  <p class="alert" class.warning={is_queried}>
+    if rating.figures(level, flow) is some(figures) {
+      difference = figures.difference.map(it => ", and this is {wording.difference(it)}") else ""
+      "The rating expects {figures.expected} m³/s{difference}."
+    } else {
+      "The rating doesn't reach that level, so the flow isn't checked."
+    }
+    if is_accepted { " A hydrologist has accepted it." }
+    if is_queried {
+      " That's outside the tolerance of {rating.tolerance}%, so it will be queried and won't count. Measure again if you can."
+    }
+  </p>
+}
+
+pub view AddMeasurement(station_id: Text, station: Station, today: Date, on.close) {
   var draft = Draft<Finding>.blank().preset((edit new) => new.taken_on.set(today))
 
   <dialog.Dialog aria-label="Add a measurement" class="roomy" on.close={on.close()}>
@@ -67,7 +114,7 @@ pub view AddMeasurement(station_id: Text, bands: Bands, today: Date, on.close) {
         "This is for one that had no visit here, such as one from your old records."
       </p>
       <drafts.Autosave name="new measurement"/>
-      <FindingFields finding={edit @draft} bands={bands}/>
+      <FindingFields finding={edit @draft} station={station}/>
       <footer>
         <button class="primary">"Add"</button>
         <button
@@ -84,7 +131,13 @@ pub view AddMeasurement(station_id: Text, bands: Bands, today: Date, on.close) {
   </dialog.Dialog>
 }
 
-pub view CorrectMeasurement(recorded: Recorded, fixed: Fixed, bands: Bands, on.close) {
+pub view CorrectMeasurement(
+  recorded: Recorded,
+  fixed: Fixed,
+  is_accepted: Bool,
+  station: Station,
+  on.close,
+) {
   var draft = Draft.of(recorded.finding)
 
   // If a value is fixed while they're typing in it, what they typed would stop every save. A form
@@ -110,7 +163,12 @@ pub view CorrectMeasurement(recorded: Recorded, fixed: Fixed, bands: Bands, on.c
     >
       <h2>"Correct a measurement"</h2>
       <drafts.Autosave name="correction {recorded.id}"/>
-      <FindingFields finding={edit @draft} bands={bands} fixed={fixed}/>
+      <FindingFields
+        finding={edit @draft}
+        station={station}
+        fixed={fixed}
+        accepted={if is_accepted { recorded.finding } else { none }}
+      />
       <footer>
         <button class="primary">"Save"</button>
         <button

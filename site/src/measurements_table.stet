@@ -135,7 +135,8 @@ pub view MeasurementsTable(listed: List<ListedMeasurement>, survey: Survey, is_h
     <CorrectMeasurement
       recorded={found.recorded}
       fixed={found.fixed}
-      bands={survey.station.bands}
+      is_accepted={found.accepted_by is not none}
+      station={survey.station}
       on.close={@correcting_id = none}
     />
   }

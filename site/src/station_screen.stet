@@ -83,7 +83,7 @@ view StationScreen(id: Text) at "/stations/{id}" in Shell {
   if @is_adding {
     <AddMeasurement
       station_id={id}
-      bands={@station.bands}
+      station={@station}
       today={@survey.today}
       on.close={@is_adding = false}
     />

@@ -74,7 +74,7 @@ view TripForm(id: Text, trip: Trip) {
     }
   >
     <drafts.Autosave name="result"/>
-    <FindingFields finding={edit @draft} bands={trip.survey.station.bands}/>
+    <FindingFields finding={edit @draft} station={trip.survey.station}/>
     <footer>
       <button class="primary">"Save the measurement"</button>
       <button

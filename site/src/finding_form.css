@@ -1,0 +1,2 @@
+#comparison > p { margin: 0 }
+#comparison:empty { display: none }
