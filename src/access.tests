@@ -67,7 +67,7 @@ const out_of_reach: [Str] = [
 // What they may use comes after `except`, so that a route that's added later is refused too.
 const not_for_technicians = """
   /_calls/* except /_calls/account/* /_calls/reset/* /_calls/session /_calls/sign_out
-  /_calls/surveys/* /_calls/jobs/board /_calls/visits/* /_calls/visit_log/*
+  /_calls/surveys/* /_calls/jobs/board /_calls/visits/* /_calls/visit_log/* /_calls/to_check/*
   /_calls/measurements/at_station /_calls/measurements/correct /_calls/measurements/history
   """
 

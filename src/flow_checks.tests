@@ -13,6 +13,7 @@ import ./people { invited }
 import ./readings { read_gauge }
 import ./rows { Finding, Fixed }
 import ./stations { Setup, change_setup, example_setup, rated_ford }
+import ./to_check { waiting_for }
 import ./visits { claiming, counted_at, holder_of }
 
 with scenarios, test_tabs
@@ -249,6 +250,7 @@ test "a measurement with no flow counts through its last day, and then not until
     ford = rated_ford(hana)
     add_all(hana, ford, [gauged(10)])
     enter_result(ann, ford, gauged(none))
+    expect waiting_for(ann).map(it => it.last_day) == [days_ago(-14)]
     expect accept_newest(hana, ford) fails e and e.kind is :invalid
 
     move_clock(24h * 14)
@@ -295,11 +297,13 @@ test "nothing from before the channel changed counts or is compared, until that 
       "10.000 | 10.000 | 0.0% | High",
     ]
     expect progress(tab)[0] == "1 of 2" and job_names(ann) == ["Ford"]
+    expect waiting_for(hana).is_empty()
 
     tab.click("Set up")
     tab.type("Day the channel changed", "")
     tab.click("Save")
     expect progress(tab)[0] == "2 of 2, and 1 extra"
+    expect waiting_for(hana).map(it => it.listed.recorded.finding.flow) == [30]
   })
 }
 

@@ -7,7 +7,7 @@ import ../share/bands { Level }
 import ../share/ratings { Figures, Flow }
 import ./access
 import ./account
-import ./rows { Correction, Finding, Fixed, Measurement }
+import ./rows { Correction, Finding, Fixed, Measurement, Station }
 import ./state { State }
 import ./tally
 import ./tally { Verdict }
@@ -38,6 +38,20 @@ fn Gauging.new(station_id: Str, id: Str, finding: Finding) -> Gauging {
   Gauging { id, station_id, taken_on: finding.taken_on, level: finding.level, flow: finding.flow }
 }
 
+pub fn ListedMeasurement.new(db: State, user: User, station: Station, key: (Text, Text), saved: Measurement, today: Date) -> ListedMeasurement {
+  ListedMeasurement {
+    recorded: Recorded(key.0, key.1, saved),
+    verdict: tally.verdict(station, saved, today),
+    figures: tally.rating_for(station, saved)?.figures(saved.finding.level, saved.finding.flow),
+    author: account.name_of(db, saved.author_id),
+    went_for: db.visits.get(key.1)?.band_name,
+    corrected_by: last_corrector_id(db, key, saved).map(id => account.name_of(db, id)),
+    accepted_by: saved.accepter_id.map(id => account.name_of(db, id)),
+    may_correct: access.may_correct(user, saved),
+    fixed: access.fixed_for(user, saved),
+  }
+}
+
 // Gives the newest first.
 export query at_station(
   user: User,
@@ -46,21 +60,7 @@ export query at_station(
   station_id: Text,
 ) -> List<ListedMeasurement> {
   (station, today) = (access.station(db, station_id), db.today(now))
-  listed = db.measurements.all().under(station_id).map(row => {
-    saved = row.value()
-    ListedMeasurement {
-      recorded: Recorded(station_id, row.key().1, saved),
-      verdict: tally.verdict(station, saved, today),
-      figures: tally.rating_for(station, saved)?.figures(saved.finding.level, saved.finding.flow),
-      author: account.name_of(db, saved.author_id),
-      went_for: db.visits.get(row.key().1)?.band_name,
-      corrected_by: last_corrector_id(db, row.key(), saved).map(id => account.name_of(db, id)),
-      accepted_by: saved.accepter_id.map(id => account.name_of(db, id)),
-      may_correct: access.may_correct(user, saved),
-      fixed: access.fixed_for(user, saved),
-    }
-  })
-
+  listed = db.measurements.all().under(station_id).map(row => ListedMeasurement(db, user, station, row.key(), row.value(), today))
   listed.sorted_by(it => it.recorded.finding.taken_on).reversed()
 }
 

@@ -13,6 +13,7 @@ import ./sample
 import ./state { database }
 import ./stations
 import ./surveys
+import ./to_check
 import ./visit_log
 import ./visits
 
@@ -34,6 +35,7 @@ pub fn add(edit router: backend.Router) {
   sample.add_routes(edit router)
   stations.add_routes(edit router)
   surveys.add_routes(edit router)
+  to_check.add_routes(edit router)
   visit_log.add_routes(edit router)
   visits.add_routes(edit router)
   backend.add_sign_out(edit router, database)
