@@ -38,7 +38,14 @@ fn Gauging.new(station_id: Str, id: Str, finding: Finding) -> Gauging {
   Gauging { id, station_id, taken_on: finding.taken_on, level: finding.level, flow: finding.flow }
 }
 
-pub fn ListedMeasurement.new(db: State, user: User, station: Station, key: (Text, Text), saved: Measurement, today: Date) -> ListedMeasurement {
+pub fn ListedMeasurement.new(
+  db: State,
+  user: User,
+  station: Station,
+  key: (Text, Text),
+  saved: Measurement,
+  today: Date,
+) -> ListedMeasurement {
   ListedMeasurement {
     recorded: Recorded(key.0, key.1, saved),
     verdict: tally.verdict(station, saved, today),
@@ -60,7 +67,9 @@ export query at_station(
   station_id: Text,
 ) -> List<ListedMeasurement> {
   (station, today) = (access.station(db, station_id), db.today(now))
-  listed = db.measurements.all().under(station_id).map(row => ListedMeasurement(db, user, station, row.key(), row.value(), today))
+  listed = db.measurements.all()
+    .under(station_id)
+    .map(row => ListedMeasurement(db, user, station, row.key(), row.value(), today))
   listed.sorted_by(it => it.recorded.finding.taken_on).reversed()
 }
 

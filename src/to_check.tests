@@ -1,10 +1,14 @@
 import calls { Seen }
-import server/scenarios { TestClient, move_clock }
+import test_tabs { BrowserTab, css }
+import server/scenarios { TestClient, move_clock, wait }
 import ./account { hydrologist, joined }
-import ./flow_checks { accept_newest, add_all, enter_result, gauged }
+import ./flow_checks {
+  accept_newest, add_all, comparison, enter_result, gauged, is_warned, progress,
+}
 import ./main { days_ago, play }
-import ./measurements { newest_at }
+import ./measurements { change_newest, newest_at }
 import ./stations { add_station, change_setup, rated_ford }
+import ./visits { counted_at, holder_of, two_band_ford }
 
 with scenarios
 
@@ -64,5 +68,128 @@ test "what couldn't count anyway is left out" {
 
     // Setting the clock so far back signs her out.
     expect waiting_for(hydrologist()).is_empty()
+  })
+}
+
+// ## The screen
+
+// Returns the cells that follow the date and the station, up to the buttons.
+fn rows_in(tab: BrowserTab) -> List<Text> {
+  tab.texts(css("main tbody td:nth-child(n+3):nth-child(-n+8)"))
+    .chunks(6)
+    .map(cells => cells.join(" | "))
+}
+
+fn menu_count(tab: BrowserTab) -> List<Text> { tab.texts(css("nav .count")) }
+
+test "a flow that's ten times too large is warned of, queried, and corrected from To check"
+    with test_tabs {
+  play(() => {
+    (hana, ann, bo) = (hydrologist(), joined("ann"), joined("bo"))
+    ford = rated_ford(hana)
+    add_all(hana, ford, [gauged(10)])
+    tab = ann.open_tab("/")
+    tab.click("Claim Ford")
+    tab.click("Enter result for Ford")
+    tab.type("Level found (m)", "1.5")
+    tab.type("Flow (m³/s)", "100")
+    expect comparison(tab).starts_with("The rating expects 10.000 m³/s, and this is +900.0%.")
+      and is_warned(tab)
+    tab.click("Save the measurement")
+    expect holder_of(ann, ford) is none and progress(tab)[0] == "1 of 2"
+    tab.click("Jobs")
+    expect tab.texts(css("#open .queries")) == ["1 measurement is queried in High."]
+
+    (office, bos) = (hana.open_tab("/to-check"), bo.open_tab("/to-check"))
+    tab.click(css("nav a[href='/to-check']"))
+    for it in [copy tab, copy office] {
+      expect rows_in(it) == ["1.500 | 100.000 | 10.000 | +900.0% | Queried | ann"]
+        and menu_count(it) == ["1"]
+    }
+
+    expect bos.is_visible("There's nothing to check.") and menu_count(bos).is_empty()
+    expect tab.texts(css("main td button")) == ["Correct"]
+
+    tab.click("Correct 1.500 m at Ford on Mar 1, 2027")
+    expect is_warned(tab)
+    tab.type("Flow (m³/s)", "10")
+    tab.click("Save")
+    wait(5s)
+    for it in [copy tab, office] {
+      expect it.is_visible("There's nothing to check.") and menu_count(it).is_empty()
+    }
+
+    expect tab.count(css("dialog[open]")) == 0
+    tab.visit("/stations/{ford}")
+    expect progress(tab)[0] == "2 of 2"
+    tab.click("History of 1.500 m on Mar 1, 2027")
+    expect tab.texts(css(".change")) == ["Flow from 100.000 m³/s to 10.000 m³/s"]
+  })
+}
+
+test "a hydrologist accepts a measurement there, or strikes it out" with test_tabs {
+  play(() => {
+    hana = hydrologist()
+    ford = rated_ford(hana)
+    add_all(hana, ford, [gauged(none, 1.6), gauged(12)])
+    change_newest(hana, ford, it => it.flow = 13)
+    tab = hana.open_tab("/to-check")
+    expect tab.texts(css("main td button"))
+      == ["Correct", "Strike out", "History", "Correct", "Accept", "Strike out"]
+    tab.click("History of 1.500 m at Ford on Mar 1, 2027")
+    expect tab.texts(css(".change")) == ["Flow from 12.000 m³/s to 13.000 m³/s"]
+    tab.click("Close")
+    tab.click("Accept 1.500 m at Ford on Mar 1, 2027")
+    expect counted_at(hana, ford) == [0, 2] and menu_count(tab) == ["1"]
+    tab.click("Strike out 1.600 m at Ford on Mar 1, 2027")
+    expect counted_at(hana, ford) == [0, 1] and tab.is_visible("There's nothing to check.")
+  })
+}
+
+test "a correction that's being typed stays open if its measurement leaves the list"
+    with test_tabs {
+  play(() => {
+    (hana, ann) = (hydrologist(), joined("ann"))
+    ford = rated_ford(hana)
+    enter_result(ann, ford, gauged(12))
+    tab = ann.open_tab("/to-check")
+    tab.click("Correct 1.500 m at Ford on Mar 1, 2027")
+    tab.type("Flow (m³/s)", "10.2")
+    accept_newest(hana, ford)
+    wait(5s)
+    tab.click("Save")
+    expect newest_at(ann, ford).finding == gauged(10.2)
+  })
+}
+
+test "a flow's last day is given, before and after it has passed" with test_tabs {
+  play(() => {
+    (hana, ann) = (hydrologist(), joined("ann"))
+    enter_result(ann, rated_ford(hana), gauged(none))
+    move_clock(24h * 14)
+    tab = ann.open_tab("/to-check")
+    expect rows_in(tab) == ["1.500 |  | 10.000 |  | No flow, last day is Mar 15, 2027 | ann"]
+    move_clock(24h)
+    tab.reload()
+    expect rows_in(tab) == ["1.500 |  | 10.000 |  | No flow, last day was Mar 15, 2027 | ann"]
+  })
+}
+
+test "a station with none of the settings counts every flow, and lists a blank one with no last day"
+    with test_tabs {
+  play(() => {
+    move_clock(24h * -365)
+    (ford, ann) = (two_band_ford(hydrologist()), joined("ann"))
+    enter_result(ann, ford, gauged(none, age_in_days: 365))
+    move_clock(24h * 365)
+    hana = hydrologist()
+    add_all(hana, ford, [gauged(100)])
+    tab = hana.open_tab("/to-check")
+    expect counted_at(hana, ford) == [0, 2] and rows_in(tab) == ["1.500 |  |  |  | No flow | ann"]
+    change_setup(hana, ford, it => it.days_for_flow = 14)
+    expect counted_at(hana, ford) == [0, 1]
+    change_setup(hana, ford, it => it.is_retired = true)
+    wait(5s)
+    expect tab.is_visible("There's nothing to check.")
   })
 }

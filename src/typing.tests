@@ -40,13 +40,14 @@ test "a result that's typed at the river can be saved the next day, with its own
   })
 }
 
-table Form    | button: Str                      | field: Str        | submit: Str {
-  sheet       | ""                               | "Level at Ford"   | "Save the readings"
-  result      | "Enter result for Ford"          | "Level found (m)" | "Save the measurement"
-  new_station | "Add a station"                  | "Band 4 from"     | "Add the station"
-  setup       | "Set up"                         | "Band 3 below"    | "Save"
-  measurement | "Add a measurement"              | "Level found (m)" | "Add"
-  correction  | "Correct 1.000 m on Mar 1, 2027" | "Flow (m³/s)"     | "Save"
+table Form    | button: Str                              | field: Str        | submit: Str {
+  sheet       | ""                                       | "Level at Ford"   | "Save the readings"
+  result      | "Enter result for Ford"                  | "Level found (m)" | "Save the measurement"
+  new_station | "Add a station"                          | "Band 4 from"     | "Add the station"
+  setup       | "Set up"                                 | "Band 3 below"    | "Save"
+  measurement | "Add a measurement"                      | "Level found (m)" | "Add"
+  correction  | "Correct 1.000 m on Mar 1, 2027"         | "Flow (m³/s)"     | "Save"
+  to_check    | "Correct 1.000 m at Ford on Mar 1, 2027" | "Flow (m³/s)"     | "Save"
 }
 
 // Plays `scene` with 7.125 typed into the form, and gives it the address to open the form from.
@@ -59,6 +60,7 @@ fn play_typing_into(form: Form, scene: fn(TestClient, BrowserTab, Str)) {
     address = match form {
       :sheet => "/readings"
       :new_station => "/stations"
+      :to_check => "/to-check"
       else => "/stations/{ford}"
     }
 
@@ -109,7 +111,7 @@ test "nothing is kept once it has been canceled or saved" {
     tab.click(if is_saved { form.submit } else { "Cancel" })
     expect stored_drafts(tab) == 0
     tab.visit(address)
-    if not (is_saved and form is :result | :correction) { open(form, tab) }
+    if not (is_saved and form is :result | :correction | :to_check) { open(form, tab) }
     expect not tab.has_text(css("body"), "hasn't been saved")
   })
 }

@@ -12,6 +12,7 @@ import ./sign_in { SignInForm }
 import ./station_form
 import ./station_screen
 import ./stations_screen
+import ./to_check_screen
 import ./visit_log_screen
 import ./visit_screen
 

@@ -7,6 +7,7 @@ import widgets/dialog
 import widgets/toasts
 import widgets/tooltips
 import ../../src/account
+import ../../src/to_check
 import ./sign_in { SignInAgain }
 
 const app_name = "When the River Is Right"
@@ -41,6 +42,7 @@ pub view Doorstep(children: view()) {
 pub view Shell(children: view()) in Layout {
   live name = await Server.account.my_name()
   live is_hydrologist = await Server.account.is_hydrologist()
+  live to_check_count = await Server.to_check.count()
 
   // Shows what colleagues do, as they do it.
   task live { await Server.follow_changes() }
@@ -60,6 +62,10 @@ pub view Shell(children: view()) in Layout {
         </a>
         <a href="/visits" aria-current={current("visits")}>
           <Icon name={icons.footprints}/>"Visits"
+        </a>
+        <a href="/to-check" aria-current={current("to-check")}>
+          <Icon name={icons.search_check}/>"To check"
+          if @to_check_count > 0 { <span class="badge warning count">"{@to_check_count}"</span> }
         </a>
         if @is_hydrologist {
           <a href="/readings" aria-current={current("readings")}>

@@ -145,7 +145,7 @@ pub view MeasurementsTable(listed: List<ListedMeasurement>, survey: Survey, is_h
   }
 }
 
-view Remarks(listed: ListedMeasurement) {
+pub view Remarks(listed: ListedMeasurement) {
   <div>
     {listed.recorded.finding.note}
     if listed.went_for is some(band_name) {
@@ -160,7 +160,14 @@ view Remarks(listed: ListedMeasurement) {
   </div>
 }
 
-view Buttons(listed: ListedMeasurement, is_hydrologist: Bool, on.correct, on.history) {
+// Give `station_name` in a list that has several stations' measurements.
+pub view Buttons(
+  listed: ListedMeasurement,
+  station_name: Text? = none,
+  is_hydrologist: Bool,
+  on.correct,
+  on.history,
+) {
   live recorded = listed.recorded
   live decision = calls.deciding_on(@recorded)
   live acceptance = calls.deciding_on(Gauging {
@@ -171,7 +178,8 @@ view Buttons(listed: ListedMeasurement, is_hydrologist: Bool, on.correct, on.his
     flow: @recorded.finding.flow,
   })
 
-  live which = "{@recorded.finding.level} m on {locale.date(@recorded.finding.taken_on)}"
+  live place = station_name.map(name => " at {name}") else ""
+  live which = "{@recorded.finding.level} m{@place} on {locale.date(@recorded.finding.taken_on)}"
 
   if listed.corrected_by is not none {
     <button class="ghost small" aria-label="History of {@which}" on.click={on.history()}>
