@@ -2,12 +2,13 @@
 
 @palette { color: #0b6a8f; gray: cool }
 
-/* Every chart uses blue for water, amber for a gap and ink for a measurement. */
+/* Every chart uses blue for water, amber for a gap, ink for a measurement and red for a query. */
 :root {
   --water: light-dark(#3d9fd1, #3a93c2);
   --needed: light-dark(#c26a00, #f0a63c);
   --needed-tint: light-dark(#fff6e5, #30261a);
   --measured: light-dark(#0d3f55, #cfe9f5);
+  --queried: light-dark(#c81e3a, #ff7b8a);
 }
 
 /* The frame */

@@ -2,11 +2,12 @@ import calls { Edit, Seen }
 import test_tabs { BrowserTab, css }
 import server/scenarios { TestClient }
 import ./account { hydrologist }
+import ./flow_checks { accept_newest, add_all, gauged }
 import ./main { days_ago, play }
 import ./measurements { found, measured_column, newest_at }
 import ./readings { read_gauge }
 import ./rows { Finding }
-import ./stations { Setup, add_station, change_setup, example_setup }
+import ./stations { Setup, add_station, change_setup, example_setup, rated_ford }
 import ./visits { two_band_ford }
 import ../share/bands { Band, example_bands }
 
@@ -164,5 +165,27 @@ test "the plots put each reading, band and measurement at its level" with test_t
     expect percent_at(tab, counted, "cx") == "80" and percent_at(tab, counted, "cy") == "40"
     expect percent_at(tab, too_old, "cx") == "20"
     expect tab.attribute(css(counted), "data-tip") == "Nov 30, 2026: 1.500 m, 12.000 m³/s"
+  })
+}
+
+test "the flow plot draws the rating, and marks only what's queried" with test_tabs {
+  play(() => {
+    hana = hydrologist()
+    ford = rated_ford(hana)
+
+    // It goes from 0 to 2.5 m, and from 0 to 20 m³/s.
+    tab = hana.open_tab("/stations/{ford}")
+    expect tab.attribute(css("path.rating"), "d") == "M0.0 92.0L20.0 60.0L80.0 20.0"
+
+    add_all(hana, ford, [gauged(10), gauged(15), gauged(1, age_in_days: 9), gauged(12)])
+    accept_newest(hana, ford)
+    change_setup(hana, ford, it => it.channel_changed_on = days_ago(5))
+    tab.reload()
+    queried = "#rating .point.queried"
+    expect tab.count(css("#rating .point")) == 4
+    expect percent_at(tab, queried, "cx") == "75" and percent_at(tab, queried, "cy") == "40"
+    expect tab.attribute(css(queried), "data-tip") == "Mar 1, 2027: 1.500 m, 15.000 m³/s, queried"
+    expect tab.attribute(css("#rating .point.old"), "data-tip")
+      == "Feb 20, 2027: 1.500 m, 1.000 m³/s, from the old channel"
   })
 }

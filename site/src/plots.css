@@ -7,9 +7,10 @@
 .tick { fill: var(--muted-foreground) }
 .tick.up { text-anchor: end; dominant-baseline: middle }
 .tick.across { text-anchor: middle }
-.river {
+.river, .rating {
   fill: none; stroke: var(--water); stroke-width: 2; stroke-linecap: round; stroke-linejoin: round;
   vector-effect: non-scaling-stroke;
 }
 .point { fill: var(--measured); stroke: var(--card); stroke-width: 1.5 }
 .point.old { opacity: .3 }
+.point.queried { fill: var(--card); stroke: var(--queried); stroke-width: 3 }

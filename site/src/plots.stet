@@ -2,8 +2,9 @@
 // so that a plot can be any width while its text stays the same size.
 import locale
 import time { Date }
-import ../../share/gaps { Gap, Reading, age_of }
-import ../../src/rows { Finding }
+import ../../share/gaps { Gap, Reading }
+import ../../share/ratings
+import ../../src/measurements { ListedMeasurement }
 import ../../src/surveys { Survey }
 import ./scale
 import ./scale { Scale }
@@ -15,11 +16,13 @@ const most_days_joined = 7
 // A band's name doesn't fit in less of the plot's height than this.
 const least_percent_for_name = 5.0
 
-pub view Hydrograph(survey: Survey, readings: List<Reading>, findings: List<Finding>) {
+pub view Hydrograph(survey: Survey, readings: List<Reading>, measured: List<ListedMeasurement>) {
   days = last_year(survey.today)
-  recent = findings.filter(it => days.low <= it.taken_on.day_number() <= days.high)
-  levels =
-    level_scale(survey, readings.map(it => it.level.units) + recent.map(it => it.level.units))
+  recent = measured.filter(it => days.low <= it.recorded.finding.taken_on.day_number() <= days.high)
+  levels = level_scale(
+    survey,
+    readings.map(it => it.level.units) + recent.map(it => it.recorded.finding.level.units),
+  )
 
   <Plot label="The last year's readings" survey={survey} levels={levels}>
     for month in month_starts(survey.today) key month {
@@ -30,24 +33,28 @@ pub view Hydrograph(survey: Survey, readings: List<Reading>, findings: List<Find
     <svg viewBox="0 0 100 100" preserveAspectRatio="none">
       <path class="river" d={line_through(readings, days, levels)}/>
     </svg>
-    for i, finding in recent key i {
+    for i, listed in recent key i {
       <Point
-        finding={finding}
-        x={days.percent(finding.taken_on.day_number())}
+        listed={listed}
+        x={days.percent(listed.recorded.finding.taken_on.day_number())}
         levels={levels}
-        survey={survey}
       />
     }
   </Plot>
 }
 
 // This is the curve that the measurements are for. A gap shows as a stretch with no points.
-pub view RatingPlot(survey: Survey, findings: List<Finding>) {
-  gauged = findings.filter(it => it.flow is not none)
-  flows = scale.from_zero(gauged.filter_map(it => it.flow?.units))
-  levels = level_scale(survey, gauged.map(it => it.level.units))
+pub view RatingPlot(survey: Survey, measured: List<ListedMeasurement>) {
+  rated = survey.station.rating?.points[..] else []
+  plotted = rated + measured.filter_map(it => ratings.Point {
+    level: it.recorded.finding.level,
+    flow: try it.recorded.finding.flow,
+  })
 
-  if gauged.is_empty() {
+  flows = scale.from_zero(plotted.map(it => it.flow.units))
+  levels = level_scale(survey, plotted.map(it => it.level.units))
+
+  if plotted.is_empty() {
     <p class="empty">"No flows have been entered yet."</p>
     return
   }
@@ -58,9 +65,14 @@ pub view RatingPlot(survey: Survey, findings: List<Finding>) {
         {from_thousandths(tick)}
       </text>
     }
-    for i, finding in gauged key i {
-      flow = finding.flow else continue
-      <Point finding={finding} x={flows.percent(flow.units)} levels={levels} survey={survey}/>
+    if not rated.is_empty() {
+      <svg viewBox="0 0 100 100" preserveAspectRatio="none">
+        <path class="rating" d={curve_through(rated, flows, levels)}/>
+      </svg>
+    }
+    for i, listed in measured key i {
+      flow = listed.recorded.finding.flow else continue
+      <Point listed={listed} x={flows.percent(flow.units)} levels={levels}/>
     }
   </Plot>
 }
@@ -97,19 +109,24 @@ view Stripe(gap: Gap, levels: Scale) {
   }
 }
 
-view Point(finding: Finding, x: F64, levels: Scale, survey: Survey) {
-  age = age_of(finding.taken_on, survey.station.months_counted, survey.today)
-  remark = match age {
+view Point(listed: ListedMeasurement, x: F64, levels: Scale) {
+  finding = listed.recorded.finding
+  remark = match listed.verdict {
+    :struck_out => ", struck out"
     :in_future => ", in the future"
-    :recent => ""
     :too_old => ", too old to count"
+    :old_channel => ", from the old channel"
+    :flow_overdue => ", flow overdue"
+    :queried => ", queried"
+    :counts => ""
   }
 
   flow = finding.flow.map(it => ", {it} m³/s") else ""
 
   <circle
     class="point"
-    class.old={age is not :recent}
+    class.old={listed.verdict is not :queried | :counts}
+    class.queried={listed.verdict is :queried}
     cx="{x}%"
     cy="{levels.percent_down(finding.level.units)}%"
     r="5.5"
@@ -152,4 +169,11 @@ fn line_through(readings: [Reading], days: Scale, levels: Scale) -> Text {
   }
 
   path
+}
+
+fn curve_through(points: [ratings.Point], flows: Scale, levels: Scale) -> Text {
+  corners = points.map(
+    it => "{flows.percent(it.flow.units).to_fixed(1)} {levels.percent_down(it.level.units).to_fixed(1)}"
+  )
+  "M{corners.join("L")}"
 }

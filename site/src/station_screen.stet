@@ -19,8 +19,7 @@ view StationScreen(id: Text) at "/stations/{id}" in Shell {
   live readings = await Server.surveys.year_of_readings(id)
   live is_hydrologist = await Server.account.is_hydrologist()
   live station = @survey.station
-  live findings =
-    @measured.filter(it => not it.recorded.is_struck_out).map(it => it.recorded.finding)
+  live plotted = @measured.filter(it => not it.recorded.is_struck_out)
   var is_adding = false
   var is_pasting = false
 
@@ -48,7 +47,7 @@ view StationScreen(id: Text) at "/stations/{id}" in Shell {
           <button class="link" on.click={@is_pasting = true}>"Paste earlier readings"</button>
         }
       </header>
-      <Hydrograph survey={@survey} readings={@readings} findings={@findings}/>
+      <Hydrograph survey={@survey} readings={@readings} measured={@plotted}/>
       <small class="muted">
         "The line is the daily readings, and each dot is a measurement. Amber bands are unfinished."
       </small>
@@ -57,7 +56,12 @@ view StationScreen(id: Text) at "/stations/{id}" in Shell {
   <div class="pair">
     <section id="rating">
       <h2>"Level against flow (m³/s)"</h2>
-      <RatingPlot survey={@survey} findings={@findings}/>
+      <RatingPlot survey={@survey} measured={@plotted}/>
+      if @station.rating is not none {
+        <small class="muted">
+          "The line is the rating, and a red ring is a queried measurement."
+        </small>
+      }
     </section>
     <section id="bands">
       <h2>"Bands"</h2>
