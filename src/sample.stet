@@ -5,7 +5,7 @@ import time { Date }
 import server/backend { Staff, Tx }
 import ../share/bands { Band, Bands, Level, Metres }
 import ../share/gaps { Reading }
-import ../share/ratings { CubicMetresPerSecond, Flow }
+import ../share/ratings { CubicMetresPerSecond, Flow, Point, Points, Rating, usual_tolerance }
 import ./measurements
 import ./readings
 import ./rows { Finding, Note, PlaceName, Station }
@@ -73,6 +73,25 @@ fn station_at(site: Site) -> Station {
     river: PlaceName.of(site.river) else panic("the sample's names are short"),
     directions: Note.of(site.directions) else panic("the sample's directions are short"),
     bands: Bands.of(drawn) else panic("the sample's bands are in order"),
+    rating: rating_at(site),
+  }
+}
+
+fn flow_at(site: Site, at: Level, share_of_true: F64 = 1.0) -> Flow {
+  depth = F64(at.units) / 1000.0
+  litres = 5_000.0 * site.scale * depth * depth.sqrt() * share_of_true
+  CubicMetresPerSecond.units(litres.to_int_clamped(0, 1_000_000))
+}
+
+fn rating_at(site: Site) -> Rating {
+  points = [0.25, 0.5, 0.75, 1.0, 1.25, 1.5, 1.75].map(share => {
+    at = level(share * site.scale)
+    Point { level: at, flow: flow_at(site, at) }
+  })
+
+  Rating {
+    tolerance: usual_tolerance,
+    points: Points.of(points) else panic("flow rises with depth"),
   }
 }
 
@@ -96,12 +115,20 @@ fn findings_at(site: Site, read: [Reading]) -> List<Finding> {
   var findings = List<Finding>()
   for i, reading in read {
     if i % (41 + 5 * Int(site)) != 17 { continue }
-    depth = F64(reading.level.units) / 1000.0
-    litres = (5_000.0 * site.scale * depth * depth.sqrt()).to_int_clamped(0, 1_000_000)
     findings.push(Finding {
       taken_on: reading.day,
       level: reading.level,
-      flow: Flow.of(CubicMetresPerSecond.units(litres)),
+      flow: flow_at(site, reading.level),
+    })
+  }
+
+  // Yesterday's flood was badly measured here, so that there's something to check.
+  if site is :alder {
+    flood = read[read.size - 2]
+    findings.push(Finding {
+      taken_on: flood.day,
+      level: flood.level,
+      flow: flow_at(site, flood.level, share_of_true: 0.6),
     })
   }
 

@@ -3,6 +3,8 @@ import server/scenarios
 import ./account { hydrologist, joined }
 import ./main { play }
 import ./jobs
+import ./surveys
+import ./to_check { waiting_for }
 
 with scenarios
 
@@ -19,5 +21,16 @@ test "a hydrologist loads the sample once, and it has jobs to claim" with test_t
     expect hana.send(Server.sample.load()) fails e
       and e.message.contains("while there are no stations")
     expect hana.send(Server.jobs.board()).station_count == 7
+  })
+}
+
+test "every sample station has a rating, and one measurement is queried" with test_tabs {
+  play(() => {
+    hana = hydrologist()
+    hana.send(Server.sample.load())
+    expect hana.send(Server.surveys.all()).all(it => it.station.rating is not none)
+    expect waiting_for(hana).map(it => (it.station_name, it.listed.verdict))
+      == [("Alder Bridge", :queried)]
+    expect hana.open_tab("/").texts(css(".queries")) == ["1 measurement is queried in Flood."]
   })
 }
