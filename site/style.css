@@ -15,11 +15,14 @@
 .flow section { border-top: 1px solid var(--border) }
 .me { display: flex; align-items: center; gap: .5rem; color: inherit; text-decoration: none }
 .me > span:last-child { max-width: 9rem; overflow: hidden; text-overflow: ellipsis; white-space: nowrap }
-@media (max-width: 72rem) {
+@media (max-width: 78rem) {
   .app-name { display: none }
 }
-@media (max-width: 56rem) {
+@media (max-width: 66rem) {
   .me > span:last-child { display: none }
+}
+@media (48rem < width <= 60rem) {
+  .shell nav svg { display: none }
 }
 p.alert { max-width: none }
 form > p.alert { margin-bottom: 0 }

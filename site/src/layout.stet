@@ -65,7 +65,7 @@ pub view Shell(children: view()) in Layout {
         </a>
         <a href="/to-check" aria-current={current("to-check")}>
           <Icon name={icons.search_check}/>"To check"
-          if @to_check_count > 0 { <span class="badge warning count">"{@to_check_count}"</span> }
+          if @to_check_count > 0 { <span class="badge count">"{@to_check_count}"</span> }
         </a>
         if @is_hydrologist {
           <a href="/readings" aria-current={current("readings")}>

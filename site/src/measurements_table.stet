@@ -104,7 +104,7 @@ pub view MeasurementsTable(listed: List<ListedMeasurement>, survey: Survey, is_h
     data_table.column("band", "Counts toward"),
     data_table.column("author", "By"),
     data_table.column("note", "Notes", sortable: false, cell_class: "wrap"),
-    data_table.actions_column("Changes", width: 330),
+    data_table.actions_column("Changes", width: 190),
   ]
   live rows = listed.map(it => Row(it, survey))
   live table = data_table.table(@rows, row => row.id, @columns)
@@ -181,44 +181,46 @@ pub view Buttons(
   live place = station_name.map(name => " at {name}") else ""
   live which = "{@recorded.finding.level} m{@place} on {locale.date(@recorded.finding.taken_on)}"
 
-  if listed.corrected_by is not none {
-    <button class="ghost small" aria-label="History of {@which}" on.click={on.history()}>
-      "History"
-    </button>
-  }
-  if listed.may_correct {
-    <button class="ghost small" aria-label="Correct {@which}" on.click={on.correct()}>
-      "Correct"
-    </button>
-  }
-  if is_hydrologist {
-    if listed.verdict is :queried {
-      <button
-        class="ghost small"
-        aria-label="Accept {@which}"
-        on.click={await Server.measurements.accept(@acceptance.seen)}
-      >
-        "Accept"
+  <div class="changes">
+    if listed.corrected_by is not none {
+      <button class="ghost small" aria-label="History of {@which}" on.click={on.history()}>
+        "History"
       </button>
     }
-    if listed.accepted_by is not none {
-      <button
-        class="ghost small"
-        aria-label="Withdraw the acceptance of {@which}"
-        on.click={await Server.measurements.withdraw_acceptance(@acceptance.seen)}
-      >
-        "Withdraw"
+    if listed.may_correct {
+      <button class="ghost small" aria-label="Correct {@which}" on.click={on.correct()}>
+        "Correct"
       </button>
     }
-    verb = if @recorded.is_struck_out { "Restore" } else { "Strike out" }
-    <button
-      class="ghost small"
-      aria-label="{verb} {@which}"
-      on.click={
-        await Server.measurements.set_struck_out(@decision.seen, not @recorded.is_struck_out)
+    if is_hydrologist {
+      if listed.verdict is :queried {
+        <button
+          class="ghost small"
+          aria-label="Accept {@which}"
+          on.click={await Server.measurements.accept(@acceptance.seen)}
+        >
+          "Accept"
+        </button>
       }
-    >
-      {verb}
-    </button>
-  }
+      if listed.accepted_by is not none {
+        <button
+          class="ghost small"
+          aria-label="Withdraw the acceptance of {@which}"
+          on.click={await Server.measurements.withdraw_acceptance(@acceptance.seen)}
+        >
+          "Withdraw"
+        </button>
+      }
+      verb = if @recorded.is_struck_out { "Restore" } else { "Strike out" }
+      <button
+        class="ghost small"
+        aria-label="{verb} {@which}"
+        on.click={
+          await Server.measurements.set_struck_out(@decision.seen, not @recorded.is_struck_out)
+        }
+      >
+        {verb}
+      </button>
+    }
+  </div>
 }

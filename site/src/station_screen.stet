@@ -49,7 +49,7 @@ view StationScreen(id: Text) at "/stations/{id}" in Shell {
       </header>
       <Hydrograph survey={@survey} readings={@readings} measured={@plotted}/>
       <small class="muted">
-        "The line is the daily readings, and each dot is a measurement. Amber bands are unfinished."
+        "The line is the daily readings, and each dot is a measurement, ringed in red if it's queried. Amber bands are unfinished."
       </small>
     </section>
   </div>

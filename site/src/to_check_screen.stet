@@ -68,7 +68,7 @@ view ToCheckScreen() at "/to-check" in Shell {
     data_table.column("difference", "Difference"),
     data_table.column("problem", "Problem", cell_class: "wrap"),
     data_table.column("author", "By"),
-    data_table.actions_column("Changes", width: 330),
+    data_table.actions_column("Changes", width: 190),
   ]
   live rows = @waiting.map(it => Row(it))
   live table = data_table.table(@rows, row => row.id, @columns)

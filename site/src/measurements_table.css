@@ -1,0 +1,1 @@
+.changes { display: flex; flex-wrap: wrap; justify-content: end }
