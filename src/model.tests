@@ -3,15 +3,17 @@
 import calls { Edit, Seen }
 import server/scenarios { Reply, TestClient, kill, start, wait }
 import ../share/bands { Level }
-import ../share/ratings { Flow }
+import ../share/ratings { Flow, Tolerance }
 import ./account { hydrologist, joined }
 import ./jobs
 import ./main { days_ago, play }
-import ./measurements { ListedCorrection, Recorded, found }
+import ./measurements { ListedCorrection, Recorded, found, seeing }
 import ./people { id_of }
 import ./readings { Entry }
 import ./roles { Role }
 import ./stations { Setup, add_station, example_setup }
+import ./surveys
+import ./to_check { waiting_for }
 import ./visit_log
 import ./visits { claiming }
 import ./rows
@@ -52,6 +54,30 @@ table Discharge | flow: Flow? {
   large         | 32
 }
 
+table Curve | lines: Str           | tolerance: Tolerance {
+  unrated   | ""                   | 10
+  steep     | "0.5, 3.2\n2, 32"    | 10
+  flat      | "0.499, 3\n1.2, 3.5" | 7
+}
+
+// This is worked out by hand.
+table is_off(curve: Curve, water: Water, discharge: Discharge) -> Bool {
+  :steep | :middle         | :large           => true
+  :steep | :between        | :small or :large => true
+  :steep | :high           | :small           => true
+  :flat  | :low or :middle | :large           => true
+  :flat  | :between        | :small or :large => true
+  _      | _               | _                => false
+}
+
+table Allowance | days: rows.Days? {
+  unlimited     | none
+  one_day       | 1
+  most          | 364
+}
+
+type Setting = rating(Curve) | allowance(Allowance) | channel(When?) | toggle_retired
+
 table Move | days: Int {
   earlier  | -1
   later    | 1
@@ -65,11 +91,13 @@ type Step =
   | read(Place, Water?, When)
   | take_job(Person, Place)
   | release(Person, u8)
-  | record(Person, u8, Water, When)
-  | add(Place, Water, When)
+  | record(Person, u8, Water, Discharge, When)
+  | add(Place, Water, Discharge, When)
   | correct(Person, u8, Typed)
   | toggle_struck_out(u8)
-  | toggle_retired(Place)
+  | accept(Person, u8)
+  | withdraw(Person, u8)
+  | set(Person, Place, Setting)
   | toggle_anns_role
   | set_zone(Zone)
   | wait_ten_hours
@@ -92,6 +120,14 @@ data Found {
   values: Values,
   amendments: List<Amendment> = [],
   is_struck_out: Bool = false,
+  accepted_after: Size? = none,  // This is how many amendments it had when it was accepted.
+}
+
+data Settings {
+  curve: Curve = :unrated,
+  allowance: Allowance = :unlimited,
+  channel_day: Int? = none,
+  is_retired: Bool = false,
 }
 
 data ListedJob { place: Place, band: Text, needs: Int, seen: Int, read: Int }
@@ -100,7 +136,7 @@ data Model {
   hour: Int = 9,
   zone: Zone = :utc,
   is_ann_promoted: Bool = false,
-  retired: Set<Place> = Set(),
+  settings: List<Settings> = [Settings {}, Settings {}],
   readings: Map<(Place, Int), Water> = Map(),
   trips: List<Trip> = [],
   measured: List<Found> = [],
@@ -132,17 +168,57 @@ fn Model.may_correct(self, person: Person, chosen: Found, typed: Values) -> Bool
     and (chosen.values.discharge is :blank or not chosen.undoes(typed, it => it.discharge))
 }
 
+fn Model.at(self, place: Place) -> Settings { @settings[Int(place)] }
+
+fn Found.is_accepted(self) -> Bool {
+  since = @accepted_after else return false
+  @amendments[since..].all(it => Values { ..it.before, has_note: it.after.has_note } == it.after)
+}
+
+fn Model.is_new_channel(self, it: Found) -> Bool {
+  it.values.day >= (@at(it.place).channel_day else it.values.day)
+}
+
+fn Model.is_queried(self, it: Found) -> Bool {
+  is_off(@at(it.place).curve, it.values.water, it.values.discharge)
+    and @is_new_channel(it)
+    and not it.is_accepted()
+}
+
+fn Model.last_day(self, it: Found) -> Int? {
+  if it.values.discharge is :blank {
+    it.values.day + (try @at(it.place).allowance.days)
+  } else {
+    none
+  }
+}
+
+fn Model.is_in_use(self, it: Found) -> Bool {
+  not it.is_struck_out and @today() - it.values.day < 730 and @is_new_channel(it)
+}
+
+// Returns how many count toward the band, and how many are queried in it.
+fn Model.tally(self, place: Place, water: Water) -> (Int, Int) {
+  today = @today()
+  there = @measured.filter(it => it.place == place and it.values.water == water and @is_in_use(it))
+  queried = there.count(it => @is_queried(it))
+  (there.size - queried - there.count(it => (@last_day(it) else today) < today), queried)
+}
+
+fn Model.to_check(self, person: Person) -> List<Found> {
+  @measured
+    .filter(it => it.values.discharge is :blank or @is_queried(it))
+    .filter(it => @is_in_use(it) and not @at(it.place).is_retired)
+    .filter(it => it.author == person or @is_hydrologist(person))
+    .sorted_by(it => (it.values.day, Int(it.place), it.id[..]))
+}
+
 fn Model.job_at(self, place: Place) -> ListedJob? {
   today = @today()
   water = @readings.get((place, today)) else try @readings.get((place, today - 1))
-  counted = @measured.count(
-    it => it.place == place
-      and it.values.water == water
-      and not it.is_struck_out
-      and today - it.values.day < 730
-  )
+  (counted, _) = @tally(place, water)
   is_claimed = @trips.any(it => it.place == place and it.ending is :open)
-  if counted >= water.needed or is_claimed or @retired.has(place) { return none }
+  if counted >= water.needed or is_claimed or @at(place).is_retired { return none }
   ListedJob {
     place,
     band: water.band,
@@ -180,6 +256,26 @@ fn Values.finding(self) -> Finding {
   }
 }
 
+fn Team.shown(self, it: Found) -> Recorded {
+  Recorded {
+    id: it.id,
+    station_id: @id_of(it.place),
+    finding: it.values.finding(),
+    is_struck_out: it.is_struck_out,
+  }
+}
+
+fn Settings.setup(self, place: Place) -> Setup {
+  Setup {
+    ..example_setup(name_of(place)),
+    is_retired: @is_retired,
+    rating_lines: @curve.lines,
+    tolerance: @curve.tolerance,
+    days_for_flow: @allowance.days,
+    channel_changed_on: @channel_day.map(day => days_ago(-day)),
+  }
+}
+
 // Returns `is_allowed`, once the server has agreed. A 500 is never a refusal.
 fn agrees(reply: Reply, is_allowed: Bool) -> Bool {
   expect if is_allowed { reply.status() == 200 } else { reply.status() is 400 | 403 }
@@ -200,7 +296,7 @@ fn take_step(edit model: Model, team: Team, step: Step) {
       change =
         Edit.of(if day > today { blank } else { seen }, [Entry { station_id, level: water?.level }])
       reply = team.hana().post_call(Server.readings.save(days_ago(-day), change))
-      if agrees(reply, not model.retired.has(place) and (day <= today or water is none)) {
+      if agrees(reply, not model.at(place).is_retired and (day <= today or water is none)) {
         match water {
           some(it) => model.readings[(place, day)] = it
           none => _ = model.readings.swap_remove((place, day))
@@ -229,54 +325,65 @@ fn take_step(edit model: Model, team: Team, step: Step) {
         trip.ending = :released
       }
     }
-    :record(person, back, water, when) => {
+    :record(person, back, water, discharge, when) => {
       edit trip = model.trips[from_newest(model.trips.size, back) else return]
       day = today - when.age
-      reply =
-        team.clients[Int(person)].post_call(Server.visits.record(trip.id, found(water.level, -day)))
+      values = Values { water, day, discharge }
+      reply = team.clients[Int(person)].post_call(Server.visits.record(trip.id, values.finding()))
       is_in_time = day_at(trip.hour, model.zone) <= day <= today
       if agrees(reply, person == trip.holder and trip.ending is :open | :released and is_in_time) {
         trip.ending = :measured
-        model.measured.push(Found {
-          id: trip.id,
-          place: trip.place,
-          author: person,
-          values: Values { water, day },
-        })
+        model.measured.push(Found { id: trip.id, place: trip.place, author: person, values })
       }
     }
-    :add(place, water, when) => {
+    :add(place, water, discharge, when) => {
       day = today - when.age
-      reply =
-        team.hana().post_call(Server.measurements.add(team.id_of(place), found(water.level, -day)))
+      values = Values { water, day, discharge }
+      reply = team.hana().post_call(Server.measurements.add(team.id_of(place), values.finding()))
       if agrees(reply, day <= today) {
         listed = team.hana().send(Server.measurements.at_station(team.id_of(place)))
         id = listed.map(it => it.recorded.id).max() else panic("a measurement is missing")
-        model.measured.push(Found { id, place, author: :hana, values: Values { water, day } })
+        model.measured.push(Found { id, place, author: :hana, values })
       }
     }
     :correct(person, back, typed) =>
       correct(edit model, team, person, from_newest(model.measured.size, back) else return, typed)
     :toggle_struck_out(back) => {
       edit chosen = model.measured[from_newest(model.measured.size, back) else return]
-      seen = Recorded {
-        id: chosen.id,
-        station_id: team.id_of(chosen.place),
-        finding: chosen.values.finding(),
-        is_struck_out: chosen.is_struck_out,
-      }
-
+      seen = team.shown(chosen)
       chosen.is_struck_out = not chosen.is_struck_out
       team.hana().send(Server.measurements.set_struck_out(Seen.of(seen), chosen.is_struck_out))
     }
-    :toggle_retired(place) => {
-      seen = Setup { ..example_setup(name_of(place)), is_retired: model.retired.has(place) }
-      change = Edit.of(seen, Setup { ..seen, is_retired: not seen.is_retired })
-      _ = team.hana().send(Server.stations.update(team.id_of(place), change))
-      if seen.is_retired {
-        _ = model.retired.swap_remove(place)
-      } else {
-        _ = model.retired.add(place)
+    :accept(person, back) => {
+      position = from_newest(model.measured.size, back) else return
+      chosen = copy model.measured[position]
+      reply =
+        team.clients[Int(person)].post_call(Server.measurements.accept(seeing(team.shown(chosen))))
+      if agrees(reply, model.is_hydrologist(person) and model.is_queried(chosen)) {
+        model.measured[position].accepted_after = chosen.amendments.size
+      }
+    }
+    :withdraw(person, back) => {
+      is_hydrologist = model.is_hydrologist(person)
+      edit chosen = model.measured[from_newest(model.measured.size, back) else return]
+      withdrawing = Server.measurements.withdraw_acceptance(seeing(team.shown(chosen)))
+      reply = team.clients[Int(person)].post_call(withdrawing)
+      if agrees(reply, is_hydrologist and chosen.is_accepted()) { chosen.accepted_after = none }
+    }
+    :set(person, place, setting) => {
+      var typed = model.at(place)
+      match setting {
+        :rating(curve) => typed.curve = curve
+        :allowance(allowance) => typed.allowance = allowance
+        :channel(when) => typed.channel_day = when.map(it => today - it.age)
+        :toggle_retired => typed.is_retired = not typed.is_retired
+      }
+
+      change =
+        Edit.of(team.hana().send(Server.stations.setup(team.id_of(place))), typed.setup(place))
+      reply = team.clients[Int(person)].post_call(Server.stations.update(team.id_of(place), change))
+      if agrees(reply, model.is_hydrologist(person) and (typed.channel_day else today) <= today) {
+        model.settings[Int(place)] = typed
       }
     }
     :toggle_anns_role => {
@@ -288,6 +395,7 @@ fn take_step(edit model: Model, team: Team, step: Step) {
       day = day_at(model.hour, zone)
       is_all_past = model.readings.all((key, _) => key.1 <= day)
         and model.measured.all(it => it.values.day <= day)
+        and model.settings.all(it => (it.channel_day else day) <= day)
       reply = team.hana().post_call(Server.readings.set_time_zone(zone.title))
       if agrees(reply, is_all_past) { model.zone = zone }
     }
@@ -351,6 +459,14 @@ fn compare(model: Model, team: Team) {
     read: job.survey.days_read,
   }) == model.jobs()
 
+  for i, survey in ann.send(Server.surveys.all()) {
+    expect survey.gaps.map(gap => (Int(gap.counted), Int(gap.queried)))
+      == [Water.low, :middle, :high].map(water => model.tally(Place.all[i], water))
+  }
+
+  expect waiting_for(ann).map(it => (it.listed.recorded, it.last_day)) == model.to_check(:ann)
+    .map(it => (team.shown(it), model.last_day(it).map(day => days_ago(-day))))
+
   under_way = model.trips.filter(it => it.ending is :open).sorted_by(it => Int(it.place))
   expect board.claimed.map(it => it.open_claim?.visit_id) == under_way.map(it => some(it.id))
 
@@ -373,7 +489,7 @@ const opening: List<Step> = [
   :read(:ford, :middle, :today),
   :read(:weir, :low, :today),
   :read(:weir, :high, :last_year),
-  :add(:weir, :low, :long_ago),
+  :add(:weir, :low, :blank, :long_ago),
   :take_job(:ann, :ford),
   :release(:hana, 0),
   :take_job(:ann, :ford),
@@ -407,12 +523,36 @@ type Turns = List<Turn> where it.size <= 20
 // so that its date has room to move.
 test "the server agrees with the model on a run of corrections" (turns: Turns) with scenarios {
   set_time_limit(5m)
-  entered = List.filled(5, Step.wait_ten_hours) + [Step.record(:ann, 0, :high, :yesterday)]
+  entered = List.filled(5, Step.wait_ten_hours) + [Step.record(:ann, 0, :high, :blank, :yesterday)]
   play_steps(
     entered + turns.map(turn => match turn {
       :by_ann(typed) => Step.correct(:ann, 0, typed)
       :by_hana(typed) => :correct(:hana, 0, typed)
       :toggle_anns_role => :toggle_anns_role
+    })
+  )
+}
+
+type Check = set(Setting) | correct(Typed) | accept | withdraw | toggle_struck_out | wait_ten_hours
+type Checks = List<Check> where it.size <= 20
+
+// Nor do they often query a measurement and then go on with it. Here Ann's begins as accepted.
+test "the server agrees with the model on a run of checks" (checks: Checks) with scenarios {
+  set_time_limit(5m)
+  accepted: List<Step> = [
+    :set(:hana, :ford, :rating(:steep)),
+    :set(:hana, :ford, :allowance(:one_day)),
+    :record(:ann, 0, :middle, :large, :today),
+    :accept(:hana, 0),
+  ]
+  play_steps(
+    accepted + checks.map(check => match check {
+      :set(setting) => Step.set(:hana, :ford, setting)
+      :correct(typed) => :correct(:hana, 0, typed)
+      :accept => :accept(:hana, 0)
+      :withdraw => :withdraw(:hana, 0)
+      :toggle_struck_out => :toggle_struck_out(0)
+      :wait_ten_hours => :wait_ten_hours
     })
   )
 }
