@@ -1,7 +1,8 @@
 #!/usr/bin/env python3
 """Gives the built server 300 stations with two years of readings each, and checks the job list.
 
-Then one person claims one station 1,000 times, and corrects one measurement 1,000 times.
+Then one person claims one station 1,000 times, and corrects one measurement 1,000 times. Lastly
+each station gets a rating of 100 points and 10 measurements, of which 9 have to be checked.
 """
 import datetime
 import http.cookiejar
@@ -94,6 +95,34 @@ def check_many_corrections(station_id, visit_id, today):
     timed("jobs/board")
 
 
+def check_many_queries(today):
+    """At 2 m, 20 m³/s is expected. The first measurement at each station is the only good one."""
+    checks = {
+        "rating_lines": "\n".join(f"{point / 49.5:.3f}, {point / 4.95:.3f}" for point in range(100)),
+        "days_for_flow": 1,
+        "channel_changed_on": str(today - datetime.timedelta(days=DAYS)),
+    }
+    flows = [20, 200, 2, 22.001, 17.999, 0, None, None, None, None]
+    already_listed = call("to_check/count")
+    for survey in call("surveys/all"):
+        was = call("stations/setup", id=survey["id"])
+        call("stations/update", id=survey["id"], change={"was": was, "now": was | checks})
+        for age, flow in enumerate(flows):
+            finding = {"taken_on": str(today - datetime.timedelta(days=age)), "level": 2, "flow": flow}
+            call("measurements/add", station_id=survey["id"], finding=finding)
+
+    assert [job["gap"]["queried"] for job in timed("jobs/board")["jobs"]] == [5] * STATIONS
+    waiting = [it["listed"] for it in timed("to_check/list")]
+    assert len(waiting) == timed("to_check/count") == already_listed + 9 * STATIONS
+    queried = next(it["recorded"] for it in waiting if it["verdict"] == "queried")
+    seen = {"id": queried["id"], "station_id": queried["station_id"], **queried["finding"]}
+    del seen["note"]
+    timed("measurements/accept", seen=seen)
+    assert call("to_check/count") == len(waiting) - 1
+    timed("measurements/withdraw_acceptance", seen=seen)
+    timed("readings/set_time_zone", name="Pacific/Auckland")
+
+
 settings = {"ADMIN_EMAIL": "hana@example.com", "ADMIN_PASSWORD": "a-long-password"}
 with open("server.log", "w") as log:
     server = subprocess.Popen([os.environ["PROGRAM"]], env=os.environ | settings, stderr=log)
@@ -101,6 +130,7 @@ with open("server.log", "w") as log:
         wait_until_serving()
         station_id, today = check_the_list()
         check_many_corrections(station_id, check_many_visits(station_id), today)
+        check_many_queries(today)
     finally:
         server.terminate()
         server.wait()
