@@ -1,4 +1,6 @@
 // A station's rating, which says what flow to expect at a level, and how far off one may be.
+part proofs/ratings
+
 import ./bands { Level }
 
 pub type CubicMetresPerSecond = Decimal(3)
@@ -31,16 +33,15 @@ fn are_rising(points: [Point]) -> Bool {
 // An expected flow is exactly `scaled / span` litres a second.
 data Expected { scaled: Int, span: Int }
 
-fn Rating.expected_at(self, level: Level) -> Expected? {
+fn Expected.new(low: Point, high: Point, level: Level) -> Expected {
+  (below, above) = (level.units - low.level.units, high.level.units - level.units)
+  Expected { scaled: low.flow.units * above + high.flow.units * below, span: below + above }
+}
+
+// Returns the position of the higher of two neighbouring points that `level` is between.
+fn Rating.point_above(self, level: Level) -> Size? {
   for i in 1..@points.size {
-    (low, high) = (@points[i - 1], @points[i])
-    if low.level <= level <= high.level {
-      (below, above) = (level.units - low.level.units, high.level.units - level.units)
-      return Expected {
-        scaled: low.flow.units * above + high.flow.units * below,
-        span: below + above,
-      }
-    }
+    if @points[i - 1].level <= level <= @points[i].level { return i }
   }
 
   none
@@ -51,8 +52,30 @@ fn Expected.excess(self, flow: Flow) -> Int { flow.units * @span - @scaled }
 
 // Returns whether the flow is further from the expected than the tolerance allows.
 pub fn Rating.is_outside(self, level: Level, flow: Flow) -> Bool {
-  expected = @expected_at(level) else return false
+  // The claims about counts rest on this function, so it gets one in the user's terms.
+  claim result == any i in 1..@points.size {
+    is_off_line(@points[i - 1], @points[i], level, flow, @tolerance)
+  }
+
+  above = @point_above(level) else return false
+  expected = Expected(@points[above - 1], @points[above], level)
+  proof {
+    measures_the_line(@points[above - 1], @points[above], level, flow, @tolerance)
+    lines_agree(self, above, level, flow)
+  }
+
   expected.excess(flow).abs() * 100 > @tolerance * expected.scaled
+}
+
+// The level is between the two points, and the flow is more than `percent` above or below the
+// straight line that joins them. Both sides are multiplied by the rise in level, so nothing is
+// rounded.
+spec fn is_off_line(low: Point, high: Point, level: Level, flow: Flow, percent: Int) -> Bool {
+  rise = high.level.units - low.level.units
+  on_line =
+    low.flow.units * rise + (high.flow.units - low.flow.units) * (level.units - low.level.units)
+  low.level <= level <= high.level
+    and not (on_line * (100 - percent) <= flow.units * rise * 100 <= on_line * (100 + percent))
 }
 
 pub type Percent = Decimal(1)
@@ -61,7 +84,8 @@ pub type Percent = Decimal(1)
 pub data Figures { expected: CubicMetresPerSecond, difference: Percent? }
 
 pub fn Rating.figures(self, level: Level, flow: Flow?) -> Figures? {
-  exact = try @expected_at(level)
+  above = try @point_above(level)
+  exact = Expected(@points[above - 1], @points[above], level)
   Figures {
     expected: CubicMetresPerSecond.units(exact.scaled).div(exact.span, :half_up),
     difference: if flow is some(found) and exact.scaled > 0 {

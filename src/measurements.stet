@@ -185,6 +185,20 @@ export mutation set_struck_out(
 }
 
 export mutation accept(_staff: Staff, edit db: State, edit tx: Tx, seen: Seen<Gauging>) {
+  spec key = (seen.value.station_id, seen.value.id)
+
+  // Whatever is queried can be accepted, but only with the date, level and flow that were seen.
+  claim succeeds
+    == ((old db).measurements.row(key) is some(it)
+      and (it.finding.taken_on, it.finding.level, it.finding.flow)
+        == (seen.value.taken_on, seen.value.level, seen.value.flow)
+      and (old db).stations.row(key.0) is some(station)
+      and (station.channel_changed_on else it.finding.taken_on) <= it.finding.taken_on
+      and tally.has_query(station, it))
+  claim if succeeds { db.measurements.row(key)?.accepter_id == tx.user_id }
+  claim db.measurements.differs_only_at(old db.measurements, key)
+  claim identical(db.visits, old db.visits)
+
   (station_id, id) = (seen.value.station_id, seen.value.id)
   saved = access.measurement(db, station_id, id)
   seen.check_unchanged(Gauging(station_id, id, saved.finding))
@@ -200,6 +214,14 @@ export mutation accept(_staff: Staff, edit db: State, edit tx: Tx, seen: Seen<Ga
 }
 
 export mutation withdraw_acceptance(_staff: Staff, edit db: State, seen: Seen<Gauging>) {
+  spec key = (seen.value.station_id, seen.value.id)
+  claim if succeeds {
+    db.measurements.row(key) is some(it) and it.accepter_id is none
+  }
+
+  claim db.measurements.differs_only_at(old db.measurements, key)
+  claim identical(db.visits, old db.visits)
+
   (station_id, id) = (seen.value.station_id, seen.value.id)
   saved = access.measurement(db, station_id, id)
   seen.check_unchanged(Gauging(station_id, id, saved.finding))

@@ -53,7 +53,7 @@ pub spec fn is_queried_in(station: Station, band: Band, it: Measurement, today: 
 }
 
 // Only its flow could stop it from counting.
-spec fn is_in_play(station: Station, it: Measurement, today: Date) -> Bool {
+pub spec fn is_in_play(station: Station, it: Measurement, today: Date) -> Bool {
   it.finding.taken_on <= today
     and (if station.channel_changed_on is some(day) { day <= it.finding.taken_on })
     and not (it.is_struck_out or has_lapsed(it.finding.taken_on, station.months_counted, today))
@@ -65,7 +65,7 @@ spec fn is_overdue(station: Station, it: Measurement, today: Date) -> Bool {
     and today.day_number() - it.finding.taken_on.day_number() > days
 }
 
-spec fn has_query(station: Station, it: Measurement) -> Bool {
+pub spec fn has_query(station: Station, it: Measurement) -> Bool {
   station.rating is some(rating)
     and it.finding.flow is some(flow)
     and rating.is_outside(it.finding.level, flow)
@@ -127,6 +127,33 @@ pub proof fn only_recent_counts(station: Station, one: Measurement, today: Date)
   claim every gap in gaps(station, [one], [], today) {
     if gap.counted > 0 { taken_on <= today and months_ago <= station.months_counted }
   }
+}
+
+// No gap is filled from a channel that has gone, or by a flow that never came, even if a
+// hydrologist has accepted the measurement.
+pub proof fn stale_counts_nowhere(station: Station, one: Measurement, today: Date) {
+  spec taken_on = one.finding.taken_on
+
+  require (station.channel_changed_on is some(day) and taken_on < day)
+    or (one.finding.flow is none
+      and station.days_for_flow is some(days)
+      and taken_on.plus_days(days) is some(last)
+      and last < today)
+
+  claim every gap in gaps(station, [one], [], today) { gap.counted == 0 }
+}
+
+// Whatever the tolerance, a slipped decimal point fills no gap unless a hydrologist has accepted
+// it.
+pub proof fn wild_flow_counts_nowhere(station: Station, one: Measurement, today: Date, i: Size) {
+  require one.accepter_id is none
+  require station.rating is some(rating)
+    and one.finding.flow is some(flow)
+    and 1 <= i < rating.points.size
+    and rating.points[i - 1].level <= one.finding.level <= rating.points[i].level
+    and (flow.units > rating.points[i].flow.units * 2
+      or flow.units * 2 < rating.points[i - 1].flow.units)
+  claim every gap in gaps(station, [one], [], today) { gap.counted == 0 }
 }
 
 pub fn standing(station: Station, tallied: [Gap], latest: Reading?, today: Date) -> Standing {

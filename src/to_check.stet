@@ -3,6 +3,7 @@ import time { Date }
 import server/backend { Now, User }
 import ./access
 import ./measurements { ListedMeasurement }
+import ./roles
 import ./rows { Measurement, Station }
 import ./state { State }
 import ./tally
@@ -10,6 +11,11 @@ import ./tally
 pub data ToCheck { listed: ListedMeasurement, station_name: Text, last_day: Date? }
 
 fn is_for(user: User, station: Station, saved: Measurement, today: Date) -> Bool {
+  claim result
+    == ((saved.author_id == user.id or roles.is_hydrologist(user.role))
+      and tally.is_in_play(station, saved, today)
+      and (saved.finding.flow is none or tally.has_query(station, saved)))
+
   if not access.may_correct(user, saved) { return false }
   match tally.verdict(station, saved, today) {
     :flow_overdue | :queried => true
