@@ -59,10 +59,7 @@ pub fn Rating.is_outside(self, level: Level, flow: Flow) -> Bool {
 
   above = @point_above(level) else return false
   expected = Expected(@points[above - 1], @points[above], level)
-  proof {
-    measures_the_line(@points[above - 1], @points[above], level, flow, @tolerance)
-    lines_agree(self, above, level, flow)
-  }
+  proof { lines_agree(self, above, level, flow) }
 
   expected.excess(flow).abs() * 100 > @tolerance * expected.scaled
 }

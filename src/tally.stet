@@ -9,6 +9,11 @@ import ./rows { Measurement, Station }
 pub type Verdict = struck_out | in_future | too_old | old_channel | flow_overdue | queried | counts
 
 pub fn verdict(station: Station, measurement: Measurement, today: Date) -> Verdict {
+  spec is_live = is_in_play(station, measurement, today)
+  claim (result is :flow_overdue) == (is_live and is_overdue(station, measurement, today))
+  claim (result is :queried) == (is_live and has_query(station, measurement))
+  claim (result is :flow_overdue | :queried | :counts) == is_live
+
   if measurement.is_struck_out { return :struck_out }
   match age_of(measurement.finding.taken_on, station.months_counted, today) {
     :in_future => :in_future

@@ -193,3 +193,16 @@ test "a station with none of the settings counts every flow, and lists a blank o
     expect tab.is_visible("There's nothing to check.")
   })
 }
+
+test "an open screen and its menu drop a measurement on the day that it gets too old"
+    with test_tabs {
+  play(() => {
+    hana = hydrologist()
+    add_all(hana, rated_ford(hana), [gauged(100, age_in_days: 729)])
+    wait(14h + 50m)
+    tab = hana.open_tab("/to-check")
+    expect menu_count(tab) == ["1"]
+    wait(20m)
+    expect tab.is_visible("There's nothing to check.") and menu_count(tab).is_empty()
+  })
+}

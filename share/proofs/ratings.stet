@@ -1,14 +1,6 @@
 // What it takes to prove that a flow is compared with the rating's straight lines.
 part of ratings
 
-proof fn measures_the_line(low: Point, high: Point, level: Level, flow: Flow, percent: Tolerance) {
-  require low.level <= level <= high.level
-
-  spec expected = Expected(low, high, level)
-  claim is_off_line(low, high, level, flow, percent)
-    == (expected.excess(flow).abs() * 100 > percent * expected.scaled)
-}
-
 // A level that's exactly at a point is on two lines, and either gives the same answer.
 proof fn lines_agree(rating: Rating, above: Size, level: Level, flow: Flow) {
   spec (points, percent) = (rating.points, rating.tolerance)
@@ -26,8 +18,11 @@ proof fn lines_agree(rating: Rating, above: Size, level: Level, flow: Flow) {
       is_off_line(points[above - 1], points[above], level, flow, percent)
     }
   } by {
+    // Two lines that aren't neighbours share no level.
     if i + 1 < above { rises(points, i, above - 1) }
     if above + 1 < i { rises(points, above, i - 1) }
+
+    // Neighbours share the point where they meet.
     if i + 1 == above { meet(points[i - 1], points[i], points[above], flow, percent) }
     if above + 1 == i {
       meet(points[above - 1], points[above], points[i], flow, percent)
