@@ -70,7 +70,7 @@ There are none.
 - A measurement is queried, whoever entered it, if its flow differs from the expected by more than the tolerance's share of the expected, without rounding. It then doesn't count.
 - From 1 to 365 days may be allowed for a flow, and a new station's form starts at 14. A measurement with no flow counts through that many days after its date, and then not until it has one.
 - Measurements dated before the day the channel changed count toward nothing, and aren't compared with the rating. That day is only checked if it changes. One that a fast clock has left in the future is marked as such, and still applies until it's corrected or cleared.
-- A hydrologist can accept a queried measurement, which lifts the query, and any hydrologist can withdraw that. Its row says who accepted it. Either is refused if the date, level or flow is no longer what they saw, but not for a changed note. One that isn't queried, or is already accepted, can't be accepted.
+- A hydrologist can accept a queried measurement, which lifts the query, and any hydrologist can withdraw that. Its row says who accepted it. Either is refused if the date, level or flow has changed since they saw it, even if it was changed back, but not for a changed note. One that isn't queried, or is already accepted, can't be accepted.
 - An acceptance ends for good when anyone changes the date, level or flow. It survives everything else, such as a new rating, striking out, or its hydrologist's demotion. It's no correction, and fixes no value.
 - "Counts toward" gives the first that applies: Struck out, In the future, Too old, Old channel, No flow (once overdue), Queried, or the band. Only a row that says Queried offers Accept, is marked as queried on the plots, or is among those that a job says are queried in its band.
 - The measurements table and its download give the expected flow to three decimals, even if the flow is blank, and the signed percentage difference to one, unless exactly 0 is expected. Halves round away from zero, and a difference that rounds to 0.0% has no sign. In the download they're the last two columns.

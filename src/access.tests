@@ -6,7 +6,7 @@ import server/two_worlds
 import ./account { hydrologist, joined }
 import ./flow_checks { accept_newest, add_all, gauged }
 import ./main { days_ago, play }
-import ./measurements { found, newest_at, seeing }
+import ./measurements { found, newest_at, seeing_newest }
 import ./people { invited }
 import ./rating_lines { example_lines }
 import ./readings { read_gauge }
@@ -130,7 +130,7 @@ fn work_at_the_ford(hana: TestClient, technician: TestClient) {
 
   add_all(hana, ford, [gauged(12)])
   accept_newest(hana, ford)
-  hana.send(Server.measurements.withdraw_acceptance(seeing(newest_at(hana, ford))))
+  hana.send(Server.measurements.withdraw_acceptance(seeing_newest(hana, ford)))
   add_all(hana, ford, [gauged(13)])
   accept_newest(hana, ford)
 }

@@ -8,7 +8,7 @@ import ../share/ratings { Flow }
 import ./account { hydrologist, joined }
 import ./jobs { job_names }
 import ./main { days_ago, play }
-import ./measurements { change_newest, found, measured_column, newest_at, seeing }
+import ./measurements { change_newest, found, measured_column, newest_at, seeing_newest }
 import ./people { invited }
 import ./readings { read_gauge }
 import ./rows { Finding, Fixed }
@@ -93,7 +93,7 @@ pub fn enter_result(client: TestClient, station_id: Str, finding: Finding) {
 }
 
 pub fn accept_newest(hana: TestClient, station_id: Str) {
-  hana.send(Server.measurements.accept(seeing(newest_at(hana, station_id))))
+  hana.send(Server.measurements.accept(seeing_newest(hana, station_id)))
 }
 
 test "an acceptance is of exactly the values that were seen, and ends for good if they change" {
@@ -106,7 +106,7 @@ test "an acceptance is of exactly the values that were seen, and ends for good i
     expect tab.texts(css("#measurements td button")) == ["Correct"]
     expect accept_newest(ann, ford) fails e and e.kind is :forbidden
 
-    twelve = seeing(newest_at(hana, ford))
+    twelve = seeing_newest(hana, ford)
     change_newest(ann, ford, it => it.flow = 13)
     expect hana.send(Server.measurements.accept(twelve)) fails e
       and e.message.contains("changed since you saw it")
@@ -122,7 +122,7 @@ test "an acceptance is of exactly the values that were seen, and ends for good i
     start([])
     tab.reload()
     expect progress(tab)[0] == "1 of 2" and tab.is_visible("Accepted by Hydrologist")
-    expect ann.send(Server.measurements.withdraw_acceptance(seeing(newest_at(ann, ford)))) fails e
+    expect ann.send(Server.measurements.withdraw_acceptance(seeing_newest(ann, ford))) fails e
       and e.kind is :forbidden
 
     change_newest(ann, ford, it => it.flow = 14)
@@ -130,6 +130,20 @@ test "an acceptance is of exactly the values that were seen, and ends for good i
     tab.reload()
     expect checked_rows(tab) == ["13.000 | 10.000 | +30.0% | Queried"]
     expect progress(tab)[0] == "0 of 2" and not tab.is_visible("Accepted by Hydrologist")
+  })
+}
+
+test "a flow that has been changed and changed back has to be seen again to be accepted" {
+  play(() => {
+    (hana, ann) = (hydrologist(), joined("ann"))
+    ford = rated_ford(hana)
+    enter_result(ann, ford, gauged(13))
+    seen = seeing_newest(hana, ford)
+    change_newest(ann, ford, it => it.flow = 14)
+    change_newest(ann, ford, it => it.flow = 13)
+    expect hana.send(Server.measurements.accept(seen)) fails e
+      and e.message.contains("changed since you saw it")
+    accept_newest(hana, ford)
   })
 }
 
@@ -214,7 +228,7 @@ test "only what's queried can be accepted, and only what's accepted can be withd
     }
 
     add_all(hana, ford, [gauged(12)])
-    withdrawing = Server.measurements.withdraw_acceptance(seeing(newest_at(hana, ford)))
+    withdrawing = Server.measurements.withdraw_acceptance(seeing_newest(hana, ford))
     expect hana.send(withdrawing) fails e and e.message == "That measurement is no longer accepted."
     change_newest(hana, ford, it => it.flow = 13)
     accept_newest(hana, ford)
@@ -229,11 +243,11 @@ test "an acceptance that crosses a correction never stands for the new flow" {
     (hana, ann) = (hydrologist(), joined("ann"))
     ford = rated_ford(hana)
     enter_result(ann, ford, gauged(12))
-    seen = newest_at(hana, ford)
+    (id, seen) = (newest_at(hana, ford).id, seeing_newest(hana, ford))
     simulate(only: [], () => {
       calls_made = [
-        hana.new_call(Server.measurements.accept(seeing(seen))),
-        ann.new_call(Server.measurements.correct(ford, seen.id, Edit.of(gauged(12), gauged(120)))),
+        hana.new_call(Server.measurements.accept(seen)),
+        ann.new_call(Server.measurements.correct(ford, id, Edit.of(gauged(12), gauged(120)))),
       ]
       replies = tasks.map_index(2, i => calls_made[i].send())
       expect replies[0].status() == 200 or replies[0].contains("changed since")

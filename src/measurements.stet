@@ -16,10 +16,19 @@ import ./tally { Verdict }
 pub data Recorded { key id: Text, station_id: Text, finding: Finding, is_struck_out: Bool }
 
 // The values that a hydrologist saw when they chose to accept a measurement, or to withdraw that.
-pub data Gauging { key id: Text, station_id: Text, taken_on: Date, level: Level, flow: Flow? }
+// `revision` shows up a value that has been changed and changed back.
+pub data Gauging {
+  key id: Text,
+  station_id: Text,
+  taken_on: Date,
+  level: Level,
+  flow: Flow?,
+  revision: Int,
+}
 
 pub data ListedMeasurement {
   recorded: Recorded,
+  gauging: Gauging,
   verdict: Verdict,
   figures: Figures?,  // This is none if no flow is expected.
   author: Text,
@@ -34,8 +43,9 @@ fn Recorded.new(station_id: Str, id: Str, saved: Measurement) -> Recorded {
   Recorded { id, station_id, finding: saved.finding, is_struck_out: saved.is_struck_out }
 }
 
-fn Gauging.new(station_id: Str, id: Str, finding: Finding) -> Gauging {
-  Gauging { id, station_id, taken_on: finding.taken_on, level: finding.level, flow: finding.flow }
+fn Gauging.new(station_id: Str, id: Str, saved: Measurement) -> Gauging {
+  Finding { taken_on, level, flow, .. } = saved.finding
+  Gauging { id, station_id, taken_on, level, flow, revision: saved.revision }
 }
 
 pub fn ListedMeasurement.new(
@@ -48,6 +58,7 @@ pub fn ListedMeasurement.new(
 ) -> ListedMeasurement {
   ListedMeasurement {
     recorded: Recorded(key.0, key.1, saved),
+    gauging: Gauging(key.0, key.1, saved),
     verdict: tally.verdict(station, saved, today),
     figures: tally.rating_for(station, saved)?.figures(saved.finding.level, saved.finding.flow),
     author: account.name_of(db, saved.author_id),
@@ -160,12 +171,13 @@ export mutation correct(
       },
     )
 
-    is_same_gauging = Gauging(station_id, id, finding) == Gauging(station_id, id, saved.finding)
+    is_only_the_note = finding == Finding { ..saved.finding, note: finding.note }
     db.measurements.put((station_id, id), Measurement {
       ..saved,
       finding,
       fixed: access.fixed_after(user, saved, finding),
-      accepter_id: if is_same_gauging { saved.accepter_id } else { none },
+      revision: if is_only_the_note { saved.revision } else { saved.revision + 1 },
+      accepter_id: if is_only_the_note { saved.accepter_id } else { none },
     })
   }
 
@@ -192,6 +204,7 @@ export mutation accept(_staff: Staff, edit db: State, edit tx: Tx, seen: Seen<Ga
     == ((old db).measurements.row(key) is some(it)
       and (it.finding.taken_on, it.finding.level, it.finding.flow)
         == (seen.value.taken_on, seen.value.level, seen.value.flow)
+      and it.revision == seen.value.revision
       and (old db).stations.row(key.0) is some(station)
       and (station.channel_changed_on else it.finding.taken_on) <= it.finding.taken_on
       and tally.has_query(station, it))
@@ -201,7 +214,7 @@ export mutation accept(_staff: Staff, edit db: State, edit tx: Tx, seen: Seen<Ga
 
   (station_id, id) = (seen.value.station_id, seen.value.id)
   saved = access.measurement(db, station_id, id)
-  seen.check_unchanged(Gauging(station_id, id, saved.finding))
+  seen.check_unchanged(Gauging(station_id, id, saved))
   if saved.accepter_id is some(other_id) {
     fail calls.invalid("{account.name_of(db, other_id)} has already accepted that measurement.")
   }
@@ -224,7 +237,7 @@ export mutation withdraw_acceptance(_staff: Staff, edit db: State, seen: Seen<Ga
 
   (station_id, id) = (seen.value.station_id, seen.value.id)
   saved = access.measurement(db, station_id, id)
-  seen.check_unchanged(Gauging(station_id, id, saved.finding))
+  seen.check_unchanged(Gauging(station_id, id, saved))
   if saved.accepter_id is none {
     fail calls.invalid("That measurement is no longer accepted.")
   }

@@ -20,8 +20,8 @@ pub fn newest_at(client: TestClient, station_id: Str) -> Recorded {
   copy client.send(Server.measurements.at_station(station_id))[0].recorded
 }
 
-pub fn seeing(recorded: Recorded) -> Seen<Gauging> {
-  Seen.of(Gauging(recorded.station_id, recorded.id, recorded.finding))
+pub fn seeing_newest(client: TestClient, station_id: Str) -> Seen<Gauging> {
+  Seen.of(client.send(Server.measurements.at_station(station_id))[0].gauging)
 }
 
 // Returns the cells in a column of the station's measurements, which are numbered from 1.

@@ -7,7 +7,7 @@ import ../share/ratings { Flow, Tolerance }
 import ./account { hydrologist, joined }
 import ./jobs
 import ./main { days_ago, play }
-import ./measurements { ListedCorrection, Recorded, found, seeing }
+import ./measurements { Gauging, ListedCorrection, Recorded, found }
 import ./people { id_of }
 import ./readings { Entry }
 import ./roles { Role }
@@ -265,6 +265,14 @@ fn Team.shown(self, it: Found) -> Recorded {
   }
 }
 
+fn Team.seeing(self, chosen: Found) -> Seen<Gauging> {
+  listed = @hana().send(Server.measurements.at_station(@id_of(chosen.place)))
+  Seen.of(
+    listed.first_where(it => it.recorded.id == chosen.id)?.gauging
+      else panic("a measurement is missing")
+  )
+}
+
 fn Settings.setup(self, place: Place) -> Setup {
   Setup {
     ..example_setup(name_of(place)),
@@ -357,8 +365,7 @@ fn take_step(edit model: Model, team: Team, step: Step) {
     :accept(person, back) => {
       position = from_newest(model.measured.size, back) else return
       chosen = copy model.measured[position]
-      reply =
-        team.clients[Int(person)].post_call(Server.measurements.accept(seeing(team.shown(chosen))))
+      reply = team.clients[Int(person)].post_call(Server.measurements.accept(team.seeing(chosen)))
       if agrees(reply, model.is_hydrologist(person) and model.is_queried(chosen)) {
         model.measured[position].accepted_after = chosen.amendments.size
       }
@@ -366,7 +373,7 @@ fn take_step(edit model: Model, team: Team, step: Step) {
     :withdraw(person, back) => {
       is_hydrologist = model.is_hydrologist(person)
       edit chosen = model.measured[from_newest(model.measured.size, back) else return]
-      withdrawing = Server.measurements.withdraw_acceptance(seeing(team.shown(chosen)))
+      withdrawing = Server.measurements.withdraw_acceptance(team.seeing(chosen))
       reply = team.clients[Int(person)].post_call(withdrawing)
       if agrees(reply, is_hydrologist and chosen.is_accepted()) { chosen.accepted_after = none }
     }

@@ -61,6 +61,7 @@ pub data Measurement {
   fixed: Fixed = Fixed {},
   earlier_corrector_id: Text? = none,  // They last corrected it before corrections were kept.
   is_struck_out: Bool = false,
+  revision: Int = 0,          // This goes up whenever its date, level or flow changes.
   accepter_id: Text? = none,  // This hydrologist accepted its present date, level and flow.
 }
 

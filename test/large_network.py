@@ -114,9 +114,7 @@ def check_many_queries(today):
     assert [job["gap"]["queried"] for job in timed("jobs/board")["jobs"]] == [5] * STATIONS
     waiting = [it["listed"] for it in timed("to_check/list")]
     assert len(waiting) == timed("to_check/count") == already_listed + 9 * STATIONS
-    queried = next(it["recorded"] for it in waiting if it["verdict"] == "queried")
-    seen = {"id": queried["id"], "station_id": queried["station_id"], **queried["finding"]}
-    del seen["note"]
+    seen = next(it["gauging"] for it in waiting if it["verdict"] == "queried")
     timed("measurements/accept", seen=seen)
     assert call("to_check/count") == len(waiting) - 1
     timed("measurements/withdraw_acceptance", seen=seen)

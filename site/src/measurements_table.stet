@@ -9,7 +9,7 @@ import time { Date }
 import extra/data_table
 import ../../share/bands { Level }
 import ../../share/ratings { CubicMetresPerSecond, Flow, Percent }
-import ../../src/measurements { Gauging, ListedMeasurement }
+import ../../src/measurements { ListedMeasurement }
 import ../../src/surveys { Survey }
 import ./corrections_dialog { CorrectionsDialog }
 import ./finding_form { CorrectMeasurement }
@@ -170,14 +170,7 @@ pub view Buttons(
 ) {
   live recorded = listed.recorded
   live decision = calls.deciding_on(@recorded)
-  live acceptance = calls.deciding_on(Gauging {
-    id: @recorded.id,
-    station_id: @recorded.station_id,
-    taken_on: @recorded.finding.taken_on,
-    level: @recorded.finding.level,
-    flow: @recorded.finding.flow,
-  })
-
+  live acceptance = calls.deciding_on(listed.gauging)
   live place = station_name.map(name => " at {name}") else ""
   live which = "{@recorded.finding.level} m{@place} on {locale.date(@recorded.finding.taken_on)}"
 
