@@ -1,7 +1,7 @@
 # Notes
 
 ## Open questions
-There are none.
+- Should Save and measure again give a claim on a station that's no longer a job? The ticket says that it gives a new claim, but a station may only be claimed while it's a job, and never by two people. Those rules are kept. So if the result finishes the band, the station is no job for another reason, or someone else has claimed it since a release, the result is saved and there's no new claim. A technician therefore can't go on to take extra measurements in a finished band.
 
 ## Rules that must always hold
 
@@ -29,6 +29,9 @@ There are none.
 - A station never has two open claims.
 - Only its holder or a hydrologist can release a claim. It never lapses, and nobody takes it over.
 - Nobody claims a visit in someone else's name.
+- Nobody else can claim a station between a result and the new claim that Save and measure again makes.
+- A refused result makes no new claim, and leaves what was typed in the form.
+- One press saves one measurement and makes at most one new visit, even if its reply is lost and it's sent again.
 
 ## Other rules that a user would notice
 - Levels are in metres, to the millimetre, and may be below the gauge's zero. Flows are in m³/s, and can't be negative.
@@ -62,6 +65,12 @@ There are none.
 - When someone else releases a claim, its holder is told on the Jobs screen for three days, or until the visit closes. The Visits screen has the latest 1,000 visits, and a holder can enter a result there for any of theirs that has none and isn't closed.
 - Unsaved readings, results, measurements and stations are kept on the device for that account, even through a sign-out, until they're saved, canceled or discarded. Pasted readings and the forms about people aren't.
 - Only a hydrologist changes a person's name, on the People screen. The first one is called "Hydrologist" until they do.
+
+### Measuring again
+- Every visit's result form, a released visit's too, has Save and measure again. It saves the result with the same checks as Save the measurement, and in the same step gives that person a new claim on the station. Enter in a field is still Save the measurement.
+- The new claim is a visit like any other, claimed now, for the band of the station's current reading, whatever level was found.
+- The page goes to the new visit's form, which has today's date and is otherwise blank. It says that the last result was saved and that the station is theirs. Cancel there keeps the claim.
+- There's only a new claim if the station is a job once the result is counted, and nobody else holds it. Otherwise the page goes to the station, and says that the result was saved and why there's no new claim.
 
 ### Checking flows
 - A station may have a rating, a number of days allowed for a flow, and a day on which its channel changed. They're in its Set up form, where leaving one blank clears it, and everyone sees them on its page. Each change recounts at once. A station from before these settings has none.
