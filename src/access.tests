@@ -7,6 +7,7 @@ import ./account { hydrologist, joined }
 import ./flow_checks { accept_newest, add_all, gauged }
 import ./main { days_ago, play }
 import ./measurements { found, newest_at, seeing_newest }
+import ./measuring_again { going_on }
 import ./people { invited }
 import ./rating_lines { example_lines }
 import ./readings { read_gauge }
@@ -118,7 +119,8 @@ fn work_at_the_ford(hana: TestClient, technician: TestClient) {
   hana.send(Server.measurements.set_struck_out(Seen.of(newest_at(hana, ford)), true))
 
   technician.send(Server.visits.release(technician.send(claiming(ford, "Low"))))
-  technician.send(Server.visits.record(technician.send(claiming(ford, "Low")), found(1.5)))
+  last = going_on(technician, technician.send(claiming(ford, "Low")), found(1.5))
+  technician.send(Server.visits.record(last, found(1.5)))
 
   // This leaves one measurement queried, and another accepted.
   change_setup(hana, ford, it => it = Setup {

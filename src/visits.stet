@@ -2,6 +2,8 @@
 import calls { Seen }
 import time { Date }
 import server/backend { Now, Tx, User }
+import ../share/bands { Band }
+import ../share/gaps { Standing }
 import ./access
 import ./account
 import ./meaning { is_claimed, is_claimed_again, needs_visit }
@@ -80,6 +82,10 @@ export mutation claim_job(user: User, edit db: State, edit tx: Tx, seen: Seen<Of
     message: "{station.name} is now in {band.name}. Claim it again if you still want to go.",
   )
 
+  add_claim(edit db, edit tx, station_id, band)
+}
+
+fn add_claim(edit db: State, edit tx: Tx, station_id: Str, band: Band) -> Text {
   id = tx.new_id()
   if db.measurements.get((station_id, id)) is not none { panic("a new id is no measurement's") }
   visit = Visit { station_id, holder_id: tx.user_id, claimed_at: tx.now, band_name: band.name }
@@ -201,4 +207,25 @@ export mutation record(user: User, edit db: State, edit tx: Tx, id: Text, findin
   measurements.check_date(db, tx.now, id, finding)
   db.measurements.insert((visit.station_id, id), Measurement { finding, author_id: tx.user_id })
   db.visits.put(id, Visit { ..visit, status: :measured })
+}
+
+// The visit that follows a result, or why there's none.
+pub type Sequel = claimed(visit_id: Text) | held(by: Text) | no_job(Standing)
+
+// Saves what was found, and claims the station again in the same change. The result is kept even if
+// the station can't be claimed, as when this very measurement finishes the band.
+export mutation record_and_claim(
+  user: User,
+  edit db: State,
+  edit tx: Tx,
+  id: Text,
+  finding: Finding,
+) -> Sequel {
+  record(user, edit db, edit tx, id, finding)
+
+  station_id = access.visit(db, id).station_id
+  survey = surveys.survey(db, user, station_id, access.station(db, station_id), db.today(tx.now))
+  if survey.open_claim is some(other) { return :held(other.holder) }
+  :unfinished(gap) = survey.standing else return :no_job(survey.standing)
+  :claimed(add_claim(edit db, edit tx, station_id, gap.band))
 }
