@@ -10,7 +10,8 @@ import ./gap_chart { GapChart, Legend }
 import ./layout { Shell }
 import ./wording
 
-view VisitScreen(id: Text) at "/visits/{id}" in Shell {
+// `again` says that they've come straight from saving their last result.
+view VisitScreen(id: Text, again: Bool = false) at "/visits/{id}" in Shell {
   live trip = await Server.visits.trip(id)
   live station = @trip.survey.station
 
@@ -21,11 +22,11 @@ view VisitScreen(id: Text) at "/visits/{id}" in Shell {
     <p class="alert warning">{reason}</p>
     <a href="/stations/{@trip.survey.id}">"Go to the station's page"</a>
   } else {
-    <ResultEntry id={id} trip={@trip}/>
+    <ResultEntry id={id} trip={@trip} follows_result={again}/>
   }
 }
 
-view ResultEntry(id: Text, trip: Trip) {
+view ResultEntry(id: Text, trip: Trip, follows_result: Bool) {
   <header>
     <hgroup>
       <h1>"What did you find at {trip.survey.station.name}?"</h1>
@@ -41,6 +42,10 @@ view ResultEntry(id: Text, trip: Trip) {
     <p class="alert warning">
       "{name} released this claim. If you went anyway, your measurement still counts."
     </p>
+  } else if follows_result {
+    <p class="alert success">
+      "Your last result was saved. {trip.survey.station.name} is yours, so you can measure again."
+    </p>
   }
 
   // The form stays while its own save comes back, and is only hidden, so that it can finish.
@@ -55,8 +60,29 @@ view ResultEntry(id: Text, trip: Trip) {
 view TripForm(id: Text, trip: Trip) {
   var draft = Draft<Finding>.blank().preset((edit new) => new.taken_on.set(trip.survey.today))
 
-  fn save(finding: Finding) {
-    await Server.visits.record(id, finding)
+  // Returns the visit that follows this one, if they asked for one and got it.
+  fn save(finding: Finding, goes_on: Bool = false) -> Text? {
+    if not goes_on {
+      await Server.visits.record(id, finding)
+      say_saved(finding)
+      return none
+    }
+
+    sequel = await Server.visits.record_and_claim(id, finding)
+    say_saved(finding)
+    reason = match sequel {
+      :claimed(next_id) => return next_id
+      :held(name) => "{name} has claimed {trip.survey.station.name}."
+      :no_job(standing) =>
+        wording.change_since_claim(standing, trip.band_name) else panic("it would be a job")
+    }
+
+    // This stays for longer, since it isn't what they asked for.
+    toasts.show("You have no new claim. {reason}", kind: :warning, duration: 30s)
+    none
+  }
+
+  fn say_saved(finding: Finding) {
     toasts.show(
       "Saved. {wording.where_it_falls(trip.survey.station.bands, finding.level)}",
       kind: :success,
@@ -68,15 +94,20 @@ view TripForm(id: Text, trip: Trip) {
     edits={edit @draft}
     key={id}
     on.submit={
-      await save(form)
+      next = await save(form)
       form.reset()
-      router.push("/stations/{trip.survey.id}")
+      match next {
+        some(next_id) => router.push("/visits/{next_id}?again=true")
+        none => router.push("/stations/{trip.survey.id}")
+      }
     }
   >
     <drafts.Autosave name="result"/>
     <FindingFields finding={edit @draft} station={trip.survey.station}/>
     <footer>
+      // Enter in a field presses the first button.
       <button class="primary">"Save the measurement"</button>
+      <button name="goes_on" value="true">"Save and measure again"</button>
       <button
         type="button"
         on.click={
