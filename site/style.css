@@ -21,6 +21,13 @@
 @media (max-width: 66rem) {
   .me > span:last-child { display: none }
 }
+/* The look only marks a count like this on a phone. */
+@media (width > 48rem) {
+  .shell nav .count {
+    min-width: 1.25rem; padding-inline: .375rem; justify-content: center; border-radius: 1rem;
+    background: var(--destructive-fill); color: var(--destructive-foreground); font-weight: 600;
+  }
+}
 @media (48rem < width <= 60rem) {
   .shell nav svg { display: none }
 }
@@ -35,6 +42,7 @@ dialog.roomy { width: 38rem }
 .directions { white-space: pre-line; overflow-wrap: anywhere }
 textarea.pasted { width: 100%; min-height: 9rem; max-height: 40dvh }
 .aside { display: block }
+td.person { white-space: normal }
 
 /* Signing in */
 .doorstep { display: grid; min-height: 100dvh; grid-template-columns: 1fr 1fr }

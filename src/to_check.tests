@@ -206,3 +206,23 @@ test "an open screen and its menu drop a measurement on the day that it gets too
     expect tab.is_visible("There's nothing to check.") and menu_count(tab).is_empty()
   })
 }
+
+test "at 1280 px, a row's Correct, Accept and Strike out share a line, and its table fits"
+    with test_tabs {
+  play(() => {
+    (hana, ann) = (hydrologist(), joined("annabelle-featherstone"))
+    ford = rated_ford(hana)
+    enter_result(ann, ford, gauged(100))
+
+    // This gives the row a History button too.
+    change_newest(ann, ford, it => it.note = "The left bank was weedy, and the meter stuck twice.")
+    (address, place) = each(("/to-check", " at Ford"), ("/stations/{ford}", ""))
+    tab = hana.open_tab(address)
+    tab.resize(1280, 800)
+    boxes = ["Correct", "Accept", "Strike out"].map(
+      verb => tab.bounding_box("{verb} 1.500 m{place} on Mar 1, 2027")
+    )
+    expect boxes.all(box => box.y == boxes[0].y)
+    expect not tab.overflows_horizontally(css("html, div:has(> table), td"))
+  })
+}

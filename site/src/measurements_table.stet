@@ -102,9 +102,9 @@ pub view MeasurementsTable(listed: List<ListedMeasurement>, survey: Survey, is_h
     data_table.column("expected", "Expected"),
     data_table.column("difference", "Difference"),
     data_table.column("band", "Counts toward"),
-    data_table.column("author", "By"),
+    data_table.column("author", "By", cell_class: "person"),
     data_table.column("note", "Notes", sortable: false, cell_class: "wrap"),
-    data_table.actions_column("Changes", width: 190),
+    data_table.actions_column("Changes", width: 240),
   ]
   live rows = listed.map(it => Row(it, survey))
   live table = data_table.table(@rows, row => row.id, @columns)
@@ -180,40 +180,42 @@ pub view Buttons(
         "History"
       </button>
     }
-    if listed.may_correct {
-      <button class="ghost small" aria-label="Correct {@which}" on.click={on.correct()}>
-        "Correct"
-      </button>
-    }
-    if is_hydrologist {
-      if listed.verdict is :queried {
-        <button
-          class="ghost small"
-          aria-label="Accept {@which}"
-          on.click={await Server.measurements.accept(@acceptance.seen)}
-        >
-          "Accept"
+    <div class="together">
+      if listed.may_correct {
+        <button class="ghost small" aria-label="Correct {@which}" on.click={on.correct()}>
+          "Correct"
         </button>
       }
-      if listed.accepted_by is not none {
-        <button
-          class="ghost small"
-          aria-label="Withdraw the acceptance of {@which}"
-          on.click={await Server.measurements.withdraw_acceptance(@acceptance.seen)}
-        >
-          "Withdraw"
-        </button>
-      }
-      verb = if @recorded.is_struck_out { "Restore" } else { "Strike out" }
-      <button
-        class="ghost small"
-        aria-label="{verb} {@which}"
-        on.click={
-          await Server.measurements.set_struck_out(@decision.seen, not @recorded.is_struck_out)
+      if is_hydrologist {
+        if listed.verdict is :queried {
+          <button
+            class="ghost small"
+            aria-label="Accept {@which}"
+            on.click={await Server.measurements.accept(@acceptance.seen)}
+          >
+            "Accept"
+          </button>
         }
-      >
-        {verb}
-      </button>
-    }
+        if listed.accepted_by is not none {
+          <button
+            class="ghost small"
+            aria-label="Withdraw the acceptance of {@which}"
+            on.click={await Server.measurements.withdraw_acceptance(@acceptance.seen)}
+          >
+            "Withdraw"
+          </button>
+        }
+        verb = if @recorded.is_struck_out { "Restore" } else { "Strike out" }
+        <button
+          class="ghost small"
+          aria-label="{verb} {@which}"
+          on.click={
+            await Server.measurements.set_struck_out(@decision.seen, not @recorded.is_struck_out)
+          }
+        >
+          {verb}
+        </button>
+      }
+    </div>
   </div>
 }

@@ -67,8 +67,8 @@ view ToCheckScreen() at "/to-check" in Shell {
     data_table.column("expected", "Expected"),
     data_table.column("difference", "Difference"),
     data_table.column("problem", "Problem", cell_class: "wrap"),
-    data_table.column("author", "By"),
-    data_table.actions_column("Changes", width: 190),
+    data_table.column("author", "By", cell_class: "person"),
+    data_table.actions_column("Changes", width: 240),
   ]
   live rows = @waiting.map(it => Row(it))
   live table = data_table.table(@rows, row => row.id, @columns)
