@@ -92,6 +92,7 @@ type Step =
   | take_job(Person, Place)
   | release(Person, u8)
   | record(Person, u8, Water, Discharge, When)
+  | go_on(Person, u8, Water, Discharge, When)
   | add(Place, Water, Discharge, When)
   | correct(Person, u8, Typed)
   | toggle_struck_out(u8)
@@ -109,7 +110,7 @@ type Steps = List<Step> where it.size <= 30
 // Its days are counted from the one on which a scene begins.
 
 type Ending = open | released | closed | measured
-data Trip { id: Text, place: Place, holder: Person, hour: Int, ending: Ending = :open }
+data Trip { id: Text, place: Place, holder: Person, hour: Int, band: Text, ending: Ending = :open }
 data Values { water: Water, day: Int, discharge: Discharge = :blank, has_note: Bool = false }
 data Amendment { by: Person, was_hydrologist: Bool, day: Int, before: Values, after: Values }
 
@@ -315,15 +316,7 @@ fn take_step(edit model: Model, team: Team, step: Step) {
       job = model.job_at(place)
       reply =
         team.clients[Int(person)].post_call(claiming(team.id_of(place), job?.band else "High"))
-      if agrees(reply, job is not none) {
-        id = copy team.hana().send(Server.visit_log.latest())[0].id
-        for edit trip in model.trips {
-          is_theirs = trip.holder == person and trip.place == place
-          if is_theirs and trip.ending is :released { trip.ending = :closed }
-        }
-
-        model.trips.push(Trip { id, place, holder: person, hour: model.hour })
-      }
+      if agrees(reply, job is not none) { add_trip(edit model, team, person, place) }
     }
     :release(person, back) => {
       is_hydrologist = model.is_hydrologist(person)
@@ -333,15 +326,23 @@ fn take_step(edit model: Model, team: Team, step: Step) {
         trip.ending = :released
       }
     }
-    :record(person, back, water, discharge, when) => {
-      edit trip = model.trips[from_newest(model.trips.size, back) else return]
-      day = today - when.age
-      values = Values { water, day, discharge }
-      reply = team.clients[Int(person)].post_call(Server.visits.record(trip.id, values.finding()))
+    :record(person, back, water, discharge, when)
+        | :go_on(person, back, water, discharge, when) => {
+      position = from_newest(model.trips.size, back) else return
+      (trip, day) = (copy model.trips[position], today - when.age)
+      (client, values) = (team.clients[Int(person)], Values { water, day, discharge })
+      goes_on = step is :go_on(..)
+      reply = if goes_on {
+        client.post_call(Server.visits.record_and_claim(trip.id, values.finding()))
+      } else {
+        client.post_call(Server.visits.record(trip.id, values.finding()))
+      }
+
       is_in_time = day_at(trip.hour, model.zone) <= day <= today
       if agrees(reply, person == trip.holder and trip.ending is :open | :released and is_in_time) {
-        trip.ending = :measured
+        model.trips[position].ending = :measured
         model.measured.push(Found { id: trip.id, place: trip.place, author: person, values })
+        if goes_on { add_trip(edit model, team, person, trip.place) }
       }
     }
     :add(place, water, discharge, when) => {
@@ -417,6 +418,18 @@ fn take_step(edit model: Model, team: Team, step: Step) {
   }
 }
 
+// This does nothing unless the place is a job that nobody has claimed.
+fn add_trip(edit model: Model, team: Team, person: Person, place: Place) {
+  job = model.job_at(place) else return
+  id = copy team.hana().send(Server.visit_log.latest())[0].id
+  for edit trip in model.trips {
+    is_theirs = trip.holder == person and trip.place == place
+    if is_theirs and trip.ending is :released { trip.ending = :closed }
+  }
+
+  model.trips.push(Trip { id, place, holder: person, hour: model.hour, band: job.band })
+}
+
 fn correct(edit model: Model, team: Team, person: Person, position: Int, typed: Typed) {
   chosen = copy model.measured[position]
   (station_id, before) = (team.id_of(chosen.place), chosen.values)
@@ -484,6 +497,7 @@ fn compare(model: Model, team: Team) {
     :measured(_) => :measured
   }) == model.trips.map(it => if it.ending is :closed { :released } else { it.ending })
 
+  expect logged.map(it => Text(it.band_name)) == model.trips.map(it => it.band)
   expect logged.map(it => it.may_record)
     == model.trips.map(it => it.holder is :ann and it.ending is :open | :released)
 
@@ -559,6 +573,29 @@ test "the server agrees with the model on a run of checks" (checks: Checks) with
       :accept => :accept(:hana, 0)
       :withdraw => :withdraw(:hana, 0)
       :toggle_struck_out => :toggle_struck_out(0)
+      :wait_ten_hours => :wait_ten_hours
+    })
+  )
+}
+
+type Leg = go_on(u8, Water, Discharge) | read(Water?) | release | take_job(Person) | wait_ten_hours
+type Legs = List<Leg> where it.size <= 20
+
+// Nor do they often go on twice in a row. Here Ann has just gone on, with the river in High.
+test "the server agrees with the model on an outing of several measurements" (legs: Legs)
+    with scenarios {
+  set_time_limit(5m)
+  begun: List<Step> = [
+    :set(:hana, :ford, :rating(:steep)),
+    :read(:ford, :high, :today),
+    :go_on(:ann, 0, :high, :large, :today),
+  ]
+  play_steps(
+    begun + legs.map(leg => match leg {
+      :go_on(back, water, discharge) => Step.go_on(:ann, back % 2, water, discharge, :today)
+      :read(water) => :read(:ford, water, :today)
+      :release => :release(:hana, 0)
+      :take_job(person) => :take_job(person, :ford)
       :wait_ten_hours => :wait_ten_hours
     })
   )
