@@ -311,12 +311,13 @@ pub State is saved_state.Stored {
     )
     proved require kept_closed
 
+    // This goes by `after`, since a result that's saved with the claim may finish the band.
     kept_jobs = tx.keeps_rule(
       "a station is only claimed while it's in an unfinished band",
       visits.all_new_values(
         before.visits,
         visit => visit.station_id,
-        id => surveys.job_band(before, id, today_before) is not none,
+        id => surveys.job_band(after, id, today) is not none,
       ),
     )
     proved require kept_jobs

@@ -331,6 +331,20 @@ test "only its holder enters a visit's measurement, and only a hydrologist one w
   expect not is_allowed("hana", db => record(edit db, "hana", each("mill", "ford"), status: :open))
 }
 
+// The mill's river is in High, which needs three.
+test "no claim comes with the measurement that finishes its band" {
+  (already, high) = (each(1, 2), Measurement { finding: found(3), author_id: "ann" })
+  var before = example_state()
+  for i in 0..already { before.measurements.insert(("mill", "{i}"), high) }
+  is_accepted = is_allowed_from(before, "ann", db => {
+    record(edit db, "ann")
+    db.measurements.put(("mill", "open"), high)
+    db.visits.put("z", visit_by("ann", "mill"))
+  })
+
+  expect is_accepted == (already == 1)
+}
+
 fn may_record(station_id: Str, visit_id: Str) -> Bool {
   is_allowed("ann", db => {
     db.measurements.put((station_id, visit_id), anns_measurement())

@@ -6,7 +6,7 @@ import ../share/bands { Band }
 import ../share/gaps { Standing }
 import ./access
 import ./account
-import ./meaning { is_claimed, is_claimed_again, needs_visit }
+import ./meaning { is_claimed, is_claimed_again, is_job, needs_visit }
 import ./measurements
 import ./roles
 import ./rows { Finding, Measurement, Release, Visit }
@@ -167,16 +167,7 @@ export query trip(user: User, db: State, now: Now, id: Text) -> Trip {
 export mutation record(user: User, edit db: State, edit tx: Tx, id: Text, finding: Finding) {
   spec today = (old db).today((old tx).now)
 
-  // Nothing that has happened to the river, the station or the claim stops its holder, apart from
-  // their own next claim there.
-  claim succeeds
-    == ((old db).visits.row(id) is some(it)
-      and it.holder_id == user.id
-      and it.status is not :measured
-      and not is_claimed_again(old db, id, it)
-      and finding.taken_on <= today
-      and ((old db).today(it.claimed_at) <= finding.taken_on
-        or (old db).today(it.claimed_at) > today))
+  claim succeeds == takes_result(old db, user, id, finding, today)
 
   // There's always a date that they can give, whatever the clock said when they claimed it.
   claim if (old db).visits.row(id) is some(it)
@@ -209,6 +200,17 @@ export mutation record(user: User, edit db: State, edit tx: Tx, id: Text, findin
   db.visits.put(id, Visit { ..visit, status: :measured })
 }
 
+// Nothing that has happened to the river, the station or the claim stops its holder, apart from
+// their own next claim there.
+spec fn takes_result(db: State, user: User, id: Str, finding: Finding, today: Date) -> Bool {
+  db.visits.row(id) is some(it)
+    and it.holder_id == user.id
+    and it.status is not :measured
+    and not is_claimed_again(db, id, it)
+    and finding.taken_on <= today
+    and (db.today(it.claimed_at) <= finding.taken_on or db.today(it.claimed_at) > today)
+}
+
 // The visit that follows a result, or why there's none.
 pub type Sequel = claimed(visit_id: Text) | held(by: Text) | no_job(Standing)
 
@@ -221,11 +223,87 @@ export mutation record_and_claim(
   id: Text,
   finding: Finding,
 ) -> Sequel {
-  record(user, edit db, edit tx, id, finding)
+  spec today = (old db).today((old tx).now)
+  spec place = (old db).visits.row(id)?.station_id else ""
 
-  station_id = access.visit(db, id).station_id
+  // This is true of every request that the server passes on.
+  spec is_real = (old db).is_valid() and user.id == (old tx).user_id
+
+  // It takes just the results that `record` takes, and saves that one measurement.
+  claim if (old db).stations.row(place) is not none {
+    succeeds == takes_result(old db, user, id, finding, today)
+  }
+
+  claim if succeeds {
+    db.measurements.row((place, id)) == Measurement { finding, author_id: tx.user_id }
+  }
+
+  claim db.measurements.differs_only_at(old db.measurements, (place, id))
+
+  // They get the station exactly when it's still a job, and no other visit holds it.
+  claim if succeeds and is_real {
+    (result is :claimed(_))
+      == (is_job(db, place, today) and not is_held_by_another(old db, place, id))
+  }
+
+  claim if succeeds and is_real and result is :claimed(next_id) {
+    (old db).visits.row(next_id) is none and is_fresh_claim(db, old tx, next_id, place, today)
+  }
+
+  // No other visit is made, and nobody else loses their claim.
+  claim every other_id: Text {
+    if other_id != id and not (succeeds and result == :claimed(other_id)) {
+      db.visits.row(other_id) == (old db).visits.row(other_id)
+    }
+  }
+
+  record(user, edit db, edit tx, id, finding)
+  prove if is_real { db.is_valid() }
+  prove is_claimed(db, place) == is_held_by_another(old db, place, id)
+  claim_if_free(user, edit db, edit tx, access.visit(db, id).station_id)
+}
+
+fn claim_if_free(user: User, edit db: State, edit tx: Tx, station_id: Str) -> Sequel {
+  spec today = (old db).today((old tx).now)
+  claim succeeds == ((old db).stations.row(station_id) is not none)
+  claim identical(db, State { ..old db, visits: db.visits })
+  claim if succeeds and result is :claimed(id) {
+    (old db).visits.row(id) is none and db.visits.differs_only_at(old db.visits, id)
+  } else {
+    identical(db.visits, old db.visits)
+  }
+
+  claim if succeeds and (old db).is_valid() {
+    (result is :claimed(_))
+      == (is_job(db, station_id, today) and not is_claimed(old db, station_id))
+  }
+
+  claim if succeeds and (old db).is_valid() and result is :claimed(id) {
+    is_fresh_claim(db, old tx, id, station_id, today)
+  }
+
   survey = surveys.survey(db, user, station_id, access.station(db, station_id), db.today(tx.now))
   if survey.open_claim is some(other) { return :held(other.holder) }
   :unfinished(gap) = survey.standing else return :no_job(survey.standing)
   :claimed(add_claim(edit db, edit tx, station_id, gap.band))
+}
+
+// The visit is the caller's from now, for the unfinished band that the river is in.
+spec fn is_fresh_claim(db: State, tx: Tx, id: Str, station_id: Str, today: Date) -> Bool {
+  db.visits.row(id) is some(it)
+    and (it.station_id, it.holder_id, it.claimed_at) == (station_id, tx.user_id, tx.now)
+    and it.status is :open
+    and db.stations.row(station_id) is some(station)
+    and any band in station.bands {
+      band.name == it.band_name and needs_visit(db, station_id, station, band, today)
+    }
+}
+
+spec fn is_held_by_another(db: State, station_id: Str, id: Str) -> Bool {
+  any other_id: Text {
+    other_id != id
+      and db.visits.row(other_id) is some(it)
+      and it.station_id == station_id
+      and it.status is :open
+  }
 }
