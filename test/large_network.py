@@ -1,8 +1,9 @@
 #!/usr/bin/env python3
 """Gives the built server 300 stations with two years of readings each, and checks the job list.
 
-Then one person claims one station 1,000 times, and corrects one measurement 1,000 times. Lastly
-each station gets a rating of 100 points and 10 measurements, of which 9 have to be checked.
+Then one person claims one station 1,000 times, and corrects one measurement 1,000 times. Next,
+each station gets a rating of 100 points and 10 measurements, of which 9 have to be checked. Lastly
+that person saves and measures again 1,000 times in a row.
 """
 import datetime
 import http.cookiejar
@@ -121,6 +122,20 @@ def check_many_queries(today):
     timed("readings/set_time_zone", name="Pacific/Auckland")
 
 
+def check_a_long_outing(station_id):
+    """High needs two more. Only the last two flows aren't queried, so the very last finishes it."""
+    today = call("jobs/board")["today"]
+    finding = {"taken_on": today, "level": 2, "flow": 200, "note": "é" * 1_000}
+    visit_id = call("visits/claim_job", seen={"station_id": station_id, "band_name": "High"})
+    for _ in range(REPEATS - 2):
+        visit_id = call("visits/record_and_claim", id=visit_id, finding=finding)["claimed"]
+    good = finding | {"flow": 20}
+    visit_id = timed("visits/record_and_claim", id=visit_id, finding=good)["claimed"]
+    assert "finished" in timed("visits/record_and_claim", id=visit_id, finding=good)["no_job"]
+    assert len(timed("measurements/at_station", station_id=station_id)) == 10 + REPEATS
+    assert timed("jobs/board")["claimed"] == []
+
+
 settings = {"ADMIN_EMAIL": "hana@example.com", "ADMIN_PASSWORD": "a-long-password"}
 with open("server.log", "w") as log:
     server = subprocess.Popen([os.environ["PROGRAM"]], env=os.environ | settings, stderr=log)
@@ -129,6 +144,7 @@ with open("server.log", "w") as log:
         station_id, today = check_the_list()
         check_many_corrections(station_id, check_many_visits(station_id), today)
         check_many_queries(today)
+        check_a_long_outing(call("jobs/board")["jobs"][-1]["survey"]["id"])
     finally:
         server.terminate()
         server.wait()
