@@ -258,8 +258,11 @@ export mutation record_and_claim(
   }
 
   record(user, edit db, edit tx, id, finding)
+
+  // The result leaves the rows valid, and ends no claim but its own.
   prove if is_real { db.is_valid() }
   prove is_claimed(db, place) == is_held_by_another(old db, place, id)
+
   claim_if_free(user, edit db, edit tx, access.visit(db, id).station_id)
 }
 
