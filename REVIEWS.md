@@ -34,3 +34,41 @@ Each was tried, and none breaks a written rule.
 - **The built server:** a stranger, a disabled account, someone else's visit, a repeated request, restarts, and 40 races among eight results, claims and releases. Also the least and greatest levels, flows and dates, names that look alike, odd pasted lines and unknown time zones.
 - **The page:** lost and late replies, outages of up to 30 hours, a restart during a save, a double click, Back and two tabs. Also the readings sheet over midnight, two hydrologists in one Set up form, decimal commas in English, German and French, sorting and the download. For a clock that's set back, I only ran the project's own tests.
 - **Size:** 300 stations, each with 12 bands, a rating of 100 points and 400 or more readings, and 6,580 measurements in all. The queries that I timed took at most 0.05 s, and the slowest screen, Gaps, 2.2 s.
+
+## 9 January 2027, at b84b885
+
+A second look, where the review above didn't go. It found two more bugs. The code is unchanged since that review, so its bugs still stand.
+
+Ford is as above, Hana is a hydrologist, and Ann and Bo are technicians.
+
+### Bugs
+Each was seen in a scene, and in Chromium against the built server.
+
+**1. A job gives no warning that the river has left its band, though the newest result says so.**
+- Input: today's reading is 1.500 m, and Ann claims Ford for High. While she's on her way, Hana adds a measurement of her own from this morning, at 1.500 m with a flow of 10. Five hours later Ann finds 0.900 m, which is in Low, and saves that with a flow of 3.5.
+- Right answer: "A visit today found 0.900 m, so the river may have left this band." NOTES.md says that after a result the job "warns if it was outside the band, on the list and on the station's page". Hers is the last to be taken and the last to be entered, and she does get that warning if Hana adds nothing.
+- What happened: Ford is offered for High, with "Needs 2 more" and no warning on either screen. The next technician sets out for a river that's known to have dropped.
+- The same happens if Hana releases Ann's claim, Bo claims Ford and saves 1.500 m, and Ann then enters her 0.900 m for the released visit.
+
+**2. Today's sheet leaves its unsaved readings behind if the connection is down at midnight, and Save then says that they're saved.**
+- Input: Hana has Readings open on 1 March, with nothing typed. At 23:59:50 her connection drops, as with `tab.set_network(:offline)`. She types 0.45 for Ford and 0.75 for Weir. The connection is back 15 s later, and a minute after that she presses Save the readings.
+- Right answer: the sheet stays on 1 March, and both readings are saved for that day. NOTES.md says that it "moves on at midnight, but waits until what's been typed in it is saved", and it does wait if she began typing while online.
+- What happened: the sheet moved to 2 March by itself, with empty fields. Save said "The readings are saved.", and neither day has a reading. Her figures are quoted below the sheet as unsaved, with no date, and come back if she thinks of pressing Previous day.
+- It depends on timing, and many longer outages in a scene didn't show it. In Chromium, it happened in two of three outages over a real midnight. With a change of time zone in place of midnight, it happened in all six outages, and once with only 3 s of latency. Until a time zone is chosen, midnight is in the working day for much of the world.
+- In a scene it also happens with no outage, if she first puts tomorrow in the Day field. That shows today's sheet, which then doesn't wait.
+
+### For the owner to decide
+Each was tried, and none breaks a written rule.
+- **Should disabling a hydrologist end the invitations that they sent?** Ida invites a second address of her own as a hydrologist, and Hana then disables her. The link still works, and Ida is a hydrologist again. The only sign is a row on People.
+- **Should unsaved readings say which day they're for?** If Hana leaves some on one day's sheet, every other day's quotes them as "You typed this earlier", with no date and no link. Discard is the only button, and they're easily retyped under the wrong day.
+- **Should the same measurement be added twice with no warning?** Add a measurement takes the same date and level again. That's an easy slip when copying old records, and each copy fills a gap.
+- **Should two people be able to have the same name?** A second "ann" can be invited. Technicians see no email addresses, so they can't tell whose a claim or a measurement is.
+- **Should a hydrologist be able to clear a reading that a fast clock has left in the future?** One of 2.500 m, three days ahead, can't be seen or cleared, and stops a change of time zone. On its day Ford becomes a job for High at "2.500 m today", though the last real reading was 0.200 m.
+- **Should stations be in dictionary order?** Álamo and Óbidos come after Zell, and Weir 10 before Weir 2. Sorting by the Station heading gives the usual order.
+
+### What else was tried
+- **Accounts:** inviting a member or oneself, odd addresses, deleting someone who has joined, disabling someone who is invited, and 100 races between two hydrologists who demote each other. Also ADMIN_EMAIL set to a disabled, an invited, a technician's and a new address, and Bo signing in on a device that has Ann's unsaved result.
+- **Stored data:** data from the builds at 9cd5f6b and 52b4672, with their old Set up form still open in a tab. Also a second server on the same folder, and a journal that's cut short after a kill.
+- **The readings sheet:** typing during a slow save or a change of day, a station that's added meanwhile, drafts over several pages, typing a date into Day, and 1,500 stations, which the page saved in 0.2 s. Also a paste of 6,666 lines, and every time zone that Node lists.
+- **The other screens:** double clicks on Accept, Strike out, Claim, Disable and Remove, and lost replies to Add a measurement. Also half-typed dates, a table's second page, a download with negative levels, and plots for a gauge at 1,234 m or a flow of 260,000 m³/s. None of nine screens scrolled sideways at 360 px.
+- **A clock that's set back three days:** claiming, and saving and measuring again, after a release that it left in the future.
