@@ -13,6 +13,7 @@ import ./rows { Finding }
 import ./stations { Setup, change_setup }
 import ./surveys
 import ./to_check { waiting_for }
+import ./typing { not_taken, press_keys }
 import ./visit_log
 import ./visits { Sequel, claiming, counted_at, holder_of }
 
@@ -159,6 +160,10 @@ fn typed_in(tab: BrowserTab) -> List<Text> {
   ["Level found (m)", "Flow (m³/s)", "Date", "Notes"].map(label => tab.value(label))
 }
 
+fn findings_at(client: TestClient, ford: Str) -> List<Finding> {
+  client.send(Server.measurements.at_station(ford)).map(it => it.recorded.finding)
+}
+
 fn is_at_open_visit(tab: BrowserTab, client: TestClient, ford: Str) -> Bool {
   held = client.send(Server.surveys.one(ford)).open_claim else return false
   held.is_mine and tab.address() == "/visits/{held.visit_id}?again=true"
@@ -296,6 +301,81 @@ test "one press makes one measurement and one visit, whatever the network does" 
     start([])
     expect logged(ann) == ["ann | High | 1.500", "ann | High | open"]
     expect counted_at(ann, ford) == [0, 1] and holder_of(ann, ford) == "ann"
+  })
+}
+
+test "a flow that's typed before the reply comes doesn't become the next level" {
+  play(() => {
+    Outing { ann, ford, visit, .. } = set_out()
+    tab = ann.open_tab("/visits/{visit}")
+    fill_in(tab, "1.500", "10")
+    tab.set_network(:late_reply(1500ms))
+    tab.click(again)
+    tab.click("Flow (m³/s)")
+    press_keys(tab, "9.4")
+    wait(5s)
+    expect is_at_open_visit(tab, ann, ford) and typed_in(tab) == ["", "", "2027-03-01", ""]
+    expect tab.is_visible(not_taken("9.4"))
+    expect findings_at(ann, ford) == [gauged(10)]
+  })
+}
+
+test "nor does any of a whole result that's typed meanwhile, even in an outage" {
+  play(() => {
+    Outing { ann, ford, visit, .. } = set_out()
+    (tab, is_cut_off, uses_tab_key) =
+      (ann.open_tab("/visits/{visit}"), each(false, true), each(false, true))
+    fill_in(tab, "1.500", "10")
+    tab.set_network(if is_cut_off { :lost_reply(1) } else { :late_reply(1500ms) })
+    tab.click(again)
+    if is_cut_off { tab.set_network(:offline) }
+    tab.click("Level found (m)")
+    press_keys(tab, "1.45")
+    if uses_tab_key { tab.press("tab") } else { tab.click("Flow (m³/s)") }
+    press_keys(tab, "9.4")
+    tab.click("Notes")
+    press_keys(tab, "second")
+    if is_cut_off {
+      wait(1m)
+      tab.set_network(:ok)
+    }
+
+    wait(30s)
+    expect is_at_open_visit(tab, ann, ford) and typed_in(tab) == ["", "", "2027-03-01", ""]
+    expect ["1.45", "9.4", "second"].all(text => tab.is_visible(not_taken(text)))
+    expect findings_at(ann, ford) == [gauged(10)]
+  })
+}
+
+test "typing that goes on as the new form comes doesn't run into its level" {
+  play(() => {
+    Outing { ann, visit, .. } = set_out()
+    (tab, keys_before) = (ann.open_tab("/visits/{visit}"), each(0..3))
+    fill_in(tab, "1.500", "10")
+    tab.set_network(:late_reply(1500ms))
+    tab.click(again)
+    tab.click("Flow (m³/s)")
+    press_keys(tab, "9.4"[..keys_before])
+    wait(1600ms)
+    press_keys(tab, "9.4"[keys_before..])
+    wait(5s)
+    expect tab.is_visible(welcome) and typed_in(tab) == ["", "", "2027-03-01", ""]
+  })
+}
+
+test "someone who waits for the new form can type its level straight away" {
+  play(() => {
+    Outing { ann, visit, .. } = set_out()
+    tab = ann.open_tab("/visits/{visit}")
+    for level in ["1.500", "1.450"] {
+      press_keys(tab, level)
+      expect tab.value("Level found (m)") == level
+      tab.set_network(:late_reply(1500ms))
+      tab.click(again)
+      wait(5s)
+    }
+
+    expect tab.is_visible(welcome) and tab.is_focused("Level found (m)")
   })
 }
 

@@ -9,6 +9,15 @@ import ./measurements
 
 with scenarios, test_tabs
 
+// Types wherever the focus is.
+pub fn press_keys(tab: BrowserTab, text: Str) {
+  for character in text.chars { tab.press("{character}") }
+}
+
+pub fn not_taken(text: Str) -> Text {
+  "The form was busy, so it didn't take what you typed: “{text}”"
+}
+
 test "a sheet of several pages outlasts a reload" {
   play(() => {
     hana = hydrologist()
