@@ -124,3 +124,67 @@ test "nothing is kept once it has been canceled or saved" {
     expect not tab.has_text(css("body"), "hasn't been saved")
   })
 }
+
+// ## Typing during a save
+
+// Returns the label and the text of each field that's showing.
+fn fields_shown(tab: BrowserTab) -> List<(Text, Text)> {
+  tab.screen().split('<').list()[1..].filter_map(part => {
+    (label, rest) = part.cut_text(": \"")
+    some((Text(label), Text((try rest).cut('"').0)))
+  })
+}
+
+// Tries each way to send the form that's open, with each field that can be typed in.
+fn check_typing_during_save(tab: BrowserTab) {
+  place = if tab.count(css("dialog form")) > 0 { "dialog" } else { "main" }
+  button = each(tab.texts(css("{place} form button:not([type=button])")))
+  labels = fields_shown(tab).map(it => it.0)
+  chosen = each(labels.filter(label => label != "Their role" and tab.is_enabled(label)))
+  is_date = tab.attribute(chosen, "type") == "date"
+  tab.set_network(:late_reply(1500ms))
+  tab.click(button)
+  tab.focus(chosen)
+  press_keys(tab, "864")
+  wait(5s)
+  holders = fields_shown(tab).filter(it => it.1.contains("864")).map(it => it.0)
+  expect holders.all(label => label == chosen)
+  expect is_date or holders == [chosen] or tab.is_visible(not_taken("864"))
+}
+
+test "what's typed during a save stays in the chosen field, or is said not to be taken" {
+  set_time_limit(5m)
+  form = each(Form.all)
+  play_typing_into(form, (_, tab, _) => {
+    // The name is taken, so this save is refused, which moves the focus.
+    if form is :new_station {
+      tab.type("Station name", "Ford")
+      tab.type("River", "Ash")
+      for _ in 0..3 { tab.click("Remove band 1") }
+      tab.type("Name of band 1", "High")
+    }
+
+    check_typing_during_save(tab)
+  })
+}
+
+table OtherForm | button: Str                | field: Str     | text: Str {
+  paste         | "Paste earlier readings"   | "Readings"     | "2027-02-01, 0.4"
+  invitation    | "People"                   | "Their email"  | "cy@example.com"
+  renaming      | "Rename admin@example.com" | "Name"         | "Hana"
+  password      | "Your account"             | "New password" | "another-password"
+}
+
+test "so it does in the forms that keep no draft" {
+  set_time_limit(2m)
+  play(() => {
+    (hana, form) = (hydrologist(), each(OtherForm.all))
+    ford = ford_in_flood(hana)
+    tab = hana.open_tab(if form is :paste { "/stations/{ford}" } else { "/people" })
+    tab.click(form.button)
+    if form is :invitation { tab.type("Their name", "Cy") }
+    if form is :password { tab.type("Current password", "a-password") }
+    tab.type(form.field, form.text)
+    check_typing_during_save(tab)
+  })
+}
