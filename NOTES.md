@@ -33,6 +33,9 @@
 - A refused result makes no new claim, and leaves what was typed in the form.
 - One press saves one measurement and makes at most one new visit, even if its reply is lost and it's sent again.
 
+### What's typed
+- What someone types is never moved to another field. If it's typed during a save, it goes into the field that they chose, or the page says that it wasn't taken.
+
 ## Other rules that a user would notice
 - Levels are in metres, to the millimetre, and may be below the gauge's zero. Flows are in m³/s, and can't be negative.
 - A band includes its lower limit and not its upper one, so 1.200 m is in "1.200 to 2.000" and not in "0.500 to 1.200".
@@ -70,6 +73,7 @@
 - Every visit's result form, a released visit's too, has Save and measure again. It saves the result with the same checks as Save the measurement, and in the same step gives that person a new claim on the station. Enter in a field is still Save the measurement.
 - The new claim is a visit like any other, claimed now, for the band of the station's current reading, whatever level was found.
 - The page goes to the new visit's form, which has today's date and is otherwise blank. It says that the last result was saved and that the station is theirs. Cancel there keeps the claim.
+- Its level has the focus, unless they've clicked, scrolled or pressed a key since the save began. Then no field has it, and what they typed meanwhile is quoted as not taken.
 - There's only a new claim if the station is a job once the result is counted, and nobody else holds it. Otherwise the page goes to the station, and says that the result was saved and why there's no new claim.
 
 ### Checking flows

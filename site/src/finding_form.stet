@@ -20,6 +20,7 @@ pub view FindingFields(
   station: Station,
   fixed: Fixed = Fixed {},
   accepted: Finding? = none,
+  takes_focus: Bool = true,
 ) {
   <div class="columns" style.--column-width="9rem">
     <Field
@@ -29,7 +30,7 @@ pub view FindingFields(
       value={edit @finding.level}
       disabled={fixed.level}
       required
-      autofocus
+      autofocus={takes_focus}
     />
     <Field
       label="Flow (m³/s)"

@@ -10,6 +10,18 @@ import ./gap_chart { GapChart, Legend }
 import ./layout { Shell }
 import ./wording
 
+// Whether they've pressed anything since Save and measure again. What they type is held until the
+// next form comes, and would go into any field that took the focus there, whichever they'd chosen.
+var has_gone_ahead = false
+
+action watch_for_going_ahead() {
+  restart if running
+
+  @has_gone_ahead = false
+  _ = await Window.wait_for_input(takes_escape: false)
+  @has_gone_ahead = true
+}
+
 // `again` says that they've come straight from saving their last result.
 view VisitScreen(id: Text, again: Bool = false) at "/visits/{id}" in Shell {
   live trip = await Server.visits.trip(id)
@@ -51,13 +63,13 @@ view ResultEntry(id: Text, trip: Trip, follows_result: Bool) {
   // The form stays while its own save comes back, and is only hidden, so that it can finish.
   <div hidden={trip.stage is :measured}>
     <div class="beside">
-      <TripForm id={id} trip={trip}/>
+      <TripForm id={id} trip={trip} takes_focus={not (follows_result and @has_gone_ahead)}/>
       <div class="stack"><GapChart survey={trip.survey}/><Legend/></div>
     </div>
   </div>
 }
 
-view TripForm(id: Text, trip: Trip) {
+view TripForm(id: Text, trip: Trip, takes_focus: Bool) {
   var draft = Draft<Finding>.blank().preset((edit new) => new.taken_on.set(trip.survey.today))
 
   // Returns the visit that follows this one, if they asked for one and got it.
@@ -68,6 +80,7 @@ view TripForm(id: Text, trip: Trip) {
       return none
     }
 
+    watch_for_going_ahead()
     sequel = await Server.visits.record_and_claim(id, finding)
     say_saved(finding)
     reason = match sequel {
@@ -103,7 +116,7 @@ view TripForm(id: Text, trip: Trip) {
     }
   >
     <drafts.Autosave name="result"/>
-    <FindingFields finding={edit @draft} station={trip.survey.station}/>
+    <FindingFields finding={edit @draft} station={trip.survey.station} takes_focus={takes_focus}/>
     <footer>
       // Enter in a field presses the first button.
       <button class="primary">"Save the measurement"</button>
