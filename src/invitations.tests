@@ -67,3 +67,101 @@ test "disabling or demoting a hydrologist ends the invitations that they were th
     }
   })
 }
+
+// ## Any history of invitations
+
+type Person = admin | ida | cy | di
+type Act = invite(Role) | delete | disable | enable | set_role(Role)
+
+// In `act`, the first person does it to the second.
+type Step = act(Person, Act, Person) | follow_link(Person) | restart
+type Steps = List<Step> where it.size <= 16
+
+type Presence = absent | invited(by: Person) | joined
+
+data Account {
+  presence: Presence = :absent,
+  role: Role = :technician,
+  is_disabled: Bool = false,
+  link: Text = "",  // This is the last that they were sent.
+}
+
+fn Account.is_in_charge(self) -> Bool {
+  @presence is :joined and @role is :hydrologist and not @is_disabled
+}
+
+// Takes the step on the server and in `accounts`, unless People wouldn't offer it.
+fn take_step(edit accounts: List<Account>, step: Step) {
+  match step {
+    :act(actor, act, subject) if actor != subject and accounts[Int(actor)].is_in_charge() =>
+      act_on(edit accounts[Int(subject)], actor, act, subject)
+    :act(..) => {}
+    :follow_link(person) => {
+      edit account = accounts[Int(person)]
+      may_join = account.presence is :invited(_) and not account.is_disabled
+      if not (account.link.is_empty() or account.is_disabled) {
+        expect joins_by(account.link) == may_join
+      }
+
+      if may_join { account.presence = :joined }
+    }
+    :restart => {
+      kill()
+      start([])
+    }
+  }
+
+  for i in 0..accounts.size {
+    if accounts[i].presence is :invited(sender) and not accounts[Int(sender)].is_in_charge() {
+      accounts[i] = Account { link: accounts[i].link }
+    }
+  }
+}
+
+fn act_on(edit account: Account, actor: Person, act: Act, subject: Person) {
+  staff = signed_in(actor.name)
+  match act {
+    :invite(role)
+      if account.presence is not :joined and not account.is_disabled => account = Account {
+        presence: :invited(actor),
+        role,
+        link: invite(staff, subject.name, role),
+      }
+    :delete if account.presence is :invited(_) => {
+      staff.send(Server.people.withdraw(id_of(staff, subject.name)))
+      account = Account { link: account.link }
+    }
+    :disable | :enable if account.presence is not :absent => {
+      account.is_disabled = act is :disable
+      _ = staff.send(Server.people.set_disabled(id_of(staff, subject.name), account.is_disabled))
+    }
+    :set_role(role) if account.presence is not :absent => {
+      account.role = role
+      _ = staff.send(Server.people.set_role(id_of(staff, subject.name), role))
+    }
+    else => {}
+  }
+}
+
+// So that a short list of steps has invitations from two senders to work with.
+const opening: List<Step> = [
+  :act(:admin, :invite(:hydrologist), :ida),
+  :follow_link(:ida),
+  :act(:ida, :invite(:hydrologist), :cy),
+  :act(:admin, :invite(:technician), :di),
+]
+
+test "an invitation is open exactly while its last sender has stayed in charge" (steps: Steps) {
+  set_time_limit(5m)
+  play(() => {
+    var accounts = List.filled(Person.all.size, Account {})
+    accounts[Int(Person.admin)] = Account { presence: :joined, role: :hydrologist }
+    for step in opening + steps + Person.all.map(it => Step.follow_link(it)) {
+      take_step(edit accounts, step)
+      in_charge = Person.all.first_where(it => accounts[Int(it)].is_in_charge())
+      present = Person.all.filter(it => accounts[Int(it)].presence is not :absent)
+      expect listed_names(signed_in(in_charge?.name else panic("nobody can oust themselves")))
+        == present.map(it => Text(it.name)).sorted()
+    }
+  })
+}
