@@ -7,6 +7,7 @@
 
 ### Who may do what
 - A stranger sees nothing and changes nothing. People get in only by a hydrologist's invitation.
+- Once a hydrologist is disabled or demoted, nobody joins by an invitation that they're on record as having sent.
 - A technician sees every station, reading, visit and measurement, but nobody else's email address. They claim visits, release their own, and enter and correct their own measurements.
 - A hydrologist can do all that a technician can. Only a hydrologist sets up stations and bands, sets a station's rating, days allowed for a flow and day the channel changed, enters readings, sets the time zone, adds a measurement that had no visit, strikes one out, accepts one or withdraws that, corrects someone else's, and manages people.
 
@@ -68,6 +69,7 @@
 - When someone else releases a claim, its holder is told on the Jobs screen for three days, or until the visit closes. The Visits screen has the latest 1,000 visits, and a holder can enter a result there for any of theirs that has none and isn't closed.
 - Unsaved readings, results, measurements and stations are kept on the device for that account, even through a sign-out, until they're saved, canceled or discarded. Pasted readings and the forms about people aren't.
 - Only a hydrologist changes a person's name, on the People screen. The first one is called "Hydrologist" until they do.
+- Disabling or demoting a hydrologist ends every unused invitation that they were the last to send, as Delete does, even one that has expired. Whoever did it is shown those addresses until they dismiss them. Enabling or promoting the hydrologist brings none back.
 
 ### Measuring again
 - Every visit's result form, a released visit's too, has Save and measure again. It saves the result with the same checks as Save the measurement, and in the same step gives that person a new claim on the station. Enter in a field is still Save the measurement.

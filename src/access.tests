@@ -88,7 +88,7 @@ fn play_with_a_station(scene: fn()) {
 fn set_up_users(name: Str) -> Customer {
   (technician, hana) = (joined(name), hydrologist())
   (leaver, leaver_id) = invited("left-{name}", :hydrologist)
-  hana.send(Server.people.set_disabled(leaver_id, true))
+  _ = hana.send(Server.people.set_disabled(leaver_id, true))
   add_retired_station(hana, name)
   work_at_the_ford(hana, technician)
   Customer {

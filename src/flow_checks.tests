@@ -210,7 +210,7 @@ test "an acceptance ends no claim, fixes no value, and outlasts its hydrologist"
     add_all(hana, ford, [gauged(10, age_in_days: 1)])
     visit = ann.send(claiming(ford))
     accept_newest(ida, ford)
-    hana.send(Server.people.set_role(ida_id, :technician))
+    _ = hana.send(Server.people.set_role(ida_id, :technician))
     listed = ann.send(Server.measurements.at_station(ford))[0]
     expect listed.accepted_by == "ida" and listed.fixed == Fixed {}
     expect counted_at(ann, ford) == [0, 2] and holder_of(ann, ford) == "ann"

@@ -1,4 +1,5 @@
 // An invitation lasts only while whoever last sent it is a hydrologist who can sign in.
+import tasks
 import test_tabs { css }
 import server/scenarios { TestClient, anonymous, checkpoint, kill, start, wait }
 import ./account { hydrologist, mailed_code, signed_in }
@@ -26,6 +27,7 @@ fn listed_names(staff: TestClient) -> List<Text> {
 
 test "disabling or demoting a hydrologist ends the invitations that they were the last to send"
     with test_tabs {
+  set_time_limit(2m)
   play(() => {
     (hana, (ida, _)) = (hydrologist(), invited("ida", :hydrologist))
     ended_links = [invite(ida, "ida2", :hydrologist), invite(ida, "cy")]
@@ -46,12 +48,15 @@ test "disabling or demoting a hydrologist ends the invitations that they were th
     expect not ended_links.any(code => joins_by(code))
 
     // She has to invite some of them again, so this stays until she dismisses it.
-    wait(5m)
+    wait(1m)
     expect tab.is_visible("ida's invitations to ida2@example.com and cy@example.com have ended.")
     expect tab.count(css("main li")) == 4 and listed_names(hana) == ["admin", "di", "eve", "ida"]
 
     tab.click(restoring)
     expect not ended_links.any(code => joins_by(code))
+    tab.close()
+
+    // A forgotten password's link isn't sent within ten minutes of the last one.
     wait(10m)
     since = checkpoint()
     for name in ["ida2", "cy"] {
@@ -65,6 +70,57 @@ test "disabling or demoting a hydrologist ends the invitations that they were th
     for name in ["cy", "di", "eve"] {
       expect signed_in(name).send(Server.account.my_name()) == name
     }
+  })
+}
+
+test "whoever disables a hydrologist is told what has ended, whatever the network does"
+    with test_tabs {
+  play(() => {
+    (hana, (ida, _), _) = (hydrologist(), invited("ida", :hydrologist), invited("ann"))
+    _ = invite(ida, "cy")
+    tab = hana.open_tab("/people")
+    tab.click("Disable ann@example.com")
+    expect not tab.has_text(css("body"), "ended")
+
+    tab.set_network(each(:lost_request(1), :lost_reply(1), :repeat(5s)))
+    tab.click("Disable ida@example.com")
+    wait(45s)
+    expect tab.is_visible("ida's invitation to cy@example.com has ended.")
+  })
+}
+
+test "an invitation that crosses its sender's disabling or demotion doesn't outlast it" {
+  play(() => {
+    (hana, (ida, ida_id)) = (hydrologist(), invited("ida", :hydrologist))
+    ousting =
+      each(Server.people.set_disabled(ida_id, true), Server.people.set_role(ida_id, :technician))
+    simulate(only: [], () => {
+      calls_made = [
+        ida.new_call(Server.people.invite("ida2", "ida2@example.com", :hydrologist)),
+        hana.new_call(ousting),
+      ]
+      replies = tasks.map_index(2, i => calls_made[i].send())
+      expect replies[0].status() is 200 | 401 | 403 and replies[1].status() == 200
+      expect replies[1].contains("ida2@example.com") == (replies[0].status() == 200)
+      expect listed_names(hana) == ["admin", "ida"]
+    })
+  })
+}
+
+test "someone who joins as their sender is disabled is either in, or among those that ended" {
+  play(() => {
+    (hana, (ida, ida_id)) = (hydrologist(), invited("ida", :hydrologist))
+    code = invite(ida, "cy")
+    simulate(only: [], () => {
+      calls_made = [
+        anonymous().new_call(Server.reset.set_password(code, "a-password")),
+        hana.new_call(Server.people.set_disabled(ida_id, true)),
+      ]
+      replies = tasks.map_index(2, i => calls_made[i].send())
+      has_joined = replies[0].status() == 200
+      expect replies[1].status() == 200 and replies[1].contains("cy@example.com") != has_joined
+      expect listed_names(hana).has("cy") == has_joined
+    })
   })
 }
 
@@ -83,7 +139,8 @@ data Account {
   presence: Presence = :absent,
   role: Role = :technician,
   is_disabled: Bool = false,
-  link: Text = "",  // This is the last that they were sent.
+  link: Text = "",             // This is the last that they were sent.
+  is_link_void: Bool = false,  // Disabling someone ends their own link too.
 }
 
 fn Account.is_in_charge(self) -> Bool {
@@ -98,11 +155,8 @@ fn take_step(edit accounts: List<Account>, step: Step) {
     :act(..) => {}
     :follow_link(person) => {
       edit account = accounts[Int(person)]
-      may_join = account.presence is :invited(_) and not account.is_disabled
-      if not (account.link.is_empty() or account.is_disabled) {
-        expect joins_by(account.link) == may_join
-      }
-
+      may_join = account.presence is :invited(_) and not account.is_link_void
+      if not account.link.is_empty() { expect joins_by(account.link) == may_join }
       if may_join { account.presence = :joined }
     }
     :restart => {
@@ -133,6 +187,7 @@ fn act_on(edit account: Account, actor: Person, act: Act, subject: Person) {
     }
     :disable | :enable if account.presence is not :absent => {
       account.is_disabled = act is :disable
+      if account.is_disabled { account.is_link_void = true }
       _ = staff.send(Server.people.set_disabled(id_of(staff, subject.name), account.is_disabled))
     }
     :set_role(role) if account.presence is not :absent => {

@@ -255,7 +255,7 @@ test "a flow is fixed until it's cleared, and a level even after its corrector i
 
     change_newest(hana, ford, it => it.level = 0.5)
     (ida, _) = invited("ida", :hydrologist)
-    ida.send(Server.people.set_role(id_of(ida, "admin"), :technician))
+    _ = ida.send(Server.people.set_role(id_of(ida, "admin"), :technician))
     kill()
     start([])
     expect change_newest(ann, ford, it => it.level = 1.5) fails e and e.message == fixed_level

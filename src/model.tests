@@ -397,7 +397,7 @@ fn take_step(edit model: Model, team: Team, step: Step) {
     :toggle_anns_role => {
       model.is_ann_promoted = not model.is_ann_promoted
       role: Role = if model.is_ann_promoted { :hydrologist } else { :technician }
-      team.hana().send(Server.people.set_role(id_of(team.hana(), "ann"), role))
+      _ = team.hana().send(Server.people.set_role(id_of(team.hana(), "ann"), role))
     }
     :set_zone(zone) => {
       day = day_at(model.hour, zone)

@@ -63,6 +63,7 @@ Invitation is backend.Change {
     member = password_reset.invite(edit tx, @email, members.as_staff(staff), database)
     members.set_role(edit tx, member.id, @role.rank(), members.as_staff(staff), database)
     db.names.put(member.id, @name)
+    db.inviters.put(member.id, staff.id)
   }
 }
 
@@ -70,6 +71,20 @@ Invitation is backend.Change {
 export mutation withdraw(staff: Staff, edit db: State, edit tx: Tx, id: Text) {
   members.withdraw_invitation(edit tx, id, members.as_staff(staff), database)
   db.names.remove(id)
+  db.inviters.remove(id)
+}
+
+// Someone who is no longer in charge could otherwise get back in by an address of their own.
+// Returns the addresses, in the order that People lists them.
+fn withdraw_all_from(staff: Staff, edit db: State, edit tx: Tx, sender_id: Str) -> List<Text> {
+  var addresses = List<Text>()
+  for (id, inviter_id) in db.inviters.all().to_list() {
+    if inviter_id != sender_id { continue }
+    addresses.push(tx.members.get(id)?.name else panic("an invitee is a member"))
+    withdraw(staff, edit db, edit tx, id)
+  }
+
+  addresses
 }
 
 // Technicians can't do this, since a name is all that says whose a claim or a measurement is.
@@ -79,21 +94,32 @@ export mutation rename(_staff: Staff, edit db: State, id: Text, name: Edit<UserN
   new_name
 }
 
-export mutation set_role(staff: Staff, edit _db: State, edit tx: Tx, id: Text, role: Role) {
+// Returns the addresses whose invitations this has ended.
+export mutation set_role(
+  staff: Staff,
+  edit db: State,
+  edit tx: Tx,
+  id: Text,
+  role: Role,
+) -> List<Text> {
   members.set_role(edit tx, id, role.rank(), members.as_staff(staff), database)
+  if role is :hydrologist { [] } else { withdraw_all_from(staff, edit db, edit tx, id) }
 }
 
-// For someone who has left. They're signed out and can't sign in, and their rows stay.
+// For someone who has left. They're signed out and can't sign in, and their rows stay. Returns
+// the addresses whose invitations this has ended.
 export mutation set_disabled(
   staff: Staff,
-  edit _db: State,
+  edit db: State,
   edit tx: Tx,
   id: Text,
   is_disabled: Bool,
-) {
+) -> List<Text> {
   if is_disabled {
     members.disable(edit tx, id, members.as_staff(staff), database)
+    withdraw_all_from(staff, edit db, edit tx, id)
   } else {
     members.enable(edit tx, id, members.as_staff(staff), database)
+    []
   }
 }

@@ -17,6 +17,9 @@ import ./surveys
 pub type State {
   // By user id. Show these to others, and not email addresses.
   pub names: store.Table<Text, UserName> = store.Table(),
+  // Who last sent each unused invitation, by the invitee's user id. Those from before this was kept
+  // aren't here.
+  pub inviters: store.Table<Text, Text> = store.Table(),
   pub stations: store.Table<Text, Station, store.InMemory, StationIndexes> = store.Table(),
   pub readings: store.Table<(Text, Date), Reading> = store.Table(),          // by station and day
   pub measurements: store.Table<(Text, Text), Measurement> = store.Table(),  // by station and id
@@ -95,7 +98,8 @@ pub State is saved_state.Stored {
   // This runs after every change. If a rule is broken, nothing is saved. Each `proved require` has
   // `stet prove` show that no mutation can break the rule above it.
   fn rules(before: State, after: State, edit tx: saved_state.Tx) {
-    State { names, stations, readings, measurements, corrections, visits, time_zone } = after
+    State { names, inviters, stations, readings, measurements, corrections, visits, time_zone } =
+      after
     (today_before, today) = (before.today(tx.now), after.today(tx.now))
     is_hydrologist = roles.is_hydrologist(tx.role)
 
@@ -108,6 +112,15 @@ pub State is saved_state.Stored {
       is_just_joining or is_hydrologist,
     )
     proved require kept_names
+
+    // This is only guarded, since the accounts aren't in the State. Nor does a rule see which of
+    // them have changed, so it goes through all the unused invitations.
+    tx.guard_rule(
+      "an unused invitation's sender is a hydrologist who can sign in",
+      inviters.all().values().all(id => {
+        tx.members.get(id) is some(it) and roles.is_hydrologist(it.role) and not it.disabled
+      }),
+    )
 
     // This is only guarded, since a proof doesn't know that a signed-in user's id isn't empty.
     tx.guard_rule(

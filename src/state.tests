@@ -87,6 +87,27 @@ test "only a hydrologist changes a name, or names someone else" {
   expect is_allowed("hana", db => db.names.put(each("ann", "bo"), "Amy"))
 }
 
+// Returns whether Cy's invitation may stand, if it's from an account that's in this condition.
+fn may_invite(role: Role, is_disabled: Bool) -> Bool {
+  var tx = saved_state.fake_tx("hana", days_ago(0).start_of_day(), Role.hydrologist.rank())
+  sender = members.add_account(edit tx, "ida", members.no_password(), database)
+  members.set_role(edit tx, sender.id, role.rank(), members.allowed_by_app(), database)
+  if is_disabled {
+    members.disable(edit tx, sender.id, members.allowed_by_app(), database)
+  }
+
+  var db = State {}
+  db.inviters.put("cy", sender.id)
+  saved_state.run_rules(db, db, edit tx)
+  tx.broken_rule is none
+}
+
+test "an unused invitation's sender is a hydrologist who can sign in" {
+  (role, is_disabled) = (each(Role.all), each(false, true))
+  expect may_invite(role, is_disabled) == (role is :hydrologist and not is_disabled)
+  expect not is_allowed("hana", db => db.inviters.put("cy", "nobody"))
+}
+
 test "a stranger claims and measures nothing" {
   expect not is_allowed("", db => db.visits.put("new", visit_by("", "ford")))
 }

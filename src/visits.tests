@@ -143,7 +143,7 @@ test "a claim whose holder has left, at a station that's retired, can still be r
     (hana, (ann, ann_id), setup) = (hydrologist(), invited("ann"), example_setup("Ford"))
     ford = ford_in_flood(hana)
     _ = ann.send(claiming(ford))
-    hana.send(Server.people.set_disabled(ann_id, true))
+    _ = hana.send(Server.people.set_disabled(ann_id, true))
     _ = hana.send(Server.stations.update(ford, Edit.of(setup, Setup { ..setup, is_retired: true })))
     tab = hana.open_tab("/")
     expect tab.is_visible("This station has been retired.")

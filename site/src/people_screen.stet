@@ -1,6 +1,7 @@
 // The hydrologists' list of accounts. For anyone else the query is refused, and they get the error
 // page.
 import editing { Draft }
+import locale
 import widgets/dialog
 import widgets/toasts
 import ../../src/account { UserName }
@@ -43,6 +44,17 @@ view PeopleScreen() at "/people" in Shell {
 view PersonRow(person: Person) {
   var is_renaming = false
 
+  // This stays until it's dismissed, since some of those people may have to be invited again.
+  fn say_ended(addresses: [Text]) {
+    if addresses.is_empty() { return }
+    (noun, verb) = if addresses.size == 1 { ("invitation", "has") } else { ("invitations", "have") }
+    toasts.show(
+      "{person.name}'s {noun} to {locale.list(addresses)} {verb} ended.",
+      kind: :warning,
+      duration: 0s,
+    )
+  }
+
   <li tabindex="-1">
     <div>
       "{person.name} ({person.email})"
@@ -60,7 +72,7 @@ view PersonRow(person: Person) {
       for role in Role.all.filter(it => it != person.role) key role {
         <button
           aria-label="Make {person.email} a {role.name}"
-          on.click={await Server.people.set_role(person.id, role)}
+          on.click={say_ended(await Server.people.set_role(person.id, role))}
         >
           "Make a {role.name}"
         </button>
@@ -68,7 +80,7 @@ view PersonRow(person: Person) {
       verb = if person.is_disabled { "Enable" } else { "Disable" }
       <button
         aria-label="{verb} {person.email}"
-        on.click={await Server.people.set_disabled(person.id, not person.is_disabled)}
+        on.click={say_ended(await Server.people.set_disabled(person.id, not person.is_disabled))}
       >
         {verb}
       </button>
