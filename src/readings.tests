@@ -1,9 +1,10 @@
 import tasks
-import test_tabs { css, open_blank_tab }
+import test_tabs { BrowserTab, css, open_blank_tab }
 import server/scenarios { TestClient, wait }
 import ./account { hydrologist, joined, sign_in_by_form }
 import ./main { days_ago, play }
 import ./measurements { found }
+import ./people { invited }
 import ./stations { add_station, example_setup }
 import ./rows
 import ./visits { claiming, ford_in_flood }
@@ -312,5 +313,47 @@ test "whatever happens meanwhile, a typed reading can be saved under the day tha
 
     expect hana.send(Server.surveys.year_of_readings(weir))
       == [Reading { day: days_ago(0), level: 0.75 }]
+  })
+}
+
+// ## A sheet stays on the day that it showed
+
+fn day_shown(tab: BrowserTab) -> Text { Text(tab.texts(css("main hgroup p"))[0].cut_text(" ·").0) }
+
+// `start` is counted from 09:00.
+table Upset             | start: Duration {
+  outage_at_midnight    | 14h + 59m + 40s
+  new_zone_in_outage    | 10h
+  tomorrow_in_day_field | 14h + 55m
+}
+
+test "readings that are typed on 1 March are saved for it, and the sheet then moves on"
+    with test_tabs {
+  play(() => {
+    (hana, (ida, _), upset) = (hydrologist(), invited("ida", :hydrologist), each(Upset.all))
+    _ = (add_station(hana, "Ford"), add_station(hana, "Weir"))
+    wait(upset.start)
+    tab = hana.open_tab("/readings")
+    wait(8s)
+    if upset is :tomorrow_in_day_field {
+      tab.type("Day", "2027-03-02")
+    } else {
+      tab.set_network(:offline)
+    }
+
+    tab.type("Level at Ford", "0.45")
+    tab.type("Level at Weir", "0.75")
+    if upset is :new_zone_in_outage { ida.send(Server.readings.set_time_zone("Pacific/Auckland")) }
+    wait(15s)
+    tab.set_network(:ok)
+    wait(if upset is :tomorrow_in_day_field { 10m } else { 1m })
+    expect day_shown(tab) == "Monday, March 1, 2027"
+    expect tab.value("Level at Ford") == "0.45" and tab.value("Level at Weir") == "0.75"
+
+    tab.click("Save the readings")
+    expect tab.is_visible("The readings are saved.")
+    expect levels_on(hana, days_ago(0)) == [0.45, 0.75]
+    expect levels_on(hana, days_ago(-1)) == [none, none]
+    expect tab.is_visible("Tuesday, March 2, 2027 · 0 of 2 saved") and tab.address() == "/readings"
   })
 }
