@@ -1,6 +1,6 @@
 import tasks
 import test_tabs { BrowserTab, css, open_blank_tab }
-import server/scenarios { TestClient, wait }
+import server/scenarios { TestClient, becomes_true, wait }
 import ./account { hydrologist, joined, sign_in_by_form }
 import ./main { days_ago, play }
 import ./measurements { found }
@@ -318,8 +318,6 @@ test "whatever happens meanwhile, a typed reading can be saved under the day tha
 
 // ## A sheet stays on the day that it showed
 
-fn day_shown(tab: BrowserTab) -> Text { Text(tab.texts(css("main hgroup p"))[0].cut_text(" ·").0) }
-
 // `start` is counted from 09:00.
 table Upset             | start: Duration {
   outage_at_midnight    | 14h + 59m + 40s
@@ -347,7 +345,7 @@ test "readings that are typed on 1 March are saved for it, and the sheet then mo
     wait(15s)
     tab.set_network(:ok)
     wait(if upset is :tomorrow_in_day_field { 10m } else { 1m })
-    expect day_shown(tab) == "Monday, March 1, 2027"
+    expect tab.is_visible("Monday, March 1, 2027 · 0 of 2 saved")
     expect tab.value("Level at Ford") == "0.45" and tab.value("Level at Weir") == "0.75"
 
     tab.click("Save the readings")
@@ -355,5 +353,85 @@ test "readings that are typed on 1 March are saved for it, and the sheet then mo
     expect levels_on(hana, days_ago(0)) == [0.45, 0.75]
     expect levels_on(hana, days_ago(-1)) == [none, none]
     expect tab.is_visible("Tuesday, March 2, 2027 · 0 of 2 saved") and tab.address() == "/readings"
+  })
+}
+
+table Zone | title: Str {
+  utc      | "UTC"
+  auckland | "Pacific/Auckland"
+  honolulu | "Pacific/Honolulu"
+}
+
+type Mishap = go_offline | go_online | slow_sheet | wait_a_second | wait_12_seconds | set_zone(Zone)
+type Before = suffer(Mishap) | previous_day | pick_tomorrow | save_another
+type After = suffer(Mishap) | erase_and_retype
+type Befores = List<Before> where it.size <= 5
+type Afters = List<After> where it.size <= 6
+
+fn day_shown(tab: BrowserTab) -> Date {
+  previous = tab.attribute("Previous day", "href")?.strip_prefix("/readings?day=")
+  Date.parse(previous else "")?.plus_days(1) else panic("that link has a date")
+}
+
+fn suffer(hana: TestClient, tab: BrowserTab, mishap: Mishap) {
+  match mishap {
+    :go_offline => tab.set_network(:offline, optional: true)
+    :go_online => tab.set_network(:ok)
+    :slow_sheet => tab.set_network(:late_reply(3s), only: "readings/sheet", optional: true)
+    :wait_a_second => wait(1s)
+    :wait_12_seconds => wait(12s)
+
+    // This is refused if it would leave a reading in the future.
+    :set_zone(zone) => _ = hana.post_call(Server.readings.set_time_zone(zone.title))
+  }
+}
+
+test "whatever comes before and after, typing stays on the day that was shown when it began" (
+  before: Befores,
+  after: Afters,
+) with test_tabs {
+  set_time_limit(5m)
+  play(() => {
+    hana = hydrologist()
+    (ford, _) = (add_station(hana, "Ford"), add_station(hana, "Weir"))
+    wait(14h + 59m + 50s)
+    tab = hana.open_tab("/readings")
+    for i, step in before {
+      match step {
+        :suffer(mishap) => suffer(hana, tab, mishap)
+        :previous_day => tab.click("Previous day")
+        :pick_tomorrow => tab.type("Day", "2027-03-02")
+        :save_another => {
+          tab.set_network(:ok)
+          tab.type("Level at Weir", "{i}")
+          tab.click("Save the readings")
+          expect becomes_true(20s, () => tab.is_enabled("Day"))
+        }
+      }
+    }
+
+    day = day_shown(tab)
+    tab.type("Level at Ford", "0.45")
+    for step in after + [After.suffer(:go_online), :suffer(:wait_12_seconds)] {
+      match step {
+        :suffer(mishap) => suffer(hana, tab, mishap)
+        :erase_and_retype => {
+          tab.type("Level at Ford", "")
+          wait(5s)
+          tab.type("Level at Ford", "0.45")
+        }
+      }
+
+      expect day_shown(tab) == day and tab.value("Level at Ford") == "0.45"
+    }
+
+    // A change of time zone may have taken today back to before it.
+    has_come = day <= hana.send(Server.readings.sheet(none)).today
+    tab.click("Save the readings")
+    expect hana.send(Server.surveys.year_of_readings(ford))
+      == if has_come { [Reading { day, level: 0.45 }] } else { List<Reading>() }
+    expect tab.is_visible(
+      if has_come { "The readings are saved." } else { "That day hasn't come yet." }
+    )
   })
 }
