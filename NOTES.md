@@ -35,7 +35,8 @@
 - One press saves one measurement and makes at most one new visit, even if its reply is lost and it's sent again.
 
 ### What's typed
-- What someone types is never moved to another field. If it's typed during a save, it goes into the field that they chose, or the page says that it wasn't taken.
+- What someone types is never moved to another field or day, or said to be saved when it isn't. If it's typed during a save, it goes into the field that they chose, or the page says that it wasn't taken.
+- A sheet of readings stays on the day that it showed when they began typing, until they save, discard or leave it.
 
 ## Other rules that a user would notice
 - Levels are in metres, to the millimetre, and may be below the gauge's zero. Flows are in m³/s, and can't be negative.
@@ -49,7 +50,8 @@
 - A reading that a fast clock has left in the future is hidden until its day, when it counts as that day's reading and can be changed. Meanwhile the time zone can't be changed.
 - The day changes at midnight in one time zone for everyone. That's UTC until a hydrologist takes their own device's, on the Readings screen.
 - A change of time zone that would take today back to before a reading, a measurement or a channel change is refused, until that day has begun in the new zone.
-- Today's sheet of readings moves on at midnight, but waits until what's been typed in it is saved.
+- Today's sheet of readings moves on with the day, unless it's being typed in. Erasing all that was typed counts as discarding it once two minutes pass with no more typing.
+- Typing in a sheet calls off a move to another day that's still loading. If a change of time zone takes today back to before that sheet's day, it stays, and can't be saved until its day has come.
 - A measurement's flow may be left blank, and added later as a correction. A correction's date is only checked if it changes. A corrected measurement shows who last changed it.
 - Every correction is kept: who made it, on what day, and each value that it changed, before and after. Anyone who is signed in can open these by History on the measurement's row, newest first. A save that changes nothing adds none, and nor does striking out or restoring. One from before corrections were kept shows only who made it, and still does after later ones.
 - A date, level or flow is fixed if its last change was made by someone who was then a hydrologist. Its author can still change the other values and the note, move an unfixed date earlier, and fill in a blank flow, which is then theirs to change again. Entering a measurement fixes nothing, and nor does a correction from before they were kept.

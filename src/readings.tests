@@ -435,3 +435,62 @@ test "whatever comes before and after, typing stays on the day that was shown wh
     )
   })
 }
+
+// It's just past midnight, and Ford's 0.45 was typed for 1 March.
+fn sheet_past_midnight(hana: TestClient) -> BrowserTab {
+  _ = (add_station(hana, "Ford"), add_station(hana, "Weir"))
+  wait(14h + 59m + 50s)
+  tab = hana.open_tab("/readings")
+  tab.set_allowed(:dialogs, true)
+  tab.type("Level at Ford", "0.45")
+  wait(15s)
+  tab
+}
+
+test "a sheet that's held on its day can still be left, and its typing is there to come back to"
+    with test_tabs {
+  play(() => {
+    tab = sheet_past_midnight(hydrologist())
+    if each(false, true) { tab.set_network(:late_reply(3s), only: "readings/sheet") }
+    (link, age) = each(("Previous day", 1), ("Next day", -1), ("Today", -1), ("Readings", -1))
+    tab.click(link)
+    wait(5s)
+    expect day_shown(tab) == days_ago(age) and tab.value("Level at Ford") == ""
+    expect tab.address() == if age == 1 { "/readings?day=2027-02-28" } else { "/readings" }
+    tab.click(if age == 1 { "Next day" } else { "Previous day" })
+    expect day_shown(tab) == days_ago(0) and tab.value("Level at Ford") == "0.45"
+  })
+}
+
+test "a held sheet outlasts a reload" with test_tabs {
+  play(() => {
+    tab = sheet_past_midnight(hydrologist())
+    tab.reload()
+    expect day_shown(tab) == days_ago(0) and tab.value("Level at Ford") == "0.45"
+  })
+}
+
+test "a sheet whose typing is all erased moves on after two minutes" with test_tabs {
+  play(() => {
+    tab = sheet_past_midnight(hydrologist())
+    tab.type("Level at Ford", "")
+    wait(115s)
+    expect day_shown(tab) == days_ago(0)
+    wait(10s)
+    expect day_shown(tab) == days_ago(-1) and tab.address() == "/readings"
+  })
+}
+
+test "a reading that's typed while a held sheet is being saved stays on its day" with test_tabs {
+  play(() => {
+    hana = hydrologist()
+    tab = sheet_past_midnight(hana)
+    tab.set_network(:late_reply(1500ms), only: each("readings/save", "readings/sheet"))
+    tab.click("Save the readings")
+    tab.type("Level at Weir", "0.75")
+    wait(5s)
+    expect day_shown(tab) == days_ago(0) and tab.value("Level at Weir") == "0.75"
+    tab.click("Save the readings")
+    expect levels_on(hana, days_ago(0)) == [0.45, 0.75] and day_shown(tab) == days_ago(-1)
+  })
+}

@@ -20,20 +20,50 @@ const suspicious_change: Metres = 1
 data Row { position: Size, name: Text, river: Text }
 Row is fields.Fields
 
+// Someone who has erased their only figure is probably about to type it again.
+const time_to_retype = 2m
+
+// Today's sheet moves on at midnight, but a sheet that's being typed in is held on its day. That
+// day goes in the address, so the hold lasts through a reload, and ends if they go elsewhere.
 view ReadingsScreen(edit day: Date? = none) at "/readings" in Shell {
-  live sheet = await Server.readings.sheet(@day)
+  live answer = await Server.readings.sheet(@day)
+  var held: Sheet? = none
+  var day_to_drop: Date? = none  // This is only in the address because it's held.
+  var lately_typed_on: Date? = none
+
+  // The answer is for another day if it was asked for before the hold, or today has gone back.
+  live sheet = match @held {
+    some(it) if it.day != @answer.day and router.query("day") == "{it.day}" => it
+    else => @answer
+  }
+  live is_in_use = form_state.is_dirty("sheet") or @lately_typed_on == @sheet.day
   live read_count = @sheet.entries.count(entry => entry.level is not none)
-  var held_day: Date? = none
 
-  // Today's sheet moves on at midnight, but not while it has readings that haven't been saved.
+  action note_typing() {
+    restart if running
+
+    @lately_typed_on = @sheet.day
+    await sleep(time_to_retype)
+    @lately_typed_on = none
+  }
+
+  task keep_the_sheet {
+    restart on @is_in_use, @sheet
+
+    @held = if @is_in_use { @sheet } else { none }
+  }
+
   task hold_the_day {
-    restart on form_state.is_dirty("sheet"), @day
+    restart on @is_in_use, form_state.is_dirty("sheet"), @day
 
-    if form_state.is_dirty("sheet") {
-      if @day is none { (@day, @held_day) = (@sheet.day, @sheet.day) }
+    if @is_in_use {
+      if @day != @sheet.day { (@day, @day_to_drop) = (@sheet.day, @sheet.day) }
+
+      // This calls off any move to another day that's still loading.
+      router.replace("/readings?day={@sheet.day}")
     } else {
-      if @day == @held_day or @day == @sheet.today { @day = none }
-      @held_day = none
+      if @day == @day_to_drop or @day == @sheet.today { @day = none }
+      @day_to_drop = none
     }
   }
 
@@ -43,10 +73,10 @@ view ReadingsScreen(edit day: Date? = none) at "/readings" in Shell {
       <h1>"Readings"</h1>
       <p>"{locale.date(@sheet.day, :full)} · {@read_count} of {@sheet.entries.size} saved"</p>
     </hgroup>
-    <DayPicker day={@sheet.day} today={@sheet.today}/>
+    <DayPicker day={@sheet.day} today={@answer.today}/>
   </header>
-  <ZoneNotice time_zone={@sheet.time_zone}/>
-  <SheetForm sheet={@sheet} key={@sheet.day}/>
+  <ZoneNotice time_zone={@answer.time_zone}/>
+  <SheetForm sheet={@sheet} key={@sheet.day} on.type={note_typing()} on.save={@lately_typed_on = none}/>
 }
 
 view DayPicker(day: Date, today: Date) {
@@ -84,7 +114,7 @@ view ZoneNotice(time_zone: Str) {
   }
 }
 
-view SheetForm(sheet: Sheet) {
+view SheetForm(sheet: Sheet, on.type, on.save) {
   var draft = Draft.of(sheet.entries)
   live rows = List.filled_by(sheet.gauges.size, position => Row {
     position,
@@ -112,8 +142,10 @@ view SheetForm(sheet: Sheet) {
     id="sheet"
     edits={edit @draft}
     key={sheet.day}
+    on.input={on.type()}
     on.submit={
       await Server.readings.save(sheet.day, form)
+      await on.save()
       toasts.show("The readings are saved.", kind: :success)
     }
   >
