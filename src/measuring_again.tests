@@ -452,3 +452,56 @@ test "all three buttons fit a phone" {
     expect not tab.overflows_horizontally(css("html, main form, main form button"))
   })
 }
+
+// ## A result that was typed and not saved
+
+const has_result = "This visit has its measurement."
+const unsaved = "You typed this earlier, and it hasn't been saved."
+
+test "typing is shown as unsaved once its visit is measured from another device" {
+  play(() => {
+    Outing { ann, ford, visit, .. } = set_out()
+    (tab, phone) =
+      (ann.open_tab("/visits/{visit}"), ann.open_tab("/visits/{visit}", browser: "phone"))
+    fill_in(tab, "1.45", "9.4")
+    tab.type("Notes", "second")
+    fill_in(phone, "1.500", "10")
+    phone.click(each("Save the measurement", again))
+    wait(5s)
+    for _ in 0..2 {
+      expect tab.is_visible(has_result) and tab.is_visible(unsaved)
+      expect ["1.45", "9.4", "second"].all(text => tab.is_visible(text))
+      tab.reload()
+    }
+
+    tab.click("Discard")
+    for _ in 0..2 {
+      expect tab.is_visible(has_result) and not tab.is_visible(unsaved)
+      expect not tab.screen().contains("1.45")
+      tab.reload()
+    }
+
+    expect findings_at(ann, ford) == [gauged(10)]
+  })
+}
+
+test "a result that was saved isn't shown as unsaved after a lost reply and a reload" {
+  play(() => {
+    Outing { ann, ford, visit, .. } = set_out()
+    tab = ann.open_tab("/visits/{visit}")
+    fill_in(tab, "1.500", "10")
+    wait(3s)
+    tab.set_network(:lost_reply(1))
+    tab.click(each("Save the measurement", again))
+    tab.reload()
+    for _ in 0..2 {
+      expect tab.is_visible(has_result) and not tab.screen().contains("saved")
+      tab.click("Jobs")
+      expect not tab.screen().contains("saved")
+      tab.back()
+      wait(20s)
+    }
+
+    expect findings_at(ann, ford) == [gauged(10)]
+  })
+}
