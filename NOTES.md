@@ -37,6 +37,7 @@
 ### What's typed
 - What someone types is never moved to another field or day, or said to be saved when it isn't. If it's typed during a save, it goes into the field that they chose, or the page says that it wasn't taken.
 - A sheet of readings stays on the day that it showed when they began typing, until they save, discard or leave it.
+- An unsaved result stays readable on its visit's page until it's discarded, even once the visit is closed or measured.
 
 ## Other rules that a user would notice
 - Levels are in metres, to the millimetre, and may be below the gauge's zero. Flows are in m³/s, and can't be negative.
@@ -70,6 +71,7 @@
 - Earlier readings can be pasted in for a station, with a point as the decimal mark. A paste with any bad line saves nothing, and never replaces a reading that's there.
 - When someone else releases a claim, its holder is told on the Jobs screen for three days, or until the visit closes. The Visits screen has the latest 1,000 visits, and a holder can enter a result there for any of theirs that has none and isn't closed.
 - Unsaved readings, results, measurements and stations are kept on the device for that account, even through a sign-out, until they're saved, canceled or discarded. Pasted readings and the forms about people aren't.
+- Typing that's the same as its visit's result, as that was entered and before any correction, isn't unsaved, and is dropped when the visit's page shows that result. The level, flow and note all have to match, however the numbers were written, and so does the date if they changed it.
 - Only a hydrologist changes a person's name, on the People screen. The first one is called "Hydrologist" until they do.
 - Disabling or demoting a hydrologist ends every unused invitation that they were the last to send, as Delete does, even one that has expired. Whoever did it is shown those addresses until they dismiss them. Enabling or promoting the hydrologist brings none back.
 

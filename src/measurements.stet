@@ -89,6 +89,11 @@ fn last_corrector_id(db: State, key: (Text, Text), saved: Measurement) -> Text? 
   newest.first()?.by_id else saved.earlier_corrector_id
 }
 
+// Returns what a measurement had before any of the corrections that were kept.
+pub fn as_entered(db: State, key: (Text, Text)) -> Finding? {
+  db.corrections.get((key.0, key.1, 0))?.before else db.measurements.get(key)?.finding
+}
+
 pub data ListedCorrection { by: Text, day: Date, before: Finding, after: Finding }
 
 pub data History {

@@ -151,7 +151,12 @@ pub fn stage(db: State, id: Str, visit: Visit) -> Stage {
 }
 
 // A visit, as its holder sees it when they come back.
-pub data Trip { survey: Survey, band_name: Text, stage: Stage }
+pub data Trip {
+  survey: Survey,
+  band_name: Text,
+  stage: Stage,
+  entered: Finding?,  // This is its result, before any correction.
+}
 
 export query trip(user: User, db: State, now: Now, id: Text) -> Trip {
   visit = access.own_visit(db, user, id)
@@ -159,6 +164,7 @@ export query trip(user: User, db: State, now: Now, id: Text) -> Trip {
     survey: surveys.one(user, db, now, visit.station_id),
     band_name: visit.band_name,
     stage: stage(db, id, visit),
+    entered: measurements.as_entered(db, (visit.station_id, id)),
   }
 }
 

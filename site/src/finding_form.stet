@@ -10,6 +10,7 @@ import ../../share/ratings { Flow }
 import ../../src/measurements { Recorded }
 import ../../src/rows { Finding, Fixed, Station }
 import ./layout { Field }
+import ./typed_finding
 import ./wording
 
 const why_fixed = "Fixed: a hydrologist corrected this, so only a hydrologist can change it."
@@ -24,7 +25,7 @@ pub view FindingFields(
 ) {
   <div class="columns" style.--column-width="9rem">
     <Field
-      label="Level found (m)"
+      label={typed_finding.level_label}
       hint={if fixed.level { why_fixed } else { "" }}
       autocomplete="off"
       value={edit @finding.level}
@@ -33,7 +34,7 @@ pub view FindingFields(
       autofocus={takes_focus}
     />
     <Field
-      label="Flow (m³/s)"
+      label={typed_finding.flow_label}
       hint={if fixed.flow { why_fixed } else { "You can add this later." }}
       inputmode="decimal"
       autocomplete="off"
@@ -41,7 +42,7 @@ pub view FindingFields(
       disabled={fixed.flow}
     />
     <Field
-      label="Date"
+      label={typed_finding.date_label}
       hint={if fixed.taken_on { why_fixed } else { "" }}
       type="date"
       value={edit @finding.taken_on}
@@ -67,7 +68,9 @@ pub view FindingFields(
       />
     }
   </div>
-  <div><label>"Notes"<textarea value={edit @finding.note}></textarea></label></div>
+  <div>
+    <label>{typed_finding.note_label}<textarea value={edit @finding.note}></textarea></label>
+  </div>
 }
 
 // This is shown as they type, so that they can measure again before they leave the river.

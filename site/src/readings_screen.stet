@@ -36,6 +36,7 @@ view ReadingsScreen(edit day: Date? = none) at "/readings" in Shell {
     some(it) if it.day != @answer.day and router.query("day") == "{it.day}" => it
     else => @answer
   }
+
   live is_in_use = form_state.is_dirty("sheet") or @lately_typed_on == @sheet.day
   live read_count = @sheet.entries.count(entry => entry.level is not none)
 
@@ -76,7 +77,12 @@ view ReadingsScreen(edit day: Date? = none) at "/readings" in Shell {
     <DayPicker day={@sheet.day} today={@answer.today}/>
   </header>
   <ZoneNotice time_zone={@answer.time_zone}/>
-  <SheetForm sheet={@sheet} key={@sheet.day} on.type={note_typing()} on.save={@lately_typed_on = none}/>
+  <SheetForm
+    sheet={@sheet}
+    key={@sheet.day}
+    on.type={note_typing()}
+    on.save={@lately_typed_on = none}
+  />
 }
 
 view DayPicker(day: Date, today: Date) {

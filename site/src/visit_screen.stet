@@ -8,6 +8,7 @@ import ../../src/visits { Trip }
 import ./finding_form { FindingFields }
 import ./gap_chart { GapChart, Legend }
 import ./layout { Shell }
+import ./typed_finding
 import ./wording
 
 // Whether they've pressed anything since Save and measure again. What they type is held until the
@@ -47,10 +48,12 @@ view ResultEntry(id: Text, trip: Trip, follows_result: Bool) {
       </p>
     </hgroup>
   </header>
-  if trip.stage is :measured {
-    <p class="alert success">"This visit has its measurement."</p>
-    <a href="/stations/{trip.survey.id}">"See it on the station's page"</a>
-  } else if trip.stage is :released(name) {
+  if trip.entered is some(entered) {
+    <Measured id={id} station_id={trip.survey.id} entered={entered}/>
+    return
+  }
+
+  if trip.stage is :released(name) {
     <p class="alert warning">
       "{name} released this claim. If you went anyway, your measurement still counts."
     </p>
@@ -60,13 +63,27 @@ view ResultEntry(id: Text, trip: Trip, follows_result: Bool) {
     </p>
   }
 
-  // The form stays while its own save comes back, and is only hidden, so that it can finish.
-  <div hidden={trip.stage is :measured}>
-    <div class="beside">
-      <TripForm id={id} trip={trip} takes_focus={not (follows_result and @has_gone_ahead)}/>
-      <div class="stack"><GapChart survey={trip.survey}/><Legend/></div>
-    </div>
+  <div class="beside">
+    <TripForm id={id} trip={trip} takes_focus={not (follows_result and @has_gone_ahead)}/>
+    <div class="stack"><GapChart survey={trip.survey}/><Legend/></div>
   </div>
+}
+
+// The layout lists anything that was typed here too.
+view Measured(id: Text, station_id: Text, entered: Finding) {
+  // If it listed the very result that was saved, they'd enter that twice.
+  task discard_the_saved {
+    restart on drafts.all
+
+    for draft in copy drafts.all {
+      if draft.path == "/visits/{id}" and typed_finding.is_same(draft.unshown, entered) {
+        drafts.discard(draft)
+      }
+    }
+  }
+
+  <p class="alert success">"This visit has its measurement."</p>
+  <a href="/stations/{station_id}">"See it on the station's page"</a>
 }
 
 view TripForm(id: Text, trip: Trip, takes_focus: Bool) {
