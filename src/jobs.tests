@@ -1,9 +1,12 @@
+import calls { Edit }
 import test_tabs { css }
-import server/scenarios { TestClient, becomes_true, move_clock, wait }
+import server/scenarios { TestClient, becomes_true, kill, move_clock, start, wait }
 import ../share/bands { Level }
 import ./account { hydrologist, joined }
+import ./flow_checks { gauged }
 import ./main { days_ago, play }
-import ./measurements { found, measured_column }
+import ./measurements { found, measured_column, newest_at }
+import ./measuring_again { Outing, set_out }
 import ./readings { read_gauge }
 import ./rows { Finding, PlaceName }
 import ./stations { add_station }
@@ -199,5 +202,47 @@ test "that warning is on every screen that offers the trip, before and after it'
     tab = bo.open_tab(each("/", "/gaps", "/stations", "/stations/{ford}", "/visits"))
     offers_trip = tab.is_visible("Claim Ford") or tab.is_visible("Release Ford")
     expect tab.is_visible(dropped_warning) == offers_trip
+  })
+}
+
+// Returns what Ford's High needs, and its warnings on Jobs and on its own page.
+fn doubts_about(client: TestClient, ford: Str) -> (Int, List<Text>) {
+  warnings =
+    ["/", "/stations/{ford}"].flat_map(address => client.open_tab(address).texts(css(".doubt")))
+  (client.send(Server.jobs.board()).jobs[0].gap.remaining(), warnings)
+}
+
+const warned_twice =
+  List.filled(2, Text("A visit today found 0.900 m, so the river may have left this band."))
+
+test "the warning follows the last measurement entered, though its visit was claimed earlier"
+    with test_tabs {
+  play(() => {
+    Outing { hana, ann, bo, ford, visit } = set_out()
+    hana.send(Server.measurements.add(ford, gauged(10)))
+    hanas = newest_at(hana, ford)
+    wait(5h)
+    ann.send(Server.visits.record(visit, gauged(3.5, 0.9)))
+    expect doubts_about(bo, ford) == (2, warned_twice)
+
+    _ = hana.send(Server.measurements.correct(ford, hanas.id, Edit.of(gauged(10), gauged(10.2))))
+    expect doubts_about(bo, ford) == (2, warned_twice)
+    kill()
+    start([])
+    expect doubts_about(bo, ford) == (2, warned_twice)
+
+    bo.send(Server.visits.record(bo.send(claiming(ford)), gauged(10)))
+    expect doubts_about(bo, ford) == (1, List<Text>())
+  })
+}
+
+test "a released visit's result gives the warning, if it's entered after a later claim's"
+    with test_tabs {
+  play(() => {
+    Outing { hana, ann, bo, ford, visit } = set_out()
+    hana.send(Server.visits.release(visit))
+    bo.send(Server.visits.record(bo.send(claiming(ford)), gauged(10)))
+    ann.send(Server.visits.record(visit, gauged(3.5, 0.9)))
+    expect doubts_about(bo, ford) == (2, warned_twice)
   })
 }

@@ -20,9 +20,9 @@ import ./visits { Sequel, claiming, counted_at, holder_of }
 with scenarios, test_tabs
 
 // The river is at 1.5 m, and Ann has just claimed Ford by `visit`.
-data Outing { hana: TestClient, ann: TestClient, bo: TestClient, ford: Text, visit: Text }
+pub data Outing { hana: TestClient, ann: TestClient, bo: TestClient, ford: Text, visit: Text }
 
-fn set_out() -> Outing {
+pub fn set_out() -> Outing {
   (hana, ann, bo) = (hydrologist(), joined("ann"), joined("bo"))
   drawn: List<Band> = [
     Band { id: 1, name: "Low", from: none, below: 1, needed: 2 },
