@@ -3,6 +3,7 @@
 import calls { Edit, Seen }
 import server/scenarios { Reply, TestClient, kill, start, wait }
 import ../share/bands { Level }
+import ../share/gaps { Reading }
 import ../share/ratings { Flow, Tolerance }
 import ./account { hydrologist, joined }
 import ./jobs
@@ -227,6 +228,23 @@ fn Model.job_at(self, place: Place) -> ListedJob? {
     seen: @readings.count((key, it) => key.0 == place and today - key.1 < 365 and it == water),
     read: @readings.count((key, _) => key.0 == place and today - key.1 < 365),
   }
+}
+
+// Returns what was last found at a job, claimed or not, if that's outside its band.
+fn Model.warning_at(self, place: Place) -> Reading? {
+  today = @today()
+  read_on = if @readings.has((place, today)) { today } else { today - 1 }
+  water = try @readings.get((place, read_on))
+  if @tally(place, water).0 >= water.needed or @at(place).is_retired { return none }
+
+  // `measured` is in the order that they were entered.
+  there = @measured.filter(it => it.place == place and not it.is_struck_out)
+  for day in reverse read_on..=today {
+    last = (there.last_where(it => it.values.day == day) else continue).values.water
+    return if last == water { none } else { Reading { day: days_ago(-day), level: last.level } }
+  }
+
+  none
 }
 
 fn Model.jobs(self) -> List<ListedJob> {
@@ -482,6 +500,7 @@ fn compare(model: Model, team: Team) {
   for i, survey in ann.send(Server.surveys.all()) {
     expect survey.gaps.map(gap => (Int(gap.counted), Int(gap.queried)))
       == [Water.low, :middle, :high].map(water => model.tally(Place.all[i], water))
+    expect survey.found_instead == model.warning_at(Place.all[i])
   }
 
   expect waiting_for(ann).map(it => (it.listed.recorded, it.last_day)) == model.to_check(:ann)
@@ -597,6 +616,36 @@ test "the server agrees with the model on an outing of several measurements" (le
       :release => :release(:hana, 0)
       :take_job(person) => :take_job(person, :ford)
       :wait_ten_hours => :wait_ten_hours
+    })
+  )
+}
+
+type Event =
+  | add(Water, When)
+  | record(u8, Water)
+  | hand_to_bo
+  | bo_goes_on(Water)
+  | correct(u8, Typed)
+  | toggle_struck_out(u8)
+  | wait_ten_hours
+  | restart
+
+type Events = List<Event> where it.size <= 12
+
+// Nor do they often measure one station several times in a day. Here Ann holds Ford for High.
+test "the server agrees with the model on a run of measurements at one job" (events: Events)
+    with scenarios {
+  set_time_limit(5m)
+  play_steps(
+    [Step.read(:ford, :high, :today)] + events.flat_map(event => match event {
+      :add(water, when) => [Step.add(:ford, water, :blank, when)]
+      :record(back, water) => [Step.record(:ann, back % 3, water, :blank, :today)]
+      :hand_to_bo => [Step.release(:hana, 0), :take_job(:bo, :ford)]
+      :bo_goes_on(water) => [Step.go_on(:bo, 0, water, :blank, :today)]
+      :correct(back, typed) => [Step.correct(:hana, back, typed)]
+      :toggle_struck_out(back) => [Step.toggle_struck_out(back)]
+      :wait_ten_hours => [Step.wait_ten_hours]
+      :restart => [Step.restart]
     })
   )
 }
