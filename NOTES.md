@@ -27,6 +27,7 @@
 ### Jobs and claims
 - A station is a job only while the river stands in a band that still needs measurements, and only then can it be claimed.
 - Jobs are listed with the most rarely seen band first.
+- A job's warning follows the last measurement entered for the latest date, whenever its visit was claimed.
 - A station never has two open claims.
 - Only its holder or a hydrologist can release a claim. It never lapses, and nobody takes it over.
 - Nobody claims a visit in someone else's name.
@@ -67,7 +68,8 @@
 - The holder of a released visit can still enter what they found, whoever released it. That doesn't touch anyone else's claim on the station.
 - A released visit closes for good once its holder claims that station again, however the newer claim ends. Nothing else closes it. Its page and the refusal say so, and that a hydrologist can add a measurement from an earlier trip. Visits still lists it as released.
 - Of two jobs whose bands are equally rare, the one that needs more measurements comes first, and then they go by name. A claimed station leaves that list, and is shown with its holder.
-- Entering a result ends the claim. It's dated from the day of the claim to today, or on any day up to today if a fast clock has left the claim in the future. The level found isn't a reading, so it doesn't change where the river is said to stand, but the job then warns if it was outside the band, on the list and on the station's page, claimed or not.
+- Entering a result ends the claim. It's dated from the day of the claim to today, or on any day up to today if a fast clock has left the claim in the future. The level found isn't a reading, so it doesn't change where the river is said to stand.
+- A job warns that the river may have left its band, on the list and on the station's page, claimed or not, if the latest measurement was outside it. That's among those dated from its current reading to today that aren't struck out. Of those with the latest date, it's the last to be entered, and a correction isn't a new entry.
 - Earlier readings can be pasted in for a station, with a point as the decimal mark. A paste with any bad line saves nothing, and never replaces a reading that's there.
 - When someone else releases a claim, its holder is told on the Jobs screen for three days, or until the visit closes. The Visits screen has the latest 1,000 visits, and a holder can enter a result there for any of theirs that has none and isn't closed.
 - Unsaved readings, results, measurements and stations are kept on the device for that account, even through a sign-out, until they're saved, canceled or discarded. Pasted readings and the forms about people aren't.

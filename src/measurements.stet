@@ -141,10 +141,32 @@ export mutation add(
 }
 
 pub fn add_without_visit(edit db: State, edit tx: Tx, station_id: Str, finding: Finding) {
+  claim has_only_new_entries(db, since: old db)
+
   id = tx.new_id()
   if db.visits.has(id) { panic("a new id is no visit's") }
   check_date(db, tx.now, id, finding)
-  db.measurements.insert((station_id, id), Measurement { finding, author_id: tx.user_id })
+  enter(edit db, tx, station_id, id, finding)
+}
+
+// No measurement has been changed, and each new one is numbered after those that were there.
+pub spec fn has_only_new_entries(db: State, since: State) -> Bool {
+  since.measurements.size() <= db.measurements.size() and every key: (Text, Text) {
+    if since.measurements.row(key) is none and db.measurements.row(key) is some(it) {
+      since.measurements.size() < it.entry_number <= db.measurements.size()
+    } else {
+      db.measurements.row(key) == since.measurements.row(key)
+    }
+  }
+}
+
+pub fn enter(edit db: State, tx: Tx, station_id: Str, id: Str, finding: Finding) {
+  entry_number = db.measurements.size() + 1
+  db.measurements.insert((station_id, id), Measurement {
+    finding,
+    author_id: tx.user_id,
+    entry_number,
+  })
 }
 
 export mutation correct(

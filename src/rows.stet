@@ -51,13 +51,14 @@ pub data Finding { taken_on: Date, level: Level, flow: Flow?, note: Note = "" }
 // Which of a finding's values were last changed by someone who was then a hydrologist.
 pub data Fixed { taken_on: Bool = false, level: Bool = false, flow: Bool = false }
 
-// One that came from a visit has that visit's id.
+// One that came from a visit has that visit's id, so the ids aren't in the order of entry.
 //
 // No band is saved here. It's worked out from the level each time, so that it's still right after
 // the level is corrected or the bands are redrawn.
 pub data Measurement {
   finding: Finding,
   author_id: Text,
+  entry_number: Int = 0,  // These go up from 1 as they're entered. Older ones have 0.
   fixed: Fixed = Fixed {},
   earlier_corrector_id: Text? = none,  // They last corrected it before corrections were kept.
   is_struck_out: Bool = false,

@@ -33,6 +33,7 @@ export mutation load(_staff: Staff, edit db: State, edit tx: Tx) {
   today = db.today(tx.now)
   for site in Site.all {
     invariant db.has_good_dates(since: old db, today)
+    invariant measurements.has_only_new_entries(db, since: old db)
 
     id = tx.new_id()
     db.stations.insert(id, station_at(site))
@@ -44,6 +45,8 @@ export mutation load(_staff: Staff, edit db: State, edit tx: Tx) {
     }
 
     for finding in findings_at(site, read) {
+      invariant measurements.has_only_new_entries(db, since: old db)
+
       measurements.add_without_visit(edit db, edit tx, id, finding)
     }
   }

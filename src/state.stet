@@ -183,6 +183,18 @@ pub State is saved_state.Stored {
     )
     proved require kept_authors
 
+    kept_entry_order = tx.keeps_rule(
+      "a measurement is numbered after all that were there, and keeps its number",
+      measurements.all_changes(before.measurements, (_, was, new) => {
+        number = new?.entry_number else return true
+        match was {
+          some(it) => number == it.entry_number
+          none => before.measurements.size() < number <= measurements.size()
+        }
+      }),
+    )
+    proved require kept_entry_order
+
     kept_corrections = tx.keeps_rule(
       "only a hydrologist strikes out a measurement, or corrects someone else's",
       measurements.all_changes(before.measurements, (_, was, new) => rules.may_amend(tx, was, new)),

@@ -24,7 +24,7 @@ fn example_state() -> State {
   db.names.insert("ann", "Ann")
   db.stations.insert("ford", Station { name: "Ford", river: "Ash", bands: example_bands })
   put_reading(edit db, days_ago(1))
-  db.measurements.insert(("ford", "1"), anns_measurement())
+  put_measurement(edit db, ("ford", "1"), anns_measurement())
   db.corrections.insert(("ford", "1", 0), Correction {
     ..correction("ann", found(1)),
     before: found(10),
@@ -57,6 +57,12 @@ fn put_reading(edit db: State, day: Date) {
 }
 
 fn anns_measurement() -> Measurement { Measurement { finding: found(1), author_id: "ann" } }
+
+// This numbers it rightly, so that the rule about numbers hides no other.
+fn put_measurement(edit db: State, key: (Text, Text), measurement: Measurement) {
+  entry_number = db.measurements.get(key)?.entry_number else (db.measurements.size() + 1)
+  db.measurements.put(key, Measurement { ..measurement, entry_number })
+}
 
 fn amend(edit db: State, make_edit: fn(edit Measurement)) {
   _ = db.measurements.update(("ford", "1"), it => make_edit(edit it))
@@ -153,10 +159,22 @@ test "only a hydrologist enters a reading, and never for a day to come" {
 
 test "a measurement is never deleted, or put in someone else's name" {
   hanas = Measurement { finding: found(1), author_id: "hana" }
-  expect is_allowed("hana", db => db.measurements.put(("ford", "2"), hanas))
-  expect not is_allowed("hana", db => db.measurements.put(("ford", "1"), hanas))
-  expect not is_allowed("hana", db => db.measurements.put(("ford", "2"), anns_measurement()))
+  expect is_allowed("hana", db => put_measurement(edit db, ("ford", "2"), hanas))
+  expect not is_allowed("hana", db => put_measurement(edit db, ("ford", "1"), hanas))
+  expect not is_allowed("hana", db => put_measurement(edit db, ("ford", "2"), anns_measurement()))
   expect not is_allowed("hana", db => db.measurements.remove(("ford", "1")))
+}
+
+test "a measurement is numbered after all that were there, and keeps its number" {
+  entry_number = each(0..4)
+  hanas = Measurement { finding: found(1), author_id: "hana", entry_number }
+  expect is_allowed("hana", db => db.measurements.put(("ford", "0"), hanas)) == (entry_number == 2)
+  is_accepted = is_allowed("ann", db => {
+    correct(edit db, found(2), "ann")
+    amend(edit db, it => it.entry_number = entry_number)
+  })
+
+  expect is_accepted == (entry_number == 1)
 }
 
 test "only a hydrologist strikes out a measurement, or corrects someone else's" {
@@ -165,8 +183,8 @@ test "only a hydrologist strikes out a measurement, or corrects someone else's" 
   expect not is_allowed("bo", db => correct(edit db, found(2), "bo"))
 
   struck_out = Measurement { ..anns_measurement(), is_struck_out: true }
-  expect is_allowed("hana", db => db.measurements.put(("ford", "1"), struck_out))
-  expect not is_allowed("ann", db => db.measurements.put(("ford", "1"), struck_out))
+  expect is_allowed("hana", db => put_measurement(edit db, ("ford", "1"), struck_out))
+  expect not is_allowed("ann", db => put_measurement(edit db, ("ford", "1"), struck_out))
 }
 
 test "every correction is kept, with who made it, its day, and the values before and after" {
@@ -222,7 +240,11 @@ test "a value is fixed exactly when its last change was a hydrologist's" {
   })
 
   expect not is_allowed("hana", db => {
-    db.measurements.put(("ford", "2"), Measurement { finding: found(1), author_id: "hana", fixed })
+    put_measurement(edit db, ("ford", "2"), Measurement {
+      finding: found(1),
+      author_id: "hana",
+      fixed,
+    })
   })
 }
 
@@ -263,7 +285,7 @@ test "no acceptance stands for a new date, level or flow" {
 
   expect is_accepted == is_ended
   accepted = Measurement { finding: found(1), author_id: "hana", accepter_id: "hana" }
-  expect not is_allowed("hana", db => db.measurements.put(("ford", "2"), accepted))
+  expect not is_allowed("hana", db => put_measurement(edit db, ("ford", "2"), accepted))
 }
 
 test "only a hydrologist accepts or withdraws, in their own name, and that changes nothing else" {
@@ -335,7 +357,11 @@ test "a station never has two open claims" {
 
 // Saves a measurement for Ann's open visit, which is to the mill.
 fn record(edit db: State, user_id: Str, station_id: Str = "mill", status: Status = :measured) {
-  db.measurements.put((station_id, "open"), Measurement { finding: found(1), author_id: user_id })
+  put_measurement(edit db, (station_id, "open"), Measurement {
+    finding: found(1),
+    author_id: user_id,
+  })
+
   _ = db.visits.update("open", visit => { visit.status = status })
 }
 
@@ -345,7 +371,7 @@ test "only its holder enters a visit's measurement, and only a hydrologist one w
   expect not is_allowed(other, db => record(edit db, other))
   expect not is_allowed("ann", db => record(edit db, "ann", station_id: "ford"))
   expect not is_allowed("ann", db => record(edit db, "ann", status: :open))
-  expect not is_allowed("ann", db => db.measurements.put(("ford", "2"), anns_measurement()))
+  expect not is_allowed("ann", db => put_measurement(edit db, ("ford", "2"), anns_measurement()))
   expect not may_set_status(other, "open", :measured)
 
   // A hydrologist can't slip one in beside the visit, either.
@@ -356,10 +382,10 @@ test "only its holder enters a visit's measurement, and only a hydrologist one w
 test "no claim comes with the measurement that finishes its band" {
   (already, high) = (each(1, 2), Measurement { finding: found(3), author_id: "ann" })
   var before = example_state()
-  for i in 0..already { before.measurements.insert(("mill", "{i}"), high) }
+  for i in 0..already { put_measurement(edit before, ("mill", "{i}"), high) }
   is_accepted = is_allowed_from(before, "ann", db => {
     record(edit db, "ann")
-    db.measurements.put(("mill", "open"), high)
+    put_measurement(edit db, ("mill", "open"), high)
     db.visits.put("z", visit_by("ann", "mill"))
   })
 
@@ -368,7 +394,7 @@ test "no claim comes with the measurement that finishes its band" {
 
 fn may_record(station_id: Str, visit_id: Str) -> Bool {
   is_allowed("ann", db => {
-    db.measurements.put((station_id, visit_id), anns_measurement())
+    put_measurement(edit db, (station_id, visit_id), anns_measurement())
     _ = db.visits.update(visit_id, visit => { visit.status = :measured })
   })
 }

@@ -79,7 +79,9 @@ fn found_instead(
   :unfinished(gap) = standing else return none
   since = (try latest).day
   recent = measured.filter(it => not it.is_struck_out and since <= it.finding.taken_on <= today)
-  finding = (try recent.sorted_by(it => it.finding.taken_on).last()).finding
+
+  // The sort is stable, so those that have no number stay in the order of their ids.
+  finding = (try recent.sorted_by(it => (it.finding.taken_on, it.entry_number)).last()).finding
   if gap.band.contains(finding.level) { return none }
   Reading { day: finding.taken_on, level: finding.level }
 }

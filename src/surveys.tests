@@ -1,10 +1,12 @@
 import calls { Edit, Seen }
 import test_tabs { BrowserTab, css }
+import server/saved_state
 import server/scenarios { TestClient }
 import ./account { hydrologist }
 import ./flow_checks { accept_newest, add_all, gauged }
 import ./main { days_ago, play }
 import ./measurements { found, measured_column, newest_at }
+import ./measurements
 import ./readings { read_gauge }
 import ./rows { Finding }
 import ./stations { Setup, add_station, change_setup, example_setup, rated_ford }
@@ -188,4 +190,17 @@ test "the flow plot draws the rating, and marks only what's queried" with test_t
     expect tab.attribute(css("#rating .point.old"), "data-tip")
       == "Feb 20, 2027: 1.500 m, 1.000 m³/s, from the old channel"
   })
+}
+
+test "measurements from before entries were numbered keep their order, and come before any since" {
+  var db = State {}
+  station = Station { name: "Ford", river: "Ash", bands: example_bands }
+  db.readings.put(("ford", days_ago(0)), Reading { day: days_ago(0), level: 2.5 })
+  db.measurements.put(("ford", "c"), Measurement { finding: found(0.3), author_id: "ann" })
+  db.measurements.put(("ford", "b"), Measurement { finding: found(0.2), author_id: "ann" })
+  expect river_at(db, "ford", station, days_ago(0)).found_instead?.level == 0.3
+
+  tx = saved_state.fake_tx("ann", days_ago(0).start_of_day())
+  measurements.enter(edit db, tx, "ford", "a", found(0.1))
+  expect river_at(db, "ford", station, days_ago(0)).found_instead?.level == 0.1
 }

@@ -187,7 +187,8 @@ export mutation record(user: User, edit db: State, edit tx: Tx, id: Text, findin
   // What's saved is what was found, and no other visit is touched.
   claim if succeeds {
     db.visits.row(id) is some(it)
-      and db.measurements.row((it.station_id, id)) == Measurement { finding, author_id: tx.user_id }
+      and db.measurements.row((it.station_id, id)) is some(saved)
+      and is_new_entry(saved, old db, finding, tx.user_id)
   }
 
   claim db.visits.differs_only_at(old db.visits, id)
@@ -202,7 +203,7 @@ export mutation record(user: User, edit db: State, edit tx: Tx, id: Text, findin
   }
 
   measurements.check_date(db, tx.now, id, finding)
-  db.measurements.insert((visit.station_id, id), Measurement { finding, author_id: tx.user_id })
+  measurements.enter(edit db, tx, visit.station_id, id, finding)
   db.visits.put(id, Visit { ..visit, status: :measured })
 }
 
@@ -215,6 +216,12 @@ spec fn takes_result(db: State, user: User, id: Str, finding: Finding, today: Da
     and not is_claimed_again(db, id, it)
     and finding.taken_on <= today
     and (db.today(it.claimed_at) <= finding.taken_on or db.today(it.claimed_at) > today)
+}
+
+// It has nothing but the finding and its author, and is numbered after all that were there.
+spec fn is_new_entry(saved: Measurement, before: State, finding: Finding, author_id: Str) -> Bool {
+  saved == Measurement { finding, author_id, entry_number: saved.entry_number }
+    and saved.entry_number == before.measurements.size() + 1
 }
 
 // The visit that follows a result, or why there's none.
@@ -241,7 +248,8 @@ export mutation record_and_claim(
   }
 
   claim if succeeds {
-    db.measurements.row((place, id)) == Measurement { finding, author_id: tx.user_id }
+    db.measurements.row((place, id)) is some(saved)
+      and is_new_entry(saved, old db, finding, tx.user_id)
   }
 
   claim db.measurements.differs_only_at(old db.measurements, (place, id))
