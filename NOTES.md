@@ -1,7 +1,7 @@
 # Notes
 
 ## Open questions
-- Should Save and measure again give a claim on a station that's no longer a job? The ticket says that it gives a new claim, but a station may only be claimed while it's a job, and never by two people. Those rules are kept. So if the result finishes the band, the station is no job for another reason, or someone else has claimed it since a release, the result is saved and there's no new claim. A technician therefore can't go on to take extra measurements in a finished band.
+There are none.
 
 ## Rules that must always hold
 
@@ -82,7 +82,7 @@
 - The new claim is a visit like any other, claimed now, for the band of the station's current reading, whatever level was found.
 - The page goes to the new visit's form, which has today's date and is otherwise blank. It says that the last result was saved and that the station is theirs. Cancel there keeps the claim.
 - Its level has the focus, unless they've clicked, scrolled or pressed a key since the save began. Then no field has it, and what they typed meanwhile is quoted as not taken.
-- There's only a new claim if the station is a job once the result is counted, and nobody else holds it. Otherwise the page goes to the station, and says that the result was saved and why there's no new claim.
+- There's only a new claim if the station is a job once the result is counted, and nobody else holds it, so nobody goes on to take extra measurements in a finished band. Otherwise the page goes to the station, and says that the result was saved and why there's no new claim.
 
 ### Checking flows
 - A station may have a rating, a number of days allowed for a flow, and a day on which its channel changed. They're in its Set up form, where leaving one blank clears it, and everyone sees them on its page. Each change recounts at once. A station from before these settings has none.
