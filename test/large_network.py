@@ -2,9 +2,11 @@
 """Gives the built server 300 stations with two years of readings each, and checks the job list.
 
 Then one person claims one station 1,000 times, and corrects one measurement 1,000 times. Next,
-each station gets a rating of 100 points and 10 measurements, of which 9 have to be checked. Lastly
-that person saves and measures again 1,000 times in a row.
+each station gets a rating of 100 points and 10 measurements, of which 9 have to be checked. That
+person then saves and measures again 1,000 times in a row. Lastly they send 1,000 invitations, and
+another hydrologist disables them.
 """
+import contextlib
 import datetime
 import http.cookiejar
 import json
@@ -60,7 +62,6 @@ def add_station(name, today, flood_days):
 
 
 def check_the_list():
-    call("account/sign_in", email="hana@example.com", password="a-long-password")
     today = datetime.date.fromisoformat(call("jobs/board")["today"])
     flood_days = list(range(1, STATIONS + 1))
     random.Random(1).shuffle(flood_days)
@@ -92,6 +93,7 @@ def check_many_corrections(station_id, visit_id, today):
         call("measurements/correct", station_id=station_id, id=visit_id, change={"was": was, "now": now})
     kept = timed("measurements/history", station_id=station_id, id=visit_id)["corrections"]
     assert [it["before"]["note"] for it in reversed(kept)] == [it["note"] for it in findings[:-1]]
+    assert timed("visits/trip", id=visit_id)["entered"]["note"] == findings[0]["note"]
     timed("measurements/at_station", station_id=station_id)
     timed("jobs/board")
 
@@ -136,15 +138,48 @@ def check_a_long_outing(station_id):
     assert timed("jobs/board")["claimed"] == []
 
 
-settings = {"ADMIN_EMAIL": "hana@example.com", "ADMIN_PASSWORD": "a-long-password"}
-with open("server.log", "w") as log:
-    server = subprocess.Popen([os.environ["PROGRAM"]], env=os.environ | settings, stderr=log)
-    try:
-        wait_until_serving()
-        station_id, today = check_the_list()
-        check_many_corrections(station_id, check_many_visits(station_id), today)
-        check_many_queries(today)
-        check_a_long_outing(call("jobs/board")["jobs"][-1]["survey"]["id"])
-    finally:
-        server.terminate()
-        server.wait()
+def send_many_invitations():
+    addresses = [f"person-{number}@example.com" for number in range(REPEATS)]
+    for address in addresses[:-1]:
+        call("people/invite", name="Someone", email=address, role="technician")
+    timed("people/invite", name="Someone", email=addresses[-1], role="technician")
+
+
+def check_disabling_their_sender():
+    everyone = call("people/list")
+    sender = next(it for it in everyone if it["email"] == "hana@example.com")
+    addresses = [it["email"] for it in everyone if it["is_invited"]]
+    assert len(addresses) == REPEATS
+    assert timed("people/set_disabled", id=sender["id"], is_disabled=True) == addresses
+    assert len(call("people/list")) == 2
+
+
+@contextlib.contextmanager
+def serving(email):
+    """Starts the server with this hydrologist, who is signed in. Nothing listens for its mail."""
+    settings = {
+        "ADMIN_EMAIL": email,
+        "ADMIN_PASSWORD": "a-long-password",
+        "SMTP": "127.0.0.1:1",
+        "MAIL_FROM": "app@example.com",
+        "SITE_URL": URL,
+    }
+    with open("server.log", "a") as log:
+        server = subprocess.Popen([os.environ["PROGRAM"]], env=os.environ | settings, stderr=log)
+        try:
+            wait_until_serving()
+            call("account/sign_in", email=email, password="a-long-password")
+            yield
+        finally:
+            server.terminate()
+            server.wait()
+
+
+with serving("hana@example.com"):
+    station_id, today = check_the_list()
+    check_many_corrections(station_id, check_many_visits(station_id), today)
+    check_many_queries(today)
+    check_a_long_outing(call("jobs/board")["jobs"][-1]["survey"]["id"])
+    send_many_invitations()
+with serving("ida@example.com"):
+    check_disabling_their_sender()
