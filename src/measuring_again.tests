@@ -363,6 +363,26 @@ test "typing that goes on as the new form comes doesn't run into its level" {
   })
 }
 
+test "typing on while the next screen loads doesn't have the saved flow called unsaved" {
+  play(() => {
+    Outing { ann, visit, .. } = set_out()
+    tab = ann.open_tab("/visits/{visit}")
+    (button, next_query) = each((again, "visits/trip"), ("Save the measurement", "surveys/one"))
+    fill_in(tab, "1.500", "10")
+    tab.set_network(:late_reply(1500ms))
+    tab.click(button)
+    tab.set_network(:late_reply(1500ms), only: next_query)
+    tab.click("Flow (m³/s)")
+    for key in ["9", ".", "4"] {
+      tab.press(key)
+      wait(1s)
+    }
+
+    wait(5s)
+    expect not tab.screen().contains("been saved")
+  })
+}
+
 test "someone who waits for the new form can type its level straight away" {
   play(() => {
     Outing { ann, visit, .. } = set_out()

@@ -40,6 +40,17 @@ view VisitScreen(id: Text, again: Bool = false) at "/visits/{id}" in Shell {
 }
 
 view ResultEntry(id: Text, trip: Trip, follows_result: Bool) {
+  var has_form = trip.stage is not :measured
+
+  // Once the form has gone, the layout lists anything that was typed. If the result is its own, it
+  // has to be reset first, or its text could be quoted as unsaved.
+  task drop_the_form {
+    run while trip.stage is :measured
+
+    await sleep(0s)
+    @has_form = false
+  }
+
   <header>
     <hgroup>
       <h1>"What did you find at {trip.survey.station.name}?"</h1>
@@ -50,10 +61,7 @@ view ResultEntry(id: Text, trip: Trip, follows_result: Bool) {
   </header>
   if trip.entered is some(entered) {
     <Measured id={id} station_id={trip.survey.id} entered={entered}/>
-    return
-  }
-
-  if trip.stage is :released(name) {
+  } else if trip.stage is :released(name) {
     <p class="alert warning">
       "{name} released this claim. If you went anyway, your measurement still counts."
     </p>
@@ -63,15 +71,15 @@ view ResultEntry(id: Text, trip: Trip, follows_result: Bool) {
     </p>
   }
 
+  if not @has_form { return }
   <div class="beside">
     <TripForm id={id} trip={trip} takes_focus={not (follows_result and @has_gone_ahead)}/>
     <div class="stack"><GapChart survey={trip.survey}/><Legend/></div>
   </div>
 }
 
-// The layout lists anything that was typed here too.
 view Measured(id: Text, station_id: Text, entered: Finding) {
-  // If it listed the very result that was saved, they'd enter that twice.
+  // If the layout listed the very result that was saved as unsaved, they'd enter that twice.
   task discard_the_saved {
     restart on drafts.all
 
