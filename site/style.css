@@ -42,6 +42,8 @@ dialog.roomy { width: 38rem }
 .directions { white-space: pre-line; overflow-wrap: anywhere }
 textarea.pasted { width: 100%; min-height: 9rem; max-height: 40dvh }
 .aside { display: block }
+/* One may list many addresses. */
+.toast[data-kind=warning] { max-height: 60dvh; overflow-y: auto; align-items: start }
 td.person { white-space: normal }
 
 /* Signing in */
