@@ -494,3 +494,15 @@ test "a reading that's typed while a held sheet is being saved stays on its day"
     expect levels_on(hana, days_ago(0)) == [0.45, 0.75] and day_shown(tab) == days_ago(-1)
   })
 }
+
+test "a sheet that was saved isn't put in doubt by a lost reply and a reload" with test_tabs {
+  play(() => {
+    tab = sheet_past_midnight(hydrologist())
+    tab.set_network(:lost_reply(1))
+    tab.click("Save the readings")
+    tab.reload()
+    wait(20s)
+    expect tab.is_visible("The form that you sent before this page loaded was saved.")
+    expect not tab.screen().contains("may not have been saved")
+  })
+}

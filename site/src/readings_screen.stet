@@ -22,6 +22,15 @@ Row is fields.Fields
 
 // Someone who has erased their only figure is probably about to type it again.
 const time_to_retype = 2m
+var lately_typed_on: Date? = none
+
+action note_typing(day: Date) {
+  restart if running
+
+  @lately_typed_on = day
+  await sleep(time_to_retype)
+  @lately_typed_on = none
+}
 
 // Today's sheet moves on at midnight, but a sheet that's being typed in is held on its day. That
 // day goes in the address, so the hold lasts through a reload, and ends if they go elsewhere.
@@ -29,7 +38,6 @@ view ReadingsScreen(edit day: Date? = none) at "/readings" in Shell {
   live answer = await Server.readings.sheet(@day)
   var held: Sheet? = none
   var day_to_drop: Date? = none  // This is only in the address because it's held.
-  var lately_typed_on: Date? = none
 
   // The answer is for another day if it was asked for before the hold, or today has gone back.
   live sheet = match @held {
@@ -39,14 +47,6 @@ view ReadingsScreen(edit day: Date? = none) at "/readings" in Shell {
 
   live is_in_use = form_state.is_dirty("sheet") or @lately_typed_on == @sheet.day
   live read_count = @sheet.entries.count(entry => entry.level is not none)
-
-  action note_typing() {
-    restart if running
-
-    @lately_typed_on = @sheet.day
-    await sleep(time_to_retype)
-    @lately_typed_on = none
-  }
 
   task keep_the_sheet {
     restart on @is_in_use, @sheet
@@ -77,12 +77,7 @@ view ReadingsScreen(edit day: Date? = none) at "/readings" in Shell {
     <DayPicker day={@sheet.day} today={@answer.today}/>
   </header>
   <ZoneNotice time_zone={@answer.time_zone}/>
-  <SheetForm
-    sheet={@sheet}
-    key={@sheet.day}
-    on.type={note_typing()}
-    on.save={@lately_typed_on = none}
-  />
+  <SheetForm sheet={@sheet} key={@sheet.day}/>
 }
 
 view DayPicker(day: Date, today: Date) {
@@ -120,7 +115,7 @@ view ZoneNotice(time_zone: Str) {
   }
 }
 
-view SheetForm(sheet: Sheet, on.type, on.save) {
+view SheetForm(sheet: Sheet) {
   var draft = Draft.of(sheet.entries)
   live rows = List.filled_by(sheet.gauges.size, position => Row {
     position,
@@ -148,10 +143,10 @@ view SheetForm(sheet: Sheet, on.type, on.save) {
     id="sheet"
     edits={edit @draft}
     key={sheet.day}
-    on.input={on.type()}
+    on.input={note_typing(sheet.day)}
     on.submit={
       await Server.readings.save(sheet.day, form)
-      await on.save()
+      @lately_typed_on = none
       toasts.show("The readings are saved.", kind: :success)
     }
   >
