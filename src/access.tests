@@ -3,17 +3,18 @@ import server/access_test { Customer }
 import server/request_search
 import server/scenarios { TestClient, anonymous }
 import server/two_worlds
-import ./account { hydrologist, joined }
-import ./flow_checks { accept_newest, add_all, gauged }
-import ./main { days_ago, play }
-import ./measurements { found, newest_at, seeing_newest }
-import ./measuring_again { going_on }
-import ./people { invited }
-import ./rating_lines { example_lines }
-import ./readings { read_gauge }
+import ./helpers {
+  accept_newest, add_all, add_station, change_setup, claiming, days_ago, example_lines,
+  example_setup, ford_in_flood, found, gauged, going_on, hydrologist, invited, joined, newest_at,
+  read_gauge, seeing_newest,
+}
+import ./main { play }
+import ./measurements
+import ./people
+import ./readings
 import ./rows { PlaceName }
-import ./visits { claiming, ford_in_flood }
-import ./stations { Setup, add_station, change_setup, example_setup }
+import ./visits
+import ./stations { Setup }
 import ./surveys
 import ./history
 import ./sample

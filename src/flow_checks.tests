@@ -3,40 +3,21 @@ import calls { Edit, Seen }
 import tasks
 import test_tabs { BrowserTab, css }
 import server/scenarios { TestClient, kill, move_clock, start, wait }
-import ../share/bands { Level }
-import ../share/ratings { Flow }
-import ./account { hydrologist, joined }
-import ./jobs { job_names }
-import ./main { days_ago, play }
-import ./measurements { change_newest, found, measured_column, newest_at, seeing_newest }
-import ./people { invited }
-import ./readings { read_gauge }
+import ./helpers {
+  accept_newest, add_all, change_newest, change_setup, checked_rows, claiming, comparison,
+  counted_at, days_ago, enter_result, example_setup, gauged, holder_of, hydrologist, invited,
+  is_warned, job_names, joined, measured_column, newest_at, progress, rated_ford, read_gauge,
+  seeing_newest, waiting_for,
+}
+import ./main { play }
+import ./measurements
+import ./people
+import ./readings
 import ./rows { Finding, Fixed }
-import ./stations { Setup, change_setup, example_setup, rated_ford }
-import ./to_check { waiting_for }
-import ./visits { claiming, counted_at, holder_of }
+import ./stations { Setup }
+import ./visits
 
 with scenarios, test_tabs
-
-pub fn gauged(flow: Flow?, level: Level = 1.5, age_in_days: Int = 0) -> Finding {
-  Finding { ..found(level, age_in_days), flow }
-}
-
-pub fn add_all(hana: TestClient, station_id: Str, findings: [Finding]) {
-  for finding in findings { hana.send(Server.measurements.add(station_id, finding)) }
-}
-
-// Returns each measurement's flow, expected flow, difference and what it counts toward, oldest
-// first.
-pub fn checked_rows(tab: BrowserTab) -> List<Text> {
-  tab.texts(css("#measurements tbody td:nth-child(n+3):nth-child(-n+6)"))
-    .chunks(4)
-    .map(cells => cells.join(" | "))
-    .reversed()
-}
-
-// Returns what High has, and then Low.
-pub fn progress(tab: BrowserTab) -> List<Text> { tab.texts(css("#bands tbody td:nth-child(4)")) }
 
 test "a flow outside the tolerance is queried, and the download has the same figures" {
   play(() => {
@@ -87,14 +68,6 @@ test "a job says how many are queried in its own band, whether or not it's claim
 }
 
 // ## Accepting
-
-pub fn enter_result(client: TestClient, station_id: Str, finding: Finding) {
-  client.send(Server.visits.record(client.send(claiming(station_id)), finding))
-}
-
-pub fn accept_newest(hana: TestClient, station_id: Str) {
-  hana.send(Server.measurements.accept(seeing_newest(hana, station_id)))
-}
 
 test "an acceptance is of exactly the values that were seen, and ends for good if they change" {
   play(() => {
@@ -370,10 +343,6 @@ test "a channel change that a fast clock has left in the future is marked, and b
 }
 
 // ## The forms
-
-pub fn comparison(tab: BrowserTab) -> Text { tab.texts(css("#comparison p")).join("") }
-
-pub fn is_warned(tab: BrowserTab) -> Bool { tab.count(css("#comparison .warning")) == 1 }
 
 test "every measurement form compares the flow as it's typed, and warns if it would be queried" {
   play(() => {

@@ -1,9 +1,8 @@
 import test_tabs
 import server/scenarios
-import ./account { hydrologist }
-import ./main { days_ago, play }
-import ./readings { read_gauge }
-import ./stations { Setup, add_station, example_setup }
+import ./helpers { add_station, days_ago, example_setup, hydrologist, read_gauge }
+import ./main { play }
+import ./stations { Setup }
 import ./surveys
 
 test "pasted readings are added, unless a line is wrong or its day has one"

@@ -2,9 +2,10 @@
 import tasks
 import test_tabs { css }
 import server/scenarios { TestClient, anonymous, checkpoint, kill, start, wait }
-import ./account { hydrologist, mailed_code, signed_in }
+import ./helpers { hydrologist, id_of, invited, mailed_code, signed_in }
+import ./account
 import ./main { play }
-import ./people { id_of, invited }
+import ./people
 import ./reset
 import ./roles { Role }
 

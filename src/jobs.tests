@@ -2,15 +2,14 @@ import calls { Edit }
 import test_tabs { css }
 import server/scenarios { TestClient, becomes_true, kill, move_clock, start, wait }
 import ../share/bands { Level }
-import ./account { hydrologist, joined }
-import ./flow_checks { gauged }
-import ./main { days_ago, play }
-import ./measurements { found, measured_column, newest_at }
-import ./measuring_again { Outing, set_out }
-import ./readings { read_gauge }
+import ./helpers {
+  Outing, add_station, claiming, days_ago, ford_in_flood, found, gauged, hydrologist, job_names,
+  joined, measured_column, newest_at, read_gauge, set_out,
+}
+import ./main { play }
+import ./measurements
 import ./rows { Finding, PlaceName }
-import ./stations { add_station }
-import ./visits { claiming, ford_in_flood }
+import ./visits
 
 with scenarios
 
@@ -19,10 +18,6 @@ fn add_with_readings(hana: TestClient, name: PlaceName, levels: [Level]) -> Text
   id = add_station(hana, name)
   for age, level in levels { read_gauge(hana, id, level, days_ago(age)) }
   id
-}
-
-pub fn job_names(client: TestClient) -> List<Text> {
-  client.send(Server.jobs.board()).jobs.map(job => Text(job.survey.station.name))
 }
 
 test "jobs are in order of the share of days that their band was seen" with test_tabs {

@@ -1,7 +1,6 @@
 // Scenes run the real main on a simulated network, disk and clock.
-import time { Date }
 import server/scenarios
-import ./account { hydrologist, joined }  // so that stet eval has them
+import ./helpers { hydrologist, joined }  // so that stet eval has them
 
 // Starts the server and runs a scene, which begins on Monday 2027-03-01, just after 09:00 UTC.
 pub fn play(scene: fn()) {
@@ -14,9 +13,4 @@ pub fn play(scene: fn()) {
   ]
 
   scenarios.run(main, settings: settings, scene)
-}
-
-// Counts back from the day on which a scene begins.
-pub fn days_ago(count: Int) -> Date {
-  Date.of(2027, 3, 1)?.plus_days(-count) else panic("that's a date")
 }

@@ -1,33 +1,17 @@
 import tasks
 import test_tabs { BrowserTab, css }
 import server/scenarios { TestClient, becomes_true, kill, move_clock, start, wait }
-import ../share/bands { Level }
-import ./account { hydrologist, joined, signed_in }
-import ./main { days_ago, play }
-import ./people { id_of, invited }
-import ./stations { add_station }
-import ./visits { claiming, counted_at, two_band_ford }
+import ./helpers {
+  add_station, change_newest, claiming, counted_at, days_ago, found, hydrologist, id_of, invited,
+  joined, measured_column, newest_at, signed_in, two_band_ford,
+}
+import ./main { play }
+import ./people
+import ./visits
 import ./readings
 import ./surveys
 
 with scenarios
-
-pub fn found(level: Level, age_in_days: Int = 0) -> Finding {
-  Finding { taken_on: days_ago(age_in_days), level, flow: none }
-}
-
-pub fn newest_at(client: TestClient, station_id: Str) -> Recorded {
-  copy client.send(Server.measurements.at_station(station_id))[0].recorded
-}
-
-pub fn seeing_newest(client: TestClient, station_id: Str) -> Seen<Gauging> {
-  Seen.of(client.send(Server.measurements.at_station(station_id))[0].gauging)
-}
-
-// Returns the cells in a column of the station's measurements, which are numbered from 1.
-pub fn measured_column(tab: BrowserTab, number: Int) -> List<Text> {
-  tab.texts(css("#measurements tbody td:nth-child({number})"))
-}
 
 test "a hydrologist adds an old measurement, corrects it and strikes it out" with test_tabs {
   play(() => {
@@ -119,14 +103,6 @@ fn anns_result(hana: TestClient, ann: TestClient, finding: Finding) -> (Text, Te
   visit = ann.send(claiming(ford))
   ann.send(Server.visits.record(visit, finding))
   (ford, visit)
-}
-
-// Corrects the station's newest measurement, from how it now stands.
-pub fn change_newest(client: TestClient, station_id: Str, make_edit: fn(edit Finding)) {
-  seen = newest_at(client, station_id)
-  var typed = copy seen.finding
-  make_edit(edit typed)
-  _ = client.send(Server.measurements.correct(station_id, seen.id, Edit.of(seen.finding, typed)))
 }
 
 test "each correction is kept with its day, and a save that changes nothing adds none" {

@@ -2,45 +2,18 @@
 import tasks
 import test_tabs { BrowserTab, css }
 import server/scenarios { TestClient, kill, start, wait }
-import ../share/bands { Band }
-import ./account { hydrologist, joined }
-import ./flow_checks { add_all, checked_rows, gauged, progress }
+import ./helpers {
+  Outing, add_all, change_setup, checked_rows, claiming, counted_at, gauged, going_on, holder_of,
+  measured_column, newest_at, not_taken, press_keys, progress, read_gauge, set_out, waiting_for,
+}
 import ./main { play }
-import ./measurements { measured_column }
-import ./rating_lines { example_lines }
-import ./readings { read_gauge }
+import ./measurements
 import ./rows { Finding }
-import ./stations { Setup, change_setup }
 import ./surveys
-import ./to_check { waiting_for }
-import ./typing { not_taken, press_keys }
 import ./visit_log
-import ./visits { Sequel, claiming, counted_at, holder_of }
+import ./visits { Sequel }
 
 with scenarios, test_tabs
-
-// The river is at 1.5 m, and Ann has just claimed Ford by `visit`.
-pub data Outing { hana: TestClient, ann: TestClient, bo: TestClient, ford: Text, visit: Text }
-
-pub fn set_out() -> Outing {
-  (hana, ann, bo) = (hydrologist(), joined("ann"), joined("bo"))
-  drawn: List<Band> = [
-    Band { id: 1, name: "Low", from: none, below: 1, needed: 2 },
-    Band { id: 2, name: "High", from: 1, below: none, needed: 3 },
-  ]
-  setup = Setup { name: "Ford", river: "Ash", bands: drawn, rating_lines: example_lines }
-  ford = hana.send(Server.stations.add(setup))
-  read_gauge(hana, ford, 1.5)
-  visit = ann.send(claiming(ford))
-  Outing { hana, ann, bo, ford, visit }
-}
-
-// Returns the new visit's id.
-pub fn going_on(client: TestClient, visit: Str, finding: Finding) -> Text {
-  sequel = client.send(Server.visits.record_and_claim(visit, finding))
-  :claimed(next) = sequel else panic("there should be a new claim")
-  next
-}
 
 // Returns who made each visit, for which band, and how it ended, oldest first.
 fn logged(client: TestClient) -> List<Text> {
@@ -179,7 +152,7 @@ test "going on saves the result, keeps the station and opens a blank form" {
     tab.click(again)
     expect is_at_open_visit(tab, ann, ford) and typed_in(tab) == ["", "", "2027-03-01", ""]
     expect tab.is_visible(welcome) and tab.is_visible("Saved. 1.500 m is in High.")
-    expect measurements.newest_at(ann, ford).finding == Finding { ..gauged(10), note: "first" }
+    expect newest_at(ann, ford).finding == Finding { ..gauged(10), note: "first" }
     expect logged(ann) == ["ann | High | 1.500", "ann | High | open"]
 
     expect bo.open_tab("/").has_text(css("#others .holder"), "ann claimed this for High")

@@ -5,18 +5,19 @@ import server/scenarios { Reply, TestClient, kill, start, wait }
 import ../share/bands { Level }
 import ../share/gaps { Reading }
 import ../share/ratings { Flow, Tolerance }
-import ./account { hydrologist, joined }
+import ./helpers {
+  add_station, claiming, days_ago, example_setup, found, hydrologist, id_of, joined, waiting_for,
+}
 import ./jobs
-import ./main { days_ago, play }
-import ./measurements { Gauging, ListedCorrection, Recorded, found }
-import ./people { id_of }
+import ./main { play }
+import ./measurements { Gauging, ListedCorrection, Recorded }
+import ./people
 import ./readings { Entry }
 import ./roles { Role }
-import ./stations { Setup, add_station, example_setup }
+import ./stations { Setup }
 import ./surveys
-import ./to_check { waiting_for }
 import ./visit_log
-import ./visits { claiming }
+import ./visits
 import ./rows
 import ./rows { Finding }
 

@@ -1,6 +1,5 @@
 import ../share/ratings { example_rating }
-
-pub const example_lines = "0.200, 0\n1.000, 4\n2.000, 16"
+import ./helpers { example_lines }
 
 // Returns a rating of `count` lines.
 fn rising(count: Int) -> Text { List.filled_by(count, i => "{i}, {i}").join("\n") }

@@ -1,30 +1,18 @@
 import tasks
 import test_tabs { BrowserTab, css, open_blank_tab }
 import server/scenarios { TestClient, becomes_true, wait }
-import ./account { hydrologist, joined, sign_in_by_form }
-import ./main { days_ago, play }
-import ./measurements { found }
-import ./people { invited }
-import ./stations { add_station, example_setup }
-import ./rows
-import ./visits { claiming, ford_in_flood }
+import ./helpers {
+  add_station, add_thirty_weirs, change_setup, claiming, days_ago, example_setup, ford_in_flood,
+  found, hydrologist, invited, joined, read_gauge, sign_in_by_form,
+}
+import ./main { play }
+import ./stations
+import ./visits
 import ./jobs
 import ./history
 import ./surveys
 
 with scenarios
-
-// Enters one station's reading, for today unless a day is given.
-pub fn read_gauge(hana: TestClient, station_id: Str, level: Level?, day: Date? = none) {
-  seen = hana.send(Server.readings.sheet(day))
-  typed = seen.entries.map(it => if it.station_id == station_id {
-    Entry { station_id, level }
-  } else {
-    it
-  })
-
-  _ = hana.send(Server.readings.save(seen.day, Edit.of(seen.entries, typed)))
-}
 
 fn levels_on(hana: TestClient, day: Date?) -> List<Level?> {
   hana.send(Server.readings.sheet(day)).entries.map(it => it.level)
@@ -168,13 +156,6 @@ test "of a reading and a change of time zone that would put it in the future, ju
   })
 }
 
-// Adds Weir 10 to Weir 39, of which the last five are on the sheet's second page.
-pub fn add_thirty_weirs(hana: TestClient) {
-  for number in 10..40 {
-    _ = add_station(hana, rows.PlaceName.of("Weir {number}") else panic("too long"))
-  }
-}
-
 test "a sheet of several pages is saved as one" with test_tabs {
   play(() => {
     hana = hydrologist()
@@ -253,13 +234,6 @@ test "readings that are being typed at midnight stay on their day until they're 
     // Otherwise the next morning's readings would be typed over these.
     expect tab.is_visible("Tuesday, March 2, 2027 · 0 of 2 saved")
   })
-}
-
-fn change_setup(hana: TestClient, id: Str, make_edit: fn(edit stations.Setup)) {
-  seen = hana.send(Server.stations.setup(id))
-  var changed = copy seen
-  make_edit(edit changed)
-  _ = hana.send(Server.stations.update(id, Edit.of(seen, changed)))
 }
 
 test "a level that's kept for a station that has been retired doesn't block the sheet"

@@ -1,10 +1,9 @@
 import test_tabs { css }
 import server/scenarios
-import ./account { hydrologist, joined }
+import ./helpers { hydrologist, joined, waiting_for }
 import ./main { play }
 import ./jobs
 import ./surveys
-import ./to_check { waiting_for }
 
 with scenarios
 

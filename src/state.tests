@@ -1,8 +1,7 @@
 // These tests break each rule in `State.rules` on purpose. The mutations never do, so nothing else
 // would notice if a rule were weakened or removed.
 import ../share/bands { example_bands }
-import ./main { days_ago }
-import ./measurements { found }
+import ./helpers { days_ago, found }
 import ./rows { Finding, Fixed, PlaceName, Release, Status }
 
 // Hana is a hydrologist, and everyone else is a technician.

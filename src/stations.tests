@@ -2,42 +2,13 @@ import test_tabs { css }
 import server/scenarios { TestClient, anonymous }
 import ../share/bands { example_bands }
 import ../share/ratings { example_rating }
-import ./account { hydrologist, joined }
+import ./helpers {
+  add_station, example_lines, example_setup, hydrologist, joined, rated_ford, two_band_ford,
+}
 import ./main { play }
-import ./rating_lines { example_lines }
 import ./surveys
-import ./visits { two_band_ford }
 
 with scenarios
-
-pub fn example_setup(name: PlaceName) -> Setup {
-  Setup { name, river: "Ash", bands: example_bands }
-}
-
-// Returns its id.
-pub fn add_station(hana: TestClient, name: PlaceName) -> Text {
-  hana.send(Server.stations.add(example_setup(name)))
-}
-
-// Changes the station's setup, from how it now stands.
-pub fn change_setup(hana: TestClient, station_id: Str, make_edit: fn(edit Setup)) {
-  seen = hana.send(Server.stations.setup(station_id))
-  var typed = copy seen
-  make_edit(edit typed)
-  _ = hana.send(Server.stations.update(station_id, Edit.of(seen, typed)))
-}
-
-// Adds the Ford with two bands, 14 days for a flow, and a rating that expects 10 m³/s at 1.5 m.
-pub fn rated_ford(hana: TestClient) -> Text {
-  ford = two_band_ford(hana)
-  change_setup(hana, ford, it => it = Setup {
-    ..it,
-    rating_lines: example_lines,
-    days_for_flow: 14,
-  })
-
-  ford
-}
 
 test "a hydrologist adds a station and renames it, and a technician sees it" with test_tabs {
   play(() => {

@@ -2,20 +2,19 @@ import calls { Edit, Seen }
 import test_tabs { BrowserTab, css }
 import server/saved_state
 import server/scenarios { TestClient }
-import ./account { hydrologist }
-import ./flow_checks { accept_newest, add_all, gauged }
-import ./main { days_ago, play }
-import ./measurements { found, measured_column, newest_at }
+import ./helpers {
+  accept_newest, add_all, add_station, change_setup, days_ago, example_setup, found, gauged,
+  hydrologist, measured_column, newest_at, rated_ford, read_gauge, two_band_ford,
+}
+import ./main { play }
 import ./measurements
-import ./readings { read_gauge }
 import ./rows { Finding }
-import ./stations { Setup, add_station, change_setup, example_setup, rated_ford }
-import ./visits { two_band_ford }
+import ./stations { Setup }
 import ../share/bands { Band, example_bands }
 
 with scenarios
 
-pub fn band_cells(tab: BrowserTab) -> List<Text> { tab.texts(css("#bands tbody td")) }
+fn band_cells(tab: BrowserTab) -> List<Text> { tab.texts(css("#bands tbody td")) }
 
 test "a station shows each band's gap, and how often it was seen in the last year" with test_tabs {
   play(() => {

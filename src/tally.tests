@@ -1,8 +1,6 @@
 import ../share/bands { example_bands }
 import ../share/ratings { Flow, example_rating }
-import ./flow_checks { gauged }
-import ./main { days_ago }
-import ./measurements { found }
+import ./helpers { days_ago, found, gauged }
 
 const ford = Station { name: "Ford", river: "Ash", bands: example_bands, months_counted: 12 }
 

@@ -1,23 +1,15 @@
 import calls { Seen }
 import test_tabs { BrowserTab, css }
 import server/scenarios { TestClient, move_clock, wait }
-import ./account { hydrologist, joined }
-import ./flow_checks {
-  accept_newest, add_all, comparison, enter_result, gauged, is_warned, progress,
+import ./helpers {
+  accept_newest, add_all, add_station, change_newest, change_setup, comparison, counted_at,
+  days_ago, enter_result, gauged, holder_of, hydrologist, is_warned, joined, newest_at, progress,
+  rated_ford, two_band_ford, waiting_for,
 }
-import ./main { days_ago, play }
-import ./measurements { change_newest, newest_at }
-import ./stations { add_station, change_setup, rated_ford }
-import ./visits { counted_at, holder_of, two_band_ford }
+import ./main { play }
+import ./measurements
 
 with scenarios
-
-// Returns the list, once the menu's number has agreed with it.
-pub fn waiting_for(client: TestClient) -> List<ToCheck> {
-  waiting = client.send(Server.to_check.list())
-  expect client.send(Server.to_check.count()) == waiting.size
-  waiting
-}
 
 test "the oldest come first, and then they go by station name" {
   play(() => {

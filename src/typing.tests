@@ -1,22 +1,15 @@
 // What someone has typed stays until they save it or cancel it.
 import test_tabs { BrowserTab, css }
 import server/scenarios { TestClient, wait }
-import ./account { hydrologist, joined }
-import ./main { days_ago, play }
-import ./readings { add_thirty_weirs }
-import ./visits { claiming, ford_in_flood }
+import ./helpers {
+  add_thirty_weirs, claiming, ford_in_flood, found, hydrologist, joined, newest_at, not_taken,
+  press_keys,
+}
+import ./main { play }
+import ./readings
 import ./measurements
 
 with scenarios, test_tabs
-
-// Types wherever the focus is.
-pub fn press_keys(tab: BrowserTab, text: Str) {
-  for character in text.chars { tab.press("{character}") }
-}
-
-pub fn not_taken(text: Str) -> Text {
-  "The form was busy, so it didn't take what you typed: “{text}”"
-}
 
 test "a sheet of several pages outlasts a reload" {
   play(() => {
@@ -45,7 +38,7 @@ test "a result that's typed at the river can be saved the next day, with its own
     tab = ann.open_tab(address)
     tab.click("Continue here")
     tab.press_in("Level found (m)", "enter")
-    expect measurements.newest_at(ann, ford).finding == measurements.found(2.4)
+    expect newest_at(ann, ford).finding == found(2.4)
   })
 }
 
@@ -64,7 +57,7 @@ fn play_typing_into(form: Form, scene: fn(TestClient, BrowserTab, Str)) {
   play(() => {
     hana = hydrologist()
     ford = ford_in_flood(hana)
-    hana.send(Server.measurements.add(ford, measurements.found(1)))
+    hana.send(Server.measurements.add(ford, found(1)))
     _ = hana.send(claiming(ford))
     address = match form {
       :sheet => "/readings"

@@ -5,12 +5,12 @@ import test_tabs { BrowserTab, css, open_blank_tab }
 import server/scenarios { TestClient, wait }
 import ../share/bands { Level }
 import ../share/ratings { Flow }
-import ./account { hydrologist, joined, sign_in_by_form }
-import ./main { days_ago, play }
+import ./helpers { claiming, days_ago, hydrologist, joined, sign_in_by_form, two_band_ford }
+import ./main { play }
 import ./measurements
 import ./rows
 import ./rows { Finding }
-import ./visits { claiming, two_band_ford }
+import ./visits
 
 with scenarios, test_tabs
 

@@ -1,9 +1,8 @@
 import test_tabs { css }
 import server/scenarios { becomes_true, wait }
-import ./account { hydrologist, joined }
+import ./helpers { claiming, ford_in_flood, found, hydrologist, joined }
 import ./main { play }
-import ./measurements { found }
-import ./visits { claiming, ford_in_flood }
+import ./visits
 
 with scenarios
 

@@ -2,43 +2,19 @@ import calls { Edit }
 import tasks
 import test_tabs { css }
 import server/scenarios { TestClient, anonymous, becomes_true, kill, move_clock, start, wait }
-import ./account { hydrologist, joined }
+import ./helpers {
+  add_station, claiming, counted_at, example_setup, ford_in_flood, found, holder_of, hydrologist,
+  invited, job_names, joined, measured_column, newest_at, read_gauge, two_band_ford,
+}
 import ./main { play }
-import ./jobs { job_names }
-import ./measurements { found, measured_column }
-import ./people { invited }
-import ./readings { read_gauge }
-import ./stations { Setup, add_station, example_setup }
+import ./measurements
+import ./people
+import ./readings
+import ./stations { Setup }
 import ../share/bands
 import ../share/bands { Band }
 
 with scenarios
-
-// Adds Ford, with the river in its band High, and returns its id.
-pub fn ford_in_flood(hana: TestClient) -> Text {
-  ford = add_station(hana, "Ford")
-  read_gauge(hana, ford, 2.5)
-  ford
-}
-
-// Adds a Ford whose bands Low and High meet at 1 m and need two each. The river is at 1.5 m.
-pub fn two_band_ford(hana: TestClient) -> Text {
-  drawn: List<Band> = [
-    Band { id: 1, name: "Low", from: none, below: 1, needed: 2 },
-    Band { id: 2, name: "High", from: 1, below: none, needed: 2 },
-  ]
-  ford = hana.send(Server.stations.add(Setup { name: "Ford", river: "Ash", bands: drawn }))
-  read_gauge(hana, ford, 1.5)
-  ford
-}
-
-pub fn claiming(station_id: Str, band_name: Str = "High") -> calls.ExportCall<Text> {
-  Server.visits.claim_job(Seen.of(Offer { station_id, band_name }))
-}
-
-pub fn holder_of(client: TestClient, station_id: Str) -> Text? {
-  client.send(Server.surveys.one(station_id)).open_claim?.holder
-}
 
 test "a claim is shown to everyone, and offered for release to its holder and the hydrologist"
     with test_tabs {
@@ -177,11 +153,6 @@ test "a station can't be claimed once the river has moved on, or its reading has
 
 // ## Coming back
 
-// Returns how many measurements count in each band, from the lowest up.
-pub fn counted_at(client: TestClient, station_id: Str) -> List<Size> {
-  client.send(Server.surveys.one(station_id)).gaps.map(gap => gap.counted)
-}
-
 test "a trip for High that finds Middle counts toward Middle, and High is a job again"
     with test_tabs {
   play(() => {
@@ -311,7 +282,7 @@ test "a flow can be added after a change of time zone has moved the day of the c
     hana.send(Server.readings.set_time_zone("Pacific/Auckland"))
     with_flow = Finding { ..found(2), flow: 12.5 }
     _ = ann.send(Server.measurements.correct(ford, visit, Edit.of(found(2), with_flow)))
-    expect measurements.newest_at(ann, ford).finding == with_flow
+    expect newest_at(ann, ford).finding == with_flow
   })
 }
 
@@ -339,7 +310,7 @@ test "a measurement that was dated by a fast clock can be given its real date" {
     ann.send(Server.visits.record(visit, misdated))
     move_clock(-72h)
     _ = ann.send(Server.measurements.correct(ford, visit, Edit.of(misdated, found(2))))
-    expect measurements.newest_at(ann, ford).finding == found(2)
+    expect newest_at(ann, ford).finding == found(2)
   })
 }
 
