@@ -8,7 +8,7 @@ import time { Date }
 import server/scenarios {
   Checkpoint, TestClient, anonymous, as_user, becomes_true, checkpoint, last_as_reply,
 }
-import ../share/bands { Band, Level, example_bands }
+import ../share/bands { Band, Level, Needed, example_bands }
 import ../share/ratings { Flow }
 import ./account
 import ./jobs
@@ -17,7 +17,7 @@ import ./people
 import ./readings { Entry }
 import ./reset
 import ./roles { Role }
-import ./rows { Finding, PlaceName }
+import ./rows { Days, Finding, PlaceName }
 import ./stations { Setup }
 import ./surveys
 import ./to_check { ToCheck }
@@ -48,12 +48,22 @@ pub fn mailed_code(name: Str, since: Checkpoint) -> Text {
   Text(line.cut('#').1 else line)
 }
 
+// Returns the code in the link.
+pub fn invite(sender: TestClient, name: Str, role: Role = :technician) -> Text {
+  since = checkpoint()
+  sender.send(Server.people.invite(name, "{name}@example.com", role))
+  mailed_code(name, since)
+}
+
+pub fn joins_by(code: Str) -> Bool {
+  anonymous().post_call(Server.reset.set_password(code, "a-password")).status() == 200
+}
+
 // Returns someone whom the hydrologist has invited, and their account's id.
 pub fn invited(name: Str, role: Role = :technician) -> (TestClient, Text) {
-  (admin, since) = (signed_in("admin"), checkpoint())
-  admin.send(Server.people.invite(name, "{name}@example.com", role))
-  anonymous().send(Server.reset.set_password(mailed_code(name, since), "a-password"))
-  (signed_in(name), id_of(admin, name))
+  hana = hydrologist()
+  expect joins_by(invite(hana, name, role))
+  (signed_in(name), id_of(hana, name))
 }
 
 pub fn joined(name: Str) -> TestClient { invited(name).0 }
@@ -115,31 +125,27 @@ pub fn ford_in_flood(hana: TestClient) -> Text {
   ford
 }
 
-// Adds a Ford whose bands Low and High meet at 1 m and need two each. The river is at 1.5 m.
-pub fn two_band_ford(hana: TestClient) -> Text {
+// Adds a Ford whose bands Low and High meet at 1 m. Low needs two, and the river is at 1.5 m.
+pub fn two_band_ford(hana: TestClient, high_needs: Needed = 2) -> Text {
   drawn: List<Band> = [
     Band { id: 1, name: "Low", from: none, below: 1, needed: 2 },
-    Band { id: 2, name: "High", from: 1, below: none, needed: 2 },
+    Band { id: 2, name: "High", from: 1, below: none, needed: high_needs },
   ]
   ford = hana.send(Server.stations.add(Setup { name: "Ford", river: "Ash", bands: drawn }))
   read_gauge(hana, ford, 1.5)
   ford
 }
 
-// Adds the Ford with two bands, 14 days for a flow, and a rating that expects 10 m³/s at 1.5 m.
-pub fn rated_ford(hana: TestClient) -> Text {
-  ford = two_band_ford(hana)
-  change_setup(hana, ford, it => it = Setup {
-    ..it,
-    rating_lines: example_lines,
-    days_for_flow: 14,
-  })
-
+// Adds that Ford with a rating, which expects 10 m³/s at 1.5 m.
+pub fn rated_ford(hana: TestClient, high_needs: Needed = 2, days_for_flow: Days? = 14) -> Text {
+  ford = two_band_ford(hana, high_needs)
+  change_setup(hana, ford, it => it = Setup { ..it, rating_lines: example_lines, days_for_flow })
   ford
 }
 
 // ## Measurements
 
+// This has no flow yet.
 pub fn found(level: Level, age_in_days: Int = 0) -> Finding {
   Finding { taken_on: days_ago(age_in_days), level, flow: none }
 }
@@ -198,6 +204,7 @@ pub fn holder_of(client: TestClient, station_id: Str) -> Text? {
   client.send(Server.surveys.one(station_id)).open_claim?.holder
 }
 
+// Claims the station for High, and enters what was found.
 pub fn enter_result(client: TestClient, station_id: Str, finding: Finding) {
   client.send(Server.visits.record(client.send(claiming(station_id)), finding))
 }
@@ -209,18 +216,12 @@ pub fn going_on(client: TestClient, visit: Str, finding: Finding) -> Text {
   next
 }
 
-// The river is at 1.5 m, and Ann has just claimed Ford by `visit`.
+// Ann has just claimed the rated Ford by `visit`, and its High needs three.
 pub data Outing { hana: TestClient, ann: TestClient, bo: TestClient, ford: Text, visit: Text }
 
 pub fn set_out() -> Outing {
   (hana, ann, bo) = (hydrologist(), joined("ann"), joined("bo"))
-  drawn: List<Band> = [
-    Band { id: 1, name: "Low", from: none, below: 1, needed: 2 },
-    Band { id: 2, name: "High", from: 1, below: none, needed: 3 },
-  ]
-  setup = Setup { name: "Ford", river: "Ash", bands: drawn, rating_lines: example_lines }
-  ford = hana.send(Server.stations.add(setup))
-  read_gauge(hana, ford, 1.5)
+  ford = rated_ford(hana, high_needs: 3, days_for_flow: none)
   visit = ann.send(claiming(ford))
   Outing { hana, ann, bo, ford, visit }
 }

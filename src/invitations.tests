@@ -2,7 +2,7 @@
 import tasks
 import test_tabs { css }
 import server/scenarios { TestClient, anonymous, checkpoint, kill, start, wait }
-import ./helpers { hydrologist, id_of, invited, mailed_code, signed_in }
+import ./helpers { hydrologist, id_of, invite, invited, joins_by, signed_in }
 import ./account
 import ./main { play }
 import ./people
@@ -10,17 +10,6 @@ import ./reset
 import ./roles { Role }
 
 with scenarios
-
-// Returns the code in the link.
-fn invite(sender: TestClient, name: Str, role: Role = :technician) -> Text {
-  since = checkpoint()
-  sender.send(Server.people.invite(name, "{name}@example.com", role))
-  mailed_code(name, since)
-}
-
-fn joins_by(code: Str) -> Bool {
-  anonymous().post_call(Server.reset.set_password(code, "a-password")).status() == 200
-}
 
 fn listed_names(staff: TestClient) -> List<Text> {
   staff.send(Server.people.list()).map(it => Text(it.email.cut('@').0)).sorted()

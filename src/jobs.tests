@@ -3,8 +3,8 @@ import test_tabs { css }
 import server/scenarios { TestClient, becomes_true, kill, move_clock, start, wait }
 import ../share/bands { Level }
 import ./helpers {
-  Outing, add_station, claiming, days_ago, ford_in_flood, found, gauged, hydrologist, job_names,
-  joined, measured_column, newest_at, read_gauge, set_out,
+  Outing, add_station, claiming, days_ago, enter_result, ford_in_flood, found, gauged, hydrologist,
+  job_names, joined, measured_column, newest_at, read_gauge, set_out,
 }
 import ./main { play }
 import ./measurements
@@ -126,11 +126,11 @@ test "a job warns that the last visit since its reading found another band" with
     tab = ann.open_tab("/")
     expect tab.count(css(".doubt")) == 0
 
-    ann.send(Server.visits.record(ann.send(claiming(ford)), found(1.1)))
+    enter_result(ann, ford, found(1.1))
     tab.reload()
     expect tab.texts(css(".doubt"))
       == ["A visit today found 1.100 m, so the river may have left this band."]
-    ann.send(Server.visits.record(ann.send(claiming(ford)), found(2.1)))
+    enter_result(ann, ford, found(2.1))
     tab.reload()
     expect tab.count(css(".doubt")) == 0
   })
@@ -174,7 +174,7 @@ test "a reading that a fast clock has left in the future is hidden until its day
 // Ford's reading is in High, but Ann has just been and found it in Low.
 fn ford_that_has_dropped() -> Text {
   (ford, ann) = (ford_in_flood(hydrologist()), joined("ann"))
-  ann.send(Server.visits.record(ann.send(claiming(ford)), found(0.2)))
+  enter_result(ann, ford, found(0.2))
   ford
 }
 
@@ -226,7 +226,7 @@ test "the warning follows the last measurement entered, though its visit was cla
     start([])
     expect doubts_about(bo, ford) == (2, warned_twice)
 
-    bo.send(Server.visits.record(bo.send(claiming(ford)), gauged(10)))
+    enter_result(bo, ford, gauged(10))
     expect doubts_about(bo, ford) == (1, List<Text>())
   })
 }
@@ -236,7 +236,7 @@ test "a released visit's result gives the warning, if it's entered after a later
   play(() => {
     Outing { hana, ann, bo, ford, visit } = set_out()
     hana.send(Server.visits.release(visit))
-    bo.send(Server.visits.record(bo.send(claiming(ford)), gauged(10)))
+    enter_result(bo, ford, gauged(10))
     ann.send(Server.visits.record(visit, gauged(3.5, 0.9)))
     expect doubts_about(bo, ford) == (2, warned_twice)
   })

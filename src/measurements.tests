@@ -2,8 +2,8 @@ import tasks
 import test_tabs { BrowserTab, css }
 import server/scenarios { TestClient, becomes_true, kill, move_clock, start, wait }
 import ./helpers {
-  add_station, change_newest, claiming, counted_at, days_ago, found, hydrologist, id_of, invited,
-  joined, measured_column, newest_at, signed_in, two_band_ford,
+  add_station, change_newest, claiming, counted_at, days_ago, enter_result, found, hydrologist,
+  id_of, invited, joined, measured_column, newest_at, signed_in, two_band_ford,
 }
 import ./main { play }
 import ./people
@@ -97,18 +97,12 @@ test "the download has every measurement, and no note that a spreadsheet would r
 
 // ## Corrections
 
-// Returns Ford's id, and that of the measurement that Ann has made there.
-fn anns_result(hana: TestClient, ann: TestClient, finding: Finding) -> (Text, Text) {
-  ford = two_band_ford(hana)
-  visit = ann.send(claiming(ford))
-  ann.send(Server.visits.record(visit, finding))
-  (ford, visit)
-}
-
 test "each correction is kept with its day, and a save that changes nothing adds none" {
   play(() => {
     (hana, ann, bo) = (hydrologist(), joined("ann"), joined("bo"))
-    (ford, id) = anns_result(hana, ann, found(1.5))
+    ford = two_band_ford(hana)
+    enter_result(ann, ford, found(1.5))
+    id = newest_at(ann, ford).id
     change_newest(ann, ford, it => it.level = 1.6)
     change_newest(hana, ford, it => it.level = 1.6)
 
@@ -150,7 +144,8 @@ fn history_cells(client: TestClient, station_id: Str) -> List<Text> {
 test "anyone can open a measurement's corrections, and see each value that changed" with test_tabs {
   play(() => {
     (hana, ann, bo) = (hydrologist(), joined("ann"), joined("bo"))
-    (ford, _) = anns_result(hana, ann, Finding { ..found(1.5), flow: 32 })
+    ford = two_band_ford(hana)
+    enter_result(ann, ford, Finding { ..found(1.5), flow: 32 })
     change_newest(ann, ford, it => it.note = "Weedy")
     wait(48h)
     change_newest(hana, ford, it => it = found(-0.25, age_in_days: -1))
@@ -171,7 +166,8 @@ test "anyone can open a measurement's corrections, and see each value that chang
 test "a long history is in pages, back to the value that was first entered" with test_tabs {
   play(() => {
     (hana, ann) = (hydrologist(), joined("ann"))
-    (ford, _) = anns_result(hana, ann, found(1.5))
+    ford = two_band_ford(hana)
+    enter_result(ann, ford, found(1.5))
     for i in 0..26 {
       change_newest(ann, ford, it => it.level = if i % 2 == 0 { 2 } else { 3 })
     }
@@ -196,7 +192,8 @@ const later_date = "Only a hydrologist can move a measurement's date later."
 test "a hydrologist's level stands, and its author can still add the flow" with test_tabs {
   play(() => {
     (hana, ann, bo) = (hydrologist(), joined("ann"), joined("bo"))
-    (ford, _) = anns_result(hana, ann, found(1.5))
+    ford = two_band_ford(hana)
+    enter_result(ann, ford, found(1.5))
     tab = ann.open_tab("/stations/{ford}")
     tab.click("Correct 1.500 m on Mar 1, 2027")
     change_newest(hana, ford, it => it.level = 0.5)
@@ -219,7 +216,9 @@ test "a hydrologist's level stands, and its author can still add the flow" with 
 test "a flow is fixed until it's cleared, and a level even after its corrector is demoted" {
   play(() => {
     (hana, ann) = (hydrologist(), joined("ann"))
-    (ford, id) = anns_result(hana, ann, Finding { ..found(1.5), flow: 32 })
+    ford = two_band_ford(hana)
+    enter_result(ann, ford, Finding { ..found(1.5), flow: 32 })
+    id = newest_at(ann, ford).id
     change_newest(hana, ford, it => it.flow = 3.2)
     expect change_newest(ann, ford, it => it.flow = 32) fails e and e.message == fixed_flow
     expect change_newest(ann, ford, it => it.flow = none) fails e and e.message == fixed_flow
@@ -368,7 +367,9 @@ test "a later date is refused at its field, and the rest of that form isn't save
 test "of two corrections that cross, one is kept and the other is told to look again" {
   play(() => {
     (hana, ann) = (hydrologist(), joined("ann"))
-    (ford, id) = anns_result(hana, ann, found(1.5))
+    ford = two_band_ford(hana)
+    enter_result(ann, ford, found(1.5))
+    id = newest_at(ann, ford).id
     simulate(only: [], () => {
       typed = [found(0.5), found(1.6)]
       calls_made = [

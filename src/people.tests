@@ -1,19 +1,18 @@
 import test_tabs { open_tab }
 import server/scenarios { TestClient, anonymous, checkpoint }
-import ./helpers { id_of, invited, mailed_code, signed_in }
+import ./helpers { hydrologist, id_of, invited, joins_by, mailed_code, signed_in }
 import ./main { play }
 import ./people
-import ./reset
 
 test "a hydrologist invites another, demotes them, and disables them" with scenarios, test_tabs {
   play(() => {
-    (office, since) = (signed_in("admin").open_tab("/account"), checkpoint())
+    (office, since) = (hydrologist().open_tab("/account"), checkpoint())
     office.click("People")
     office.type("Their name", "ann")
     office.type("Their email", "ann@example.com")
     office.type("Their role", "hydrologist")
     office.click("Invite")
-    anonymous().send(Server.reset.set_password(mailed_code("ann", since), "a-password"))
+    expect joins_by(mailed_code("ann", since))
 
     ann = signed_in("ann")
     expect ann.send(Server.people.list()).size == 2
@@ -29,7 +28,7 @@ test "a technician can't invite anyone, give a role or disable anyone" with scen
     ((ann, _), _) = (invited("ann"), invited("bo"))
     inviting = Server.people.invite("cy", "cy@example.com", :technician)
     expect ann.send(inviting) fails e and e.kind is :forbidden
-    for person in signed_in("admin").send(Server.people.list()) {
+    for person in hydrologist().send(Server.people.list()) {
       promoting = Server.people.set_role(person.id, :hydrologist)
       expect ann.send(promoting) fails e and e.kind is :forbidden
       expect ann.send(Server.people.set_disabled(person.id, true)) fails e and e.kind is :forbidden
@@ -39,7 +38,7 @@ test "a technician can't invite anyone, give a role or disable anyone" with scen
 
 test "a hydrologist can disable another, even the first, but not themselves" with scenarios {
   play(() => {
-    ((ann, ann_id), first) = (invited("ann", :hydrologist), signed_in("admin"))
+    ((ann, ann_id), first) = (invited("ann", :hydrologist), hydrologist())
     _ = ann.send(Server.people.set_disabled(id_of(ann, "admin"), true))
     expect first.send(Server.people.list()) fails e and e.kind is :signed_out
     expect ann.send(Server.people.set_disabled(ann_id, true)) fails e and e.kind is :forbidden
@@ -50,7 +49,7 @@ test "the first hydrologist puts in their real name, and a technician can't chan
     with scenarios, test_tabs {
   play(() => {
     (ann, ann_id) = invited("ann")
-    office = signed_in("admin").open_tab("/people")
+    office = hydrologist().open_tab("/people")
     office.click("Rename admin@example.com")
     office.type("Name", "Hana Reed")
     office.click("Save")

@@ -2,12 +2,11 @@ import tasks
 import test_tabs { BrowserTab, css, open_blank_tab }
 import server/scenarios { TestClient, becomes_true, wait }
 import ./helpers {
-  add_station, add_thirty_weirs, change_setup, claiming, days_ago, example_setup, ford_in_flood,
+  add_station, add_thirty_weirs, change_setup, days_ago, enter_result, example_setup, ford_in_flood,
   found, hydrologist, invited, joined, read_gauge, sign_in_by_form,
 }
 import ./main { play }
 import ./stations
-import ./visits
 import ./jobs
 import ./history
 import ./surveys
@@ -109,7 +108,7 @@ test "the time zone can't take today back to before a reading or a measurement" 
     if each(true, false) {
       read_gauge(hana, ford, 2.6, days_ago(-1))
     } else {
-      ann.send(Server.visits.record(ann.send(claiming(ford)), found(2.6, age_in_days: -1)))
+      enter_result(ann, ford, found(2.6, age_in_days: -1))
     }
 
     expect hana.send(Server.readings.set_time_zone("UTC")) fails e

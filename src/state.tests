@@ -1,7 +1,7 @@
 // These tests break each rule in `State.rules` on purpose. The mutations never do, so nothing else
 // would notice if a rule were weakened or removed.
 import ../share/bands { example_bands }
-import ./helpers { days_ago, found }
+import ./helpers { days_ago, found, gauged }
 import ./rows { Finding, Fixed, PlaceName, Release, Status }
 
 // Hana is a hydrologist, and everyone else is a technician.
@@ -219,11 +219,9 @@ const each_value_fixed = [Fixed { taken_on: true }, Fixed { level: true }, Fixed
 // Ann's measurement has a flow of 3 here.
 fn example_with(fixed: Fixed) -> State {
   var db = example_state()
-  amend(edit db, it => it = Measurement { ..it, finding: gauged(found(1)), fixed })
+  amend(edit db, it => it = Measurement { ..it, finding: gauged(3, 1), fixed })
   db
 }
-
-fn gauged(finding: Finding) -> Finding { Finding { ..finding, flow: 3 } }
 
 test "a value is fixed exactly when its last change was a hydrologist's" {
   (fixed, user_id) = (each(each_value_fixed), each("ann", "hana"))
@@ -234,7 +232,7 @@ test "a value is fixed exactly when its last change was a hydrologist's" {
     db => amend(edit db, it => it.fixed = Fixed {}),
   )
   expect not is_allowed("hana", db => {
-    correct(edit db, gauged(found(2, age_in_days: 1)), "hana")
+    correct(edit db, gauged(3, 2, age_in_days: 1), "hana")
     amend(edit db, it => it.fixed = fixed)
   })
 
@@ -248,7 +246,7 @@ test "a value is fixed exactly when its last change was a hydrologist's" {
 }
 
 test "only a hydrologist changes a fixed value, apart from a blank flow" {
-  each_value_changed = [gauged(found(1, age_in_days: 1)), gauged(found(2)), found(1)]
+  each_value_changed = [gauged(3, 1, age_in_days: 1), gauged(3, 2), found(1)]
   (fixed, changed) = (each(0..3), each(0..3))
   (before, finding) = (example_with(each_value_fixed[fixed]), each_value_changed[changed])
   expect is_allowed_from(before, "ann", db => correct(edit db, finding, "ann"))
@@ -257,7 +255,7 @@ test "only a hydrologist changes a fixed value, apart from a blank flow" {
 
   var cleared = example_state()
   amend(edit cleared, it => it.fixed.flow = true)
-  expect is_allowed_from(cleared, "ann", db => correct(edit db, gauged(found(1)), "ann"))
+  expect is_allowed_from(cleared, "ann", db => correct(edit db, gauged(3, 1), "ann"))
 }
 
 test "only a hydrologist moves a measurement's date later" {
@@ -276,7 +274,7 @@ fn example_accepted() -> State {
 
 test "no acceptance stands for a new date, level or flow" {
   (user_id, is_ended) = (each("ann", "hana"), each(false, true))
-  finding = each(gauged(found(1, age_in_days: 1)), gauged(found(2)), found(1))
+  finding = each(gauged(3, 1, age_in_days: 1), gauged(3, 2), found(1))
   is_accepted = is_allowed_from(example_accepted(), user_id, db => {
     correct(edit db, finding, user_id)
     if is_ended { amend(edit db, it => it.accepter_id = none) }

@@ -1,6 +1,6 @@
 import test_tabs { css }
 import server/scenarios { becomes_true, wait }
-import ./helpers { claiming, ford_in_flood, found, hydrologist, joined }
+import ./helpers { claiming, enter_result, ford_in_flood, found, hydrologist, joined }
 import ./main { play }
 import ./visits
 
@@ -13,7 +13,7 @@ test "the log says how each claim ended, newest first" with test_tabs {
     expect tab.is_visible("Nobody has claimed a visit yet.")
     ford = ford_in_flood(hana)
     hana.send(Server.visits.release(ann.send(claiming(ford))))
-    ann.send(Server.visits.record(ann.send(claiming(ford)), found(0.75)))
+    enter_result(ann, ford, found(0.75))
     ann.send(Server.visits.release(ann.send(claiming(ford))))
     _ = bo.send(claiming(ford))
 

@@ -3,8 +3,8 @@ import tasks
 import test_tabs { css }
 import server/scenarios { TestClient, anonymous, becomes_true, kill, move_clock, start, wait }
 import ./helpers {
-  add_station, claiming, counted_at, example_setup, ford_in_flood, found, holder_of, hydrologist,
-  invited, job_names, joined, measured_column, newest_at, read_gauge, two_band_ford,
+  add_station, claiming, counted_at, enter_result, example_setup, ford_in_flood, found, holder_of,
+  hydrologist, invited, job_names, joined, measured_column, newest_at, read_gauge, two_band_ford,
 }
 import ./main { play }
 import ./measurements
@@ -178,7 +178,7 @@ test "the measurement that finishes a band takes the station off the list" {
     (ford, ann) = (ford_in_flood(hydrologist()), joined("ann"))
     for _ in 0..3 {
       expect job_names(ann) == ["Ford"]
-      ann.send(Server.visits.record(ann.send(claiming(ford)), found(2)))
+      enter_result(ann, ford, found(2))
     }
 
     expect job_names(ann).is_empty() and counted_at(ann, ford) == [0, 0, 3]
