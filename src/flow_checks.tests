@@ -164,9 +164,9 @@ test "a new rating recounts at once, and an acceptance outlasts it" {
 
     change_setup(hana, ford, it => it.tolerance = 15)
     wait(5s)
-    expect measured_column(tab, 6) == ["High", "High", "Queried"]
+    expect measured_column(tab, "Counts toward") == ["High", "High", "Queried"]
     tab.click("Withdraw the acceptance of 1.500 m on Mar 1, 2027")
-    expect measured_column(tab, 6) == ["High", "Queried", "Queried"]
+    expect measured_column(tab, "Counts toward") == ["High", "Queried", "Queried"]
     expect counted_at(hana, ford) == [0, 1]
 
     change_setup(hana, ford, it => it.rating_lines = "")
@@ -338,7 +338,7 @@ test "a channel change that a fast clock has left in the future is marked, and b
       and e.message == "That day hasn't come yet."
     tab = hana.open_tab("/stations/{ford}")
     expect tab.has_text(css("#checks"), "That day is in the future.")
-    expect measured_column(tab, 6) == ["Old channel"]
+    expect measured_column(tab, "Counts toward") == ["Old channel"]
   })
 }
 
@@ -400,7 +400,7 @@ test "the page gives the greatest possible difference exactly" {
     change_setup(hana, ford, it => it.rating_lines = "-500, 0\n9000, 0.001")
     add_all(hana, ford, [gauged(500_000, -499.999)])
     tab = hana.open_tab("/stations/{ford}")
-    expect measured_column(tab, 5) == ["+474999999999999900.0%"]
+    expect measured_column(tab, "Difference") == ["+474999999999999900.0%"]
     tab.click("Correct -499.999 m on Mar 1, 2027")
     expect comparison(tab).contains("+474999999999999900.0%")
   })

@@ -227,23 +227,35 @@ pub fn set_out() -> Outing {
 }
 
 // ## Tables on the page
+// A table is named by its label, and a column by its heading.
 
-// Returns the cells in a column of the station's measurements, which are numbered from 1.
-pub fn measured_column(tab: BrowserTab, number: Int) -> List<Text> {
-  tab.texts(css("#measurements tbody td:nth-child({number})"))
+pub fn headings(tab: BrowserTab, table: Str) -> List<Text> {
+  tab.texts(css("table[aria-label='{table}'] thead th"))
 }
 
-// Returns each measurement's flow, expected flow, difference and what it counts toward, oldest
-// first.
+pub fn column(tab: BrowserTab, table: Str, heading: Str) -> List<Text> {
+  position =
+    headings(tab, table).find_where(it => it == heading) else panic("{table} has no {heading}")
+  tab.texts(css("table[aria-label='{table}'] tbody td:nth-child({position + 1})"))
+}
+
+// Returns each row's cells in those columns, as in "1.500 | High".
+pub fn rows_under(tab: BrowserTab, table: Str, wanted: [Str]) -> List<Text> {
+  columns = wanted.map(heading => column(tab, table, heading))
+  List.filled_by(columns[0].size, row => columns.map(cells => cells[row]).join(" | "))
+}
+
+pub fn measured_column(tab: BrowserTab, heading: Str) -> List<Text> {
+  column(tab, "Measurements", heading)
+}
+
+// The oldest is first.
 pub fn checked_rows(tab: BrowserTab) -> List<Text> {
-  tab.texts(css("#measurements tbody td:nth-child(n+3):nth-child(-n+6)"))
-    .chunks(4)
-    .map(cells => cells.join(" | "))
-    .reversed()
+  rows_under(tab, "Measurements", ["Flow (m³/s)", "Expected", "Difference", "Counts toward"]).reversed()
 }
 
-// Returns what High has, and then Low.
-pub fn progress(tab: BrowserTab) -> List<Text> { tab.texts(css("#bands tbody td:nth-child(4)")) }
+// Returns what each band has, from the highest down.
+pub fn progress(tab: BrowserTab) -> List<Text> { column(tab, "Bands", "Measured") }
 
 // ## Forms on the page
 

@@ -151,7 +151,8 @@ test "a measurement that a fast clock has left in the future hides no job" with 
 
     // The station's page says why, so that someone can correct its date.
     tab.click("Ford")
-    expect measured_column(tab, 6) == ["In the future"] and tab.count(css("#year .point")) == 0
+    expect measured_column(tab, "Counts toward") == ["In the future"]
+      and tab.count(css("#year .point")) == 0
     expect tab.attribute(css("#rating .point"), "data-tip")
       == "Mar 4, 2027: 1.000 m, 4.000 m³/s, in the future"
   })

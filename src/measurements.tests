@@ -28,20 +28,20 @@ test "a hydrologist adds an old measurement, corrects it and strikes it out" wit
     expect tab.is_visible("That day hasn't come yet.") and tab.is_focused("Date")
     tab.type("Date", "2026-11-20")
     tab.click("Add")
-    expect measured_column(tab, 1) == ["Feb 26, 2027", "Nov 20, 2026"]
-    expect measured_column(tab, 2) == ["2.500", "1.200"]
-      and measured_column(tab, 3) == ["", "4.250"]
-    expect measured_column(tab, 6) == ["High", "No band"]
+    expect measured_column(tab, "Date") == ["Feb 26, 2027", "Nov 20, 2026"]
+    expect measured_column(tab, "Level (m)") == ["2.500", "1.200"]
+      and measured_column(tab, "Flow (m³/s)") == ["", "4.250"]
+    expect measured_column(tab, "Counts toward") == ["High", "No band"]
 
     tab.click("Correct 1.200 m on Nov 20, 2026")
     tab.type("Level found (m)", "1.02")
     expect tab.is_visible("1.020 m is in Middle.")
     tab.click("Save")
     tab.click("Strike out 2.500 m on Feb 26, 2027")
-    expect measured_column(tab, 6) == ["Struck out", "Middle"]
-    expect measured_column(tab, 8) == ["", "Corrected by Hydrologist"]
+    expect measured_column(tab, "Counts toward") == ["Struck out", "Middle"]
+    expect measured_column(tab, "Notes") == ["", "Corrected by Hydrologist"]
     tab.click("Restore 2.500 m on Feb 26, 2027")
-    expect measured_column(tab, 6) == ["High", "Middle"]
+    expect measured_column(tab, "Counts toward") == ["High", "Middle"]
   })
 }
 

@@ -180,8 +180,8 @@ test "three measurements in one outing finish the band" {
     tab.click(again)
     fill_in(tab, "1.400", "8.8")
     tab.click("Save the measurement")
-    expect progress(tab)[0] == "3 of 3" and measured_column(tab, 7) == ["ann", "ann", "ann"]
-    expect measured_column(tab, 5) == ["0.0%", "0.0%", "0.0%"]
+    expect progress(tab)[0] == "3 of 3" and measured_column(tab, "By") == ["ann", "ann", "ann"]
+    expect measured_column(tab, "Difference") == ["0.0%", "0.0%", "0.0%"]
     expect logged(ann) == ["ann | High | 1.500", "ann | High | 1.450", "ann | High | 1.400"]
     expect holder_of(ann, ford) is none
   })

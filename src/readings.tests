@@ -1,10 +1,7 @@
 import tasks
 import test_tabs { BrowserTab, css, open_blank_tab }
 import server/scenarios { TestClient, becomes_true, wait }
-import ./helpers {
-  add_station, add_thirty_weirs, change_setup, days_ago, enter_result, example_setup, ford_in_flood,
-  found, hydrologist, invited, joined, read_gauge, sign_in_by_form,
-}
+import ./helpers { add_station, add_thirty_weirs, change_setup, days_ago, enter_result, example_setup, ford_in_flood, found, hydrologist, invited, joined, read_gauge, sign_in_by_form }
 import ./main { play }
 import ./stations
 import ./jobs

@@ -3,8 +3,8 @@ import test_tabs { BrowserTab, css }
 import server/saved_state
 import server/scenarios { TestClient }
 import ./helpers {
-  accept_newest, add_all, add_station, change_setup, days_ago, example_setup, found, gauged,
-  hydrologist, measured_column, newest_at, rated_ford, read_gauge, two_band_ford,
+  accept_newest, add_all, add_station, change_setup, column, days_ago, example_setup, found, gauged,
+  hydrologist, measured_column, newest_at, rated_ford, read_gauge, rows_under, two_band_ford,
 }
 import ./main { play }
 import ./measurements
@@ -36,7 +36,8 @@ test "a station shows each band's gap, and how often it was seen in the last yea
       "Middle", "0.500 to 1.200 m", "1 of 4 days", "1 of 1, and 1 extra", "0",
       "Low", "below 0.500 m", "2 of 4 days", "1 of 2", "1",
     ]
-    expect measured_column(tab, 6) == ["No band", "Middle", "Middle", "Low", "Too old"]
+    expect measured_column(tab, "Counts toward")
+      == ["No band", "Middle", "Middle", "Low", "Too old"]
     expect tab.texts(css(".stats dd"))
       == ["0.400 m", "today, down 0.300 m", "Low", "Needs 1 more", "4", "in 2 of 3 bands"]
 
@@ -101,9 +102,8 @@ test "the charts show each station's gaps, and the totals leave out extras and r
     expect tab.count(css("#year .stripe.unfinished")) == 2
 
     tab.click("Stations")
-    expect tab.texts(css("tbody td:nth-child(5)"))
-      == ["Retired", "Band finished", "No current reading"]
-    expect tab.texts(css("tbody td:nth-child(6)")) == ["0", "3", "6"]
+    expect column(tab, "Stations", "Status") == ["Retired", "Band finished", "No current reading"]
+    expect column(tab, "Stations", "Needed in all bands") == ["0", "3", "6"]
   })
 }
 
@@ -116,18 +116,18 @@ test "a retired station needs nothing, and shows what was measured, until it's b
     change_setup(hana, ford, it => it.is_retired = true)
     tab = hana.open_tab("/stations/{ford}")
     expect tab.texts(css(".stats dd"))[4..] == ["0", "in 0 of 2 bands"]
-    expect tab.texts(css("#bands tbody td:nth-child(n+4)")) == ["1 of 2", "0", "0 of 2", "0"]
+    expect rows_under(tab, "Bands", ["Measured", "Still needed"]) == ["1 of 2 | 0", "0 of 2 | 0"]
     expect tab.count(css(".unfinished")) == 0 and dots_in(tab, "main") == [(1, 0), (0, 0)]
     expect tab.count(css(".point")) == 2
     tab.click("Stations")
-    expect tab.texts(css("tbody td:nth-child(6)")) == ["0"]
+    expect column(tab, "Stations", "Needed in all bands") == ["0"]
 
     change_setup(hana, ford, it => it.is_retired = false)
     tab.reload()
-    expect tab.texts(css("tbody td:nth-child(6)")) == ["3"]
+    expect column(tab, "Stations", "Needed in all bands") == ["3"]
     tab.click("Ford")
     expect tab.texts(css(".stats dd"))[4..] == ["3", "in 2 of 2 bands"]
-    expect tab.texts(css("#bands tbody td:nth-child(n+4)")) == ["1 of 2", "1", "0 of 2", "2"]
+    expect rows_under(tab, "Bands", ["Measured", "Still needed"]) == ["1 of 2 | 1", "0 of 2 | 2"]
     expect tab.count(css(".unfinished")) == 6 and dots_in(tab, "main") == [(1, 1), (0, 2)]
   })
 }

@@ -3,8 +3,8 @@ import test_tabs { BrowserTab, css }
 import server/scenarios { TestClient, move_clock, wait }
 import ./helpers {
   accept_newest, add_all, add_station, change_newest, change_setup, comparison, counted_at,
-  days_ago, enter_result, gauged, holder_of, hydrologist, is_warned, joined, newest_at, progress,
-  rated_ford, two_band_ford, waiting_for,
+  days_ago, enter_result, gauged, headings, holder_of, hydrologist, is_warned, joined, newest_at,
+  progress, rated_ford, rows_under, two_band_ford, waiting_for,
 }
 import ./main { play }
 import ./measurements
@@ -65,14 +65,26 @@ test "what couldn't count anyway is left out" {
 
 // ## The screen
 
-// Returns the cells that follow the date and the station, up to the buttons.
 fn rows_in(tab: BrowserTab) -> List<Text> {
-  tab.texts(css("main tbody td:nth-child(n+3):nth-child(-n+8)"))
-    .chunks(6)
-    .map(cells => cells.join(" | "))
+  rows_under(tab, "To check", [
+    "Level (m)", "Flow (m³/s)", "Expected", "Difference", "Problem", "By",
+  ])
 }
 
 fn menu_count(tab: BrowserTab) -> List<Text> { tab.texts(css("nav .count")) }
+
+test "To check and a station's page each have their own columns around the same figures"
+    with test_tabs {
+  play(() => {
+    hana = hydrologist()
+    ford = rated_ford(hana)
+    add_all(hana, ford, [gauged(100)])
+    expect headings(hana.open_tab("/to-check"), "To check").join(", ")
+      == "Date, Station, Level (m), Flow (m³/s), Expected, Difference, Problem, By, Changes"
+    expect headings(hana.open_tab("/stations/{ford}"), "Measurements").join(", ")
+      == "Date, Level (m), Flow (m³/s), Expected, Difference, Counts toward, By, Notes, Changes"
+  })
+}
 
 test "a flow that's ten times too large is warned of, queried, and corrected from To check"
     with test_tabs {

@@ -1,10 +1,7 @@
 // What someone has typed stays until they save it or cancel it.
 import test_tabs { BrowserTab, css }
 import server/scenarios { TestClient, wait }
-import ./helpers {
-  add_thirty_weirs, claiming, ford_in_flood, found, hydrologist, joined, newest_at, not_taken,
-  press_keys,
-}
+import ./helpers { add_thirty_weirs, claiming, ford_in_flood, found, hydrologist, joined, newest_at, not_taken, press_keys }
 import ./main { play }
 import ./readings
 import ./measurements

@@ -1,6 +1,8 @@
 import test_tabs { css }
 import server/scenarios { becomes_true, wait }
-import ./helpers { claiming, enter_result, ford_in_flood, found, hydrologist, joined }
+import ./helpers {
+  claiming, column, enter_result, ford_in_flood, found, headings, hydrologist, joined,
+}
 import ./main { play }
 import ./visits
 
@@ -18,10 +20,11 @@ test "the log says how each claim ended, newest first" with test_tabs {
     _ = bo.send(claiming(ford))
 
     tab.reload()
-    expect tab.texts(css("tbody td:nth-child(3)")) == ["bo", "ann", "ann", "ann"]
-    expect tab.texts(css("tbody td:nth-child(5)"))
+    expect headings(tab, "Visits") == ["Station", "Claimed", "By", "Went for", "Outcome", "Result"]
+    expect column(tab, "Visits", "By") == ["bo", "ann", "ann", "ann"]
+    expect column(tab, "Visits", "Outcome")
       == ["Under way", "Released by ann", "Found 0.750 m", "Released by Hydrologist"]
-    expect tab.texts(css("tbody td:nth-child(6)")) == ["", "Enter result", "", ""]
+    expect column(tab, "Visits", "Result") == ["", "Enter result", "", ""]
   })
 }
 

@@ -3,8 +3,9 @@ import tasks
 import test_tabs { css }
 import server/scenarios { TestClient, anonymous, becomes_true, kill, move_clock, start, wait }
 import ./helpers {
-  add_station, claiming, counted_at, enter_result, example_setup, ford_in_flood, found, holder_of,
-  hydrologist, invited, job_names, joined, measured_column, newest_at, read_gauge, two_band_ford,
+  add_station, claiming, column, counted_at, enter_result, example_setup, ford_in_flood, found,
+  holder_of, hydrologist, invited, job_names, joined, measured_column, newest_at, progress,
+  read_gauge, two_band_ford,
 }
 import ./main { play }
 import ./measurements
@@ -167,8 +168,9 @@ test "a trip for High that finds Middle counts toward Middle, and High is a job 
     tab.click("Save the measurement")
 
     expect tab.address() == "/stations/{ford}" and tab.is_visible("Saved. 1.199 m is in Middle.")
-    expect tab.texts(css("#bands tbody td:nth-child(4)")) == ["0 of 3", "1 of 1", "0 of 2"]
-    expect measured_column(tab, 7) == ["ann"] and measured_column(tab, 8) == ["Went for High"]
+    expect progress(tab) == ["0 of 3", "1 of 1", "0 of 2"]
+    expect measured_column(tab, "By") == ["ann"]
+      and measured_column(tab, "Notes") == ["Went for High"]
     expect tab.is_visible("Claim Ford") and tab.is_visible("Correct 1.199 m on Mar 1, 2027")
   })
 }
@@ -343,8 +345,8 @@ test "a trip that was released, claimed again and measured counts once" with tes
     tab.click("Jobs")
     expect not tab.has_text(css("main"), "released") and not tab.is_visible("I went anyway")
     tab.click("Visits")
-    expect tab.texts(css("tbody td:nth-child(5)")) == ["Found 1.500 m", "Released by Hydrologist"]
-    expect tab.texts(css("tbody td:nth-child(6)")) == ["", ""]
+    expect column(tab, "Visits", "Outcome") == ["Found 1.500 m", "Released by Hydrologist"]
+    expect column(tab, "Visits", "Result") == ["", ""]
   })
 }
 
