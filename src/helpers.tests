@@ -158,6 +158,10 @@ pub fn add_all(hana: TestClient, station_id: Str, findings: [Finding]) {
   for finding in findings { hana.send(Server.measurements.add(station_id, finding)) }
 }
 
+pub fn findings_at(client: TestClient, station_id: Str) -> List<Finding> {
+  client.send(Server.measurements.at_station(station_id)).map(it => it.recorded.finding)
+}
+
 pub fn newest_at(client: TestClient, station_id: Str) -> Recorded {
   copy client.send(Server.measurements.at_station(station_id))[0].recorded
 }
@@ -258,6 +262,11 @@ pub fn checked_rows(tab: BrowserTab) -> List<Text> {
 pub fn progress(tab: BrowserTab) -> List<Text> { column(tab, "Bands", "Measured") }
 
 // ## Forms on the page
+
+pub fn fill_in(tab: BrowserTab, level: Str, flow: Str) {
+  tab.type("Level found (m)", level)
+  tab.type("Flow (m³/s)", flow)
+}
 
 pub fn comparison(tab: BrowserTab) -> Text { tab.texts(css("#comparison p")).join("") }
 

@@ -3,8 +3,9 @@ import tasks
 import test_tabs { BrowserTab, css }
 import server/scenarios { TestClient, kill, start, wait }
 import ./helpers {
-  Outing, add_all, change_setup, checked_rows, claiming, counted_at, gauged, going_on, holder_of,
-  measured_column, newest_at, not_taken, press_keys, progress, read_gauge, set_out, waiting_for,
+  Outing, add_all, change_setup, checked_rows, claiming, counted_at, fill_in, findings_at, gauged,
+  going_on, holder_of, measured_column, newest_at, not_taken, press_keys, progress, read_gauge,
+  set_out, waiting_for,
 }
 import ./main { play }
 import ./measurements
@@ -124,17 +125,8 @@ test "going on from one visit on two devices at once makes one measurement and o
 const again = "Save and measure again"
 const welcome = "Your last result was saved. Ford is yours, so you can measure again."
 
-fn fill_in(tab: BrowserTab, level: Str, flow: Str) {
-  tab.type("Level found (m)", level)
-  tab.type("Flow (m³/s)", flow)
-}
-
 fn typed_in(tab: BrowserTab) -> List<Text> {
   ["Level found (m)", "Flow (m³/s)", "Date", "Notes"].map(label => tab.value(label))
-}
-
-fn findings_at(client: TestClient, ford: Str) -> List<Finding> {
-  client.send(Server.measurements.at_station(ford)).map(it => it.recorded.finding)
 }
 
 fn is_at_open_visit(tab: BrowserTab, client: TestClient, ford: Str) -> Bool {
@@ -443,58 +435,5 @@ test "all three buttons fit a phone" {
     boxes = ["Save the measurement", again, "Cancel"].map(label => tab.bounding_box(label))
     expect boxes.all(box => box.x >= 0.0 and box.x + box.width <= F64(width))
     expect not tab.overflows_horizontally(css("html, main form, main form button"))
-  })
-}
-
-// ## A result that was typed and not saved
-
-const has_result = "This visit has its measurement."
-const unsaved = "You typed this earlier, and it hasn't been saved."
-
-test "typing is shown as unsaved once its visit is measured from another device" {
-  play(() => {
-    Outing { ann, ford, visit, .. } = set_out()
-    (tab, phone) =
-      (ann.open_tab("/visits/{visit}"), ann.open_tab("/visits/{visit}", browser: "phone"))
-    fill_in(tab, "1.45", "9.4")
-    tab.type("Notes", "second")
-    fill_in(phone, "1.500", "10")
-    phone.click(each("Save the measurement", again))
-    wait(5s)
-    for _ in 0..2 {
-      expect tab.is_visible(has_result) and tab.is_visible(unsaved)
-      expect ["1.45", "9.4", "second"].all(text => tab.is_visible(text))
-      tab.reload()
-    }
-
-    tab.click("Discard")
-    for _ in 0..2 {
-      expect tab.is_visible(has_result) and not tab.is_visible(unsaved)
-      expect not tab.screen().contains("1.45")
-      tab.reload()
-    }
-
-    expect findings_at(ann, ford) == [gauged(10)]
-  })
-}
-
-test "a result that was saved isn't shown as unsaved after a lost reply and a reload" {
-  play(() => {
-    Outing { ann, ford, visit, .. } = set_out()
-    tab = ann.open_tab("/visits/{visit}")
-    fill_in(tab, "1.500", "10")
-    wait(3s)
-    tab.set_network(:lost_reply(1))
-    tab.click(each("Save the measurement", again))
-    tab.reload()
-    for _ in 0..2 {
-      expect tab.is_visible(has_result) and not tab.screen().contains("saved")
-      tab.click("Jobs")
-      expect not tab.screen().contains("saved")
-      tab.back()
-      wait(20s)
-    }
-
-    expect findings_at(ann, ford) == [gauged(10)]
   })
 }

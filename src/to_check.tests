@@ -1,11 +1,7 @@
 import calls { Seen }
 import test_tabs { BrowserTab, css }
 import server/scenarios { TestClient, move_clock, wait }
-import ./helpers {
-  accept_newest, add_all, add_station, change_newest, change_setup, comparison, counted_at,
-  days_ago, enter_result, gauged, headings, holder_of, hydrologist, is_warned, joined, newest_at,
-  progress, rated_ford, rows_under, two_band_ford, waiting_for,
-}
+import ./helpers { accept_newest, add_all, add_station, change_newest, change_setup, comparison, counted_at, days_ago, enter_result, gauged, headings, holder_of, hydrologist, is_warned, joined, newest_at, progress, rated_ford, rows_under, two_band_ford, waiting_for }
 import ./main { play }
 import ./measurements
 

@@ -5,7 +5,10 @@ import test_tabs { BrowserTab, css, open_blank_tab }
 import server/scenarios { TestClient, wait }
 import ../share/bands { Level }
 import ../share/ratings { Flow }
-import ./helpers { claiming, days_ago, hydrologist, joined, sign_in_by_form, two_band_ford }
+import ./helpers {
+  Outing, claiming, days_ago, fill_in, findings_at, gauged, hydrologist, joined, set_out,
+  sign_in_by_form, two_band_ford,
+}
 import ./main { play }
 import ./measurements
 import ./rows
@@ -13,6 +16,59 @@ import ./rows { Finding }
 import ./visits
 
 with scenarios, test_tabs
+
+const has_result = "This visit has its measurement."
+const unsaved = "You typed this earlier, and it hasn't been saved."
+
+test "typing is shown as unsaved once its visit is measured from another device" {
+  play(() => {
+    Outing { ann, ford, visit, .. } = set_out()
+    (tab, phone) =
+      (ann.open_tab("/visits/{visit}"), ann.open_tab("/visits/{visit}", browser: "phone"))
+    fill_in(tab, "1.45", "9.4")
+    tab.type("Notes", "second")
+    fill_in(phone, "1.500", "10")
+    phone.click(each("Save the measurement", "Save and measure again"))
+    wait(5s)
+    for _ in 0..2 {
+      expect tab.is_visible(has_result) and tab.is_visible(unsaved)
+      expect ["1.45", "9.4", "second"].all(text => tab.is_visible(text))
+      tab.reload()
+    }
+
+    tab.click("Discard")
+    for _ in 0..2 {
+      expect tab.is_visible(has_result) and not tab.is_visible(unsaved)
+      expect not tab.screen().contains("1.45")
+      tab.reload()
+    }
+
+    expect findings_at(ann, ford) == [gauged(10)]
+  })
+}
+
+test "a result that was saved isn't shown as unsaved after a lost reply and a reload" {
+  play(() => {
+    Outing { ann, ford, visit, .. } = set_out()
+    tab = ann.open_tab("/visits/{visit}")
+    fill_in(tab, "1.500", "10")
+    wait(3s)
+    tab.set_network(:lost_reply(1))
+    tab.click(each("Save the measurement", "Save and measure again"))
+    tab.reload()
+    for _ in 0..2 {
+      expect tab.is_visible(has_result) and not tab.screen().contains("saved")
+      tab.click("Jobs")
+      expect not tab.screen().contains("saved")
+      tab.back()
+      wait(20s)
+    }
+
+    expect findings_at(ann, ford) == [gauged(10)]
+  })
+}
+
+// ## Any typing, and any result
 
 table Water | text: Str | level: Level {
   usual     | "1.500"   | 1.5

@@ -1,8 +1,6 @@
 import test_tabs { css }
 import server/scenarios { becomes_true, wait }
-import ./helpers {
-  claiming, column, enter_result, ford_in_flood, found, headings, hydrologist, joined,
-}
+import ./helpers { claiming, column, enter_result, ford_in_flood, found, headings, hydrologist, joined }
 import ./main { play }
 import ./visits
 
