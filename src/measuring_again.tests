@@ -364,6 +364,23 @@ test "someone who waits for the new form can type its level straight away" {
   })
 }
 
+test "a form that was denied the focus takes it when it's next opened from Jobs" {
+  play(() => {
+    Outing { ann, visit, .. } = set_out()
+    tab = ann.open_tab("/visits/{visit}")
+    fill_in(tab, "1.500", "10")
+    tab.set_network(:late_reply(1500ms))
+    tab.click(again)
+    tab.click("Flow (m³/s)")
+    wait(5s)
+    expect tab.is_visible(welcome) and not tab.is_focused("Level found (m)")
+
+    tab.click("Jobs")
+    tab.click("Enter result for Ford")
+    expect tab.is_focused("Level found (m)") and not tab.is_visible(welcome)
+  })
+}
+
 test "going on the next day gives a visit of that day" {
   play(() => {
     Outing { hana, ann, visit, ford, .. } = set_out()
@@ -414,6 +431,20 @@ test "if the station can't be claimed, the result is saved and they're told why"
     expect tab.is_visible("You have no new claim. {obstacle.reason}")
     expect logged(ann).join(", ")
       == "ann | High | 1.500{if obstacle is :overtaken { ", bo | High | open" } else { "" }}"
+  })
+}
+
+test "if the river is now in no band, the result is kept and there's no new claim" {
+  play(() => {
+    Outing { hana, ann, ford, visit, .. } = set_out()
+    change_setup(hana, ford, it => it.bands[1].from = 1.6)
+    tab = ann.open_tab("/visits/{visit}")
+    fill_in(tab, "1.500", "10")
+    tab.click(again)
+    expect tab.address() == "/stations/{ford}"
+    expect tab.is_visible("Saved. 1.500 m is in no band. It will be kept, but won't fill a gap.")
+    expect tab.is_visible("You have no new claim. The river is now in no band.")
+    expect holder_of(ann, ford) is none and counted_at(ann, ford) == [0, 0]
   })
 }
 

@@ -1,7 +1,10 @@
 import tasks
 import test_tabs { BrowserTab, css, open_blank_tab }
 import server/scenarios { TestClient, becomes_true, wait }
-import ./helpers { add_station, add_thirty_weirs, change_setup, days_ago, enter_result, example_setup, ford_in_flood, found, hydrologist, invited, joined, read_gauge, sign_in_by_form }
+import ./helpers {
+  Outing, add_station, add_thirty_weirs, change_setup, days_ago, enter_result, example_setup,
+  ford_in_flood, found, hydrologist, invited, joined, read_gauge, set_out, sign_in_by_form,
+}
 import ./main { play }
 import ./stations
 import ./jobs
@@ -429,6 +432,24 @@ test "a sheet that's held on its day can still be left, and its typing is there 
     expect tab.address() == if age == 1 { "/readings?day=2027-02-28" } else { "/readings" }
     tab.click(if age == 1 { "Next day" } else { "Previous day" })
     expect day_shown(tab) == days_ago(0) and tab.value("Level at Ford") == "0.45"
+  })
+}
+
+test "an earlier day that they chose stays, though it's typed in over midnight and saved"
+    with test_tabs {
+  play(() => {
+    Outing { hana, ford, .. } = set_out()
+    wait(14h + 55m)
+    tab = hana.open_tab("/readings")
+    tab.click("Previous day")
+    tab.type("Level at Ford", "0.45")
+    wait(10m)
+    tab.click("Save the readings")
+    wait(3m)
+    expect tab.is_visible("Sunday, February 28, 2027 · 1 of 1 saved")
+    expect tab.value("Level at Ford") == "0.450"
+    expect hana.send(Server.surveys.year_of_readings(ford))
+      == [Reading { day: days_ago(1), level: 0.45 }, Reading { day: days_ago(0), level: 1.5 }]
   })
 }
 

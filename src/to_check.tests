@@ -1,9 +1,14 @@
 import calls { Seen }
 import test_tabs { BrowserTab, css }
 import server/scenarios { TestClient, move_clock, wait }
-import ./helpers { accept_newest, add_all, add_station, change_newest, change_setup, comparison, counted_at, days_ago, enter_result, gauged, headings, holder_of, hydrologist, is_warned, joined, newest_at, progress, rated_ford, rows_under, two_band_ford, waiting_for }
+import ./helpers {
+  Outing, accept_newest, add_all, add_station, change_newest, change_setup, column, comparison,
+  counted_at, days_ago, enter_result, gauged, headings, holder_of, hydrologist, is_warned, joined,
+  newest_at, progress, rated_ford, rows_under, set_out, two_band_ford, waiting_for,
+}
 import ./main { play }
 import ./measurements
+import ./visits
 
 with scenarios
 
@@ -159,6 +164,58 @@ test "a correction that's being typed stays open if its measurement leaves the l
     wait(5s)
     tab.click("Save")
     expect newest_at(ann, ford).finding == gauged(10.2)
+  })
+}
+
+// Ann's flow of 12 has been corrected to 13. Returns her To check, with that History open.
+fn history_on_to_check(outing: Outing) -> BrowserTab {
+  outing.ann.send(Server.visits.record(outing.visit, gauged(12)))
+  change_newest(outing.ann, outing.ford, it => it.flow = 13)
+  tab = outing.ann.open_tab("/to-check")
+  tab.click("History of 1.500 m at Ford on Mar 1, 2027")
+  tab
+}
+
+const flow_change = "Flow from 12.000 m³/s to 13.000 m³/s"
+
+test "a History stays open if its measurement leaves the list" with test_tabs {
+  play(() => {
+    outing = set_out()
+    tab = history_on_to_check(outing)
+    accept_newest(outing.hana, outing.ford)
+    wait(5s)
+    expect tab.has_text(css("main"), "There's nothing to check.")
+    expect tab.texts(css("dialog[open] .change")) == [flow_change]
+  })
+}
+
+test "a History follows a correction, on To check and on the station's page" with test_tabs {
+  play(() => {
+    outing = set_out()
+    (anns, bos) = (history_on_to_check(outing), outing.bo.open_tab("/stations/{outing.ford}"))
+    bos.click("History of 1.500 m on Mar 1, 2027")
+    change_newest(outing.hana, outing.ford, it => it.level = 1.4)
+    wait(5s)
+    for tab in [anns, bos] {
+      expect tab.is_visible("It now stands at 1.400 m on Mar 1, 2027.")
+      expect tab.texts(css("dialog[open] .change"))
+        == ["Level from 1.500 m to 1.400 m", flow_change]
+    }
+  })
+}
+
+test "each table starts in its own order, and both sort the differences as numbers" with test_tabs {
+  play(() => {
+    Outing { hana, ford, .. } = set_out()
+    add_all(hana, ford, [gauged(100), gauged(2), gauged(12)])
+    (address, table, unsorted) = each(
+      ("/to-check", "To check", "+900.0%, −80.0%, +20.0%"),
+      ("/stations/{ford}", "Measurements", "+20.0%, −80.0%, +900.0%"),
+    )
+    tab = hana.open_tab(address)
+    expect column(tab, table, "Difference").join(", ") == unsorted
+    tab.click("Difference")
+    expect column(tab, table, "Difference") == ["−80.0%", "+20.0%", "+900.0%"]
   })
 }
 

@@ -1,7 +1,10 @@
 // What someone has typed stays until they save it or cancel it.
 import test_tabs { BrowserTab, css }
 import server/scenarios { TestClient, wait }
-import ./helpers { add_thirty_weirs, claiming, ford_in_flood, found, hydrologist, joined, newest_at, not_taken, press_keys }
+import ./helpers {
+  Outing, add_thirty_weirs, claiming, ford_in_flood, found, hydrologist, joined, newest_at,
+  not_taken, press_keys, set_out,
+}
 import ./main { play }
 import ./readings
 import ./measurements
@@ -112,6 +115,27 @@ test "nothing is kept once it has been canceled or saved" {
     tab.visit(address)
     if not (is_saved and form is :result | :correction | :to_check) { open(form, tab) }
     expect not tab.has_text(css("body"), "hasn't been saved")
+  })
+}
+
+test "pasted readings are quoted as perhaps unsaved, until their dialog is opened again" {
+  play(() => {
+    Outing { hana, ford, .. } = set_out()
+    (tab, line) = (hana.open_tab("/stations/{ford}"), "2027-02-01, 0.4")
+    tab.click("Paste earlier readings")
+    tab.type("Readings", line)
+    wait(3s)
+    tab.reload()
+    expect tab.has_text(css("body"), "may not have been saved. You had typed: “{line}”")
+
+    is_reopened = each(true, false)
+    if is_reopened {
+      tab.click("Paste earlier readings")
+      expect tab.value("Readings") == ""
+    }
+
+    tab.close()
+    expect hana.open_tab("/stations/{ford}").screen().contains(line) == not is_reopened
   })
 }
 

@@ -6,8 +6,8 @@ import server/scenarios { TestClient, wait }
 import ../share/bands { Level }
 import ../share/ratings { Flow }
 import ./helpers {
-  Outing, claiming, days_ago, fill_in, findings_at, gauged, hydrologist, joined, set_out,
-  sign_in_by_form, two_band_ford,
+  Outing, add_station, claiming, days_ago, fill_in, findings_at, gauged, hydrologist, joined,
+  read_gauge, set_out, sign_in_by_form, two_band_ford,
 }
 import ./main { play }
 import ./measurements
@@ -65,6 +65,27 @@ test "a result that was saved isn't shown as unsaved after a lost reply and a re
     }
 
     expect findings_at(ann, ford) == [gauged(10)]
+  })
+}
+
+test "a result that's saved for one visit leaves the same figures in another's form" {
+  play(() => {
+    Outing { hana, ann, visit, .. } = set_out()
+    weir = add_station(hana, "Weir")
+    read_gauge(hana, weir, 2.5)
+    tab = ann.open_tab("/visits/{ann.send(claiming(weir))}")
+    fill_in(tab, "1.5", "10")
+    tab.click("Jobs")
+    tab.click("Enter result for Ford")
+    fill_in(tab, "1.5", "10")
+    tab.click("Save the measurement")
+
+    tab.visit("/visits/{visit}")
+    wait(5s)
+    expect tab.is_visible(has_result) and not tab.screen().contains("saved")
+    tab.click("Jobs")
+    tab.click("Enter result for Weir")
+    expect tab.value("Level found (m)") == "1.5" and tab.value("Flow (m³/s)") == "10"
   })
 }
 
