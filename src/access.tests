@@ -3,7 +3,11 @@ import server/access_test { Customer }
 import server/request_search
 import server/scenarios { TestClient, anonymous }
 import server/two_worlds
-import ./helpers { accept_newest, add_all, add_station, change_setup, claiming, days_ago, example_lines, example_setup, ford_in_flood, found, gauged, going_on, hydrologist, invited, joined, newest_at, read_gauge, seeing_newest }
+import ./helpers {
+  accept_newest, add_all, add_station, change_setup, claiming, days_ago, example_lines,
+  example_setup, ford_in_flood, found, gauged, going_on, hydrologist, invited, joined, newest_at,
+  read_gauge, seeing_newest,
+}
 import ./main { play }
 import ./measurements
 import ./people

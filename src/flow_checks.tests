@@ -3,7 +3,12 @@ import calls { Edit, Seen }
 import tasks
 import test_tabs { BrowserTab, css }
 import server/scenarios { TestClient, kill, move_clock, start, wait }
-import ./helpers { accept_newest, add_all, change_newest, change_setup, checked_rows, claiming, comparison, counted_at, days_ago, enter_result, example_setup, gauged, holder_of, hydrologist, invited, is_warned, job_names, joined, measured_column, newest_at, progress, rated_ford, read_gauge, seeing_newest, waiting_for }
+import ./helpers {
+  accept_newest, add_all, change_newest, change_setup, checked_rows, claiming, comparison,
+  counted_at, days_ago, enter_result, example_setup, gauged, holder_of, hydrologist, invited,
+  is_warned, job_names, joined, measured_column, newest_at, progress, rated_ford, read_gauge,
+  seeing_newest, waiting_for,
+}
 import ./main { play }
 import ./measurements
 import ./people

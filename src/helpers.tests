@@ -255,7 +255,8 @@ pub fn measured_column(tab: BrowserTab, heading: Str) -> List<Text> {
 
 // The oldest is first.
 pub fn checked_rows(tab: BrowserTab) -> List<Text> {
-  rows_under(tab, "Measurements", ["Flow (m³/s)", "Expected", "Difference", "Counts toward"]).reversed()
+  rows_under(tab, "Measurements", ["Flow (m³/s)", "Expected", "Difference", "Counts toward"])
+    .reversed()
 }
 
 // Returns what each band has, from the highest down.

@@ -2,7 +2,10 @@ import calls { Edit }
 import test_tabs { css }
 import server/scenarios { TestClient, becomes_true, kill, move_clock, start, wait }
 import ../share/bands { Level }
-import ./helpers { Outing, add_station, claiming, days_ago, enter_result, ford_in_flood, found, gauged, hydrologist, job_names, joined, measured_column, newest_at, read_gauge, set_out }
+import ./helpers {
+  Outing, add_station, claiming, days_ago, enter_result, ford_in_flood, found, gauged, hydrologist,
+  job_names, joined, measured_column, newest_at, read_gauge, set_out,
+}
 import ./main { play }
 import ./measurements
 import ./rows { Finding, PlaceName }

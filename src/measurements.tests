@@ -1,7 +1,10 @@
 import tasks
 import test_tabs { BrowserTab, css }
 import server/scenarios { TestClient, becomes_true, kill, move_clock, start, wait }
-import ./helpers { add_station, change_newest, claiming, counted_at, days_ago, enter_result, found, hydrologist, id_of, invited, joined, measured_column, newest_at, signed_in, two_band_ford }
+import ./helpers {
+  add_station, change_newest, claiming, counted_at, days_ago, enter_result, found, hydrologist,
+  id_of, invited, joined, measured_column, newest_at, signed_in, two_band_ford,
+}
 import ./main { play }
 import ./people
 import ./visits

@@ -5,7 +5,9 @@ import server/scenarios { Reply, TestClient, kill, start, wait }
 import ../share/bands { Level }
 import ../share/gaps { Reading }
 import ../share/ratings { Flow, Tolerance }
-import ./helpers { add_station, claiming, days_ago, example_setup, found, hydrologist, id_of, joined, waiting_for }
+import ./helpers {
+  add_station, claiming, days_ago, example_setup, found, hydrologist, id_of, joined, waiting_for,
+}
 import ./jobs
 import ./main { play }
 import ./measurements { Gauging, ListedCorrection, Recorded }

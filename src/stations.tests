@@ -2,7 +2,9 @@ import test_tabs { css }
 import server/scenarios { TestClient, anonymous }
 import ../share/bands { example_bands }
 import ../share/ratings { example_rating }
-import ./helpers { add_station, example_lines, example_setup, hydrologist, joined, rated_ford, two_band_ford }
+import ./helpers {
+  add_station, example_lines, example_setup, hydrologist, joined, rated_ford, two_band_ford,
+}
 import ./main { play }
 import ./surveys
 

@@ -2,7 +2,10 @@ import calls { Edit, Seen }
 import test_tabs { BrowserTab, css }
 import server/saved_state
 import server/scenarios { TestClient }
-import ./helpers { accept_newest, add_all, add_station, change_setup, column, days_ago, example_setup, found, gauged, hydrologist, measured_column, newest_at, rated_ford, read_gauge, rows_under, two_band_ford }
+import ./helpers {
+  accept_newest, add_all, add_station, change_setup, column, days_ago, example_setup, found, gauged,
+  hydrologist, measured_column, newest_at, rated_ford, read_gauge, rows_under, two_band_ford,
+}
 import ./main { play }
 import ./measurements
 import ./rows { Finding }

@@ -1,6 +1,8 @@
 import test_tabs { css }
 import server/scenarios { becomes_true, wait }
-import ./helpers { claiming, column, enter_result, ford_in_flood, found, headings, hydrologist, joined }
+import ./helpers {
+  claiming, column, enter_result, ford_in_flood, found, headings, hydrologist, joined,
+}
 import ./main { play }
 import ./visits
 

@@ -2,7 +2,11 @@ import calls { Edit }
 import tasks
 import test_tabs { css }
 import server/scenarios { TestClient, anonymous, becomes_true, kill, move_clock, start, wait }
-import ./helpers { add_station, claiming, column, counted_at, enter_result, example_setup, ford_in_flood, found, holder_of, hydrologist, invited, job_names, joined, measured_column, newest_at, progress, read_gauge, two_band_ford }
+import ./helpers {
+  add_station, claiming, column, counted_at, enter_result, example_setup, ford_in_flood, found,
+  holder_of, hydrologist, invited, job_names, joined, measured_column, newest_at, progress,
+  read_gauge, two_band_ford,
+}
 import ./main { play }
 import ./measurements
 import ./people
