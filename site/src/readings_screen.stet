@@ -12,6 +12,7 @@ import widgets/toasts
 import ../../share/bands { Level, Metres }
 import ../../src/readings { Entry, Gauge, Sheet }
 import ./layout { Shell }
+import ./sheet_hold { SheetHold }
 import ./wording
 
 // A river can move further than this in a day, but a misplaced decimal point is likelier.
@@ -20,64 +21,24 @@ const suspicious_change: Metres = 1
 data Row { position: Size, name: Text, river: Text }
 Row is fields.Fields
 
-// Someone who has erased their only figure is probably about to type it again.
-const time_to_retype = 2m
-var lately_typed_on: Date? = none
-
-action note_typing(day: Date) {
-  restart if running
-
-  @lately_typed_on = day
-  await sleep(time_to_retype)
-  @lately_typed_on = none
-}
-
-// Today's sheet moves on at midnight, but a sheet that's being typed in is held on its day. That
-// day goes in the address, so the hold lasts through a reload, and ends if they go elsewhere.
 view ReadingsScreen(edit day: Date? = none) at "/readings" in Shell {
   live answer = await Server.readings.sheet(@day)
-  var held: Sheet? = none
-  var day_to_drop: Date? = none  // This is only in the address because it's held.
-
-  // The answer is for another day if it was asked for before the hold, or today has gone back.
-  live sheet = match @held {
-    some(it) if it.day != @answer.day and router.query("day") == "{it.day}" => it
-    else => @answer
-  }
-
-  live is_in_use = form_state.is_dirty("sheet") or @lately_typed_on == @sheet.day
-  live read_count = @sheet.entries.count(entry => entry.level is not none)
-
-  task keep_the_sheet {
-    restart on @is_in_use, @sheet
-
-    @held = if @is_in_use { @sheet } else { none }
-  }
-
-  task hold_the_day {
-    restart on @is_in_use, form_state.is_dirty("sheet"), @day
-
-    if @is_in_use {
-      if @day != @sheet.day { (@day, @day_to_drop) = (@sheet.day, @sheet.day) }
-
-      // This calls off any move to another day that's still loading.
-      router.replace("/readings?day={@sheet.day}")
-    } else {
-      if @day == @day_to_drop or @day == @sheet.today { @day = none }
-      @day_to_drop = none
-    }
-  }
 
   <title>"Readings"</title>
-  <header>
-    <hgroup>
-      <h1>"Readings"</h1>
-      <p>"{locale.date(@sheet.day, :full)} · {@read_count} of {@sheet.entries.size} saved"</p>
-    </hgroup>
-    <DayPicker day={@sheet.day} today={@answer.today}/>
-  </header>
-  <ZoneNotice time_zone={@answer.time_zone}/>
-  <SheetForm sheet={@sheet} key={@sheet.day}/>
+  <SheetHold chosen_day={edit @day} answer={@answer}>
+    view shown(sheet) {
+      read_count = sheet.entries.count(entry => entry.level is not none)
+      <header>
+        <hgroup>
+          <h1>"Readings"</h1>
+          <p>"{locale.date(sheet.day, :full)} · {read_count} of {sheet.entries.size} saved"</p>
+        </hgroup>
+        <DayPicker day={sheet.day} today={@answer.today}/>
+      </header>
+      <ZoneNotice time_zone={@answer.time_zone}/>
+      <SheetForm sheet={sheet} key={sheet.day}/>
+    }
+  </SheetHold>
 }
 
 view DayPicker(day: Date, today: Date) {
@@ -91,7 +52,7 @@ view DayPicker(day: Date, today: Date) {
       type="date"
       aria-label="Day"
       max="{today}"
-      disabled={form_state.is_dirty("sheet")}
+      disabled={form_state.is_dirty(sheet_hold.form_id)}
       value={day}
       on.change={router.replace("/readings?day={value}")}
     />
@@ -134,19 +95,19 @@ view SheetForm(sheet: Sheet) {
 
   // Moving to another day is one click, and would leave a morning's typing behind.
   task ask_first {
-    run while form_state.is_dirty("sheet")
+    run while form_state.is_dirty(sheet_hold.form_id)
 
     await router.ask_before_leaving("Leave without saving these readings?")
   }
 
   <form
-    id="sheet"
+    id={sheet_hold.form_id}
     edits={edit @draft}
     key={sheet.day}
-    on.input={note_typing(sheet.day)}
+    on.input={sheet_hold.note_typing(sheet.day)}
     on.submit={
       await Server.readings.save(sheet.day, form)
-      @lately_typed_on = none
+      sheet_hold.note_save()
       toasts.show("The readings are saved.", kind: :success)
     }
   >
