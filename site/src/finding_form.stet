@@ -7,7 +7,7 @@ import widgets/dialog
 import ../../share/bands { Level }
 import ../../share/gaps { is_old_channel }
 import ../../share/ratings { Flow }
-import ../../src/measurements { Recorded }
+import ../../src/measurements { ListedMeasurement }
 import ../../src/rows { Finding, Fixed, Station }
 import ./layout { Field }
 import ./typed_finding
@@ -135,43 +135,39 @@ pub view AddMeasurement(station_id: Text, station: Station, today: Date, on.clos
   </dialog.Dialog>
 }
 
-pub view CorrectMeasurement(
-  recorded: Recorded,
-  fixed: Fixed,
-  is_accepted: Bool,
-  station: Station,
-  on.close,
-) {
-  var draft = Draft.of(recorded.finding)
+pub view CorrectMeasurement(listed: ListedMeasurement, station: Station, on.close) {
+  live recorded = listed.recorded
+  live fixed = listed.fixed
+  var draft = Draft.of(@recorded.finding)
 
   // If a value is fixed while they're typing in it, what they typed would stop every save. A form
   // that they haven't begun follows by itself, and setting a value there would count as an edit.
   task take_back_fixed {
     run while form_state.is_dirty("correction")
-    restart on fixed, recorded.finding
+    restart on @fixed, @recorded.finding
 
-    if fixed.level { @draft.level.set(recorded.finding.level) }
-    if fixed.flow { @draft.flow.set(recorded.finding.flow) }
-    if fixed.taken_on { @draft.taken_on.set(recorded.finding.taken_on) }
+    if @fixed.level { @draft.level.set(@recorded.finding.level) }
+    if @fixed.flow { @draft.flow.set(@recorded.finding.flow) }
+    if @fixed.taken_on { @draft.taken_on.set(@recorded.finding.taken_on) }
   }
 
   <dialog.Dialog aria-label="Correct a measurement" class="roomy" on.close={on.close()}>
     <form
       id="correction"
       edits={edit @draft}
-      key={recorded.id}
+      key={@recorded.id}
       on.submit={
-        await Server.measurements.correct(recorded.station_id, recorded.id, form)
+        await Server.measurements.correct(@recorded.station_id, @recorded.id, form)
         on.close()
       }
     >
       <h2>"Correct a measurement"</h2>
-      <drafts.Autosave name="correction {recorded.id}"/>
+      <drafts.Autosave name="correction {@recorded.id}"/>
       <FindingFields
         finding={edit @draft}
         station={station}
-        fixed={fixed}
-        accepted={if is_accepted { recorded.finding } else { none }}
+        fixed={@fixed}
+        accepted={if listed.accepted_by is not none { @recorded.finding } else { none }}
       />
       <footer>
         <button class="primary">"Save"</button>

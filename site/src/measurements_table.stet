@@ -1,151 +1,120 @@
-// A station's measurements, with the buttons that correct each, accept it, strike it out and show
-// its corrections.
-import browser
+// The table of measurements that a station's page and To check both draw, with the buttons that
+// correct each, accept it, strike it out and show its corrections.
 import calls
-import csv
 import fields
 import locale
 import time { Date }
 import extra/data_table
 import ../../share/bands { Level }
 import ../../share/ratings { CubicMetresPerSecond, Flow, Percent }
-import ../../src/measurements { ListedMeasurement }
-import ../../src/surveys { Survey }
+import ../../src/measurements { ListedMeasurement, Recorded }
 import ./corrections_dialog { CorrectionsDialog }
-import ./finding_form { CorrectMeasurement }
 import ./wording
 
-data Row {
+pub data Row {
   id: Text,
   taken_on: Date,
+  station: Text?,  // This is only given in a list of several stations' measurements.
   level: Level,
   flow: Flow?,
   expected: CubicMetresPerSecond?,
   difference: Percent?,
-  band: Text,
+  status: Text,  // Each table has its own words for whether it counts.
   author: Text,
   note: Text,
 }
 
-Row is fields.Fields
+pub Row is fields.Fields
 
-fn Row.new(listed: ListedMeasurement, survey: Survey) -> Row {
+pub fn Row.new(listed: ListedMeasurement, status: Text, station: Text? = none) -> Row {
   finding = listed.recorded.finding
   Row {
     id: listed.recorded.id,
     taken_on: finding.taken_on,
+    station,
     level: finding.level,
     flow: finding.flow,
     expected: listed.figures?.expected,
     difference: listed.figures?.difference,
-    band: credit(listed, survey),
+    status,
     author: listed.author,
     note: finding.note,
   }
 }
 
-// Says which band a measurement counts toward, or why it doesn't count.
-fn credit(listed: ListedMeasurement, survey: Survey) -> Text {
-  match listed.verdict {
-    :struck_out => "Struck out"
-    :in_future => "In the future"
-    :too_old => "Too old"
-    :old_channel => "Old channel"
-    :flow_overdue => "No flow"
-    :queried => "Queried"
-    :counts => wording.band_name_at(survey.station.bands, listed.recorded.finding.level)
-  }
-}
+pub const date_column = data_table.column("taken_on", "Date")
+pub const author_column = data_table.column("author", "By", cell_class: "person")
+pub const buttons_column = data_table.actions_column("Changes", width: 240)
 
-// Downloads them all for a spreadsheet, where the rating curve is fitted.
-pub fn download(listed: [ListedMeasurement], survey: Survey) {
-  var sheet = csv.Writer.for_people(',')
-  sheet.write_row([
-    "Date",
-    "Level (m)",
-    "Flow (m³/s)",
-    "Counts toward",
-    "By",
-    "Notes",
-    "Expected flow (m³/s)",
-    "Difference",
-  ])
-  for row in listed.map(it => Row(it, survey)) {
-    flow = row.flow.map(it => "{it}") else ""
-    expected = row.expected.map(it => "{it}") else ""
+pub const figure_columns: List<data_table.Column> = [
+  data_table.column("level", "Level (m)"),
+  data_table.column("flow", "Flow (m³/s)"),
+  data_table.column("expected", "Expected"),
+  data_table.column("difference", "Difference"),
+]
 
-    // A spreadsheet only reads a hyphen as a minus.
-    difference = row.difference.map(it => wording.difference(it, minus: "-")) else ""
-    sheet.write_row([
-      "{row.taken_on}",
-      "{row.level}",
-      flow,
-      row.band,
-      row.author,
-      row.note,
-      expected,
-      difference,
-    ])
-  }
+// `rows` has one for each of `listed`. The caller opens the form to correct one, since that needs
+// its station.
+pub view MeasurementsTable(
+  label: Str,
+  empty: Str,
+  columns: List<data_table.Column>,
+  listed: List<ListedMeasurement>,
+  rows: List<Row>,
+  is_hydrologist: Bool,
+  on.correct: Recorded,
+) {
+  var history_of: Recorded? = none
+  live table = data_table.table(rows, row => row.id, columns)
 
-  // Without the mark at the start, Excel garbles the ³.
-  Files.download(File(["\u{feff}{sheet.take_text()}"], "{survey.station.name} measurements.csv"))
-}
-
-pub view MeasurementsTable(listed: List<ListedMeasurement>, survey: Survey, is_hydrologist: Bool) {
-  var correcting_id: Text? = none
-  var history_id: Text? = none
-  live columns = [
-    data_table.column("taken_on", "Date"),
-    data_table.column("level", "Level (m)"),
-    data_table.column("flow", "Flow (m³/s)"),
-    data_table.column("expected", "Expected"),
-    data_table.column("difference", "Difference"),
-    data_table.column("band", "Counts toward"),
-    data_table.column("author", "By", cell_class: "person"),
-    data_table.column("note", "Notes", sortable: false, cell_class: "wrap"),
-    data_table.actions_column("Changes", width: 240),
-  ]
-  live rows = listed.map(it => Row(it, survey))
-  live table = data_table.table(@rows, row => row.id, @columns)
-
-  <data_table.Table table={@table} label="Measurements" empty="Nothing has been measured here yet.">
+  <data_table.Table table={@table} label={label} empty={empty}>
     view cell(row, field) {
-      found = listed.first_where(it => it.recorded.id == row.id) else return
+      found = with_id(listed, row.id) else return
       match field {
         "taken_on" => "{locale.date(row.taken_on)}"
+        "station" => if row.station is some(name) {
+          <div>
+            <a href="/stations/{found.recorded.station_id}">{name}</a>
+            <Remarks listed={found}/>
+          </div>
+        }
         "level" => "{row.level}"
         "flow" => if row.flow is some(flow) { "{flow}" }
         "expected" => if row.expected is some(flow) { "{flow}" }
         "difference" => if row.difference is some(percent) { "{wording.difference(percent)}" }
-        "band" => <span class.danger={found.verdict is :flow_overdue | :queried}>{row.band}</span>
+        "status" => <span class.danger={found.verdict is :flow_overdue | :queried}>
+          {row.status}
+        </span>
         "note" => <Remarks listed={found}/>
         "actions" => <Buttons
           listed={found}
+          station_name={row.station}
           is_hydrologist={is_hydrologist}
-          on.correct={@correcting_id = row.id}
-          on.history={@history_id = row.id}
+          on.correct={on.correct(found.recorded)}
+          on.history={@history_of = found.recorded}
         />
         else => "{@table.cell_text(row, field)}"
       }
     }
   </data_table.Table>
   if @table.page_count > 1 { <data_table.Footer table={@table}/> }
-  if listed.first_where(it => it.recorded.id == @correcting_id) is some(found) {
-    <CorrectMeasurement
-      recorded={found.recorded}
-      fixed={found.fixed}
-      is_accepted={found.accepted_by is not none}
-      station={survey.station}
-      on.close={@correcting_id = none}
+
+  // This follows the measurement, and stays open if that leaves the list.
+  if @history_of is some(opened) {
+    <CorrectionsDialog
+      recorded={with_id(listed, opened.id)?.recorded else opened}
+      on.close={@history_of = none}
     />
-  }
-  if listed.first_where(it => it.recorded.id == @history_id) is some(found) {
-    <CorrectionsDialog recorded={found.recorded} on.close={@history_id = none}/>
   }
 }
 
-pub view Remarks(listed: ListedMeasurement) {
+pub fn with_id(listed: [ListedMeasurement], id: Str) -> read ListedMeasurement? {
+  from listed
+
+  listed.first_where(it => it.recorded.id == id)
+}
+
+view Remarks(listed: ListedMeasurement) {
   <div>
     {listed.recorded.finding.note}
     if listed.went_for is some(band_name) {
@@ -160,10 +129,9 @@ pub view Remarks(listed: ListedMeasurement) {
   </div>
 }
 
-// Give `station_name` in a list that has several stations' measurements.
-pub view Buttons(
+view Buttons(
   listed: ListedMeasurement,
-  station_name: Text? = none,
+  station_name: Text?,
   is_hydrologist: Bool,
   on.correct,
   on.history,

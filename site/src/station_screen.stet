@@ -8,9 +8,9 @@ import ./finding_form { AddMeasurement }
 import ./gap_chart { GapChart, Legend }
 import ./history_form { PasteReadings }
 import ./layout { Shell }
-import ./measurements_table { MeasurementsTable, download }
 import ./plots { Hydrograph, RatingPlot }
 import ./station_checks { StationChecks }
+import ./station_measurements { StationMeasurements, download }
 import ./wording
 
 view StationScreen(id: Text) at "/stations/{id}" in Shell {
@@ -79,7 +79,7 @@ view StationScreen(id: Text) at "/stations/{id}" in Shell {
         <button on.click={@is_adding = true}>"Add a measurement"</button>
       }
     </header>
-    <MeasurementsTable listed={@measured} survey={@survey} is_hydrologist={@is_hydrologist}/>
+    <StationMeasurements listed={@measured} survey={@survey} is_hydrologist={@is_hydrologist}/>
   </section>
   if @is_pasting {
     <PasteReadings station_id={id} on.close={@is_pasting = false}/>
