@@ -1,13 +1,7 @@
-import test_tabs { BrowserTab, open_tab }
-import server/scenarios {
-  Checkpoint, Reply, TestClient, anonymous, as_user, becomes_true, checkpoint, last_as_reply,
-}
-import ./helpers { joined, mailed_code, sign_in_by_form }
+import test_tabs { open_tab }
+import server/scenarios { anonymous, checkpoint }
+import ./helpers { joined, sign_in_by_form }
 import ./main { play }
-
-fn post_join(name: Str, code: Text?) -> Reply {
-  anonymous().post_call(Server.account.join(name, "{name}@example.com", "a-password", code))
-}
 
 test "signing in takes the right password, which its owner can change" with scenarios, test_tabs {
   play(() => {
@@ -23,23 +17,23 @@ test "signing in takes the right password, which its owner can change" with scen
   })
 }
 
-test "nobody joins without the code that was mailed to their address" with scenarios {
+test "a request to join is refused by the names that it has always had" with scenarios {
   play(() => {
-    since = checkpoint()
-    _ = post_join("ann", none)
-    code = if anyone_may_join { mailed_code("ann", since) } else { "" }
-    refusal = if anyone_may_join { "That code is wrong" } else { "You need an invitation" }
-    expect post_join("bo", code).contains(refusal)
-    expect anonymous().send(Server.account.sign_in("bo@example.com", "a-password")) fails _
+    body = `{"name":"ann","email":"ann@example.com","password":"a-password","code":"1"}`
+    reply = anonymous().post("/_calls/account/join", body)
+    expect reply.status() == 403 and reply.contains("You need an invitation to join.")
   })
 }
 
-// The test above follows `anyone_may_join`, so only this would notice it change.
 test "nobody joins without an invitation" with scenarios {
   play(() => {
-    since = checkpoint()
-    expect post_join("ann", each(none, some("123456"))).contains("You need an invitation to join.")
+    (since, code) = (checkpoint(), each(none, some(""), some("123456")))
+    joining = Server.account.join("ann", "ann@example.com", "a-password", code)
+    expect anonymous().send(joining) fails e
+      and e.kind is :forbidden
+      and e.message == "You need an invitation to join."
     scenarios.wait(1m)
     expect since.outgoing_calls("MAIL ann@example.com").is_empty()
+    expect anonymous().send(Server.account.sign_in("ann@example.com", "a-password")) fails _
   })
 }

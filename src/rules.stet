@@ -45,7 +45,7 @@ pub fn check_people(before: State, after: State, edit tx: Tx) {
   )
 }
 
-// The first hydrologist's account comes with its own name.
+// Someone who has no name may also give themselves one, though no mutation lets them.
 fn may_name(tx: Tx, user_id: Str, was: UserName?) -> Bool {
   roles.is_hydrologist(tx.role) or (user_id == tx.user_id and was is none)
 }
