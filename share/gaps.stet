@@ -21,6 +21,9 @@ pub fn Gap.remaining(self) -> Int {
   if @is_retired { 0 } else { max(0, @band.needed - @counted) }
 }
 
+// Returns what a station with these gaps still needs, in all of its bands.
+pub fn total_remaining(gaps: [Gap]) -> Int { gaps.sum(gap => gap.remaining()) }
+
 // Where the river stands. Only an unfinished band makes the station a job.
 pub type Standing = retired | unread | between_bands | finished(Gap) | unfinished(Gap)
 

@@ -1,4 +1,5 @@
 // The remaining gaps at every station, side by side.
+import ../../share/gaps { total_remaining }
 import ../../src/surveys { Survey }
 import ./gap_chart { GapChart, Legend }
 import ./layout { Shell }
@@ -18,12 +19,12 @@ view GapsScreen() at "/gaps" in Shell {
   } else {
     <Totals surveyed={@working}/>
     <ul class="charts">
-      for survey in @working.sorted_by(it => -remaining(it)) { <StationCard survey={survey}/> }
+      for survey in @working.sorted_by(it => -total_remaining(it.gaps)) {
+        <StationCard survey={survey}/>
+      }
     </ul>
   }
 }
-
-fn remaining(survey: Survey) -> Int { survey.gaps.sum(gap => gap.remaining()) }
 
 view Totals(surveyed: List<Survey>) {
   all_gaps = surveyed.flat_map(survey => survey.gaps)
@@ -31,7 +32,7 @@ view Totals(surveyed: List<Survey>) {
   <dl class="stats">
     <div>
       <dt>"Measurements still needed"</dt>
-      <dd>"{surveyed.sum(remaining)} of {all_gaps.sum(gap => Int(gap.band.needed))}"</dd>
+      <dd>"{total_remaining(all_gaps)} of {all_gaps.sum(gap => Int(gap.band.needed))}"</dd>
     </div>
     <div>
       <dt>"Bands finished"</dt>
@@ -39,7 +40,7 @@ view Totals(surveyed: List<Survey>) {
     </div>
     <div>
       <dt>"Stations finished"</dt>
-      <dd>"{surveyed.count(survey => remaining(survey) == 0)} of {surveyed.size}"</dd>
+      <dd>"{surveyed.count(survey => total_remaining(survey.gaps) == 0)} of {surveyed.size}"</dd>
     </div>
   </dl>
 }

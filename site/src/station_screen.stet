@@ -1,4 +1,5 @@
 // One station, and all that's known about it.
+import ../../share/gaps { total_remaining }
 import ../../src/account
 import ../../src/measurements
 import ../../src/surveys { Survey }
@@ -115,7 +116,7 @@ view Summary(survey: Survey) {
     </div>
     <div>
       <dt>"Measurements still needed"</dt>
-      <dd>"{survey.gaps.sum(gap => gap.remaining())}"</dd>
+      <dd>"{total_remaining(survey.gaps)}"</dd>
       <dd>"in {unfinished} of {survey.gaps.size.with_noun("band", "bands")}"</dd>
     </div>
   </dl>

@@ -2,6 +2,7 @@
 import fields
 import icons { Icon }
 import extra/data_table { DataTable }
+import ../../share/gaps { total_remaining }
 import ../../src/account
 import ../../src/surveys { Survey }
 import ./layout { Shell }
@@ -29,7 +30,7 @@ fn Row.new(survey: Survey) -> Row {
     ) else "",
     band: survey.standing.gap()?.band.name else "",
     standing: wording.standing(survey.standing),
-    remaining: survey.gaps.sum(gap => gap.remaining()),
+    remaining: total_remaining(survey.gaps),
   }
 }
 
