@@ -9,7 +9,7 @@ import ../../share/gaps { is_old_channel }
 import ../../share/ratings { Flow }
 import ../../src/measurements { ListedMeasurement }
 import ../../src/rows { Finding, Fixed, Station }
-import ./layout { Field }
+import ./layout { CancelButton, Field }
 import ./typed_finding
 import ./wording
 
@@ -121,15 +121,7 @@ pub view AddMeasurement(station_id: Text, station: Station, today: Date, on.clos
       <FindingFields finding={edit @draft} station={station}/>
       <footer>
         <button class="primary">"Add"</button>
-        <button
-          type="button"
-          on.click={
-            form.reset()
-            on.close()
-          }
-        >
-          "Cancel"
-        </button>
+        <CancelButton on.cancel={on.close()}/>
       </footer>
     </form>
   </dialog.Dialog>
@@ -171,15 +163,7 @@ pub view CorrectMeasurement(listed: ListedMeasurement, station: Station, on.clos
       />
       <footer>
         <button class="primary">"Save"</button>
-        <button
-          type="button"
-          on.click={
-            form.reset()
-            on.close()
-          }
-        >
-          "Cancel"
-        </button>
+        <CancelButton on.cancel={on.close()}/>
       </footer>
     </form>
   </dialog.Dialog>

@@ -106,3 +106,16 @@ pub view Field(label: Str, hint: Str = "", ...input) {
     </label>
   </div>
 }
+
+// This resets the form that it's in, or else its draft would be back when the form next opens.
+pub view CancelButton(on.cancel) {
+  <button
+    type="button"
+    on.click={
+      form.reset()
+      on.cancel()
+    }
+  >
+    "Cancel"
+  </button>
+}

@@ -7,6 +7,7 @@ import ../../share/bands { Level }
 import ../../src/rows { Finding }
 import ../../src/visits { Sequel, Trip }
 import ./finding_form { FindingFields }
+import ./layout { CancelButton }
 import ./wording
 
 // `follows_result` says that they've come straight from saving their last result.
@@ -37,15 +38,7 @@ pub view ResultForm(id: Text, trip: Trip, follows_result: Bool) {
       // Enter in a field presses the first button.
       <button class="primary">"Save the measurement"</button>
       <button name="goes_on" value="true">"Save and measure again"</button>
-      <button
-        type="button"
-        on.click={
-          form.reset()
-          router.push("/")
-        }
-      >
-        "Cancel"
-      </button>
+      <CancelButton on.cancel={router.push("/")}/>
     </footer>
   </form>
 }

@@ -6,7 +6,7 @@ import router
 import ../../share/bands { Band, max_bands }
 import ../../share/ratings { max_points }
 import ../../src/stations { Setup }
-import ./layout { Field, Shell }
+import ./layout { CancelButton, Field, Shell }
 
 view NewStation() at "/stations/new" in Shell {
   var draft = Draft<Setup>.blank().preset((edit new) => {
@@ -29,15 +29,7 @@ view NewStation() at "/stations/new" in Shell {
     <SetupFields setup={edit @draft}/>
     <footer>
       <button class="primary">"Add the station"</button>
-      <button
-        type="button"
-        on.click={
-          form.reset()
-          router.push("/stations")
-        }
-      >
-        "Cancel"
-      </button>
+      <CancelButton on.cancel={router.push("/stations")}/>
     </footer>
   </form>
 }
@@ -74,15 +66,7 @@ view StationSetup(id: Text) at "/stations/{id}/setup" in Shell {
     </label>
     <footer>
       <button class="primary">"Save"</button>
-      <button
-        type="button"
-        on.click={
-          form.reset()
-          router.push("/stations/{id}")
-        }
-      >
-        "Cancel"
-      </button>
+      <CancelButton on.cancel={router.push("/stations/{id}")}/>
     </footer>
   </form>
 }
