@@ -2,10 +2,8 @@
 import calls
 import server/backend { Password, Session, User }
 import ./roles
-import ./rows
+import ./rows { UserName }
 import ./state { database, State }
-
-pub type UserName = rows.UserName
 
 pub fn name_of(db: State, user_id: Str) -> Text { db.names.get(user_id) else "" }
 

@@ -1,5 +1,6 @@
 // Earlier readings, pasted in from a spreadsheet, so that a new station's bands are ranked on more
-// than a few days.
+// than a few days. This has nothing to do with a measurement's History, but the file's name is in
+// the address of its call.
 import calls
 import time { Date }
 import unicode

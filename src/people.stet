@@ -8,10 +8,10 @@ import server/backend { After, Staff, Tx }
 import server/members
 import server/password_reset
 import ./account
-import ./account { UserName }
 import ./account_mail
 import ./roles
 import ./roles { Role }
+import ./rows { UserName }
 import ./state { database, State }
 
 // If the role went to whoever joined first, a stranger could take over a new server. If no

@@ -63,8 +63,9 @@ pub view ReleaseButton(held: OpenClaim, station_name: Text) {
   <button aria-label="Release {station_name}" on.click={await release()}>"Release"</button>
 }
 
-// Draw this wherever there are ClaimButtons.
-pub view Doubt(survey: Survey) {
+// Says that the river may have left the band, and how many measurements are queried in it. Draw
+// this wherever there are ClaimButtons.
+pub view JobWarnings(survey: Survey) {
   if survey.found_instead is some(found) {
     <p class="warning doubt">
       "A visit {wording.when(found.day, survey.today)} found {wording.metres(found.level)}, so the river may have left this band."

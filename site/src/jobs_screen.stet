@@ -6,7 +6,7 @@ import ../../src/account
 import ../../src/jobs { Board, Job }
 import ../../src/surveys { Survey }
 import ../../src/visit_log { LoggedVisit }
-import ./claiming { ClaimButtons, Doubt, Holder }
+import ./claiming { ClaimButtons, Holder, JobWarnings }
 import ./gap_chart { Dots, SmallGauge }
 import ./layout { Shell }
 import ./wording
@@ -125,7 +125,7 @@ view JobRow(job: Job) {
       <small><Dots gap={gap}/></small>
     </p>
     <div class="row buttons"><ClaimButtons survey={survey}/></div>
-    <Doubt survey={survey}/>
+    <JobWarnings survey={survey}/>
   </li>
 }
 
@@ -145,7 +145,7 @@ view ClaimRow(survey: Survey) {
       if wording.change_since_claim(survey.standing, held.band_name) is some(news) {
         <p class="warning news">{news}</p>
       }
-      <Doubt survey={survey}/>
+      <JobWarnings survey={survey}/>
       if held.is_mine and not survey.station.directions.is_blank() {
         <p class="muted directions">{survey.station.directions}</p>
       }

@@ -4,9 +4,9 @@ import editing { Draft }
 import locale
 import widgets/dialog
 import widgets/toasts
-import ../../src/account { UserName }
 import ../../src/people { Person }
 import ../../src/roles { Role }
+import ../../src/rows { UserName }
 import ./layout { Field, Shell }
 
 view PeopleScreen() at "/people" in Shell {

@@ -4,11 +4,11 @@ import ../../src/account
 import ../../src/measurements
 import ../../src/surveys { Survey }
 import ./bands_table { BandsTable }
-import ./claiming { ClaimButtons, Doubt, Holder }
+import ./claiming { ClaimButtons, Holder, JobWarnings }
 import ./finding_form { AddMeasurement }
 import ./gap_chart { GapChart, Legend }
-import ./history_form { PasteReadings }
 import ./layout { Shell }
+import ./paste_readings { PasteReadings }
 import ./plots { Hydrograph, RatingPlot }
 import ./station_checks { StationChecks }
 import ./station_measurements { StationMeasurements, download }
@@ -31,7 +31,7 @@ view StationScreen(id: Text) at "/stations/{id}" in Shell {
     <ClaimButtons survey={@survey}/>
   </header>
   if @survey.open_claim is some(held) { <p class="alert primary"><Holder held={held}/></p> }
-  <Doubt survey={@survey}/>
+  <JobWarnings survey={@survey}/>
   if not @station.directions.is_blank() {
     <p class="directions"><strong>"Access and safety: "</strong>{@station.directions}</p>
   }
