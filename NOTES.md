@@ -7,7 +7,7 @@ There are none.
 
 ### Who may do what
 - A stranger sees nothing and changes nothing. People get in only by a hydrologist's invitation.
-- Disabling or demoting a hydrologist ends every unused invitation that they're on record as the last to send, even one that has expired, so nobody joins by it. Whoever did that is shown those addresses until they dismiss them. Enabling or promoting the hydrologist brings none back.
+- Disabling or demoting a hydrologist ends every unused invitation that they're on record as the last to send, even one that has expired, as Delete does, so nobody joins by it. Whoever did that is shown those addresses until they dismiss them. Enabling or promoting the hydrologist brings none back.
 - A technician sees every station, reading, visit and measurement, but nobody else's email address. They claim visits, release their own, and enter and correct their own measurements.
 - A hydrologist can do all that a technician can. Only a hydrologist sets up stations, with their bands and settings, enters readings, sets the time zone, adds a measurement that had no visit, strikes one out, accepts one or withdraws that, corrects someone else's, and manages people, which includes changing a name.
 
@@ -49,7 +49,7 @@ There are none.
 - A station has from 1 to 12 bands, and each needs from 1 to 20 measurements. No two stations have the same name, and no two bands of a station do.
 - A band includes its lower limit and not its upper one, so 1.200 m is in "1.200 to 2.000" and not in "0.500 to 1.200". The lowest and the highest may be left open-ended, so that no drought or flood is missed.
 - A measurement whose level is in no band is kept, and counts toward none. Extra ones in a finished band are kept too, and don't make up for another band. The Bands table says "3 of 3, and 3 extra".
-- The months that a measurement counts for start at 24. One that's too old stays on record, and its band opens again by itself.
+- The hydrologist says how many months a measurement counts for at each station, starting at 24. One that's too old stays on record, and its band opens again by itself.
 - A correction, a striking out or a restoring, and any change to a station's bands or settings, recounts at once.
 - A station is retired, and never deleted. It keeps its records and any open claim, and takes no more readings or claims. Until it's brought back into use, every screen says that it needs 0 and no chart marks a band as unfinished, but what has been measured still shows.
 
@@ -57,12 +57,12 @@ There are none.
 - A station has one reading a day. The hydrologist can change or clear any day's.
 - Earlier readings can be pasted in for a station, with a point as the decimal mark. A paste with any bad line saves nothing, and never replaces a reading that's there.
 - The day changes at midnight in one time zone for everyone. That's UTC until a hydrologist takes their own device's, on the Readings screen.
-- Whatever a fast clock has left in the future stops a change of time zone until its day comes. Such a measurement is marked, and counts once its date is corrected. Such a channel change can be corrected or cleared. Neither stops another change, since its date is only checked if it changes. A claim that's left in the future takes a result for any day up to today.
+- A saved date is only checked again if it's changed, so one that a fast clock has left in the future stops no correction or Set up. A measurement with such a date is marked, and counts once that's corrected. Such a channel change can be corrected or cleared. Either stops a change of time zone, as such a reading does. A claim that's left in the future takes a result for any day up to today.
 
 ### Jobs and visits
 - A station with few readings is ranked on those few, and the list says so.
 - A claimed station is shown with its holder.
-- Entering a result ends that visit's claim, and touches nobody else's. The level found isn't a reading, so it doesn't change where the river is said to stand.
+- A result can't be dated before the day of its claim. Entering it ends that claim, and touches nobody else's. The level found isn't a reading, so it doesn't change where the river is said to stand.
 - When someone else releases a claim, its holder is told on the Jobs screen for three days, or until the visit closes.
 - The Visits screen has the latest 1,000 visits, and a holder can go from there to any of theirs that takes a result.
 
@@ -74,7 +74,7 @@ There are none.
 
 ### Corrections
 - A measurement's flow may be left blank, and added later as a correction.
-- A corrected measurement shows who last changed it. History on its row lists each correction, newest first, with just the values that it changed. Striking out and restoring aren't corrections.
+- A corrected measurement shows who last changed it. History on its row lists each correction, newest first, with just the values that it changed. One from before corrections were kept shows only who made it. Striking out and restoring aren't corrections.
 - Entering a measurement fixes no value, and nor does a correction from before they were kept. Its author can change whatever isn't fixed, though a date only to an earlier one. A blank flow that they fill in is theirs to change again.
 - The author's form shows a fixed value as such, and says why. If one is fixed while they're typing, it's put back to the hydrologist's. As in any form, someone else's change that comes after they've begun typing is pointed out at their first Save, and the second saves the rest.
 - A correction with any refused part saves nothing, and names a value that's refused.
